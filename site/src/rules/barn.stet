@@ -1,0 +1,32 @@
+// The problem as plain numbers, and what it means to solve it. Groups and feeds are known here by
+// their positions. The spec functions are never run: they're the words that the claims are made of.
+
+// A weight, in thousandths of whichever unit the shelter uses.
+pub type Weight = Int where it >= 0
+
+// `needs` is what each whole group eats in a day, and `suits[group][feed]` is the coordinator's
+// mark.
+pub data Barn { needs: List<Weight>, stocks: List<Weight>, suits: List<List<Bool>> }
+  where suits.size == needs.size, suits.all(row => row.size == stocks.size)
+
+pub spec fn given_to(barn: Barn, amounts: [List<Weight>], group: Int) -> Int {
+  range_list(0, barn.stocks.size).sum(feed => amount_at(amounts, group, feed))
+}
+
+pub spec fn taken_from(barn: Barn, amounts: [List<Weight>], feed: Int) -> Int {
+  range_list(0, barn.needs.size).sum(group => amount_at(amounts, group, feed))
+}
+
+pub spec fn amount_at(amounts: [List<Weight>], group: Int, feed: Int) -> Int {
+  amounts.get(group)?.get(feed) else 0
+}
+
+// No group has a feed that isn't marked for it, and no feed gives more than its stock.
+pub spec fn is_allowed(barn: Barn, amounts: [List<Weight>]) -> Bool {
+  amounts.size == barn.needs.size
+    and (every group in 0..amounts.size { amounts[group].size == barn.stocks.size })
+    and (every group in 0..barn.needs.size {
+      every feed in 0..barn.stocks.size { barn.suits[group][feed] or amounts[group][feed] == 0 }
+    })
+    and (every feed in 0..barn.stocks.size { taken_from(barn, amounts, feed) <= barn.stocks[feed] })
+}
