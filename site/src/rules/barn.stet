@@ -30,3 +30,16 @@ pub spec fn is_allowed(barn: Barn, amounts: [List<Weight>]) -> Bool {
     })
     and (every feed in 0..barn.stocks.size { taken_from(barn, amounts, feed) <= barn.stocks[feed] })
 }
+
+// Says, of each feed, whether any of the chosen groups may eat it.
+pub fn Barn.feeds_for(self, chosen: [Bool]) -> List<Bool> {
+  proved require chosen.size == @needs.size
+  claim result.size == @stocks.size
+  claim every feed in 0..@stocks.size {
+    result[feed] == any group in 0..@needs.size { chosen[group] and @suits[group][feed] }
+  }
+
+  List.filled_by(@stocks.size, feed => any group in 0..@needs.size {
+    chosen[group] and @suits[group][feed]
+  })
+}

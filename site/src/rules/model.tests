@@ -1,0 +1,40 @@
+// A slow model for the tests to compare with. It knows nothing of flows: it tries every set of
+// groups, since some set is short of feed exactly when the stock can't be shared out (Hall's
+// theorem).
+import ./barn { Barn, Weight }
+
+// Small numbers make ties and empty rows common.
+pub type SmallNeed = Int where 0 <= it <= 9
+pub type SmallStock = Int where 0 <= it <= 120
+pub data SmallBarn { needs: [SmallNeed; 5], stocks: [SmallStock; 4], suits: [[Bool; 4]; 5] }
+
+pub fn SmallBarn.barn(self) -> Barn {
+  Barn {
+    needs: @needs.map(need => Weight(need)),
+    stocks: @stocks.map(stock => Weight(stock)),
+    suits: @suits.map(row => row.map(mark => mark)),
+  }
+}
+
+pub fn subsets(items: [Int]) -> List<List<Int>> {
+  List.filled_by(
+    1 << items.size,
+    bits => positions(items.size).filter(at => (bits >> at) & 1 == 1).map(at => items[at]),
+  )
+}
+
+pub fn positions(count: Int) -> List<Int> { List.filled_by(count, at => at) }
+
+// The weight of every feed that any of these groups may eat.
+pub fn stock_for(barn: Barn, groups: [Int]) -> Int {
+  positions(barn.stocks.size)
+    .filter(feed => groups.any(group => barn.suits[group][feed]))
+    .sum(feed => barn.stocks[feed])
+}
+
+// The least weight by which the groups have to fall short of what they want.
+pub fn shortfall(barn: Barn, wants: [Int]) -> Int {
+  gaps = subsets(positions(wants.size))
+    .map(groups => groups.sum(group => wants[group]) - stock_for(barn, groups))
+  gaps.max() else 0
+}
