@@ -38,3 +38,24 @@ pub fn shortfall(barn: Barn, wants: [Int]) -> Int {
     .map(groups => groups.sum(group => wants[group]) - stock_for(barn, groups))
   gaps.max() else 0
 }
+
+// Finds the set of groups with the least stock for its need, gives it all of that stock, and starts
+// again with the rest.
+pub fn days_of_each(barn: Barn) -> List<Int?> {
+  var rest = barn, days = List<Int?>.filled(barn.needs.size, none)
+  loop {
+    eaters = positions(days.size).filter(group => barn.needs[group] > 0 and days[group] is none)
+    sets = subsets(eaters).filter(groups => not groups.is_empty())
+    tightest = sets.min_by(groups => stock_for(rest, groups) * 1_000_000 / need_of(barn, groups))
+      else return days
+    for group in tightest {
+      days[group] = stock_for(rest, tightest) / need_of(barn, tightest)
+    }
+
+    for feed in 0..barn.stocks.size {
+      if tightest.any(group => barn.suits[group][feed]) { rest.stocks[feed] = 0 }
+    }
+  }
+}
+
+fn need_of(barn: Barn, groups: [Int]) -> Int { groups.sum(group => barn.needs[group]) }

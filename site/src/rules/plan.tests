@@ -1,0 +1,30 @@
+import ./model { SmallBarn, days_of_each }
+
+test "groups that share a feed run short together, and the rest go on" {
+  // The first two share 100 at 15 a day. The third could eat that too, but is kept to its own 90.
+  suits: List<List<Bool>> = [[true, false], [true, false], [true, true]]
+  plan = Plan(Barn { needs: [10, 5, 3], stocks: [100, 90], suits })
+  expect plan.days == [6, 6, 30]
+  expect plan.shares.amounts[2] == [0, 90]
+}
+
+test "a group with nothing to eat has no days, and one that needs nothing never runs short" {
+  plan = Plan(Barn { needs: [4, 0, 2], stocks: [9], suits: [[false], [true], [true]] })
+  expect plan.days == [0, none, 4]
+}
+
+test "an empty barn has an empty plan" {
+  expect Plan(Barn { needs: [], stocks: [], suits: [] }).days.is_empty()
+}
+
+test "every group's days agree with trying each set of groups" (small: SmallBarn) {
+  expect Plan(small.barn()).days == days_of_each(small.barn()).map(days => days.map(d => Days(d)))
+}
+
+test "more stock shortens no group's days" (small: SmallBarn, more: u8) {
+  feed = each(0..4)
+  var richer = small.barn()
+  richer.stocks[feed] += more
+  (before, after) = (Plan(small.barn()).days, Plan(richer).days)
+  for group, days in before { expect (after[group] else 0) >= (days else 0) }
+}
