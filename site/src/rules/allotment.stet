@@ -32,7 +32,8 @@ pub fn Allotment.left(self, feed: Size) -> Weight {
 // Gives a group more of a feed, or takes some back if `change` is negative.
 pub fn Allotment.adjust(edit self, group: Size, feed: Size, change: Int) {
   proved require group < @barn.needs.size and feed < @barn.stocks.size and @barn.suits[group][feed]
-  proved require -@amounts[group][feed] <= change <= @left(feed)
+  proved require -@amounts[group][feed] <= change
+  proved require taken_from(@barn, @amounts, feed) + change <= @barn.stocks[feed]
   claim @barn == old @barn
   claim every g in 0..@barn.needs.size {
     every f in 0..@barn.stocks.size {
