@@ -1,0 +1,142 @@
+// What to ask for to reach a target. It only adds to each group's share, so the plan can be
+// followed while the delivery is on its way.
+import ./barn { Barn, Weight, given_to }
+import ./plan { Days, Plan }
+
+pub data Request {
+  // For each group, the weight that it lacks, and the feed to make that up with.
+  missing: List<Weight>,
+  sources: List<Size?>,
+  // For each feed, how many whole bales or bags to ask for.
+  units: List<Int>,
+}
+
+pub spec fn is_request(request: Request, plan: Plan, target: Int, unit_weights: [Weight]) -> Bool {
+  barn = plan.shares.barn
+  request.missing.size == barn.needs.size
+    and request.sources.size == barn.needs.size
+    and request.units.size == barn.stocks.size
+    and unit_weights.size == barn.stocks.size
+    and (every group, weight in request.missing {
+      weight == max(target * barn.needs[group] - given_to(barn, plan.shares.amounts, group), 0)
+    })
+    and (every group, source in request.sources {
+      match source {
+        some(feed) => can_supply(barn, unit_weights, group, feed)
+        none => every feed in 0..barn.stocks.size {
+          not can_supply(barn, unit_weights, group, feed)
+        }
+      }
+    })
+    and every feed, units in request.units {
+      is_rounded_up(units, unit_weights[feed], exact_weight(request.missing, request.sources, feed))
+    }
+}
+
+pub fn can_supply(barn: Barn, unit_weights: [Weight], group: Size, feed: Size) -> Bool {
+  feed < barn.stocks.size and barn.suits[group][feed] and unit_weights[feed] > 0
+}
+
+pub spec fn exact_weight(missing: [Weight], sources: [Size?], feed: Int) -> Int {
+  range_list(0, missing.size).sum(group => asked(missing, sources, group, feed))
+}
+
+pub spec fn asked(missing: [Weight], sources: [Size?], group: Int, feed: Int) -> Int {
+  if sources.get(group) is some(some(source)) and source == feed {
+    missing.get(group) else 0
+  } else {
+    0
+  }
+}
+
+// These units are enough for the weight, and one fewer wouldn't be.
+spec fn is_rounded_up(units: Int, unit_weight: Int, weight: Int) -> Bool {
+  units >= 0
+    and units * unit_weight >= weight
+    and (units == 0 or (units - 1) * unit_weight < weight)
+}
+
+// `preferred` has the feed that the coordinator would rather ask for, for each group.
+pub fn request_for(
+  plan: Plan,
+  target: Days,
+  unit_weights: [Weight],
+  preferred: [Size?],
+) -> Request {
+  require unit_weights.size == plan.shares.barn.stocks.size and preferred.size == plan.days.size
+  claim is_request(result, plan, target, unit_weights)
+
+  needs = plan.shares.barn.needs
+  missing = List<Weight>.filled_by(
+    needs.size,
+    group => max(target * needs[group] - plan.shares.total(group), 0),
+  )
+  sources =
+    List.filled_by(needs.size, group => source_for(plan, unit_weights, group, preferred[group]))
+  units =
+    List.filled_by(unit_weights.size, feed => units_of(missing, sources, feed, unit_weights[feed]))
+  Request { missing, sources, units }
+}
+
+// Unless there's a preference, it's more of what the group eats most, since a sudden change of feed
+// can make an animal ill.
+fn source_for(plan: Plan, unit_weights: [Weight], group: Size, preferred: Size?) -> Size? {
+  spec barn = plan.shares.barn
+  claim match result {
+    some(feed) => can_supply(barn, unit_weights, group, feed)
+    none => every feed in 0..barn.stocks.size { not can_supply(barn, unit_weights, group, feed) }
+  }
+
+  if preferred is some(feed) and can_supply(plan.shares.barn, unit_weights, group, feed) {
+    return feed
+  }
+
+  eaten = plan.shares.amounts[group]
+  var best: Size? = none
+  for feed, weight in eaten {
+    if not can_supply(plan.shares.barn, unit_weights, group, feed) { continue }
+    if best is not some(other) or weight > eaten[other] { best = feed }
+  }
+
+  best
+}
+
+fn units_of(missing: [Weight], sources: [Size?], feed: Size, unit_weight: Weight) -> Int {
+  require missing.size == sources.size
+  claim is_rounded_up(result, unit_weight, exact_weight(missing, sources, feed))
+
+  var weight: Weight = 0
+  for group, source in sources {
+    invariant weight == range_list(0, group).sum(g => asked(missing, sources, g, feed))
+
+    if source == feed { weight += missing[group] }
+  }
+
+  if weight == 0 { 0 } else { weight.ceil_div(unit_weight) }
+}
+
+// The barn once the request has arrived.
+pub fn delivered(barn: Barn, request: Request, unit_weights: [Weight]) -> Barn {
+  require request.units.size == barn.stocks.size and unit_weights.size == barn.stocks.size
+  claim is_delivered(result, barn, request, unit_weights)
+
+  stocks = List<Weight>.filled_by(
+    barn.stocks.size,
+    feed => barn.stocks[feed] + request.units[feed] * unit_weights[feed],
+  )
+  Barn { ..barn, stocks }
+}
+
+pub spec fn is_delivered(
+  richer: Barn,
+  barn: Barn,
+  request: Request,
+  unit_weights: [Weight],
+) -> Bool {
+  richer.needs == barn.needs
+    and richer.suits == barn.suits
+    and richer.stocks.size == barn.stocks.size
+    and every feed, stock in richer.stocks {
+      stock == barn.stocks[feed] + request.units[feed] * unit_weights[feed]
+    }
+}
