@@ -1,7 +1,7 @@
 // The problem as plain numbers, and what it means to solve it. Groups and feeds are known here by
 // their positions. The spec functions are never run: they're the words that the claims are made of.
 
-// A weight, in thousandths of whichever unit the shelter uses.
+// A weight, in ten-thousandths of whichever unit the shelter uses.
 pub type Weight = Int where it >= 0
 
 // `needs` is what each whole group eats in a day, and `suits[group][feed]` is the coordinator's

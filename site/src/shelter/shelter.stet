@@ -1,0 +1,81 @@
+// What the coordinator has entered. This is also the form in which it's saved.
+import json { Json }
+import time { Date }
+import ../rules/barn { Barn, Weight }
+
+// These limits are far beyond any fairground. They keep every sum in range, and each plan quick.
+pub const max_number = 100_000
+pub const max_rows = 40
+
+pub type Hundredths = Decimal(2)
+pub type Number = Hundredths where 0 <= it <= 100_000
+pub type HeadCount = Int where 0 <= it <= max_number
+
+// A Number times a Number is a Weight, so nothing that's entered is ever rounded.
+pub const weight_scale = 10_000
+
+pub type Unit = lb | kg
+pub type Species = horse | pony | donkey | cattle | goat | sheep | llama | pig | poultry | other
+
+pub table Package | one: Str     | many: Str {
+  bale            | "bale"       | "bales"
+  round_bale      | "round bale" | "round bales"
+  bag             | "bag"        | "bags"
+  tub             | "tub"        | "tubs"
+}
+
+// A number is none while its field is blank, or has something that isn't a number.
+pub data Feed { key id: Int, name: Text, package: Package, count: Number?, unit_weight: Number? }
+
+// `may_eat` and `ask_for` have the ids of feeds.
+pub data Group {
+  key id: Int,
+  name: Text,
+  species: Species,
+  head: HeadCount?,
+  daily_need: Number?,
+  may_eat: List<Int> = [],
+  ask_for: Int? = none,
+}
+
+// The stock was counted before the first meal of `counted_on`, and `target` is the last day to
+// cover.
+pub data Shelter {
+  groups: List<Group> = [],
+  feeds: List<Feed> = [],
+  unit: Unit = :lb,
+  counted_on: Date,
+  target: Date,
+  next_id: Int = 0,
+}
+  where groups.size <= max_rows and feeds.size <= max_rows,
+    are_distinct(groups.map(group => group.id) + feeds.map(feed => feed.id), next_id),
+    // No mark is waiting for a feed that has yet to be added.
+    groups.all(group => group.may_eat.all(id => id < next_id))
+
+fn are_distinct(ids: [Int], next_id: Int) -> Bool {
+  ids.all(id => id < next_id and ids.count(other => other == id) == 1)
+}
+
+Shelter is Json
+
+// What the whole group eats in a day. It counts for nothing until both its numbers are in.
+pub fn Group.need(self) -> Weight { (@head else 0) * (@daily_need else 0).units * 100 }
+
+pub fn Feed.stock(self) -> Weight { (@count else 0).units * (@unit_weight else 0).units }
+
+pub fn Feed.weight_of_one(self) -> Weight { (@unit_weight else 0).units * 100 }
+
+pub fn Shelter.barn(self) -> Barn {
+  claim result.needs == @groups.map(group => group.need())
+  claim result.stocks == @feeds.map(feed => feed.stock())
+  claim every g, group in @groups {
+    every f, feed in @feeds { result.suits[g][f] == group.may_eat.has(feed.id) }
+  }
+
+  Barn {
+    needs: @groups.map(group => group.need()),
+    stocks: @feeds.map(feed => feed.stock()),
+    suits: @groups.map(group => @feeds.map(feed => group.may_eat.has(feed.id))),
+  }
+}

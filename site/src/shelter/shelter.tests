@@ -1,0 +1,22 @@
+import ./example { example }
+
+const day = Date { year: 2027, month: 8, day: 2 }
+
+test "head counts and bales become weights" {
+  barn = example(day).barn()
+  expect barn.needs == [760, 90, 180, 504].map(pounds => pounds * weight_scale)
+  expect barn.stocks == [6000, 2100, 1500, 600, 12_600].map(pounds => pounds * weight_scale)
+  expect barn.suits[3] == [true, false, false, false, true]
+}
+
+test "fractions are exact" {
+  feed = Feed { id: 0, name: "", package: :bag, count: 2.25, unit_weight: 22.68 }
+  expect feed.stock() == 510_300
+  expect Group { id: 0, name: "", species: :poultry, head: 7, daily_need: 0.11 }.need() == 7700
+}
+
+test "a shelter reads back as it was saved, unless two rows have one id" {
+  text = json.encode(example(day))
+  expect json.try_decode<Shelter>(text) == example(day)
+  expect json.try_decode<Shelter>(text.replace(`"id":6`, `"id":5`)) is none
+}
