@@ -1,7 +1,7 @@
 import time { Date }
 import ./shelter { Feed, Group, Shelter }
 
-// The shelter that a first visit shows. Its stock over its need would suggest 15 days, but the
+// The shelter that a first visit shows. Its stock over its need would suggest 14 days, but the
 // horses and goats can't touch the round bales.
 pub fn example(today: Date) -> Shelter {
   (grass, alfalfa, senior, pellets, rounds) = (0, 1, 2, 3, 4)

@@ -1,0 +1,51 @@
+// All that the page shows of how a barn's stock is shared, with the brief's rules claimed of it.
+import ./allotment { Allotment }
+import ./answer { days_left, ending_by, feeds_everyone }
+import ./barn { Barn, Weight }
+import ./plan { Days, Plan }
+import ./rations { rations_of }
+
+pub data Outlook {
+  plan: Plan,
+  days: Days?,
+  rations: Allotment,
+  // Which groups run short first, and which feeds they may eat.
+  is_short: List<Bool>,
+  is_scarce: List<Bool>,
+}
+
+pub fn outlook_of(barn: Barn) -> Outlook {
+  claim result.plan.shares.barn == barn and result.rations.barn == barn
+  claim result.days == days_left(result.plan)
+  claim (result.days is none) == every need in barn.needs { need == 0 }
+  claim if result.days is some(days) { feeds_everyone(barn, result.rations.amounts, days) }
+  claim if result.days is some(days) {
+    every other: List<List<Weight>> { not feeds_everyone(barn, other, days + 1) }
+  }
+
+  claim every group, days in result.plan.days {
+    result.is_short[group] == (days is not none and days == result.days)
+  }
+
+  plan = Plan(barn)
+  days = days_left(plan)
+  is_short = ending_by(plan, days else 0)
+  Outlook { plan, days, rations: rations_of(plan), is_short, is_scarce: barn.feeds_for(is_short) }
+}
+
+// What the groups that run short first need in a day, between them.
+pub fn Outlook.short_need(self) -> Weight { sum_chosen(@rations.barn.needs, @is_short) }
+
+// All the stock that those groups may eat.
+pub fn Outlook.scarce_stock(self) -> Weight { sum_chosen(@rations.barn.stocks, @is_scarce) }
+
+fn sum_chosen(weights: [Weight], chosen: [Bool]) -> Weight { chosen_of(weights, chosen).sum() }
+
+pub fn chosen_of<T: Copy + Owned>(items: [T], chosen: [Bool]) -> List<T> {
+  var kept = List<T>()
+  for at, item in items {
+    if chosen[at] { kept.push(item) }
+  }
+
+  kept
+}

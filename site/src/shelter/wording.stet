@@ -1,0 +1,47 @@
+// How names, weights and dates are written.
+import locale
+import time { Date }
+import ../rules/barn { Weight }
+import ./shelter { Feed, Group, Number, Package, Unit, weight_scale }
+
+pub fn group_name(group: Group) -> Text { name_or(group.name, "Unnamed group") }
+
+pub fn feed_name(feed: Feed) -> Text { name_or(feed.name, "Unnamed feed") }
+
+fn name_or(name: Str, fallback: Str) -> Text {
+  if name.is_blank() { fallback } else { name.trim() }
+}
+
+pub fn say_days(days: Int) -> Text { days.with_noun("day", "days") }
+
+// Writes a number as a person would, with no zeros trailing after the point.
+pub fn say_hundredths(hundredths: Int) -> Text {
+  (whole, part) = ((hundredths / 100).with_commas(), hundredths % 100)
+  if part == 0 { return whole }
+  if part % 10 == 0 { "{whole}.{part / 10}" } else { "{whole}.{part.zero_pad(2)}" }
+}
+
+expect say_hundredths(120_000) == "1,200"
+expect say_hundredths(250) == "2.5"
+expect say_hundredths(5) == "0.05"
+
+// Rounds to the nearest hundredth. Something is never shown as nothing.
+pub fn say_weight(weight: Weight, unit: Unit) -> Text {
+  hundredths = (weight + weight_scale / 200) / (weight_scale / 100)
+  if hundredths == 0 and weight > 0 { return "under 0.01 {unit.name}" }
+  "{say_hundredths(hundredths)} {unit.name}"
+}
+
+expect say_weight(12_345_650, :lb) == "1,234.57 lb"
+expect say_weight(1, :kg) == "under 0.01 kg"
+
+pub fn say_packages(hundredths: Int, package: Package) -> Text {
+  "{say_hundredths(hundredths)} {if hundredths == 100 { package.one } else { package.many }}"
+}
+
+// The date that's `days` after `start`. Its year is left out while that can't be mistaken.
+pub fn say_date(start: Date, days: Int = 0) -> Text {
+  date = start.plus_days(days) else return "the far future"
+  if days > 300 { return locale.date(date) }
+  "{locale.date(date, :short_weekday)}, {locale.date(date, :month_and_day)}"
+}

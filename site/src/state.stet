@@ -1,0 +1,12 @@
+// What the page knows, and all that follows from it.
+import locale
+import time { Date }
+import ./rules/outlook { outlook_of }
+import ./shelter/example { example }
+
+pub var today = local_date()
+pub var shelter = example(@today)
+
+pub live outlook = outlook_of(@shelter.barn())
+
+fn local_date() -> Date { locale.local_date(Clock.now()) else time.date(Clock.now()) }

@@ -1,0 +1,48 @@
+// The answer, who runs short first, and why.
+import icons { Icon }
+import locale
+import ../rules/outlook { Outlook, chosen_of }
+import ../shelter/shelter { Shelter }
+import ../shelter/wording { feed_name, group_name, say_date, say_days, say_weight }
+
+pub view Headline(shelter: Shelter, outlook: Outlook, days: Int) {
+  short = chosen_of(shelter.groups, outlook.is_short).map(group_name)
+
+  <section class="headline" aria-label="The answer">
+    <h2>
+      <strong class.long={days > 9999}>{days.with_commas()}</strong>
+      <span>
+        if days == 1 { " day of feed" } else { " days of feed" }
+      </span>
+    </h2>
+    <div>
+      <p class="through">
+        if days == 0 {
+          "There isn't enough to feed everyone on {say_date(shelter.counted_on)}."
+        } else {
+          "Everyone is fully fed through {say_date(shelter.counted_on, days: days - 1)}."
+        }
+      </p>
+      <p class="first">
+        <Icon name={icons.triangle_alert}/>
+        <span>"First to run short: " <b>{locale.list(short)}</b></span>
+      </p>
+      <p class="why">{reason(shelter, outlook, days)}</p>
+    </div>
+  </section>
+}
+
+// This is a sum that the reader can check by hand, and that shows why no other sharing would do
+// better.
+fn reason(shelter: Shelter, outlook: Outlook, days: Int) -> Text {
+  feeds = chosen_of(shelter.feeds, outlook.is_scarce).map(feed_name)
+  (need, stock, unit) = (outlook.short_need(), outlook.scarce_stock(), shelter.unit)
+  needs = "They need {say_weight(need, unit)} a day"
+  if feeds.is_empty() {
+    return "{needs}, and no feed is marked as suitable for them."
+  }
+
+  lack = say_weight((days + 1) * need - stock, unit)
+  "{needs}, and all that they may eat ({locale.list(feeds)}) comes to {say_weight(stock, unit)}. "
+    + "That's {lack} short of {say_days(days + 1)}."
+}
