@@ -1,0 +1,95 @@
+// Every way in which the coordinator can edit a shelter. Rows are named by their ids, so a change
+// to one that another tab has removed does nothing.
+import time { Date }
+import ./presets { FeedKind, new_feed, new_group }
+import ./shelter { Feed, Group, HeadCount, Number, Package, Shelter, Species, Unit, max_rows }
+
+pub type GroupChange =
+  | name(Text)
+  | head(HeadCount?)
+  | daily_need(Number?)
+  | mark(feed: Int, is_suitable: Bool)
+  | ask_for(feed: Int)
+
+pub type FeedChange = name(Text) | package(Package) | count(Number?) | unit_weight(Number?)
+
+pub type Change =
+  | add_group(Species)
+  | add_feed(FeedKind)
+  | group(id: Int, change: GroupChange)
+  | feed(id: Int, change: FeedChange)
+  | remove_group(id: Int)
+  | remove_feed(id: Int)
+  | unit(Unit)
+  | counted_on(Date)
+  | target(Date)
+
+spec fn is_marked(shelter: Shelter, group_id: Int, feed_id: Int) -> Bool {
+  any group in shelter.groups { group.id == group_id and group.may_eat.has(feed_id) }
+}
+
+pub fn changed(shelter: Shelter, change: Change) -> Shelter {
+  // Only the coordinator's tick makes a feed suitable for a group.
+  claim every group in result.groups {
+    every feed in group.may_eat {
+      is_marked(shelter, group.id, feed) or change == :group(group.id, :mark(feed, true))
+    }
+  }
+
+  (groups, feeds) = (shelter.groups, shelter.feeds)
+  match change {
+    :add_group(species) => with_new_group(shelter, species)
+    :add_feed(kind) => with_new_feed(shelter, kind)
+    :group(_, :mark(feed, _)) if not feeds.any(it => it.id == feed) => shelter
+    :group(id, what) => Shelter {
+      ..shelter,
+      groups: groups.map(it => if it.id == id { changed_group(it, what) } else { it }),
+    }
+    :feed(id, what) => Shelter {
+      ..shelter,
+      feeds: feeds.map(it => if it.id == id { changed_feed(it, what) } else { it }),
+    }
+    :remove_group(id) => Shelter { ..shelter, groups: groups.filter(it => it.id != id) }
+    :remove_feed(id) => Shelter {
+      ..shelter,
+      feeds: feeds.filter(it => it.id != id),
+      groups: groups.map(it => changed_group(it, :mark(id, false))),
+    }
+    :unit(unit) => Shelter { ..shelter, unit }
+    :counted_on(counted_on) => Shelter { ..shelter, counted_on }
+    :target(target) => Shelter { ..shelter, target }
+  }
+}
+
+fn with_new_group(shelter: Shelter, species: Species) -> Shelter {
+  if shelter.groups.size == max_rows { return shelter }
+  group = new_group(shelter.next_id, species, shelter.unit, shelter.groups.map(it => it.name))
+  Shelter { ..shelter, groups: shelter.groups + [group], next_id: shelter.next_id + 1 }
+}
+
+fn with_new_feed(shelter: Shelter, kind: FeedKind) -> Shelter {
+  if shelter.feeds.size == max_rows { return shelter }
+  feed = new_feed(shelter.next_id, kind, shelter.unit, shelter.feeds.map(it => it.name))
+  Shelter { ..shelter, feeds: shelter.feeds + [feed], next_id: shelter.next_id + 1 }
+}
+
+fn changed_group(group: Group, change: GroupChange) -> Group {
+  match change {
+    :name(name) => Group { ..group, name }
+    :head(head) => Group { ..group, head }
+    :daily_need(daily_need) => Group { ..group, daily_need }
+    :mark(feed, true) if group.may_eat.has(feed) => group
+    :mark(feed, true) => Group { ..group, may_eat: group.may_eat + [feed] }
+    :mark(feed, false) => Group { ..group, may_eat: group.may_eat.filter(id => id != feed) }
+    :ask_for(feed) => Group { ..group, ask_for: feed }
+  }
+}
+
+fn changed_feed(feed: Feed, change: FeedChange) -> Feed {
+  match change {
+    :name(name) => Feed { ..feed, name }
+    :package(package) => Feed { ..feed, package }
+    :count(count) => Feed { ..feed, count }
+    :unit_weight(unit_weight) => Feed { ..feed, unit_weight }
+  }
+}

@@ -1,0 +1,51 @@
+import ../rules/outlook { outlook_of }
+import ./example { example }
+
+const day = Date { year: 2027, month: 8, day: 2 }
+
+fn after(changes: [Change]) -> Shelter {
+  var shelter = example(day)
+  for change in changes { shelter = changed(shelter, change) }
+  shelter
+}
+
+test "a feed that takes a removed one's place inherits none of its marks" {
+  shelter = after([:remove_feed(4), :add_feed(:grain)])
+  expect shelter.barn().suits.all(row => not row[4])
+}
+
+test "a mark for a feed that has gone is ignored" {
+  expect after([:remove_feed(0), :group(6, :mark(0, true))]) == after([:remove_feed(0)])
+  expect after([:group(6, :mark(9, true))]) == example(day)
+}
+
+test "a new row starts with a usual weight in the shelter's unit, and a name of its own" {
+  group = after([:unit(:kg), :add_group(:goat)]).groups[4]
+  expect (group.name, group.head, group.daily_need) == ("Goats 2", none, 1.8)
+}
+
+test "a full list takes no more rows" {
+  shelter =
+    after(List.filled(50, Change.add_group(:pig)) + List.filled(50, Change.add_feed(:grain)))
+  expect (shelter.groups.size, shelter.feeds.size) == (max_rows, max_rows)
+}
+
+test "any run of changes leaves a shelter that can be planned for" (changes: List<Change>) {
+  shelter = after(changes)
+  expect outlook_of(shelter.barn()).plan.days.size == shelter.groups.size
+}
+
+test "a new kind of feed never shortens the days" (
+  changes: List<Change>,
+  count: Number,
+  eaters: [Bool; 4],
+) {
+  var shelter = after(changes)
+  (before, id) = (outlook_of(shelter.barn()).days, shelter.next_id)
+  shelter = changed(changed(shelter, :add_feed(:grain)), :feed(id, :count(count)))
+  for at, may_eat in eaters {
+    shelter = changed(shelter, :group(5 + at, :mark(id, may_eat)))
+  }
+
+  expect (outlook_of(shelter.barn()).days else 0) >= (before else 0)
+}
