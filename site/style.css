@@ -12,3 +12,13 @@
 }
 
 body { background: var(--ground); }
+
+/* Each feed keeps its color wherever it's shown. Red is kept for what runs short. */
+.feed-0 { --feed: #d19a1f; }
+.feed-1 { --feed: #5b9444; }
+.feed-2 { --feed: #8f6cc0; }
+.feed-3 { --feed: #2f97a0; }
+.feed-4 { --feed: #9a7552; }
+.feed-5 { --feed: #4a7fd0; }
+.feed-6 { --feed: #cc6b9c; }
+.feed-7 { --feed: #7d8791; }

@@ -2,11 +2,14 @@
 import locale
 import time { Date }
 import ./rules/outlook { outlook_of }
+import ./shelter/changes { Change, changed }
 import ./shelter/example { example }
 
 pub var today = local_date()
 pub var shelter = example(@today)
 
 pub live outlook = outlook_of(@shelter.barn())
+
+pub fn apply(change: Change) { @shelter = changed(@shelter, change) }
 
 fn local_date() -> Date { locale.local_date(Clock.now()) else time.date(Clock.now()) }

@@ -1,0 +1,131 @@
+// The card for one group of animals, and the one for a feed.
+import icons { Icon }
+import ../shelter/changes { FeedChange, GroupChange }
+import ../shelter/presets { animal }
+import ../shelter/shelter { Feed, Group, HeadCount, Number, Package }
+import ../shelter/wording { feed_name, group_name, say_weight }
+import ../state
+import ./number_field { NumberField }
+
+pub view GroupCard(group: Group) {
+  live name = group_name(group)
+
+  fn apply(change: GroupChange) { state.apply(:group(group.id, change)) }
+
+  <article class="entry" aria-label={@name}>
+    <header>
+      <span class="picture" aria-hidden="true">{animal(group.species).picture}</span>
+      <input
+        class="name"
+        aria-label="Name of {@name}"
+        placeholder="Name this group"
+        maxlength="40"
+        value={group.name}
+        on.input={apply(:name(value))}
+      />
+      <button
+        class="ghost icon small"
+        aria-label="Remove {@name}"
+        on.click={state.apply(:remove_group(group.id))}
+      >
+        <Icon name={icons.trash_2}/>
+      </button>
+    </header>
+    <div class="numbers">
+      <NumberField
+        id="count-{group.id}"
+        label="Head count"
+        aria-label="Head count of {@name}"
+        unit="head"
+        is_whole={true}
+        number={group.head.map(head => Number(head))}
+        on.change={apply(:head(value.map(number => HeadCount(number.units / 100))))}
+      />
+      <NumberField
+        label="Daily need"
+        aria-label="Daily need of {@name}"
+        unit="{state.shelter.unit.name} each"
+        number={group.daily_need}
+        on.change={apply(:daily_need(value))}
+      />
+      <p class="total">"Per day"<b>{say_weight(group.need(), state.shelter.unit)}</b></p>
+    </div>
+    <div class="marks" role="group" aria-label="Feeds for {@name}">
+      <span>"May eat"</span>
+      for at, feed in state.shelter.feeds {
+        <Mark class="feed-{at % 8}" group={group} feed={feed}>{feed_name(feed)}</Mark>
+      }
+      if state.shelter.feeds.is_empty() { <span>"nothing yet. Add some under Feed."</span> }
+    </div>
+  </article>
+}
+
+pub view FeedCard(feed: Feed, position: Int) {
+  live name = feed_name(feed)
+
+  fn apply(change: FeedChange) { state.apply(:feed(feed.id, change)) }
+
+  <article class="entry feed-{position % 8}" aria-label={@name}>
+    <header>
+      <span class="swatch"></span>
+      <input
+        class="name"
+        aria-label="Name of {@name}"
+        placeholder="Name this feed"
+        maxlength="40"
+        value={feed.name}
+        on.input={apply(:name(value))}
+      />
+      <select aria-label="{@name} comes in" value={feed.package} on.change={apply(:package(value))}>
+        for package in Package.all { <option value={package.name}>{package.many}</option> }
+      </select>
+      <button
+        class="ghost icon small"
+        aria-label="Remove {@name}"
+        on.click={state.apply(:remove_feed(feed.id))}
+      >
+        <Icon name={icons.trash_2}/>
+      </button>
+    </header>
+    <div class="numbers">
+      <NumberField
+        id="count-{feed.id}"
+        label="On hand"
+        aria-label="{@name} on hand"
+        unit={feed.package.many}
+        number={feed.count}
+        on.change={apply(:count(value))}
+      />
+      <NumberField
+        label="Weight"
+        aria-label="Weight of {@name}"
+        unit="{state.shelter.unit.name} each"
+        number={feed.unit_weight}
+        on.change={apply(:unit_weight(value))}
+      />
+      <p class="total">"In all"<b>{say_weight(feed.stock(), state.shelter.unit)}</b></p>
+    </div>
+    <div class="marks" role="group" aria-label="Animals for {@name}">
+      <span>"Suits"</span>
+      for group in state.shelter.groups {
+        <Mark group={group} feed={feed}>{group_name(group)}</Mark>
+      }
+      if state.shelter.groups.is_empty() { <span>"nobody yet. Add some under Animals."</span> }
+    </div>
+  </article>
+}
+
+// The same mark can be ticked from a group's card or from a feed's.
+view Mark(group: Group, feed: Feed, children: view(), ...span) {
+  <span ...>
+    <label class="mark">
+      <input
+        type="checkbox"
+        aria-label="{group_name(group)} may eat {feed_name(feed)}"
+        checked={group.may_eat.has(feed.id)}
+        on.change={state.apply(:group(group.id, :mark(feed.id, checked)))}
+      />
+      children()
+    </label>
+  </span>
+}
