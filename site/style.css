@@ -22,3 +22,18 @@ body { background: var(--ground); }
 .feed-5 { --feed: #4a7fd0; }
 .feed-6 { --feed: #cc6b9c; }
 .feed-7 { --feed: #7d8791; }
+
+.panel {
+  display: grid;
+  grid-template-columns: minmax(0, 1fr);
+  gap: 0.75rem;
+  padding: 1.125rem 1.5rem 1.25rem;
+  border: 1px solid var(--border);
+  border-radius: var(--card-radius);
+  background: var(--paper);
+}
+
+.panel > header { display: flex; flex-wrap: wrap; align-items: center; justify-content: space-between; gap: 0.5rem 1rem; }
+.panel h2 { margin: 0; font: 700 1.375rem var(--font-heading); }
+.panel p { margin: 0; }
+.panel hgroup p { color: var(--muted-foreground); }

@@ -1,6 +1,8 @@
 import icons { Icon }
+import widgets/tooltips
 import ./state
 import ./views/editor { Editor }
+import ./views/flows { Flows }
 import ./views/headline { Headline }
 
 view Page() {
@@ -13,8 +15,16 @@ view Page() {
       <div class="results">
         if state.outlook.days is some(days) {
           <Headline shelter={state.shelter} outlook={state.outlook} days={days}/>
+          <section class="panel" aria-label="Who eats what">
+            <hgroup>
+              <h2>"Who eats what"</h2>
+              <p>"Each feed is kept for the groups that would run short soonest without it."</p>
+            </hgroup>
+            <Flows shelter={state.shelter} outlook={state.outlook}/>
+          </section>
         }
       </div>
     </main>
+    <tooltips.Tooltips/>
   </div>
 }

@@ -1,0 +1,138 @@
+// Draws the flows from feed to animals. The labels are HTML, so they keep their size on any screen.
+import icons { Icon }
+import locale
+import ../rules/outlook { Outlook, chosen_of }
+import ../shelter/presets { animal }
+import ../shelter/shelter { Shelter }
+import ../shelter/wording { feed_name, group_name, say_days, say_weight }
+import ./flow_layout { Bar, Ribbon, lay_out }
+
+type Picked = feed(Size) | group(Size) | ribbon(feed: Size, group: Size)
+
+pub view Flows(shelter: Shelter, outlook: Outlook) {
+  var picked: Picked? = none
+  live layout = lay_out(outlook)
+
+  <div class="flows" style.height="{@layout.height}px" on.pointerleave={@picked = none}>
+    <ul class="feeds" aria-label="Feeds">
+      for bar in @layout.feeds {
+        <FeedBar
+          shelter={shelter}
+          outlook={outlook}
+          bar={bar}
+          on.pointerenter={@picked = :feed(bar.at)}
+          on.pointerleave={@picked = none}
+        />
+      }
+    </ul>
+    <svg
+      viewBox="0 0 100 {@layout.height}"
+      preserveAspectRatio="none"
+      role="group"
+      aria-label="Flows from feed to animals"
+    >
+      for ribbon in @layout.ribbons key (ribbon.feed, ribbon.group) {
+        label = describe(shelter, ribbon)
+        <path
+          class="feed-{ribbon.feed % 8}"
+          class.dim={not is_lit(ribbon, @picked)}
+          d={ribbon.path()}
+          role="img"
+          aria-label={label}
+          data-tip={label}
+          on.pointerenter={@picked = :ribbon(ribbon.feed, ribbon.group)}
+          on.pointerleave={@picked = none}
+        />
+      }
+    </svg>
+    <ul class="groups" aria-label="Groups">
+      for bar in @layout.groups {
+        <GroupBar
+          shelter={shelter}
+          outlook={outlook}
+          bar={bar}
+          on.pointerenter={@picked = :group(bar.at)}
+          on.pointerleave={@picked = none}
+        />
+      }
+    </ul>
+  </div>
+  for at, group in shelter.groups {
+    withheld = withheld_from(shelter, outlook, at)
+    if not withheld.is_empty() {
+      <p class="withheld">
+        <Icon name={icons.hand}/>
+        <span>
+          "Keep "
+          <b>{locale.list(withheld)}</b>
+          " from "
+          <b>{group_name(group)}</b>
+          ", to save it for those who run short first."
+        </span>
+      </p>
+    }
+  }
+}
+
+// The feeds that a group may eat, but that are kept for the groups that run short first.
+fn withheld_from(shelter: Shelter, outlook: Outlook, group: Size) -> List<Text> {
+  if outlook.is_short[group] or outlook.plan.days[group] is none { return [] }
+  barn = outlook.rations.barn
+  is_withheld = List.filled_by(
+    barn.stocks.size,
+    feed => outlook.is_scarce[feed] and barn.suits[group][feed] and barn.stocks[feed] > 0,
+  )
+  chosen_of(shelter.feeds, is_withheld).map(feed_name)
+}
+
+view FeedBar(shelter: Shelter, outlook: Outlook, bar: Bar, ...li) {
+  (stock, left) = (outlook.rations.barn.stocks[bar.at], outlook.rations.left(bar.at))
+
+  <li class="feed-{bar.at % 8}" style.top="{bar.top}px" style.height="{bar.height}px" ...>
+    <div class="words">
+      <b>{feed_name(shelter.feeds[bar.at])}</b>
+      <small>
+        {say_weight(stock, shelter.unit)}
+        if left > 0 {
+          <span class="more">", {say_weight(left, shelter.unit)} spare"</span>
+        }
+      </small>
+    </div>
+    <div class="bar"><div style.height="{100.0 * F64(stock - left) / F64(stock)}%"></div></div>
+  </li>
+}
+
+view GroupBar(shelter: Shelter, outlook: Outlook, bar: Bar, ...li) {
+  group = shelter.groups[bar.at]
+
+  <li
+    class.short={outlook.is_short[bar.at]}
+    style.top="{bar.top}px"
+    style.height="{bar.height}px"
+    ...
+  >
+    <div class="bar"></div>
+    <span class="picture" aria-hidden="true">{animal(group.species).picture}</span>
+    <div class="words">
+      <b>{group_name(group)}</b>
+      <small>
+        <span class="more">"{say_weight(outlook.rations.total(bar.at), shelter.unit)} for "</span>
+        <span class="days">{say_days(outlook.plan.days[bar.at] else 0)}</span>
+      </small>
+    </div>
+  </li>
+}
+
+fn describe(shelter: Shelter, ribbon: Ribbon) -> Text {
+  (feed, group) = (shelter.feeds[ribbon.feed], shelter.groups[ribbon.group])
+  "{feed_name(feed)} to {group_name(group)}: {say_weight(ribbon.weight, shelter.unit)}"
+}
+
+fn is_lit(ribbon: Ribbon, picked: Picked?) -> Bool {
+  match picked {
+    none => true
+    some(:feed(feed)) => ribbon.feed == feed
+    some(:group(group)) => ribbon.group == group
+    some(:ribbon(feed, group)) => ribbon.feed == feed and ribbon.group == group
+  }
+}

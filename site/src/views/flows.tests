@@ -1,0 +1,69 @@
+import test_tabs { BrowserTab, css, open_tab, role, wait }
+
+with test_tabs
+
+fn ribbons(tab: BrowserTab) -> List<Text> {
+  List.filled_by(
+    tab.count(css(".flows path")),
+    at => tab.name_of(css(".flows path:nth-of-type({at + 1})")),
+  )
+}
+
+test "the drawing has the example's flows, with the shortest group at the top" {
+  tab = open_tab("/")
+  expect tab.texts(css(".groups b")) == ["Horses", "Goats", "Senior horses", "Cattle"]
+  expect tab.texts(css(".groups small")) == [
+    "6,840 lb for 9 days",
+    "1,620 lb for 9 days",
+    "1,440 lb for 16 days",
+    "12,600 lb for 25 days",
+  ]
+  expect tab.texts(css(".groups .short b")) == ["Horses", "Goats"]
+  expect tab.texts(css(".feeds b"))
+    == ["Grass hay", "Alfalfa", "Goat pellets", "Senior feed", "Cow hay"]
+  expect tab.texts(css(".feeds small"))
+    == ["6,000 lb", "2,100 lb, 240 lb spare", "600 lb", "1,500 lb, 60 lb spare", "12,600 lb"]
+  expect ribbons(tab) == [
+    "Grass hay to Horses: 6,000 lb",
+    "Alfalfa to Horses: 840 lb",
+    "Alfalfa to Goats: 1,020 lb",
+    "Goat pellets to Goats: 600 lb",
+    "Senior feed to Senior horses: 1,440 lb",
+    "Cow hay to Cattle: 12,600 lb",
+  ]
+}
+
+test "a feed that suits nobody has no ribbon, and is all spare" {
+  tab = open_tab("/")
+  tab.click("Goats may eat Goat pellets")
+  expect not ribbons(tab).any(ribbon => ribbon.starts_with("Goat pellets"))
+  expect tab.texts(css(".feeds small")).last() == "600 lb, 600 lb spare"
+}
+
+test "it says which feed to keep from whom" {
+  tab = open_tab("/")
+  expect tab.texts(css(".withheld"))
+    == ["Keep Grass hay from Cattle, to save it for those who run short first."]
+  tab.click("Cattle may eat Grass hay")
+  expect tab.count(css(".withheld")) == 0
+}
+
+test "pointing at a group picks out its ribbons" {
+  tab = open_tab("/")
+  tab.hover(css(".groups b", text: "Senior horses"))
+  expect tab.name_of(css(".flows path:not(.dim)")) == "Senior feed to Senior horses: 1,440 lb"
+  tab.hover(css("h1"))
+  expect tab.count(css(".flows path.dim")) == 0
+}
+
+test "a ribbon meets its two bars on the screen" {
+  tab = open_tab("/")
+  wait(1s)
+  ribbon = tab.bounding_box(role(:img, "Cow hay to Cattle: 12,600 lb"))
+  from = tab.bounding_box(css(".feeds li:last-child .bar"))
+  to = tab.bounding_box(css(".groups li:last-child .bar"))
+  expect (ribbon.y - min(from.y, to.y)).abs() < 2.0
+  expect (ribbon.x - from.x - from.width).abs() < 6.0
+    and (ribbon.x + ribbon.width - to.x).abs() < 6.0
+  expect (from.height - to.height).abs() < 1.0
+}
