@@ -1,0 +1,77 @@
+// The request for a shelter's target date, and how things would stand once it had arrived.
+import ../rules/barn { Weight }
+import ../rules/outlook { Outlook, chosen_of, outlook_of }
+import ../rules/plan { Days, Plan }
+import ../rules/request { Request, delivered, is_delivered, is_request, request_for }
+import ../rules/request_proofs { the_request_is_enough }
+import ./shelter { Shelter }
+
+pub const max_target_days = 366
+
+pub type TargetProblem = before_the_count | too_far
+
+// The day of the count and the target date both have to be fed.
+pub fn target_days(shelter: Shelter) -> Days {
+  days = Int(shelter.target.day_number()) - Int(shelter.counted_on.day_number()) + 1
+  if days < 1 { fail TargetProblem.before_the_count }
+  if days > max_target_days { fail TargetProblem.too_far }
+  days
+}
+
+pub data Supply { target: Days, unit_weights: List<Weight>, request: Request, after: Outlook }
+
+pub fn supply_for(shelter: Shelter, plan: Plan, target: Days) -> Supply {
+  claim is_request(result.request, plan, target, result.unit_weights)
+  claim is_delivered(
+    result.after.rations.barn, plan.shares.barn, result.request, result.unit_weights,
+  )
+  claim if every group, weight in result.request.missing {
+    weight == 0 or result.request.sources[group] is not none
+  } {
+    (result.after.days else target) >= target
+  }
+
+  unit_weights = shelter.feeds.map(feed => feed.weight_of_one())
+  preferred = shelter.groups.map(group => position_of(shelter, group.ask_for))
+  request = request_for(plan, target, unit_weights, preferred)
+  after = outlook_of(delivered(plan.shares.barn, request, unit_weights))
+  prove if every group, weight in request.missing {
+    weight == 0 or request.sources[group] is not none
+  } {
+    (after.days else target) >= target
+  } by {
+    the_request_is_enough(plan, target, unit_weights, request, after.plan)
+  }
+
+  Supply { target, unit_weights, request, after }
+}
+
+fn position_of(shelter: Shelter, feed_id: Int?) -> Size? {
+  Size(try shelter.feeds.find_where(feed => feed_id == feed.id))
+}
+
+// One feed to ask for. `due` is how many days the first of its groups can wait for it.
+pub data Line { key feed: Size, units: Int, weight: Weight, is_for: List<Bool>, due: Days }
+
+// The most urgent line is first.
+pub fn Supply.lines(self, plan: Plan) -> List<Line> {
+  var lines = List<Line>()
+  for feed, units in @request.units {
+    is_for = List.filled_by(
+      plan.days.size,
+      group => @request.missing[group] > 0 and @request.sources[group] == feed,
+    )
+    due = chosen_of(plan.days, is_for).filter_map(days => days).min() else continue
+    lines.push(Line { feed, units, weight: units * @unit_weights[feed], is_for, due })
+  }
+
+  lines.sorted_by(line => line.due)
+}
+
+// Says, of each group, whether it lacks feed and has none that can be asked for.
+pub fn Supply.stranded(self) -> List<Bool> {
+  List.filled_by(
+    @request.missing.size,
+    group => @request.missing[group] > 0 and @request.sources[group] is none,
+  )
+}

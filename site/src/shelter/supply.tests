@@ -1,0 +1,39 @@
+import time { Date }
+import ./changes { Change, changed }
+import ./example { example }
+import ./shelter { Hundredths, Number }
+
+const day = Date { year: 2027, month: 8, day: 2 }
+
+fn days_through(year: Int, month: Int, date: Int) -> Days {
+  target_days(Shelter {
+    counted_on: day,
+    target: Date.of(year, month, date) else panic("no such date"),
+  })
+}
+
+expect days_through(2027, 8, 2) == 1
+expect days_through(2027, 9, 1) == 31
+expect days_through(2028, 8, 1) == 366
+expect days_through(2028, 8, 2) fails TargetProblem.too_far
+expect days_through(2027, 8, 1) fails TargetProblem.before_the_count
+
+test "typing in the lines as new stock reaches the target, and leaves nothing to request" (
+  changes: List<Change>,
+  days: u8,
+) {
+  var shelter = example(day)
+  for change in changes { shelter = changed(shelter, change) }
+  plan = Plan(shelter.barn())
+  supply = supply_for(shelter, plan, days)
+  if supply.stranded().has(true) { return }
+  for line in supply.lines(plan) {
+    feed = shelter.feeds[line.feed]
+    count = Number.of(Hundredths.units((feed.count else 0).units + line.units * 100)) else return
+    shelter = changed(shelter, :feed(feed.id, :count(count)))
+  }
+
+  new_plan = Plan(shelter.barn())
+  expect new_plan.days.all(lasts => (lasts else days) >= days)
+  expect supply_for(shelter, new_plan, days).lines(new_plan).is_empty()
+}
