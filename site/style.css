@@ -8,6 +8,7 @@
   --ground: light-dark(#f5efe3, #171310);
   --paper: light-dark(#fffdf8, #231d19);
   --short: light-dark(#b8330f, #ff9570);
+  --later: light-dark(#d9892b, #e5a250);
   --enough: light-dark(#3c7345, #86c48d);
 }
 
@@ -37,3 +38,6 @@ body { background: var(--ground); }
 .panel h2 { margin: 0; font: 700 1.375rem var(--font-heading); }
 .panel p { margin: 0; }
 .panel hgroup p { color: var(--muted-foreground); }
+
+label.inline { display: flex; flex-wrap: wrap; align-items: center; gap: 0.25rem 0.5rem; font-weight: 400; }
+label.inline > :is(input, select) { width: auto; font-weight: 600; }

@@ -1,9 +1,9 @@
 import icons { Icon }
+import widgets/toasts
 import widgets/tooltips
 import ./state
 import ./views/editor { Editor }
-import ./views/flows { Flows }
-import ./views/headline { Headline }
+import ./views/results { Results }
 
 view Page() {
   <div class="page">
@@ -13,18 +13,10 @@ view Page() {
     <main class="desk">
       <div class="entries"><Editor/></div>
       <div class="results">
-        if state.outlook.days is some(days) {
-          <Headline shelter={state.shelter} outlook={state.outlook} days={days}/>
-          <section class="panel" aria-label="Who eats what">
-            <hgroup>
-              <h2>"Who eats what"</h2>
-              <p>"Each feed is kept for the groups that would run short soonest without it."</p>
-            </hgroup>
-            <Flows shelter={state.shelter} outlook={state.outlook}/>
-          </section>
-        }
+        if state.outlook.days is some(days) { <Results days={days}/> }
       </div>
     </main>
+    <toasts.ToastList/>
     <tooltips.Tooltips/>
   </div>
 }

@@ -4,11 +4,13 @@ import time { Date }
 import ./rules/outlook { outlook_of }
 import ./shelter/changes { Change, changed }
 import ./shelter/example { example }
+import ./shelter/supply { target_days }
 
 pub var today = local_date()
 pub var shelter = example(@today)
 
 pub live outlook = outlook_of(@shelter.barn())
+pub live target: Int? = some(target_days(@shelter)) catch _ { none }
 
 pub fn apply(change: Change) { @shelter = changed(@shelter, change) }
 

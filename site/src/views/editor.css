@@ -3,6 +3,7 @@
 .top > :global([role="tablist"]) { flex: 1; }
 
 .rows {
+  flex: 1;
   display: grid;
   grid-template-columns: minmax(0, 1fr);
   gap: 0.625rem;
@@ -19,4 +20,13 @@
   border-radius: var(--card-radius);
   color: var(--muted-foreground);
   text-align: center;
+}
+
+.settings {
+  display: flex;
+  flex-wrap: wrap;
+  justify-content: space-between;
+  gap: 0.5rem;
+  padding-block: 0.625rem;
+  border-top: 1px solid var(--border);
 }

@@ -2,9 +2,10 @@
 import icons { Icon }
 import widgets/menus
 import widgets/tabs
+import widgets/toasts
 import ../shelter/changes { Change }
 import ../shelter/presets { FeedKind, animal }
-import ../shelter/shelter { Species, max_rows }
+import ../shelter/shelter { Species, Unit, max_rows }
 import ../state
 import ./cards { FeedCard, GroupCard }
 
@@ -44,7 +45,33 @@ pub view Editor() {
         </Hint>
       }
     </tabs.Panel>
+    <Settings/>
   </aside>
+}
+
+view Settings() {
+  fn set_unit(unit: Unit) {
+    state.apply(:unit(unit))
+    toasts.show("Weights are now labeled {unit.name}. The numbers haven't been converted.")
+  }
+
+  <div class="settings">
+    <label class="inline">
+      "Stock counted"
+      <input
+        type="date"
+        required
+        value={state.shelter.counted_on}
+        on.change={state.apply(:counted_on(value))}
+      />
+    </label>
+    <label class="inline">
+      "Weights in"
+      <select value={state.shelter.unit} on.change={set_unit(value)}>
+        for unit in Unit.all { <option value={unit.name}>{unit.name}</option> }
+      </select>
+    </label>
+  </div>
 }
 
 view Hint(rows: Int, children: view()) {

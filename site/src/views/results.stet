@@ -1,0 +1,52 @@
+// Everything that's worked out from the entries, from the answer down.
+import ../shelter/supply { max_target_days, target_days }
+import ../state
+import ./flows { Flows }
+import ./headline { Headline }
+import ./runway { Runway }
+
+pub view Results(days: Int) {
+  <Headline shelter={state.shelter} outlook={state.outlook} days={days}/>
+  <Sharing/>
+  <Target/>
+}
+
+view Sharing() {
+  <section class="panel" aria-label="Who eats what">
+    <hgroup>
+      <h2>"Who eats what"</h2>
+      <p>"Each feed goes to the groups that would run short soonest without it."</p>
+    </hgroup>
+    <Flows shelter={state.shelter} outlook={state.outlook}/>
+  </section>
+}
+
+view Target() {
+  <section class="panel" aria-label="How long each group lasts">
+    <header>
+      <h2>"How long each group lasts"</h2>
+      <label class="inline">
+        "Feed everyone through"
+        <input
+          type="date"
+          required
+          value={state.shelter.target}
+          on.change={state.apply(:target(value))}
+        />
+      </label>
+    </header>
+    if target_problem() is some(problem) { <p class="alert warning" role="alert">{problem}</p> }
+    <Runway shelter={state.shelter} outlook={state.outlook} target={state.target}/>
+  </section>
+}
+
+fn target_problem() -> Text? {
+  _ = target_days(state.shelter) catch problem {
+    return match problem {
+      :before_the_count => "That date is before the stock was counted. Choose a later one."
+      :too_far => "Choose a date within {max_target_days} days of the count."
+    }
+  }
+
+  none
+}
