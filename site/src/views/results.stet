@@ -3,12 +3,16 @@ import ../shelter/supply { max_target_days, target_days }
 import ../state
 import ./flows { Flows }
 import ./headline { Headline }
+import ./request_panel { RequestPanel }
 import ./runway { Runway }
 
 pub view Results(days: Int) {
   <Headline shelter={state.shelter} outlook={state.outlook} days={days}/>
   <Sharing/>
   <Target/>
+  if state.supply is some(supply) {
+    <RequestPanel shelter={state.shelter} plan={state.outlook.plan} supply={supply}/>
+  }
 }
 
 view Sharing() {

@@ -1,0 +1,99 @@
+// What to ask for, and the choice of feed for each group that lacks some.
+import icons { Icon }
+import widgets/toasts
+import ../rules/plan { Plan }
+import ../rules/request { can_supply }
+import ../shelter/message { request_message, say_due, say_groups, say_order, say_size }
+import ../shelter/shelter { Shelter }
+import ../shelter/supply { Supply }
+import ../shelter/wording { feed_name, group_name, say_date, say_weight }
+import ../state
+
+pub view RequestPanel(shelter: Shelter, plan: Plan, supply: Supply) {
+  live missing = supply.request.missing.sum()
+  live through = say_date(shelter.counted_on, days: supply.target - 1)
+
+  <section class="panel request" aria-label="What to request">
+    <header>
+      <hgroup>
+        <h2>"What to request"</h2>
+        if @missing > 0 {
+          <p>
+            "Feeding everyone through {@through} takes {say_weight(@missing, shelter.unit)} more."
+          </p>
+        }
+      </hgroup>
+      if @missing > 0 {
+        <button
+          class="primary screen-only"
+          on.click={copy_text(request_message(shelter, plan, supply))}
+        >
+          <Icon name={icons.clipboard_copy}/>"Copy the request"
+        </button>
+      }
+    </header>
+    if @missing == 0 {
+      <p class="covered">
+        <Icon name={icons.circle_check}/>
+        "Nothing. What's on hand feeds everyone through {@through}."
+      </p>
+    } else {
+      <ul class="lines">
+        for line in supply.lines(plan) {
+          <li class="feed-{line.feed % 8}">
+            <strong>{say_order(shelter, line)}</strong>
+            <span>"{say_size(shelter, line)}, for {say_groups(shelter, line.is_for)}"</span>
+            <span class="due">"Needed {say_due(shelter, line)}"</span>
+          </li>
+        }
+      </ul>
+      <ul class="lacks">
+        for at, group in shelter.groups {
+          if supply.request.missing[at] > 0 {
+            <Lack shelter={shelter} plan={plan} supply={supply} at={at}/>
+          }
+        }
+      </ul>
+    }
+  </section>
+}
+
+view Lack(shelter: Shelter, plan: Plan, supply: Supply, at: Size) {
+  live group = shelter.groups[at]
+  live name = group_name(@group)
+
+  <li>
+    <span><b>{@name}</b>": {say_weight(supply.request.missing[at], shelter.unit)} short"</span>
+    if supply.request.sources[at] is some(source) {
+      <label class="inline">
+        "Feed to ask for"
+        <select
+          aria-label="Feed to ask for {@name}"
+          value={shelter.feeds[source].id}
+          on.change={state.apply(:group(@group.id, :ask_for(value)))}
+        >
+          for place, feed in shelter.feeds {
+            if can_supply(plan.shares.barn, supply.unit_weights, at, place) {
+              <option value={feed.id}>{feed_name(feed)}</option>
+            }
+          }
+        </select>
+      </label>
+    } else {
+      <span class="stranded">"Not covered. Tick a feed for them, and give it a weight."</span>
+    }
+  </li>
+}
+
+action copy_text(text: Text) {
+  skip if running
+
+  if await Clipboard.write(text) {
+    toasts.show("The request is copied, ready to paste into a message.", kind: :success)
+  } else {
+    toasts.show(
+      "This browser wouldn't copy it. Select the request and copy it by hand.",
+      kind: :error,
+    )
+  }
+}

@@ -1,0 +1,62 @@
+import test_tabs { BrowserTab, css, open_tab }
+
+with test_tabs
+
+fn orders(tab: BrowserTab) -> List<Text> { tab.texts(css(".lines strong")) }
+
+test "the example's request agrees with a sum done by hand" {
+  tab = open_tab("/")
+
+  // Over 21 days the horses and goats lack 21 × 940 − 8,700, and the seniors 21 × 90 − 1,500.
+  expect tab.is_visible("Feeding everyone through Sun, Mar 21 takes 11,430 lb more.")
+
+  // The 240 lb that's spare after nine days is counted toward the horses' tenth.
+  expect tab.texts(css(".lacks li > span"))
+    == ["Horses: 8,880 lb short", "Senior horses: 390 lb short", "Goats: 2,160 lb short"]
+  expect tab.texts(css(".lines li > *")) == [
+    "178 bales of Grass hay",
+    "8,900 lb at 50 lb each, for Horses",
+    "Needed before feeding on Wed, Mar 10",
+    "36 bales of Alfalfa",
+    "2,160 lb at 60 lb each, for Goats",
+    "Needed before feeding on Wed, Mar 10",
+    "8 bags of Senior feed",
+    "400 lb at 50 lb each, for Senior horses",
+    "Needed before feeding on Wed, Mar 17",
+  ]
+}
+
+test "groups that ask for the same feed share a line, and entering it reaches the target" {
+  tab = open_tab("/")
+  expect tab.texts(css(".lacks li:last-child option")) == ["Grass hay", "Alfalfa", "Goat pellets"]
+  tab.type("Feed to ask for Goats", "Grass hay")
+  expect orders(tab) == ["221 bales of Grass hay", "8 bags of Senior feed"]  // 11,040 ÷ 50
+  tab.click("Feed (5)")
+  tab.type("Senior feed on hand", "38")
+  tab.type("Grass hay on hand", "340")
+  expect orders(tab) == ["1 bale of Grass hay"]
+  tab.type("Grass hay on hand", "341")
+  expect tab.texts(css(".headline h2")) == ["21 days of feed"]
+  expect tab.is_visible("Nothing. What's on hand feeds everyone through Sun, Mar 21.")
+}
+
+test "a feed that's no longer suitable isn't asked for, even if it was chosen" {
+  tab = open_tab("/")
+  tab.type("Feed to ask for Goats", "Goat pellets")
+  expect orders(tab).has("44 bags of Goat pellets")
+  tab.click("Goats may eat Goat pellets")
+  expect not orders(tab).any(order => order.contains("Goat pellets"))
+}
+
+test "the copied request has every line, and any group that no feed is marked for" {
+  tab = open_tab("/")
+  tab.type("Feed to ask for Goats", "Grass hay")
+  tab.click("Senior horses may eat Senior feed")
+  expect tab.is_visible("Not covered. Tick a feed for them, and give it a weight.")
+  tab.click("Copy the request")
+  expect tab.copied() == """
+    Feed request, to last through Sun, Mar 21:
+    - 221 bales of Grass hay (11,050 lb at 50 lb each) for Horses and Goats, needed before feeding on Wed, Mar 10
+    - 1,890 lb of a feed that suits Senior horses
+    """
+}
