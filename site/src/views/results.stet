@@ -5,6 +5,7 @@ import ./flows { Flows }
 import ./headline { Headline }
 import ./request_panel { RequestPanel }
 import ./runway { Runway }
+import ./sheet { Sheet }
 
 pub view Results(days: Int) {
   <Headline shelter={state.shelter} outlook={state.outlook} days={days}/>
@@ -13,6 +14,7 @@ pub view Results(days: Int) {
   if state.supply is some(supply) {
     <RequestPanel shelter={state.shelter} plan={state.outlook.plan} supply={supply}/>
   }
+  <Sheet shelter={state.shelter} outlook={state.outlook}/>
 }
 
 view Sharing() {
