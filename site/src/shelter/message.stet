@@ -22,7 +22,7 @@ pub fn say_groups(shelter: Shelter, chosen: [Bool]) -> Text {
 }
 
 pub fn say_due(shelter: Shelter, line: Line) -> Text {
-  "before feeding on {say_date(shelter.counted_on, days: line.due)}"
+  "first thing {say_date(shelter.counted_on, days: line.due)}"
 }
 
 pub fn request_message(shelter: Shelter, plan: Plan, supply: Supply) -> Text {

@@ -67,3 +67,17 @@ test "a ribbon meets its two bars on the screen" {
     and (ribbon.x + ribbon.width - to.x).abs() < 6.0
   expect (from.height - to.height).abs() < 1.0
 }
+
+test "the request can be previewed, without changing the answer" {
+  tab = open_tab("/")
+  tab.click("With the request")
+  expect tab.texts(css(".groups .days")) == ["21 days", "21 days", "21 days", "25 days"]
+  expect tab.texts(css(".feeds small"))[0].starts_with("14,900 lb")  // 120 + 178 bales
+  expect tab.texts(css(".headline h2")) == ["9 days of feed"]
+
+  // With nothing to request, there's nothing to preview.
+  tab.type("Feed everyone through", "2027-03-05")
+  tab.press("enter")
+  expect not tab.is_visible("With the request")
+  expect tab.texts(css(".groups .days")) == ["9 days", "9 days", "16 days", "25 days"]
+}

@@ -16,13 +16,13 @@ test "the example's request agrees with a sum done by hand" {
   expect tab.texts(css(".lines li > *")) == [
     "178 bales of Grass hay",
     "8,900 lb at 50 lb each, for Horses",
-    "Needed before feeding on Wed, Mar 10",
+    "Needed first thing Wed, Mar 10",
     "36 bales of Alfalfa",
     "2,160 lb at 60 lb each, for Goats",
-    "Needed before feeding on Wed, Mar 10",
+    "Needed first thing Wed, Mar 10",
     "8 bags of Senior feed",
     "400 lb at 50 lb each, for Senior horses",
-    "Needed before feeding on Wed, Mar 17",
+    "Needed first thing Wed, Mar 17",
   ]
 }
 
@@ -56,7 +56,7 @@ test "the copied request has every line, and any group that no feed is marked fo
   tab.click("Copy the request")
   expect tab.copied() == """
     Feed request, to last through Sun, Mar 21:
-    - 221 bales of Grass hay (11,050 lb at 50 lb each) for Horses and Goats, needed before feeding on Wed, Mar 10
+    - 221 bales of Grass hay (11,050 lb at 50 lb each) for Horses and Goats, needed first thing Wed, Mar 10
     - 1,890 lb of a feed that suits Senior horses
     """
 }

@@ -18,12 +18,38 @@ pub view Results(days: Int) {
 }
 
 view Sharing() {
+  var wants_preview = false
+  live delivery = if state.supply is some(supply) and supply.request.units.any(units => units > 0) {
+    some(supply.after)
+  } else {
+    none
+  }
+
   <section class="panel" aria-label="Who eats what">
-    <hgroup>
-      <h2>"Who eats what"</h2>
-      <p>"Each feed goes to the groups that would run short soonest without it."</p>
-    </hgroup>
-    <Flows shelter={state.shelter} outlook={state.outlook}/>
+    <header>
+      <hgroup>
+        <h2>"Who eats what"</h2>
+        if @wants_preview and @delivery is not none {
+          <p>"How the stock would be shared if the request were already here."</p>
+        } else {
+          <p>"Each feed goes to the groups that would run short soonest without it."</p>
+        }
+      </hgroup>
+      if @delivery is not none {
+        <div class="segmented screen-only" role="group" aria-label="Stock to draw">
+          <button aria-pressed={not @wants_preview} on.click={@wants_preview = false}>
+            "On hand"
+          </button>
+          <button aria-pressed={@wants_preview} on.click={@wants_preview = true}>
+            "With the request"
+          </button>
+        </div>
+      }
+    </header>
+    <Flows
+      shelter={state.shelter}
+      outlook={if @wants_preview and @delivery is some(after) { after } else { state.outlook }}
+    />
   </section>
 }
 
