@@ -4,11 +4,13 @@ import widgets/tooltips
 import ./state
 import ./views/editor { Editor }
 import ./views/results { Results }
+import ./views/toolbar { Toolbar }
 
 view Page() {
   <div class="page">
     <header class="bar">
       <h1><Icon name={icons.wheat}/>"Days of Feed Left"</h1>
+      <Toolbar/>
     </header>
     <main class="desk">
       <div class="entries"><Editor/></div>

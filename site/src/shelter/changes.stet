@@ -93,3 +93,22 @@ fn changed_feed(feed: Feed, change: FeedChange) -> Feed {
     :unit_weight(unit_weight) => Feed { ..feed, unit_weight }
   }
 }
+
+// Whether both changes were typed into one field.
+pub fn is_same_field(a: Change, b: Change) -> Bool {
+  field = field_of(a) else return false
+  field_of(b) == field
+}
+
+// A field is known by the change that would clear it.
+fn field_of(change: Change) -> Change? {
+  match change {
+    :group(id, :name(_)) => :group(id, :name(""))
+    :group(id, :head(_)) => :group(id, :head(none))
+    :group(id, :daily_need(_)) => :group(id, :daily_need(none))
+    :feed(id, :name(_)) => :feed(id, :name(""))
+    :feed(id, :count(_)) => :feed(id, :count(none))
+    :feed(id, :unit_weight(_)) => :feed(id, :unit_weight(none))
+    else => none
+  }
+}

@@ -1,0 +1,60 @@
+import test_tabs { BrowserTab, css, open_tab, wait }
+
+with test_tabs
+
+fn days(tab: BrowserTab) -> Text { tab.texts(css(".headline h2 strong")).join("") }
+
+test "what's entered is still there after a reload" {
+  tab = open_tab("/")
+  tab.type("Head count of Horses", "60")
+  tab.type("Name of Horses", "Barn A")
+  tab.reload()
+  expect (tab.value("Head count of Barn A"), days(tab)) == ("60", "6")
+}
+
+test "Undo takes back a whole number at a time, and a removed feed with its marks" {
+  tab = open_tab("/")
+  expect tab.is_disabled("Undo")
+  tab.type("Head count of Horses", "126")  // 8,100 ÷ 2,520
+  tab.click("Feed (5)")
+  tab.click("Remove Grass hay")
+  expect days(tab) == "0"
+  tab.click("Undo")
+  expect days(tab) == "3" and tab.is_checked("Cattle may eat Grass hay")
+  tab.click("Animals (195)")
+  tab.click("Undo")
+  expect (tab.value("Head count of Horses"), days(tab)) == ("38", "9")
+  expect tab.is_disabled("Undo")
+  tab.click("Redo")
+  expect (tab.value("Head count of Horses"), days(tab)) == ("126", "3")
+}
+
+test "Undo replaces text that couldn't be read" {
+  tab = open_tab("/")
+  tab.type("Daily need of Goats", "lots")
+  tab.click("Undo")
+  expect tab.value("Daily need of Goats") == "4" and tab.count(css(".field-error")) == 0
+}
+
+test "two tabs keep each other's changes, and neither can undo the other's" {
+  (first, second) = (open_tab("/"), open_tab("/"))
+  first.type("Head count of Horses", "60")
+  second.type("Head count of Goats", "200")
+  wait(1s)
+  for tab in [first, second] {
+    expect (tab.value("Head count of Horses"), tab.value("Head count of Goats")) == ("60", "200")
+    expect days(tab) == "4"  // 8,700 ÷ 2,000
+  }
+
+  expect first.is_disabled("Undo")
+  second.click("Undo")
+  expect (second.value("Head count of Horses"), second.value("Head count of Goats")) == ("60", "45")
+}
+
+test "the page goes on working when the browser won't save" {
+  tab = open_tab("/")
+  tab.set_storage_full(true)
+  tab.type("Head count of Horses", "60")
+  tab.type("Head count of Goats", "200")
+  expect days(tab) == "4"
+}
