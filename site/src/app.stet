@@ -2,9 +2,11 @@ import icons { Icon }
 import widgets/toasts
 import widgets/tooltips
 import ./state
+import ./views/cautions { Cautions }
 import ./views/editor { Editor }
 import ./views/results { Results }
 import ./views/toolbar { Toolbar }
+import ./views/welcome { Welcome }
 
 view Page() {
   <div class="page">
@@ -15,7 +17,8 @@ view Page() {
     <main class="desk">
       <div class="entries"><Editor/></div>
       <div class="results">
-        if state.outlook.days is some(days) { <Results days={days}/> }
+        <Cautions/>
+        if state.outlook.days is some(days) { <Results days={days}/> } else { <Welcome/> }
       </div>
     </main>
     <toasts.ToastList/>

@@ -10,20 +10,30 @@ import ./shelter/shelter { Shelter }
 import ./shelter/supply { supply_for, target_days }
 
 pub var today = local_date()
-var first_example = example(@today)
+var shown_example = example(@today)
 var history = undo.History<Shelter>.new(max_steps: 200)
 var last_change: Change? = none
 
 // Undo would erase another tab's work, so a change from there ends this tab's history.
 live saved =
-  storage.slot("shelter", @first_example, area: :unsent, on.outside_change: forget_history())
+  storage.slot("shelter", @shown_example, area: :unsent, on.outside_change: forget_history())
 
 pub live shelter = @saved.value
 pub live outlook = outlook_of(@shelter.barn())
 pub live target: Int? = some(target_days(@shelter)) catch _ { none }
 pub live supply = @target.map(days => supply_for(@shelter, @outlook.plan, days))
+pub live is_example = @shelter == @shown_example
+pub live is_unreadable = @saved.is_unreadable
 pub live can_undo = @history.can_undo()
 pub live can_redo = @history.can_redo()
+
+// The page may be left open on a table for days.
+task follow_the_date {
+  loop {
+    await sleep(1m)
+    @today = local_date()
+  }
+}
 
 // Typing on in one field is a single step for Undo.
 pub fn apply(change: Change) {
@@ -31,6 +41,24 @@ pub fn apply(change: Change) {
   if @saved.value == before { return }
   if not (@last_change is some(last) and is_same_field(last, change)) { @history.record(before) }
   @last_change = change
+}
+
+pub fn start_empty() {
+  replace_with(Shelter {
+    unit: @shelter.unit,
+    counted_on: @today,
+    target: @today.plus_days(13) else @today,
+  })
+}
+
+pub fn show_example() {
+  @shown_example = example(@today)
+  replace_with(@shown_example)
+}
+
+pub fn replace_with(other: Shelter) {
+  if other != @shelter { @history.record(@shelter) }
+  restore(other)
 }
 
 pub fn go_back() {

@@ -1,0 +1,64 @@
+// Says when the answer isn't the whole truth: it's for the example, leaves something out, or is
+// old.
+import icons { Icon }
+import locale
+import ../shelter/wording { feed_name, group_name, say_days }
+import ../state
+
+pub view Cautions() {
+  live groups = state.shelter.groups.filter(group => group.head is none or group.daily_need is none)
+  live feeds = state.shelter.feeds.filter(feed => feed.count is none or feed.unit_weight is none)
+
+  if state.is_unreadable {
+    <Caution>
+      "What was saved in this browser couldn't be read, so the example is shown instead."
+    </Caution>
+  }
+  if state.is_example {
+    <div class="note example">
+      <p>"This is an example fairground. Change any number to see what happens."</p>
+      <button class="small screen-only" on.click={state.start_empty()}>"Start my own"</button>
+    </div>
+  }
+  if not @groups.is_empty() {
+    <Caution>
+      <b>"Not counted yet: {locale.list(@groups.map(group_name))}."</b>
+      " With their head count and daily need, the feed may run out sooner."
+    </Caution>
+  }
+  if not @feeds.is_empty() {
+    <Caution>
+      <b>"Not counted yet: {locale.list(@feeds.map(feed_name))}."</b>
+      " A feed needs both a number on hand and a weight."
+    </Caution>
+  }
+  if state.outlook.days is some(days) { <Age days={days}/> }
+}
+
+view Age(days: Int) {
+  live age = Int(state.today.day_number()) - Int(state.shelter.counted_on.day_number())
+
+  if @age != 0 {
+    <div class="note caution" role="status">
+      <Icon name={icons.calendar_clock}/>
+      <p>
+        if @age < 0 {
+          <b>"The count is dated {say_days(-@age)} from now."</b>" Every date below runs from then."
+        } else if @age < days {
+          <b>"The stock was counted {say_days(@age)} ago."</b>
+          " That leaves {say_days(days - @age)} from today. Count it again to be sure."
+        } else {
+          <b>"The stock was counted {say_days(@age)} ago."</b>
+          " By that count, there isn't enough for today. Count it again."
+        }
+      </p>
+      <button class="small screen-only" on.click={state.apply(:counted_on(state.today))}>
+        "These are today's counts"
+      </button>
+    </div>
+  }
+}
+
+view Caution(children: view()) {
+  <div class="note caution" role="status"><Icon name={icons.triangle_alert}/><p>children()</p></div>
+}

@@ -1,0 +1,75 @@
+import test_tabs { BrowserTab, css, open_blank_tab, open_tab, wait }
+
+with test_tabs
+
+fn notes(tab: BrowserTab) -> List<Text> { tab.texts(css(".note p")) }
+
+test "the example is called one until it's changed" {
+  tab = open_tab("/")
+  expect notes(tab) == ["This is an example fairground. Change any number to see what happens."]
+  tab.type("Head count of Horses", "39")
+  expect notes(tab).is_empty()
+}
+
+test "a shelter is built up from nothing, and each half-filled row is named on the way" {
+  tab = open_tab("/")
+  tab.click("Start my own")
+  expect tab.is_visible("Who has come in?")
+  tab.click("Add animals")
+  tab.click("Llamas")
+  expect notes(tab) == [
+    "Not counted yet: Llamas. With their head count and daily need, the feed may run out sooner.",
+  ]
+  tab.type("Head count of Llamas", "5")
+  tab.click("Feed (0)")
+  tab.click("Add feed")
+  tab.click("Grass hay")
+  tab.click("Llamas may eat Grass hay")
+  expect notes(tab)
+    == ["Not counted yet: Grass hay. A feed needs both a number on hand and a weight."]
+  tab.type("Grass hay on hand", "7")
+  expect notes(tab).is_empty()
+  expect tab.texts(css(".headline h2")) == ["11 days of feed"]        // 350 ÷ 30
+  expect tab.texts(css(".lines strong")) == ["2 bales of Grass hay"]  // 14 × 30 − 350 = 70
+}
+
+test "an old count says how many of its days are left" {
+  tab = open_tab("/")
+  (date, note) = each(
+    (
+      "2027-02-21",
+      "The stock was counted 8 days ago. That leaves 1 day from today. Count it again to be sure.",
+    ),
+    (
+      "2027-02-20",
+      "The stock was counted 9 days ago. By that count, there isn't enough for today. Count it again.",
+    ),
+    ("2027-03-03", "The count is dated 2 days from now. Every date below runs from then."),
+  )
+  tab.type("Stock counted", date)
+  tab.press("enter")
+  expect notes(tab) == [note]
+  tab.click("These are today's counts")
+  expect tab.value("Stock counted") == "2027-03-01"
+}
+
+test "a page that's left open notices midnight where it is" {
+  tab = open_blank_tab()
+  tab.set_time_zone("America/Los_Angeles")
+  tab.visit("/")
+  tab.type("Head count of Horses", "39")
+  wait(22h)
+  expect notes(tab).is_empty()
+  wait(2h)
+  expect notes(tab) == [
+    "The stock was counted 1 day ago. That leaves 8 days from today. Count it again to be sure.",
+  ]
+}
+
+test "a save that can't be read is owned up to" {
+  tab = open_tab("/")
+  tab.store(:unsent, "shelter", "not a shelter")
+  tab.reload()
+  expect notes(tab)[0]
+    == "What was saved in this browser couldn't be read, so the example is shown instead."
+}
