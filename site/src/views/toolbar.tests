@@ -1,0 +1,46 @@
+import test_tabs { css, open_tab }
+
+with test_tabs
+
+test "a saved file opens in another browser, and Undo takes that back" {
+  tab = open_tab("/")
+  tab.type("Head count of Horses", "60")
+  tab.click("More")
+  tab.click("Save a file for the next shift")
+  [download] = tab.downloads() else panic("one file is saved")
+  expect download.name == "feed-2027-03-01.json"
+
+  other = open_tab("/", browser: "next shift")
+  other.add_file("feed.json", "application/json", download.body)
+  other.type(css("input[type=file]"), "feed.json")
+  expect other.texts(css(".headline h2")) == ["6 days of feed"]
+  other.click("Undo")
+  expect other.texts(css(".headline h2")) == ["9 days of feed"]
+}
+
+test "a file that isn't a shelter changes nothing" {
+  tab = open_tab("/")
+  dates = `"counted_on":"2027-03-01","target":"2027-03-09"`
+  bad_count = `"feeds":[{"id":0,"name":"Hay","package":"bale","count":-5,"unit_weight":50}]`
+  text = each("", `{}`, "\{{dates},{bad_count},\"next_id\":1}")
+  tab.add_file("feed.json", "application/json", text.bytes)
+  tab.type(css("input[type=file]"), "feed.json")
+  expect tab.is_visible("That isn't a file that this page saved, so nothing has changed.")
+  expect tab.is_disabled("Undo")
+}
+
+test "starting over can be undone, even when it's done twice" {
+  tab = open_tab("/")
+  tab.type("Head count of Horses", "60")
+  for _ in 0..2 {
+    tab.click("More")
+    tab.click("Start from nothing")
+  }
+
+  expect tab.is_visible("Who has come in?")
+  tab.click("Undo")
+  expect tab.value("Head count of Horses") == "60"
+  tab.click("More")
+  tab.click("Go back to the example")
+  expect tab.value("Head count of Horses") == "38"
+}
