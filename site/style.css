@@ -41,3 +41,17 @@ body { background: var(--ground); }
 
 label.inline { display: flex; flex-wrap: wrap; align-items: center; gap: 0.25rem 0.5rem; font-weight: 400; }
 label.inline > :is(input, select) { width: auto; font-weight: 600; }
+
+@media screen and (max-width: 64rem) {
+  .toasts { --toasts-inset: auto 0.75rem 4.25rem auto; }
+}
+
+@media screen and (max-width: 40rem) {
+  .panel { padding-inline: 0.875rem; }
+}
+
+@media print {
+  :root { --ground: white; --paper: white; print-color-adjust: exact; }
+  .panel { break-inside: avoid; }
+  .screen-only { display: none !important; }
+}

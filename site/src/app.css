@@ -19,3 +19,26 @@ h1 :global(svg) { color: var(--primary-text); }
 /* The entries scroll by themselves, so that any part of the results can be watched while typing. */
 .entries { position: sticky; top: 3.5rem; display: grid; grid-template: minmax(0, 1fr) / minmax(0, 1fr); height: calc(100dvh - 3.5rem); }
 .results { display: grid; grid-template-columns: minmax(0, 1fr); gap: 1rem; }
+.fine-print { max-width: 80ch; margin: 0 0 1.5rem; color: var(--muted-foreground); font-size: 0.8125rem; }
+.panes { display: none; }
+
+@media screen and (max-width: 64rem) {
+  .desk { display: block; padding: 0 0.75rem 4rem; }
+  .bar { padding-inline: 0.75rem 0.25rem; }
+  .entries { position: static; height: auto; max-width: 36rem; margin-inline: auto; }
+  .showing-plan .entries, .showing-entries .results { display: none; }
+
+  .panes { position: fixed; z-index: 2; inset: auto 0 0; display: grid; grid-template-columns: 1fr 1fr; border-top: 1px solid var(--border); background: var(--paper); }
+  .panes button { display: flex; align-items: center; justify-content: center; gap: 0.5rem; height: 3.5rem; border-radius: 0; background: none; font-weight: 600; }
+  .panes [aria-pressed="true"] { box-shadow: inset 0 3px var(--primary-text); color: var(--primary-text); }
+}
+
+@media screen and (max-width: 24rem) {
+  h1 { font-size: 1rem; }
+}
+
+@media print {
+  .bar { position: static; padding: 0; }
+  .desk { display: block; padding: 0; }
+  .entries { display: none; }
+}

@@ -1,6 +1,7 @@
 import icons { Icon }
 import widgets/toasts
 import widgets/tooltips
+import ./shelter/wording { say_days }
 import ./state
 import ./views/cautions { Cautions }
 import ./views/editor { Editor }
@@ -8,8 +9,18 @@ import ./views/results { Results }
 import ./views/toolbar { Toolbar }
 import ./views/welcome { Welcome }
 
+// A narrow screen has room for one of these at a time.
+type Pane = plan | entries
+
 view Page() {
-  <div class="page">
+  var pane = Pane.plan
+
+  fn show(chosen: Pane) {
+    @pane = chosen
+    Window.scroll_into_view("top")
+  }
+
+  <div class="page showing-{@pane.name}" id="top">
     <header class="bar">
       <h1><Icon name={icons.wheat}/>"Days of Feed Left"</h1>
       <Toolbar/>
@@ -19,8 +30,22 @@ view Page() {
       <div class="results">
         <Cautions/>
         if state.outlook.days is some(days) { <Results days={days}/> } else { <Welcome/> }
+        <p class="fine-print">
+          "A given weight of any suitable feed is counted as meeting that much of a group's need. "
+          "Nothing is allowed for waste, and diets aren't balanced, so ask a vet what suits each group. "
+          "What you enter stays in this browser."
+        </p>
       </div>
     </main>
+    <nav class="panes" aria-label="Parts of the page">
+      <button class="plain" aria-pressed={@pane == :entries} on.click={show(:entries)}>
+        <Icon name={icons.pencil}/>"Animals and feed"
+      </button>
+      <button class="plain" aria-pressed={@pane == :plan} on.click={show(:plan)}>
+        <Icon name={icons.calendar_days}/>
+        if state.outlook.days is some(days) { "Plan: {say_days(days)}" } else { "Plan" }
+      </button>
+    </nav>
     <toasts.ToastList/>
     <tooltips.Tooltips/>
   </div>
