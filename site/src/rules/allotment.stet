@@ -2,15 +2,31 @@ import ./barn { Barn, Weight, amount_at, given_to, is_allowed, taken_from }
 
 // How much of each feed is set aside for each group. Only this file can change the amounts, so no
 // way of sharing out the stock, however clever, can break the claim.
-pub type Allotment { pub readonly barn: Barn, pub readonly amounts: List<List<Weight>> }
+pub type Allotment {
+  pub readonly barn: Barn,
+  pub readonly amounts: List<List<Weight>>,
+  // These follow from the amounts, but the search asks for them too often to add them up each time.
+  totals: List<Weight>,
+  leftovers: List<Weight>,
+}
   claim is_allowed(@barn, @amounts)
+  claim @totals.size == @barn.needs.size and @leftovers.size == @barn.stocks.size
+  claim every group, total in @totals { total == given_to(@barn, @amounts, group) }
+  claim every feed, left in @leftovers {
+    left == @barn.stocks[feed] - taken_from(@barn, @amounts, feed)
+  }
 
 pub fn Allotment.empty(barn: Barn) -> Allotment {
   claim result.barn == barn
   claim every group in 0..barn.needs.size { result.total(group) == 0 }
 
   nothing = List<Weight>.filled(barn.stocks.size, 0)
-  Allotment { barn, amounts: List.filled(barn.needs.size, nothing) }
+  Allotment {
+    barn,
+    amounts: List.filled(barn.needs.size, nothing),
+    totals: List<Weight>.filled(barn.needs.size, 0),
+    leftovers: barn.stocks,
+  }
 }
 
 // What a group has, of all feeds together.
@@ -18,7 +34,7 @@ pub fn Allotment.total(self, group: Size) -> Weight {
   require group < @barn.needs.size
   claim result == given_to(@barn, @amounts, group)
 
-  @amounts[group].sum()
+  @totals[group]
 }
 
 // What nobody has been given of a feed.
@@ -26,7 +42,7 @@ pub fn Allotment.left(self, feed: Size) -> Weight {
   require feed < @barn.stocks.size
   claim result == @barn.stocks[feed] - taken_from(@barn, @amounts, feed)
 
-  @barn.stocks[feed] - @amounts.sum(row => row[feed])
+  @leftovers[feed]
 }
 
 // Gives a group more of a feed, or takes some back if `change` is negative.
@@ -52,4 +68,6 @@ pub fn Allotment.adjust(edit self, group: Size, feed: Size, change: Int) {
   }
 
   @amounts[group][feed] += change
+  @totals[group] += change
+  @leftovers[feed] -= change
 }

@@ -3,10 +3,7 @@
 import ./allotment { Allotment }
 import ./barn { Weight, given_to, taken_from }
 
-type Step =
-  | serve(group: Size, feed: Size)
-  | switch(group: Size, from: Size, to: Size)
-  | stop(stuck: List<Bool>)
+type Step = serve | switch(group: Size, from: Size, to: Size) | stop(stuck: List<Bool>)
 
 // All of a feed has been given out, and only to the groups that `is_holder` picks.
 pub spec fn is_held_by(allotment: Allotment, feed: Int, is_holder: fn(Int) -> Bool) -> Bool {
@@ -56,16 +53,34 @@ pub fn fill(edit allotment: Allotment, wants: [Weight?]) -> List<Bool> {
     invariant allotment.barn == barn and is_topped_up(old allotment, allotment, wants)
 
     match next_step(allotment, wants) {
-      :serve(group, feed) => {
-        hunger = (wants[group] else 0) - allotment.total(group)
-        allotment.adjust(group, feed, min(hunger, allotment.left(feed)))
-      }
+      :serve => serve_everyone(edit allotment, wants)
       :switch(group, from, to) => {
         moved = min(allotment.amounts[group][from], allotment.left(to))
         allotment.adjust(group, to, moved)
         allotment.adjust(group, from, -moved)
       }
       :stop(stuck) => return stuck
+    }
+  }
+}
+
+// Gives each hungry group whatever it may eat that's to spare.
+fn serve_everyone(edit allotment: Allotment, wants: [Weight?]) {
+  proved require wants.size == allotment.barn.needs.size
+  claim allotment.barn == old allotment.barn and is_topped_up(old allotment, allotment, wants)
+
+  for group, want in wants {
+    invariant allotment.barn == old allotment.barn and is_topped_up(old allotment, allotment, wants)
+
+    for feed in 0..allotment.barn.stocks.size {
+      invariant allotment.barn == old allotment.barn
+        and is_topped_up(old allotment, allotment, wants)
+
+      hunger = (want else 0) - allotment.total(group)
+      if hunger <= 0 { break }
+      if allotment.barn.suits[group][feed] and allotment.left(feed) > 0 {
+        allotment.adjust(group, feed, min(hunger, allotment.left(feed)))
+      }
     }
   }
 }
@@ -96,7 +111,7 @@ pub spec fn is_topped_up(before: Allotment, after: Allotment, wants: [Weight?]) 
 fn next_step(allotment: Allotment, wants: [Weight?]) -> Step {
   proved require wants.size == allotment.barn.needs.size
   claim match result {
-    :serve(group, feed) => can_take(allotment, group, feed) and is_hungry(allotment, wants, group)
+    :serve => true
     :switch(group, from, to) => can_take(allotment, group, to)
       and wants[group] is not none
       and from < allotment.barn.stocks.size
@@ -107,7 +122,7 @@ fn next_step(allotment: Allotment, wants: [Weight?]) -> Step {
   spare = spare_feeds(allotment)
   var reached = hungry_groups(allotment, wants)
   for group, is_reached in reached {
-    if is_reached and spare[group] is some(feed) { return :serve(group, feed) }
+    if is_reached and spare[group] is not none { return :serve }
   }
 
   spec hungry = reached
