@@ -1,4 +1,5 @@
 import icons { Icon }
+import widgets/dialog
 import widgets/toasts
 import widgets/tooltips
 import ./shelter/wording { say_days }
@@ -46,6 +47,7 @@ view Page() {
         if state.outlook.days is some(days) { "Plan: {say_days(days)}" } else { "Plan" }
       </button>
     </nav>
+    <dialog.ConfirmDialog/>
     <toasts.ToastList/>
     <tooltips.Tooltips/>
   </div>

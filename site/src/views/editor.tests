@@ -67,3 +67,9 @@ test "a number that can't be read stays in its field, and no part of it is count
   expect tab.is_visible("Enter a whole number up to 100,000.")
   expect tab.texts(css(".total b"))[0] == "0 lb"
 }
+
+test "a double click removes one row" {
+  tab = open_tab("/")
+  tab.double_click("Remove Horses")
+  expect tab.texts(css(".total b")) == ["90 lb", "180 lb", "504 lb"]
+}

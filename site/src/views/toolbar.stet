@@ -2,6 +2,7 @@ import browser
 import icons { Icon }
 import json
 import uploads
+import widgets/dialog
 import widgets/menus
 import widgets/toasts
 import ../shelter/shelter { Shelter }
@@ -46,14 +47,33 @@ pub view Toolbar() {
       <menus.MenuItem on.click={Window.print()}>
         <Icon name={icons.printer}/>"Print the plan"
       </menus.MenuItem>
-      <menus.MenuItem on.click={state.start_empty()}>
+      <menus.MenuItem on.click={start_over(from_example: false)}>
         <Icon name={icons.file}/>"Start from nothing"
       </menus.MenuItem>
-      <menus.MenuItem on.click={state.show_example()}>
+      <menus.MenuItem on.click={start_over(from_example: true)}>
         <Icon name={icons.wheat}/>"Go back to the example"
       </menus.MenuItem>
     </menus.Menu>
   </div>
+}
+
+// Undo doesn't outlast a reload, so this asks before it clears anyone's work.
+action start_over(from_example: Bool = false) {
+  skip if running
+
+  if not state.is_example and not state.is_empty {
+    detail = "Undo can bring them back until this page is closed or reloaded."
+    if not await dialog.confirm(
+      "Clear these animals and feeds?",
+      detail: detail,
+      accept: "Clear them",
+      is_destructive: true,
+    ) {
+      return
+    }
+  }
+
+  if from_example { state.show_example() } else { state.start_empty() }
 }
 
 fn save_file() {

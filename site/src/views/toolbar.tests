@@ -29,18 +29,26 @@ test "a file that isn't a shelter changes nothing" {
   expect tab.is_disabled("Undo")
 }
 
-test "starting over can be undone, even when it's done twice" {
+test "starting over asks before it clears real entries, and can be undone" {
   tab = open_tab("/")
   tab.type("Head count of Horses", "60")
-  for _ in 0..2 {
-    tab.click("More")
-    tab.click("Start from nothing")
-  }
+  tab.click("More")
+  tab.click("Go back to the example")
+  tab.press("escape")
+  expect tab.value("Head count of Horses") == "60"
 
+  tab.click("More")
+  tab.click("Start from nothing")
+  tab.click("Clear them")
   expect tab.is_visible("Who has come in?")
+
+  // There's nothing to lose the second time, so it doesn't ask, and adds no step to undo.
+  tab.click("More")
+  tab.click("Start from nothing")
   tab.click("Undo")
   expect tab.value("Head count of Horses") == "60"
   tab.click("More")
   tab.click("Go back to the example")
+  tab.click("Clear them")
   expect tab.value("Head count of Horses") == "38"
 }

@@ -12,6 +12,8 @@ pub view Welcome() {
       <li>"Add the " <b>"feed"</b> " on hand, in bales and bags."</li>
       <li>"Tick what each group " <b>"may eat"</b> "."</li>
     </ol>
-    <button on.click={state.show_example()}>"Show the example"</button>
+    if state.is_empty {
+      <button on.click={state.show_example()}>"Show the example"</button>
+    }
   </section>
 }
