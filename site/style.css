@@ -5,6 +5,7 @@
 :root {
   --font-heading: "Iowan Old Style", Charter, Cambria, "Liberation Serif", Georgia, serif;
   --card-radius: 14px;
+  --secondary: light-dark(#e9dec8, #3a302a);
   --ground: light-dark(#f5efe3, #171310);
   --paper: light-dark(#fffdf8, #231d19);
   --short: light-dark(#b8330f, #ff9570);
@@ -12,6 +13,8 @@
   --enough: light-dark(#3c7345, #86c48d);
 }
 
+/* Anything that's scrolled to stops clear of the bars that stay on the screen. */
+html { scroll-padding-block: 4rem; }
 body { background: var(--ground); }
 
 /* Each feed keeps its color wherever it's shown. Red is kept for what runs short. */
@@ -42,7 +45,7 @@ body { background: var(--ground); }
 label.inline { display: flex; flex-wrap: wrap; align-items: center; gap: 0.25rem 0.5rem; font-weight: 400; }
 label.inline > :is(input, select) { width: auto; font-weight: 600; }
 
-@media screen and (max-width: 64rem) {
+@media screen and (max-width: 72rem) {
   .toasts { --toasts-inset: auto 0.75rem 4.25rem auto; }
 }
 

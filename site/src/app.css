@@ -22,7 +22,7 @@ h1 :global(svg) { color: var(--primary-text); }
 .fine-print { max-width: 80ch; margin: 0 0 1.5rem; color: var(--muted-foreground); font-size: 0.8125rem; }
 .panes { display: none; }
 
-@media screen and (max-width: 64rem) {
+@media screen and (max-width: 72rem) {
   .desk { display: block; padding: 0 0.75rem 4rem; }
   .bar { padding-inline: 0.75rem 0.25rem; }
   .entries { position: static; height: auto; max-width: 36rem; margin-inline: auto; }

@@ -18,7 +18,7 @@ view Page() {
 
   fn show(chosen: Pane) {
     @pane = chosen
-    Window.scroll_into_view("top")
+    Window.scroll_to("top")
   }
 
   <div class="page showing-{@pane.name}" id="top">

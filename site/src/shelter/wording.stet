@@ -41,7 +41,7 @@ pub fn say_packages(hundredths: Int, package: Package) -> Text {
 
 // The date that's `days` after `start`. Its year is left out while that can't be mistaken.
 pub fn say_date(start: Date, days: Int = 0) -> Text {
-  date = start.plus_days(days) else return "the far future"
+  date = start.plus_days(days) else return "beyond the year 9999"
   if days > 300 { return locale.date(date) }
   "{locale.date(date, :short_weekday)}, {locale.date(date, :month_and_day)}"
 }

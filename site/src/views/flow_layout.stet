@@ -34,12 +34,17 @@ pub fn lay_out(outlook: Outlook) -> Layout {
   Layout { ribbons: join(feeds, groups, rations.amounts, scale), feeds, groups, height }
 }
 
-// Those that run short soonest go at the top.
+// Those that run short soonest go at the top. Among equals, those that share a feed stay together.
 pub fn order_groups(outlook: Outlook) -> List<Size> {
   days = outlook.plan.days
   positions(days.size)
     .filter(group => days[group] is not none)
-    .sorted_by(group => days[group] else 0)
+    .sorted_by(
+      group => (
+        days[group] else 0,
+        outlook.rations.amounts[group].find_where(weight => weight > 0) else 0,
+      )
+    )
 }
 
 // Each feed goes level with the groups that eat it, so that few ribbons cross. Unused ones go last.

@@ -1,4 +1,4 @@
-.flows { display: grid; grid-template-columns: min(11rem, 33%) minmax(0, 1fr) min(13rem, 33%); }
+.flows { display: grid; grid-template-columns: min(13rem, 33%) minmax(0, 1fr) min(13rem, 33%); }
 .flows svg { width: 100%; height: 100%; min-height: 0; overflow: visible; }
 
 /* The stroke keeps the thinnest ribbon in sight. */

@@ -94,7 +94,7 @@ view FeedBar(shelter: Shelter, outlook: Outlook, bar: Bar, ...li) {
       <small>
         {say_weight(stock, shelter.unit)}
         if left > 0 {
-          <span class="more">", {say_weight(left, shelter.unit)} spare"</span>
+          <span class="more">", {say_weight(left, shelter.unit)} left over"</span>
         }
       </small>
     </div>

@@ -21,8 +21,13 @@ test "the drawing has the example's flows, with the shortest group at the top" {
   expect tab.texts(css(".groups .short b")) == ["Horses", "Goats"]
   expect tab.texts(css(".feeds b"))
     == ["Grass hay", "Alfalfa", "Goat pellets", "Senior feed", "Cow hay"]
-  expect tab.texts(css(".feeds small"))
-    == ["6,000 lb", "2,100 lb, 240 lb spare", "600 lb", "1,500 lb, 60 lb spare", "12,600 lb"]
+  expect tab.texts(css(".feeds small")) == [
+    "6,000 lb",
+    "2,100 lb, 240 lb left over",
+    "600 lb",
+    "1,500 lb, 60 lb left over",
+    "12,600 lb",
+  ]
   expect ribbons(tab) == [
     "Grass hay to Horses: 6,000 lb",
     "Alfalfa to Horses: 840 lb",
@@ -33,11 +38,11 @@ test "the drawing has the example's flows, with the shortest group at the top" {
   ]
 }
 
-test "a feed that suits nobody has no ribbon, and is all spare" {
+test "a feed that suits nobody has no ribbon, and is all left over" {
   tab = open_tab("/")
   tab.click("Goats may eat Goat pellets")
   expect not ribbons(tab).any(ribbon => ribbon.starts_with("Goat pellets"))
-  expect tab.texts(css(".feeds small")).last() == "600 lb, 600 lb spare"
+  expect tab.texts(css(".feeds small")).last() == "600 lb, 600 lb left over"
 }
 
 test "it says which feed to keep from whom" {

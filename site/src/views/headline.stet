@@ -5,7 +5,7 @@ import ../rules/outlook { Outlook, chosen_of }
 import ../shelter/shelter { Shelter }
 import ../shelter/wording { feed_name, group_name, say_date, say_days, say_weight }
 
-pub view Headline(shelter: Shelter, outlook: Outlook, days: Int) {
+pub view Headline(shelter: Shelter, outlook: Outlook, days: Int, children: view()) {
   short = chosen_of(shelter.groups, outlook.is_short).map(group_name)
 
   <section class="headline" aria-label="The answer">
@@ -28,6 +28,7 @@ pub view Headline(shelter: Shelter, outlook: Outlook, days: Int) {
         <span>"First to run short: " <b>{locale.list(short)}</b></span>
       </p>
       <p class="why">{reason(shelter, outlook, days)}</p>
+      children()
     </div>
   </section>
 }

@@ -1,5 +1,7 @@
 // Everything that's worked out from the entries, from the answer down.
+import icons { Icon }
 import ../shelter/supply { max_target_days, target_days }
+import ../shelter/wording { say_date }
 import ../state
 import ./flows { Flows }
 import ./headline { Headline }
@@ -8,7 +10,14 @@ import ./runway { Runway }
 import ./sheet { Sheet }
 
 pub view Results(days: Int) {
-  <Headline shelter={state.shelter} outlook={state.outlook} days={days}/>
+  <Headline shelter={state.shelter} outlook={state.outlook} days={days}>
+    if state.supply is some(supply) and supply.target > days {
+      <button class="plain jump screen-only" on.click={Window.scroll_to("target")}>
+        "See what to request to reach {say_date(state.shelter.counted_on, days: supply.target - 1)}"
+        <Icon name={icons.arrow_down}/>
+      </button>
+    }
+  </Headline>
   <Sharing/>
   <Target/>
   if state.supply is some(supply) {
@@ -54,7 +63,7 @@ view Sharing() {
 }
 
 view Target() {
-  <section class="panel" aria-label="How long each group lasts">
+  <section class="panel" id="target" aria-label="How long each group lasts">
     <header>
       <h2>"How long each group lasts"</h2>
       <label class="inline">

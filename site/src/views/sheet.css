@@ -9,3 +9,4 @@
 }
 
 .sheet { --background: var(--paper); }
+.sheet :global(tr) { --row-background: var(--paper); }

@@ -24,8 +24,8 @@ pub view Sheet(shelter: Shelter, outlook: Outlook) {
   // One page holds every row, so that the whole sheet is printed.
   var query = Query { page_size: max_rows * max_rows }
   live columns = [
-    column("group", "Group"),
-    column("feed", "Feed"),
+    column("group", "Group", cell_class: "wrap"),
+    column("feed", "Feed", cell_class: "wrap"),
     column("per_head", "Each animal"),
     column("daily", "Whole group"),
     column("packages", "That's about", sortable: false),
