@@ -1,6 +1,6 @@
 @import "stet/look";
 
-@palette { color: #9a4a16; gray: warm }
+@palette { color: #8c4010; gray: warm }
 
 :root {
   --font-heading: "Iowan Old Style", Charter, Cambria, "Liberation Serif", Georgia, serif;

@@ -1,4 +1,7 @@
+import json
 import test_tabs { css, open_tab }
+import time { Date }
+import ./shelter/shelter { Feed, Group, Number, Shelter, max_rows }
 
 with test_tabs
 
@@ -20,4 +23,44 @@ test "random use breaks nothing" {
   tab = open_tab("/")
   tab.run_random_steps(150)
   expect tab.texts(css("h1")) == ["Days of Feed Left"]
+}
+
+// Each group may eat its own feed and all of those before it.
+fn fullest(head: Int, daily_need: Number, count: Number, unit_weight: Number) -> Shelter {
+  Shelter {
+    feeds: List.filled_by(max_rows, id => Feed {
+      id,
+      name: "Feed {id}",
+      package: :bag,
+      count,
+      unit_weight,
+    }),
+    groups: List.filled_by(max_rows, at => Group {
+      id: max_rows + at,
+      name: "Group {at}",
+      species: :other,
+      head,
+      daily_need,
+      may_eat: List.filled_by(at + 1, id => id),
+    }),
+    counted_on: Date { year: 2027, month: 3, day: 1 },
+    target: Date { year: 2028, month: 2, day: 29 },
+    next_id: 2 * max_rows,
+  }
+}
+
+test "the largest and smallest numbers in the fullest shelter are still exact" {
+  set_time_limit(120s)
+  (shelter, days, first_order) = each<(Shelter, Text, Text?)>(
+    (fullest(1, 0.01, 100_000, 100_000), "1,000,000,000,000", none),
+    (fullest(100_000, 100_000, 100_000, 100_000), "1", some("36,500,000 bags of Feed 0")),
+    (fullest(100_000, 100_000, 0.01, 0.01), "0", some("366,000,000,000,000 bags of Feed 0")),
+  )
+  tab = open_tab("/")
+  tab.store(:unsent, "shelter", json.encode(shelter))
+  tab.reload()
+  expect tab.texts(css(".headline h2 strong")) == [days]
+  expect tab.texts(css(".lines strong")).first() == first_order
+  expect tab.count(css(".runway li")) == max_rows and tab.is_disabled("Add animals")
+  expect tab.count(css(".sheet tbody .feed")) == tab.count(css(".flows path"))
 }
