@@ -71,3 +71,11 @@ pub fn Allotment.adjust(edit self, group: Size, feed: Size, change: Int) {
   @totals[group] += change
   @leftovers[feed] -= change
 }
+
+// All of a feed has been given out, and only to the groups that `is_holder` picks.
+pub spec fn is_held_by(allotment: Allotment, feed: Int, is_holder: fn(Int) -> Bool) -> Bool {
+  taken_from(allotment.barn, allotment.amounts, feed) == allotment.barn.stocks[feed]
+    and every group in 0..allotment.barn.needs.size {
+      allotment.amounts[group][feed] == 0 or is_holder(group)
+    }
+}

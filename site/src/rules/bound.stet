@@ -1,8 +1,7 @@
 // Why a plan can't be bettered. If some groups already hold every scrap of every feed that they
 // may eat, then only more stock can give them more between them. Nothing here is ever run.
-import ./allotment { Allotment }
+import ./allotment { Allotment, is_held_by }
 import ./barn { Barn, Weight, amount_at, given_to, is_allowed, taken_from }
-import ./filling { is_held_by }
 
 pub spec fn hold_all_they_may_eat(allotment: Allotment, chosen: [Bool]) -> Bool {
   barn = allotment.barn

@@ -1,8 +1,9 @@
 // Shares out the stock so that the first group to run short lasts as long as it can, then the
 // next, and so on.
-import ./allotment { Allotment }
+import ./allotment { Allotment, is_held_by }
 import ./barn { Barn, Weight, given_to }
-import ./filling { fill, is_dead_end, is_held_by, is_topped_up }
+import ./filling { fill, is_topped_up }
+import ./search { is_dead_end }
 
 pub type Days = Int where it >= 0
 

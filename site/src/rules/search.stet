@@ -1,0 +1,155 @@
+// Finds the next thing to do for the hungry groups, or shows that nothing more can be done.
+import ./allotment { Allotment, is_held_by }
+import ./barn { Weight, given_to, taken_from }
+
+pub type Step = serve | switch(group: Size, from: Size, to: Size) | stop(stuck: List<Bool>)
+
+spec fn is_hungry(allotment: Allotment, wants: [Weight?], group: Int) -> Bool {
+  wants[group] is some(want) and given_to(allotment.barn, allotment.amounts, group) < want
+}
+
+// `stuck` has every group that's still hungry, and is empty if none is. Whatever they may eat is
+// held by themselves, or by groups that are to be left alone.
+pub spec fn is_dead_end(allotment: Allotment, wants: [Weight?], stuck: [Bool]) -> Bool {
+  barn = allotment.barn
+  stuck.size == barn.needs.size
+    and (every group in 0..stuck.size {
+      if is_hungry(allotment, wants, group) { stuck[group] }
+    })
+    and (every group in 0..stuck.size {
+      if stuck[group] { wants[group] is not none }
+    })
+    and (if stuck.has(true) {
+      any group in 0..stuck.size { is_hungry(allotment, wants, group) }
+    })
+    and every group in 0..stuck.size {
+      every feed in 0..barn.stocks.size {
+        if stuck[group] and barn.suits[group][feed] {
+          is_held_by(allotment, feed, holder => stuck[holder] or wants[holder] is none)
+        }
+      }
+    }
+}
+
+// Searches outward from the hungry groups, through those that hold what they could eat, for the
+// nearest group that has a feed to spare. Taking the nearest is what keeps `fill` from going round
+// in circles.
+pub fn next_step(allotment: Allotment, wants: [Weight?]) -> Step {
+  proved require wants.size == allotment.barn.needs.size
+  claim match result {
+    :serve => true
+    :switch(group, from, to) => can_take(allotment, group, to)
+      and wants[group] is not none
+      and from < allotment.barn.stocks.size
+      and allotment.amounts[group][from] > 0
+    :stop(stuck) => is_dead_end(allotment, wants, stuck)
+  }
+
+  spare = spare_feeds(allotment)
+  var reached = hungry_groups(allotment, wants)
+  for group, is_reached in reached {
+    if is_reached and spare[group] is not none { return :serve }
+  }
+
+  spec hungry = reached
+  loop {
+    invariant reached.size == wants.size
+    invariant every group in 0..wants.size {
+      if hungry[group] { reached[group] }
+    }
+
+    invariant every group in 0..wants.size {
+      if reached[group] {
+        wants[group] is not none and spare[group] is none and hungry.has(true)
+      }
+    }
+
+    to_give_up = in_the_way(allotment, wants, reached)
+    if to_give_up.all(feed => feed is none) { return :stop(reached) }
+    for group, found in to_give_up {
+      if found is some(from) and spare[group] is some(to) { return :switch(group, from, to) }
+    }
+
+    reached = List.filled_by(wants.size, group => reached[group] or to_give_up[group] is not none)
+  }
+}
+
+// Finds, for each other group that may be moved, a feed that it holds and that a reached group
+// could eat.
+fn in_the_way(allotment: Allotment, wants: [Weight?], reached: [Bool]) -> List<Size?> {
+  proved require wants.size == allotment.barn.needs.size and reached.size == wants.size
+  spec barn = allotment.barn
+  claim result.size == wants.size
+  claim every group, found in result {
+    if found is some(feed) {
+      feed < barn.stocks.size
+        and allotment.amounts[group][feed] > 0
+        and wants[group] is not none
+        and reached.has(true)
+    }
+  }
+
+  claim every group, found in result {
+    if found is none and not reached[group] and wants[group] is not none {
+      every other in 0..wants.size {
+        every feed in 0..barn.stocks.size {
+          if reached[other] and barn.suits[other][feed] { allotment.amounts[group][feed] == 0 }
+        }
+      }
+    }
+  }
+
+  is_wanted = allotment.barn.feeds_for(reached)
+  List.filled_by(wants.size, group => {
+    if reached[group] or wants[group] is none { return none }
+    first_held(allotment.amounts[group], is_wanted)
+  })
+}
+
+spec fn can_take(allotment: Allotment, group: Int, feed: Int) -> Bool {
+  barn = allotment.barn
+  0 <= group < barn.needs.size
+    and 0 <= feed < barn.stocks.size
+    and barn.suits[group][feed]
+    and taken_from(barn, allotment.amounts, feed) < barn.stocks[feed]
+}
+
+fn hungry_groups(allotment: Allotment, wants: [Weight?]) -> List<Bool> {
+  List.filled_by(wants.size, group => allotment.total(group) < (wants[group] else 0))
+}
+
+// Finds, for each group, the first feed that it may eat and that isn't all given out.
+fn spare_feeds(allotment: Allotment) -> List<Size?> {
+  claim result.size == allotment.barn.needs.size
+  claim every group, found in result {
+    match found {
+      some(feed) => can_take(allotment, group, feed)
+      none => every feed in 0..allotment.barn.stocks.size { not can_take(allotment, group, feed) }
+    }
+  }
+
+  is_spare = List.filled_by(allotment.barn.stocks.size, feed => allotment.left(feed) > 0)
+  allotment.barn.suits.map(suits => first_of_both(suits, is_spare))
+}
+
+fn first_of_both(a: [Bool], b: [Bool]) -> Size? {
+  for at in 0..a.size {
+    if a[at] and b[at] { return at }
+  }
+
+  none
+}
+
+fn first_held(amounts: [Weight], is_wanted: [Bool]) -> Size? {
+  proved require amounts.size == is_wanted.size
+  claim match result {
+    some(feed) => feed < amounts.size and amounts[feed] > 0 and is_wanted[feed]
+    none => every feed in 0..amounts.size { amounts[feed] == 0 or not is_wanted[feed] }
+  }
+
+  for feed, amount in amounts {
+    if amount > 0 and is_wanted[feed] { return feed }
+  }
+
+  none
+}
