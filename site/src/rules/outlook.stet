@@ -1,7 +1,7 @@
 // All that the page shows of how a barn's stock is shared, with the brief's rules claimed of it.
 import ./allotment { Allotment }
 import ./answer { days_left, ending_by, feeds_everyone }
-import ./barn { Barn, Weight }
+import ./barn { Barn, Weight, given_to }
 import ./plan { Days, Plan }
 import ./rations { rations_of }
 
@@ -25,6 +25,9 @@ pub fn outlook_of(barn: Barn) -> Outlook {
 
   claim every group, days in result.plan.days {
     result.is_short[group] == (days is not none and days == result.days)
+  }
+  claim every group, days in result.plan.days {
+    given_to(barn, result.rations.amounts, group) == (days else 0) * barn.needs[group]
   }
 
   plan = Plan(barn)
