@@ -1,9 +1,6 @@
 // The page's answer, and the proof that it's the greatest that any sharing of the stock could give.
-import ./barn { Barn, Weight, given_to, is_allowed, taken_from }
-import ./bound {
-  added_stock, given_to_all, has_more_stock, hold_all_they_may_eat, only_stock_gives_more,
-  none_gains_alone,
-}
+import ./barn { Barn, Weight, given_to, is_allowed }
+import ./bound { has_more_stock, hold_all_they_may_eat, only_stock_gives_more, none_gains_alone }
 import ./plan { Days, Plan }
 
 pub spec fn feeds_everyone(barn: Barn, amounts: [List<Weight>], days: Int) -> Bool {
@@ -57,13 +54,15 @@ proof fn one_more_day_is_too_many(plan: Plan, days: Days, other: [List<Weight>])
   if feeds_everyone(barn, other, days + 1) {
     short = ending_by(plan, days)
     only_stock_gives_more(plan.shares, short, barn, other)
-    prove added_stock(barn, barn) == 0
+
+    // Another day would take at least what each of them has, and they can't have more between them.
     prove every group in 0..short.size {
       if short[group] {
         given_to(barn, plan.shares.amounts, group) <= given_to(barn, other, group)
       }
     }
 
+    // So each has just what it had, and for one of them that's too little.
     prove every group in 0..short.size {
       not short[group] or given_to(barn, plan.shares.amounts, group) >= given_to(barn, other, group)
     } by {
@@ -82,15 +81,10 @@ pub proof fn more_stock_never_shortens(before: Plan, after: Plan) {
 
   (barn, richer, amounts) = (before.shares.barn, after.shares.barn, before.shares.amounts)
   if days_left(before) is some(days) and days_left(after) is some(new_days) and new_days < days {
-    prove every feed in 0..barn.stocks.size {
-      taken_from(richer, amounts, feed) == taken_from(barn, amounts, feed)
-    }
-
     prove every group in 0..barn.needs.size {
       given_to(richer, amounts, group) == given_to(barn, amounts, group)
     }
 
-    prove every need in barn.needs { (new_days + 1) * need <= days * need }
     prove feeds_everyone(richer, amounts, new_days + 1)
   }
 }

@@ -91,6 +91,7 @@ pub proof fn only_stock_gives_more(
   claim given_to_all(richer, other, chosen)
     <= given_to_all(barn, allotment.amounts, chosen) + added_stock(richer, barn)
 
+  // Both sides are added up by feed, and then compared one feed at a time.
   add_up_by_feed(richer, other, chosen)
   add_up_by_feed(barn, allotment.amounts, chosen)
   prove every feed in 0..barn.stocks.size {
@@ -123,11 +124,4 @@ pub proof fn none_gains_alone(
   } else {
     0
   })
-
-  sum_without(groups, group, g => if chosen.get(g) == true { given_to(barn, other, g) } else { 0 })
-  sum_le(
-    groups.without(group),
-    g => if chosen.get(g) == true { given_to(barn, amounts, g) } else { 0 },
-    g => if chosen.get(g) == true { given_to(barn, other, g) } else { 0 },
-  )
 }

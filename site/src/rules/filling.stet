@@ -37,9 +37,6 @@ fn serve_everyone(edit allotment: Allotment, wants: [Weight?]) {
     invariant allotment.barn == old allotment.barn and is_topped_up(old allotment, allotment, wants)
 
     for feed in 0..allotment.barn.stocks.size {
-      invariant allotment.barn == old allotment.barn
-        and is_topped_up(old allotment, allotment, wants)
-
       hunger = (want else 0) - allotment.total(group)
       if hunger <= 0 { break }
       if allotment.barn.suits[group][feed] and allotment.left(feed) > 0 {

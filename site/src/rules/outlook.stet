@@ -26,6 +26,7 @@ pub fn outlook_of(barn: Barn) -> Outlook {
   claim every group, days in result.plan.days {
     result.is_short[group] == (days is not none and days == result.days)
   }
+
   claim every group, days in result.plan.days {
     given_to(barn, result.rations.amounts, group) == (days else 0) * barn.needs[group]
   }

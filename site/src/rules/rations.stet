@@ -14,7 +14,6 @@ pub fn rations_of(plan: Plan) -> Allotment {
   var rations = plan.shares
   untangle(edit rations)
   for group, days in plan.days {
-    invariant rations.barn == barn
     invariant every g in 0..plan.days.size {
       given_to(barn, rations.amounts, g)
         == if g < group {
@@ -41,14 +40,8 @@ fn untangle(edit rations: Allotment) {
   claim has_same_totals(old rations, rations)
 
   for second in 0..rations.barn.needs.size {
-    invariant has_same_totals(old rations, rations)
-
     for first in 0..second {
-      invariant has_same_totals(old rations, rations)
-
       while shared_pair(rations, first, second) is some((kept, traded)) {
-        invariant has_same_totals(old rations, rations)
-
         trade(edit rations, first, second, kept, traded)
       }
     }
@@ -107,10 +100,6 @@ fn cut_down(edit rations: Allotment, group: Size, keep: Weight) {
 
   while rations.total(group) > keep {
     invariant rations.barn == before.barn and given_to(before.barn, rations.amounts, group) >= keep
-    invariant every g in 0..before.barn.needs.size {
-      g == group
-        or given_to(before.barn, rations.amounts, g) == given_to(before.barn, before.amounts, g)
-    }
 
     feed = smallest_portion(rations.amounts[group]) else panic("a group with feed has a portion")
     rations.adjust(group, feed, -min(rations.amounts[group][feed], rations.total(group) - keep))

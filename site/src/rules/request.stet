@@ -107,8 +107,6 @@ fn units_of(missing: [Weight], sources: [Size?], feed: Size, unit_weight: Weight
 
   var weight: Weight = 0
   for group, source in sources {
-    invariant weight == range_list(0, group).sum(g => asked(missing, sources, g, feed))
-
     if source == feed { weight += missing[group] }
   }
 

@@ -46,7 +46,6 @@ pub proof fn the_request_is_enough(
       each_group_gets_its_part(barn, richer, plan.shares.amounts, amounts, request, group)
     }
 
-    prove every need in barn.needs { (days + 1) * need <= target * need }
     prove feeds_everyone(richer, amounts, days + 1)
   }
 }
@@ -156,6 +155,8 @@ pub proof fn nothing_less_is_enough(
     }
   }
 
+  // The short groups need all that's missing on top of their shares, and only new stock can give
+  // it.
   prove given_to_all(barn, plan.shares.amounts, short) + request.missing.sum()
     <= given_to_all(richer, other, short)
 }

@@ -54,9 +54,6 @@ pub fn next_step(allotment: Allotment, wants: [Weight?]) -> Step {
   spec hungry = reached
   loop {
     invariant reached.size == wants.size
-    invariant every group in 0..wants.size {
-      if hungry[group] { reached[group] }
-    }
 
     invariant every group in 0..wants.size {
       if reached[group] {
