@@ -5,7 +5,7 @@
 :root {
   --font-heading: "Iowan Old Style", Charter, Cambria, "Liberation Serif", Georgia, serif;
   --card-radius: 14px;
-  --secondary: light-dark(#e9dec8, #3a302a);
+  --secondary: light-dark(#ece2cd, #3a302a);
   --primary-text: light-dark(#8c4010, #f5a06e);
   --ground: light-dark(#f5efe3, #171310);
   --paper: light-dark(#fffdf8, #231d19);
