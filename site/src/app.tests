@@ -54,7 +54,8 @@ test "the largest and smallest numbers in the fullest shelter are still exact" {
   (shelter, days, first_order) = each<(Shelter, Text, Text?)>(
     (fullest(1, 0.01, 100_000, 100_000), "1,000,000,000,000", none),
     (fullest(100_000, 100_000, 100_000, 100_000), "1", some("36,500,000 bags of Feed 0")),
-    (fullest(100_000, 100_000, 0.01, 0.01), "0", some("366,000,000,000,000 bags of Feed 0")),
+    // No group has a day's ration to go by, so all 40 ask for the first feed.
+    (fullest(100_000, 100_000, 0.01, 0.01), "0", some("14,640,000,000,000,000 bags of Feed 0")),
   )
   tab = open_tab("/")
   tab.store(:unsent, "shelter", json.encode(shelter))

@@ -21,7 +21,7 @@ live saved =
 pub live shelter = @saved.value
 pub live outlook = outlook_of(@shelter.barn())
 pub live target: Int? = some(target_days(@shelter)) catch _ { none }
-pub live supply = @target.map(days => supply_for(@shelter, @outlook.plan, days))
+pub live supply = @target.map(days => supply_for(@shelter, @outlook, days))
 pub live is_example = @shelter == @shown_example
 pub live is_empty = @shelter.groups.is_empty() and @shelter.feeds.is_empty()
 pub live is_unreadable = @saved.is_unreadable

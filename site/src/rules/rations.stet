@@ -12,7 +12,10 @@ pub fn rations_of(plan: Plan) -> Allotment {
   }
 
   var rations = plan.shares
-  untangle(edit rations)
+  sort_out(edit rations, :suitable)
+
+  // The first round can leave two groups splitting the same two feeds, which this one ends.
+  sort_out(edit rations, :eaten)
   for group, days in plan.days {
     invariant every g in 0..plan.days.size {
       given_to(barn, rations.amounts, g)
@@ -35,56 +38,60 @@ spec fn has_same_totals(a: Allotment, b: Allotment) -> Bool {
   }
 }
 
-// Wherever two groups both eat the same two feeds, they trade until one of them has just one.
-fn untangle(edit rations: Allotment) {
+// Which feeds two groups may trade: any that suit them both, or only those that both already eat.
+type Among = suitable | eaten
+
+// Each two groups trade, so that the earlier group has the earlier feeds. Many sharings are equally
+// good, and this keeps the choice among them from turning on how the search happened to go.
+fn sort_out(edit rations: Allotment, among: Among) {
   claim has_same_totals(old rations, rations)
 
-  for second in 0..rations.barn.needs.size {
-    for first in 0..second {
-      while shared_pair(rations, first, second) is some((kept, traded)) {
-        trade(edit rations, first, second, kept, traded)
+  for first in 0..rations.barn.needs.size {
+    for second in first + 1..rations.barn.needs.size {
+      while next_trade(rations, first, second, among) is some((gained, given)) {
+        trade(edit rations, first, second, gained, given)
       }
     }
   }
 }
 
-fn shared_pair(rations: Allotment, first: Size, second: Size) -> (Size, Size)? {
-  claim if result is some((a, b)) {
-    a != b and is_shared(rations, first, second, a) and is_shared(rations, first, second, b)
-  }
+// Finds the earliest feed that the second group could hand over, and the latest that the first
+// could.
+fn next_trade(rations: Allotment, first: Size, second: Size, among: Among) -> (Size, Size)? {
+  proved require first < second < rations.barn.needs.size
+  claim if result is some((gained, given)) { can_trade(rations, first, second, gained, given) }
 
-  var earlier: Size? = none
-  for feed in 0..rations.barn.stocks.size {
-    invariant if earlier is some(found) {
-      found < feed and is_shared(rations, first, second, found)
-    }
+  (suits, amounts) = (rations.barn.suits, rations.amounts)
+  feeds = List<Size>.filled_by(rations.barn.stocks.size, feed => feed).filter(feed => match among {
+    :suitable => suits[first][feed] and suits[second][feed]
+    :eaten => amounts[first][feed] > 0 and amounts[second][feed] > 0
+  })
 
-    if not is_shared(rations, first, second, feed) { continue }
-    if earlier is some(found) { return (found, feed) }
-    earlier = feed
-  }
-
-  none
+  gained = try feeds.first_where(feed => amounts[second][feed] > 0)
+  given = try feeds.last_where(feed => amounts[first][feed] > 0)
+  if gained < given { some((gained, given)) } else { none }
 }
 
-fn is_shared(rations: Allotment, first: Size, second: Size, feed: Size) -> Bool {
-  feed < rations.barn.stocks.size
-    and rations.amounts[first][feed] > 0
-    and rations.amounts[second][feed] > 0
+spec fn can_trade(rations: Allotment, first: Int, second: Int, gained: Int, given: Int) -> Bool {
+  suits = rations.barn.suits
+  0 <= first < second < rations.barn.needs.size
+    and 0 <= gained < given < rations.barn.stocks.size
+    and suits[first][gained]
+    and suits[second][gained]
+    and suits[first][given]
+    and suits[second][given]
 }
 
-// The first group swaps as much of `traded` as it can for the second's `kept`.
-fn trade(edit rations: Allotment, first: Size, second: Size, kept: Size, traded: Size) {
-  proved require first < second < rations.barn.needs.size and kept != traded
-  proved require is_shared(rations, first, second, kept)
-    and is_shared(rations, first, second, traded)
+// The first group swaps as much of `given` as it can for the second's `gained`.
+fn trade(edit rations: Allotment, first: Size, second: Size, gained: Size, given: Size) {
+  proved require can_trade(rations, first, second, gained, given)
   claim has_same_totals(old rations, rations)
 
-  weight = min(rations.amounts[first][traded], rations.amounts[second][kept])
-  rations.adjust(first, traded, -weight)
-  rations.adjust(second, kept, -weight)
-  rations.adjust(first, kept, weight)
-  rations.adjust(second, traded, weight)
+  weight = min(rations.amounts[first][given], rations.amounts[second][gained])
+  rations.adjust(first, given, -weight)
+  rations.adjust(second, gained, -weight)
+  rations.adjust(first, gained, weight)
+  rations.adjust(second, given, weight)
 }
 
 // Takes a group's smallest portions away first, so that it isn't left with a handful of something.

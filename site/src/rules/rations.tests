@@ -26,3 +26,21 @@ test "no group eats what one that runs short sooner could have had" (small: Smal
     }
   }
 }
+
+test "two groups' rations move by no more than what's left over when an unrelated group changes" {
+  suits: List<List<Bool>> = [
+    [true, true, false, false],
+    [true, true, true, false],
+    [false, false, false, true],
+  ]
+  barn = Barn {
+    needs: [760, 180, each(0, 50, 90, 200, 400, 750, 2000)],
+    stocks: [6000, 2100, 600, 1500],
+    suits,
+  }
+
+  rations = rations_of(Plan(barn))
+  expect rations.amounts[0] == [6000, 840, 0, 0]
+  expect rations.amounts[1] == [0, 1260 - rations.left(1), 600 - rations.left(2), 0]
+  expect rations.left(1) + rations.left(2) == 240
+}

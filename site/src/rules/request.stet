@@ -1,6 +1,7 @@
 // What to ask for to reach a target. It only adds to each group's share, so the plan can be
 // followed while the delivery is on its way.
 import ./barn { Barn, Weight, given_to }
+import ./outlook { Outlook }
 import ./plan { Days, Plan }
 
 pub data Request {
@@ -58,21 +59,31 @@ spec fn is_rounded_up(units: Int, unit_weight: Int, weight: Int) -> Bool {
 
 // `preferred` has the feed that the coordinator would rather ask for, for each group.
 pub fn request_for(
-  plan: Plan,
+  outlook: Outlook,
   target: Days,
   unit_weights: [Weight],
   preferred: [Size?],
 ) -> Request {
-  require unit_weights.size == plan.shares.barn.stocks.size and preferred.size == plan.days.size
-  claim is_request(result, plan, target, unit_weights)
+  require unit_weights.size == outlook.plan.shares.barn.stocks.size
+  require preferred.size == outlook.plan.days.size
+  claim is_request(result, outlook.plan, target, unit_weights)
 
+  plan = outlook.plan
   needs = plan.shares.barn.needs
   missing = List<Weight>.filled_by(
     needs.size,
     group => max(target * needs[group] - plan.shares.total(group), 0),
   )
-  sources =
-    List.filled_by(needs.size, group => source_for(plan, unit_weights, group, preferred[group]))
+  sources = List.filled_by(
+    needs.size,
+    group => source_for(
+      plan.shares.barn,
+      unit_weights,
+      group,
+      outlook.rations.amounts[group],
+      preferred[group],
+    ),
+  )
   units =
     List.filled_by(unit_weights.size, feed => units_of(missing, sources, feed, unit_weights[feed]))
   Request { missing, sources, units }
@@ -80,21 +91,24 @@ pub fn request_for(
 
 // Unless there's a preference, it's more of what the group eats most, since a sudden change of feed
 // can make an animal ill.
-fn source_for(plan: Plan, unit_weights: [Weight], group: Size, preferred: Size?) -> Size? {
-  spec barn = plan.shares.barn
+fn source_for(
+  barn: Barn,
+  unit_weights: [Weight],
+  group: Size,
+  eaten: [Weight],
+  preferred: Size?,
+) -> Size? {
+  require eaten.size == barn.stocks.size
   claim match result {
     some(feed) => can_supply(barn, unit_weights, group, feed)
     none => every feed in 0..barn.stocks.size { not can_supply(barn, unit_weights, group, feed) }
   }
 
-  if preferred is some(feed) and can_supply(plan.shares.barn, unit_weights, group, feed) {
-    return feed
-  }
+  if preferred is some(feed) and can_supply(barn, unit_weights, group, feed) { return feed }
 
-  eaten = plan.shares.amounts[group]
   var best: Size? = none
   for feed, weight in eaten {
-    if not can_supply(plan.shares.barn, unit_weights, group, feed) { continue }
+    if not can_supply(barn, unit_weights, group, feed) { continue }
     if best is not some(other) or weight > eaten[other] { best = feed }
   }
 

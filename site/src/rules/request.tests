@@ -1,25 +1,26 @@
 import ./answer { days_left }
 import ./model { SmallBarn, shortfall }
+import ./outlook { outlook_of }
 
 const suits: List<List<Bool>> = [[true, false, false], [true, true, false], [false, false, false]]
 
 test "a request counts the part of a day that's on hand, and rounds up to whole bales" {
-  plan = Plan(Barn { needs: [10, 0, 0], stocks: [95, 0, 0], suits })
-  request = request_for(plan, 12, [20, 20, 20], [none, none, none])
+  outlook = outlook_of(Barn { needs: [10, 0, 0], stocks: [95, 0, 0], suits })
+  request = request_for(outlook, 12, [20, 20, 20], [none, none, none])
   expect request.missing == [25, 0, 0]
   expect request.units == [2, 0, 0]
 }
 
 test "it asks for what a group eats most, unless another suitable feed is preferred" {
-  plan = Plan(Barn { needs: [0, 10, 0], stocks: [20, 80, 0], suits })
-  expect request_for(plan, 20, [5, 50, 1], [none, none, none]).units == [0, 2, 0]
-  expect request_for(plan, 20, [5, 50, 1], [none, 0, none]).units == [20, 0, 0]
-  expect request_for(plan, 20, [5, 50, 1], [none, 2, none]).units == [0, 2, 0]
+  outlook = outlook_of(Barn { needs: [0, 10, 0], stocks: [20, 80, 0], suits })
+  expect request_for(outlook, 20, [5, 50, 1], [none, none, none]).units == [0, 2, 0]
+  expect request_for(outlook, 20, [5, 50, 1], [none, 0, none]).units == [20, 0, 0]
+  expect request_for(outlook, 20, [5, 50, 1], [none, 2, none]).units == [0, 2, 0]
 }
 
 test "nothing can be asked for a group that has no suitable feed" {
-  plan = Plan(Barn { needs: [0, 0, 7], stocks: [20, 80, 50], suits })
-  request = request_for(plan, 3, [5, 5, 5], [none, none, none])
+  outlook = outlook_of(Barn { needs: [0, 0, 7], stocks: [20, 80, 50], suits })
+  request = request_for(outlook, 3, [5, 5, 5], [none, none, none])
   expect (request.missing[2], request.sources[2], request.units) == (21, none, [0, 0, 0])
 }
 
@@ -29,7 +30,7 @@ test "what's missing is the model's shortfall, and its delivery reaches the targ
 ) {
   (barn, target) = (small.barn(), Int(day % 60))
   unit_weights: List<Weight> = [1, 7, 50, 3]
-  request = request_for(Plan(barn), target, unit_weights, List<Size?>.filled(5, none))
+  request = request_for(outlook_of(barn), target, unit_weights, List<Size?>.filled(5, none))
   expect request.missing.sum() == shortfall(barn, barn.needs.map(need => need * target))
   if every group in 0..5 { barn.needs[group] == 0 or barn.suits[group].has(true) } {
     expect (days_left(Plan(delivered(barn, request, unit_weights))) else target) >= target

@@ -20,7 +20,8 @@ pub fn target_days(shelter: Shelter) -> Days {
 
 pub data Supply { target: Days, unit_weights: List<Weight>, request: Request, after: Outlook }
 
-pub fn supply_for(shelter: Shelter, plan: Plan, target: Days) -> Supply {
+pub fn supply_for(shelter: Shelter, outlook: Outlook, target: Days) -> Supply {
+  spec plan = outlook.plan
   claim is_request(result.request, plan, target, result.unit_weights)
   claim is_delivered(
     result.after.rations.barn, plan.shares.barn, result.request, result.unit_weights,
@@ -33,8 +34,8 @@ pub fn supply_for(shelter: Shelter, plan: Plan, target: Days) -> Supply {
 
   unit_weights = shelter.feeds.map(feed => feed.weight_of_one())
   preferred = shelter.groups.map(group => position_of(shelter, group.ask_for))
-  request = request_for(plan, target, unit_weights, preferred)
-  after = outlook_of(delivered(plan.shares.barn, request, unit_weights))
+  request = request_for(outlook, target, unit_weights, preferred)
+  after = outlook_of(delivered(outlook.plan.shares.barn, request, unit_weights))
   prove if every group, weight in request.missing {
     weight == 0 or request.sources[group] is not none
   } {

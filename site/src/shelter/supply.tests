@@ -24,16 +24,16 @@ test "typing in the lines as new stock reaches the target, and leaves nothing to
 ) {
   var shelter = example(day)
   for change in changes { shelter = changed(shelter, change) }
-  plan = Plan(shelter.barn())
-  supply = supply_for(shelter, plan, days)
+  before = outlook_of(shelter.barn())
+  supply = supply_for(shelter, before, days)
   if supply.stranded().has(true) { return }
-  for line in supply.lines(plan) {
+  for line in supply.lines(before.plan) {
     feed = shelter.feeds[line.feed]
     count = Number.of(Hundredths.units((feed.count else 0).units + line.units * 100)) else return
     shelter = changed(shelter, :feed(feed.id, :count(count)))
   }
 
-  new_plan = Plan(shelter.barn())
-  expect new_plan.days.all(lasts => (lasts else days) >= days)
-  expect supply_for(shelter, new_plan, days).lines(new_plan).is_empty()
+  after = outlook_of(shelter.barn())
+  expect after.plan.days.all(lasts => (lasts else days) >= days)
+  expect supply_for(shelter, after, days).lines(after.plan).is_empty()
 }
