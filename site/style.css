@@ -5,8 +5,6 @@
 :root {
   --font-heading: "Iowan Old Style", Charter, Cambria, "Liberation Serif", Georgia, serif;
   --card-radius: 14px;
-  --secondary: light-dark(#ece2cd, #3a302a);
-  --primary-text: light-dark(#8c4010, #f5a06e);
   --ground: light-dark(#f5efe3, #171310);
   --paper: light-dark(#fffdf8, #231d19);
   --short: light-dark(#b8330f, #ff9570);
@@ -17,6 +15,10 @@
 /* Anything that's scrolled to stops clear of the bars that stay on the screen. */
 html { scroll-padding-block: 4rem; }
 body { background: var(--ground); }
+
+/* The look's gray buttons are lost on this ground. */
+button.small:not(.ghost) { border: 1px solid var(--input); background: var(--paper); }
+button.small:not(.ghost):hover { background: var(--secondary); }
 
 /* Each feed keeps its color wherever it's shown. Red is kept for what runs short. */
 .feed-0 { --feed: #d19a1f; }

@@ -85,7 +85,7 @@ fn target_problem() -> Text? {
   _ = target_days(state.shelter) catch problem {
     return match problem {
       :before_the_count => "That date is before the stock was counted. Choose a later one."
-      :too_far => "Choose a date within {max_target_days} days of the count."
+      :too_far => "A request can cover {max_target_days} days at most. Choose an earlier date."
     }
   }
 

@@ -36,7 +36,7 @@ test "a target that's too early or too late is explained, and the bars stay" {
   tab = open_tab("/")
   (date, problem) = each(
     ("2027-02-28", "That date is before the stock was counted. Choose a later one."),
-    ("9999-12-31", "Choose a date within 366 days of the count."),
+    ("9999-12-31", "A request can cover 366 days at most. Choose an earlier date."),
   )
   tab.type("Feed everyone through", date)
   tab.press("enter")
