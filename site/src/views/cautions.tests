@@ -73,3 +73,11 @@ test "a save that can't be read is owned up to" {
   expect notes(tab)[0]
     == "What was saved in this browser couldn't be read, so the example is shown instead."
 }
+
+test "a missing daily need or weight is named too" {
+  tab = open_tab("/")
+  tab.type("Daily need of Goats", "")
+  tab.click("Feed (5)")
+  tab.type("Weight of Alfalfa", "")
+  expect tab.texts(css(".note b")) == ["Not counted yet: Goats.", "Not counted yet: Alfalfa."]
+}

@@ -86,3 +86,11 @@ test "the request can be previewed, without changing the answer" {
   expect not tab.is_visible("With the request")
   expect tab.texts(css(".groups .days")) == ["9 days", "9 days", "16 days", "25 days"]
 }
+
+test "a ribbon has its feed's color, and a feed's bar is solid as far as it's eaten" {
+  tab = open_tab("/")
+  expect tab.texts(css(".feeds .feed-3 b")) == ["Goat pellets"]
+  expect tab.name_of(css(".flows path.feed-3")) == "Goat pellets to Goats: 600 lb"
+  style = tab.attribute(css(".feeds .feed-2 .bar > div"), "style") else ""
+  expect style.replace(" ", "").starts_with("height:96%")  // 1,440 of 1,500
+}

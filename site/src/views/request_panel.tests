@@ -60,3 +60,25 @@ test "the copied request has every line, and any group that no feed is marked fo
     - 1,890 lb of a feed that suits Senior horses
     """
 }
+
+test "a line is due when the first of its groups runs short, and the most urgent is first" {
+  tab = open_tab("/")
+  tab.type("Feed everyone through", "2027-03-31")
+  tab.type("Head count of Senior horses", "50")  // 1,500 ÷ 750
+  tab.type("Feed to ask for Cattle", "Grass hay")
+
+  // The horses lack 31 × 760 − 7,080, and the cattle 31 × 504 − 12,600.
+  expect orders(tab) == ["435 bags of Senior feed", "391 bales of Grass hay", "66 bales of Alfalfa"]
+  expect tab.texts(css(".due")) == [
+    "Needed first thing Wed, Mar 3",
+    "Needed first thing Wed, Mar 10",
+    "Needed first thing Wed, Mar 10",
+  ]
+}
+
+test "a request is in the feed's own kind of package" {
+  tab = open_tab("/")
+  tab.click("Feed (5)")
+  tab.type("Senior feed comes in", "tubs")
+  expect orders(tab).has("8 tubs of Senior feed")
+}

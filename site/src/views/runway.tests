@@ -21,6 +21,7 @@ test "each group has its days, its first short date, and a bar to scale" {
     == ["45%", "45%", "80%", "100%"]
   expect width(tab, ".runway li:first-child .goal") == "80%"
   expect tab.texts(css(".goal span")) == ["Target: 16 days"]
+  expect tab.texts(css(".runway .short b")) == ["Horses", "Goats"]
   expect tab.texts(css(".runway .enough b")) == ["Senior horses", "Cattle"]
 }
 
