@@ -1,3 +1,4 @@
+import random
 import ./model { SmallBarn, days_of_each }
 
 test "groups that share a feed run short together, and the rest go on" {
@@ -27,4 +28,16 @@ test "more stock shortens no group's days" (small: SmallBarn, more: u8) {
   richer.stocks[feed] += more
   (before, after) = (Plan(small.barn()).days, Plan(richer).days)
   for group, days in before { expect (after[group] else 0) >= (days else 0) }
+}
+
+// With few marks, making room for one group takes a long chain of moves.
+test "larger, sparser barns agree with the model too" (seed: u32) {
+  var rng = random.new(seed)
+  barn = Barn {
+    needs: List<Weight>.filled_by(8, _ => 1 + rng.below(40)),
+    stocks: List<Weight>.filled_by(8, _ => rng.below(5000)),
+    suits: List.filled_by(8, _ => List.filled_by(8, _ => rng.below(10) < 3)),
+  }
+
+  expect Plan(barn).days == days_of_each(barn).map(days => days.map(d => Days(d)))
 }
