@@ -1,7 +1,7 @@
 ul { margin: 0; padding: 0; list-style: none; overflow-wrap: anywhere; }
 li { margin: 0; }
 
-.lines { display: grid; grid-template-columns: repeat(auto-fit, minmax(min(16rem, 100%), 1fr)); gap: 0.75rem; }
+.lines { display: grid; grid-template-columns: repeat(auto-fit, minmax(min(15rem, 100%), 1fr)); gap: 0.75rem; }
 
 .lines li {
   display: grid;
