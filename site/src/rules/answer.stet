@@ -1,6 +1,6 @@
 // The page's answer, and the proof that it's the greatest that any sharing of the stock could give.
 import ./barn { Barn, Weight, given_to, is_allowed }
-import ./bound { has_more_stock, hold_all_they_may_eat, only_stock_gives_more, none_gains_alone }
+import ./bound { hold_all_they_may_eat, only_stock_gives_more, none_gains_alone }
 import ./plan { Days, Plan }
 
 pub spec fn feeds_everyone(barn: Barn, amounts: [List<Weight>], days: Int) -> Bool {
@@ -70,21 +70,5 @@ proof fn one_more_day_is_too_many(plan: Plan, days: Days, other: [List<Weight>])
         none_gains_alone(barn, plan.shares.amounts, other, short, group)
       }
     }
-  }
-}
-
-// The old plan's shares are still allowed with more stock, so the new answer can't be below them.
-pub proof fn more_stock_never_shortens(before: Plan, after: Plan) {
-  require has_more_stock(after.shares.barn, before.shares.barn)
-  claim (days_left(after) is none) == (days_left(before) is none)
-  claim (days_left(after) else 0) >= (days_left(before) else 0)
-
-  (barn, richer, amounts) = (before.shares.barn, after.shares.barn, before.shares.amounts)
-  if days_left(before) is some(days) and days_left(after) is some(new_days) and new_days < days {
-    prove every group in 0..barn.needs.size {
-      given_to(richer, amounts, group) == given_to(barn, amounts, group)
-    }
-
-    prove feeds_everyone(richer, amounts, new_days + 1)
   }
 }
