@@ -28,12 +28,60 @@ spec fn is_marked(shelter: Shelter, group_id: Int, feed_id: Int) -> Bool {
   any group in shelter.groups { group.id == group_id and group.may_eat.has(feed_id) }
 }
 
+spec fn is_group_edited(after: Group, before: Group, change: GroupChange, feeds: [Feed]) -> Bool {
+  after.id == before.id
+    and after.head == (if change is :head(head) { head } else { before.head })
+    and after.daily_need == (if change is :daily_need(need) { need } else { before.daily_need })
+    and every feed in feeds {
+      after.may_eat.has(feed.id) == match change {
+        :mark(id, is_suitable) if id == feed.id => is_suitable
+        else => before.may_eat.has(feed.id)
+      }
+    }
+}
+
+spec fn is_feed_edited(after: Feed, before: Feed, change: FeedChange) -> Bool {
+  after.id == before.id
+    and after.count == (if change is :count(count) { count } else { before.count })
+    and after.unit_weight
+      == (if change is :unit_weight(weight) { weight } else { before.unit_weight })
+}
+
 pub fn changed(shelter: Shelter, change: Change) -> Shelter {
   // Only the coordinator's tick makes a feed suitable for a group.
   claim every group in result.groups {
     every feed in group.may_eat {
       is_marked(shelter, group.id, feed) or change == :group(group.id, :mark(feed, true))
     }
+  }
+
+  // An edit to a row takes effect, and touches no other number or mark.
+  claim if change is :group(id, what) {
+    result.feeds == shelter.feeds
+      and result.groups.size == shelter.groups.size
+      and every at, group in shelter.groups {
+        if group.id == id {
+          is_group_edited(result.groups[at], group, what, shelter.feeds)
+        } else {
+          result.groups[at] == group
+        }
+      }
+  }
+
+  claim if change is :feed(id, what) {
+    result.groups == shelter.groups
+      and result.feeds.size == shelter.feeds.size
+      and every at, feed in shelter.feeds {
+        if feed.id == id {
+          is_feed_edited(result.feeds[at], feed, what)
+        } else {
+          result.feeds[at] == feed
+        }
+      }
+  }
+
+  claim if change is :unit(_) | :counted_on(_) | :target(_) {
+    result.groups == shelter.groups and result.feeds == shelter.feeds
   }
 
   (groups, feeds) = (shelter.groups, shelter.feeds)

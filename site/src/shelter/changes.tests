@@ -14,6 +14,17 @@ test "a feed that takes a removed one's place inherits none of its marks" {
   expect shelter.barn().suits.all(row => not row[4])
 }
 
+test "removing a row leaves the numbers and marks of the others" {
+  barn = example(day).barn()
+  (needs, stocks, suits) = (barn.needs, barn.stocks, barn.suits)
+  no_seniors = after([:remove_group(6)]).barn()
+  expect no_seniors.needs == needs[..1] + needs[2..] and no_seniors.stocks == stocks
+  expect no_seniors.suits == suits[..1] + suits[2..]
+  no_grass = after([:remove_feed(0)]).barn()
+  expect no_grass.needs == needs and no_grass.stocks == stocks[1..]
+  expect every at, row in suits { no_grass.suits[at] == row[1..] }
+}
+
 test "a mark for a feed that has gone is ignored" {
   expect after([:remove_feed(0), :group(6, :mark(0, true))]) == after([:remove_feed(0)])
   expect after([:group(6, :mark(9, true))]) == example(day)

@@ -60,11 +60,27 @@ fn are_distinct(ids: [Int], next_id: Int) -> Bool {
 Shelter is Json
 
 // What the whole group eats in a day. It counts for nothing until both its numbers are in.
-pub fn Group.need(self) -> Weight { (@head else 0) * (@daily_need else 0).units * 100 }
+pub fn Group.need(self) -> Weight {
+  claim if (@head, @daily_need) is (some(head), some(each)) {
+    result * 100 == head * each.units * weight_scale
+  } else {
+    result == 0
+  }
 
-pub fn Feed.stock(self) -> Weight { (@count else 0).units * (@unit_weight else 0).units }
+  (@head else 0) * (@daily_need else 0).units * 100
+}
 
-pub fn Feed.weight_of_one(self) -> Weight { (@unit_weight else 0).units * 100 }
+pub fn Feed.stock(self) -> Weight {
+  claim result * 100 == (@count else 0).units * @weight_of_one()
+
+  (@count else 0).units * (@unit_weight else 0).units
+}
+
+pub fn Feed.weight_of_one(self) -> Weight {
+  claim result * 100 == (@unit_weight else 0).units * weight_scale
+
+  (@unit_weight else 0).units * 100
+}
 
 pub fn Shelter.barn(self) -> Barn {
   claim result.needs == @groups.map(group => group.need())
