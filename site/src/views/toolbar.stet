@@ -11,6 +11,9 @@ import ../state
 // The fullest shelter takes a few dozen kilobytes, so anything larger was picked by mistake.
 const max_file_bytes = 1_000_000
 
+// Nobody adds this many rows by hand. A file with an id near the top of an Int could take no more.
+const max_next_id = 1_000_000_000_000
+
 pub view Toolbar() {
   <div class="toolbar screen-only">
     <button
@@ -84,7 +87,7 @@ action open_file(file: File) {
   queue if running
 
   text = if Files.size(file) <= max_file_bytes { await Files.read_text(file) } else { none }
-  if json.try_decode<Shelter>(text else "") is some(shelter) {
+  if json.try_decode<Shelter>(text else "") is some(shelter) and shelter.next_id <= max_next_id {
     state.replace_with(shelter)
     toasts.show("The file is open. Undo brings back what was here.", kind: :success)
   } else {

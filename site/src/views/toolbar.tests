@@ -22,7 +22,12 @@ test "a file that isn't a shelter changes nothing" {
   tab = open_tab("/")
   dates = `"counted_on":"2027-03-01","target":"2027-03-09"`
   bad_count = `"feeds":[{"id":0,"name":"Hay","package":"bale","count":-5,"unit_weight":50}]`
-  text = each("", `{}`, "\{{dates},{bad_count},\"next_id\":1}")
+  text = each(
+    "",
+    `{}`,
+    "\{{dates},{bad_count},\"next_id\":1}",
+    "\{{dates},\"next_id\":{Int.max_value()}}",  // Adding a row to this one would overflow.
+  )
   tab.add_file("feed.json", "application/json", text.bytes)
   tab.type(css("input[type=file]"), "feed.json")
   expect tab.is_visible("That isn't a file that this page saved, so nothing has changed.")
