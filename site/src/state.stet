@@ -3,9 +3,9 @@ import locale
 import storage
 import time { Date }
 import extra/undo
-import ./rules/outlook { outlook_of }
 import ./shelter/changes { Change, changed, is_same_field }
 import ./shelter/example { example }
+import ./shelter/forecast { Forecast }
 import ./shelter/shelter { Shelter }
 import ./shelter/supply { supply_for, target_days }
 
@@ -19,9 +19,10 @@ live saved =
   storage.slot("shelter", @shown_example, area: :unsent, on.outside_change: forget_history())
 
 pub live shelter = @saved.value
-pub live outlook = outlook_of(@shelter.barn())
+pub live forecast = Forecast(@shelter)
+pub live outlook = @forecast.outlook
 pub live target: Int? = some(target_days(@shelter)) catch _ { none }
-pub live supply = @target.map(days => supply_for(@shelter, @outlook, days))
+pub live supply = @target.map(days => supply_for(@forecast, days))
 pub live is_example = @shelter == @shown_example
 pub live is_empty = @shelter.groups.is_empty() and @shelter.feeds.is_empty()
 pub live is_unreadable = @saved.is_unreadable

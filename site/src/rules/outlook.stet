@@ -5,14 +5,19 @@ import ./barn { Barn, Weight, given_to }
 import ./plan { Days, Plan }
 import ./rations { rations_of }
 
-pub data Outlook {
-  plan: Plan,
-  days: Days?,
-  rations: Allotment,
+pub type Outlook {
+  pub readonly plan: Plan,
+  pub readonly days: Days?,
+  pub readonly rations: Allotment,
   // Which groups run short first, and which feeds they may eat.
-  is_short: List<Bool>,
-  is_scarce: List<Bool>,
+  pub readonly is_short: List<Bool>,
+  pub readonly is_scarce: List<Bool>,
 }
+  claim @rations.barn == @plan.shares.barn and @is_short.size == @plan.days.size
+  claim every group, days in @plan.days { @is_short[group] == (days is not none and days == @days) }
+  claim every group, days in @plan.days {
+    given_to(@rations.barn, @rations.amounts, group) == (days else 0) * @rations.barn.needs[group]
+  }
 
 pub fn outlook_of(barn: Barn) -> Outlook {
   claim result.plan.shares.barn == barn and result.rations.barn == barn
@@ -21,14 +26,6 @@ pub fn outlook_of(barn: Barn) -> Outlook {
   claim if result.days is some(days) { feeds_everyone(barn, result.rations.amounts, days) }
   claim if result.days is some(days) {
     every other: List<List<Weight>> { not feeds_everyone(barn, other, days + 1) }
-  }
-
-  claim every group, days in result.plan.days {
-    result.is_short[group] == (days is not none and days == result.days)
-  }
-
-  claim every group, days in result.plan.days {
-    given_to(barn, result.rations.amounts, group) == (days else 0) * barn.needs[group]
   }
 
   plan = Plan(barn)

@@ -67,6 +67,11 @@ pub fn request_for(
   require unit_weights.size == outlook.plan.shares.barn.stocks.size
   require preferred.size == outlook.plan.days.size
   claim is_request(result, outlook.plan, target, unit_weights)
+  claim every group, choice in preferred {
+    if choice is some(feed) and can_supply(outlook.plan.shares.barn, unit_weights, group, feed) {
+      result.sources[group] == feed
+    }
+  }
 
   plan = outlook.plan
   needs = plan.shares.barn.needs

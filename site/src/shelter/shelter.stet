@@ -57,6 +57,15 @@ fn are_distinct(ids: [Int], next_id: Int) -> Bool {
   ids.all(id => id < next_id and ids.count(other => other == id) == 1)
 }
 
+pub proof fn feed_ids_differ(shelter: Shelter) {
+  claim every a, one in shelter.feeds {
+    every b, other in shelter.feeds { a == b or one.id != other.id }
+  }
+
+  spec ids = shelter.groups.map(group => group.id) + shelter.feeds.map(feed => feed.id)
+  prove every at, feed in shelter.feeds { ids[shelter.groups.size + at] == feed.id }
+}
+
 Shelter is Json
 
 // What the whole group eats in a day. It counts for nothing until both its numbers are in.
@@ -82,12 +91,16 @@ pub fn Feed.weight_of_one(self) -> Weight {
   (@unit_weight else 0).units * 100
 }
 
+pub spec fn is_barn_of(barn: Barn, shelter: Shelter) -> Bool {
+  barn.needs == shelter.groups.map(group => group.need())
+    and barn.stocks == shelter.feeds.map(feed => feed.stock())
+    and every g, group in shelter.groups {
+      every f, feed in shelter.feeds { barn.suits[g][f] == group.may_eat.has(feed.id) }
+    }
+}
+
 pub fn Shelter.barn(self) -> Barn {
-  claim result.needs == @groups.map(group => group.need())
-  claim result.stocks == @feeds.map(feed => feed.stock())
-  claim every g, group in @groups {
-    every f, feed in @feeds { result.suits[g][f] == group.may_eat.has(feed.id) }
-  }
+  claim is_barn_of(result, self)
 
   Barn {
     needs: @groups.map(group => group.need()),

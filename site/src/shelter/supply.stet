@@ -4,7 +4,8 @@ import ../rules/outlook { Outlook, chosen_of, outlook_of }
 import ../rules/plan { Days, Plan }
 import ../rules/request { Request, delivered, is_delivered, is_request, request_for }
 import ../rules/request_proofs { the_request_is_enough }
-import ./shelter { Shelter }
+import ./forecast { Forecast }
+import ./shelter { Shelter, feed_ids_differ }
 
 pub const max_target_days = 366
 
@@ -12,6 +13,10 @@ pub type TargetProblem = before_the_count | too_far
 
 // The day of the count and the target date both have to be fed.
 pub fn target_days(shelter: Shelter) -> Days {
+  spec wait = Int(shelter.target.day_number()) - Int(shelter.counted_on.day_number())
+  claim succeeds == (0 <= wait < 366)
+  claim if succeeds { result - 1 == wait }
+
   days = Int(shelter.target.day_number()) - Int(shelter.counted_on.day_number()) + 1
   if days < 1 { fail TargetProblem.before_the_count }
   if days > max_target_days { fail TargetProblem.too_far }
@@ -20,8 +25,10 @@ pub fn target_days(shelter: Shelter) -> Days {
 
 pub data Supply { target: Days, unit_weights: List<Weight>, request: Request, after: Outlook }
 
-pub fn supply_for(shelter: Shelter, outlook: Outlook, target: Days) -> Supply {
-  spec plan = outlook.plan
+pub fn supply_for(forecast: Forecast, target: Days) -> Supply {
+  spec plan = forecast.outlook.plan
+  claim result.target == target
+  claim result.unit_weights == forecast.shelter.feeds.map(feed => feed.weight_of_one())
   claim is_request(result.request, plan, target, result.unit_weights)
   claim is_delivered(
     result.after.rations.barn, plan.shares.barn, result.request, result.unit_weights,
@@ -32,6 +39,16 @@ pub fn supply_for(shelter: Shelter, outlook: Outlook, target: Days) -> Supply {
     (result.after.days else target) >= target
   }
 
+  // The feed that the coordinator chose is the one that's asked for, if it can be.
+  claim every g, group in forecast.shelter.groups {
+    every f, feed in forecast.shelter.feeds {
+      if group.ask_for == feed.id and group.may_eat.has(feed.id) and feed.weight_of_one() > 0 {
+        result.request.sources[g] == f
+      }
+    }
+  }
+
+  (shelter, outlook) = (forecast.shelter, forecast.outlook)
   unit_weights = shelter.feeds.map(feed => feed.weight_of_one())
   preferred = shelter.groups.map(group => position_of(shelter, group.ask_for))
   request = request_for(outlook, target, unit_weights, preferred)
@@ -48,6 +65,9 @@ pub fn supply_for(shelter: Shelter, outlook: Outlook, target: Days) -> Supply {
 }
 
 fn position_of(shelter: Shelter, feed_id: Int?) -> Size? {
+  claim every at, feed in shelter.feeds { (result == at) == (feed_id == feed.id) }
+
+  proof feed_ids_differ(shelter)
   Size(try shelter.feeds.find_where(feed => feed_id == feed.id))
 }
 

@@ -24,16 +24,16 @@ test "typing in the lines as new stock reaches the target, and leaves nothing to
 ) {
   var shelter = example(day)
   for change in changes { shelter = changed(shelter, change) }
-  before = outlook_of(shelter.barn())
-  supply = supply_for(shelter, before, days)
+  before = Forecast(shelter)
+  supply = supply_for(before, days)
   if supply.stranded().has(true) { return }
-  for line in supply.lines(before.plan) {
+  for line in supply.lines(before.outlook.plan) {
     feed = shelter.feeds[line.feed]
     count = Number.of(Hundredths.units((feed.count else 0).units + line.units * 100)) else return
     shelter = changed(shelter, :feed(feed.id, :count(count)))
   }
 
-  after = outlook_of(shelter.barn())
-  expect after.plan.days.all(lasts => (lasts else days) >= days)
-  expect supply_for(shelter, after, days).lines(after.plan).is_empty()
+  after = Forecast(shelter)
+  expect after.outlook.plan.days.all(lasts => (lasts else days) >= days)
+  expect supply_for(after, days).lines(after.outlook.plan).is_empty()
 }
