@@ -26,7 +26,7 @@ pub fn days_left(plan: Plan) -> Days? {
   days
 }
 
-fn least(all_days: [Days?]) -> Days? {
+pub fn least(all_days: [Days?]) -> Days? {
   claim (result is none) == every days in all_days { days is none }
   claim if result is some(fewest) {
     all_days.has(fewest) and every days in all_days { (days else fewest) >= fewest }

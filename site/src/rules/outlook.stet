@@ -42,7 +42,16 @@ pub fn Outlook.scarce_stock(self) -> Weight { sum_chosen(@rations.barn.stocks, @
 
 fn sum_chosen(weights: [Weight], chosen: [Bool]) -> Weight { chosen_of(weights, chosen).sum() }
 
-pub fn chosen_of<T: Copy + Owned>(items: [T], chosen: [Bool]) -> List<T> {
+pub fn chosen_of<T: Copy + Equal + Owned>(items: [T], chosen: [Bool]) -> List<T> {
+  require chosen.size == items.size
+  claim every at, item in items {
+    if chosen[at] { result.has(item) }
+  }
+
+  claim every item in result {
+    any at in 0..items.size { chosen[at] and items[at] == item }
+  }
+
   var kept = List<T>()
   for at, item in items {
     if chosen[at] { kept.push(item) }

@@ -1,9 +1,9 @@
 // The request in words, for the page and for a text to a supplier.
 import locale
+import ../rules/lines { Line }
 import ../rules/outlook { chosen_of }
-import ../rules/plan { Plan }
 import ./shelter { Shelter }
-import ./supply { Line, Supply }
+import ./supply { Supply }
 import ./wording { feed_name, group_name, say_date, say_packages, say_weight }
 
 pub fn say_order(shelter: Shelter, line: Line) -> Text {
@@ -25,10 +25,10 @@ pub fn say_due(shelter: Shelter, line: Line) -> Text {
   "first thing {say_date(shelter.counted_on, days: line.due)}"
 }
 
-pub fn request_message(shelter: Shelter, plan: Plan, supply: Supply) -> Text {
+pub fn request_message(shelter: Shelter, supply: Supply) -> Text {
   through = say_date(shelter.counted_on, days: supply.target - 1)
   var lines: List<Text> = ["Feed request, to last through {through}:"]
-  for line in supply.lines(plan) {
+  for line in supply.lines {
     (order, size) = (say_order(shelter, line), say_size(shelter, line))
     lines.push(
       "- {order} ({size}) for {say_groups(shelter, line.is_for)}, needed {say_due(shelter, line)}"

@@ -1,7 +1,8 @@
 // The request for a shelter's target date, and how things would stand once it had arrived.
 import ../rules/barn { Weight }
-import ../rules/outlook { Outlook, chosen_of, outlook_of }
-import ../rules/plan { Days, Plan }
+import ../rules/lines { Line, are_lines, lines_of }
+import ../rules/outlook { Outlook, outlook_of }
+import ../rules/plan { Days }
 import ../rules/request { Request, delivered, is_delivered, is_request, request_for }
 import ../rules/request_proofs { the_request_is_enough }
 import ./forecast { Forecast }
@@ -23,13 +24,20 @@ pub fn target_days(shelter: Shelter) -> Days {
   days
 }
 
-pub data Supply { target: Days, unit_weights: List<Weight>, request: Request, after: Outlook }
+pub data Supply {
+  target: Days,
+  unit_weights: List<Weight>,
+  request: Request,
+  lines: List<Line>,
+  after: Outlook,
+}
 
 pub fn supply_for(forecast: Forecast, target: Days) -> Supply {
   spec plan = forecast.outlook.plan
   claim result.target == target
   claim result.unit_weights == forecast.shelter.feeds.map(feed => feed.weight_of_one())
   claim is_request(result.request, plan, target, result.unit_weights)
+  claim are_lines(result.lines, plan, result.unit_weights, result.request)
   claim is_delivered(
     result.after.rations.barn, plan.shares.barn, result.request, result.unit_weights,
   )
@@ -48,6 +56,13 @@ pub fn supply_for(forecast: Forecast, target: Days) -> Supply {
     }
   }
 
+  // A group is only left without a source if none of its feeds has a weight.
+  claim every g, group in forecast.shelter.groups {
+    (result.request.sources[g] is none) == every feed in forecast.shelter.feeds {
+      not group.may_eat.has(feed.id) or feed.weight_of_one() == 0
+    }
+  }
+
   (shelter, outlook) = (forecast.shelter, forecast.outlook)
   unit_weights = shelter.feeds.map(feed => feed.weight_of_one())
   preferred = shelter.groups.map(group => position_of(shelter, group.ask_for))
@@ -61,7 +76,13 @@ pub fn supply_for(forecast: Forecast, target: Days) -> Supply {
     the_request_is_enough(plan, target, unit_weights, request, after.plan)
   }
 
-  Supply { target, unit_weights, request, after }
+  Supply {
+    target,
+    unit_weights,
+    request,
+    lines: lines_of(outlook.plan, target, unit_weights, request),
+    after,
+  }
 }
 
 fn position_of(shelter: Shelter, feed_id: Int?) -> Size? {
@@ -71,26 +92,13 @@ fn position_of(shelter: Shelter, feed_id: Int?) -> Size? {
   Size(try shelter.feeds.find_where(feed => feed_id == feed.id))
 }
 
-// One feed to ask for. `due` is how many days the first of its groups can wait for it.
-pub data Line { key feed: Size, units: Int, weight: Weight, is_for: List<Bool>, due: Days }
-
-// The most urgent line is first.
-pub fn Supply.lines(self, plan: Plan) -> List<Line> {
-  var lines = List<Line>()
-  for feed, units in @request.units {
-    is_for = List.filled_by(
-      plan.days.size,
-      group => @request.missing[group] > 0 and @request.sources[group] == feed,
-    )
-    due = chosen_of(plan.days, is_for).filter_map(days => days).min() else continue
-    lines.push(Line { feed, units, weight: units * @unit_weights[feed], is_for, due })
-  }
-
-  lines.sorted_by(line => line.due)
-}
-
 // Says, of each group, whether it lacks feed and has none that can be asked for.
 pub fn Supply.stranded(self) -> List<Bool> {
+  claim result.size == @request.missing.size
+  claim every group, weight in @request.missing {
+    result[group] == (weight > 0 and @request.sources[group] is none)
+  }
+
   List.filled_by(
     @request.missing.size,
     group => @request.missing[group] > 0 and @request.sources[group] is none,

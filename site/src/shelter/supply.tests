@@ -27,7 +27,7 @@ test "typing in the lines as new stock reaches the target, and leaves nothing to
   before = Forecast(shelter)
   supply = supply_for(before, days)
   if supply.stranded().has(true) { return }
-  for line in supply.lines(before.outlook.plan) {
+  for line in supply.lines {
     feed = shelter.feeds[line.feed]
     count = Number.of(Hundredths.units((feed.count else 0).units + line.units * 100)) else return
     shelter = changed(shelter, :feed(feed.id, :count(count)))
@@ -35,5 +35,5 @@ test "typing in the lines as new stock reaches the target, and leaves nothing to
 
   after = Forecast(shelter)
   expect after.outlook.plan.days.all(lasts => (lasts else days) >= days)
-  expect supply_for(after, days).lines(after.outlook.plan).is_empty()
+  expect supply_for(after, days).lines.is_empty()
 }

@@ -24,10 +24,7 @@ pub view RequestPanel(shelter: Shelter, plan: Plan, supply: Supply) {
         }
       </hgroup>
       if @missing > 0 {
-        <button
-          class="primary screen-only"
-          on.click={copy_text(request_message(shelter, plan, supply))}
-        >
+        <button class="primary screen-only" on.click={copy_text(request_message(shelter, supply))}>
           <Icon name={icons.clipboard_copy}/>"Copy the request"
         </button>
       }
@@ -39,7 +36,7 @@ pub view RequestPanel(shelter: Shelter, plan: Plan, supply: Supply) {
       </p>
     } else {
       <ul class="lines">
-        for line in supply.lines(plan) {
+        for line in supply.lines {
           <li class="feed-{line.feed % 8}">
             <strong>{say_order(shelter, line)}</strong>
             <span>"{say_size(shelter, line)}, for {say_groups(shelter, line.is_for)}"</span>
