@@ -1,7 +1,9 @@
-// Why a request is enough, and why none could be lighter. Nothing here is ever run.
+// Why a request is enough and comes in time, and why none could be lighter. Nothing here is ever
+// run.
 import ./answer { days_left, ending_by, feeds_everyone }
 import ./barn { Barn, Weight, amount_at, given_to, taken_from }
 import ./bound { added_stock, given_to_all, has_more_stock, only_stock_gives_more }
+import ./lines { Line, are_lines }
 import ./plan { Days, Plan }
 import ./request { Request, asked, exact_weight, is_delivered, is_request }
 
@@ -21,6 +23,98 @@ pub proof fn the_request_is_enough(
 
   claim (days_left(after) else target) >= target
 
+  topping_up_is_enough(plan, target, request, after)
+}
+
+// The stock that has come by the first meal of a day, if each line comes on the morning it's due.
+// The day of the count is day 0.
+pub spec fn has_arrived(richer: Barn, barn: Barn, lines: [Line], day: Int) -> Bool {
+  has_more_stock(richer, barn) and every line in lines {
+    if line.due <= day {
+      richer.stocks[line.feed] >= barn.stocks[line.feed] + line.weight
+    }
+  }
+}
+
+// Nobody goes hungry while a line is on its way: on each day through the target, what has come so
+// far is enough for all the days so far, and for that one.
+pub proof fn each_line_comes_in_time(
+  plan: Plan,
+  target: Days,
+  unit_weights: [Weight],
+  request: Request,
+  lines: [Line],
+  day: Days,
+  by_then: Plan,
+) {
+  require is_request(request, plan, target, unit_weights)
+    and are_lines(lines, plan, unit_weights, request)
+  require every group, weight in request.missing {
+    weight == 0 or request.sources[group] is not none
+  }
+
+  require day < target and has_arrived(by_then.shares.barn, plan.shares.barn, lines, day)
+  claim if days_left(by_then) is some(days) { days > day }
+
+  (barn, richer) = (plan.shares.barn, by_then.shares.barn)
+  urgent = needed_by(plan, request, day)
+  prove every feed in 0..barn.stocks.size {
+    barn.stocks[feed] + exact_weight(urgent.missing, urgent.sources, feed) <= richer.stocks[feed]
+  } by {
+    prove exact_weight(urgent.missing, urgent.sources, feed)
+      <= exact_weight(request.missing, request.sources, feed)
+    if lines.first_where(line => line.feed == feed and line.due <= day) is some(line) {
+      prove line.weight >= exact_weight(request.missing, request.sources, feed)
+    } else {
+      prove every group in 0..barn.needs.size {
+        asked(urgent.missing, urgent.sources, group, feed) == 0
+      }
+    }
+  }
+
+  topping_up_is_enough(plan, day + 1, urgent, by_then)
+}
+
+// The part of a request that's for the groups whose own feed doesn't cover `day`.
+fn needed_by(plan: Plan, request: Request, day: Days) -> Request {
+  require request.missing.size == plan.days.size
+  claim never panics
+  claim result.sources == request.sources and result.missing.size == request.missing.size
+  claim every group, weight in result.missing {
+    weight == if (plan.days[group] else day) <= day { request.missing[group] } else { 0 }
+  }
+
+  missing = List<Weight>.filled_by(plan.days.size, group => if (plan.days[group] else day) <= day {
+    request.missing[group]
+  } else {
+    0
+  })
+
+  Request { ..request, missing }
+}
+
+// Each group can keep its share, and take what it's missing from the new stock of its source.
+proof fn topping_up_is_enough(plan: Plan, target: Days, request: Request, after: Plan) {
+  require request.missing.size == request.sources.size == plan.days.size
+  require has_more_stock(after.shares.barn, plan.shares.barn)
+  require every group, weight in request.missing {
+    given_to(plan.shares.barn, plan.shares.amounts, group) + weight
+      >= target * plan.shares.barn.needs[group]
+  }
+
+  require every group, source in request.sources {
+    match source {
+      some(feed) => feed < plan.shares.barn.stocks.size and plan.shares.barn.suits[group][feed]
+      none => request.missing[group] == 0
+    }
+  }
+
+  require every feed, stock in plan.shares.barn.stocks {
+    stock + exact_weight(request.missing, request.sources, feed) <= after.shares.barn.stocks[feed]
+  }
+
+  claim (days_left(after) else target) >= target
+
   if days_left(after) is some(days) and days < target {
     (barn, richer) = (plan.shares.barn, after.shares.barn)
     prove every group in 0..barn.needs.size {
@@ -30,7 +124,8 @@ pub proof fn the_request_is_enough(
         <= taken_from(barn, plan.shares.amounts, feed)
       prove asked(request.missing, request.sources, group, feed)
         <= exact_weight(request.missing, request.sources, feed)
-      prove richer.stocks[feed] == barn.stocks[feed] + request.units[feed] * unit_weights[feed]
+      prove barn.stocks[feed] + exact_weight(request.missing, request.sources, feed)
+        <= richer.stocks[feed]
     }
 
     amounts = topped_up(plan, request)
