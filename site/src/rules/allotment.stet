@@ -79,3 +79,10 @@ pub spec fn is_held_by(allotment: Allotment, feed: Int, is_holder: fn(Int) -> Bo
       allotment.amounts[group][feed] == 0 or is_holder(group)
     }
 }
+
+// The holder has some of a feed that the group may eat.
+pub spec fn is_rival(allotment: Allotment, group: Int, holder: Int) -> Bool {
+  any feed in 0..allotment.barn.stocks.size {
+    allotment.barn.suits[group][feed] and allotment.amounts[holder][feed] > 0
+  }
+}

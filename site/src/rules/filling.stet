@@ -2,7 +2,7 @@
 // group's feeds are all taken, someone who has one of them is moved to a feed that's to spare.
 import ./allotment { Allotment, is_held_by }
 import ./barn { Weight, given_to }
-import ./search { is_dead_end, next_step }
+import ./search { has_no_bystander, is_dead_end, next_step }
 
 // Gives the groups as much of `wants` as the stock allows, and leaves alone any whose want is none.
 // Returns which groups are stuck competing for too little.
@@ -10,7 +10,7 @@ pub fn fill(edit allotment: Allotment, wants: [Weight?]) -> List<Bool> {
   proved require wants.size == allotment.barn.needs.size
   spec barn = old allotment.barn
   claim allotment.barn == barn
-  claim is_dead_end(allotment, wants, result)
+  claim is_dead_end(allotment, wants, result) and has_no_bystander(allotment, wants, result)
   claim is_topped_up(old allotment, allotment, wants)
 
   loop {

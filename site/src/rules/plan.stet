@@ -1,19 +1,19 @@
 // Shares out the stock so that the first group to run short lasts as long as it can, then the
 // next, and so on.
-import ./allotment { Allotment, is_held_by }
+import ./allotment { Allotment, is_held_by, is_rival }
 import ./barn { Barn, Weight, given_to }
 import ./filling { fill, is_topped_up }
-import ./search { is_dead_end }
+import ./search { has_no_bystander, is_dead_end, takes_in_rivals }
 
 pub type Days = Int where it >= 0
 
 // `days` has the whole days that each group is fed for, or none if it needs no feed. Its share may
 // also have some of the day after, since every feed that anyone may eat is given out in full.
 pub type Plan { pub readonly shares: Allotment, pub readonly days: List<Days?> }
-  claim is_fair(@shares, @days)
+  claim is_fair(@shares, @days) and ends_none_early(@shares, @days)
   claim every group, lasts in @days { (lasts is none) == (@shares.barn.needs[group] == 0) }
 
-// These three facts, about each group whose days are known, are all that the other rules rest on.
+// These three facts, about each group whose days are known, are what the answer rests on.
 spec fn is_fair(shares: Allotment, days: [Days?]) -> Bool {
   days.size == shares.barn.needs.size
     and (every group in 0..days.size { lasts_as_said(shares, days, group) })
@@ -48,6 +48,45 @@ spec fn falls_short(shares: Allotment, days: [Days?], group: Int) -> Bool {
   }
 }
 
+// Of the groups that end on one day, each either hasn't enough for the day after, or is reached
+// from one that hasn't by a chain of rivals.
+pub spec fn ends_none_early(shares: Allotment, days: [Days?]) -> Bool {
+  opaque
+  every group, lasts in days {
+    every chosen: List<Bool> {
+      if lasts is some(last) and takes_in_rivals_on(shares, days, last, chosen) { chosen[group] }
+    }
+  }
+}
+
+// Of the groups that end on day `last`, `chosen` has those that fall short, and all of their
+// rivals.
+pub spec fn takes_in_rivals_on(
+  shares: Allotment,
+  days: [Days?],
+  last: Int,
+  chosen: [Bool],
+) -> Bool {
+  barn = shares.barn
+  chosen.size == days.size
+    and (every group in 0..days.size {
+      if days[group] == last
+          and given_to(barn, shares.amounts, group) < (last + 1) * barn.needs[group] {
+        chosen[group]
+      }
+    })
+    and every group in 0..days.size {
+      every holder in 0..days.size {
+        if days[group] == last
+            and days[holder] == last
+            and chosen[group]
+            and is_rival(shares, group, holder) {
+          chosen[holder]
+        }
+      }
+    }
+}
+
 spec fn ends_by(days: Days?, last: Int) -> Bool { days is some(own) and own <= last }
 
 // Feeds all the groups together for longer and longer, in strides that double while they succeed
@@ -62,6 +101,7 @@ pub fn Plan.new(barn: Barn) -> Plan {
   while any group in 0..days.size { is_going(barn, days, group) } {
     invariant shares.barn == barn and stride >= 1
     invariant is_fair(shares, days) and has_reached(shares, days, day)
+    invariant ends_none_early(shares, days)
 
     wants = wants_through(barn, days, day + stride)
     var trial = shares
@@ -117,7 +157,16 @@ proof fn filling_stays_fair(before: Allotment, after: Allotment, days: [Days?], 
     if lasts is not none { wants[group] is none }
   }
 
-  claim is_fair(after, days)
+  require ends_none_early(before, days)
+  claim is_fair(after, days) and ends_none_early(after, days)
+
+  prove every lasts in days {
+    every chosen: List<Bool> {
+      if lasts is some(last) and takes_in_rivals_on(after, days, last, chosen) {
+        takes_in_rivals_on(before, days, last, chosen)
+      }
+    }
+  }
 }
 
 // Records that the stuck groups last for `day` days.
@@ -145,7 +194,24 @@ fn settle(
     }
   }
 
+  proved require ends_none_early(shares, days) and has_no_bystander(shares, wants, stuck)
   claim is_fair(shares, result) and has_reached(shares, result, day + 1)
+  claim ends_none_early(shares, result)
 
-  List.filled_by(days.size, group => if stuck[group] { some(day) } else { days[group] })
+  settled = List.filled_by(days.size, group => if stuck[group] { some(day) } else { days[group] })
+  prove every chosen: List<Bool> {
+    if takes_in_rivals_on(shares, settled, day, chosen) {
+      takes_in_rivals(shares, wants, stuck, chosen)
+    }
+  }
+
+  prove every lasts in days {
+    every chosen: List<Bool> {
+      if lasts is some(last) and takes_in_rivals_on(shares, settled, last, chosen) {
+        takes_in_rivals_on(shares, days, last, chosen)
+      }
+    }
+  }
+
+  settled
 }

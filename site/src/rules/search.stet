@@ -1,5 +1,5 @@
 // Finds the next thing to do for the hungry groups, or shows that nothing more can be done.
-import ./allotment { Allotment, is_held_by }
+import ./allotment { Allotment, is_held_by, is_rival }
 import ./barn { Weight, given_to, taken_from }
 
 pub type Step = serve | switch(group: Size, from: Size, to: Size) | stop(stuck: List<Bool>)
@@ -31,6 +31,39 @@ pub spec fn is_dead_end(allotment: Allotment, wants: [Weight?], stuck: [Bool]) -
     }
 }
 
+// `chosen` has every hungry group, and any of `stuck` that holds a feed which one of its own may
+// eat.
+pub spec fn takes_in_rivals(
+  allotment: Allotment,
+  wants: [Weight?],
+  stuck: [Bool],
+  chosen: [Bool],
+) -> Bool {
+  chosen.size == stuck.size
+    and (every group in 0..stuck.size {
+      if is_hungry(allotment, wants, group) { chosen[group] }
+    })
+    and every group in 0..stuck.size {
+      every holder in 0..stuck.size {
+        if stuck[group] and stuck[holder] and chosen[group] and is_rival(allotment, group, holder) {
+          chosen[holder]
+        }
+      }
+    }
+}
+
+// No group is called stuck needlessly: each is hungry, or is reached from one that is by a chain of
+// rivals.
+pub spec fn has_no_bystander(allotment: Allotment, wants: [Weight?], stuck: [Bool]) -> Bool {
+  every chosen: List<Bool> {
+    if takes_in_rivals(allotment, wants, stuck, chosen) {
+      every group in 0..stuck.size {
+        if stuck[group] { chosen[group] }
+      }
+    }
+  }
+}
+
 // Searches outward from the hungry groups, through those that hold what they could eat, for the
 // nearest group that has a feed to spare. Taking the nearest is what keeps `fill` from going round
 // in circles.
@@ -42,7 +75,8 @@ pub fn next_step(allotment: Allotment, wants: [Weight?]) -> Step {
       and wants[group] is not none
       and from < allotment.barn.stocks.size
       and allotment.amounts[group][from] > 0
-    :stop(stuck) => is_dead_end(allotment, wants, stuck)
+    :stop(stuck) =>
+      is_dead_end(allotment, wants, stuck) and has_no_bystander(allotment, wants, stuck)
   }
 
   spare = spare_feeds(allotment)
@@ -53,7 +87,7 @@ pub fn next_step(allotment: Allotment, wants: [Weight?]) -> Step {
 
   spec hungry = reached
   loop {
-    invariant reached.size == wants.size
+    invariant reached.size == wants.size and has_no_bystander(allotment, wants, reached)
 
     invariant every group in 0..wants.size {
       if reached[group] {
@@ -67,7 +101,36 @@ pub fn next_step(allotment: Allotment, wants: [Weight?]) -> Step {
       if found is some(from) and spare[group] is some(to) { return :switch(group, from, to) }
     }
 
-    reached = List.filled_by(wants.size, group => reached[group] or to_give_up[group] is not none)
+    wider = List.filled_by(wants.size, group => reached[group] or to_give_up[group] is not none)
+    proof rivals_are_no_bystanders(allotment, wants, reached, wider)
+    reached = wider
+  }
+}
+
+proof fn rivals_are_no_bystanders(
+  allotment: Allotment,
+  wants: [Weight?],
+  reached: [Bool],
+  wider: [Bool],
+) {
+  require wider.size == reached.size == wants.size == allotment.barn.needs.size
+  require has_no_bystander(allotment, wants, reached)
+  require every holder in 0..wider.size {
+    if reached[holder] {
+      wider[holder]
+    } else if wider[holder] {
+      any group in 0..reached.size { reached[group] and is_rival(allotment, group, holder) }
+    } else {
+      true
+    }
+  }
+
+  claim has_no_bystander(allotment, wants, wider)
+
+  prove every chosen: List<Bool> {
+    if takes_in_rivals(allotment, wants, wider, chosen) {
+      takes_in_rivals(allotment, wants, reached, chosen)
+    }
   }
 }
 
@@ -82,7 +145,7 @@ fn in_the_way(allotment: Allotment, wants: [Weight?], reached: [Bool]) -> List<S
       feed < barn.stocks.size
         and allotment.amounts[group][feed] > 0
         and wants[group] is not none
-        and reached.has(true)
+        and any other in 0..wants.size { reached[other] and barn.suits[other][feed] }
     }
   }
 
