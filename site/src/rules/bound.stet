@@ -36,12 +36,12 @@ spec fn chosen_amount(amounts: [List<Weight>], chosen: [Bool], group: Int, feed:
   if chosen.get(group) == true { amount_at(amounts, group, feed) } else { 0 }
 }
 
-spec fn taken_by(barn: Barn, amounts: [List<Weight>], chosen: [Bool], feed: Int) -> Int {
+pub spec fn taken_by(barn: Barn, amounts: [List<Weight>], chosen: [Bool], feed: Int) -> Int {
   range_list(0, barn.needs.size).sum(group => chosen_amount(amounts, chosen, group, feed))
 }
 
 // What the chosen groups get can be added up by group or by feed.
-proof fn add_up_by_feed(barn: Barn, amounts: [List<Weight>], chosen: [Bool]) {
+pub proof fn add_up_by_feed(barn: Barn, amounts: [List<Weight>], chosen: [Bool]) {
   claim given_to_all(barn, amounts, chosen)
     == range_list(0, barn.stocks.size).sum(feed => taken_by(barn, amounts, chosen, feed))
 

@@ -39,6 +39,13 @@ pub fn shortfall(barn: Barn, wants: [Int]) -> Int {
   gaps.max() else 0
 }
 
+// The smallest set of groups that falls the furthest short of one more day.
+pub fn first_short(barn: Barn, days: Int) -> List<Int> {
+  worst = subsets(positions(barn.needs.size))
+    .min_by(groups => (stock_for(barn, groups) - (days + 1) * need_of(barn, groups), groups.size))
+  worst else panic("there's always the empty set")
+}
+
 // Finds the set of groups with the least stock for its need, gives it all of that stock, and starts
 // again with the rest.
 pub fn days_of_each(barn: Barn) -> List<Int?> {

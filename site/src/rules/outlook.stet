@@ -2,6 +2,7 @@
 import ./allotment { Allotment }
 import ./answer { days_left, ending_by, feeds_everyone }
 import ./barn { Barn, Weight, given_to }
+import ./lack { lack_of, lack_the_most, need_of, stock_for, those_that_end_lack_the_most }
 import ./plan { Days, Plan }
 import ./rations { rations_of }
 
@@ -18,6 +19,11 @@ pub type Outlook {
   claim every group, days in @plan.days {
     given_to(@rations.barn, @rations.amounts, group) == (days else 0) * @rations.barn.needs[group]
   }
+  claim @is_scarce.size == @rations.barn.stocks.size
+  claim every feed, is_scarce in @is_scarce {
+    is_scarce
+      == any group in 0..@is_short.size { @is_short[group] and @rations.barn.suits[group][feed] }
+  }
 
 pub fn outlook_of(barn: Barn) -> Outlook {
   claim result.plan.shares.barn == barn and result.rations.barn == barn
@@ -28,19 +34,51 @@ pub fn outlook_of(barn: Barn) -> Outlook {
     every other: List<List<Weight>> { not feeds_everyone(barn, other, days + 1) }
   }
 
+  // Those who are named can't all be fed for another day, whatever the others give up.
+  claim if result.days is some(days) {
+    lack_of(barn, result.is_short, days + 1) > 0 and lack_the_most(barn, result.is_short, days + 1)
+  }
+
   plan = Plan(barn)
   days = days_left(plan)
   is_short = ending_by(plan, days else 0)
+  proof those_that_end_lack_the_most(plan, days else 0)
   Outlook { plan, days, rations: rations_of(plan), is_short, is_scarce: barn.feeds_for(is_short) }
 }
 
 // What the groups that run short first need in a day, between them.
-pub fn Outlook.short_need(self) -> Weight { sum_chosen(@rations.barn.needs, @is_short) }
+pub fn Outlook.short_need(self) -> Weight {
+  claim result == need_of(@rations.barn, @is_short)
+
+  sum_chosen(@rations.barn.needs, @is_short)
+}
 
 // All the stock that those groups may eat.
-pub fn Outlook.scarce_stock(self) -> Weight { sum_chosen(@rations.barn.stocks, @is_scarce) }
+pub fn Outlook.scarce_stock(self) -> Weight {
+  claim result == stock_for(@rations.barn, @is_short)
 
-fn sum_chosen(weights: [Weight], chosen: [Bool]) -> Weight { chosen_of(weights, chosen).sum() }
+  sum_chosen(@rations.barn.stocks, @is_scarce)
+}
+
+// How far that stock is from feeding them for so many days.
+pub fn Outlook.lack(self, days: Int) -> Int {
+  claim result == lack_of(@rations.barn, @is_short, days)
+
+  days * @short_need() - @scarce_stock()
+}
+
+fn sum_chosen(weights: [Weight], chosen: [Bool]) -> Weight {
+  require chosen.size == weights.size
+  claim result == range_list(0, weights.size)
+    .sum(at => if chosen.get(at) == true { weights.get(at) else 0 } else { 0 })
+
+  var sum: Weight = 0
+  for at, weight in weights {
+    if chosen[at] { sum += weight }
+  }
+
+  sum
+}
 
 pub fn chosen_of<T: Copy + Equal + Owned>(items: [T], chosen: [Bool]) -> List<T> {
   require chosen.size == items.size

@@ -43,7 +43,7 @@ fn reason(shelter: Shelter, outlook: Outlook, days: Int) -> Text {
     return "{needs}, and no feed is marked as suitable for them."
   }
 
-  lack = say_weight((days + 1) * need - stock, unit)
+  lack = say_weight(outlook.lack(days + 1), unit)
   "{needs}, and all that they may eat ({locale.list(feeds)}) comes to {say_weight(stock, unit)}. "
     + "That's {lack} short of {say_days(days + 1)}."
 }

@@ -1,0 +1,180 @@
+// Which groups run short, said from the needs, stocks and marks alone, and why a plan names just
+// those. Nothing here is ever run.
+import ./allotment { Allotment, is_held_by }
+import ./answer { ending_by }
+import ./barn { Barn, Weight, given_to, taken_from }
+import ./bound { add_up_by_feed, given_to_all, hold_all_they_may_eat, taken_by }
+import ./plan { Days, Plan, takes_in_rivals_on }
+
+// What the chosen groups need in a day, between them.
+pub spec fn need_of(barn: Barn, chosen: [Bool]) -> Int {
+  range_list(0, barn.needs.size)
+    .sum(group => if chosen.get(group) == true { barn.needs.get(group) else 0 } else { 0 })
+}
+
+// All the stock that any of them may eat.
+pub spec fn stock_for(barn: Barn, chosen: [Bool]) -> Int {
+  range_list(0, barn.stocks.size).sum(feed => within_reach(barn, chosen, feed))
+}
+
+spec fn within_reach(barn: Barn, chosen: [Bool], feed: Int) -> Int {
+  if 0 <= feed < barn.stocks.size and any group in 0..barn.needs.size {
+    chosen.get(group) == true and barn.suits[group][feed]
+  } {
+    barn.stocks[feed]
+  } else {
+    0
+  }
+}
+
+// What they would lack for so many days, even with all of that stock to themselves.
+pub spec fn lack_of(barn: Barn, chosen: [Bool], days: Int) -> Int {
+  days * need_of(barn, chosen) - stock_for(barn, chosen)
+}
+
+// No set of groups lacks more than `short` does, and any that lacks as much has all of `short` in
+// it. Only one set can be like that.
+pub spec fn lack_the_most(barn: Barn, short: [Bool], days: Int) -> Bool {
+  every other: List<Bool> {
+    if other.size == barn.needs.size {
+      lack_of(barn, other, days) <= lack_of(barn, short, days)
+        and if lack_of(barn, other, days) == lack_of(barn, short, days) {
+          every group in 0..barn.needs.size {
+            if short[group] { other[group] }
+          }
+        }
+    }
+  }
+}
+
+// This settles every group's days, and not just the days of those that run short first.
+pub proof fn those_that_end_lack_the_most(plan: Plan, last: Days) {
+  spec barn = plan.shares.barn
+  spec short = ending_by(plan, last)
+  claim lack_the_most(barn, short, last + 1)
+  claim if plan.days.has(last) { lack_of(barn, short, last + 1) > 0 }
+
+  add_up_hunger(plan.shares, short, last + 1)
+  no_more_than_their_stock(plan.shares, short)
+  prove every group in 0..barn.needs.size { hunger(plan.shares, short, last + 1, group) >= 0 }
+  prove every group in 0..barn.needs.size {
+    hunger(plan.shares, short, last + 1, group) <= hunger_of_all(plan.shares, short, last + 1)
+  }
+
+  prove if plan.days.has(last) {
+    any group in 0..barn.needs.size { hunger(plan.shares, short, last + 1, group) > 0 }
+  }
+
+  prove every other: List<Bool> {
+    if other.size == barn.needs.size {
+      lack_of(barn, other, last + 1) <= lack_of(barn, short, last + 1)
+        and if lack_of(barn, other, last + 1) == lack_of(barn, short, last + 1) {
+          every group in 0..barn.needs.size {
+            if short[group] { other[group] }
+          }
+        }
+    }
+  } by {
+    compare_lacks(plan, last, short, other)
+  }
+}
+
+// How far a chosen group's share is below its need for so many days. It's negative if it has more.
+spec fn hunger(shares: Allotment, chosen: [Bool], days: Int, group: Int) -> Int {
+  if chosen.get(group) == true {
+    days * (shares.barn.needs.get(group) else 0) - given_to(shares.barn, shares.amounts, group)
+  } else {
+    0
+  }
+}
+
+spec fn hunger_of_all(shares: Allotment, chosen: [Bool], days: Int) -> Int {
+  range_list(0, shares.barn.needs.size).sum(group => hunger(shares, chosen, days, group))
+}
+
+proof fn add_up_hunger(shares: Allotment, chosen: [Bool], days: Int) {
+  claim hunger_of_all(shares, chosen, days)
+    == days * need_of(shares.barn, chosen) - given_to_all(shares.barn, shares.amounts, chosen)
+
+  sum_scaled(
+    range_list(0, shares.barn.needs.size),
+    days,
+    group => if chosen.get(group) == true { shares.barn.needs.get(group) else 0 } else { 0 },
+    group => if chosen.get(group) == true {
+      days * (shares.barn.needs.get(group) else 0)
+    } else {
+      0
+    },
+  )
+}
+
+// Some groups can't be given more than all that they may eat, and to be given that they have to
+// hold it all.
+proof fn no_more_than_their_stock(shares: Allotment, chosen: [Bool]) {
+  require chosen.size == shares.barn.needs.size
+
+  spec barn = shares.barn
+  claim given_to_all(barn, shares.amounts, chosen) <= stock_for(barn, chosen)
+  claim (given_to_all(barn, shares.amounts, chosen) == stock_for(barn, chosen))
+    == hold_all_they_may_eat(shares, chosen)
+
+  add_up_by_feed(barn, shares.amounts, chosen)
+  prove every feed in 0..barn.stocks.size {
+    taken_by(barn, shares.amounts, chosen, feed) <= within_reach(barn, chosen, feed)
+  }
+
+  if given_to_all(barn, shares.amounts, chosen) == stock_for(barn, chosen) {
+    prove every feed in 0..barn.stocks.size {
+      taken_by(barn, shares.amounts, chosen, feed) == within_reach(barn, chosen, feed)
+    }
+
+    prove every feed in 0..barn.stocks.size {
+      if taken_by(barn, shares.amounts, chosen, feed) == barn.stocks[feed] {
+        is_held_by(shares, feed, holder => chosen[holder])
+      }
+    } by {
+      hold_it_all(shares, chosen, feed)
+    }
+  }
+}
+
+proof fn hold_it_all(shares: Allotment, chosen: [Bool], feed: Int) {
+  require chosen.size == shares.barn.needs.size and 0 <= feed < shares.barn.stocks.size
+  require taken_by(shares.barn, shares.amounts, chosen, feed) == shares.barn.stocks[feed]
+  claim is_held_by(shares, feed, holder => chosen[holder])
+
+  prove taken_by(shares.barn, shares.amounts, chosen, feed)
+    == taken_from(shares.barn, shares.amounts, feed)
+}
+
+proof fn compare_lacks(plan: Plan, last: Days, short: [Bool], other: [Bool]) {
+  require short == ending_by(plan, last) and other.size == short.size
+
+  spec barn = plan.shares.barn
+  claim lack_of(barn, other, last + 1) <= lack_of(barn, short, last + 1)
+  claim if lack_of(barn, other, last + 1) == lack_of(barn, short, last + 1) {
+    every group in 0..barn.needs.size {
+      if short[group] { other[group] }
+    }
+  }
+
+  shares = plan.shares
+  add_up_hunger(shares, short, last + 1)
+  add_up_hunger(shares, other, last + 1)
+  no_more_than_their_stock(shares, short)
+  no_more_than_their_stock(shares, other)
+  prove every group in 0..short.size {
+    hunger(shares, other, last + 1, group) <= hunger(shares, short, last + 1, group)
+  }
+
+  prove hunger_of_all(shares, other, last + 1) <= hunger_of_all(shares, short, last + 1)
+
+  // To lack as much, the others must have every hungry group, and leave no rival out.
+  if lack_of(barn, other, last + 1) == lack_of(barn, short, last + 1) {
+    prove every group in 0..short.size {
+      hunger(shares, other, last + 1, group) == hunger(shares, short, last + 1, group)
+    }
+
+    prove takes_in_rivals_on(shares, plan.days, last, other)
+  }
+}
