@@ -4,7 +4,7 @@ import ./answer { days_left, ending_by, feeds_everyone }
 import ./barn { Barn, Weight, given_to }
 import ./lack { lack_of, lack_the_most, need_of, stock_for, those_that_end_lack_the_most }
 import ./plan { Days, Plan }
-import ./rations { rations_of }
+import ./rations { puts_the_short_first, rations_of }
 
 pub type Outlook {
   pub readonly plan: Plan,
@@ -18,6 +18,10 @@ pub type Outlook {
   claim every group, days in @plan.days { @is_short[group] == (days is not none and days == @days) }
   claim every group, days in @plan.days {
     given_to(@rations.barn, @rations.amounts, group) == (days else 0) * @rations.barn.needs[group]
+  }
+  claim puts_the_short_first(@rations, @plan.days)
+  claim every days in @plan.days {
+    if days is some(own) { @days is some(fewest) and fewest <= own }
   }
   claim @is_scarce.size == @rations.barn.stocks.size
   claim every feed, is_scarce in @is_scarce {
@@ -65,6 +69,38 @@ pub fn Outlook.lack(self, days: Int) -> Int {
   claim result == lack_of(@rations.barn, @is_short, days)
 
   days * @short_need() - @scarce_stock()
+}
+
+// Says, of each feed, whether a group may eat it but should leave it for those who run short first.
+pub fn Outlook.withheld_from(self, group: Size) -> List<Bool> {
+  require group < @is_short.size
+  spec barn = @rations.barn
+  claim result.size == barn.stocks.size
+  claim every feed, is_withheld in result {
+    is_withheld
+      == (barn.needs[group] > 0
+        and not @is_short[group]
+        and barn.suits[group][feed]
+        and barn.stocks[feed] > 0
+        and any other in 0..@is_short.size { @is_short[other] and barn.suits[other][feed] })
+  }
+
+  // Taking the advice costs the group nothing: it has none of those feeds in its rations, and still
+  // outlasts the answer.
+  claim every feed, is_withheld in result {
+    if is_withheld {
+      @rations.amounts[group][feed] == 0
+        and @days is some(days)
+        and given_to(barn, @rations.amounts, group) >= (days + 1) * barn.needs[group]
+    }
+  }
+
+  lasts_longer = not @is_short[group] and @plan.days[group] is not none
+  (suits, stocks) = (@rations.barn.suits[group], @rations.barn.stocks)
+  List.filled_by(
+    stocks.size,
+    feed => lasts_longer and @is_scarce[feed] and suits[feed] and stocks[feed] > 0,
+  )
 }
 
 fn sum_chosen(weights: [Weight], chosen: [Bool]) -> Weight {

@@ -22,3 +22,16 @@ test "a group with just enough for another day is named only if it has a rival t
   expect outlook_of(rivals).is_short == [true, true]
   expect outlook_of(rivals).is_scarce == [true, true]
 }
+
+test "a feed is kept only from a group that eats, lasts longer and may have it" {
+  // The first group runs short on the first feed. It may eat the second too, but there's none.
+  suits: List<List<Bool>> = [
+    [true, true, false],
+    [true, true, true],
+    [true, true, true],
+    [false, false, true],
+  ]
+  outlook = outlook_of(Barn { needs: [10, 1, 0, 1], stocks: [30, 0, 100], suits })
+  expect outlook.withheld_from(1) == [true, false, false]
+  expect not outlook.withheld_from(each(0, 2, 3)).has(true)
+}

@@ -1,12 +1,34 @@
 // Turns a plan's shares into something that volunteers can follow: whole days, of few feeds.
 import ./allotment { Allotment }
 import ./barn { Weight, given_to }
-import ./plan { Plan }
+import ./plan { Days, Plan }
+
+// No group eats a feed that one which runs short sooner could have had.
+pub spec fn puts_the_short_first(rations: Allotment, days: [Days?]) -> Bool {
+  barn = rations.barn
+  days.size == barn.needs.size and every eater in 0..days.size {
+    every other in 0..days.size {
+      every feed in 0..barn.stocks.size {
+        if rations.amounts[eater][feed] > 0
+            and barn.suits[other][feed]
+            and days[other] is some(last) {
+          days[eater] is some(own) and own <= last
+        }
+      }
+    }
+  }
+}
+
+spec fn keeps_the_order(before: Allotment, after: Allotment) -> Bool {
+  every days: List<Days?> {
+    if puts_the_short_first(before, days) { puts_the_short_first(after, days) }
+  }
+}
 
 // What each group eats in all of its whole days.
 pub fn rations_of(plan: Plan) -> Allotment {
   spec barn = plan.shares.barn
-  claim result.barn == barn
+  claim result.barn == barn and puts_the_short_first(result, plan.days)
   claim every group, days in plan.days {
     given_to(barn, result.amounts, group) == (days else 0) * barn.needs[group]
   }
@@ -44,7 +66,7 @@ type Among = suitable | eaten
 // Each two groups trade, so that the earlier group has the earlier feeds. Many sharings are equally
 // good, and this keeps the choice among them from turning on how the search happened to go.
 fn sort_out(edit rations: Allotment, among: Among) {
-  claim has_same_totals(old rations, rations)
+  claim has_same_totals(old rations, rations) and keeps_the_order(old rations, rations)
 
   for first in 0..rations.barn.needs.size {
     for second in first + 1..rations.barn.needs.size {
@@ -85,7 +107,7 @@ spec fn can_trade(rations: Allotment, first: Int, second: Int, gained: Int, give
 // The first group swaps as much of `given` as it can for the second's `gained`.
 fn trade(edit rations: Allotment, first: Size, second: Size, gained: Size, given: Size) {
   proved require can_trade(rations, first, second, gained, given)
-  claim has_same_totals(old rations, rations)
+  claim has_same_totals(old rations, rations) and keeps_the_order(old rations, rations)
 
   weight = min(rations.amounts[first][given], rations.amounts[second][gained])
   rations.adjust(first, given, -weight)
@@ -99,7 +121,7 @@ fn cut_down(edit rations: Allotment, group: Size, keep: Weight) {
   spec before = old rations
   proved require group < rations.barn.needs.size
     and keep <= given_to(rations.barn, rations.amounts, group)
-  claim rations.barn == before.barn
+  claim rations.barn == before.barn and keeps_the_order(before, rations)
   claim every g in 0..before.barn.needs.size {
     given_to(before.barn, rations.amounts, g)
       == if g == group { keep } else { given_to(before.barn, before.amounts, g) }

@@ -58,7 +58,7 @@ pub view Flows(shelter: Shelter, outlook: Outlook) {
     </ul>
   </div>
   for at, group in shelter.groups {
-    withheld = withheld_from(shelter, outlook, at)
+    withheld = chosen_of(shelter.feeds, outlook.withheld_from(at)).map(feed_name)
     if not withheld.is_empty() {
       <p class="withheld">
         <Icon name={icons.hand}/>
@@ -72,17 +72,6 @@ pub view Flows(shelter: Shelter, outlook: Outlook) {
       </p>
     }
   }
-}
-
-// The feeds that a group may eat, but that are kept for the groups that run short first.
-fn withheld_from(shelter: Shelter, outlook: Outlook, group: Size) -> List<Text> {
-  if outlook.is_short[group] or outlook.plan.days[group] is none { return [] }
-  barn = outlook.rations.barn
-  is_withheld = List.filled_by(
-    barn.stocks.size,
-    feed => outlook.is_scarce[feed] and barn.suits[group][feed] and barn.stocks[feed] > 0,
-  )
-  chosen_of(shelter.feeds, is_withheld).map(feed_name)
 }
 
 view FeedBar(shelter: Shelter, outlook: Outlook, bar: Bar, ...li) {
