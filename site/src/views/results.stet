@@ -23,7 +23,7 @@ pub view Results(days: Int) {
   if state.supply is some(supply) {
     <RequestPanel shelter={state.shelter} plan={state.outlook.plan} supply={supply}/>
   }
-  <Sheet shelter={state.shelter} outlook={state.outlook}/>
+  <Sheet forecast={state.forecast}/>
 }
 
 view Sharing() {

@@ -1,11 +1,12 @@
 // The sharing as a table of daily amounts, for whoever does the feeding.
 import fields
 import extra/data_table { Query, column }
-import ../rules/outlook { Outlook }
-import ../shelter/shelter { Package, Shelter, max_rows }
-import ../shelter/wording { feed_name, group_name, say_days, say_packages, say_weight }
+import ../shelter/forecast { Forecast }
+import ../shelter/portions { portions_of }
+import ../shelter/shelter { Package, Unit, max_rows }
+import ../shelter/wording { feed_name, group_name, say_days, say_hundredths, say_packages }
 
-// `packages` is in hundredths, and the other amounts are Weights.
+// A Portion with its names, in the flat form that a table sorts by.
 data Row {
   id: Text,
   group: Text,
@@ -20,7 +21,7 @@ data Row {
 
 Row is fields.Fields
 
-pub view Sheet(shelter: Shelter, outlook: Outlook) {
+pub view Sheet(forecast: Forecast) {
   // One page holds every row, so that the whole sheet is printed.
   var query = Query { page_size: max_rows * max_rows }
   live columns = [
@@ -31,13 +32,8 @@ pub view Sheet(shelter: Shelter, outlook: Outlook) {
     column("packages", "That's about", sortable: false),
     column("days", "For"),
   ]
-  live table = data_table.table(
-    rows_of(shelter, outlook),
-    row => row.id,
-    @columns,
-    @query,
-    on.query: @query = value,
-  )
+  live table =
+    data_table.table(rows_of(forecast), row => row.id, @columns, @query, on.query: @query = value)
 
   <section class="panel sheet" aria-label="Daily feeding sheet">
     <hgroup>
@@ -53,8 +49,8 @@ pub view Sheet(shelter: Shelter, outlook: Outlook) {
         match field {
           "group" => <b>{row.group}</b>
           "feed" => <span class="feed feed-{row.position % 8}">{row.feed}</span>
-          "per_head" => "{say_weight(row.per_head, shelter.unit)}"
-          "daily" => "{say_weight(row.daily, shelter.unit)}"
+          "per_head" => "{say_amount(row.per_head, forecast.shelter.unit)}"
+          "daily" => "{say_amount(row.daily, forecast.shelter.unit)}"
           "packages" => "{say_share(row.packages, row.package)}"
           else => "{say_days(row.days)}"
         }
@@ -63,29 +59,35 @@ pub view Sheet(shelter: Shelter, outlook: Outlook) {
   </section>
 }
 
-fn rows_of(shelter: Shelter, outlook: Outlook) -> List<Row> {
+fn rows_of(forecast: Forecast) -> List<Row> {
   var rows = List<Row>()
-  for at, group in shelter.groups {
-    (some(days), some(head)) = (outlook.plan.days[at], group.head) else continue
-    for position, feed in shelter.feeds {
-      weight = outlook.rations.amounts[at][position]
-      if weight == 0 { continue }
-      daily = weight.ceil_div(days)
+  for at, portions in portions_of(forecast) {
+    for portion in portions {
+      (group, feed) = (forecast.shelter.groups[at], forecast.shelter.feeds[portion.feed])
       rows.push(Row {
         id: "{group.id} {feed.id}",
         group: group_name(group),
         feed: feed_name(feed),
-        position,
+        position: portion.feed,
         package: feed.package,
-        per_head: daily.ceil_div(head),
-        daily,
-        packages: (daily * 100 + feed.weight_of_one() / 2) / feed.weight_of_one(),
-        days,
+        per_head: portion.per_head,
+        daily: portion.daily,
+        packages: portion.packages,
+        days: portion.days,
       })
     }
   }
 
   rows
+}
+
+// Every row has some feed, so a figure that rounds to nothing isn't shown as nothing.
+fn say_amount(hundredths: Int, unit: Unit) -> Text {
+  if hundredths == 0 {
+    "under 0.01 {unit.name}"
+  } else {
+    "{say_hundredths(hundredths)} {unit.name}"
+  }
 }
 
 fn say_share(hundredths: Int, package: Package) -> Text {

@@ -31,3 +31,18 @@ test "with no feed, the sheet says so" {
   expect tab.is_visible("No group can be given a full day's feed yet.")
   expect tab.texts(css(".headline h2")) == ["0 days of feed"]
 }
+
+test "an amount that rounds to nothing isn't shown as nothing" {
+  tab = open_tab("/")
+  tab.click("Feed (5)")
+  tab.click("Senior horses may eat Cow hay")
+  tab.click("Cattle may eat Cow hay")
+  tab.type("Senior feed on hand", "1")
+  tab.type("Weight of Senior feed", "899.99")
+  tab.type("Cow hay on hand", "0.01")
+  tab.type("Weight of Cow hay", "1")
+  expect rows(tab).filter(row => row.starts_with("Senior horses")) == [
+    "Senior horses | Senior feed | 15 lb | 90 lb | 0.1 bags | 10 days",
+    "Senior horses | Cow hay | under 0.01 lb | under 0.01 lb | under 0.01 round bales | 10 days",
+  ]
+}
