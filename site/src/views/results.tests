@@ -1,0 +1,200 @@
+// Opens the page on random shelters, reads its words back, and checks them against the entries and
+// the slow model. This covers what no claim does: the way from the proved figures to the screen.
+import json
+import random
+import test_tabs { BrowserTab, css, open_tab }
+import time { Date }
+import ../rules/barn { Barn, Weight }
+import ../rules/model { days_of_each, first_short, positions, shortfall, stock_for }
+import ../shelter/shelter { Feed, Group, HeadCount, Hundredths, Number, Package, Shelter }
+
+with test_tabs
+
+// Each takes about a third of a second to open and read.
+const shelter_count = 60
+
+const group_names: List<Text> = ["Horses", "Goats", "Cattle", "Pigs", "Sheep"]
+const feed_names: List<Text> = ["Hay", "Alfalfa", "Oats", "Pellets"]
+
+// No id is its row's position, and some numbers are blank. The count is on March 1.
+fn random_shelter(seed: Int) -> Shelter {
+  var rng = random.new(seed)
+  feeds = List.filled_by(feed_names.size, at => Feed {
+    id: 9 - 2 * at,
+    name: feed_names[at],
+    package: Package.all[rng.below(Package.all.size)],
+    count: if rng.below(8) == 0 { none } else { number(50 * rng.below(120)) },
+    unit_weight: if rng.below(8) == 0 { none } else { number(10 + 10 * rng.below(900)) },
+  })
+
+  groups = List.filled_by(group_names.size, at => Group {
+    id: 10 - 2 * at,
+    name: group_names[at],
+    species: :other,
+    head: if at > 0 and rng.below(8) == 0 { none } else { HeadCount.of(1 + rng.below(20)) },
+    daily_need: number(1 + rng.below(1500)),
+    may_eat: feeds.filter(_ => rng.below(2) == 0).map(feed => feed.id),
+    ask_for: feeds.get(rng.below(8))?.id,
+  })
+
+  counted_on = Date { year: 2027, month: 3, day: 1 }
+  target = counted_on.plus_days(rng.below(31)) else panic("it's in March")
+  Shelter {
+    groups,
+    feeds,
+    unit: if rng.below(2) == 0 { :lb } else { :kg },
+    counted_on,
+    target,
+    next_id: 11,
+  }
+}
+
+fn number(hundredths: Int) -> Number? { Number.of(Hundredths.units(hundredths)) }
+
+// The model's barn is in hundredths, and is worked out without the page's own conversion.
+fn model_of(shelter: Shelter) -> Barn {
+  Barn {
+    needs: shelter.groups.map(it => Weight((it.head else 0) * (it.daily_need else 0).units)),
+    stocks: shelter.feeds.map(
+      it => Weight((it.count else 0).units * (it.unit_weight else 0).units / 100)
+    ),
+    suits: shelter.groups.map(group => shelter.feeds.map(feed => group.may_eat.has(feed.id))),
+  }
+}
+
+fn open_on(shelter: Shelter) -> BrowserTab {
+  tab = open_tab("/")
+  tab.store(:unsent, "shelter", json.encode(shelter))
+  tab.reload()
+  tab
+}
+
+// Each number in the text, in hundredths.
+fn figures(text: Str) -> List<Int> {
+  plain = text.replace("under 0.01", "0").replace(",", "").replace("(", "")
+  plain.split(' ').list().filter_map(word => Hundredths.read(word)?.units)
+}
+
+fn named_in(text: Str, names: [Text]) -> List<Int> {
+  positions(names.size).filter(at => text.contains(names[at]))
+}
+
+data SheetRow { group: Int, feed: Int, per_head: Int, daily: Int, packages: Int, days: Int }
+
+fn sheet_rows(tab: BrowserTab) -> List<SheetRow> {
+  tab.texts(css(".sheet tbody td"))
+    .filter(cell => not cell.is_empty())
+    .chunks(6)
+    .map(cells => SheetRow {
+      group: named_in(cells[0], group_names)[0],
+      feed: named_in(cells[1], feed_names)[0],
+      per_head: figures(cells[2])[0],
+      daily: figures(cells[3])[0],
+      packages: figures(cells[4])[0],
+      days: figures(cells[5])[0] / 100,
+    })
+}
+
+// Each figure may be out by half a hundredth, so the sums are compared in halves.
+test "the sheet has only suitable feeds, meets each need, and stays within the stock" {
+  set_time_limit(120s)
+  shelter = random_shelter(each(0..shelter_count))
+  (barn, rows) = (model_of(shelter), sheet_rows(open_on(shelter)))
+  expect rows.all(row => barn.suits[row.group][row.feed])
+  for at, days in days_of_each(barn) {
+    (own, group) = (rows.filter(row => row.group == at), shelter.groups[at])
+    expect own.is_empty() == ((days else 0) == 0) and own.all(row => row.days == days)
+    if own.is_empty() { continue }
+    expect 2 * (own.sum(row => row.daily) - barn.needs[at]).abs() <= own.size
+    expect 2 * (own.sum(row => row.per_head) - (group.daily_need else 0).units).abs() <= own.size
+  }
+
+  for at, feed in shelter.feeds {
+    own = rows.filter(row => row.feed == at)
+    expect own.sum(row => (2 * row.daily - 1) * row.days) <= 2 * barn.stocks[at]
+    expect own.sum(row => (2 * row.packages - 1) * row.days) <= 2 * (feed.count else 0).units
+
+    // The bales and the weight are the same amount.
+    one = (feed.unit_weight else 0).units
+    expect own.all(row => 2 * (row.packages * one - 100 * row.daily).abs() <= one + 100)
+  }
+}
+
+test "the answer, who's named, why, and what to keep from whom are the model's" {
+  set_time_limit(120s)
+  shelter = random_shelter(each(0..shelter_count))
+  (barn, tab) = (model_of(shelter), open_on(shelter))
+  days = days_of_each(barn).filter_map(it => it).min() else panic("the first group eats")
+  short = first_short(barn, days)
+  scarce = positions(feed_names.size).filter(feed => short.any(group => barn.suits[group][feed]))
+  expect figures(tab.texts(css(".headline h2"))[0]) == [100 * days]
+  expect named_in(tab.texts(css(".headline .first"))[0], group_names) == short
+
+  why = tab.texts(css(".headline .why"))[0]
+  (need, stock) = (short.sum(group => barn.needs[group]), stock_for(barn, short))
+  expect named_in(why, feed_names) == scarce
+  expect figures(why)
+    == if scarce.is_empty() {
+      [need][..]
+    } else {
+      [need, stock, (days + 1) * need - stock, 100 * (days + 1)][..]
+    }
+
+  advice = tab.texts(css(".withheld"))
+  for at, name in group_names {
+    kept = named_in(advice.filter(line => line.contains(name)).join(" "), feed_names)
+    can_spare = barn.needs[at] > 0 and not short.has(at)
+    expect kept
+      == scarce.filter(feed => can_spare and barn.suits[at][feed] and barn.stocks[feed] > 0)
+    expect not sheet_rows(tab).any(row => row.group == at and kept.has(row.feed))
+  }
+}
+
+test "the copied request is what's shown, and feeds everyone on each day as its lines come" {
+  set_time_limit(120s)
+  shelter = random_shelter(each(0..shelter_count))
+  (tab, target) = (open_on(shelter), Int(shelter.target.day))
+  var barn = model_of(shelter)
+  (lasts, missing) = (days_of_each(barn), shortfall(barn, barn.needs.map(need => need * target)))
+  expect tab.count(css(".covered")) == Int(missing == 0)
+  if missing == 0 { return }
+
+  expect figures(tab.texts(css(".request hgroup p"))[0]) == [100 * target, missing]
+  tab.click("Copy the request")
+  message = (tab.copied() else "").lines()
+  expect message[0].ends_with(" Mar {target}:")
+  orders = message[1..].filter(line => line.contains("needed")).map(line => copy line)
+  expect orders == tab.texts(css(".lines li > *")).chunks(3).map(parts => {
+    "- {parts[0]} ({parts[1].replace(" each, for", " each) for")}, {parts[2].replace("Needed", "needed")}"
+  })
+
+  // A group that no feed can be asked for has a line of its own, with all that it needs.
+  var stranded = List<Text>()
+  for at, group in shelter.groups {
+    if barn.needs[at] > 0
+        and shelter.feeds.all(feed => feed.unit_weight is none or not group.may_eat.has(feed.id)) {
+      line = message.first_where(it => it.ends_with("a feed that suits {group.name}")) else ""
+      expect figures(line) == [barn.needs[at] * target]
+      stranded.push(line)
+      barn.needs[at] = 0
+    }
+  }
+
+  expect message.size == 1 + orders.size + stranded.size
+  for date in 1..=target {
+    for order in orders {
+      [units, weight, one, due] = figures(order) else panic("a line has four figures")
+      if due != 100 * date { continue }
+      (feed, groups) = (named_in(order, feed_names)[0], named_in(order, group_names))
+      expect one == (shelter.feeds[feed].unit_weight else 0).units and 100 * weight == units * one
+      expect groups.all(group => barn.suits[group][feed])
+      expect groups.filter_map(group => lasts[group]).min() == date - 1
+      barn.stocks[feed] += weight
+    }
+
+    expect shortfall(barn, barn.needs.map(need => need * date)) == 0
+  }
+
+  // Rounding adds less than one bale or bag to each line.
+  expect orders.sum(order => figures(order)[1] - figures(order)[2]) < missing
+}
