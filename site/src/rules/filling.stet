@@ -2,26 +2,33 @@
 // group's feeds are all taken, someone who has one of them is moved to a feed that's to spare.
 import ./allotment { Allotment, is_held_by }
 import ./barn { Weight, given_to }
-import ./search { has_no_bystander, is_dead_end, next_step }
+import ./progress {
+  a_switch_gets_closer, distance_to_spare, has_spare_within, hunger_left, hunger_of,
+}
+import ./search { can_take, has_no_bystander, is_dead_end, is_hungry, next_step }
 
 // Gives the groups as much of `wants` as the stock allows, and leaves alone any whose want is none.
 // Returns which groups are stuck competing for too little.
 pub fn fill(edit allotment: Allotment, wants: [Weight?]) -> List<Bool> {
   proved require wants.size == allotment.barn.needs.size
   spec barn = old allotment.barn
+  claim terminates
   claim allotment.barn == barn
   claim is_dead_end(allotment, wants, result) and has_no_bystander(allotment, wants, result)
   claim is_topped_up(old allotment, allotment, wants)
 
   loop {
+    decreases (hunger_left(allotment, wants), distance_to_spare(allotment, wants))
     invariant allotment.barn == barn and is_topped_up(old allotment, allotment, wants)
 
     match next_step(allotment, wants) {
       :serve => serve_everyone(edit allotment, wants)
       :switch(group, from, to) => {
+        spec before = allotment
         moved = min(allotment.amounts[group][from], allotment.left(to))
         allotment.adjust(group, to, moved)
         allotment.adjust(group, from, -moved)
+        proof a_switch_gets_closer(before, allotment, wants, group, from)
       }
       :stop(stuck) => return stuck
     }
@@ -32,16 +39,62 @@ pub fn fill(edit allotment: Allotment, wants: [Weight?]) -> List<Bool> {
 fn serve_everyone(edit allotment: Allotment, wants: [Weight?]) {
   proved require wants.size == allotment.barn.needs.size
   claim allotment.barn == old allotment.barn and is_topped_up(old allotment, allotment, wants)
+  claim if has_spare_within(old allotment, wants, 0) {
+    hunger_left(allotment, wants) < hunger_left(old allotment, wants)
+  }
 
   for group, want in wants {
     invariant allotment.barn == old allotment.barn and is_topped_up(old allotment, allotment, wants)
+    invariant has_served(old allotment, allotment)
+      or (allotment == old allotment and every done in 0..group {
+        not can_serve(allotment, wants, done, allotment.barn.stocks.size)
+      })
 
     for feed in 0..allotment.barn.stocks.size {
+      invariant allotment.barn == old allotment.barn
+        and is_topped_up(old allotment, allotment, wants)
+      invariant has_served(old allotment, allotment)
+        or (allotment == old allotment
+          and not can_serve(allotment, wants, group, feed)
+          and every done in 0..group {
+            not can_serve(allotment, wants, done, allotment.barn.stocks.size)
+          })
+
       hunger = (want else 0) - allotment.total(group)
       if hunger <= 0 { break }
       if allotment.barn.suits[group][feed] and allotment.left(feed) > 0 {
         allotment.adjust(group, feed, min(hunger, allotment.left(feed)))
       }
+    }
+  }
+
+  proof serving_lessens_hunger(old allotment, allotment, wants)
+}
+
+// The group is hungry, and one of the first `feeds` feeds suits it and is to spare.
+spec fn can_serve(allotment: Allotment, wants: [Weight?], group: Int, feeds: Int) -> Bool {
+  is_hungry(allotment, wants, group) and any feed in 0..feeds { can_take(allotment, group, feed) }
+}
+
+spec fn has_served(before: Allotment, after: Allotment) -> Bool {
+  any group in 0..before.barn.needs.size {
+    given_to(before.barn, after.amounts, group) > given_to(before.barn, before.amounts, group)
+  }
+}
+
+proof fn serving_lessens_hunger(before: Allotment, after: Allotment, wants: [Weight?]) {
+  require after.barn == before.barn
+    and wants.size == before.barn.needs.size
+    and is_topped_up(before, after, wants)
+  claim if has_served(before, after) { hunger_left(after, wants) < hunger_left(before, wants) }
+
+  prove every group in 0..wants.size {
+    hunger_of(after, wants, group) <= hunger_of(before, wants, group)
+  }
+
+  prove if has_served(before, after) {
+    any group in 0..wants.size {
+      hunger_of(after, wants, group) < hunger_of(before, wants, group)
     }
   }
 }

@@ -30,6 +30,7 @@ pub type Outlook {
   }
 
 pub fn outlook_of(barn: Barn) -> Outlook {
+  claim terminates
   claim result.plan.shares.barn == barn and result.rations.barn == barn
   claim result.days == days_left(result.plan)
   claim (result.days is none) == every need in barn.needs { need == 0 }

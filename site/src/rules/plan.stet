@@ -99,6 +99,8 @@ pub fn Plan.new(barn: Barn) -> Plan {
   var days = List<Days?>.filled(barn.needs.size, none)
   var day: Days = 0, stride = 1
   while any group in 0..days.size { is_going(barn, days, group) } {
+    // The day only goes up, and while it stands still the stride is halved.
+    decreases (Int.max_value() - day, stride)
     invariant shares.barn == barn and stride >= 1
     invariant is_fair(shares, days) and has_reached(shares, days, day)
     invariant ends_none_early(shares, days)

@@ -1,6 +1,6 @@
 // Turns a plan's shares into something that volunteers can follow: whole days, of few feeds.
 import ./allotment { Allotment }
-import ./barn { Weight, given_to }
+import ./barn { Weight, amount_at, given_to }
 import ./plan { Days, Plan }
 
 // No group eats a feed that one which runs short sooner could have had.
@@ -71,6 +71,8 @@ fn sort_out(edit rations: Allotment, among: Among) {
   for first in 0..rations.barn.needs.size {
     for second in first + 1..rations.barn.needs.size {
       while next_trade(rations, first, second, among) is some((gained, given)) {
+        decreases lateness(rations, first)
+
         trade(edit rations, first, second, gained, given)
       }
     }
@@ -102,18 +104,62 @@ spec fn can_trade(rations: Allotment, first: Int, second: Int, gained: Int, give
     and suits[second][gained]
     and suits[first][given]
     and suits[second][given]
+    and rations.amounts[first][given] > 0
+    and rations.amounts[second][gained] > 0
+}
+
+// A group's amounts, with the later feeds counting for more. Each trade lowers it, so the trading
+// ends.
+spec fn lateness(rations: Allotment, group: Int) -> Int {
+  range_list(0, rations.barn.stocks.size)
+    .sum(feed => feed * amount_at(rations.amounts, group, feed))
 }
 
 // The first group swaps as much of `given` as it can for the second's `gained`.
 fn trade(edit rations: Allotment, first: Size, second: Size, gained: Size, given: Size) {
   proved require can_trade(rations, first, second, gained, given)
   claim has_same_totals(old rations, rations) and keeps_the_order(old rations, rations)
+  claim 0 <= lateness(rations, first) < lateness(old rations, first)
 
   weight = min(rations.amounts[first][given], rations.amounts[second][gained])
   rations.adjust(first, given, -weight)
   rations.adjust(second, gained, -weight)
   rations.adjust(first, gained, weight)
   rations.adjust(second, given, weight)
+  proof earlier_feed_is_less_late(old rations, rations, first, gained, given, weight)
+}
+
+proof fn earlier_feed_is_less_late(
+  before: Allotment,
+  after: Allotment,
+  group: Int,
+  gained: Int,
+  given: Int,
+  weight: Int,
+) {
+  require after.barn == before.barn and 0 <= gained < given < before.barn.stocks.size and weight > 0
+  require every feed in 0..before.barn.stocks.size {
+    amount_at(after.amounts, group, feed) - amount_at(before.amounts, group, feed)
+      == (if feed == gained { weight } else { 0 }) - (if feed == given { weight } else { 0 })
+  }
+
+  claim 0 <= lateness(after, group) < lateness(before, group)
+
+  feeds = range_list(0, before.barn.stocks.size)
+  sum_differs_at(
+    feeds,
+    given,
+    feed => feed * amount_at(before.amounts, group, feed),
+    feed => feed
+      * (amount_at(before.amounts, group, feed) - if feed == given { weight } else { 0 }),
+  )
+  sum_differs_at(
+    feeds,
+    gained,
+    feed => feed * amount_at(after.amounts, group, feed),
+    feed => feed
+      * (amount_at(before.amounts, group, feed) - if feed == given { weight } else { 0 }),
+  )
 }
 
 // Takes a group's smallest portions away first, so that it isn't left with a handful of something.
@@ -128,6 +174,7 @@ fn cut_down(edit rations: Allotment, group: Size, keep: Weight) {
   }
 
   while rations.total(group) > keep {
+    decreases given_to(before.barn, rations.amounts, group) - keep
     invariant rations.barn == before.barn and given_to(before.barn, rations.amounts, group) >= keep
 
     feed = smallest_portion(rations.amounts[group]) else panic("a group with feed has a portion")

@@ -1,10 +1,11 @@
 // Finds the next thing to do for the hungry groups, or shows that nothing more can be done.
 import ./allotment { Allotment, is_held_by, is_rival }
 import ./barn { Weight, given_to, taken_from }
+import ./progress { has_spare_within, is_next_link, is_within }
 
 pub type Step = serve | switch(group: Size, from: Size, to: Size) | stop(stuck: List<Bool>)
 
-spec fn is_hungry(allotment: Allotment, wants: [Weight?], group: Int) -> Bool {
+pub spec fn is_hungry(allotment: Allotment, wants: [Weight?], group: Int) -> Bool {
   wants[group] is some(want) and given_to(allotment.barn, allotment.amounts, group) < want
 }
 
@@ -69,12 +70,15 @@ pub spec fn has_no_bystander(allotment: Allotment, wants: [Weight?], stuck: [Boo
 // in circles.
 pub fn next_step(allotment: Allotment, wants: [Weight?]) -> Step {
   proved require wants.size == allotment.barn.needs.size
+  claim terminates
   claim match result {
-    :serve => true
+    :serve => has_spare_within(allotment, wants, 0)
     :switch(group, from, to) => can_take(allotment, group, to)
       and wants[group] is not none
       and from < allotment.barn.stocks.size
       and allotment.amounts[group][from] > 0
+      and from != to
+      and any links in 0..wants.size { is_next_link(allotment, wants, links, group, from) }
     :stop(stuck) =>
       is_dead_end(allotment, wants, stuck) and has_no_bystander(allotment, wants, stuck)
   }
@@ -86,7 +90,14 @@ pub fn next_step(allotment: Allotment, wants: [Weight?]) -> Step {
   }
 
   spec hungry = reached
+  spec var links = 0
   loop {
+    decreases wants.size - reached.count(it => it)
+    invariant 0 <= links <= reached.count(it => it)
+    invariant every group, is_reached in reached {
+      is_reached == is_within(allotment, wants, links, group)
+    }
+
     invariant reached.size == wants.size and has_no_bystander(allotment, wants, reached)
 
     invariant every group in 0..wants.size {
@@ -104,6 +115,7 @@ pub fn next_step(allotment: Allotment, wants: [Weight?]) -> Step {
     wider = List.filled_by(wants.size, group => reached[group] or to_give_up[group] is not none)
     proof rivals_are_no_bystanders(allotment, wants, reached, wider)
     reached = wider
+    spec links += 1
   }
 }
 
@@ -145,6 +157,7 @@ fn in_the_way(allotment: Allotment, wants: [Weight?], reached: [Bool]) -> List<S
       feed < barn.stocks.size
         and allotment.amounts[group][feed] > 0
         and wants[group] is not none
+        and not reached[group]
         and any other in 0..wants.size { reached[other] and barn.suits[other][feed] }
     }
   }
@@ -166,7 +179,7 @@ fn in_the_way(allotment: Allotment, wants: [Weight?], reached: [Bool]) -> List<S
   })
 }
 
-spec fn can_take(allotment: Allotment, group: Int, feed: Int) -> Bool {
+pub spec fn can_take(allotment: Allotment, group: Int, feed: Int) -> Bool {
   barn = allotment.barn
   0 <= group < barn.needs.size
     and 0 <= feed < barn.stocks.size

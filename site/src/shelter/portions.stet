@@ -13,6 +13,7 @@ pub data Portion { feed: Size, days: Days, per_head: Int, daily: Int, packages: 
 // Returns each group's portions.
 pub fn portions_of(forecast: Forecast) -> List<List<Portion>> {
   spec shelter = forecast.shelter
+  claim terminates
   claim result.size == shelter.groups.size
   claim every at, group in shelter.groups { are_suitable(result[at], group, shelter) }
   claim every at, group in shelter.groups {

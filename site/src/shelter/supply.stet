@@ -34,6 +34,7 @@ pub data Supply {
 
 pub fn supply_for(forecast: Forecast, target: Days) -> Supply {
   spec plan = forecast.outlook.plan
+  claim terminates
   claim result.target == target
   claim result.unit_weights == forecast.shelter.feeds.map(feed => feed.weight_of_one())
   claim is_request(result.request, plan, target, result.unit_weights)
