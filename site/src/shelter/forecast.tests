@@ -1,0 +1,48 @@
+import random
+import time { Date }
+import ./portions { portions_of }
+import ./shelter { Feed, Group, HeadCount, Hundredths, Number, max_rows }
+import ./supply { max_target_days, supply_for }
+
+// The two ends of the range are as likely as all that's between them.
+fn up_to(edit rng: random.Rng, most: Int) -> Int {
+  match rng.below(4) {
+    0 => 1
+    1 => most
+    else => 1 + rng.below(most >> rng.below(16))
+  }
+}
+
+fn number(edit rng: random.Rng) -> Number { Number(Hundredths.units(up_to(edit rng, 10_000_000))) }
+
+// No claim rules out an overflow, and one is likeliest where huge and tiny numbers meet.
+test "a full shelter with numbers of every size is planned without overflow" {
+  set_time_limit(120s)
+  marks_in_100 = each(3, 10, 50, 100)
+  var rng = random.new(each(0..25))
+  day = Date { year: 2027, month: 8, day: 2 }
+  feeds = List.filled_by(max_rows, id => Feed {
+    id,
+    name: "",
+    package: :bag,
+    count: number(edit rng),
+    unit_weight: number(edit rng),
+  })
+
+  groups = List.filled_by(max_rows, at => Group {
+    id: max_rows + at,
+    name: "",
+    species: :other,
+    head: HeadCount(up_to(edit rng, 100_000)),
+    daily_need: number(edit rng),
+    may_eat: feeds
+      .filter(feed => feed.id == at or rng.below(100) < marks_in_100)
+      .map(feed => feed.id),
+  })
+
+  forecast =
+    Forecast(Shelter { groups, feeds, counted_on: day, target: day, next_id: 2 * max_rows })
+  expect forecast.outlook.lack((forecast.outlook.days else 0) + 1) > 0
+  expect portions_of(forecast).size == max_rows
+  expect (supply_for(forecast, max_target_days).after.days else 0) >= max_target_days
+}
