@@ -2,9 +2,7 @@
 // group's feeds are all taken, someone who has one of them is moved to a feed that's to spare.
 import ./allotment { Allotment, is_held_by }
 import ./barn { Weight, given_to }
-import ./progress {
-  a_switch_gets_closer, distance_to_spare, has_spare_within, hunger_left, hunger_of,
-}
+import ./progress { a_switch_gets_closer, distance_to_spare, has_spare_within, hunger_left }
 import ./search { can_take, has_no_bystander, is_dead_end, is_hungry, next_step }
 
 // Gives the groups as much of `wants` as the stock allows, and leaves alone any whose want is none.
@@ -87,16 +85,6 @@ proof fn serving_lessens_hunger(before: Allotment, after: Allotment, wants: [Wei
     and wants.size == before.barn.needs.size
     and is_topped_up(before, after, wants)
   claim if has_served(before, after) { hunger_left(after, wants) < hunger_left(before, wants) }
-
-  prove every group in 0..wants.size {
-    hunger_of(after, wants, group) <= hunger_of(before, wants, group)
-  }
-
-  prove if has_served(before, after) {
-    any group in 0..wants.size {
-      hunger_of(after, wants, group) < hunger_of(before, wants, group)
-    }
-  }
 }
 
 // Nobody has less than before, or has been given more than they want. A feed that was all held by

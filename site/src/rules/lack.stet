@@ -61,6 +61,7 @@ pub proof fn those_that_end_lack_the_most(plan: Plan, last: Days) {
     hunger(plan.shares, short, last + 1, group) <= hunger_of_all(plan.shares, short, last + 1)
   }
 
+  // One of those that end on that day is short of the next, so their lack is above zero.
   prove if plan.days.has(last) {
     any group in 0..barn.needs.size { hunger(plan.shares, short, last + 1, group) > 0 }
   }
@@ -138,15 +139,14 @@ proof fn no_more_than_their_stock(shares: Allotment, chosen: [Bool]) {
   }
 }
 
+// If the chosen groups have the whole stock of a feed, nobody else has any.
 proof fn hold_it_all(shares: Allotment, chosen: [Bool], feed: Int) {
   require chosen.size == shares.barn.needs.size and 0 <= feed < shares.barn.stocks.size
   require taken_by(shares.barn, shares.amounts, chosen, feed) == shares.barn.stocks[feed]
   claim is_held_by(shares, feed, holder => chosen[holder])
-
-  prove taken_by(shares.barn, shares.amounts, chosen, feed)
-    == taken_from(shares.barn, shares.amounts, feed)
 }
 
+// A set's lack is at most its hunger, and `short` has all of the hunger and lacks just that.
 proof fn compare_lacks(plan: Plan, last: Days, short: [Bool], other: [Bool]) {
   require short == ending_by(plan, last) and other.size == short.size
 

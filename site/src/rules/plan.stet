@@ -103,6 +103,8 @@ pub fn Plan.new(barn: Barn) -> Plan {
     decreases (Int.max_value() - day, stride)
     invariant shares.barn == barn and stride >= 1
     invariant is_fair(shares, days) and has_reached(shares, days, day)
+
+    // Groups that have ended are left alone, so what was true of them when they did stays true.
     invariant ends_none_early(shares, days)
 
     wants = wants_through(barn, days, day + stride)

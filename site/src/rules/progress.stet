@@ -9,7 +9,7 @@ pub spec fn hunger_left(allotment: Allotment, wants: [Weight?]) -> Int {
   range_list(0, wants.size).sum(group => hunger_of(allotment, wants, group))
 }
 
-pub spec fn hunger_of(allotment: Allotment, wants: [Weight?], group: Int) -> Int {
+spec fn hunger_of(allotment: Allotment, wants: [Weight?], group: Int) -> Int {
   want = if wants.get(group) is some(some(weight)) { weight } else { 0 }
   max(want - given_to(allotment.barn, allotment.amounts, group), 0)
 }
@@ -86,16 +86,13 @@ pub proof fn a_switch_gets_closer(
     }
   } by {
     nearer_groups_stay(before, after, wants, links, group, from)
-    prove has_spare_within(after, wants, links)
     prove every other in 0..wants.size {
       other < links or has_spare_within(after, wants, other)
     } by {
       if other >= links { longer_chains_reach_it_too(after, wants, links, other) }
     }
 
-    prove every other in 0..=links { not has_spare_within(before, wants, other) } by {
-      longer_chains_reach_it_too(before, wants, other, links)
-    }
+    prove every other in 0..=links { not has_spare_within(before, wants, other) }
 
     sum_without(
       range_list(0, wants.size),

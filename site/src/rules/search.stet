@@ -139,6 +139,7 @@ proof fn rivals_are_no_bystanders(
 
   claim has_no_bystander(allotment, wants, wider)
 
+  // So such a set has all that were reached before, and with them the rivals that are added now.
   prove every chosen: List<Bool> {
     if takes_in_rivals(allotment, wants, wider, chosen) {
       takes_in_rivals(allotment, wants, reached, chosen)

@@ -116,10 +116,6 @@ fn portions_for(forecast: Forecast, group: Size) -> List<Portion> {
       portion.feed < feed and is_rounded_ration(portion, forecast, group)
     }
 
-    invariant every done in 0..feed {
-      amounts[group][done] == 0 or any portion in portions { portion.feed == done }
-    }
-
     invariant every f, w in amounts[group] {
       least_used(portions, f) <= if f < feed { w } else { 0 }
     }
@@ -201,11 +197,7 @@ proof fn rounding_adds_up(
   require every portion in portions { is_nearest(figure(portion), weight(portion), divisor) }
   claim 2 * (portions.sum(figure) - exact).abs() <= portions.size
 
-  sum_scaled(portions, divisor, figure, it => divisor * figure(it))
   sum_bounds(portions, it => 2 * (divisor * figure(it) - weight(it)), -divisor, divisor)
-  prove -divisor * portions.size
-    <= 2 * (divisor * portions.sum(figure) - exact * divisor)
-    <= divisor * portions.size
 }
 
 // Spreads a weight over some days, to the nearest whole step. It divides twice, since `days * step`

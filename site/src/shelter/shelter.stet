@@ -57,15 +57,6 @@ fn are_distinct(ids: [Int], next_id: Int) -> Bool {
   ids.all(id => id < next_id and ids.count(other => other == id) == 1)
 }
 
-pub proof fn feed_ids_differ(shelter: Shelter) {
-  claim every a, one in shelter.feeds {
-    every b, other in shelter.feeds { a == b or one.id != other.id }
-  }
-
-  spec ids = shelter.groups.map(group => group.id) + shelter.feeds.map(feed => feed.id)
-  prove every at, feed in shelter.feeds { ids[shelter.groups.size + at] == feed.id }
-}
-
 Shelter is Json
 
 // What the whole group eats in a day. It counts for nothing until both its numbers are in.

@@ -6,7 +6,7 @@ import ../rules/plan { Days }
 import ../rules/request { Request, delivered, is_delivered, is_request, request_for }
 import ../rules/request_proofs { the_request_is_enough }
 import ./forecast { Forecast }
-import ./shelter { Shelter, feed_ids_differ }
+import ./shelter { Shelter }
 
 pub const max_target_days = 366
 
@@ -89,7 +89,6 @@ pub fn supply_for(forecast: Forecast, target: Days) -> Supply {
 fn position_of(shelter: Shelter, feed_id: Int?) -> Size? {
   claim every at, feed in shelter.feeds { (result == at) == (feed_id == feed.id) }
 
-  proof feed_ids_differ(shelter)
   Size(try shelter.feeds.find_where(feed => feed_id == feed.id))
 }
 
