@@ -57,6 +57,13 @@ pub fn supply_for(forecast: Forecast, target: Days) -> Supply {
     }
   }
 
+  // Nothing is ordered for a group that isn't ticked for it.
+  claim every line in result.lines {
+    every g, group in forecast.shelter.groups {
+      if line.is_for[g] { group.may_eat.has(forecast.shelter.feeds[line.feed].id) }
+    }
+  }
+
   // A group is only left without a source if none of its feeds has a weight.
   claim every g, group in forecast.shelter.groups {
     (result.request.sources[g] is none) == every feed in forecast.shelter.feeds {
