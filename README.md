@@ -37,36 +37,65 @@ the browser. The menu at the top saves them as a file for the next shift, or pri
   It takes account of what's left over, and each line is rounded up to whole bales or bags.
 - **A row with a blank or unreadable number counts for nothing,** and is named above the answer.
 - **Switching between lb and kg** changes the labels, and doesn't convert the numbers.
+- **The feeding sheet is rounded to hundredths.** For a large flock, go by "Whole group", since the
+  rounding of "Each animal" is multiplied by the head count.
 - **The limits** are 40 groups, 40 feeds, numbers up to 100,000 with two decimals, and a request
   for 366 days. With 40 of each, an edit took 0.1 to 0.4 seconds to show in Chromium.
 
 ## The rules that it keeps
 
-These are **proved** for any needs, stocks and marks, whenever the calculation finishes. They're
-proved of the sharing itself, and none depends on checking an answer afterward.
+These are **proved** for any entries, of every calculation that gives a result. None depends on
+checking an answer afterward. The files are in site/src.
 
-| Rule | Where, in site/src |
+| The answer | Where |
 |-|-|
-| No group is allotted a feed that isn't marked as suitable for it. | `Allotment`, in rules/allotment.stet |
-| The allotments of a feed never exceed its stock. | The same |
+| No group is allotted a feed that isn't ticked for it, and the allotments of a feed never exceed its stock. | `Allotment`, in rules/allotment.stet |
 | Every group is fully fed for the days in the answer, and no sharing at all could feed them all for one more. | `outlook_of`, in rules/outlook.stet |
-| Each group's rations add up to exactly its own days of need. | The same |
-| More of any feed never shortens the answer. | `more_stock_never_shortens`, in rules/answer.stet |
-| A request for a group is only for a feed that suits it. | `request_for`, in rules/request.stet |
-| Delivering the request reaches the target, provided that each group that lacks feed has a suitable one with a weight. | `supply_for`, in shelter/supply.stet |
-| No lighter delivery could reach the target than the weight that's said to be missing. Rounding then adds less than one bale or bag of each feed. | `nothing_less_is_enough`, in rules/request_proofs.stet, and `request_for` |
-| The calculation gets just the marks that were ticked, and no edit but a tick adds one. Undo and opening a file bring their own. | `Shelter.barn` and `changed`, in shelter/ |
+| Raising a count or a weight of feed, filling in a blank one, adding a feed or ticking one never shortens the answer. | `adding_stock_never_shortens`, in shelter/adding_stock.stet |
+| The groups that are named first can't all be fed for another day. No set of groups lacks more for that day, and none of them could be left out without the lack being smaller. Only one set is like that. | `outlook_of` |
+| The same holds of the groups that have run short by any later day, which settles each group's own days. | `those_that_end_lack_the_most`, in rules/lack.stet |
+| The headline's reason has just the feeds that the named groups may eat, and their true need, stock and lack. | `Outlook` and its methods |
+| Each group's rations add up to exactly its own days of need, and have no feed that a group which runs short sooner may eat. | `Outlook` |
+| "Keep … from …" has just the feeds in stock that a group which lasts longer shares with the named groups. It has none of them in its rations, and still outlasts the answer. | `Outlook.withheld_from` |
+
+| The request | Where |
+|-|-|
+| It's for the days through the target date, at the shelter's own bale and bag weights. | `target_days` and `supply_for`, in shelter/supply.stet |
+| It's only for feeds that are ticked for their groups, and is for the coordinator's choice if that's ticked and has a weight. | `supply_for` |
+| Its lines have every feed that's asked for, once and in full, with the most urgent first. Each is due on the morning that the first of its groups runs short. | `lines_of`, in rules/lines.stet |
+| A group that lacks feed is on a line, unless none of its feeds has a weight. Then it's marked as not covered. | The same, and `supply_for` |
+| If every group is covered and each line comes on the morning that it's due, there's enough on every day through the target. | `each_line_comes_in_time`, in rules/request_proofs.stet |
+| No lighter delivery could reach the target than the weight that's said to be missing. Rounding then adds less than one bale or bag of each feed. | `nothing_less_is_enough`, in the same file, and `request_for` |
+
+| The feeding sheet | Where |
+|-|-|
+| It has each of a group's rations once, and only feeds that are ticked for it. Each figure is the nearest hundredth. A group that can't be given one whole day has no rows. | `portions_of`, in shelter/portions.stet |
+| A group's rows add up to what one animal needs, and to what the group does, to within half a hundredth for each row. | The same |
+| Putting out the "Whole group" amounts for all their days stays within the stock, apart from half a hundredth for each row on each day. | The same |
+
+| The entries | Where |
+|-|-|
+| The calculation gets just the marks that were ticked, heads times daily need, and counts times weights. The request and the sheet come from that same shelter. | `Shelter.barn` and `Forecast`, in shelter/ |
+| A number, a tick or an untick takes effect, and changes no other number or mark. No edit but a tick adds a mark. Undo and opening a file bring their own. | `changed`, in shelter/changes.stet |
+| The calculation can't run forever: it ends with a result or a panic. This doesn't say how soon. | `outlook_of`, `supply_for` and `portions_of` |
+
+**The proofs stop** at those figures and lists. They don't cover state.stet, which hands the shelter
+and its target to them, or the views and wording that show them.
+
+**Checked as it runs:** arithmetic and indexes that the compiler couldn't prove safe, where a failure
+is a panic and not a wrong figure, and the limits and ids of a shelter that's read from a file or
+from the browser's storage.
 
 These are **only tested**:
 
-- That the calculation finishes, and without overflow, within the limits above.
-- Which groups are named as first to run short, and that the later groups' days are the best
-  possible. Both are compared with a slow model that tries every set of groups (rules/model.tests).
-- That adding a new kind of feed never shortens the answer.
-- Reading typed numbers, turning heads and bales into weights, and turning dates into days.
-- Gathering the request into lines, and the day that each is due.
-- Everything that's drawn or written. Page tests read back the figures, ribbons, bars and sheet, and
-  compare them with sums done by hand. The sheet's daily amounts are rounded to hundredths.
+- That nothing overflows or panics within the limits above, on full shelters of extreme numbers.
+- That the page says what was proved. On 60 random shelters, views/results.tests reads back the
+  headline, the advice, the sheet, the request and its copied text, and checks them against a slow
+  model that tries every set of groups (rules/model.tests). The ribbons and bars are read back on
+  the example and edits of it, and compared with sums done by hand.
+- That the other groups' lines come in time when some group isn't covered.
+- That a request is for what a group eats most, when nothing else is chosen.
+- Reading typed numbers, writing dates, and that adding or removing a row leaves the others alone.
 - Saving, Undo, files, two tabs at once, and the layout on a phone.
 
 The printed layout and the dark colors have been looked at, but have no tests.
@@ -75,7 +104,9 @@ The printed layout and the dark colors have been looked at, but have no tests.
 
 - **site/src/rules/** has the arithmetic, on plain numbers. `filling` and `search` are a maximum
   flow, `plan` uses that to find each group's days, and `bound` shows why no sharing does better.
-- **site/src/shelter/** has what the coordinator enters, the edits to it, and the wording.
+  `lack`, `more_stock`, `progress` and `request_proofs` are proofs too, and never run.
+- **site/src/shelter/** has what the coordinator enters, the edits to it, the sheet's figures, and
+  the wording.
 - **site/src/state.stet** saves the shelter and derives the rest, and **site/src/views/** draws it.
 
 It uses Stet's look, icons, tabs, menus, dialog, toasts, tooltips, undo, file button and data table.
