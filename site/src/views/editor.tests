@@ -73,3 +73,23 @@ test "a double click removes one row" {
   tab.double_click("Remove Horses")
   expect tab.texts(css(".total b")) == ["90 lb", "180 lb", "504 lb"]
 }
+
+test "taking a zero off a head count of a thousand leaves a hundred" {
+  tab = open_tab("/")
+  tab.type("Head count of Horses", "1000")
+  tab.reload()
+  shown = tab.value("Head count of Horses")
+  tab.type("Head count of Horses", shown[..shown.size - 1])
+  expect answer(tab) == ["3 days of feed", "First to run short: Horses and Goats"]  // 8,700 ÷ 2,180
+}
+
+test "a comma that can't be what it seems is refused" {
+  tab = open_tab("/")
+  (field, typed) = each(
+    ("Head count of Horses", "1,00"),
+    ("Daily need of Horses", "0,125"),
+    ("Daily need of Horses", "1,000,00"),
+  )
+  tab.type(field, typed)
+  expect tab.texts(css(".note b")) == ["Not counted yet: Horses."]
+}
