@@ -1,11 +1,12 @@
 // Reads the numbers that people type.
-import ./shelter { Hundredths, Number }
+import ./shelter { HeadCount, Hundredths, Number }
 
-// A comma before one or two last digits is a decimal mark, as in 1,5. Any other has to separate
-// thousands, as in 1,200. Three decimals are refused, so 1.200 can't be taken for the wrong one.
+// A lone comma before one or two last digits is a decimal mark, as in 1,5. Any other has to
+// separate thousands, as in 1,200. Three decimals are refused, so 1.200 can't be taken for the
+// wrong one.
 pub fn read_number(typed: Str) -> Number? {
   text = typed.trim()
-  (whole, fraction) = match text.cut_last(',') {
+  (whole, fraction) = match text.cut(',') {
     (before, some(after)) if after.size <= 2 and not text.has('.') => (before, some(after))
     else => text.cut('.')
   }
@@ -18,11 +19,17 @@ pub fn read_number(typed: Str) -> Number? {
   )
 }
 
+// This has no decimal mark, so 1,00 is a slip and not one animal.
+pub fn read_whole(typed: Str) -> Number? {
+  digits = try without_commas(typed.trim())
+  Number(try HeadCount.of(try digits.parse_digits(10)))
+}
+
+// Thousands never start with a zero, so 0,125 isn't taken for 125.
 fn without_commas(whole: Str) -> Text? {
   parts = whole.split(',').list()
-  if parts.size > 1 and not (1 <= parts[0].size <= 3 and parts[1..].all(part => part.size == 3)) {
-    return none
-  }
-
-  whole.replace(",", "")
+  is_in_thousands = 1 <= parts[0].size <= 3
+    and not whole.starts_with("0")
+    and parts[1..].all(part => part.size == 3)
+  if parts.size == 1 or is_in_thousands { whole.replace(",", "") } else { none }
 }

@@ -8,6 +8,9 @@ expect read_number("1,5") == 1.5
 expect read_number("1,200") == 1200
 expect read_number("1,200.5") == 1200.5
 expect read_number("100,000") == 100_000
+expect read_whole(" 38 ") == 38
+expect read_whole("100,000") == 100_000
+expect read_whole("100001") is none
 
 test "anything doubtful is refused" {
   typed = each(

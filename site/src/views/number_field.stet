@@ -1,5 +1,5 @@
 import ../shelter/shelter { Number, max_number }
-import ../shelter/typing { read_number }
+import ../shelter/typing { read_number, read_whole }
 import ../shelter/wording { say_hundredths }
 
 // Stet's own number fields keep the last value that could be read, so "200000" would count as
@@ -48,8 +48,10 @@ pub view NumberField(
 }
 
 fn read(text: Str, is_whole: Bool) -> Number? {
-  number = try read_number(text)
-  if is_whole and number.units % 100 != 0 { none } else { number }
+  if is_whole { read_whole(text) } else { read_number(text) }
 }
 
-fn shown(number: Number?) -> Text { number.map(it => say_hundredths(it.units)) else "" }
+// A comma between thousands would turn into a decimal mark if a digit after it were deleted.
+fn shown(number: Number?) -> Text {
+  number.map(it => say_hundredths(it.units).replace(",", "")) else ""
+}
