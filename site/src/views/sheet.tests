@@ -46,3 +46,14 @@ test "an amount that rounds to nothing isn't shown as nothing" {
     "Senior horses | Cow hay | under 0.01 lb | under 0.01 lb | under 0.01 round bales | 10 days",
   ]
 }
+
+test "a group with no rows is named, with the reason" {
+  tab = open_tab("/")
+  expect tab.texts(css(".sheet .alert")).is_empty()
+  tab.type("Head count of Horses", "430")  // They need 8,600 a day, and may eat 8,100.
+  tab.type("Daily need of Cattle", "")
+  expect tab.texts(css(".sheet .alert")) == [
+    "Not enough for one whole day: Horses. They have no rows, but all that they may eat is kept for them.",
+    "Not counted yet: Cattle. They have no rows, and no feed is kept for them.",
+  ]
+}
