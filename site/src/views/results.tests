@@ -96,11 +96,16 @@ fn sheet_rows(tab: BrowserTab) -> List<SheetRow> {
 }
 
 // Each figure may be out by half a hundredth, so the sums are compared in halves.
-test "the sheet has only suitable feeds, meets each need, and stays within the stock" {
+test "the sheet forgets nobody, has only suitable feeds, meets each need, and stays within the stock" {
   set_time_limit(120s)
   shelter = random_shelter(each(0..shelter_count))
-  (barn, rows) = (model_of(shelter), sheet_rows(open_on(shelter)))
+  tab = open_on(shelter)
+  (barn, rows) = (model_of(shelter), sheet_rows(tab))
   expect rows.all(row => barn.suits[row.group][row.feed])
+
+  // Nobody is passed over: a group has rows, or else a warning names it.
+  expect named_in(tab.texts(css(".sheet .alert")).join(" "), group_names)
+    == positions(group_names.size).filter(at => not rows.any(row => row.group == at))
   for at, days in days_of_each(barn) {
     (own, group) = (rows.filter(row => row.group == at), shelter.groups[at])
     expect own.is_empty() == ((days else 0) == 0) and own.all(row => row.days == days)
