@@ -10,6 +10,23 @@ const hundredth = weight_scale / 100
 // of a pound or a kilogram for `per_head` and `daily`, and of a bale or a bag for `packages`.
 pub data Portion { feed: Size, days: Days, per_head: Int, daily: Int, packages: Int }
 
+// Says, of each group, whether it needs feed and can't be given one whole day of it.
+pub fn under_a_day(forecast: Forecast) -> List<Bool> {
+  spec rations = forecast.outlook.rations
+  claim result.size == forecast.shelter.groups.size
+
+  // Whatever such a group may eat is kept for it.
+  claim every group, is_under in result {
+    every eater in 0..result.size {
+      every feed, weight in rations.amounts[eater] {
+        if is_under and rations.barn.suits[group][feed] { weight == 0 }
+      }
+    }
+  }
+
+  forecast.outlook.plan.days.map(days => days == 0)
+}
+
 // Returns each group's portions.
 pub fn portions_of(forecast: Forecast) -> List<List<Portion>> {
   spec shelter = forecast.shelter
@@ -18,6 +35,11 @@ pub fn portions_of(forecast: Forecast) -> List<List<Portion>> {
   claim every at, group in shelter.groups { are_suitable(result[at], group, shelter) }
   claim every at, group in shelter.groups {
     meet_the_need(result[at], group, forecast.outlook.plan.days[at] else 0)
+  }
+
+  // No group that needs feed is passed over in silence.
+  claim every at, group in shelter.groups {
+    under_a_day(forecast)[at] == (group.need() > 0 and result[at].is_empty())
   }
 
   claim every at, portions in result { are_the_rations(portions, forecast, at) }

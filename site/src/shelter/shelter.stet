@@ -70,6 +70,8 @@ pub fn Group.need(self) -> Weight {
   (@head else 0) * (@daily_need else 0).units * 100
 }
 
+pub fn Group.is_counted(self) -> Bool { @head is not none and @daily_need is not none }
+
 pub fn Feed.stock(self) -> Weight {
   claim result * 100 == (@count else 0).units * @weight_of_one()
 

@@ -1,9 +1,11 @@
 // The sharing as a table of daily amounts, for whoever does the feeding.
 import fields
+import locale
 import extra/data_table { Query, column }
+import ../rules/outlook { chosen_of }
 import ../shelter/forecast { Forecast }
-import ../shelter/portions { portions_of }
-import ../shelter/shelter { Package, Unit, max_rows }
+import ../shelter/portions { portions_of, under_a_day }
+import ../shelter/shelter { Group, Package, Unit, max_rows }
 import ../shelter/wording { feed_name, group_name, say_days, say_hundredths, say_packages }
 
 // A Portion with its names, in the flat form that a table sorts by.
@@ -40,6 +42,18 @@ pub view Sheet(forecast: Forecast) {
       <h2>"Daily feeding sheet"</h2>
       <p>"What to put out each day from the stock on hand, to the nearest hundredth."</p>
     </hgroup>
+    <LeftOff
+      why="Not enough for one whole day"
+      groups={chosen_of(forecast.shelter.groups, under_a_day(forecast))}
+    >
+      "They have no rows, but all that they may eat is kept for them."
+    </LeftOff>
+    <LeftOff
+      why="Not counted yet"
+      groups={forecast.shelter.groups.filter(it => not it.is_counted())}
+    >
+      "They have no rows, and no feed is kept for them."
+    </LeftOff>
     <data_table.Table
       table={@table}
       label="Daily amounts"
@@ -57,6 +71,15 @@ pub view Sheet(forecast: Forecast) {
       }
     </data_table.Table>
   </section>
+}
+
+// Whoever feeds from the sheet may see no other part of the page.
+view LeftOff(why: Str, groups: List<Group>, children: view()) {
+  if not groups.is_empty() {
+    <div class="alert warning">
+      <p><b>"{why}: {locale.list(groups.map(group_name))}."</b>" " children()</p>
+    </div>
+  }
 }
 
 fn rows_of(forecast: Forecast) -> List<Row> {
