@@ -56,8 +56,19 @@ test "the copied request has every line, and any group that no feed is marked fo
   tab.click("Copy the request")
   expect tab.copied() == """
     Feed request, to last through Sun, Mar 21:
+    - 1,890 lb of a feed that suits Senior horses, needed first thing Mon, Mar 1
     - 221 bales of Grass hay (11,050 lb at 50 lb each) for Horses and Goats, needed first thing Wed, Mar 10
-    - 1,890 lb of a feed that suits Senior horses
+    """
+}
+
+test "the copied request says whom it leaves out" {
+  tab = open_tab("/")
+  tab.type("Head count of Horses", "")
+  tab.click("Copy the request")
+  expect tab.copied() == """
+    Feed request, to last through Sun, Mar 21:
+    - 8 bags of Senior feed (400 lb at 50 lb each) for Senior horses, needed first thing Wed, Mar 17
+    Not counted yet, so this has nothing for them: Horses
     """
 }
 
