@@ -168,24 +168,34 @@ test "the copied request is what's shown, and feeds everyone on each day as its 
   tab.click("Copy the request")
   message = (tab.copied() else "").lines()
   expect message[0].ends_with(" Mar {target}:")
-  orders = message[1..].filter(line => line.contains("needed")).map(line => copy line)
+
+  // Whoever reads only the message learns when each line is due, the soonest first.
+  dates = message.filter(line => line.starts_with("- ")).map(line => figures(line).last() else 0)
+  expect dates == dates.sorted()
+
+  orders = message[1..].filter(line => line.contains(" each) for ")).map(line => copy line)
   expect orders == tab.texts(css(".lines li > *")).chunks(3).map(parts => {
     "- {parts[0]} ({parts[1].replace(" each, for", " each) for")}, {parts[2].replace("Needed", "needed")}"
   })
 
-  // A group that no feed can be asked for has a line of its own, with all that it needs.
+  // A group that no feed can be asked for has a line of its own, with all that it needs, for the
+  // first morning.
   var stranded = List<Text>()
   for at, group in shelter.groups {
     if barn.needs[at] > 0
         and shelter.feeds.all(feed => feed.unit_weight is none or not group.may_eat.has(feed.id)) {
-      line = message.first_where(it => it.ends_with("a feed that suits {group.name}")) else ""
-      expect figures(line) == [barn.needs[at] * target]
+      line = message.first_where(it => it.contains("a feed that suits {group.name}")) else ""
+      expect figures(line) == [barn.needs[at] * target, 100]
       stranded.push(line)
       barn.needs[at] = 0
     }
   }
 
-  expect message.size == 1 + orders.size + stranded.size
+  // Any group that the request knows nothing of is named.
+  uncounted = positions(group_names.size).filter(at => shelter.groups[at].head is none)
+  warnings = message.filter(line => line.starts_with("Not counted yet"))
+  expect named_in(warnings.join(" "), group_names) == uncounted
+  expect message.size == 1 + orders.size + stranded.size + min(uncounted.size, 1)
   for date in 1..=target {
     for order in orders {
       [units, weight, one, due] = figures(order) else panic("a line has four figures")
