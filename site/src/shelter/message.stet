@@ -21,25 +21,31 @@ pub fn say_groups(shelter: Shelter, chosen: [Bool]) -> Text {
   locale.list(chosen_of(shelter.groups, chosen).map(group_name))
 }
 
-pub fn say_due(shelter: Shelter, line: Line) -> Text {
-  "first thing {say_date(shelter.counted_on, days: line.due)}"
+pub fn say_due(shelter: Shelter, days: Int) -> Text {
+  "first thing {say_date(shelter.counted_on, days: days)}"
 }
 
 pub fn request_message(shelter: Shelter, supply: Supply) -> Text {
   through = say_date(shelter.counted_on, days: supply.target - 1)
   var lines: List<Text> = ["Feed request, to last through {through}:"]
-  for line in supply.lines {
-    (order, size) = (say_order(shelter, line), say_size(shelter, line))
-    lines.push(
-      "- {order} ({size}) for {say_groups(shelter, line.is_for)}, needed {say_due(shelter, line)}"
-    )
+
+  // These groups have nothing on hand that they may eat, so they're the most urgent.
+  for at, is_stranded in supply.stranded() {
+    if not is_stranded { continue }
+    weight = say_weight(supply.request.missing[at], shelter.unit)
+    name = group_name(shelter.groups[at])
+    lines.push("- {weight} of a feed that suits {name}, needed {say_due(shelter, 0)}")
   }
 
-  for at, is_stranded in supply.stranded() {
-    if is_stranded {
-      weight = say_weight(supply.request.missing[at], shelter.unit)
-      lines.push("- {weight} of a feed that suits {group_name(shelter.groups[at])}")
-    }
+  for line in supply.lines {
+    (order, size) = (say_order(shelter, line), say_size(shelter, line))
+    (groups, due) = (say_groups(shelter, line.is_for), say_due(shelter, line.due))
+    lines.push("- {order} ({size}) for {groups}, needed {due}")
+  }
+
+  uncounted = shelter.uncounted_groups().map(group_name)
+  if not uncounted.is_empty() {
+    lines.push("Not counted yet, so this has nothing for them: {locale.list(uncounted)}")
   }
 
   lines.join("\n")

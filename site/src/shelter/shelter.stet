@@ -70,7 +70,10 @@ pub fn Group.need(self) -> Weight {
   (@head else 0) * (@daily_need else 0).units * 100
 }
 
-pub fn Group.is_counted(self) -> Bool { @head is not none and @daily_need is not none }
+// These count for nothing, so anything that speaks for the whole shelter has to name them.
+pub fn Shelter.uncounted_groups(self) -> List<Group> {
+  @groups.filter(group => group.head is none or group.daily_need is none)
+}
 
 pub fn Feed.stock(self) -> Weight {
   claim result * 100 == (@count else 0).units * @weight_of_one()

@@ -6,7 +6,7 @@ import ../shelter/wording { feed_name, group_name, say_days }
 import ../state
 
 pub view Cautions() {
-  live groups = state.shelter.groups.filter(group => not group.is_counted())
+  live groups = state.shelter.uncounted_groups()
   live feeds = state.shelter.feeds.filter(feed => feed.count is none or feed.unit_weight is none)
 
   if state.is_unreadable {

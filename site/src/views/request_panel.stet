@@ -40,7 +40,7 @@ pub view RequestPanel(shelter: Shelter, plan: Plan, supply: Supply) {
           <li class="feed-{line.feed % 8}">
             <strong>{say_order(shelter, line)}</strong>
             <span>"{say_size(shelter, line)}, for {say_groups(shelter, line.is_for)}"</span>
-            <span class="due">"Needed {say_due(shelter, line)}"</span>
+            <span class="due">"Needed {say_due(shelter, line.due)}"</span>
           </li>
         }
       </ul>

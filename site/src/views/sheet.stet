@@ -48,10 +48,7 @@ pub view Sheet(forecast: Forecast) {
     >
       "They have no rows, but all that they may eat is kept for them."
     </LeftOff>
-    <LeftOff
-      why="Not counted yet"
-      groups={forecast.shelter.groups.filter(it => not it.is_counted())}
-    >
+    <LeftOff why="Not counted yet" groups={forecast.shelter.uncounted_groups()}>
       "They have no rows, and no feed is kept for them."
     </LeftOff>
     <data_table.Table
