@@ -93,3 +93,11 @@ test "a request is in the feed's own kind of package" {
   tab.type("Senior feed comes in", "tubs")
   expect orders(tab).has("8 tubs of Senior feed")
 }
+
+test "a group with less than a day's feed is asked more of what it has" {
+  tab = open_tab("/")
+  tab.type("Head count of Horses", "110")  // They need 2,200 a day, and there's 2,100 of alfalfa.
+  tab.click("Feed (5)")
+  tab.type("Grass hay on hand", "0")
+  expect orders(tab)[0] == "735 bales of Alfalfa"  // 21 × 2,200 − 2,100
+}
