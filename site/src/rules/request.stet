@@ -1,5 +1,6 @@
 // What to ask for to reach a target. It only adds to each group's share, so the plan can be
 // followed while the delivery is on its way.
+import ./allotment { Allotment }
 import ./barn { Barn, Weight, given_to }
 import ./outlook { Outlook }
 import ./plan { Days, Plan }
@@ -57,6 +58,15 @@ spec fn is_rounded_up(units: Int, unit_weight: Int, weight: Int) -> Bool {
     and (units == 0 or (units - 1) * unit_weight < weight)
 }
 
+spec fn is_usual(rations: Allotment, unit_weights: [Weight], group: Int, feed: Int) -> Bool {
+  every other, stock in rations.barn.stocks {
+    if rations.barn.suits[group][other] and unit_weights[other] > 0 {
+      rations.amounts[group][other] <= rations.amounts[group][feed]
+        and (stock == 0 or rations.barn.stocks[feed] > 0)
+    }
+  }
+}
+
 // `preferred` has the feed that the coordinator would rather ask for, for each group.
 pub fn request_for(
   outlook: Outlook,
@@ -70,6 +80,14 @@ pub fn request_for(
   claim every group, choice in preferred {
     if choice is some(feed) and can_supply(outlook.plan.shares.barn, unit_weights, group, feed) {
       result.sources[group] == feed
+    }
+  }
+
+  // Unless the coordinator chose it, no group is switched to a feed that the shelter has none of
+  // while one of its own is on hand. And it has no more of any other feed in its rations.
+  claim every group, source in result.sources {
+    if source is some(feed) and preferred[group] != feed {
+      is_usual(outlook.rations, unit_weights, group, feed)
     }
   }
 
