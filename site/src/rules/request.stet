@@ -1,7 +1,7 @@
 // What to ask for to reach a target. It only adds to each group's share, so the plan can be
 // followed while the delivery is on its way.
 import ./allotment { Allotment }
-import ./barn { Barn, Weight, given_to }
+import ./barn { Barn, Weight, amount_at, given_to, taken_from }
 import ./outlook { Outlook }
 import ./plan { Days, Plan }
 
@@ -99,13 +99,7 @@ pub fn request_for(
   )
   sources = List.filled_by(
     needs.size,
-    group => source_for(
-      plan.shares.barn,
-      unit_weights,
-      group,
-      outlook.rations.amounts[group],
-      preferred[group],
-    ),
+    group => source_for(outlook.rations, unit_weights, group, preferred[group]),
   )
   units =
     List.filled_by(unit_weights.size, feed => units_of(missing, sources, feed, unit_weights[feed]))
@@ -113,26 +107,44 @@ pub fn request_for(
 }
 
 // Unless there's a preference, it's more of what the group eats most, since a sudden change of feed
-// can make an animal ill.
-fn source_for(
-  barn: Barn,
-  unit_weights: [Weight],
-  group: Size,
-  eaten: [Weight],
-  preferred: Size?,
-) -> Size? {
-  require eaten.size == barn.stocks.size
+// can make an animal ill. The stock settles a tie, as when there's too little for a day's rations.
+fn source_for(rations: Allotment, unit_weights: [Weight], group: Size, preferred: Size?) -> Size? {
+  require group < rations.barn.needs.size and unit_weights.size == rations.barn.stocks.size
   claim match result {
-    some(feed) => can_supply(barn, unit_weights, group, feed)
-    none => every feed in 0..barn.stocks.size { not can_supply(barn, unit_weights, group, feed) }
+    some(feed) => can_supply(rations.barn, unit_weights, group, feed)
+      and (preferred == feed or is_usual(rations, unit_weights, group, feed))
+    none => every feed in 0..unit_weights.size {
+      not can_supply(rations.barn, unit_weights, group, feed)
+    }
   }
 
+  claim if preferred is some(feed) and can_supply(rations.barn, unit_weights, group, feed) {
+    result == feed
+  }
+
+  (barn, eaten) = (rations.barn, rations.amounts[group])
   if preferred is some(feed) and can_supply(barn, unit_weights, group, feed) { return feed }
 
   var best: Size? = none
   for feed, weight in eaten {
+    invariant if best is some(chosen) {
+      can_supply(barn, unit_weights, group, chosen) and eaten[chosen] <= barn.stocks[chosen]
+    }
+
+    invariant every done in 0..feed {
+      if can_supply(barn, unit_weights, group, done) {
+        best is some(chosen)
+          and eaten[done] <= eaten[chosen]
+          and (barn.stocks[done] == 0 or barn.stocks[chosen] > 0)
+      }
+    }
+
+    // A feed that's eaten is in stock.
+    prove amount_at(rations.amounts, group, feed) <= taken_from(barn, rations.amounts, feed)
     if not can_supply(barn, unit_weights, group, feed) { continue }
-    if best is not some(other) or weight > eaten[other] { best = feed }
+    if best is not some(other) or (weight, barn.stocks[feed]) > (eaten[other], barn.stocks[other]) {
+      best = feed
+    }
   }
 
   best
