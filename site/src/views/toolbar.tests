@@ -57,3 +57,22 @@ test "starting over asks before it clears real entries, and can be undone" {
   tab.click("Clear them")
   expect tab.value("Head count of Horses") == "38"
 }
+
+test "opening a file asks before it replaces real entries" {
+  tab = open_tab("/")
+  tab.type("Head count of Horses", "60")
+  tab.add_file("old.json", "application/json", `{"counted_on":"2027-02-01","target":"2027-02-09"}`)
+  tab.type(css("input[type=file]"), "old.json")
+  tab.reload()
+  expect tab.texts(css(".headline h2")) == ["6 days of feed"]
+
+  tab.type(css("input[type=file]"), "old.json")
+  tab.press("escape")
+  expect tab.texts(css(".headline h2")) == ["6 days of feed"]
+
+  tab.type(css("input[type=file]"), "old.json")
+  tab.click("Replace them")
+  expect tab.is_visible("Who has come in?")
+  tab.click("Undo")
+  expect tab.texts(css(".headline h2")) == ["6 days of feed"]
+}
