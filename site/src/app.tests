@@ -1,5 +1,5 @@
 import json
-import test_tabs { css, open_tab }
+import test_tabs { css, open_tab, role }
 import time { Date }
 import ./shelter/shelter { Feed, Group, Number, Shelter, max_rows }
 
@@ -64,4 +64,29 @@ test "the largest and smallest numbers in the fullest shelter are still exact" {
   expect tab.texts(css(".lines strong")).first() == first_order
   expect tab.count(css(".runway li")) == max_rows and tab.is_disabled("Add animals")
   expect tab.count(css(".sheet tbody .feed")) == tab.count(css(".flows path"))
+}
+
+// Undo doesn't outlast a reload. This tries each thing in the toolbar, whatever is added to it.
+test "nothing in the toolbar loses what was entered without a yes" {
+  tab = open_tab("/")
+  tab.type("Name of Horses", "Barn A")
+  tab.reload()
+  entered = tab.stored(:unsent, "shelter")
+  tab.click("More")
+  items = tab.texts(role(:menuitem))
+  tab.press("escape")
+  if items.get(each(0..=items.size)) is some(item) {
+    tab.click("More")
+    tab.click(item)
+  } else {
+    tab.add_file(
+      "old.json",
+      "application/json",
+      `{"counted_on":"2027-02-01","target":"2027-02-09"}`,
+    )
+    tab.type(css("input[type=file]"), "old.json")
+  }
+
+  tab.reload()
+  expect entered is not none and tab.stored(:unsent, "shelter") == entered
 }
