@@ -3,6 +3,7 @@ import locale
 import storage
 import time { Date }
 import extra/undo
+import widgets/dialog
 import ./shelter/changes { Change, changed, is_same_field }
 import ./shelter/example { example }
 import ./shelter/forecast { Forecast }
@@ -45,22 +46,40 @@ pub fn apply(change: Change) {
   @last_change = change
 }
 
-pub fn start_empty() {
-  replace_with(Shelter {
+pub action start_empty() {
+  skip if running
+
+  empty = Shelter {
     unit: @shelter.unit,
     counted_on: @today,
     target: @today.plus_days(13) else @today,
-  })
+  }
+
+  _ = await replace_with(empty, "Clear")
 }
 
-pub fn show_example() {
-  @shown_example = example(@today)
-  replace_with(@shown_example)
+pub action show_example() {
+  skip if running
+
+  if await replace_with(example(@today), "Clear") { @shown_example = @shelter }
 }
 
-pub fn replace_with(other: Shelter) {
+// Undo doesn't outlast a reload, so this asks before it replaces anyone's work. It returns false if
+// they say no.
+pub fn replace_with(other: Shelter, verb: Str) -> Bool {
+  if not @is_example and not @is_empty {
+    is_agreed = await dialog.confirm(
+      "{verb} these animals and feeds?",
+      detail: "Undo can bring them back until this page is closed or reloaded.",
+      accept: "{verb} them",
+      is_destructive: true,
+    )
+    if not is_agreed { return false }
+  }
+
   if other != @shelter { @history.record(@shelter) }
   restore(other)
+  true
 }
 
 pub fn go_back() {

@@ -2,7 +2,6 @@ import browser
 import icons { Icon }
 import json
 import uploads
-import widgets/dialog
 import widgets/menus
 import widgets/toasts
 import ../shelter/shelter { Shelter }
@@ -50,33 +49,14 @@ pub view Toolbar() {
       <menus.MenuItem on.click={Window.print()}>
         <Icon name={icons.printer}/>"Print the plan"
       </menus.MenuItem>
-      <menus.MenuItem on.click={start_over(from_example: false)}>
+      <menus.MenuItem on.click={state.start_empty()}>
         <Icon name={icons.file}/>"Start from nothing"
       </menus.MenuItem>
-      <menus.MenuItem on.click={start_over(from_example: true)}>
+      <menus.MenuItem on.click={state.show_example()}>
         <Icon name={icons.wheat}/>"Go back to the example"
       </menus.MenuItem>
     </menus.Menu>
   </div>
-}
-
-// Undo doesn't outlast a reload, so this asks before it clears anyone's work.
-action start_over(from_example: Bool = false) {
-  skip if running
-
-  if not state.is_example and not state.is_empty {
-    detail = "Undo can bring them back until this page is closed or reloaded."
-    if not await dialog.confirm(
-      "Clear these animals and feeds?",
-      detail: detail,
-      accept: "Clear them",
-      is_destructive: true,
-    ) {
-      return
-    }
-  }
-
-  if from_example { state.show_example() } else { state.start_empty() }
 }
 
 fn save_file() {
@@ -88,7 +68,7 @@ action open_file(file: File) {
 
   text = if Files.size(file) <= max_file_bytes { await Files.read_text(file) } else { none }
   if json.try_decode<Shelter>(text else "") is some(shelter) and shelter.next_id <= max_next_id {
-    state.replace_with(shelter)
+    if not await state.replace_with(shelter, "Replace") { return }
     toasts.show("The file is open. Undo brings back what was here.", kind: :success)
   } else {
     toasts.show("That isn't a file that this page saved, so nothing has changed.", kind: :error)
