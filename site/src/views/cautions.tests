@@ -81,3 +81,12 @@ test "a missing daily need or weight is named too" {
   tab.type("Weight of Alfalfa", "")
   expect tab.texts(css(".note b")) == ["Not counted yet: Goats.", "Not counted yet: Alfalfa."]
 }
+
+test "the example is still called one on the next day" {
+  tab = open_tab("/")
+  tab.type("Head count of Horses", "39")
+  tab.click("Undo")
+  wait(24h)
+  tab.reload()
+  expect tab.is_visible("Start my own")
+}
