@@ -1,4 +1,8 @@
+import json
 import test_tabs { BrowserTab, css, open_blank_tab, open_tab, wait }
+import time { Date }
+import ../shelter/changes { Change, changed }
+import ../shelter/example { example }
 
 with test_tabs
 
@@ -89,4 +93,15 @@ test "the example is still called one on the next day" {
   wait(24h)
   tab.reload()
   expect tab.is_visible("Start my own")
+}
+
+test "a saved shelter is called the example if it's unchanged, whatever day it was made on" {
+  tab = open_tab("/")
+  made_on =
+    Date { year: 2027, month: 3, day: 1 }.plus_days(each(-400, -1, 0, 1)) else panic("a date")
+  edit_made = each<Change?>(none, some(:remove_feed(4)), some(:target(made_on)))
+  shelter = edit_made.map(change => changed(example(made_on), change)) else example(made_on)
+  tab.store(:unsent, "shelter", json.encode(shelter))
+  tab.reload()
+  expect tab.is_visible("Start my own") == (edit_made is none)
 }
