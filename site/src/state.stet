@@ -11,20 +11,20 @@ import ./shelter/shelter { Shelter }
 import ./shelter/supply { supply_for, target_days }
 
 pub var today = local_date()
-var shown_example = example(@today)
+var first_example = example(@today)
 var history = undo.History<Shelter>.new(max_steps: 200)
 var last_change: Change? = none
 
 // Undo would erase another tab's work, so a change from there ends this tab's history.
 live saved =
-  storage.slot("shelter", @shown_example, area: :unsent, on.outside_change: forget_history())
+  storage.slot("shelter", @first_example, area: :unsent, on.outside_change: forget_history())
 
 pub live shelter = @saved.value
 pub live forecast = Forecast(@shelter)
 pub live outlook = @forecast.outlook
 pub live target: Int? = some(target_days(@shelter)) catch _ { none }
 pub live supply = @target.map(days => supply_for(@forecast, days))
-pub live is_example = @shelter == @shown_example
+pub live is_example = @shelter == example(@shelter.counted_on)
 pub live is_empty = @shelter.groups.is_empty() and @shelter.feeds.is_empty()
 pub live is_unreadable = @saved.is_unreadable
 pub live can_undo = @history.can_undo()
@@ -61,7 +61,7 @@ pub action start_empty() {
 pub action show_example() {
   skip if running
 
-  if await replace_with(example(@today), "Clear") { @shown_example = @shelter }
+  _ = await replace_with(example(@today), "Clear")
 }
 
 // Undo doesn't outlast a reload, so this asks before it replaces anyone's work. It returns false if
