@@ -58,3 +58,16 @@ test "the page goes on working when the browser won't save" {
   tab.type("Head count of Goats", "200")
   expect days(tab) == "4"
 }
+
+test "Undo takes back a whole date at a time" {
+  tab = open_tab("/")
+
+  // A browser sends the 2nd on the way to the 25th.
+  for date in ["2027-02-02", "2027-02-25"] {
+    tab.type("Stock counted", date)
+    tab.press("enter")
+  }
+
+  tab.click("Undo")
+  expect tab.value("Stock counted") == "2027-03-01"
+}
