@@ -71,3 +71,28 @@ test "Undo takes back a whole date at a time" {
   tab.click("Undo")
   expect tab.value("Stock counted") == "2027-03-01"
 }
+
+test "in every field, typing on is one step for Undo, and the next field is another" {
+  tab = open_tab("/")
+  (side, field, first, second) = each(
+    ("Animals (107)", css("[aria-label^='Name of Goats']"), "Goats A", "Goats B"),
+    ("Animals (107)", "Head count of Goats", "1", "12"),
+    ("Animals (107)", "Daily need of Goats", "1", "12"),
+    ("Feed (5)", css("[aria-label^='Name of Alfalfa']"), "Alfalfa A", "Alfalfa B"),
+    ("Feed (5)", "Alfalfa on hand", "1", "12"),
+    ("Feed (5)", "Weight of Alfalfa", "1", "12"),
+    ("Feed (5)", "Stock counted", "2027-02-02", "2027-02-25"),
+    ("Feed (5)", "Feed everyone through", "2027-04-02", "2027-04-25"),
+  )
+  tab.type("Daily need of Horses", "21")
+  tab.click(side)
+  before = tab.stored(:unsent, "shelter")
+  for text in [first, second] {
+    tab.type(field, text)
+    tab.press("enter")
+  }
+
+  expect tab.stored(:unsent, "shelter") != before
+  tab.click("Undo")
+  expect tab.stored(:unsent, "shelter") == before
+}
