@@ -144,11 +144,13 @@ fn changed_feed(feed: Feed, change: FeedChange) -> Feed {
 
 // Whether both changes were typed into one field.
 pub fn is_same_field(a: Change, b: Change) -> Bool {
-  field = field_of(a) else return false
-  field_of(b) == field
+  match (a, b) {
+    (:counted_on(_), :counted_on(_)) | (:target(_), :target(_)) => true
+    else => field_of(a) is some(field) and field_of(b) == field
+  }
 }
 
-// A field is known by the change that would clear it.
+// A row's field is known by the change that would clear it.
 fn field_of(change: Change) -> Change? {
   match change {
     :group(id, :name(_)) => :group(id, :name(""))
