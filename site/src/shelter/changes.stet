@@ -32,6 +32,7 @@ spec fn is_group_edited(after: Group, before: Group, change: GroupChange, feeds:
   after.id == before.id
     and after.head == (if change is :head(head) { head } else { before.head })
     and after.daily_need == (if change is :daily_need(need) { need } else { before.daily_need })
+    and after.ask_for == (if change is :ask_for(chosen) { some(chosen) } else { before.ask_for })
     and every feed in feeds {
       after.may_eat.has(feed.id) == match change {
         :mark(id, is_suitable) if id == feed.id => is_suitable
@@ -83,6 +84,11 @@ pub fn changed(shelter: Shelter, change: Change) -> Shelter {
   claim if change is :unit(_) | :counted_on(_) | :target(_) {
     result.groups == shelter.groups and result.feeds == shelter.feeds
   }
+
+  // The unit and the dates are what the coordinator last set, whatever else is edited.
+  claim result.unit == if change is :unit(unit) { unit } else { shelter.unit }
+  claim result.counted_on == if change is :counted_on(date) { date } else { shelter.counted_on }
+  claim result.target == if change is :target(date) { date } else { shelter.target }
 
   (groups, feeds) = (shelter.groups, shelter.feeds)
   match change {
