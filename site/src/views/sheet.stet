@@ -40,7 +40,10 @@ pub view Sheet(forecast: Forecast) {
   <section class="panel sheet" aria-label="Daily feeding sheet">
     <hgroup>
       <h2>"Daily feeding sheet"</h2>
-      <p>"What to put out each day from the stock on hand, to the nearest hundredth."</p>
+      <p>
+        "What to put out each day from the stock on hand, to the nearest hundredth. "
+        "Go by “Whole group”, since rounding adds up over many animals and large bales."
+      </p>
     </hgroup>
     <LeftOff
       why="Not enough for one whole day"
