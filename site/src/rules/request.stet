@@ -58,7 +58,9 @@ spec fn is_rounded_up(units: Int, unit_weight: Int, weight: Int) -> Bool {
     and (units == 0 or (units - 1) * unit_weight < weight)
 }
 
-spec fn is_usual(rations: Allotment, unit_weights: [Weight], group: Int, feed: Int) -> Bool {
+// Of the feeds that can be asked for, the group eats no other more. And this one is on hand, if any
+// of them is.
+pub spec fn is_usual(rations: Allotment, unit_weights: [Weight], group: Int, feed: Int) -> Bool {
   every other, stock in rations.barn.stocks {
     if rations.barn.suits[group][other] and unit_weights[other] > 0 {
       rations.amounts[group][other] <= rations.amounts[group][feed]
@@ -83,8 +85,6 @@ pub fn request_for(
     }
   }
 
-  // Unless the coordinator chose it, no group is switched to a feed that the shelter has none of
-  // while one of its own is on hand. And it has no more of any other feed in its rations.
   claim every group, source in result.sources {
     if source is some(feed) and preferred[group] != feed {
       is_usual(outlook.rations, unit_weights, group, feed)

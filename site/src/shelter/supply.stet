@@ -3,7 +3,7 @@ import ../rules/barn { Weight }
 import ../rules/lines { Line, are_lines, lines_of }
 import ../rules/outlook { Outlook, outlook_of }
 import ../rules/plan { Days }
-import ../rules/request { Request, delivered, is_delivered, is_request, request_for }
+import ../rules/request { Request, delivered, is_delivered, is_request, is_usual, request_for }
 import ../rules/request_proofs { the_request_is_enough }
 import ./forecast { Forecast }
 import ./shelter { Shelter }
@@ -54,6 +54,13 @@ pub fn supply_for(forecast: Forecast, target: Days) -> Supply {
       if group.ask_for == feed.id and group.may_eat.has(feed.id) and feed.weight_of_one() > 0 {
         result.request.sources[g] == f
       }
+    }
+  }
+
+  // No group's diet is changed unless the coordinator chose that.
+  claim every g, group in forecast.shelter.groups {
+    if result.request.sources[g] is some(f) and group.ask_for != forecast.shelter.feeds[f].id {
+      is_usual(forecast.outlook.rations, result.unit_weights, g, f)
     }
   }
 
