@@ -18,6 +18,11 @@ test "it asks for what a group eats most, unless another suitable feed is prefer
   expect request_for(outlook, 20, [5, 50, 1], [none, 2, none]).units == [0, 2, 0]
 }
 
+test "with less than a day's feed, it asks for the one that there's most of" {
+  outlook = outlook_of(Barn { needs: [0, 10, 0], stocks: [2, 7, 9], suits })
+  expect request_for(outlook, 1, [1, 1, 1], [none, none, none]).units == [0, 1, 0]
+}
+
 test "nothing can be asked for a group that has no suitable feed" {
   outlook = outlook_of(Barn { needs: [0, 0, 7], stocks: [20, 80, 50], suits })
   request = request_for(outlook, 3, [5, 5, 5], [none, none, none])
