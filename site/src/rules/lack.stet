@@ -57,9 +57,6 @@ pub proof fn those_that_end_lack_the_most(plan: Plan, last: Days) {
   add_up_hunger(plan.shares, short, last + 1)
   no_more_than_their_stock(plan.shares, short)
   prove every group in 0..barn.needs.size { hunger(plan.shares, short, last + 1, group) >= 0 }
-  prove every group in 0..barn.needs.size {
-    hunger(plan.shares, short, last + 1, group) <= hunger_of_all(plan.shares, short, last + 1)
-  }
 
   // One of those that end on that day is short of the next, so their lack is above zero.
   prove if plan.days.has(last) {

@@ -91,15 +91,6 @@ pub proof fn a_switch_gets_closer(
     } by {
       if other >= links { longer_chains_reach_it_too(after, wants, links, other) }
     }
-
-    prove every other in 0..=links { not has_spare_within(before, wants, other) }
-
-    sum_without(
-      range_list(0, wants.size),
-      links,
-      it => Int(not has_spare_within(before, wants, it))
-        - Int(not has_spare_within(after, wants, it)),
-    )
   }
 }
 
