@@ -1,13 +1,7 @@
-import test_tabs { BrowserTab, css, open_tab, role, wait }
+import test_tabs { css, open_tab, role, wait }
+import ../helpers { ribbons }
 
 with test_tabs
-
-fn ribbons(tab: BrowserTab) -> List<Text> {
-  List.filled_by(
-    tab.count(css(".flows path")),
-    at => tab.name_of(css(".flows path:nth-of-type({at + 1})")),
-  )
-}
 
 test "the drawing has the example's flows, with the shortest group at the top" {
   tab = open_tab("/")

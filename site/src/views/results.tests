@@ -1,9 +1,9 @@
 // Opens the page on random shelters, reads its words back, and checks them against the entries and
 // the slow model. This covers what no claim does: the way from the proved figures to the screen.
-import json
 import random
-import test_tabs { BrowserTab, css, open_tab }
+import test_tabs { BrowserTab, css }
 import time { Date }
+import ../helpers { open_on }
 import ../rules/barn { Barn, Weight }
 import ../rules/model { days_of_each, first_short, positions, shortfall, stock_for }
 import ../shelter/shelter { Feed, Group, HeadCount, Hundredths, Number, Package, Shelter }
@@ -60,13 +60,6 @@ fn model_of(shelter: Shelter) -> Barn {
     ),
     suits: shelter.groups.map(group => shelter.feeds.map(feed => group.may_eat.has(feed.id))),
   }
-}
-
-fn open_on(shelter: Shelter) -> BrowserTab {
-  tab = open_tab("/")
-  tab.store(:unsent, "shelter", json.encode(shelter))
-  tab.reload()
-  tab
 }
 
 // Each number in the text, in hundredths.

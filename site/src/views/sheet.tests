@@ -1,17 +1,11 @@
-import test_tabs { BrowserTab, css, open_tab }
+import test_tabs { css, open_tab }
+import ../helpers { sheet_lines }
 
 with test_tabs
 
-fn rows(tab: BrowserTab) -> List<Text> {
-  tab.texts(css(".sheet tbody td"))
-    .filter(cell => not cell.is_empty())
-    .chunks(6)
-    .map(cells => cells.join(" | "))
-}
-
 test "the sheet divides each flow by its group's days and head count" {
   tab = open_tab("/")
-  expect rows(tab) == [
+  expect sheet_lines(tab) == [
     "Horses | Grass hay | 17.54 lb | 666.67 lb | 13.33 bales | 9 days",
     "Horses | Alfalfa | 2.46 lb | 93.33 lb | 1.56 bales | 9 days",
     "Senior horses | Senior feed | 15 lb | 90 lb | 1.8 bags | 16 days",
@@ -41,7 +35,7 @@ test "an amount that rounds to nothing isn't shown as nothing" {
   tab.type("Weight of Senior feed", "899.99")
   tab.type("Cow hay on hand", "0.01")
   tab.type("Weight of Cow hay", "1")
-  expect rows(tab).filter(row => row.starts_with("Senior horses")) == [
+  expect sheet_lines(tab).filter(row => row.starts_with("Senior horses")) == [
     "Senior horses | Senior feed | 15 lb | 90 lb | 0.1 bags | 10 days",
     "Senior horses | Cow hay | under 0.01 lb | under 0.01 lb | under 0.01 round bales | 10 days",
   ]

@@ -1,0 +1,47 @@
+// What the page's tests share: small shelters, and ways to open one and read it back.
+import json
+import test_tabs { BrowserTab, css, open_tab }
+import time { Date }
+import ./shelter/shelter { Feed, Group, HeadCount, Number, Shelter }
+
+// The day that a test's clock starts on.
+const today = Date { year: 2027, month: 3, day: 1 }
+
+pub fn hay(bales: Number) -> Feed {
+  Feed { id: 0, name: "Hay", package: :bale, count: bales, unit_weight: 50 }
+}
+
+pub fn horses(head: HeadCount = 10, daily_need: Number = 20) -> Group {
+  Group { id: 10, name: "Horses", species: :horse, head, daily_need, may_eat: [0] }
+}
+
+pub fn goats() -> Group {
+  Group { id: 11, name: "Goats", species: :goat, head: 10, daily_need: 4, may_eat: [0] }
+}
+
+// Its target is 60 days.
+pub fn counted_today(groups: List<Group>, feeds: List<Feed>) -> Shelter {
+  target = today.plus_days(59) else panic("it's in April")
+  Shelter { groups, feeds, counted_on: today, target, next_id: 20 }
+}
+
+pub fn open_on(shelter: Shelter) -> BrowserTab {
+  tab = open_tab("/")
+  tab.store(:unsent, "shelter", json.encode(shelter))
+  tab.reload()
+  tab
+}
+
+pub fn sheet_lines(tab: BrowserTab) -> List<Text> {
+  tab.texts(css(".sheet tbody td"))
+    .filter(cell => not cell.is_empty())
+    .chunks(6)
+    .map(cells => cells.join(" | "))
+}
+
+pub fn ribbons(tab: BrowserTab) -> List<Text> {
+  List.filled_by(
+    tab.count(css(".flows path")),
+    at => tab.name_of(css(".flows path:nth-of-type({at + 1})")),
+  )
+}
