@@ -65,4 +65,15 @@ pub fn days_of_each(barn: Barn) -> List<Int?> {
   }
 }
 
+// The groups with no whole day are settled again, with a hundredth of a day in place of a day. That
+// comes to the same as having a hundred times the stock.
+pub fn percent_of_each(barn: Barn) -> List<Int?> {
+  days = days_of_each(barn)
+  days_of_each(Barn {
+    needs: List<Weight>.filled_by(days.size, at => if days[at] == 0 { barn.needs[at] } else { 0 }),
+    stocks: barn.stocks.map(stock => Weight(100 * stock)),
+    suits: barn.suits,
+  })
+}
+
 fn need_of(barn: Barn, groups: [Int]) -> Int { groups.sum(group => barn.needs[group]) }

@@ -5,13 +5,18 @@ import test_tabs { BrowserTab, css }
 import time { Date }
 import ../helpers { open_on }
 import ../rules/barn { Barn, Weight }
-import ../rules/model { days_of_each, first_short, positions, shortfall, stock_for }
+import ../rules/model {
+  days_of_each, first_short, percent_of_each, positions, shortfall, stock_for,
+}
 import ../shelter/shelter { Feed, Group, HeadCount, Hundredths, Number, Package, Shelter }
 
 with test_tabs
 
 // Each takes about a third of a second to open and read.
-const shelter_count = 60
+const shelter_count = 80
+
+// From this one on, there's so little feed that most groups have under a day of it.
+const first_bare_shelter = 60
 
 const group_names: List<Text> = ["Horses", "Goats", "Cattle", "Pigs", "Sheep"]
 const feed_names: List<Text> = ["Hay", "Alfalfa", "Oats", "Pellets"]
@@ -19,11 +24,12 @@ const feed_names: List<Text> = ["Hay", "Alfalfa", "Oats", "Pellets"]
 // No id is its row's position, and some numbers are blank. The count is on March 1.
 fn random_shelter(seed: Int) -> Shelter {
   var rng = random.new(seed)
+  (step, steps) = if seed < first_bare_shelter { (50, 120) } else { (10, 20) }
   feeds = List.filled_by(feed_names.size, at => Feed {
     id: 9 - 2 * at,
     name: feed_names[at],
     package: Package.all[rng.below(Package.all.size)],
-    count: if rng.below(8) == 0 { none } else { number(50 * rng.below(120)) },
+    count: if rng.below(8) == 0 { none } else { number(step * rng.below(steps)) },
     unit_weight: if rng.below(8) == 0 { none } else { number(10 + 10 * rng.below(900)) },
   })
 
@@ -72,7 +78,16 @@ fn named_in(text: Str, names: [Text]) -> List<Int> {
   positions(names.size).filter(at => text.contains(names[at]))
 }
 
-data SheetRow { group: Int, feed: Int, per_head: Int, daily: Int, packages: Int, days: Int }
+// A part ration is for one day, and any other is 100% of a day's need.
+data SheetRow {
+  group: Int,
+  feed: Int,
+  per_head: Int,
+  daily: Int,
+  packages: Int,
+  days: Int,
+  percent: Int,
+}
 
 fn sheet_rows(tab: BrowserTab) -> List<SheetRow> {
   tab.texts(css(".sheet tbody td"))
@@ -84,7 +99,8 @@ fn sheet_rows(tab: BrowserTab) -> List<SheetRow> {
       per_head: figures(cells[2])[0],
       daily: figures(cells[3])[0],
       packages: figures(cells[4])[0],
-      days: figures(cells[5])[0] / 100,
+      days: if cells[5].has('%') { 1 } else { figures(cells[5])[0] / 100 },
+      percent: cells[5].strip_suffix("% of a day")?.to_int() else 100,
     })
 }
 
@@ -96,15 +112,21 @@ test "the sheet forgets nobody, has only suitable feeds, meets each need, and st
   (barn, rows) = (model_of(shelter), sheet_rows(tab))
   expect rows.all(row => barn.suits[row.group][row.feed])
 
-  // Nobody is passed over: a group has rows, or else a warning names it.
-  expect named_in(tab.texts(css(".sheet .alert")).join(" "), group_names)
-    == positions(group_names.size).filter(at => not rows.any(row => row.group == at))
+  // Nobody is passed over: a group has rows for its whole need, or else a warning names it.
+  (warnings, percents) = (tab.texts(css(".sheet .alert")).join(" "), percent_of_each(barn))
+  expect named_in(warnings, group_names) == positions(group_names.size)
+    .filter(at => not rows.any(row => row.group == at and row.percent == 100))
   for at, days in days_of_each(barn) {
     (own, group) = (rows.filter(row => row.group == at), shelter.groups[at])
-    expect own.is_empty() == ((days else 0) == 0) and own.all(row => row.days == days)
+    percent = percents[at] else 100
+    expect warnings.contains("{group.name} ({percent}%)") == (days == 0)
+    expect own.is_empty() == (days is none or percent == 0)
     if own.is_empty() { continue }
-    expect 2 * (own.sum(row => row.daily) - barn.needs[at]).abs() <= own.size
-    expect 2 * (own.sum(row => row.per_head) - (group.daily_need else 0).units).abs() <= own.size
+    expect own.all(row => row.days == (if days == 0 { some(1) } else { days }))
+    expect own.all(row => row.percent == percent)
+    (daily, per_head) = (own.sum(row => row.daily), own.sum(row => row.per_head))
+    expect (100 * daily - percent * barn.needs[at]).abs() <= 50 * own.size
+    expect (100 * per_head - percent * (group.daily_need else 0).units).abs() <= 50 * own.size
   }
 
   for at, feed in shelter.feeds {
