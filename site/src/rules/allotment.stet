@@ -72,6 +72,51 @@ pub fn Allotment.adjust(edit self, group: Size, feed: Size, change: Int) {
   @leftovers[feed] -= change
 }
 
+// Gives each group what `more` does too. That shares out the same stock, though for other needs.
+pub fn Allotment.add(edit self, more: Allotment) {
+  proved require more.barn.stocks == @barn.stocks and more.barn.suits == @barn.suits
+  proved require every feed, stock in @barn.stocks {
+    taken_from(@barn, @amounts, feed) + taken_from(more.barn, more.amounts, feed) <= stock
+  }
+
+  claim @barn == old @barn
+  claim every g in 0..@barn.needs.size {
+    every f in 0..@barn.stocks.size { @amounts[g][f] == old @amounts[g][f] + more.amounts[g][f] }
+  }
+
+  claim every g in 0..@barn.needs.size {
+    given_to(@barn, @amounts, g)
+      == given_to(@barn, old @amounts, g) + given_to(more.barn, more.amounts, g)
+  }
+
+  (groups, stocks) = (@barn.needs.size, @barn.stocks)
+  @amounts = List.filled_by(groups, group => List<Weight>.filled_by(stocks.size, feed => {
+    @amounts[group][feed] + more.amounts[group][feed]
+  }))
+
+  proof sums_add_up(@barn, old @amounts, more.amounts, @amounts)
+  @totals = List<Weight>.filled_by(groups, group => @totals[group] + more.totals[group])
+  @leftovers = List<Weight>.filled_by(stocks.size, feed => {
+    @leftovers[feed] - (stocks[feed] - more.leftovers[feed])
+  })
+}
+
+proof fn sums_add_up(barn: Barn, a: [List<Weight>], b: [List<Weight>], both: [List<Weight>]) {
+  require every g in 0..barn.needs.size {
+    every f in 0..barn.stocks.size {
+      amount_at(both, g, f) == amount_at(a, g, f) + amount_at(b, g, f)
+    }
+  }
+
+  claim every g in 0..barn.needs.size {
+    given_to(barn, both, g) == given_to(barn, a, g) + given_to(barn, b, g)
+  }
+
+  claim every f in 0..barn.stocks.size {
+    taken_from(barn, both, f) == taken_from(barn, a, f) + taken_from(barn, b, f)
+  }
+}
+
 // All of a feed has been given out, and only to the groups that `is_holder` picks.
 pub spec fn is_held_by(allotment: Allotment, feed: Int, is_holder: fn(Int) -> Bool) -> Bool {
   taken_from(allotment.barn, allotment.amounts, feed) == allotment.barn.stocks[feed]

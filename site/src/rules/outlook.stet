@@ -3,12 +3,15 @@ import ./allotment { Allotment }
 import ./answer { days_left, ending_by, feeds_everyone }
 import ./barn { Barn, Weight, given_to }
 import ./lack { lack_of, lack_the_most, need_of, stock_for, those_that_end_lack_the_most }
+import ./part_rations { all_rations, is_in_percents, one_percent, plan_percents }
 import ./plan { Days, Plan }
-import ./rations { puts_the_short_first, rations_of }
+import ./rations { puts_the_short_first }
 
 pub type Outlook {
   pub readonly plan: Plan,
   pub readonly days: Days?,
+  // This plan's days are hundredths of a day, and only the groups with no whole day have any.
+  pub readonly percents: Plan,
   pub readonly rations: Allotment,
   // Which groups run short first, and which feeds they may eat.
   pub readonly is_short: List<Bool>,
@@ -16,10 +19,14 @@ pub type Outlook {
 }
   claim @rations.barn == @plan.shares.barn and @is_short.size == @plan.days.size
   claim every group, days in @plan.days { @is_short[group] == (days is not none and days == @days) }
-  claim every group, days in @plan.days {
-    given_to(@rations.barn, @rations.amounts, group) == (days else 0) * @rations.barn.needs[group]
+  claim is_in_percents(@percents.shares.barn, @plan)
+  claim every percent in @percents.days { (percent else 0) < 100 }
+  claim every group, need in @rations.barn.needs {
+    given_to(@rations.barn, @rations.amounts, group)
+      == (@plan.days[group] else 0) * need + (@percents.days[group] else 0) * one_percent(need)
   }
   claim puts_the_short_first(@rations, @plan.days)
+    and puts_the_short_first(@rations, @percents.days)
   claim every days in @plan.days {
     if days is some(own) { @days is some(fewest) and fewest <= own }
   }
@@ -48,7 +55,25 @@ pub fn outlook_of(barn: Barn) -> Outlook {
   days = days_left(plan)
   is_short = ending_by(plan, days else 0)
   proof those_that_end_lack_the_most(plan, days else 0)
-  Outlook { plan, days, rations: rations_of(plan), is_short, is_scarce: barn.feeds_for(is_short) }
+  percents = plan_percents(plan)
+  rations = all_rations(plan, percents)
+  Outlook { plan, days, percents, rations, is_short, is_scarce: barn.feeds_for(is_short) }
+}
+
+// The percent of a day's need that a group gets, or none unless it needs feed and has no whole day.
+pub fn Outlook.part_ration(self, group: Size) -> Int? {
+  require group < @plan.days.size
+  claim result == @percents.days[group] and (result is not none) == (@plan.days[group] == 0)
+
+  @percents.days[group]
+}
+
+// How long a group's rations last, in hundredths of a day.
+pub fn Outlook.lasts(self, group: Size) -> Int {
+  require group < @plan.days.size
+  claim result == 100 * (@plan.days[group] else 0) + (@percents.days[group] else 0)
+
+  @part_ration(group) else (100 * (@plan.days[group] else 0))
 }
 
 // What the groups that run short first need in a day, between them.

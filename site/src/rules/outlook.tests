@@ -1,4 +1,5 @@
-import ./model { SmallBarn, first_short, positions }
+import ./model { SmallBarn, first_short, percent_of_each, positions }
+import ./rations { rations_of }
 
 test "the short groups' own need and stock explain the answer" (small: SmallBarn) {
   outlook = outlook_of(small.barn())
@@ -34,4 +35,32 @@ test "a feed is kept only from a group that eats, lasts longer and may have it" 
   outlook = outlook_of(Barn { needs: [10, 1, 0, 1], stocks: [30, 0, 100], suits })
   expect outlook.withheld_from(1) == [true, false, false]
   expect not outlook.withheld_from(each(0, 2, 3)).has(true)
+}
+
+test "percents are the model's, and part rations leave the other groups' as they were" (
+  small: SmallBarn,
+) {
+  // With these needs, some groups have a few days and some have under one.
+  barn = Barn {
+    needs: small.needs.map(need => Weight(100 * need)),
+    stocks: small.stocks.map(stock => Weight(7 * stock)),
+    suits: small.barn().suits,
+  }
+
+  outlook = outlook_of(barn)
+  for group, percent in percent_of_each(barn) {
+    expect outlook.part_ration(group) == percent
+    if percent is some(part) {
+      expect part < 100 and 100 * outlook.rations.total(group) == part * barn.needs[group]
+    } else {
+      expect outlook.rations.amounts[group] == rations_of(outlook.plan).amounts[group]
+    }
+  }
+}
+
+test "what's short of one more percent is left over, and isn't given to a better fed group" {
+  suits: List<List<Bool>> = [[true, false], [true, true]]
+  outlook = outlook_of(Barn { needs: [2000, 400], stocks: [1019, 300], suits })
+  expect (outlook.part_ration(0), outlook.part_ration(1)) == (50, 75)
+  expect outlook.rations.left(0) == 19
 }

@@ -1,6 +1,5 @@
 // What to ask for to reach a target. It only adds to each group's share, so the plan can be
 // followed while the delivery is on its way.
-import ./allotment { Allotment }
 import ./barn { Barn, Weight, amount_at, given_to, taken_from }
 import ./outlook { Outlook }
 import ./plan { Days, Plan }
@@ -58,12 +57,14 @@ spec fn is_rounded_up(units: Int, unit_weight: Int, weight: Int) -> Bool {
     and (units == 0 or (units - 1) * unit_weight < weight)
 }
 
-// Of the feeds that can be asked for, the group eats no other more. And this one is on hand, if any
-// of them is.
-pub spec fn is_usual(rations: Allotment, unit_weights: [Weight], group: Int, feed: Int) -> Bool {
+// Of the feeds that can be asked for, the group eats no other more in its whole days. And this one
+// is on hand, if any of them is.
+pub spec fn is_usual(outlook: Outlook, unit_weights: [Weight], group: Int, feed: Int) -> Bool {
+  rations = outlook.rations
   every other, stock in rations.barn.stocks {
     if rations.barn.suits[group][other] and unit_weights[other] > 0 {
-      rations.amounts[group][other] <= rations.amounts[group][feed]
+      (outlook.plan.days[group] == 0
+          or rations.amounts[group][other] <= rations.amounts[group][feed])
         and (stock == 0 or rations.barn.stocks[feed] > 0)
     }
   }
@@ -87,7 +88,7 @@ pub fn request_for(
 
   claim every group, source in result.sources {
     if source is some(feed) and preferred[group] != feed {
-      is_usual(outlook.rations, unit_weights, group, feed)
+      is_usual(outlook, unit_weights, group, feed)
     }
   }
 
@@ -97,22 +98,21 @@ pub fn request_for(
     needs.size,
     group => max(target * needs[group] - plan.shares.total(group), 0),
   )
-  sources = List.filled_by(
-    needs.size,
-    group => source_for(outlook.rations, unit_weights, group, preferred[group]),
-  )
+  sources =
+    List.filled_by(needs.size, group => source_for(outlook, unit_weights, group, preferred[group]))
   units =
     List.filled_by(unit_weights.size, feed => units_of(missing, sources, feed, unit_weights[feed]))
   Request { missing, sources, units }
 }
 
 // Unless there's a preference, it's more of what the group eats most, since a sudden change of feed
-// can make an animal ill. The stock settles a tie, as when there's too little for a day's rations.
-fn source_for(rations: Allotment, unit_weights: [Weight], group: Size, preferred: Size?) -> Size? {
-  require group < rations.barn.needs.size and unit_weights.size == rations.barn.stocks.size
+// can make an animal ill. A part ration doesn't count, and the stock settles a tie.
+fn source_for(outlook: Outlook, unit_weights: [Weight], group: Size, preferred: Size?) -> Size? {
+  require group < outlook.plan.days.size and unit_weights.size == outlook.rations.barn.stocks.size
+  spec rations = outlook.rations
   claim match result {
     some(feed) => can_supply(rations.barn, unit_weights, group, feed)
-      and (preferred == feed or is_usual(rations, unit_weights, group, feed))
+      and (preferred == feed or is_usual(outlook, unit_weights, group, feed))
     none => every feed in 0..unit_weights.size {
       not can_supply(rations.barn, unit_weights, group, feed)
     }
@@ -122,9 +122,11 @@ fn source_for(rations: Allotment, unit_weights: [Weight], group: Size, preferred
     result == feed
   }
 
-  (barn, eaten) = (rations.barn, rations.amounts[group])
+  barn = outlook.rations.barn
   if preferred is some(feed) and can_supply(barn, unit_weights, group, feed) { return feed }
 
+  is_part = outlook.part_ration(group) is not none
+  eaten = outlook.rations.amounts[group].map(weight => if is_part { 0 } else { weight })
   var best: Size? = none
   for feed, weight in eaten {
     invariant if best is some(chosen) {

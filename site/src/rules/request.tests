@@ -23,6 +23,13 @@ test "with less than a day's feed, it asks for the one that there's most of" {
   expect request_for(outlook, 1, [1, 1, 1], [none, none, none]).units == [0, 1, 0]
 }
 
+test "a part ration doesn't change which feed is asked for" {
+  // The second group's part ration is mostly of the second feed, but there's more of the first.
+  outlook = outlook_of(Barn { needs: [1000, 500, 0], stocks: [600, 200, 0], suits })
+  expect outlook.rations.amounts[1][1] > outlook.rations.amounts[1][0] > 0
+  expect request_for(outlook, 1, [1, 1, 1], [none, none, none]).sources == [0, 0, none]
+}
+
 test "nothing can be asked for a group that has no suitable feed" {
   outlook = outlook_of(Barn { needs: [0, 0, 7], stocks: [20, 80, 50], suits })
   request = request_for(outlook, 3, [5, 5, 5], [none, none, none])

@@ -6,26 +6,10 @@ import ./shelter { Group, Shelter, weight_scale }
 
 const hundredth = weight_scale / 100
 
-// What one group gets of one feed on each of its days. The figures are rounded, and in hundredths:
-// of a pound or a kilogram for `per_head` and `daily`, and of a bale or a bag for `packages`.
+// What one group gets of one feed on each of its days, which is one day for a part ration. The
+// figures are rounded, and in hundredths: of a pound or a kilogram for `per_head` and `daily`, and
+// of a bale or a bag for `packages`.
 pub data Portion { feed: Size, days: Days, per_head: Int, daily: Int, packages: Int }
-
-// Says, of each group, whether it needs feed and can't be given one whole day of it.
-pub fn under_a_day(forecast: Forecast) -> List<Bool> {
-  spec rations = forecast.outlook.rations
-  claim result.size == forecast.shelter.groups.size
-
-  // Whatever such a group may eat is kept for it.
-  claim every group, is_under in result {
-    every eater in 0..result.size {
-      every feed, weight in rations.amounts[eater] {
-        if is_under and rations.barn.suits[group][feed] { weight == 0 }
-      }
-    }
-  }
-
-  forecast.outlook.plan.days.map(days => days == 0)
-}
 
 // Returns each group's portions.
 pub fn portions_of(forecast: Forecast) -> List<List<Portion>> {
@@ -33,13 +17,11 @@ pub fn portions_of(forecast: Forecast) -> List<List<Portion>> {
   claim terminates
   claim result.size == shelter.groups.size
   claim every at, group in shelter.groups { are_suitable(result[at], group, shelter) }
-  claim every at, group in shelter.groups {
-    meet_the_need(result[at], group, forecast.outlook.plan.days[at] else 0)
-  }
+  claim every at, portions in result { meet_the_need(portions, forecast, at) }
 
   // No group that needs feed is passed over in silence.
   claim every at, group in shelter.groups {
-    under_a_day(forecast)[at] == (group.need() > 0 and result[at].is_empty())
+    (forecast.outlook.percents.days[at] == 0) == (group.need() > 0 and result[at].is_empty())
   }
 
   claim every at, portions in result { are_the_rations(portions, forecast, at) }
@@ -68,15 +50,25 @@ spec fn are_suitable(portions: [Portion], group: Group, shelter: Shelter) -> Boo
   }
 }
 
-// They add up to what one animal needs, and to what the group does, to within half a hundredth for
-// each portion. A group that can't be given a whole day has none.
-spec fn meet_the_need(portions: [Portion], group: Group, days: Int) -> Bool {
-  if days == 0 { return portions.is_empty() }
-  (every portion in portions { portion.days == days })
-    and 2 * (portions.sum(portion => portion.per_head) - (group.daily_need else 0).units).abs()
-      <= portions.size
-    and 2 * (portions.sum(portion => portion.daily) * hundredth - group.need()).abs()
-      <= portions.size * hundredth
+// They add up to what one animal needs, and to what the group does, or to its percent of that, to
+// within half a hundredth for each portion. A group that gets nothing has none.
+spec fn meet_the_need(portions: [Portion], forecast: Forecast, at: Int) -> Bool {
+  (group, percent) = (forecast.shelter.groups[at], percent_fed(forecast, at))
+  if group.need() == 0 or percent == 0 { return portions.is_empty() }
+  (every portion in portions { portion.days == days_fed(forecast, at) })
+    and (100 * portions.sum(it => it.per_head) - percent * (group.daily_need else 0).units).abs()
+      <= 50 * portions.size
+    and (100 * portions.sum(it => it.daily) * hundredth - percent * group.need()).abs()
+      <= 50 * portions.size * hundredth
+}
+
+// A group gets all of its need on each of its whole days, or else a percent of it on one day.
+spec fn percent_fed(forecast: Forecast, group: Int) -> Int {
+  forecast.outlook.percents.days[group] else 100
+}
+
+spec fn days_fed(forecast: Forecast, group: Int) -> Int {
+  max(forecast.outlook.plan.days[group] else 0, 1)
 }
 
 // What the portions use of a feed in all of their days, less the most that rounding could have
@@ -104,7 +96,7 @@ spec fn is_rounded_ration(portion: Portion, forecast: Forecast, group: Int) -> B
   head = forecast.shelter.groups[group].head else 0
   portion.feed < forecast.shelter.feeds.size
     and weight > 0
-    and forecast.outlook.plan.days[group] == portion.days
+    and portion.days == days_fed(forecast, group)
     and is_nearest(portion.daily, weight, portion.days * hundredth)
     and is_nearest(portion.per_head, weight, portion.days * (head * hundredth))
     and is_nearest(
@@ -122,16 +114,14 @@ fn portions_for(forecast: Forecast, group: Size) -> List<Portion> {
   require group < forecast.shelter.groups.size
   spec amounts = forecast.outlook.rations.amounts
   claim are_suitable(result, forecast.shelter.groups[group], forecast.shelter)
-  claim meet_the_need(
-    result,
-    forecast.shelter.groups[group],
-    forecast.outlook.plan.days[group] else 0,
-  )
-  claim are_the_rations(result, forecast, group)
+  claim meet_the_need(result, forecast, group) and are_the_rations(result, forecast, group)
+  claim result.is_empty()
+    == (forecast.shelter.groups[group].need() == 0 or percent_fed(forecast, group) == 0)
   claim every feed, weight in amounts[group] { least_used(result, feed) <= weight }
 
   (shelter, outlook) = (forecast.shelter, forecast.outlook)
-  (days, head) = (outlook.plan.days[group] else 0, shelter.groups[group].head else 0)
+  days = if outlook.part_ration(group) is none { outlook.plan.days[group] else 0 } else { 1 }
+  head = shelter.groups[group].head else 0
   var portions = List<Portion>()
   for feed, weight in outlook.rations.amounts[group] {
     invariant every portion in portions {
@@ -167,29 +157,30 @@ proof fn rounded_rations_meet_the_need(forecast: Forecast, at: Size, portions: [
     == given_to(forecast.outlook.rations.barn, forecast.outlook.rations.amounts, at)
 
   spec group = forecast.shelter.groups[at]
-  spec days = forecast.outlook.plan.days[at] else 0
-  claim are_suitable(portions, group, forecast.shelter) and meet_the_need(portions, group, days)
+  spec percent = percent_fed(forecast, at)
+  claim are_suitable(portions, group, forecast.shelter) and meet_the_need(portions, forecast, at)
+  claim portions.is_empty() == (group.need() == 0 or percent == 0)
 
-  amounts = forecast.outlook.rations.amounts
+  (amounts, days) = (forecast.outlook.rations.amounts, days_fed(forecast, at))
   (head, each) = (group.head else 0, (group.daily_need else 0).units)
   prove every portion in portions { forecast.outlook.rations.barn.suits[at][portion.feed] }
   if portions.first() is some(first) { a_ration_has_its_numbers(forecast, at, first.feed) }
-  if days > 0 {
+  if group.need() > 0 and percent > 0 {
     prove group.need() == head * hundredth * each and head > 0
-    prove portions.sum(portion => amount_at(amounts, at, portion.feed)) == days * group.need()
+    prove 100 * portions.sum(it => amount_at(amounts, at, it.feed)) == days * percent * group.need()
     rounding_adds_up(
       portions,
       it => it.daily,
       it => amount_at(amounts, at, it.feed),
       days * hundredth,
-      head * each,
+      percent * head * each,
     )
     rounding_adds_up(
       portions,
       it => it.per_head,
       it => amount_at(amounts, at, it.feed),
       days * (head * hundredth),
-      each,
+      percent * each,
     )
   }
 }
@@ -198,7 +189,8 @@ proof fn rounded_rations_meet_the_need(forecast: Forecast, at: Size, portions: [
 proof fn a_ration_has_its_numbers(forecast: Forecast, group: Size, feed: Size) {
   require group < forecast.shelter.groups.size and feed < forecast.shelter.feeds.size
   require forecast.outlook.rations.amounts[group][feed] > 0
-  claim (forecast.outlook.plan.days[group] else 0) > 0
+  claim forecast.shelter.groups[group].need() > 0
+    and percent_fed(forecast, group) > 0
     and (forecast.shelter.groups[group].head else 0) > 0
   claim forecast.shelter.feeds[feed].weight_of_one() >= 100
 
@@ -207,7 +199,7 @@ proof fn a_ration_has_its_numbers(forecast: Forecast, group: Size, feed: Size) {
   prove amount_at(rations.amounts, group, feed) <= taken_from(rations.barn, rations.amounts, feed)
 }
 
-// A sum of rounded figures is off by at most a half for each.
+// A sum of rounded figures is off by at most a half for each. `exact` is in hundredths of one.
 proof fn rounding_adds_up(
   portions: [Portion],
   figure: fn(Portion) -> Int,
@@ -215,9 +207,9 @@ proof fn rounding_adds_up(
   divisor: Int,
   exact: Int,
 ) {
-  require divisor > 0 and portions.sum(weight) == exact * divisor
+  require divisor > 0 and 100 * portions.sum(weight) == exact * divisor
   require every portion in portions { is_nearest(figure(portion), weight(portion), divisor) }
-  claim 2 * (portions.sum(figure) - exact).abs() <= portions.size
+  claim (100 * portions.sum(figure) - exact).abs() <= 50 * portions.size
 
   sum_bounds(portions, it => 2 * (divisor * figure(it) - weight(it)), -divisor, divisor)
 }

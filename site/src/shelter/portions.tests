@@ -36,8 +36,16 @@ test "a feed that rounds to nothing keeps its portion" {
     == [0, 99_999, 1]
 }
 
-test "a group that can't be given a whole day has no portions" {
-  expect portions(10, 4, [(1, 39.99)]).is_empty()
+test "a part ration is put out on one day, and under a hundredth of a day isn't put out" {
+  expect portions(10, 4, [(1, 39.99)])
+    == [Portion { feed: 0, days: 1, per_head: 396, daily: 3960, packages: 99 }]
+  expect portions(10, 4, [(1, 0.39)]).is_empty()
+}
+
+test "a part ration is rounded to the nearest hundredth too" {
+  // 7 hens get 57% of 0.25 each, which is 0.1425, and 0.9975 between them.
+  expect portions(7, 0.25, [(1, 1)])
+    == [Portion { feed: 0, days: 1, per_head: 14, daily: 100, packages: 100 }]
 }
 
 test "the most days and the heaviest bags don't overflow" {

@@ -60,7 +60,7 @@ pub fn supply_for(forecast: Forecast, target: Days) -> Supply {
   // No group's diet is changed unless the coordinator chose that.
   claim every g, group in forecast.shelter.groups {
     if result.request.sources[g] is some(f) and group.ask_for != forecast.shelter.feeds[f].id {
-      is_usual(forecast.outlook.rations, result.unit_weights, g, f)
+      is_usual(forecast.outlook, result.unit_weights, g, f)
     }
   }
 

@@ -14,6 +14,11 @@ fn name_or(name: Str, fallback: Str) -> Text {
 
 pub fn say_days(days: Int) -> Text { days.with_noun("day", "days") }
 
+pub fn say_how_long(hundredths_of_a_day: Int) -> Text {
+  if hundredths_of_a_day < 100 { return "{hundredths_of_a_day}% of a day" }
+  say_days(hundredths_of_a_day / 100)
+}
+
 // Writes a number as a person would, with no zeros trailing after the point.
 pub fn say_hundredths(hundredths: Int) -> Text {
   (whole, part) = ((hundredths / 100).with_commas(), hundredths % 100)

@@ -14,6 +14,10 @@ li { position: absolute; inset-inline: 0; display: flex; align-items: center; ga
 small { color: var(--muted-foreground); font-size: 0.8125rem; }
 .picture { font-size: 1.5rem; }
 
+/* A percent that doesn't fit beside its weight goes under it, and isn't cut off. */
+.groups small { white-space: normal; }
+.days { display: inline-block; }
+
 .bar { flex: none; align-self: stretch; width: 14px; overflow: hidden; }
 .groups .bar { border-radius: 0 4px 4px 0; background: var(--muted-foreground); }
 .groups .short .bar { background: var(--short); }

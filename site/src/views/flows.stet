@@ -4,7 +4,7 @@ import locale
 import ../rules/outlook { Outlook, chosen_of }
 import ../shelter/presets { animal }
 import ../shelter/shelter { Shelter }
-import ../shelter/wording { feed_name, group_name, say_days, say_weight }
+import ../shelter/wording { feed_name, group_name, say_how_long, say_weight }
 import ./flow_layout { Bar, Ribbon, lay_out }
 
 type Picked = feed(Size) | group(Size) | ribbon(feed: Size, group: Size)
@@ -106,7 +106,7 @@ view GroupBar(shelter: Shelter, outlook: Outlook, bar: Bar, ...li) {
       <b>{group_name(group)}</b>
       <small>
         <span class="more">"{say_weight(outlook.rations.total(bar.at), shelter.unit)} for "</span>
-        <span class="days">{say_days(outlook.plan.days[bar.at] else 0)}</span>
+        <span class="days">{say_how_long(outlook.lasts(bar.at))}</span>
       </small>
     </div>
   </li>

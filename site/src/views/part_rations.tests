@@ -72,3 +72,10 @@ test "a group with a whole day gets no part ration on top of it" {
   expect tab.texts(css(".feeds small")) == [stock]
   expect warnings(tab).is_empty() == (days == "1")
 }
+
+test "the drawing cuts off no percent, on a desk or a phone" {
+  tab = open_on(counted_today([horses(head: 999, daily_need: 20.25)], [hay(400)]))
+  tab.resize(each(1280, 360), 800)
+  expect tab.texts(css(".groups .days")) == ["98% of a day"]
+  expect not tab.overflows_horizontally(css(".groups small"))
+}

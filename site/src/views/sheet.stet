@@ -2,11 +2,12 @@
 import fields
 import locale
 import extra/data_table { Query, column }
-import ../rules/outlook { chosen_of }
 import ../shelter/forecast { Forecast }
-import ../shelter/portions { portions_of, under_a_day }
-import ../shelter/shelter { Group, Package, Unit, max_rows }
-import ../shelter/wording { feed_name, group_name, say_days, say_hundredths, say_packages }
+import ../shelter/portions { portions_of }
+import ../shelter/shelter { Package, Unit, max_rows }
+import ../shelter/wording {
+  feed_name, group_name, say_date, say_how_long, say_hundredths, say_packages,
+}
 
 // A Portion with its names, in the flat form that a table sorts by.
 data Row {
@@ -18,7 +19,7 @@ data Row {
   per_head: Int,
   daily: Int,
   packages: Int,
-  days: Int,
+  lasts: Int,
 }
 
 Row is fields.Fields
@@ -32,7 +33,7 @@ pub view Sheet(forecast: Forecast) {
     column("per_head", "Each animal"),
     column("daily", "Whole group"),
     column("packages", "That's about", sortable: false),
-    column("days", "For"),
+    column("lasts", "For"),
   ]
   live table =
     data_table.table(rows_of(forecast), row => row.id, @columns, @query, on.query: @query = value)
@@ -45,15 +46,13 @@ pub view Sheet(forecast: Forecast) {
         "Go by “Whole group”, since rounding adds up over many animals and large bales."
       </p>
     </hgroup>
-    <LeftOff
-      why="Not enough for one whole day"
-      groups={chosen_of(forecast.shelter.groups, under_a_day(forecast))}
-    >
-      "They have no rows, but all that they may eat is kept for them."
-    </LeftOff>
-    <LeftOff why="Not counted yet" groups={forecast.shelter.uncounted_groups()}>
+    <Warning why="Not enough for one whole day" groups={on_part_rations(forecast)}>
+      "That's how much of a day's need they get, for {say_date(forecast.shelter.counted_on)} only. "
+      "A group at 0% has no rows."
+    </Warning>
+    <Warning why="Not counted yet" groups={forecast.shelter.uncounted_groups().map(group_name)}>
       "They have no rows, and no feed is kept for them."
-    </LeftOff>
+    </Warning>
     <data_table.Table
       table={@table}
       label="Daily amounts"
@@ -66,7 +65,7 @@ pub view Sheet(forecast: Forecast) {
           "per_head" => "{say_amount(row.per_head, forecast.shelter.unit)}"
           "daily" => "{say_amount(row.daily, forecast.shelter.unit)}"
           "packages" => "{say_share(row.packages, row.package)}"
-          else => "{say_days(row.days)}"
+          else => "{say_how_long(row.lasts)}"
         }
       }
     </data_table.Table>
@@ -74,12 +73,23 @@ pub view Sheet(forecast: Forecast) {
 }
 
 // Whoever feeds from the sheet may see no other part of the page.
-view LeftOff(why: Str, groups: List<Group>, children: view()) {
+view Warning(why: Str, groups: List<Text>, children: view()) {
   if not groups.is_empty() {
     <div class="alert warning">
-      <p><b>"{why}: {locale.list(groups.map(group_name))}."</b>" " children()</p>
+      <p><b>"{why}: {locale.list(groups)}."</b>" " children()</p>
     </div>
   }
+}
+
+fn on_part_rations(forecast: Forecast) -> List<Text> {
+  var named = List<Text>()
+  for at, group in forecast.shelter.groups {
+    if forecast.outlook.part_ration(at) is some(percent) {
+      named.push("{group_name(group)} ({percent}%)")
+    }
+  }
+
+  named
 }
 
 fn rows_of(forecast: Forecast) -> List<Row> {
@@ -96,7 +106,7 @@ fn rows_of(forecast: Forecast) -> List<Row> {
         per_head: portion.per_head,
         daily: portion.daily,
         packages: portion.packages,
-        days: portion.days,
+        lasts: forecast.outlook.lasts(at),
       })
     }
   }

@@ -41,13 +41,13 @@ test "an amount that rounds to nothing isn't shown as nothing" {
   ]
 }
 
-test "a group with no rows is named, with the reason" {
+test "a group with a part ration or no rows is named, with the reason" {
   tab = open_tab("/")
   expect tab.texts(css(".sheet .alert")).is_empty()
   tab.type("Head count of Horses", "430")  // They need 8,600 a day, and may eat 8,100.
   tab.type("Daily need of Cattle", "")
   expect tab.texts(css(".sheet .alert")) == [
-    "Not enough for one whole day: Horses. They have no rows, but all that they may eat is kept for them.",
+    "Not enough for one whole day: Horses (94%). That's how much of a day's need they get, for Mon, Mar 1 only. A group at 0% has no rows.",
     "Not counted yet: Cattle. They have no rows, and no feed is kept for them.",
   ]
 }

@@ -1,0 +1,95 @@
+// A group with no whole day of feed gets a percent of one. The percents are the days of a second
+// plan, which has just those groups, and a hundredth of a day in place of a day.
+import ./allotment { Allotment }
+import ./answer { ending_by }
+import ./barn { Barn, Weight, amount_at, given_to, taken_from }
+import ./lack { lack_of, need_of, stock_for, those_that_end_lack_the_most }
+import ./plan { Plan }
+import ./rations { puts_the_short_first, rations_of }
+
+// This is exact for any need that can be entered, since those have only two decimals.
+pub fn one_percent(need: Weight) -> Weight {
+  claim need <= 100 * result < need + 100
+
+  need.ceil_div(100)
+}
+
+pub spec fn is_in_percents(small: Barn, plan: Plan) -> Bool {
+  barn = plan.shares.barn
+  small.stocks == barn.stocks and small.suits == barn.suits and every group, need in barn.needs {
+    small.needs[group] == if plan.days[group] == 0 { one_percent(need) } else { 0 }
+  }
+}
+
+pub fn plan_percents(plan: Plan) -> Plan {
+  claim is_in_percents(result.shares.barn, plan)
+  claim every percent in result.days { (percent else 0) < 100 }
+
+  barn = plan.shares.barn
+  needs = List<Weight>.filled_by(barn.needs.size, group => if plan.days[group] == 0 {
+    one_percent(barn.needs[group])
+  } else {
+    0
+  })
+
+  percents = Plan(Barn { ..barn, needs })
+  proof no_part_is_a_whole_day(plan, percents)
+  percents
+}
+
+// The groups under 100% lack as much for a day as all those with no whole day do, so they're the
+// same groups.
+proof fn no_part_is_a_whole_day(plan: Plan, percents: Plan) {
+  require is_in_percents(percents.shares.barn, plan)
+  claim every percent in percents.days { (percent else 0) < 100 }
+
+  (barn, small) = (plan.shares.barn, percents.shares.barn)
+  (short, under) = (ending_by(plan, 0), ending_by(percents, 99))
+  those_that_end_lack_the_most(plan, 0)
+  those_that_end_lack_the_most(percents, 99)
+  prove stock_for(small, short) == stock_for(barn, short)
+  prove stock_for(small, under) == stock_for(barn, under)
+  prove need_of(barn, short) - need_of(barn, under)
+    <= 100 * (need_of(small, short) - need_of(small, under))
+  prove lack_of(small, short, 100) <= lack_of(small, under, 100)
+  prove lack_of(barn, under, 1) == lack_of(barn, short, 1)
+}
+
+// Each group's whole days, or else its part of one. The two never draw on the same feed, since all
+// that a group with no whole day may eat is kept for it.
+pub fn all_rations(plan: Plan, percents: Plan) -> Allotment {
+  proved require is_in_percents(percents.shares.barn, plan)
+  spec barn = plan.shares.barn
+  claim result.barn == barn and puts_the_short_first(result, plan.days)
+  claim puts_the_short_first(result, percents.days)
+  claim every group, need in barn.needs {
+    given_to(barn, result.amounts, group)
+      == (plan.days[group] else 0) * need + (percents.days[group] else 0) * one_percent(need)
+  }
+
+  var rations = rations_of(plan)
+  parts = rations_of(percents)
+  prove every group in 0..barn.needs.size {
+    every feed in 0..barn.stocks.size {
+      if plan.days[group] == 0 {
+        rations.amounts[group][feed] == 0
+      } else {
+        parts.amounts[group][feed] == 0
+      }
+    }
+  } by {
+    prove amount_at(rations.amounts, group, feed) <= given_to(barn, rations.amounts, group)
+    prove amount_at(parts.amounts, group, feed) <= given_to(parts.barn, parts.amounts, group)
+  }
+
+  prove every feed in 0..barn.stocks.size {
+    if any group in 0..barn.needs.size { plan.days[group] == 0 and barn.suits[group][feed] } {
+      taken_from(barn, rations.amounts, feed) == 0
+    } else {
+      taken_from(parts.barn, parts.amounts, feed) == 0
+    }
+  }
+
+  rations.add(parts)
+  rations
+}
