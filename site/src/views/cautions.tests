@@ -1,6 +1,7 @@
 import json
 import test_tabs { BrowserTab, css, open_blank_tab, open_tab, wait }
 import time { Date }
+import ../helpers { counted_today, goats, hay, horses, open_on }
 import ../shelter/changes { Change, changed }
 import ../shelter/example { example }
 
@@ -84,6 +85,21 @@ test "a missing daily need or weight is named too" {
   tab.click("Feed (5)")
   tab.type("Weight of Alfalfa", "")
   expect tab.texts(css(".note b")) == ["Not counted yet: Goats.", "Not counted yet: Alfalfa."]
+}
+
+test "animals with a daily need of 0 are named as not counted yet, and no animals aren't" {
+  head = each(10, 0)
+  tab = open_on(counted_today([horses(head: head, daily_need: 0), goats()], [hay(40)]))
+  expect tab.texts(css(".headline h2")) == ["50 days of feed"]  // 2,000 ÷ 40
+  expect tab.texts(css(".lines strong")) == ["8 bales of Hay"]  // 60 × 40 − 2,000 = 400
+  for place in [".note b", ".sheet .alert b"] {
+    expect tab.texts(css(place)).join("") == if head > 0 { "Not counted yet: Horses." } else { "" }
+  }
+
+  tab.click("Copy the request")
+  message = tab.copied() else ""
+  expect message.ends_with("Not counted yet, so this has nothing for them: Horses") == (head > 0)
+  expect message.contains("Horses") == (head > 0)
 }
 
 test "the example is still called one on the next day" {
