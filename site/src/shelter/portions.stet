@@ -19,7 +19,14 @@ pub fn portions_of(forecast: Forecast) -> List<List<Portion>> {
   claim every at, group in shelter.groups { are_suitable(result[at], group, shelter) }
   claim every at, portions in result { meet_the_need(portions, forecast, at) }
 
-  // No group that needs feed is passed over in silence.
+  // No group with animals in it is passed over in silence: it has rows, or is at 0%, or is among
+  // those that aren't counted yet.
+  claim every at, group in shelter.groups {
+    if (group.head else 0) > 0 and result[at].is_empty() {
+      forecast.outlook.percents.days[at] == 0 or shelter.uncounted_groups().has(group)
+    }
+  }
+
   claim every at, group in shelter.groups {
     (forecast.outlook.percents.days[at] == 0) == (group.need() > 0 and result[at].is_empty())
   }

@@ -72,6 +72,9 @@ pub fn Group.need(self) -> Weight {
 
 // These count for nothing, so anything that speaks for the whole shelter has to name them.
 pub fn Shelter.uncounted_groups(self) -> List<Group> {
+  // A group is named just when it may have animals in it, and no feed is planned for them.
+  claim result == @groups.filter(group => group.head != 0 and group.need() == 0)
+
   @groups.filter(group => group.head is none or group.daily_need is none)
 }
 
