@@ -75,7 +75,10 @@ pub fn Shelter.uncounted_groups(self) -> List<Group> {
   // A group is named just when it may have animals in it, and no feed is planned for them.
   claim result == @groups.filter(group => group.head != 0 and group.need() == 0)
 
-  @groups.filter(group => group.head is none or group.daily_need is none)
+  @groups.filter(group => match group.head {
+    none => true
+    some(head) => head > 0 and (group.daily_need else 0) == 0
+  })
 }
 
 pub fn Feed.stock(self) -> Weight {

@@ -102,6 +102,14 @@ test "animals with a daily need of 0 are named as not counted yet, and no animal
   expect message.contains("Horses") == (head > 0)
 }
 
+test "a group with no animals draws no warning, even with a blank need" {
+  tab = open_tab("/")
+  tab.type("Daily need of Goats", "")
+  expect tab.texts(css(".note b")) == ["Not counted yet: Goats."]
+  tab.type("Head count of Goats", "0")
+  expect notes(tab).is_empty()
+}
+
 test "the example is still called one on the next day" {
   tab = open_tab("/")
   tab.type("Head count of Horses", "39")
