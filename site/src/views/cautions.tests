@@ -58,6 +58,29 @@ test "an old count says how many of its days are left" {
   expect tab.value("Stock counted") == "2027-03-01"
 }
 
+test "an old count isn't made today's without a yes, and one Undo takes the yes back" {
+  tab = open_on(counted_today([horses()], [hay(40)]))
+  tab.type("Stock counted", "2027-02-23")
+  tab.press("enter")
+  old_count: List<Text> = [
+    "The stock was counted 6 days ago. That leaves 4 days from today. Count it again to be sure.",
+  ]
+
+  tab.click("These are today's counts")
+  expect tab.value("Stock counted") == "2027-02-23"
+  expect tab.texts(css("dialog p")) == [
+    "The count is dated Tue, Feb 23. Nothing is taken off for feed eaten since, so every feed must be recounted.",
+  ]
+  if each(true, false) { tab.click("Cancel") } else { tab.press("escape") }
+  expect tab.value("Stock counted") == "2027-02-23" and notes(tab) == old_count
+
+  tab.click("These are today's counts")
+  tab.click("Date it today")
+  expect tab.value("Stock counted") == "2027-03-01" and notes(tab).is_empty()
+  tab.click("Undo")
+  expect tab.value("Stock counted") == "2027-02-23" and notes(tab) == old_count
+}
+
 test "a page that's left open notices midnight where it is" {
   tab = open_blank_tab()
   tab.set_time_zone("America/Los_Angeles")
