@@ -1,6 +1,7 @@
 import json
-import test_tabs { css, open_tab, role }
+import test_tabs { BrowserTab, css, open_tab, role }
 import time { Date }
+import ./helpers { counted_today, hay, horses, open_on }
 import ./shelter/shelter { Feed, Group, Number, Shelter, max_rows }
 
 with test_tabs
@@ -89,4 +90,23 @@ test "nothing in the toolbar loses what was entered without a yes" {
 
   tab.reload()
   expect entered is not none and tab.stored(:unsent, "shelter") == entered
+}
+
+fn saved(tab: BrowserTab) -> Shelter {
+  json.try_decode<Shelter>(tab.stored(:unsent, "shelter") else "") else panic("a shelter is saved")
+}
+
+// The same numbers promise more days from a later date. This tries each button that has words on
+// it, whatever is added to the page.
+test "no button redates a count without a yes" {
+  counted_on =
+    Date { year: 2027, month: 3, day: 1 }.plus_days(each(-30, -6, 2)) else panic("a date")
+  tab = open_on(Shelter { ..counted_today([horses()], [hay(40)]), counted_on })
+  labels = tab.texts(css("button:enabled")).filter(label => not label.is_blank())
+  expect labels.has("These are today's counts")
+  for label in labels {
+    tab.click(css("button", text: label))
+    tab.reload()
+    expect saved(tab).counted_on == counted_on
+  }
 }
