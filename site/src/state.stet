@@ -9,8 +9,9 @@ import ./shelter/example { example }
 import ./shelter/forecast { Forecast }
 import ./shelter/shelter { Shelter }
 import ./shelter/supply { supply_for, target_days }
+import ./shelter/wording { say_date }
 
-pub var today = local_date()
+var today = local_date()
 var first_example = example(@today)
 var history = undo.History<Shelter>.new(max_steps: 200)
 var last_change: Change? = none
@@ -24,6 +25,7 @@ pub live forecast = Forecast(@shelter)
 pub live outlook = @forecast.outlook
 pub live target: Int? = some(target_days(@shelter)) catch _ { none }
 pub live supply = @target.map(days => supply_for(@forecast, days))
+pub live count_age = Int(@today.day_number()) - Int(@shelter.counted_on.day_number())
 pub live is_example = @shelter == example(@shelter.counted_on)
 pub live is_empty = @shelter.groups.is_empty() and @shelter.feeds.is_empty()
 pub live is_unreadable = @saved.is_unreadable
@@ -44,6 +46,24 @@ pub fn apply(change: Change) {
   if @saved.value == before { return }
   if not (@last_change is some(last) and is_same_field(last, change)) { @history.record(before) }
   @last_change = change
+}
+
+// The same stock under a later date promises days that have already been eaten, so this asks first.
+pub action date_count_today() {
+  skip if running
+
+  is_agreed = await dialog.confirm(
+    "Has every feed been counted today?",
+    detail: "The count is dated {say_date(@today, days: -@count_age)}. "
+      + "Nothing is taken off for feed eaten since, so every feed must be recounted.",
+    accept: "Date it today",
+  )
+  if not is_agreed { return }
+
+  // This is a step of its own for Undo, even next to a date that's typed.
+  @last_change = none
+  apply(:counted_on(@today))
+  @last_change = none
 }
 
 pub action start_empty() {

@@ -47,6 +47,6 @@ pub fn say_packages(hundredths: Int, package: Package) -> Text {
 // The date that's `days` after `start`. Its year is left out while that can't be mistaken.
 pub fn say_date(start: Date, days: Int = 0) -> Text {
   date = start.plus_days(days) else return "beyond the year 9999"
-  if days > 300 { return locale.date(date) }
+  if days.abs() > 300 { return locale.date(date) }
   "{locale.date(date, :short_weekday)}, {locale.date(date, :month_and_day)}"
 }

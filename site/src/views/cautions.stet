@@ -36,7 +36,7 @@ pub view Cautions() {
 }
 
 view Age(days: Int) {
-  live age = Int(state.today.day_number()) - Int(state.shelter.counted_on.day_number())
+  live age = state.count_age
 
   if @age != 0 {
     <div class="note caution" role="status">
@@ -52,7 +52,7 @@ view Age(days: Int) {
           " By that count, there isn't enough for today. Count it again."
         }
       </p>
-      <button class="small screen-only" on.click={state.apply(:counted_on(state.today))}>
+      <button class="small screen-only" on.click={state.date_count_today()}>
         "These are today's counts"
       </button>
     </div>

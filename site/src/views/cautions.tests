@@ -55,6 +55,7 @@ test "an old count says how many of its days are left" {
   tab.press("enter")
   expect notes(tab) == [note]
   tab.click("These are today's counts")
+  tab.click("Date it today")
   expect tab.value("Stock counted") == "2027-03-01"
 }
 
@@ -79,6 +80,29 @@ test "an old count isn't made today's without a yes, and one Undo takes the yes 
   expect tab.value("Stock counted") == "2027-03-01" and notes(tab).is_empty()
   tab.click("Undo")
   expect tab.value("Stock counted") == "2027-02-23" and notes(tab) == old_count
+}
+
+test "the question gives the year of a count from long ago" {
+  tab = open_tab("/")
+  tab.type("Stock counted", "2026-03-01")
+  tab.press("enter")
+  tab.click("These are today's counts")
+  expect tab.has_text(css("dialog p"), "The count is dated Mar 1, 2026.")
+}
+
+test "a date that's typed after a yes is another step for Undo" {
+  tab = open_tab("/")
+  for date in ["2027-02-23", "2027-02-27"] {
+    tab.type("Stock counted", date)
+    tab.press("enter")
+    tab.click("These are today's counts")
+    tab.click("Date it today")
+  }
+
+  for date in ["2027-02-27", "2027-03-01", "2027-02-23"] {
+    tab.click("Undo")
+    expect tab.value("Stock counted") == date
+  }
 }
 
 test "a page that's left open notices midnight where it is" {
