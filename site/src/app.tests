@@ -2,7 +2,7 @@ import json
 import test_tabs { BrowserTab, css, open_tab, role }
 import time { Date }
 import ./helpers { counted_today, hay, horses, open_on }
-import ./shelter/shelter { Feed, Group, Number, Shelter, max_rows }
+import ./shelter/shelter { Feed, Group, Number, Shelter, Unit, max_rows }
 
 with test_tabs
 
@@ -109,4 +109,18 @@ test "no button redates a count without a yes" {
     tab.reload()
     expect saved(tab).counted_on == counted_on
   }
+}
+
+test "no need or weight changes its unit without a yes, and a page with none asks nothing" {
+  (unit, other) = each((Unit.lb, Unit.kg), (Unit.kg, Unit.lb))
+  groups = each<List<Group>>([], [horses()])
+  feeds = each<List<Feed>>([], [hay(40)])
+  tab = open_on(Shelter { ..counted_today(groups, feeds), unit })
+  tab.type("Weights in", other.name)
+  has_rows = groups.size + feeds.size > 0
+  expect saved(tab).unit == if has_rows { unit } else { other }
+  expect tab.count(css("dialog"), showing: "50 {unit.name} becomes 50 {other.name}")
+    == Int(has_rows)
+  if has_rows { tab.press("escape") }
+  expect tab.count(css("dialog")) == 0 and tab.value("Weights in") == saved(tab).unit.name
 }
