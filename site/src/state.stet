@@ -7,7 +7,7 @@ import widgets/dialog
 import ./shelter/changes { Change, changed, is_same_field }
 import ./shelter/example { example }
 import ./shelter/forecast { Forecast }
-import ./shelter/shelter { Shelter }
+import ./shelter/shelter { Shelter, Unit }
 import ./shelter/supply { supply_for, target_days }
 import ./shelter/wording { say_date }
 
@@ -64,6 +64,23 @@ pub action date_count_today() {
   @last_change = none
   apply(:counted_on(@today))
   @last_change = none
+}
+
+// The same numbers in another unit are other weights, so this asks first if there are any. It
+// returns false if they say no.
+pub fn switch_unit(unit: Unit) -> Bool {
+  if not @is_empty {
+    is_agreed = await dialog.confirm(
+      "Switch to {unit.name}?",
+      detail: "Nothing is converted. Every need and weight keeps its number, "
+        + "so 50 {@shelter.unit.name} becomes 50 {unit.name}.",
+      accept: "Switch to {unit.name}",
+    )
+    if not is_agreed { return false }
+  }
+
+  apply(:unit(unit))
+  true
 }
 
 pub action start_empty() {

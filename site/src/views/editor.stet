@@ -50,8 +50,10 @@ pub view Editor() {
 }
 
 view Settings() {
-  fn set_unit(unit: Unit) {
-    state.apply(:unit(unit))
+  action set_unit(unit: Unit) {
+    skip if running
+
+    if not await state.switch_unit(unit) { return }
     toasts.show("Weights are now labeled {unit.name}. The numbers haven't been converted.")
   }
 

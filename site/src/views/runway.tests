@@ -48,6 +48,7 @@ test "a target that's too early or too late is explained, and the bars stay" {
 test "changing the unit relabels the weights, and says so" {
   tab = open_tab("/")
   tab.type("Weights in", "kg")
+  tab.click("Switch to kg")
   expect tab.texts(css(".total b"))[0] == "760 kg"
   expect tab.is_visible("Weights are now labeled kg. The numbers haven't been converted.")
 }
