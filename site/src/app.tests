@@ -1,7 +1,7 @@
 import json
 import test_tabs { BrowserTab, css, open_tab, role }
 import time { Date }
-import ./helpers { counted_today, hay, horses, open_on }
+import ./helpers { counted_today, hay, horses, open_on, sheet_lines }
 import ./shelter/shelter { Feed, Group, Number, Shelter, Unit, max_rows }
 
 with test_tabs
@@ -65,6 +65,17 @@ test "the largest and smallest numbers in the fullest shelter are still exact" {
   expect tab.texts(css(".lines strong")).first() == first_order
   expect tab.count(css(".runway li")) == max_rows and tab.is_disabled("Add animals")
   expect tab.count(css(".sheet tbody .feed")) == tab.count(css(".flows path"))
+}
+
+test "every row of the fullest sheet is printed, though each has a part ration" {
+  set_time_limit(120s)
+  tab = open_on(fullest(100_000, 100_000, 99_999.99, 99_999.99))
+  tab.resize(700, 1000)
+  tab.set_printing(true)
+  spans = sheet_lines(tab).map(line => copy line.cut_last('|').1 else "")
+  expect spans.size == tab.count(css(".flows path")) >= max_rows
+  expect spans.all(span => span == " 99% of a day")
+  expect tab.bounding_boxes(css(".sheet td")).all(cell => cell.x + cell.width <= 700.0)
 }
 
 // Undo doesn't outlast a reload. This tries each thing in the toolbar, whatever is added to it.
