@@ -1,7 +1,7 @@
 import json
 import test_tabs { BrowserTab, css, open_tab, role }
 import time { Date }
-import ./helpers { counted_today, hay, horses, open_on, sheet_lines }
+import ./helpers { counted_today, hay, horses, open_on, sheet_fits, sheet_lines }
 import ./shelter/shelter { Feed, Group, Number, Shelter, Unit, max_rows }
 
 with test_tabs
@@ -75,7 +75,7 @@ test "every row of the fullest sheet is printed, though each has a part ration" 
   spans = sheet_lines(tab).map(line => copy line.cut_last('|').1 else "")
   expect spans.size == tab.count(css(".flows path")) >= max_rows
   expect spans.all(span => span == " 99% of a day")
-  expect tab.bounding_boxes(css(".sheet td")).all(cell => cell.x + cell.width <= 700.0)
+  expect sheet_fits(tab)
 }
 
 // Undo doesn't outlast a reload. This tries each thing in the toolbar, whatever is added to it.

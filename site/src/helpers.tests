@@ -39,6 +39,13 @@ pub fn sheet_lines(tab: BrowserTab) -> List<Text> {
     .map(cells => cells.join(" | "))
 }
 
+// No cell is so far to the right that it would have to be scrolled to.
+pub fn sheet_fits(tab: BrowserTab) -> Bool {
+  heading = tab.bounding_box(css(".sheet hgroup"))
+  tab.bounding_boxes(css(".sheet td"))
+    .all(cell => cell.x + cell.width <= heading.x + heading.width + 1.0)
+}
+
 pub fn ribbons(tab: BrowserTab) -> List<Text> {
   List.filled_by(
     tab.count(css(".flows path")),

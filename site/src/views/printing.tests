@@ -1,7 +1,7 @@
 // What the printed plan has in it. A page test can't see colors, so test/print_colors.mjs checks
 // those.
 import test_tabs { BrowserTab, css, open_tab }
-import ../helpers { sheet_lines }
+import ../helpers { sheet_fits, sheet_lines }
 
 with test_tabs
 
@@ -52,5 +52,5 @@ test "a plan with every kind of warning is printed as it's shown, from either pa
   print(tab)
   expect plan(tab) == shown
   expect not tab.overflows_horizontally(css("html"))
-  expect tab.bounding_boxes(css(".sheet td")).all(cell => cell.x + cell.width <= 700.0)
+  expect sheet_fits(tab)
 }

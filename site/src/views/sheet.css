@@ -10,3 +10,9 @@
 
 .sheet { --background: var(--paper); }
 .sheet :global(tr) { --row-background: var(--paper); }
+
+/* Paper can't be scrolled sideways, so long figures wrap sooner than push a column off it. */
+@media print {
+  .sheet :global(:is(th, td)) { white-space: normal; }
+  .sheet :global(.wrap) { min-width: 6rem; }
+}
