@@ -14,9 +14,55 @@ const types = { ".html": "text/html", ".js": "text/javascript", ".svg": "image/s
 const leastContrast = 4.5;
 const leastGround = 0.7;
 
+// Each plan is made from the one before, by typing in a field or clicking. `shows` is some of what
+// it then has to print.
+const plans = [
+  {
+    name: "the example",
+    steps: [],
+    shows: ["This is an example", "days of feed", "178 bales of Grass hay", "666.67 lb"],
+  },
+  {
+    name: "a plan with nothing to request",
+    steps: [
+      ["[aria-label='Head count of Horses']", "1"],
+      ["[aria-label='Head count of Senior horses']", "1"],
+    ],
+    shows: ["Nothing. What's on hand"],
+  },
+  {
+    name: "a plan with warnings",
+    steps: [
+      ["[aria-label='Head count of Horses']", "430"],
+      ["[aria-label='Daily need of Cattle']", "0"],
+      ["[aria-label='Senior horses may eat Senior feed']"],
+    ],
+    shows: ["Not counted yet", "Not enough for one whole day", "94% of a day", "Not covered"],
+  },
+  {
+    name: "an old count",
+    steps: [[".settings input[type=date]", "2001-01-01"]],
+    shows: ["The stock was counted", "A request can cover"],
+  },
+];
+
+// This runs in the page.
+function takeStep(selector, text) {
+  const field = document.querySelector(selector);
+  if (text === undefined) return field.click();
+  field.value = text;
+  for (const name of ["input", "change"]) field.dispatchEvent(new Event(name, { bubbles: true }));
+}
+
+// This runs in the page.
+async function settle() {
+  do await new Promise(requestAnimationFrame);
+  while (!document.querySelector(".sheet") || document.getAnimations().length > 0);
+}
+
 // This runs in the page. It returns the luminance of the ground and of the ink in each piece of
 // text, which are those of its commonest pixel and its darkest.
-async function readPixels(png, selector) {
+async function readPixels(png) {
   const bytes = Uint8Array.from(atob(png), char => char.charCodeAt(0));
   const picture = await createImageBitmap(new Blob([bytes]));
   const canvas = new OffscreenCanvas(picture.width, picture.height).getContext("2d");
@@ -38,7 +84,7 @@ async function readPixels(png, selector) {
   }
 
   const pieces = [];
-  const walker = document.createTreeWalker(document.querySelector(selector), NodeFilter.SHOW_TEXT);
+  const walker = document.createTreeWalker(document.body, NodeFilter.SHOW_TEXT);
   while (walker.nextNode()) {
     const text = walker.currentNode.data;
     if (!/[\p{L}\d]/u.test(text) || walker.currentNode.parentElement.closest(".sr-only")) continue;
@@ -48,26 +94,33 @@ async function readPixels(png, selector) {
     if (box?.width > 0) pieces.push(measure(text, box));
   }
 
-  return pieces;
+  // A field's edge is left out, or it would pass for ink.
+  for (const field of document.querySelectorAll("input, select")) {
+    const { x, y, width, height } = field.getBoundingClientRect();
+    const text = field.selectedOptions?.[0].text ?? field.value;
+    if (width > 0) pieces.push(measure(text, new DOMRect(x + 6, y + 6, width / 2, height - 12)));
+  }
+
+  const paper = measure("", new DOMRect(0, 0, innerWidth, 4)).ground;
+  return { pieces, paper };
 }
 
-async function problemsIn(page, mode) {
+async function problemsIn(page, plan, mode) {
   await page("Emulation.setEmulatedMedia", {
     media: "print",
     features: [{ name: "prefers-color-scheme", value: mode }],
   });
-  await page("Page.navigate", { url: `http://127.0.0.1:${server.address().port}/` });
-  await run(page, async () => {
-    while (!document.querySelector(".sheet td")) await new Promise(requestAnimationFrame);
-  });
-
+  await run(page, settle);
   const { data } = await page("Page.captureScreenshot");
-  const pieces = await run(page, readPixels, data, ".sheet");
-  const problems = pieces
-    .filter(({ ground, ink }) => ground < leastGround || ground + 0.05 < leastContrast * (ink + 0.05))
-    .map(({ text }) => `"${text}" isn't dark on a light ground`);
-  if (!pieces.some(({ text }) => text === "666.67 lb")) problems.push("the sheet isn't printed");
-  return problems;
+  const { pieces, paper } = await run(page, readPixels, data);
+  const isReadable = ({ ground, ink }) =>
+    ground >= leastGround && (ground + 0.05) / (ink + 0.05) >= leastContrast;
+  const isPrinted = words => pieces.some(({ text }) => text.includes(words));
+  return [
+    ...(paper < 0.999 ? ["the paper isn't white"] : []),
+    ...plan.shows.filter(words => !isPrinted(words)).map(words => `"${words}" isn't printed`),
+    ...pieces.filter(it => !isReadable(it)).map(it => `"${it.text}" isn't dark on a light ground`),
+  ];
 }
 
 async function run(page, action, ...values) {
@@ -91,7 +144,8 @@ function serveSite() {
 
 function findChromium() {
   const names = ["chrome-headless-shell", "chromium", "chromium-browser", "google-chrome"];
-  const onPath = process.env.PATH.split(delimiter).flatMap(dir => names.map(name => join(dir, name)));
+  const folders = process.env.PATH.split(delimiter);
+  const onPath = folders.flatMap(folder => names.map(name => join(folder, name)));
   const found = process.env.CHROME_PATH ?? process.env.CHROME ?? onPath.find(existsSync);
   if (!found) throw new Error("Chromium isn't on PATH, and CHROME_PATH isn't set.");
   return found;
@@ -137,16 +191,22 @@ async function check() {
   // It's as wide as paper, and tall enough for the whole plan.
   const size = { width: 700, height: 3000, deviceScaleFactor: 2, mobile: false };
   await page("Emulation.setDeviceMetricsOverride", size);
-  for (const mode of ["light", "dark"]) {
-    for (const problem of await problemsIn(page, mode)) {
-      console.error(`In ${mode} mode, ${problem}.`);
+  await page("Page.navigate", { url: `http://127.0.0.1:${server.address().port}/` });
+  await run(page, settle);
+  for (const plan of plans) {
+    for (const step of plan.steps) await run(page, takeStep, ...step);
+    for (const mode of ["light", "dark"]) {
+      const problems = await problemsIn(page, plan, mode);
+      if (problems.length === 0) continue;
+      console.error(`For ${plan.name} in ${mode} mode, ${problems.length} problems, such as:`);
+      for (const problem of problems.slice(0, 5)) console.error(`  ${problem}`);
       process.exitCode = 1;
     }
   }
 }
 
 try {
-  await Promise.race([check(), ended.then(() => Promise.reject(new Error("Chromium ended early.")))]);
+  await Promise.race([check(), ended.then(() => Promise.reject(new Error("Chromium ended.")))]);
 } finally {
   chromium.kill();
   await ended;
