@@ -57,7 +57,8 @@ label.inline > :is(input, select) { width: auto; font-weight: 600; }
 }
 
 @media print {
-  :root { --ground: white; --paper: white; print-color-adjust: exact; }
+  /* Paper is white in dark mode too, so every color takes its light form. */
+  :root { color-scheme: light; --ground: white; --paper: white; print-color-adjust: exact; }
   .panel { break-inside: avoid; }
   .screen-only { display: none !important; }
 }
