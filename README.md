@@ -5,22 +5,6 @@ different animals can eat different things. It runs in the browser, with no serv
 
 It's written in Stet, whose pages are experimental. It has only been tried in Chromium.
 
-## Questions for the owner
-
-1. **May the sheet's rounded figures come to more than the stock?** The allotments never do, but the
-   sheet rounds to the nearest hundredth. In the example, 666.67 lb for 9 days is 0.03 lb over. For
-   2,000 hens, 0.005 each shows as 0.01, which is double, so the sheet says to go by "Whole group".
-   Rounding down would stay within the stock, and fall short of the need instead.
-2. **Should a group with less than a day's feed be given part rations?** The sheet names it and keeps
-   its feed for it, but gives no amounts, and the drawing calls that feed left over.
-3. **Should switching between lb and kg convert the numbers?** It only relabels them, and says so. A
-   50 lb bale that isn't retyped becomes 50 kg, which more than doubles its days.
-4. **Should "These are today's counts" ask first?** It redates an old count without changing it, so
-   a press without a recount shows eaten feed as still on hand.
-5. **Should a daily need of 0 draw a warning?** It's taken at its word, so that group is in no
-   answer, sheet or request.
-6. **Will anyone type three decimals after a comma?** 1,250 is read as 1250, and never as 1.25.
-
 ## Using it
 
 The page opens on an example. Change it, or press **Start my own**.
@@ -31,9 +15,10 @@ The page opens on an example. Change it, or press **Start my own**.
 4. Choose the date to feed everyone through.
 
 The page then shows the days of feed, who runs short first and why, the flows from feed to animals,
-each group's own days, what to request and by when, and a daily feeding sheet. Entries are kept in
-the browser. The menu at the top saves them as a file for the next shift, or prints the plan.
-Opening a file, or starting over, asks before it replaces your own entries.
+each group's own days, what to request and by when, and a daily feeding sheet. A group with less
+than a day's feed gets a part ration. Entries are kept in the browser. The menu at the top saves
+them as a file for the next shift, or prints the plan. Opening a file, or starting over, asks before
+it replaces your own entries.
 
     stet run --watch                   # serves it at http://127.0.0.1:8080 (needs Node 22.15)
     stet prove --thorough              # proves the claims
@@ -47,17 +32,30 @@ Opening a file, or starting over, asks before it replaces your own entries.
   groups, one for each. The weights that a new row starts with are rough figures, not a vet's.
 - **Day 1 is the day of the count,** before its first meal, and the target date is a day to be fed.
   When the count is older than today, a note says how many of its days are left.
+- **"These are today's counts" asks first,** since it takes nothing off for feed eaten since the
+  count. Typing a date under "Stock counted" doesn't ask.
+- **Switching between lb and kg converts nothing,** so it asks first if there's any group or feed.
+  For both questions, no or Escape changes nothing, and yes is one step for Undo.
 - **The other groups go on after the first run short,** for as long as they can without taking
   feed from any group that runs short sooner. Each is shown whole days only, and the rest is left over.
 - **Groups that compete for the same feed run short together,** since any of them could be the one.
-- **A request is for more of what each group eats most,** unless another suitable feed is chosen.
-  A tie, as when there's less than a day's feed, goes to the one with the most in stock. It takes
-  account of what's left over, and each line is rounded up to whole bales or bags. In the copied
-  text, a group with no feed to ask for comes first, and is due on the day of the count.
+- **A group with no whole day gets a part ration** for the day of the count, which is a whole
+  percent of its need. Percents are settled as days are, with a hundredth of a day in place of a
+  day, so what's short of one more percent is left over and doesn't go to a better fed group. A
+  group at 0% has no rows, and is still named. Part rations change no days, and no request.
+- **The sheet rounds to the nearest hundredth,** for part rations too. So its figures can come to a
+  little more than the stock, though the rations never do, and it says to go by "Whole group".
+- **A request is for more of what each group eats most** in its whole days, unless another suitable
+  feed is chosen. A tie, as when it has no whole day, goes to the one with the most in stock. It
+  takes account of what's left over, and each line is rounded up to whole bales or bags. In the
+  copied text, a group with no feed to ask for comes first, and is due on the day of the count.
 - **A row with a blank or unreadable number counts for nothing,** and is named above the answer.
-  Such a group is also named on the sheet and in the copied request.
-- **A comma may separate thousands or be a decimal mark,** as in 1,200 and 1,5. A head count has no
-  decimal mark.
+  So is a group that has animals and a daily need of 0. Such groups are also named on the sheet and
+  in the copied request. A head count of 0 draws no warning, even if the need is blank.
+- **A comma may separate thousands or be a decimal mark,** as in 1,200 and 1,5, so 1,250 is always
+  1250. A head count has no decimal mark.
+- **The printed plan is dark on white,** in light or dark mode, and has the answer, the warnings,
+  the request and every row of the sheet.
 - **The limits** are 40 groups, 40 feeds, numbers up to 100,000 with two decimals, and a request
   for 366 days. With 40 of each, an edit took 0.1 to 0.4 seconds to show in Chromium.
 
@@ -74,14 +72,22 @@ checking an answer afterward. The files are in site/src.
 | The groups that are named first can't all be fed for another day. No set of groups lacks more for that day, and none of them could be left out without the lack being smaller. Only one set is like that. | `outlook_of` |
 | The same holds of the groups that have run short by any later day, which settles each group's own days. | `those_that_end_lack_the_most`, in rules/lack.stet |
 | The headline's reason has just the feeds that the named groups may eat, and their true need, stock and lack. | `Outlook` and its methods |
-| Each group's rations add up to exactly its own days of need, and have no feed that a group which runs short sooner may eat. | `Outlook` |
+| Each group's rations add up to exactly its own days of need, or to its part ration, and have no feed that a group which runs short sooner may eat. | `Outlook` |
 | "Keep … from …" has just the feeds in stock that a group which lasts longer shares with the named groups. It has none of them in its rations, and still outlasts the answer. | `Outlook.withheld_from` |
+
+| Part rations | Where |
+|-|-|
+| Just the groups that need feed and have no whole day get one, and it's from 0% to 99%. | `Outlook` and its `part_ration` |
+| It has only feeds that are ticked for its group, and all rations together never exceed the stock. | `Allotment`, which holds them all |
+| Whatever percent of a day some sharing could give to every group, the rations do. So none could give everyone one percent more than the lowest part ration. | `Forecast.new`, in shelter/forecast.stet |
+| No feed that a group on a part ration may eat goes to a group with a higher percent, or with a whole day. | `Outlook` |
+| Each percent is settled by the rule that settles days, counting in hundredths of a day. | `plan_percents`, in rules/part_rations.stet, and `those_that_end_lack_the_most` |
 
 | The request | Where |
 |-|-|
 | It's for the days through the target date, at the shelter's own bale and bag weights. | `target_days` and `supply_for`, in shelter/supply.stet |
 | It's only for feeds that are ticked for their groups, and is for the coordinator's choice if that's ticked and has a weight. | `supply_for` |
-| Otherwise it's for the feed that the group has most of in its rations. It's never for one that's out of stock while another that's ticked is on hand. | `supply_for` |
+| Otherwise it's for the feed that the group has most of in its rations, if it has a whole day. It's never for one that's out of stock while another that's ticked is on hand. | `supply_for` |
 | Its lines have every feed that's asked for, once and in full, with the most urgent first. Each is due on the morning that the first of its groups runs short. | `lines_of`, in rules/lines.stet |
 | A group that lacks feed is on a line, unless none of its feeds has a weight. Then it's marked as not covered. | The same, and `supply_for` |
 | If every group is covered and each line comes on the morning that it's due, there's enough on every day through the target. | `each_line_comes_in_time`, in rules/request_proofs.stet |
@@ -90,13 +96,14 @@ checking an answer afterward. The files are in site/src.
 | The feeding sheet | Where |
 |-|-|
 | It has each of a group's rations once, and only feeds that are ticked for it. Each figure is the nearest hundredth. | `portions_of`, in shelter/portions.stet |
-| A group that needs feed has rows, or else is among those named as having less than a day's. No rations have a feed that those may eat. | The same, and `under_a_day` |
-| A group's rows add up to what one animal needs, and to what the group does, to within half a hundredth for each row. | `portions_of` |
+| A group with animals in it has rows, or else is at 0% or among those not counted yet. | The same |
+| A group's rows add up to what one animal needs, and to what the group does, or to its percent of each, to within half a hundredth for each row. | The same |
 | Putting out the "Whole group" amounts for all their days stays within the stock, apart from half a hundredth for each row on each day. | The same |
 
 | The entries | Where |
 |-|-|
 | The calculation gets just the marks that were ticked, heads times daily need, and counts times weights. The request and the sheet come from that same shelter. | `Shelter.barn` and `Forecast`, in shelter/ |
+| The groups that are not counted yet are just those that count for nothing and whose head count isn't 0. | `Shelter.uncounted_groups` |
 | A number, a tick or an untick takes effect, and changes no other number or mark. No edit but a tick adds a mark. Undo and opening a file bring their own. | `changed`, in shelter/changes.stet |
 | The unit and the two dates change only when they're set, and a choice of feed to ask for takes effect. | The same |
 | The calculation can't run forever: it ends with a result or a panic. This doesn't say how soon. | `outlook_of`, `supply_for` and `portions_of` |
@@ -111,24 +118,29 @@ from the browser's storage.
 These are **only tested**:
 
 - That nothing overflows or panics within the limits above, on full shelters of extreme numbers.
-- That the page says what was proved. On 60 random shelters, views/results.tests reads back the
-  headline, the advice, the sheet, the request and its copied text, and checks them against a slow
-  model that tries every set of groups (rules/model.tests). The ribbons and bars are read back on
-  the example and edits of it, and compared with sums done by hand.
+- That the page says what was proved. On 80 random shelters, views/results.tests reads back the
+  headline, the advice, the sheet and its percents, the request and its copied text, and checks them
+  against a slow model that tries every set of groups (rules/model.tests). The ribbons and bars are
+  read back on the example and on small shelters, and compared with sums done by hand.
+- That part rations leave the other groups' rations, and the feed that's asked for, as they'd be
+  without them.
 - That the other groups' lines come in time when some group isn't covered.
 - That a tie between two feeds on hand goes to the larger stock.
-- That the groups which aren't counted yet are named.
+- That the page names the groups which are at 0% or aren't counted yet.
 - Reading typed numbers, writing dates, and that adding or removing a row leaves the others alone.
-- Saving, Undo, files, asking before entries are replaced, two tabs at once, and the layout on a
-  phone.
+- Saving, Undo, files, asking before entries are replaced, redated or put in another unit, two tabs
+  at once, and the layout on a phone.
+- The printed plan. Page tests read it back with the print styles on, and test/print_colors.mjs
+  reads its pixels in Chromium, in light mode and in dark.
 
-The printed layout and the dark colors have been looked at, but have no tests.
+How a printout breaks into pages, and the dark colors on the screen, have no tests.
 
 ## How it's built
 
 - **site/src/rules/** has the arithmetic, on plain numbers. `filling` and `search` are a maximum
-  flow, `plan` uses that to find each group's days, and `bound` shows why no sharing does better.
-  `lack`, `more_stock`, `progress` and `request_proofs` are proofs too, and never run.
+  flow, `plan` uses that to find each group's days, and `part_rations` uses `plan` again for the
+  percents. `bound` shows why no sharing does better. `lack`, `more_stock`, `progress` and
+  `request_proofs` are proofs too, and never run.
 - **site/src/shelter/** has what the coordinator enters, the edits to it, the sheet's figures, and
   the wording.
 - **site/src/state.stet** saves the shelter and derives the rest, and **site/src/views/** draws it.
