@@ -31,6 +31,15 @@ pub spec fn is_allowed(barn: Barn, amounts: [List<Weight>]) -> Bool {
     and (every feed in 0..barn.stocks.size { taken_from(barn, amounts, feed) <= barn.stocks[feed] })
 }
 
+pub proof fn an_amount_is_in_stock(barn: Barn, amounts: [List<Weight>], group: Int, feed: Int) {
+  require is_allowed(barn, amounts)
+    and 0 <= group < barn.needs.size
+    and 0 <= feed < barn.stocks.size
+  claim amounts[group][feed] <= barn.stocks[feed]
+
+  sum_without(range_list(0, barn.needs.size), group, other => amount_at(amounts, other, feed))
+}
+
 // Says, of each feed, whether any of the chosen groups may eat it.
 pub fn Barn.feeds_for(self, chosen: [Bool]) -> List<Bool> {
   proved require chosen.size == @needs.size

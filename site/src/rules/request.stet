@@ -1,6 +1,6 @@
 // What to ask for to reach a target. It only adds to each group's share, so the plan can be
 // followed while the delivery is on its way.
-import ./barn { Barn, Weight, amount_at, given_to, taken_from }
+import ./barn { Barn, Weight, an_amount_is_in_stock, given_to }
 import ./outlook { Outlook }
 import ./plan { Days, Plan }
 
@@ -141,8 +141,7 @@ fn source_for(outlook: Outlook, unit_weights: [Weight], group: Size, preferred: 
       }
     }
 
-    // A feed that's eaten is in stock.
-    prove amount_at(rations.amounts, group, feed) <= taken_from(barn, rations.amounts, feed)
+    proof an_amount_is_in_stock(barn, rations.amounts, group, feed)
     if not can_supply(barn, unit_weights, group, feed) { continue }
     if best is not some(other) or (weight, barn.stocks[feed]) > (eaten[other], barn.stocks[other]) {
       best = feed

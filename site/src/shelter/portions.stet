@@ -1,5 +1,5 @@
 // The figures of the daily feeding sheet, as they're printed.
-import ../rules/barn { Weight, amount_at, given_to, taken_from }
+import ../rules/barn { Weight, amount_at, an_amount_is_in_stock, given_to, taken_from }
 import ../rules/plan { Days }
 import ./forecast { Forecast }
 import ./shelter { Group, Shelter, weight_scale }
@@ -203,7 +203,7 @@ proof fn a_ration_has_its_numbers(forecast: Forecast, group: Size, feed: Size) {
 
   rations = forecast.outlook.rations
   prove amount_at(rations.amounts, group, feed) <= given_to(rations.barn, rations.amounts, group)
-  prove amount_at(rations.amounts, group, feed) <= taken_from(rations.barn, rations.amounts, feed)
+  an_amount_is_in_stock(rations.barn, rations.amounts, group, feed)
 }
 
 // A sum of rounded figures is off by at most a half for each. `exact` is in hundredths of one.
