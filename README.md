@@ -12,7 +12,9 @@ The page opens on an example. Change it, or press **Start my own**.
 1. Under **Animals**, add each group, with its head count and what one animal eats in a day.
 2. Under **Feed**, add the bales and bags on hand, and what one weighs.
 3. Tick what each group may eat, from either tab. Nothing is ticked for you.
-4. Choose the date to feed everyone through.
+4. If a group may have only so much of a feed, such as grain, mark it **Limited** on the group's
+   card, and enter the daily limit.
+5. Choose the date to feed everyone through.
 
 The page then shows the days of feed, who runs short first and why, the flows from feed to animals,
 each group's own days, what to request and by when, and a daily feeding sheet. A group with less
@@ -25,11 +27,44 @@ it replaces your own entries.
     stet test --thorough --scripts     # runs the tests, some of them in Chromium
     stet release                       # writes the site to site/dist
 
+## Daily limits
+
+A group has one daily limit: the most that one animal may eat of all its limited feeds together. It
+divides the group's need into two parts. The **allowance**, up to the limit, can be any ticked feed.
+The **remainder** must be unlimited feed. With no ticked feed marked, or a limit at or above the
+need, nothing is divided, and the marks make no difference to the plan or the request.
+
+- **A blank or unreadable limit counts as 0,** and the group is named above the answer and on the
+  sheet, unless its head count is 0. An unticked feed keeps its mark, and a removed one doesn't.
+- **Days are settled for the two parts as if each were a group,** and the group lasts as long as the
+  shorter. The feed for an allowance's later whole days is "kept", and not "left over". For a group
+  on a part ration, those are the days after the first.
+- **The reason** has just the parts that run short first. If that leaves out an allowance, even one
+  of 0, it says that the group is at its limit. "Keep … from …" is only about the reason's feeds,
+  and is never said of a group that is itself among the first to run short.
+- **The sheet** has one row for each group and feed, for the group's own days. A limited feed's row
+  gives the limit, even one that's at or above the need.
+- **A part ration** is a percent of the whole need, and the limit doesn't shrink with it. Limited
+  feed beyond a group's limit may go to better fed groups.
+- **The request** is for an unlimited feed, by the usual rule among those, unless another is chosen.
+  A limited feed, chosen or for want of any other, makes up only what the allowance lacks. What the
+  remainder lacks is asked for in the usual unlimited feed, or is "Not covered" if there's none. A
+  line is due on the morning that the first part it's for runs short.
+
+These must always hold:
+
+- No animal is allotted more of its limited feeds in a day than its limit, in whole days, in a part
+  ration or with the request.
+- The answer is the most whole days that everyone can be fully fed within the limits. Adding stock
+  or raising a limit never shortens it.
+- If every group is covered and each line comes when it's due, everyone can be fed within the limits
+  through the target. No lighter delivery than the weight said to be missing could do that.
+
 ## Decisions where the brief is silent
 
 - **Feed is counted by weight.** A pound of any suitable feed meets a pound of need. Nothing is
-  allowed for waste, and diets aren't balanced. If horses need both hay and grain, enter them as two
-  groups, one for each. The weights that a new row starts with are rough figures, not a vet's.
+  allowed for waste, and diets aren't balanced. The weights that a new row starts with are rough
+  figures, not a vet's.
 - **Day 1 is the day of the count,** before its first meal, and the target date is a day to be fed.
   When the count is older than today, a note says how many of its days are left.
 - **"These are today's counts" asks first,** since it takes nothing off for feed eaten since the
@@ -56,7 +91,7 @@ it replaces your own entries.
   1250. A head count has no decimal mark.
 - **The printed plan is dark on white,** in light or dark mode, and has the answer, the warnings,
   the request and every row of the sheet.
-- **The limits** are 40 groups, 40 feeds, numbers up to 100,000 with two decimals, and a request
+- **The most it takes** is 40 groups, 40 feeds, numbers up to 100,000 with two decimals, and a request
   for 366 days. With 40 of each, an edit took 0.1 to 0.4 seconds to show in Chromium.
 
 ## The rules that it keeps
