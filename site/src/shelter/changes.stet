@@ -9,6 +9,8 @@ pub type GroupChange =
   | head(HeadCount?)
   | daily_need(Number?)
   | mark(feed: Int, is_suitable: Bool)
+  | limit(feed: Int, is_limited: Bool)
+  | daily_limit(Number?)
   | ask_for(feed: Int)
 
 pub type FeedChange = name(Text) | package(Package) | count(Number?) | unit_weight(Number?)
@@ -32,7 +34,14 @@ spec fn is_group_edited(after: Group, before: Group, change: GroupChange, feeds:
   after.id == before.id
     and after.head == (if change is :head(head) { head } else { before.head })
     and after.daily_need == (if change is :daily_need(need) { need } else { before.daily_need })
+    and after.daily_limit == (if change is :daily_limit(most) { most } else { before.daily_limit })
     and after.ask_for == (if change is :ask_for(chosen) { some(chosen) } else { before.ask_for })
+    and (every feed in feeds {
+      after.limited.has(feed.id) == match change {
+        :limit(id, is_limited) if id == feed.id => is_limited
+        else => before.limited.has(feed.id)
+      }
+    })
     and every feed in feeds {
       after.may_eat.has(feed.id) == match change {
         :mark(id, is_suitable) if id == feed.id => is_suitable
@@ -94,7 +103,7 @@ pub fn changed(shelter: Shelter, change: Change) -> Shelter {
   match change {
     :add_group(species) => with_new_group(shelter, species)
     :add_feed(kind) => with_new_feed(shelter, kind)
-    :group(_, :mark(feed, _)) if not feeds.any(it => it.id == feed) => shelter
+    :group(_, :mark(feed, _) | :limit(feed, _)) if not feeds.any(it => it.id == feed) => shelter
     :group(id, what) => Shelter {
       ..shelter,
       groups: groups.map(it => if it.id == id { changed_group(it, what) } else { it }),
@@ -107,7 +116,9 @@ pub fn changed(shelter: Shelter, change: Change) -> Shelter {
     :remove_feed(id) => Shelter {
       ..shelter,
       feeds: feeds.filter(it => it.id != id),
-      groups: groups.map(it => changed_group(it, :mark(id, false))),
+      groups: groups.map(
+        it => changed_group(changed_group(it, :mark(id, false)), :limit(id, false))
+      ),
     }
     :unit(unit) => Shelter { ..shelter, unit }
     :counted_on(counted_on) => Shelter { ..shelter, counted_on }
@@ -135,6 +146,10 @@ fn changed_group(group: Group, change: GroupChange) -> Group {
     :mark(feed, true) if group.may_eat.has(feed) => group
     :mark(feed, true) => Group { ..group, may_eat: group.may_eat + [feed] }
     :mark(feed, false) => Group { ..group, may_eat: group.may_eat.filter(id => id != feed) }
+    :limit(feed, true) if group.limited.has(feed) => group
+    :limit(feed, true) => Group { ..group, limited: group.limited + [feed] }
+    :limit(feed, false) => Group { ..group, limited: group.limited.filter(id => id != feed) }
+    :daily_limit(daily_limit) => Group { ..group, daily_limit }
     :ask_for(feed) => Group { ..group, ask_for: feed }
   }
 }
@@ -162,6 +177,7 @@ fn field_of(change: Change) -> Change? {
     :group(id, :name(_)) => :group(id, :name(""))
     :group(id, :head(_)) => :group(id, :head(none))
     :group(id, :daily_need(_)) => :group(id, :daily_need(none))
+    :group(id, :daily_limit(_)) => :group(id, :daily_limit(none))
     :feed(id, :name(_)) => :feed(id, :name(""))
     :feed(id, :count(_)) => :feed(id, :count(none))
     :feed(id, :unit_weight(_)) => :feed(id, :unit_weight(none))

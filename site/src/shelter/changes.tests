@@ -30,6 +30,14 @@ test "a mark for a feed that has gone is ignored" {
   expect after([:group(6, :mark(9, true))]) == example(day)
 }
 
+test "a feed stays limited while it's unticked, and not once it's removed" {
+  limit: List<Change> = [:group(5, :limit(1, true)), :group(5, :daily_limit(5))]
+  horses = after(limit + [:group(5, :mark(1, false))]).groups[0]
+  expect horses.may_eat == [0] and horses.limited == [1] and horses.daily_limit == 5
+  expect after(limit + [:remove_feed(1)]).groups[0].limited.is_empty()
+  expect after([:group(5, :limit(9, true))]) == example(day)
+}
+
 test "a new row starts with a usual weight in the shelter's unit, and a name of its own" {
   group = after([:unit(:kg), :add_group(:goat)]).groups[4]
   expect (group.name, group.head, group.daily_need) == ("Goats 2", none, 1.8)

@@ -27,7 +27,8 @@ pub table Package | one: Str     | many: Str {
 // A number is none while its field is blank, or has something that isn't a number.
 pub data Feed { key id: Int, name: Text, package: Package, count: Number?, unit_weight: Number? }
 
-// `may_eat` and `ask_for` have the ids of feeds.
+// `may_eat`, `limited` and `ask_for` have the ids of feeds. `daily_limit` is the most that one
+// animal may eat of its limited feeds together. A feed stays in `limited` while it's unticked.
 pub data Group {
   key id: Int,
   name: Text,
@@ -36,6 +37,8 @@ pub data Group {
   daily_need: Number?,
   may_eat: List<Int> = [],
   ask_for: Int? = none,
+  limited: List<Int> = [],
+  daily_limit: Number? = none,
 }
 
 // The stock was counted before the first meal of `counted_on`, and `target` is the last day to
@@ -51,7 +54,8 @@ pub data Shelter {
   where groups.size <= max_rows and feeds.size <= max_rows,
     are_distinct(groups.map(group => group.id) + feeds.map(feed => feed.id), next_id),
     // No mark is waiting for a feed that has yet to be added.
-    groups.all(group => group.may_eat.all(id => id < next_id))
+    groups.all(group => group.may_eat.all(id => id < next_id)),
+    groups.all(group => group.limited.all(id => id < next_id))
 
 fn are_distinct(ids: [Int], next_id: Int) -> Bool {
   ids.all(id => id < next_id and ids.count(other => other == id) == 1)

@@ -20,3 +20,14 @@ test "a shelter reads back as it was saved, unless two rows have one id" {
   expect json.try_decode<Shelter>(text) == example(day)
   expect json.try_decode<Shelter>(text.replace(`"id":6`, `"id":5`)) is none
 }
+
+test "limits are saved, and a shelter that was saved before there were any has none" {
+  older = `{"groups":[{"id":1,"name":"Horses","species":"horse","head":20,"daily_need":20,"may_eat":[0]}],"counted_on":"2027-08-02","target":"2027-08-15","next_id":2}`
+  var shelter = json.try_decode<Shelter>(older) else panic("an older save opens")
+  expect shelter.groups[0].limited.is_empty() and shelter.groups[0].daily_limit is none
+
+  shelter.groups[0] = Group { ..shelter.groups[0], limited: [0], daily_limit: 14.99 }
+  text = json.encode(shelter)
+  expect json.try_decode<Shelter>(text) == shelter
+  expect json.try_decode<Shelter>(text.replace(`"limited":[0]`, `"limited":[2]`)) is none
+}
