@@ -1,11 +1,11 @@
 // The page's answer, and the proof that it's the greatest that any sharing of the stock could give.
-import ./barn { Barn, Weight, given_to, is_allowed }
+import ./barn { Barn, Weight, given_to, is_allowed, needed }
 import ./bound { hold_all_they_may_eat, only_stock_gives_more, none_gains_alone }
 import ./plan { Days, Plan }
 
 pub spec fn feeds_everyone(barn: Barn, amounts: [List<Weight>], days: Int) -> Bool {
   is_allowed(barn, amounts) and every group in 0..barn.needs.size {
-    given_to(barn, amounts, group) >= days * barn.needs[group]
+    given_to(barn, amounts, group) >= needed(barn, group, days)
   }
 }
 

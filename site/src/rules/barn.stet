@@ -4,10 +4,34 @@
 // A weight, in ten-thousandths of whichever unit the shelter uses.
 pub type Weight = Int where it >= 0
 
+// A slice of all that a group eats: what comes after the first `skip`, up to `most`.
+pub data Band { skip: Weight = 0, most: Weight? = none }
+
 // `needs` is what each whole group eats in a day, and `suits[group][feed]` is the coordinator's
-// mark.
-pub data Barn { needs: List<Weight>, stocks: List<Weight>, suits: List<List<Bool>> }
+// mark. A group that has a band only has to be given that much of what it eats.
+pub data Barn {
+  needs: List<Weight>,
+  stocks: List<Weight>,
+  suits: List<List<Bool>>,
+  bands: List<Band> = [],
+}
   where suits.size == needs.size, suits.all(row => row.size == stocks.size)
+
+// What a group has to be given to last so many days.
+pub spec fn needed(barn: Barn, group: Int, days: Int) -> Int {
+  eaten = days * (barn.needs.get(group) else 0)
+  band = barn.bands.get(group) else return eaten
+  min(max(eaten - band.skip, 0), band.most else eaten)
+}
+
+pub fn Barn.need_for(self, group: Size, days: Int) -> Weight {
+  require group < @needs.size and days >= 0
+  claim result == needed(self, group, days)
+
+  eaten = days * @needs[group]
+  band = @bands.get(group) else return eaten
+  min(max(eaten - band.skip, 0), band.most else eaten)
+}
 
 pub spec fn given_to(barn: Barn, amounts: [List<Weight>], group: Int) -> Int {
   range_list(0, barn.stocks.size).sum(feed => amount_at(amounts, group, feed))

@@ -17,6 +17,7 @@ pub spec fn hold_all_they_may_eat(allotment: Allotment, chosen: [Bool]) -> Bool 
 // The same groups, needs and marks, and at least as much of each feed.
 pub spec fn has_more_stock(richer: Barn, barn: Barn) -> Bool {
   richer.needs == barn.needs
+    and richer.bands == barn.bands
     and richer.suits == barn.suits
     and richer.stocks.size == barn.stocks.size
     and every feed in 0..barn.stocks.size { richer.stocks[feed] >= barn.stocks[feed] }

@@ -2,14 +2,14 @@
 // those. Nothing here is ever run.
 import ./allotment { Allotment, is_held_by }
 import ./answer { ending_by }
-import ./barn { Barn, Weight, given_to, taken_from }
+import ./barn { Barn, Weight, given_to, needed, taken_from }
 import ./bound { add_up_by_feed, given_to_all, hold_all_they_may_eat, taken_by }
 import ./plan { Days, Plan, takes_in_rivals_on }
 
-// What the chosen groups need in a day, between them.
-pub spec fn need_of(barn: Barn, chosen: [Bool]) -> Int {
+// What the chosen groups need for so many days, between them.
+pub spec fn need_of(barn: Barn, chosen: [Bool], days: Int) -> Int {
   range_list(0, barn.needs.size)
-    .sum(group => if chosen.get(group) == true { barn.needs.get(group) else 0 } else { 0 })
+    .sum(group => if chosen.get(group) == true { needed(barn, group, days) } else { 0 })
 }
 
 // All the stock that any of them may eat.
@@ -29,7 +29,7 @@ spec fn within_reach(barn: Barn, chosen: [Bool], feed: Int) -> Int {
 
 // What they would lack for so many days, even with all of that stock to themselves.
 pub spec fn lack_of(barn: Barn, chosen: [Bool], days: Int) -> Int {
-  days * need_of(barn, chosen) - stock_for(barn, chosen)
+  need_of(barn, chosen, days) - stock_for(barn, chosen)
 }
 
 // No set of groups lacks more than `short` does, and any that lacks as much has all of `short` in
@@ -80,7 +80,7 @@ pub proof fn those_that_end_lack_the_most(plan: Plan, last: Days) {
 // How far a chosen group's share is below its need for so many days. It's negative if it has more.
 spec fn hunger(shares: Allotment, chosen: [Bool], days: Int, group: Int) -> Int {
   if chosen.get(group) == true {
-    days * (shares.barn.needs.get(group) else 0) - given_to(shares.barn, shares.amounts, group)
+    needed(shares.barn, group, days) - given_to(shares.barn, shares.amounts, group)
   } else {
     0
   }
@@ -92,18 +92,7 @@ spec fn hunger_of_all(shares: Allotment, chosen: [Bool], days: Int) -> Int {
 
 proof fn add_up_hunger(shares: Allotment, chosen: [Bool], days: Int) {
   claim hunger_of_all(shares, chosen, days)
-    == days * need_of(shares.barn, chosen) - given_to_all(shares.barn, shares.amounts, chosen)
-
-  sum_scaled(
-    range_list(0, shares.barn.needs.size),
-    days,
-    group => if chosen.get(group) == true { shares.barn.needs.get(group) else 0 } else { 0 },
-    group => if chosen.get(group) == true {
-      days * (shares.barn.needs.get(group) else 0)
-    } else {
-      0
-    },
-  )
+    == need_of(shares.barn, chosen, days) - given_to_all(shares.barn, shares.amounts, chosen)
 }
 
 // Some groups can't be given more than all that they may eat, and to be given that they have to

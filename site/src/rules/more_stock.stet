@@ -7,6 +7,7 @@ import ./plan { Plan }
 // more marks, and new feeds at the end.
 pub spec fn has_all_of(richer: Barn, barn: Barn) -> Bool {
   richer.needs == barn.needs
+    and richer.bands == barn.bands
     and richer.stocks.size >= barn.stocks.size
     and (every feed in 0..barn.stocks.size { richer.stocks[feed] >= barn.stocks[feed] })
     and every group in 0..barn.needs.size {

@@ -78,7 +78,7 @@ pub fn Outlook.lasts(self, group: Size) -> Int {
 
 // What the groups that run short first need in a day, between them.
 pub fn Outlook.short_need(self) -> Weight {
-  claim result == need_of(@rations.barn, @is_short)
+  claim result == need_of(@rations.barn, @is_short, 1)
 
   sum_chosen(@rations.barn.needs, @is_short)
 }

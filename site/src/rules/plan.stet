@@ -1,7 +1,7 @@
 // Shares out the stock so that the first group to run short lasts as long as it can, then the
 // next, and so on.
 import ./allotment { Allotment, is_held_by, is_rival }
-import ./barn { Barn, Weight, given_to }
+import ./barn { Barn, Weight, given_to, needed }
 import ./filling { fill, is_topped_up }
 import ./search { has_no_bystander, is_dead_end, takes_in_rivals }
 
@@ -23,9 +23,11 @@ spec fn is_fair(shares: Allotment, days: [Days?]) -> Bool {
 
 // The group has all that it needs for its days, and for at most one more.
 spec fn lasts_as_said(shares: Allotment, days: [Days?], group: Int) -> Bool {
-  need = shares.barn.needs[group]
+  barn = shares.barn
   if days[group] is some(last) {
-    last * need <= given_to(shares.barn, shares.amounts, group) <= (last + 1) * need
+    needed(barn, group, last)
+      <= given_to(barn, shares.amounts, group)
+      <= needed(barn, group, last + 1)
   }
 }
 
@@ -43,7 +45,7 @@ spec fn falls_short(shares: Allotment, days: [Days?], group: Int) -> Bool {
   if days[group] is some(last) {
     any other in 0..days.size {
       days[other] == last
-        and given_to(shares.barn, shares.amounts, other) < (last + 1) * shares.barn.needs[other]
+        and given_to(shares.barn, shares.amounts, other) < needed(shares.barn, other, last + 1)
     }
   }
 }
@@ -71,7 +73,7 @@ pub spec fn takes_in_rivals_on(
   chosen.size == days.size
     and (every group in 0..days.size {
       if days[group] == last
-          and given_to(barn, shares.amounts, group) < (last + 1) * barn.needs[group] {
+          and given_to(barn, shares.amounts, group) < needed(barn, group, last + 1) {
         chosen[group]
       }
     })
@@ -91,7 +93,8 @@ spec fn ends_by(days: Days?, last: Int) -> Bool { days is some(own) and own <= l
 
 // Feeds all the groups together for longer and longer, in strides that double while they succeed
 // and halve when they don't. When even one more day is too much, the groups that are stuck have
-// their days, and the rest go on without them.
+// their days, and the rest go on without them. So every group has to get stuck in the end, even one
+// whose band has a top.
 pub fn Plan.new(barn: Barn) -> Plan {
   claim result.shares.barn == barn
 
@@ -134,7 +137,7 @@ spec fn has_reached(shares: Allotment, days: [Days?], day: Int) -> Bool {
   every group in 0..days.size {
     match days[group] {
       some(last) => last < day and shares.barn.needs[group] > 0
-      none => given_to(shares.barn, shares.amounts, group) == day * shares.barn.needs[group]
+      none => given_to(shares.barn, shares.amounts, group) == needed(shares.barn, group, day)
     }
   }
 }
@@ -143,11 +146,11 @@ fn wants_through(barn: Barn, days: [Days?], day: Days) -> List<Weight?> {
   proved require days.size == barn.needs.size
   claim result.size == days.size
   claim every group, want in result {
-    if is_going(barn, days, group) { want == day * barn.needs[group] } else { want is none }
+    if is_going(barn, days, group) { want == needed(barn, group, day) } else { want is none }
   }
 
   List.filled_by(days.size, group => if is_going(barn, days, group) {
-    some(day * barn.needs[group])
+    some(barn.need_for(group, day))
   } else {
     none
   })
@@ -186,15 +189,15 @@ fn settle(
     and wants.size == days.size
     and is_dead_end(shares, wants, stuck)
   proved require every group, want in wants {
-    if is_going(barn, days, group) { want == (day + 1) * barn.needs[group] } else { want is none }
+    if is_going(barn, days, group) { want == needed(barn, group, day + 1) } else { want is none }
   }
 
   proved require every group, lasts in days {
     match lasts {
       some(last) => last < day and barn.needs[group] > 0
-      none => day * barn.needs[group]
+      none => needed(barn, group, day)
         <= given_to(barn, shares.amounts, group)
-        <= (day + 1) * barn.needs[group]
+        <= needed(barn, group, day + 1)
     }
   }
 

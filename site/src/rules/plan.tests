@@ -1,4 +1,5 @@
 import random
+import ./barn { Band }
 import ./model { SmallBarn, days_of_each }
 
 test "groups that share a feed run short together, and the rest go on" {
@@ -12,6 +13,17 @@ test "groups that share a feed run short together, and the rest go on" {
 test "a group with nothing to eat has no days, and one that needs nothing never runs short" {
   plan = Plan(Barn { needs: [4, 0, 2], stocks: [9], suits: [[false], [true], [true]] })
   expect plan.days == [0, none, 4]
+}
+
+test "a group with a band is given only that slice of what it eats" {
+  // The first group has its first 25 from elsewhere, so 30 more lasts it 5 days.
+  barn = Barn { needs: [10], stocks: [30], suits: [[true]], bands: [Band { skip: 25 }] }
+  expect Plan(barn).days == [5]
+
+  // The first group never takes more than 25, which leaves 75 for the second.
+  bands: List<Band> = [Band { most: 25 }, Band {}]
+  plan = Plan(Barn { needs: [10, 10], stocks: [100], suits: [[true], [true]], bands })
+  expect plan.days == [7, 7] and plan.shares.amounts == [[25], [75]]
 }
 
 test "an empty barn has an empty plan" {

@@ -1,6 +1,6 @@
 // Turns a plan's shares into something that volunteers can follow: whole days, of few feeds.
 import ./allotment { Allotment }
-import ./barn { Weight, amount_at, given_to }
+import ./barn { Weight, amount_at, given_to, needed }
 import ./plan { Days, Plan }
 
 // No group eats a feed that one which runs short sooner could have had.
@@ -30,7 +30,7 @@ pub fn rations_of(plan: Plan) -> Allotment {
   spec barn = plan.shares.barn
   claim result.barn == barn and puts_the_short_first(result, plan.days)
   claim every group, days in plan.days {
-    given_to(barn, result.amounts, group) == (days else 0) * barn.needs[group]
+    given_to(barn, result.amounts, group) == needed(barn, group, days else 0)
   }
 
   var rations = plan.shares
@@ -42,13 +42,13 @@ pub fn rations_of(plan: Plan) -> Allotment {
     invariant every g in 0..plan.days.size {
       given_to(barn, rations.amounts, g)
         == if g < group {
-          (plan.days[g] else 0) * barn.needs[g]
+          needed(barn, g, plan.days[g] else 0)
         } else {
           given_to(barn, plan.shares.amounts, g)
         }
     }
 
-    cut_down(edit rations, group, (days else 0) * plan.shares.barn.needs[group])
+    cut_down(edit rations, group, plan.shares.barn.need_for(group, days else 0))
   }
 
   rations
