@@ -2,6 +2,7 @@
 // groups, since some set is short of feed exactly when the stock can't be shared out (Hall's
 // theorem).
 import ./barn { Barn, Weight }
+import ./herd { Herd }
 
 // Small numbers make ties and empty rows common.
 pub type SmallNeed = Int where 0 <= it <= 9
@@ -13,6 +14,16 @@ pub fn SmallBarn.barn(self) -> Barn {
     needs: @needs.map(need => Weight(need)),
     stocks: @stocks.map(stock => Weight(stock)),
     suits: @suits.map(row => row.map(mark => mark)),
+  }
+}
+
+pub data SmallHerd { small: SmallBarn, limited: [[Bool; 4]; 5], limits: [SmallNeed; 5] }
+
+pub fn SmallHerd.herd(self) -> Herd {
+  Herd {
+    barn: @small.barn(),
+    limited: @limited.map(row => row.map(mark => mark)),
+    limits: @limits.map(limit => Weight(limit)),
   }
 }
 
@@ -37,6 +48,21 @@ pub fn shortfall(barn: Barn, wants: [Int]) -> Int {
   gaps = subsets(positions(wants.size))
     .map(groups => groups.sum(group => wants[group]) - stock_for(barn, groups))
   gaps.max() else 0
+}
+
+// Whether each group can have what it wants, with no more limited feed than its limit for so many
+// days. This knows nothing of parts: no set of feeds may be asked for more than it has.
+pub fn can_feed(herd: Herd, wants: [Int], days: Int) -> Bool {
+  feeds = positions(herd.barn.stocks.size)
+  subsets(feeds).all(scarce => {
+    asked = positions(wants.size).sum(group => {
+      others = feeds.filter(feed => herd.barn.suits[group][feed] and not scarce.has(feed))
+      if others.any(feed => not herd.limited[group][feed]) { return 0 }
+      max(wants[group] - if others.is_empty() { 0 } else { days * herd.limits[group] }, 0)
+    })
+
+    asked <= scarce.sum(feed => herd.barn.stocks[feed])
+  })
 }
 
 // The smallest set of groups that falls the furthest short of one more day.
