@@ -29,6 +29,18 @@ pub fn Allotment.empty(barn: Barn) -> Allotment {
   }
 }
 
+pub fn Allotment.of(barn: Barn, take amounts: List<List<Weight>>) -> Allotment {
+  proved require is_allowed(barn, amounts)
+  claim result.barn == barn and result.amounts == amounts
+
+  totals = List<Weight>.filled_by(amounts.size, group => amounts[group].sum())
+  leftovers = List<Weight>.filled_by(barn.stocks.size, feed => {
+    barn.stocks[feed] - amounts.sum(row => row[feed])
+  })
+
+  Allotment { barn, amounts, totals, leftovers }
+}
+
 // What a group has, of all feeds together.
 pub fn Allotment.total(self, group: Size) -> Weight {
   require group < @barn.needs.size

@@ -7,6 +7,16 @@ pub type Weight = Int where it >= 0
 // A slice of all that a group eats: what comes after the first `skip`, up to `most`.
 pub data Band { skip: Weight = 0, most: Weight? = none }
 
+pub spec fn sliced(band: Band, eaten: Int) -> Int {
+  min(max(eaten - band.skip, 0), band.most else eaten)
+}
+
+pub fn Band.slice(self, eaten: Weight) -> Weight {
+  claim result == sliced(self, eaten)
+
+  min(max(eaten - @skip, 0), @most else eaten)
+}
+
 // `needs` is what each whole group eats in a day, and `suits[group][feed]` is the coordinator's
 // mark. A group that has a band only has to be given that much of what it eats.
 pub data Barn {
@@ -14,14 +24,12 @@ pub data Barn {
   stocks: List<Weight>,
   suits: List<List<Bool>>,
   bands: List<Band> = [],
-}
-  where suits.size == needs.size, suits.all(row => row.size == stocks.size)
+} where suits.size == needs.size, suits.all(row => row.size == stocks.size)
 
 // What a group has to be given to last so many days.
 pub spec fn needed(barn: Barn, group: Int, days: Int) -> Int {
   eaten = days * (barn.needs.get(group) else 0)
-  band = barn.bands.get(group) else return eaten
-  min(max(eaten - band.skip, 0), band.most else eaten)
+  if barn.bands.get(group) is some(band) { sliced(band, eaten) } else { eaten }
 }
 
 pub fn Barn.need_for(self, group: Size, days: Int) -> Weight {
@@ -29,8 +37,7 @@ pub fn Barn.need_for(self, group: Size, days: Int) -> Weight {
   claim result == needed(self, group, days)
 
   eaten = days * @needs[group]
-  band = @bands.get(group) else return eaten
-  min(max(eaten - band.skip, 0), band.most else eaten)
+  if @bands.get(group) is some(band) { band.slice(eaten) } else { eaten }
 }
 
 pub spec fn given_to(barn: Barn, amounts: [List<Weight>], group: Int) -> Int {

@@ -2,6 +2,7 @@
 // planned for as if each were a group: an allowance of any of its feeds, and a remainder of
 // unlimited ones.
 import ./barn { Barn, Weight, amount_at, given_to, is_allowed }
+import ./bound { has_more_stock }
 
 // `limits` is the most that each whole group may eat in a day of its `limited` feeds together.
 pub data Herd { barn: Barn, limited: List<List<Bool>>, limits: List<Weight> }
@@ -28,6 +29,13 @@ pub spec fn usable(herd: Herd, amounts: [List<Weight>], group: Int, days: Int) -
 pub spec fn feeds_within_limits(herd: Herd, amounts: [List<Weight>], days: Int) -> Bool {
   is_allowed(herd.barn, amounts)
     and every group, need in herd.barn.needs { usable(herd, amounts, group, days) >= days * need }
+}
+
+// The same groups, marks and limits, and at least as much of each feed.
+pub spec fn is_restocked(richer: Herd, herd: Herd) -> Bool {
+  has_more_stock(richer.barn, herd.barn)
+    and richer.limited == herd.limited
+    and richer.limits == herd.limits
 }
 
 // A limit only matters if it's below the need, and is on a feed that the group may eat.
@@ -93,4 +101,10 @@ pub fn Herd.group_of(self, part: Size) -> Size {
   require part < 2 * @limits.size
 
   if part < @limits.size { part } else { part - @limits.size }
+}
+
+// Says, of each group, whether either of its parts is chosen.
+pub fn groups_with(parts: [Bool]) -> List<Bool> {
+  groups = parts.size / 2
+  List.filled_by(groups, group => parts[group] or parts[groups + group])
 }

@@ -5,7 +5,7 @@ import ./outlook { chosen_of }
 import ./plan { Days, Plan }
 import ./request { Request, is_request }
 
-// One feed to ask for. `due` is how many days the first of its groups can wait for it.
+// One feed to ask for. `is_for` is by part, and `due` is how many days the first of those can wait.
 pub data Line { key feed: Size, units: Int, weight: Weight, is_for: List<Bool>, due: Days }
 
 // Every feed that's asked for has one line, every group that it can help is on one, and the most

@@ -27,6 +27,14 @@ pub fn SmallHerd.herd(self) -> Herd {
   }
 }
 
+pub fn no_limits(barn: Barn) -> Herd {
+  Herd {
+    barn,
+    limited: barn.suits.map(row => row.map(_ => false)),
+    limits: List<Weight>.filled(barn.needs.size, 0),
+  }
+}
+
 pub fn subsets(items: [Int]) -> List<List<Int>> {
   List.filled_by(
     1 << items.size,
@@ -100,6 +108,57 @@ pub fn percent_of_each(barn: Barn) -> List<Int?> {
     stocks: barn.stocks.map(stock => Weight(100 * stock)),
     suits: barn.suits,
   })
+}
+
+// The remainders, and then the allowances.
+pub fn parts_of(herd: Herd) -> Barn {
+  (barn, groups) = (herd.barn, herd.limits.size)
+  var needs = barn.needs + List<Weight>.filled(groups, 0), suits = barn.suits + barn.suits
+  for group, limit in herd.limits {
+    for feed, is_ticked in barn.suits[group] {
+      if is_ticked and herd.limited[group][feed] and limit < barn.needs[group] {
+        needs[group] = barn.needs[group] - limit
+        needs[groups + group] = limit
+        suits[group][feed] = false
+      }
+    }
+  }
+
+  Barn { needs, stocks: barn.stocks, suits }
+}
+
+// Each group has the smaller figure of its two parts.
+pub fn shorter_parts(figures: [Int?]) -> List<Int?> {
+  groups = figures.size / 2
+  positions(groups).map(at => [figures[at], figures[groups + at]].filter_map(it => it).min())
+}
+
+// Raises the groups with no whole day by one percent at a time. The fewest parts that lack the most
+// for the next percent stop there, and have all of their feeds. Weights are in hundredths here.
+pub fn percents_within_limits(herd: Herd) -> List<Int?> {
+  var parts = parts_of(herd)
+  (days, groups) = (days_of_each(parts), herd.limits.size)
+  var percents = List<Int?>.filled(days.size, none)
+  for percent in 0..100 {
+    wants = positions(days.size).map(part => {
+      eaten = (percent + 1) * herd.barn.needs[part % groups]
+      allowed = min(eaten, 100 * parts.needs[groups + part % groups])
+      if part < groups { eaten - allowed } else { allowed }
+    })
+
+    going = positions(days.size).filter(part => days[part] == 0 and percents[part] is none)
+    stuck = subsets(going)
+        .min_by(set => (100 * stock_for(parts, set) - set.sum(part => wants[part]), set.size))
+      else panic("there's always the empty set")
+    for part in stuck {
+      percents[part] = percent
+      for feed in 0..parts.stocks.size {
+        if parts.suits[part][feed] { parts.stocks[feed] = 0 }
+      }
+    }
+  }
+
+  shorter_parts(percents)
 }
 
 fn need_of(barn: Barn, groups: [Int]) -> Int { groups.sum(group => barn.needs[group]) }

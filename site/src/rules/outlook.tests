@@ -1,14 +1,15 @@
-import ./model { SmallBarn, first_short, percent_of_each, positions }
+import ./barn { Barn }
+import ./model { SmallBarn, first_short, no_limits, percent_of_each, positions }
 import ./rations { rations_of }
 
 test "the short groups' own need and stock explain the answer" (small: SmallBarn) {
-  outlook = outlook_of(small.barn())
+  outlook = outlook_of(no_limits(small.barn()))
   days = outlook.days else return
   expect outlook.scarce_stock() / outlook.short_need() == days
 }
 
 test "those who are named are the fewest that lack the most for one more day" (small: SmallBarn) {
-  outlook = outlook_of(small.barn())
+  outlook = outlook_of(no_limits(small.barn()))
   days = outlook.days else return
   expect chosen_of(positions(5), outlook.is_short) == first_short(small.barn(), days)
 }
@@ -16,12 +17,12 @@ test "those who are named are the fewest that lack the most for one more day" (s
 test "a group with just enough for another day is named only if it has a rival that's short" {
   // The first group is out after 3 days, and the second has exactly 4 days of its own feed.
   apart = Barn { needs: [10, 5], stocks: [35, 20], suits: [[true, false], [false, true]] }
-  expect outlook_of(apart).is_short == [true, false]
-  expect outlook_of(apart).is_scarce == [true, false]
+  expect outlook_of(no_limits(apart)).is_short == [true, false]
+  expect outlook_of(no_limits(apart)).is_scarce == [true, false]
 
   rivals = Barn { ..apart, suits: [[true, true], [false, true]] }
-  expect outlook_of(rivals).is_short == [true, true]
-  expect outlook_of(rivals).is_scarce == [true, true]
+  expect outlook_of(no_limits(rivals)).is_short == [true, true]
+  expect outlook_of(no_limits(rivals)).is_scarce == [true, true]
 }
 
 test "a feed is kept only from a group that eats, lasts longer and may have it" {
@@ -32,7 +33,7 @@ test "a feed is kept only from a group that eats, lasts longer and may have it" 
     [true, true, true],
     [false, false, true],
   ]
-  outlook = outlook_of(Barn { needs: [10, 1, 0, 1], stocks: [30, 0, 100], suits })
+  outlook = outlook_of(no_limits(Barn { needs: [10, 1, 0, 1], stocks: [30, 0, 100], suits }))
   expect outlook.withheld_from(1) == [true, false, false]
   expect not outlook.withheld_from(each(0, 2, 3)).has(true)
 }
@@ -47,7 +48,7 @@ test "percents are the model's, and part rations leave the other groups' as they
     suits: small.barn().suits,
   }
 
-  outlook = outlook_of(barn)
+  outlook = outlook_of(no_limits(barn))
   for group, percent in percent_of_each(barn) {
     expect outlook.part_ration(group) == percent
     if percent is some(part) {
@@ -60,7 +61,7 @@ test "percents are the model's, and part rations leave the other groups' as they
 
 test "what's short of one more percent is left over, and isn't given to a better fed group" {
   suits: List<List<Bool>> = [[true, false], [true, true]]
-  outlook = outlook_of(Barn { needs: [2000, 400], stocks: [1019, 300], suits })
+  outlook = outlook_of(no_limits(Barn { needs: [2000, 400], stocks: [1019, 300], suits }))
   expect (outlook.part_ration(0), outlook.part_ration(1)) == (50, 75)
   expect outlook.rations.left(0) == 19
 }

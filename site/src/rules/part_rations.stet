@@ -1,8 +1,9 @@
 // A group with no whole day of feed gets a percent of one. The percents are the days of a second
-// plan, which has just those groups, and a hundredth of a day in place of a day.
+// plan, which has just the parts with no whole day, and a hundredth of a day in place of a day.
 import ./allotment { Allotment }
 import ./answer { ending_by }
-import ./barn { Barn, Weight, amount_at, given_to, taken_from }
+import ./barn { Band, Barn, Weight, amount_at, given_to, needed, taken_from }
+import ./herd { Herd, is_parts_of }
 import ./lack { lack_of, need_of, stock_for, those_that_end_lack_the_most }
 import ./plan { Plan }
 import ./rations { puts_the_short_first, rations_of }
@@ -14,33 +15,50 @@ pub fn one_percent(need: Weight) -> Weight {
   need.ceil_div(100)
 }
 
-pub spec fn is_in_percents(small: Barn, plan: Plan) -> Bool {
-  barn = plan.shares.barn
-  small.stocks == barn.stocks and small.suits == barn.suits and every group, need in barn.needs {
-    small.needs[group] == if plan.days[group] == 0 { one_percent(need) } else { 0 }
-  }
+// The limit doesn't shrink with a part ration, so the allowance has the first of what the group
+// eats, and the remainder has only what's beyond that.
+pub fn band_of(herd: Herd, part: Size) -> Band {
+  require part < 2 * herd.limits.size
+
+  allowance = herd.allowance(herd.group_of(part))
+  if part < herd.limits.size { Band { skip: allowance } } else { Band { most: allowance } }
 }
 
-pub fn plan_percents(plan: Plan) -> Plan {
-  claim is_in_percents(result.shares.barn, plan)
+pub spec fn is_in_percents(small: Barn, plan: Plan, herd: Herd) -> Bool {
+  barn = plan.shares.barn
+  is_parts_of(barn, herd)
+    and small.stocks == barn.stocks
+    and small.suits == barn.suits
+    and small.bands.size == barn.needs.size
+    and every part, days in plan.days {
+      small.bands[part] == band_of(herd, part)
+        and small.needs[part]
+          == if days == 0 { one_percent(herd.barn.needs[herd.group_of(part)]) } else { 0 }
+    }
+}
+
+// An allowance that has a whole day is left out, since it can give all that a part ration may take.
+pub fn plan_percents(herd: Herd, plan: Plan) -> Plan {
+  proved require is_parts_of(plan.shares.barn, herd)
+  claim is_in_percents(result.shares.barn, plan, herd)
   claim every percent in result.days { (percent else 0) < 100 }
 
-  barn = plan.shares.barn
-  needs = List<Weight>.filled_by(barn.needs.size, group => if plan.days[group] == 0 {
-    one_percent(barn.needs[group])
+  needs = List<Weight>.filled_by(plan.days.size, part => if plan.days[part] == 0 {
+    one_percent(herd.barn.needs[herd.group_of(part)])
   } else {
     0
   })
 
-  percents = Plan(Barn { ..barn, needs })
-  proof no_part_is_a_whole_day(plan, percents)
+  bands = List.filled_by(plan.days.size, part => band_of(herd, part))
+  percents = Plan(Barn { ..plan.shares.barn, needs, bands })
+  proof no_part_is_a_whole_day(herd, plan, percents)
   percents
 }
 
-// The groups under 100% lack as much for a day as all those with no whole day do, so they're the
-// same groups.
-proof fn no_part_is_a_whole_day(plan: Plan, percents: Plan) {
-  require is_in_percents(percents.shares.barn, plan)
+// The parts under 100% lack as much for a day as all those with no whole day do, so they're the
+// same parts.
+proof fn no_part_is_a_whole_day(herd: Herd, plan: Plan, percents: Plan) {
+  require is_in_percents(percents.shares.barn, plan, herd)
   claim every percent in percents.days { (percent else 0) < 100 }
 
   (barn, small) = (plan.shares.barn, percents.shares.barn)
@@ -55,16 +73,17 @@ proof fn no_part_is_a_whole_day(plan: Plan, percents: Plan) {
   prove lack_of(barn, under, 1) == lack_of(barn, short, 1)
 }
 
-// Each group's whole days, or else its part of one. The two never draw on the same feed, since all
-// that a group with no whole day may eat is kept for it.
-pub fn all_rations(plan: Plan, percents: Plan) -> Allotment {
-  proved require is_in_percents(percents.shares.barn, plan)
+// Each part's whole days, or else its percent of one. The two never draw on the same feed, since
+// all that a part with no whole day may eat is kept for it.
+pub fn all_rations(herd: Herd, plan: Plan, percents: Plan) -> Allotment {
+  proved require is_in_percents(percents.shares.barn, plan, herd)
   spec barn = plan.shares.barn
   claim result.barn == barn and puts_the_short_first(result, plan.days)
   claim puts_the_short_first(result, percents.days)
   claim every group, need in barn.needs {
     given_to(barn, result.amounts, group)
-      == (plan.days[group] else 0) * need + (percents.days[group] else 0) * one_percent(need)
+      == (plan.days[group] else 0) * need
+        + needed(percents.shares.barn, group, percents.days[group] else 0)
   }
 
   var rations = rations_of(plan)

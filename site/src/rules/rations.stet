@@ -162,12 +162,34 @@ proof fn earlier_feed_is_less_late(
   )
 }
 
+// The same rations, with each group's cut down to its weight in `keep`.
+pub fn cut_to(rations: Allotment, keep: [Weight]) -> Allotment {
+  spec barn = rations.barn
+  proved require keep.size == barn.needs.size
+  proved require every group, weight in keep { weight <= given_to(barn, rations.amounts, group) }
+  claim result.barn == barn and has_no_more(result, rations)
+  claim every group, weight in keep { given_to(barn, result.amounts, group) == weight }
+
+  var smaller = rations
+  for group, weight in keep { cut_down(edit smaller, group, weight) }
+  smaller
+}
+
+pub spec fn has_no_more(after: Allotment, before: Allotment) -> Bool {
+  every group in 0..before.barn.needs.size {
+    every feed in 0..before.barn.stocks.size {
+      after.amounts[group][feed] <= before.amounts[group][feed]
+    }
+  }
+}
+
 // Takes a group's smallest portions away first, so that it isn't left with a handful of something.
 fn cut_down(edit rations: Allotment, group: Size, keep: Weight) {
   spec before = old rations
   proved require group < rations.barn.needs.size
     and keep <= given_to(rations.barn, rations.amounts, group)
   claim rations.barn == before.barn and keeps_the_order(before, rations)
+  claim has_no_more(rations, before)
   claim every g in 0..before.barn.needs.size {
     given_to(before.barn, rations.amounts, g)
       == if g == group { keep } else { given_to(before.barn, before.amounts, g) }

@@ -1,11 +1,12 @@
 // What to ask for to reach a target. It only adds to each group's share, so the plan can be
 // followed while the delivery is on its way.
 import ./barn { Barn, Weight, an_amount_is_in_stock, given_to }
+import ./herd { Herd, is_restocked }
 import ./outlook { Outlook }
 import ./plan { Days, Plan }
 
 pub data Request {
-  // For each group, the weight that it lacks, and the feed to make that up with.
+  // For each part of a group's need, the weight that it lacks, and the feed to make that up with.
   missing: List<Weight>,
   sources: List<Size?>,
   // For each feed, how many whole bales or bags to ask for.
@@ -14,7 +15,8 @@ pub data Request {
 
 pub spec fn is_request(request: Request, plan: Plan, target: Int, unit_weights: [Weight]) -> Bool {
   barn = plan.shares.barn
-  request.missing.size == barn.needs.size
+  barn.bands.is_empty()
+    and request.missing.size == barn.needs.size
     and request.sources.size == barn.needs.size
     and request.units.size == barn.stocks.size
     and unit_weights.size == barn.stocks.size
@@ -57,16 +59,36 @@ spec fn is_rounded_up(units: Int, unit_weight: Int, weight: Int) -> Bool {
     and (units == 0 or (units - 1) * unit_weight < weight)
 }
 
-// Of the feeds that can be asked for, the group eats no other more in its whole days. And this one
-// is on hand, if any of them is.
-pub spec fn is_usual(outlook: Outlook, unit_weights: [Weight], group: Int, feed: Int) -> Bool {
-  rations = outlook.rations
+// Of the feeds that can be asked for a part, its group eats no other more in its whole days. And
+// this one is on hand, if any of them is.
+pub spec fn is_usual(outlook: Outlook, unit_weights: [Weight], part: Size, feed: Int) -> Bool {
+  (rations, group) = (outlook.rations, outlook.herd.group_of(part))
   every other, stock in rations.barn.stocks {
-    if rations.barn.suits[group][other] and unit_weights[other] > 0 {
-      (outlook.plan.days[group] == 0
+    if outlook.plan.shares.barn.suits[part][other] and unit_weights[other] > 0 {
+      (outlook.own_days[group] == 0
           or rations.amounts[group][other] <= rations.amounts[group][feed])
         and (stock == 0 or rations.barn.stocks[feed] > 0)
     }
+  }
+}
+
+// The coordinator's choice, if the part may have it. Otherwise it's the usual unlimited feed, and a
+// limited one only for want of any other.
+pub spec fn is_source(
+  outlook: Outlook,
+  unit_weights: [Weight],
+  part: Size,
+  preferred: Size?,
+  source: Size,
+) -> Bool {
+  (parts, remainder) = (outlook.plan.shares.barn, outlook.herd.group_of(part))
+  if preferred is some(feed) and can_supply(parts, unit_weights, part, feed) {
+    source == feed
+  } else if any feed in 0..unit_weights.size { can_supply(parts, unit_weights, remainder, feed) } {
+    can_supply(parts, unit_weights, remainder, source)
+      and is_usual(outlook, unit_weights, remainder, source)
+  } else {
+    is_usual(outlook, unit_weights, part, source)
   }
 }
 
@@ -78,17 +100,11 @@ pub fn request_for(
   preferred: [Size?],
 ) -> Request {
   require unit_weights.size == outlook.plan.shares.barn.stocks.size
-  require preferred.size == outlook.plan.days.size
+  require preferred.size == outlook.own_days.size
   claim is_request(result, outlook.plan, target, unit_weights)
-  claim every group, choice in preferred {
-    if choice is some(feed) and can_supply(outlook.plan.shares.barn, unit_weights, group, feed) {
-      result.sources[group] == feed
-    }
-  }
-
-  claim every group, source in result.sources {
-    if source is some(feed) and preferred[group] != feed {
-      is_usual(outlook, unit_weights, group, feed)
+  claim every part, source in result.sources {
+    if source is some(feed) {
+      is_source(outlook, unit_weights, part, preferred[outlook.herd.group_of(part)], feed)
     }
   }
 
@@ -96,53 +112,66 @@ pub fn request_for(
   needs = plan.shares.barn.needs
   missing = List<Weight>.filled_by(
     needs.size,
-    group => max(target * needs[group] - plan.shares.total(group), 0),
+    part => max(target * needs[part] - plan.shares.total(part), 0),
   )
-  sources =
-    List.filled_by(needs.size, group => source_for(outlook, unit_weights, group, preferred[group]))
+  sources = List.filled_by(needs.size, part => {
+    source_for(outlook, unit_weights, part, preferred[outlook.herd.group_of(part)])
+  })
+
   units =
     List.filled_by(unit_weights.size, feed => units_of(missing, sources, feed, unit_weights[feed]))
   Request { missing, sources, units }
 }
 
-// Unless there's a preference, it's more of what the group eats most, since a sudden change of feed
-// can make an animal ill. A part ration doesn't count, and the stock settles a tie.
-fn source_for(outlook: Outlook, unit_weights: [Weight], group: Size, preferred: Size?) -> Size? {
-  require group < outlook.plan.days.size and unit_weights.size == outlook.rations.barn.stocks.size
-  spec rations = outlook.rations
+fn source_for(outlook: Outlook, unit_weights: [Weight], part: Size, preferred: Size?) -> Size? {
+  require part < outlook.plan.days.size and unit_weights.size == outlook.rations.barn.stocks.size
+  spec parts = outlook.plan.shares.barn
   claim match result {
-    some(feed) => can_supply(rations.barn, unit_weights, group, feed)
-      and (preferred == feed or is_usual(outlook, unit_weights, group, feed))
-    none => every feed in 0..unit_weights.size {
-      not can_supply(rations.barn, unit_weights, group, feed)
-    }
+    some(feed) => can_supply(parts, unit_weights, part, feed)
+      and is_source(outlook, unit_weights, part, preferred, feed)
+    none => every feed in 0..unit_weights.size { not can_supply(parts, unit_weights, part, feed) }
   }
 
-  claim if preferred is some(feed) and can_supply(rations.barn, unit_weights, group, feed) {
-    result == feed
+  if preferred is some(feed) and can_supply(outlook.plan.shares.barn, unit_weights, part, feed) {
+    return feed
   }
 
-  barn = outlook.rations.barn
-  if preferred is some(feed) and can_supply(barn, unit_weights, group, feed) { return feed }
+  remainder = outlook.herd.group_of(part)
+  if usual_feed(outlook, unit_weights, remainder) is some(unlimited) { return unlimited }
+  usual_feed(outlook, unit_weights, part)
+}
 
-  is_part = outlook.part_ration(group) is not none
-  eaten = outlook.rations.amounts[group].map(weight => if is_part { 0 } else { weight })
+// It's more of what the group eats most, since a sudden change of feed can make an animal ill. A
+// part ration doesn't count, and the stock settles a tie.
+fn usual_feed(outlook: Outlook, unit_weights: [Weight], part: Size) -> Size? {
+  require part < outlook.plan.days.size and unit_weights.size == outlook.rations.barn.stocks.size
+  spec rations = outlook.rations
+  spec parts = outlook.plan.shares.barn
+  claim match result {
+    some(feed) =>
+      can_supply(parts, unit_weights, part, feed) and is_usual(outlook, unit_weights, part, feed)
+    none => every feed in 0..unit_weights.size { not can_supply(parts, unit_weights, part, feed) }
+  }
+
+  (barn, group) = (outlook.plan.shares.barn, outlook.herd.group_of(part))
+  has_no_day = outlook.own_days[group] == 0
+  eaten = outlook.rations.amounts[group].map(weight => if has_no_day { 0 } else { weight })
   var best: Size? = none
   for feed, weight in eaten {
     invariant if best is some(chosen) {
-      can_supply(barn, unit_weights, group, chosen) and eaten[chosen] <= barn.stocks[chosen]
+      can_supply(barn, unit_weights, part, chosen) and eaten[chosen] <= barn.stocks[chosen]
     }
 
     invariant every done in 0..feed {
-      if can_supply(barn, unit_weights, group, done) {
+      if can_supply(barn, unit_weights, part, done) {
         best is some(chosen)
           and eaten[done] <= eaten[chosen]
           and (barn.stocks[done] == 0 or barn.stocks[chosen] > 0)
       }
     }
 
-    proof an_amount_is_in_stock(barn, rations.amounts, group, feed)
-    if not can_supply(barn, unit_weights, group, feed) { continue }
+    proof an_amount_is_in_stock(rations.barn, rations.amounts, group, feed)
+    if not can_supply(barn, unit_weights, part, feed) { continue }
     if best is not some(other) or (weight, barn.stocks[feed]) > (eaten[other], barn.stocks[other]) {
       best = feed
     }
@@ -163,28 +192,25 @@ fn units_of(missing: [Weight], sources: [Size?], feed: Size, unit_weight: Weight
   if weight == 0 { 0 } else { weight.ceil_div(unit_weight) }
 }
 
-// The barn once the request has arrived.
-pub fn delivered(barn: Barn, request: Request, unit_weights: [Weight]) -> Barn {
-  require request.units.size == barn.stocks.size and unit_weights.size == barn.stocks.size
-  claim is_delivered(result, barn, request, unit_weights)
+// The herd once the request has arrived.
+pub fn delivered(herd: Herd, request: Request, unit_weights: [Weight]) -> Herd {
+  require request.units.size == herd.barn.stocks.size and unit_weights.size == request.units.size
+  claim is_delivered(result, herd, request, unit_weights)
 
   stocks = List<Weight>.filled_by(
-    barn.stocks.size,
-    feed => barn.stocks[feed] + request.units[feed] * unit_weights[feed],
+    unit_weights.size,
+    feed => herd.barn.stocks[feed] + request.units[feed] * unit_weights[feed],
   )
-  Barn { ..barn, stocks }
+  Herd { ..herd, barn: Barn { ..herd.barn, stocks } }
 }
 
 pub spec fn is_delivered(
-  richer: Barn,
-  barn: Barn,
+  richer: Herd,
+  herd: Herd,
   request: Request,
   unit_weights: [Weight],
 ) -> Bool {
-  richer.needs == barn.needs
-    and richer.suits == barn.suits
-    and richer.stocks.size == barn.stocks.size
-    and every feed, stock in richer.stocks {
-      stock == barn.stocks[feed] + request.units[feed] * unit_weights[feed]
-    }
+  is_restocked(richer, herd) and every feed, stock in richer.barn.stocks {
+    stock == herd.barn.stocks[feed] + request.units[feed] * unit_weights[feed]
+  }
 }

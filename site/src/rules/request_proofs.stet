@@ -3,27 +3,29 @@
 import ./answer { days_left, ending_by, feeds_everyone }
 import ./barn { Barn, Weight, amount_at, given_to, taken_from }
 import ./bound { added_stock, given_to_all, has_more_stock, only_stock_gives_more }
+import ./herd { Herd, feeds_within_limits, is_restocked }
 import ./lines { Line, are_lines }
+import ./outlook { Outlook }
 import ./plan { Days, Plan }
 import ./request { Request, asked, exact_weight, is_delivered, is_request }
 
-// If every group that lacks feed has one that can be asked for, the delivery reaches the target.
+// If every part that lacks feed has one that can be asked for, the delivery reaches the target.
 pub proof fn the_request_is_enough(
-  plan: Plan,
+  outlook: Outlook,
   target: Days,
   unit_weights: [Weight],
   request: Request,
-  after: Plan,
+  after: Outlook,
 ) {
-  require is_request(request, plan, target, unit_weights)
-  require is_delivered(after.shares.barn, plan.shares.barn, request, unit_weights)
+  require is_request(request, outlook.plan, target, unit_weights)
+  require is_delivered(after.herd, outlook.herd, request, unit_weights)
   require every group, weight in request.missing {
     weight == 0 or request.sources[group] is not none
   }
 
-  claim (days_left(after) else target) >= target
+  claim (after.days else target) >= target
 
-  topping_up_is_enough(plan, target, request, after)
+  topping_up_is_enough(outlook.plan, target, request, after.plan)
 }
 
 // The stock that has come by the first meal of a day, if each line comes on the morning it's due.

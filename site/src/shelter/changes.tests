@@ -51,7 +51,7 @@ test "a full list takes no more rows" {
 
 test "any run of changes leaves a shelter that can be planned for" (changes: List<Change>) {
   shelter = after(changes)
-  expect outlook_of(shelter.barn()).plan.days.size == shelter.groups.size
+  expect outlook_of(shelter.herd()).own_days.size == shelter.groups.size
 }
 
 test "a new kind of feed never shortens the days" (
@@ -60,11 +60,11 @@ test "a new kind of feed never shortens the days" (
   eaters: [Bool; 4],
 ) {
   var shelter = after(changes)
-  (before, id) = (outlook_of(shelter.barn()).days, shelter.next_id)
+  (before, id) = (outlook_of(shelter.herd()).days, shelter.next_id)
   shelter = changed(changed(shelter, :add_feed(:grain)), :feed(id, :count(count)))
   for at, may_eat in eaters {
     shelter = changed(shelter, :group(5 + at, :mark(id, may_eat)))
   }
 
-  expect (outlook_of(shelter.barn()).days else 0) >= (before else 0)
+  expect (outlook_of(shelter.herd()).days else 0) >= (before else 0)
 }

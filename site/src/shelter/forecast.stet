@@ -4,10 +4,10 @@ import ../rules/answer { days_left, feeds_everyone, gives_everyone }
 import ../rules/barn { Weight, given_to }
 import ../rules/outlook { Outlook, outlook_of }
 import ../rules/part_rations { one_percent }
-import ./shelter { Shelter, is_barn_of }
+import ./shelter { Shelter, is_herd_of }
 
 pub type Forecast { pub readonly shelter: Shelter, pub readonly outlook: Outlook }
-  claim is_barn_of(@outlook.plan.shares.barn, @shelter)
+  claim is_herd_of(@outlook.herd, @shelter)
 
 pub fn Forecast.new(shelter: Shelter) -> Forecast {
   spec rations = result.outlook.rations
@@ -22,7 +22,7 @@ pub fn Forecast.new(shelter: Shelter) -> Forecast {
     }
   }
 
-  outlook = outlook_of(shelter.barn())
+  outlook = outlook_of(shelter.herd())
   prove every need in outlook.rations.barn.needs { need == 100 * one_percent(need) }
   prove every percent in 0..=100 {
     every other: List<List<Weight>> {

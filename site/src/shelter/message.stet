@@ -1,5 +1,6 @@
 // The request in words, for the page and for a text to a supplier.
 import locale
+import ../rules/herd { groups_with }
 import ../rules/lines { Line }
 import ../rules/outlook { chosen_of }
 import ./shelter { Shelter }
@@ -17,8 +18,8 @@ pub fn say_size(shelter: Shelter, line: Line) -> Text {
   "{say_weight(line.weight, shelter.unit)} at {say_weight(one, shelter.unit)} each"
 }
 
-pub fn say_groups(shelter: Shelter, chosen: [Bool]) -> Text {
-  locale.list(chosen_of(shelter.groups, chosen).map(group_name))
+pub fn say_groups(shelter: Shelter, parts: [Bool]) -> Text {
+  locale.list(chosen_of(shelter.groups, groups_with(parts)).map(group_name))
 }
 
 pub fn say_due(shelter: Shelter, days: Int) -> Text {
@@ -30,10 +31,9 @@ pub fn request_message(shelter: Shelter, supply: Supply) -> Text {
   var lines: List<Text> = ["Feed request, to last through {through}:"]
 
   // These groups have nothing on hand that they may eat, so they're the most urgent.
-  for at, is_stranded in supply.stranded() {
-    if not is_stranded { continue }
-    weight = say_weight(supply.request.missing[at], shelter.unit)
-    name = group_name(shelter.groups[at])
+  for at, group in shelter.groups {
+    if supply.uncovered(at) == 0 { continue }
+    (weight, name) = (say_weight(supply.uncovered(at), shelter.unit), group_name(group))
     lines.push("- {weight} of a feed that suits {name}, needed {say_due(shelter, 0)}")
   }
 

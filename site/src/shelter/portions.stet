@@ -23,12 +23,12 @@ pub fn portions_of(forecast: Forecast) -> List<List<Portion>> {
   // those that aren't counted yet.
   claim every at, group in shelter.groups {
     if (group.head else 0) > 0 and result[at].is_empty() {
-      forecast.outlook.percents.days[at] == 0 or shelter.uncounted_groups().has(group)
+      forecast.outlook.part_ration(at) == 0 or shelter.uncounted_groups().has(group)
     }
   }
 
   claim every at, group in shelter.groups {
-    (forecast.outlook.percents.days[at] == 0) == (group.need() > 0 and result[at].is_empty())
+    (forecast.outlook.part_ration(at) == 0) == (group.need() > 0 and result[at].is_empty())
   }
 
   claim every at, portions in result { are_the_rations(portions, forecast, at) }
@@ -71,11 +71,11 @@ spec fn meet_the_need(portions: [Portion], forecast: Forecast, at: Int) -> Bool 
 
 // A group gets all of its need on each of its whole days, or else a percent of it on one day.
 spec fn percent_fed(forecast: Forecast, group: Int) -> Int {
-  forecast.outlook.percents.days[group] else 100
+  forecast.outlook.part_ration(group) else 100
 }
 
 spec fn days_fed(forecast: Forecast, group: Int) -> Int {
-  max(forecast.outlook.plan.days[group] else 0, 1)
+  max(forecast.outlook.own_days[group] else 0, 1)
 }
 
 // What the portions use of a feed in all of their days, less the most that rounding could have
@@ -127,7 +127,7 @@ fn portions_for(forecast: Forecast, group: Size) -> List<Portion> {
   claim every feed, weight in amounts[group] { least_used(result, feed) <= weight }
 
   (shelter, outlook) = (forecast.shelter, forecast.outlook)
-  days = if outlook.part_ration(group) is none { outlook.plan.days[group] else 0 } else { 1 }
+  days = if outlook.part_ration(group) is none { outlook.own_days[group] else 0 } else { 1 }
   head = shelter.groups[group].head else 0
   var portions = List<Portion>()
   for feed, weight in outlook.rations.amounts[group] {

@@ -2,6 +2,7 @@
 import json { Json }
 import time { Date }
 import ../rules/barn { Barn, Weight }
+import ../rules/herd { Herd }
 
 // These limits are far beyond any fairground. They keep every sum in range, and each plan quick.
 pub const max_number = 100_000
@@ -74,6 +75,13 @@ pub fn Group.need(self) -> Weight {
   (@head else 0) * (@daily_need else 0).units * 100
 }
 
+// The most that the whole group may eat in a day of its limited feeds. A blank limit counts as 0.
+pub fn Group.limit(self) -> Weight {
+  claim result * 100 == (@head else 0) * (@daily_limit else 0).units * weight_scale
+
+  (@head else 0) * (@daily_limit else 0).units * 100
+}
+
 // These count for nothing, so anything that speaks for the whole shelter has to name them.
 pub fn Shelter.uncounted_groups(self) -> List<Group> {
   // A group is named just when it may have animals in it, and no feed is planned for them.
@@ -112,5 +120,23 @@ pub fn Shelter.barn(self) -> Barn {
     needs: @groups.map(group => group.need()),
     stocks: @feeds.map(feed => feed.stock()),
     suits: @groups.map(group => @feeds.map(feed => group.may_eat.has(feed.id))),
+  }
+}
+
+pub spec fn is_herd_of(herd: Herd, shelter: Shelter) -> Bool {
+  is_barn_of(herd.barn, shelter)
+    and herd.limits == shelter.groups.map(group => group.limit())
+    and every g, group in shelter.groups {
+      every f, feed in shelter.feeds { herd.limited[g][f] == group.limited.has(feed.id) }
+    }
+}
+
+pub fn Shelter.herd(self) -> Herd {
+  claim is_herd_of(result, self)
+
+  Herd {
+    barn: @barn(),
+    limited: @groups.map(group => @feeds.map(feed => group.limited.has(feed.id))),
+    limits: @groups.map(group => group.limit()),
   }
 }

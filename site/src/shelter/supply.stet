@@ -3,7 +3,7 @@ import ../rules/barn { Weight }
 import ../rules/lines { Line, are_lines, lines_of }
 import ../rules/outlook { Outlook, outlook_of }
 import ../rules/plan { Days }
-import ../rules/request { Request, delivered, is_delivered, is_request, is_usual, request_for }
+import ../rules/request { Request, delivered, is_delivered, is_request, is_source, request_for }
 import ../rules/request_proofs { the_request_is_enough }
 import ./forecast { Forecast }
 import ./shelter { Shelter }
@@ -34,47 +34,52 @@ pub data Supply {
 
 pub fn supply_for(forecast: Forecast, target: Days) -> Supply {
   spec plan = forecast.outlook.plan
+  spec herd = forecast.outlook.herd
   claim terminates
   claim result.target == target
   claim result.unit_weights == forecast.shelter.feeds.map(feed => feed.weight_of_one())
   claim is_request(result.request, plan, target, result.unit_weights)
   claim are_lines(result.lines, plan, result.unit_weights, result.request)
-  claim is_delivered(
-    result.after.rations.barn, plan.shares.barn, result.request, result.unit_weights,
-  )
+  claim is_delivered(result.after.herd, herd, result.request, result.unit_weights)
   claim if every group, weight in result.request.missing {
     weight == 0 or result.request.sources[group] is not none
   } {
     (result.after.days else target) >= target
   }
 
-  // The feed that the coordinator chose is the one that's asked for, if it can be.
+  // No group's diet is changed unless the coordinator chose that.
+  claim every part, source in result.request.sources {
+    chosen = position_of(forecast.shelter, forecast.shelter.groups[herd.group_of(part)].ask_for)
+    if source is some(feed) {
+      is_source(forecast.outlook, result.unit_weights, part, chosen, feed)
+    }
+  }
+
+  // The feed that the coordinator chose is the one that's asked for, if it can be. It's not asked
+  // for a remainder that may not have it.
   claim every g, group in forecast.shelter.groups {
     every f, feed in forecast.shelter.feeds {
       if group.ask_for == feed.id and group.may_eat.has(feed.id) and feed.weight_of_one() > 0 {
-        result.request.sources[g] == f
+        result.request.sources[herd.allowance_of(g)] == f
+          and (result.request.sources[g] == f)
+            == not (herd.is_divided(g) and group.limited.has(feed.id))
       }
     }
   }
 
-  // No group's diet is changed unless the coordinator chose that.
-  claim every g, group in forecast.shelter.groups {
-    if result.request.sources[g] is some(f) and group.ask_for != forecast.shelter.feeds[f].id {
-      is_usual(forecast.outlook, result.unit_weights, g, f)
-    }
-  }
-
-  // Nothing is ordered for a group that isn't ticked for it.
+  // Nothing is ordered for a group that isn't ticked for it, and nothing limited for a remainder.
   claim every line in result.lines {
+    id = forecast.shelter.feeds[line.feed].id
     every g, group in forecast.shelter.groups {
-      if line.is_for[g] { group.may_eat.has(forecast.shelter.feeds[line.feed].id) }
+      (if line.is_for[g] or line.is_for[herd.allowance_of(g)] { group.may_eat.has(id) })
+        and if line.is_for[g] and group.limited.has(id) { group.limit() >= group.need() }
     }
   }
 
-  // A group is only left without a source if none of its feeds has a weight.
-  claim every g, group in forecast.shelter.groups {
-    (result.request.sources[g] is none) == every feed in forecast.shelter.feeds {
-      not group.may_eat.has(feed.id) or feed.weight_of_one() == 0
+  // A part is only left without a source if none of the feeds that it may have has a weight.
+  claim every part, source in result.request.sources {
+    (source is none) == every f, feed in forecast.shelter.feeds {
+      not plan.shares.barn.suits[part][f] or feed.weight_of_one() == 0
     }
   }
 
@@ -82,13 +87,13 @@ pub fn supply_for(forecast: Forecast, target: Days) -> Supply {
   unit_weights = shelter.feeds.map(feed => feed.weight_of_one())
   preferred = shelter.groups.map(group => position_of(shelter, group.ask_for))
   request = request_for(outlook, target, unit_weights, preferred)
-  after = outlook_of(delivered(outlook.plan.shares.barn, request, unit_weights))
+  after = outlook_of(delivered(outlook.herd, request, unit_weights))
   prove if every group, weight in request.missing {
     weight == 0 or request.sources[group] is not none
   } {
     (after.days else target) >= target
   } by {
-    the_request_is_enough(plan, target, unit_weights, request, after.plan)
+    the_request_is_enough(outlook, target, unit_weights, request, after)
   }
 
   Supply {
@@ -106,15 +111,16 @@ fn position_of(shelter: Shelter, feed_id: Int?) -> Size? {
   Size(try shelter.feeds.find_where(feed => feed_id == feed.id))
 }
 
-// Says, of each group, whether it lacks feed and has none that can be asked for.
-pub fn Supply.stranded(self) -> List<Bool> {
-  claim result.size == @request.missing.size
-  claim every group, weight in @request.missing {
-    result[group] == (weight > 0 and @request.sources[group] is none)
-  }
+// What a group lacks for the target, in both its parts.
+pub fn Supply.missing(self, group: Size) -> Weight {
+  @request.missing[group] + @request.missing[@after.herd.allowance_of(group)]
+}
 
-  List.filled_by(
-    @request.missing.size,
-    group => @request.missing[group] > 0 and @request.sources[group] is none,
-  )
+// How much of that no feed can be asked for.
+pub fn Supply.uncovered(self, group: Size) -> Weight {
+  [group, @after.herd.allowance_of(group)].sum(part => if @request.sources[part] is none {
+    @request.missing[part]
+  } else {
+    0
+  })
 }

@@ -26,7 +26,7 @@ test "typing in the lines as new stock reaches the target, and leaves nothing to
   for change in changes { shelter = changed(shelter, change) }
   before = Forecast(shelter)
   supply = supply_for(before, days)
-  if supply.stranded().has(true) { return }
+  if any group in 0..shelter.groups.size { supply.uncovered(group) > 0 } { return }
   for line in supply.lines {
     feed = shelter.feeds[line.feed]
     count = Number.of(Hundredths.units((feed.count else 0).units + line.units * 100)) else return

@@ -37,7 +37,7 @@ pub fn lay_out(outlook: Outlook) -> Layout {
 // Those that run short soonest go at the top. Among equals, those that share a feed stay together,
 // though the groups with no whole day stay in the order that they were entered.
 pub fn order_groups(outlook: Outlook) -> List<Size> {
-  days = outlook.plan.days
+  days = outlook.own_days
   positions(days.size).filter(group => days[group] is not none).sorted_by(group => {
     first_feed = outlook.rations.amounts[group].find_where(weight => weight > 0) else 0
     (days[group] else 0, if days[group] == 0 { 0 } else { first_feed })

@@ -1,4 +1,4 @@
-import ../rules/model { SmallBarn }
+import ../rules/model { SmallBarn, no_limits }
 import ../rules/outlook { outlook_of }
 
 const slack = 0.001
@@ -16,7 +16,7 @@ fn are_apart(top: F64, height: F64, other_top: F64, other_height: F64) -> Bool {
 test "each ration is one ribbon, from its feed's bar to its group's, and no ends overlap" (
   small: SmallBarn,
 ) {
-  outlook = outlook_of(small.barn())
+  outlook = outlook_of(no_limits(small.barn()))
   layout = lay_out(outlook)
   expect layout.ribbons.size == outlook.rations.amounts.sum(row => row.count(weight => weight > 0))
   for at, ribbon in layout.ribbons {
@@ -32,7 +32,7 @@ test "each ration is one ribbon, from its feed's bar to its group's, and no ends
 }
 
 test "labels have room, and stay in the drawing" (small: SmallBarn) {
-  layout = lay_out(outlook_of(small.barn()))
+  layout = lay_out(outlook_of(no_limits(small.barn())))
   middles = each(layout.feeds, layout.groups).map(bar => bar.top + bar.height / 2.0)
   for at, middle in middles {
     expect 20.0 <= middle <= layout.height - 20.0

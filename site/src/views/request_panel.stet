@@ -46,7 +46,7 @@ pub view RequestPanel(shelter: Shelter, plan: Plan, supply: Supply) {
       </ul>
       <ul class="lacks">
         for at, group in shelter.groups {
-          if supply.request.missing[at] > 0 {
+          if supply.missing(at) > 0 {
             <Lack shelter={shelter} plan={plan} supply={supply} at={at}/>
           }
         }
@@ -60,7 +60,7 @@ view Lack(shelter: Shelter, plan: Plan, supply: Supply, at: Size) {
   live name = group_name(@group)
 
   <li>
-    <span><b>{@name}</b>": {say_weight(supply.request.missing[at], shelter.unit)} short"</span>
+    <span><b>{@name}</b>": {say_weight(supply.missing(at), shelter.unit)} short"</span>
     if supply.request.sources[at] is some(source) {
       <label class="inline">
         "Feed to ask for"

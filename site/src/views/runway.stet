@@ -5,14 +5,14 @@ import ../shelter/wording { group_name, say_date, say_days }
 import ./flow_layout { order_groups }
 
 pub view Runway(shelter: Shelter, outlook: Outlook, target: Int?) {
-  longest = outlook.plan.days.map(days => days else 0).max() else 0
+  longest = outlook.own_days.map(days => days else 0).max() else 0
 
   // A group with months of feed runs off the end, so that the others can still be told apart.
   span = if target is some(days) { days + days.ceil_div(4) } else { max(longest, 1) }
 
   <ul class="runway" aria-label="Days for each group">
     for place, at in order_groups(outlook) key shelter.groups[at].id {
-      days = outlook.plan.days[at] else 0
+      days = outlook.own_days[at] else 0
       <li class.short={outlook.is_short[at]} class.enough={target is some(goal) and days >= goal}>
         <b>{group_name(shelter.groups[at])}</b>
         <div class="track" aria-hidden="true">
