@@ -19,9 +19,17 @@ pub fn goats() -> Group {
   Group { id: 11, name: "Goats", species: :goat, head: 10, daily_need: 4, may_eat: [0] }
 }
 
-// Its target is 60 days.
-pub fn counted_today(groups: List<Group>, feeds: List<Feed>) -> Shelter {
-  target = today.plus_days(59) else panic("it's in April")
+pub fn sweet_feed(bags: Number) -> Feed {
+  Feed { id: 1, name: "Sweet feed", package: :bag, count: bags, unit_weight: 50 }
+}
+
+// 20 horses that may eat hay, and sweet feed up to a limit.
+pub fn limited_horses(daily_limit: Number? = 5) -> Group {
+  Group { ..horses(head: 20), may_eat: [0, 1], limited: [1], daily_limit }
+}
+
+pub fn counted_today(groups: List<Group>, feeds: List<Feed>, days: Int = 60) -> Shelter {
+  target = today.plus_days(days - 1) else panic("it's within a year")
   Shelter { groups, feeds, counted_on: today, target, next_id: 20 }
 }
 

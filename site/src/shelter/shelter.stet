@@ -93,6 +93,18 @@ pub fn Shelter.uncounted_groups(self) -> List<Group> {
   })
 }
 
+// An unticked feed keeps its mark, but the mark does nothing.
+pub fn Group.is_limited_in(self, feed: Feed) -> Bool {
+  @limited.has(feed.id) and @may_eat.has(feed.id)
+}
+
+// These have a limited feed and no limit to go with it, so they get none of that feed.
+pub fn Shelter.groups_with_no_limit(self) -> List<Group> {
+  @groups.filter(group => {
+    group.head != 0 and group.daily_limit is none and @feeds.any(feed => group.is_limited_in(feed))
+  })
+}
+
 pub fn Feed.stock(self) -> Weight {
   claim result * 100 == (@count else 0).units * @weight_of_one()
 

@@ -40,6 +40,9 @@ header select { flex: none; width: auto; border-color: transparent; background-c
 .mark input { flex: none; margin: 0; accent-color: var(--feed); }
 .mark:has(:checked) { border-color: var(--feed); background: color-mix(in srgb, var(--feed) 16%, var(--paper)); color: var(--foreground); }
 
+.limit { display: grid; grid-template-columns: 8.5rem minmax(0, 1fr); gap: 0.75rem; align-items: end; }
+.limit p { margin: 0; color: var(--muted-foreground); font-size: 0.8125rem; }
+
 @media (pointer: coarse) {
   .mark { padding-block: 0.45rem; }
 }

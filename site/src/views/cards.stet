@@ -57,7 +57,42 @@ pub view GroupCard(group: Group) {
       }
       if state.shelter.feeds.is_empty() { <span>"nothing yet. Add some under Feed."</span> }
     </div>
+    if not group.may_eat.is_empty() { <Limit group={group}/> }
   </article>
+}
+
+view Limit(group: Group) {
+  live name = group_name(group)
+
+  fn apply(change: GroupChange) { state.apply(:group(group.id, change)) }
+
+  <div class="marks" role="group" aria-label="Limited feeds for {@name}">
+    <span>"Limited"</span>
+    for at, feed in state.shelter.feeds {
+      if not group.may_eat.has(feed.id) { continue }
+      <label class="mark feed-{at % 8}">
+        <input
+          type="checkbox"
+          aria-label="{feed_name(feed)} is limited for {@name}"
+          checked={group.limited.has(feed.id)}
+          on.change={apply(:limit(feed.id, checked))}
+        />
+        {feed_name(feed)}
+      </label>
+    }
+  </div>
+  if state.shelter.feeds.any(feed => group.is_limited_in(feed)) {
+    <div class="limit">
+      <NumberField
+        label="Daily limit"
+        aria-label="Daily limit of {@name}"
+        unit="{state.shelter.unit.name} each"
+        number={group.daily_limit}
+        on.change={apply(:daily_limit(value))}
+      />
+      <p>"The most that one animal may eat of all its limited feeds together."</p>
+    </div>
+  }
 }
 
 pub view FeedCard(feed: Feed, position: Int) {

@@ -7,6 +7,7 @@ import ../state
 
 pub view Cautions() {
   live groups = state.shelter.uncounted_groups()
+  live with_no_limit = state.shelter.groups_with_no_limit()
   live feeds = state.shelter.feeds.filter(feed => feed.count is none or feed.unit_weight is none)
 
   if state.is_unreadable {
@@ -24,6 +25,12 @@ pub view Cautions() {
     <Caution>
       <b>"Not counted yet: {locale.list(@groups.map(group_name))}."</b>
       " With their head count and daily need, the feed may run out sooner."
+    </Caution>
+  }
+  if not @with_no_limit.is_empty() {
+    <Caution>
+      <b>"No daily limit yet: {locale.list(@with_no_limit.map(group_name))}."</b>
+      " It counts as 0, so they get none of their limited feeds."
     </Caution>
   }
   if not @feeds.is_empty() {

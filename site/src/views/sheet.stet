@@ -53,6 +53,9 @@ pub view Sheet(forecast: Forecast) {
     <Warning why="Not counted yet" groups={forecast.shelter.uncounted_groups().map(group_name)}>
       "They have no rows, and no feed is kept for them."
     </Warning>
+    <Warning why="No daily limit yet" groups={forecast.shelter.groups_with_no_limit().map(group_name)}>
+      "It counts as 0, so they get none of their limited feeds."
+    </Warning>
     <data_table.Table
       table={@table}
       label="Daily amounts"

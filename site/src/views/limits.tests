@@ -1,0 +1,123 @@
+// What the page shows when a group may have only so much of a feed. Unless a test says otherwise,
+// 20 horses need 400 lb a day, and there's 1,000 lb of hay and 3,000 lb of sweet feed for 14 days.
+import test_tabs { BrowserTab, css, open_tab }
+import ../helpers { counted_today, hay, limited_horses, open_on, sheet_lines, sweet_feed }
+import ../shelter/shelter { Group, Number }
+
+with test_tabs
+
+fn open_with(
+  groups: List<Group>,
+  bales: Number = 20,
+  bags: Number = 60,
+  target: Int = 14,
+) -> BrowserTab {
+  open_on(counted_today(groups, [hay(bales), sweet_feed(bags)], days: target))
+}
+
+fn days(tab: BrowserTab) -> Text { tab.texts(css(".headline h2 strong")).join("") }
+
+fn orders(tab: BrowserTab) -> List<Text> { tab.texts(css(".lines strong")) }
+
+fn warnings(tab: BrowserTab) -> List<Text> { tab.texts(css(".note b, .sheet .alert b")) }
+
+test "the days and the request follow the limit as it's typed" {
+  (limit, answer, order) = each(
+    ("20", "10", "32 bags of Sweet feed"),
+    ("21", "10", "32 bags of Sweet feed"),
+    ("15", "10", "32 bales of Hay"),
+    ("14.99", "9", "32 bales of Hay"),
+    ("0", "2", "92 bales of Hay"),
+  )
+  tab = open_with([limited_horses()])
+  tab.type("Daily limit of Horses", limit)
+  expect days(tab) == answer and orders(tab) == [order] and warnings(tab).is_empty()
+}
+
+test "with the mark off there's no limit to enter, and the plan is as it was" {
+  tab = open_with([limited_horses()])
+  expect tab.value("Daily limit of Horses") == "5"
+  tab.click("Sweet feed is limited for Horses")
+  expect days(tab) == "10" and orders(tab) == ["32 bags of Sweet feed"]
+  expect not tab.is_visible("Daily limit of Horses")
+}
+
+test "a blank or unreadable limit counts as 0, and is named above the answer and on the sheet" {
+  tab = open_with([limited_horses()])
+  limit = each("0", "", "5 or so")
+  tab.type("Daily limit of Horses", limit)
+  expect days(tab) == "2" and orders(tab) == ["92 bales of Hay"]
+  expect sheet_lines(tab) == ["Horses | Hay | 20 lb | 400 lb | 8 bales | 2 days"]
+  expect warnings(tab)
+    == List<Text>.filled(if limit == "0" { 0 } else { 2 }, "No daily limit yet: Horses.")
+}
+
+test "a blank limit isn't named if no ticked feed is limited, or there are no animals" {
+  tab = open_with([limited_horses(daily_limit: none)])
+  expect warnings(tab).size == 2
+  match each(0..3) {
+    0 => tab.click("Horses may eat Sweet feed")
+    1 => tab.click("Sweet feed is limited for Horses")
+    else => tab.type("Head count of Horses", "0")
+  }
+
+  expect warnings(tab).is_empty()
+}
+
+test "a mark outlasts an untick, and is undone, reloaded and saved like other entries" {
+  tab = open_with([limited_horses()])
+  for (control, answer) in [
+    ("Horses may eat Sweet feed", "2"),
+    ("Horses may eat Sweet feed", "3"),
+    ("Sweet feed is limited for Horses", "10"),
+    ("Undo", "3"),
+  ] {
+    tab.click(control)
+    expect days(tab) == answer
+  }
+
+  tab.reload()
+  expect days(tab) == "3"
+  tab.click("More")
+  tab.click("Save a file for the next shift")
+  other = open_tab("/", browser: "next shift")
+  other.add_file("feed.json", "application/json", tab.downloads()[0].body)
+  other.type(css("input[type=file]"), "feed.json")
+  expect days(other) == "3" and other.is_checked("Sweet feed is limited for Horses")
+}
+
+test "typing on in the limit is one step for Undo" {
+  tab = open_with([limited_horses()])
+  for limit in ["1", "15"] { tab.type("Daily limit of Horses", limit) }
+  tab.click("Undo")
+  expect tab.value("Daily limit of Horses") == "5" and tab.is_disabled("Undo")
+}
+
+test "the example has no limits, and an older file opens with none and the answer that it had" {
+  tab = open_tab("/")
+  expect tab.count(css("[aria-label*='is limited']")) == 8
+  expect tab.count(css("[aria-label*='is limited']:checked")) == 0
+  older = """
+    \{"groups":[\{"id":2,"name":"Horses","species":"horse","head":20,"daily_need":20,"may_eat":[0,1]}],
+    "feeds":[\{"id":0,"name":"Hay","package":"bale","count":20,"unit_weight":50},
+    \{"id":1,"name":"Sweet feed","package":"bag","count":60,"unit_weight":50}],
+    "unit":"lb","counted_on":"2027-03-01","target":"2027-03-14","next_id":3}
+    """
+  tab.add_file("older.json", "application/json", older.bytes)
+  tab.type(css("input[type=file]"), "older.json")
+  expect days(tab) == "10" and orders(tab) == ["32 bags of Sweet feed"]
+  expect tab.count(css("[aria-label*='is limited']:checked")) == 0
+}
+
+test "a limit can be set on a phone, and by the keyboard alone" {
+  set_time_limit(120s)
+  tab = open_with([Group { ..limited_horses(daily_limit: none), limited: [] }])
+  tab.resize(360, 740)
+  tab.press_in("Animals and feed", "enter")
+  tab.focus("Horses may eat Sweet feed")
+  for key in ["tab", "tab", "space"] { tab.press(key) }
+  expect tab.is_focused("Sweet feed is limited for Horses") and tab.is_visible("Plan: 2 days")
+  for key in ["tab", "5"] { tab.press(key) }
+  expect tab.is_focused("Daily limit of Horses") and tab.is_visible("Plan: 3 days")
+  expect not tab.overflows_horizontally(css("html"))
+}
