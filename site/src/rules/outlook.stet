@@ -136,6 +136,13 @@ pub fn Outlook.lack(self, days: Int) -> Int {
   days * @short_need() - @scarce_stock()
 }
 
+// Says, of each group, whether it runs short first though its allowance doesn't.
+pub fn Outlook.at_their_limit(self) -> List<Bool> {
+  List.filled_by(@is_short.size, group => {
+    @is_short[group] and @herd.is_divided(group) and not @short_parts[@herd.allowance_of(group)]
+  })
+}
+
 // Says, of each feed, whether a group may eat it but should leave it for those who run short first.
 pub fn Outlook.withheld_from(self, group: Size) -> List<Bool> {
   require group < @is_short.size

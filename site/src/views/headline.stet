@@ -38,12 +38,15 @@ pub view Headline(shelter: Shelter, outlook: Outlook, days: Int, children: view(
 fn reason(shelter: Shelter, outlook: Outlook, days: Int) -> Text {
   feeds = chosen_of(shelter.feeds, outlook.is_scarce).map(feed_name)
   (need, stock, unit) = (outlook.short_need(), outlook.scarce_stock(), shelter.unit)
+  at_limit = chosen_of(shelter.groups, outlook.at_their_limit()).map(group_name)
   needs = "They need {say_weight(need, unit)} a day"
-  if feeds.is_empty() {
-    return "{needs}, and no feed is marked as suitable for them."
+  sum = if feeds.is_empty() {
+    "{needs}, and no {if at_limit.is_empty() { "" } else { "unlimited " }}feed is marked as suitable for them."
+  } else {
+    "{needs}, and all that they may eat ({locale.list(feeds)}) comes to {say_weight(stock, unit)}. "
+      + "That's {say_weight(outlook.lack(days + 1), unit)} short of {say_days(days + 1)}."
   }
 
-  lack = say_weight(outlook.lack(days + 1), unit)
-  "{needs}, and all that they may eat ({locale.list(feeds)}) comes to {say_weight(stock, unit)}. "
-    + "That's {lack} short of {say_days(days + 1)}."
+  if at_limit.is_empty() { return sum }
+  "{sum} This leaves out the limited feed for {locale.list(at_limit)}, who are at their limit."
 }

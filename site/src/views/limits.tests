@@ -1,10 +1,15 @@
 // What the page shows when a group may have only so much of a feed. Unless a test says otherwise,
 // 20 horses need 400 lb a day, and there's 1,000 lb of hay and 3,000 lb of sweet feed for 14 days.
 import test_tabs { BrowserTab, css, open_tab }
-import ../helpers { counted_today, hay, limited_horses, open_on, sheet_lines, sweet_feed }
-import ../shelter/shelter { Group, Number }
+import ../helpers {
+  counted_today, goats, hay, limited_horses, open_on, sheet_fits, sheet_lines, sweet_feed,
+}
+import ../shelter/shelter { Feed, Group, Number }
 
 with test_tabs
+
+const limit_note = "Limit: 5 lb each a day, of all limited feeds"
+const at_limit = "This leaves out the limited feed for Horses, who are at their limit."
 
 fn open_with(
   groups: List<Group>,
@@ -20,6 +25,90 @@ fn days(tab: BrowserTab) -> Text { tab.texts(css(".headline h2 strong")).join(""
 fn orders(tab: BrowserTab) -> List<Text> { tab.texts(css(".lines strong")) }
 
 fn warnings(tab: BrowserTab) -> List<Text> { tab.texts(css(".note b, .sheet .alert b")) }
+
+fn why(tab: BrowserTab) -> Text { tab.texts(css(".headline .why")).join("") }
+
+test "horses at their limit have 3 days, and the sheet gives the limit, on paper too" {
+  tab = open_with([limited_horses()])
+  if each(false, true) {
+    tab.resize(700, 1000)
+    tab.set_printing(true)
+    expect sheet_fits(tab)
+  }
+
+  expect days(tab) == "3"
+  expect why(tab)
+    == "They need 300 lb a day, and all that they may eat (Hay) comes to 1,000 lb. That's 200 lb short of 4 days. {at_limit}"
+  expect tab.count(css(".withheld")) == 0
+  expect sheet_lines(tab) == [
+    "Horses | Hay | 15 lb | 300 lb | 6 bales | 3 days",
+    "Horses | Sweet feed {limit_note} | 5 lb | 100 lb | 2 bags | 3 days",
+  ]
+}
+
+test "one limit covers all of a group's limited feeds together" {
+  // With 4 bags of oats, neither feed is enough alone.
+  (bags, grain) = each<(Number, List<Text>)>(
+    (60, ["Oats {limit_note} | 5 lb | 100 lb | 2 bags"]),
+    (
+      4,
+      [
+        "Sweet feed {limit_note} | 1.67 lb | 33.33 lb | 0.67 bags",
+        "Oats {limit_note} | 3.33 lb | 66.67 lb | 1.33 bags",
+      ],
+    ),
+  )
+  oats = Feed { ..sweet_feed(bags), id: 2, name: "Oats" }
+  horses = Group { ..limited_horses(), may_eat: [0, 1, 2], limited: [1, 2] }
+  tab = open_on(counted_today([horses], [hay(20), sweet_feed(2), oats]))
+  expect sheet_lines(tab)[0] == "Horses | Hay | 15 lb | 300 lb | 6 bales | 3 days"
+  expect sheet_lines(tab)[1..] == grain.map(row => "Horses | {row} | 3 days")
+}
+
+test "the limit doesn't shrink with a part ration" {
+  grain = "Horses | Sweet feed {limit_note} | 5 lb | 100 lb | 2 bags"
+  tab = open_with([limited_horses()], bales: 4)
+  expect days(tab) == "0"
+  expect sheet_lines(tab)
+    == ["Horses | Hay | 10 lb | 200 lb | 4 bales | 75% of a day", "{grain} | 75% of a day"]
+
+  tab.click("Feed (2)")
+  tab.type("Hay on hand", "0")
+  expect sheet_lines(tab) == ["{grain} | 25% of a day"]
+
+  tab.click("Horses may eat Hay")
+  expect sheet_lines(tab) == ["{grain} | 25% of a day"]
+  expect why(tab)
+    == "They need 300 lb a day, and no unlimited feed is marked as suitable for them. {at_limit}"
+}
+
+test "the worst fed still come first" {
+  tab = open_with([limited_horses(), Group { ..goats(), head: 25 }], bales: 3)
+  expect sheet_lines(tab) == [
+    "Horses | Hay | 5 lb | 100 lb | 2 bales | 50% of a day",
+    "Horses | Sweet feed {limit_note} | 5 lb | 100 lb | 2 bags | 50% of a day",
+    "Goats | Hay | 2 lb | 50 lb | 1 bale | 50% of a day",
+  ]
+
+  tab.click("Feed (2)")
+  tab.type("Hay on hand", "0.2")
+  expect sheet_lines(tab) == [
+    "Horses | Sweet feed {limit_note} | 5 lb | 100 lb | 2 bags | 25% of a day",
+    "Goats | Hay | 0.4 lb | 10 lb | 0.2 bales | 10% of a day",
+  ]
+}
+
+test "an allowance is made up with hay, and the reason then says nothing of a limit" {
+  tab = open_with([limited_horses()], bales: 100, bags: 4)
+  expect sheet_lines(tab) == [
+    "Horses | Hay | 19.23 lb | 384.62 lb | 7.69 bales | 13 days",
+    "Horses | Sweet feed {limit_note} | 0.77 lb | 15.38 lb | 0.31 bags | 13 days",
+  ]
+  expect why(tab)
+    == "They need 400 lb a day, and all that they may eat (Hay and Sweet feed) comes to 5,200 lb. That's 400 lb short of 14 days."
+  expect tab.texts(css(".feeds small")) == ["5,000 lb", "200 lb"]
+  expect orders(tab) == ["8 bales of Hay"]
+}
 
 test "the days and the request follow the limit as it's typed" {
   (limit, answer, order) = each(

@@ -8,6 +8,8 @@
   background: var(--feed);
 }
 
+.limit { display: block; color: var(--short); font-size: 0.8125rem; font-weight: 600; }
+
 .sheet { --background: var(--paper); }
 .sheet :global(tr) { --row-background: var(--paper); }
 

@@ -20,6 +20,7 @@ data Row {
   daily: Int,
   packages: Int,
   lasts: Int,
+  limit: Int?,
 }
 
 Row is fields.Fields
@@ -53,7 +54,10 @@ pub view Sheet(forecast: Forecast) {
     <Warning why="Not counted yet" groups={forecast.shelter.uncounted_groups().map(group_name)}>
       "They have no rows, and no feed is kept for them."
     </Warning>
-    <Warning why="No daily limit yet" groups={forecast.shelter.groups_with_no_limit().map(group_name)}>
+    <Warning
+      why="No daily limit yet"
+      groups={forecast.shelter.groups_with_no_limit().map(group_name)}
+    >
       "It counts as 0, so they get none of their limited feeds."
     </Warning>
     <data_table.Table
@@ -64,7 +68,14 @@ pub view Sheet(forecast: Forecast) {
       view cell(row, field) {
         match field {
           "group" => <b>{row.group}</b>
-          "feed" => <span class="feed feed-{row.position % 8}">{row.feed}</span>
+          "feed" => {
+            <span class="feed feed-{row.position % 8}">{row.feed}</span>
+            if row.limit is some(limit) {
+              <small class="limit">
+                " Limit: {say_hundredths(limit)} {forecast.shelter.unit.name} each a day, of all limited feeds"
+              </small>
+            }
+          }
           "per_head" => "{say_amount(row.per_head, forecast.shelter.unit)}"
           "daily" => "{say_amount(row.daily, forecast.shelter.unit)}"
           "packages" => "{say_share(row.packages, row.package)}"
@@ -110,6 +121,11 @@ fn rows_of(forecast: Forecast) -> List<Row> {
         daily: portion.daily,
         packages: portion.packages,
         lasts: forecast.outlook.lasts(at),
+        limit: if group.is_limited_in(feed) {
+          some((group.daily_limit else 0).units)
+        } else {
+          none
+        },
       })
     }
   }
