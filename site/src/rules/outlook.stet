@@ -115,6 +115,13 @@ pub fn Outlook.lasts(self, group: Size) -> Int {
   @part_ration(group) else (100 * (@own_days[group] else 0))
 }
 
+// What's neither in anyone's rations of a feed, nor kept.
+pub fn Outlook.left_over(self, feed: Size) -> Weight {
+  require feed < @kept.size
+
+  @rations.left(feed) - @kept[feed]
+}
+
 // What the parts that run short first need in a day, between them.
 pub fn Outlook.short_need(self) -> Weight {
   claim result == need_of(@plan.shares.barn, @short_parts, 1)

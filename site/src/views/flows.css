@@ -26,6 +26,10 @@ small { color: var(--muted-foreground); font-size: 0.8125rem; }
 /* The stripes show where the solid part stops, which is feed that's left over. */
 .feeds .bar { border-radius: 4px 0 0 4px; background: repeating-linear-gradient(45deg, var(--feed) 0 1.5px, transparent 0 4px); }
 .feeds .bar > div { background: var(--feed); }
+.feeds .bar > .kept { background: color-mix(in srgb, var(--feed) 40%, var(--paper)); }
+
+/* What's kept and what's left over don't always fit on one line. */
+.feeds .wraps { line-height: 1.1; white-space: normal; }
 
 .withheld { display: flex; gap: 0.5rem; overflow-wrap: anywhere; }
 .withheld :global(svg) { flex: none; margin-top: 0.15em; color: var(--short); }

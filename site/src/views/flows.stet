@@ -75,19 +75,28 @@ pub view Flows(shelter: Shelter, outlook: Outlook) {
 }
 
 view FeedBar(shelter: Shelter, outlook: Outlook, bar: Bar, ...li) {
-  (stock, left) = (outlook.rations.barn.stocks[bar.at], outlook.rations.left(bar.at))
+  stock = outlook.rations.barn.stocks[bar.at]
+  (kept, left) = (outlook.kept[bar.at], outlook.left_over(bar.at))
 
   <li class="feed-{bar.at % 8}" style.top="{bar.top}px" style.height="{bar.height}px" ...>
     <div class="words">
       <b>{feed_name(shelter.feeds[bar.at])}</b>
-      <small>
+      <small class.wraps={kept > 0}>
         {say_weight(stock, shelter.unit)}
+        if kept > 0 {
+          <span class="more">", {say_weight(kept, shelter.unit)} kept"</span>
+        }
         if left > 0 {
           <span class="more">", {say_weight(left, shelter.unit)} left over"</span>
         }
       </small>
     </div>
-    <div class="bar"><div style.height="{100.0 * F64(stock - left) / F64(stock)}%"></div></div>
+    <div class="bar">
+      <div style.height="{100.0 * F64(stock - kept - left) / F64(stock)}%"></div>
+      if kept > 0 {
+        <div class="kept" style.height="{100.0 * F64(kept) / F64(stock)}%"></div>
+      }
+    </div>
   </li>
 }
 

@@ -2,7 +2,7 @@
 // 20 horses need 400 lb a day, and there's 1,000 lb of hay and 3,000 lb of sweet feed for 14 days.
 import test_tabs { BrowserTab, css, open_tab }
 import ../helpers {
-  counted_today, goats, hay, limited_horses, open_on, sheet_fits, sheet_lines, sweet_feed,
+  counted_today, goats, hay, limited_horses, open_on, ribbons, sheet_fits, sheet_lines, sweet_feed,
 }
 import ../shelter/shelter { Feed, Group, Number }
 
@@ -44,6 +44,41 @@ test "horses at their limit have 3 days, and the sheet gives the limit, on paper
     "Horses | Hay | 15 lb | 300 lb | 6 bales | 3 days",
     "Horses | Sweet feed {limit_note} | 5 lb | 100 lb | 2 bags | 3 days",
   ]
+}
+
+fn pigs() -> Group {
+  Group { id: 12, name: "Pigs", species: :pig, head: 10, daily_need: 5, may_eat: [1] }
+}
+
+test "the feed for an allowance's later days is drawn as kept, and the request keeps to the limit" {
+  tab = open_with([limited_horses()])
+  expect tab.texts(css(".feeds small")) == ["1,000 lb, 100 lb left over", "3,000 lb, 2,700 lb kept"]
+  expect ribbons(tab) == ["Hay to Horses: 900 lb", "Sweet feed to Horses: 300 lb"]
+  expect (tab.attribute(css(".kept"), "style") else "").replace(" ", "").starts_with("height:90%")
+
+  tab.click("With the request")
+  expect tab.texts(css(".groups .days")) == ["14 days"]
+  expect ribbons(tab) == ["Hay to Horses: 4,200 lb", "Sweet feed to Horses: 1,400 lb"]
+  expect tab.texts(css(".feeds small")) == ["4,200 lb", "3,000 lb, 1,600 lb kept"]
+}
+
+test "what's short of an allowance's whole day is left over, and neither figure is cut off" {
+  tab = open_with([limited_horses()], bales: 4, bags: 61)
+  tab.resize(1280, 800)
+  expect tab.texts(css(".feeds small")) == ["200 lb", "3,050 lb, 2,900 lb kept, 50 lb left over"]
+  expect not tab.overflows_horizontally(css(".feeds .feed-1 small"))
+}
+
+test "pigs share the grain with the horses' allowance, and it isn't kept from them" {
+  tab = open_with([limited_horses(), pigs()])
+  expect tab.texts(css(".runway strong")) == ["3 days", "20 days"]
+  expect ribbons(tab)[1..] == ["Sweet feed to Horses: 300 lb", "Sweet feed to Pigs: 1,000 lb"]
+  expect tab.texts(css(".feeds small"))[1] == "3,000 lb, 1,700 lb kept"
+  expect tab.count(css(".withheld")) == 0
+
+  tab.click("Pigs may eat Hay")
+  expect tab.texts(css(".withheld"))
+    == ["Keep Hay from Pigs, to save it for those who run short first."]
 }
 
 test "one limit covers all of a group's limited feeds together" {
