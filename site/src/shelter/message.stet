@@ -26,15 +26,24 @@ pub fn say_due(shelter: Shelter, days: Int) -> Text {
   "first thing {say_date(shelter.counted_on, days: days)}"
 }
 
+// Whoever finds feed for a group that's not covered has to know that more grain won't do.
+pub fn say_not_limited(shelter: Shelter, supply: Supply, group: Size) -> Text? {
+  weight = supply.uncovered_beyond_limit(group)
+  if weight == 0 { return none }
+  limited = shelter.feeds.filter(feed => shelter.groups[group].is_limited_in(feed)).map(feed_name)
+  "{say_weight(weight, shelter.unit)} can't be a limited feed, such as {locale.list(limited)}."
+}
+
 pub fn request_message(shelter: Shelter, supply: Supply) -> Text {
   through = say_date(shelter.counted_on, days: supply.target - 1)
   var lines: List<Text> = ["Feed request, to last through {through}:"]
 
-  // These groups have nothing on hand that they may eat, so they're the most urgent.
+  // There's nothing on hand for these parts, so they're the most urgent.
   for at, group in shelter.groups {
     if supply.uncovered(at) == 0 { continue }
     (weight, name) = (say_weight(supply.uncovered(at), shelter.unit), group_name(group))
-    lines.push("- {weight} of a feed that suits {name}, needed {say_due(shelter, 0)}")
+    line = "- {weight} of a feed that suits {name}, needed {say_due(shelter, 0)}"
+    lines.push(if say_not_limited(shelter, supply, at) is some(words) { "{line}. {words}" } else { line })
   }
 
   for line in supply.lines {

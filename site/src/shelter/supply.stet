@@ -124,3 +124,12 @@ pub fn Supply.uncovered(self, group: Size) -> Weight {
     0
   })
 }
+
+// How much of that can't be a limited feed.
+pub fn Supply.uncovered_beyond_limit(self, group: Size) -> Weight {
+  if @after.herd.is_divided(group) and @request.sources[group] is none {
+    @request.missing[group]
+  } else {
+    0
+  }
+}

@@ -145,6 +145,69 @@ test "an allowance is made up with hay, and the reason then says nothing of a li
   expect orders(tab) == ["8 bales of Hay"]
 }
 
+fn lacks(tab: BrowserTab) -> List<Text> { tab.texts(css(".lacks li > span")) }
+
+test "the request is for hay, even if there's none, and is due when the hay runs out" {
+  (bales, missing, order, due) = each<(Number, Text, Text, Text)>(
+    (20, "3,200", "64", "Thu, Mar 4"),
+    (0, "4,200", "84", "Mon, Mar 1"),
+  )
+  tab = open_with([limited_horses()], bales: bales)
+  expect tab.is_visible("Feeding everyone through Sun, Mar 14 takes {missing} lb more.")
+  expect tab.texts(css(".lines li > *")) == [
+    "{order} bales of Hay",
+    "{missing} lb at 50 lb each, for Horses",
+    "Needed first thing {due}",
+  ]
+  expect lacks(tab) == ["Horses: {missing} lb short"]
+}
+
+test "a limited feed that's chosen makes up only what the allowance lacks" {
+  tab = open_with([limited_horses(), pigs()], target: 30)
+  dues: List<Text> = ["Needed first thing Thu, Mar 4", "Needed first thing Sun, Mar 21"]
+  expect tab.is_visible("Feeding everyone through Tue, Mar 30 takes 9,500 lb more.")
+  expect orders(tab) == ["180 bales of Hay", "10 bags of Sweet feed"]
+  expect tab.texts(css(".due")) == dues
+
+  tab.type("Feed to ask for Horses", "Sweet feed")
+  expect orders(tab) == ["160 bales of Hay", "30 bags of Sweet feed"]
+  expect tab.texts(css(".due")) == dues
+  expect tab.is_visible("1,500 lb at 50 lb each, for Horses and Pigs")
+  expect lacks(tab) == [
+    "Horses: 9,000 lb short",
+    "Sweet feed is limited, so 8,000 lb of that is asked for in Hay.",
+    "Pigs: 500 lb short",
+  ]
+
+  tab.type("Feed to ask for Horses", "Hay")
+  expect orders(tab) == ["180 bales of Hay", "10 bags of Sweet feed"]
+}
+
+test "with no unlimited feed, the remainder is not covered, and can't be a limited feed" {
+  // With 20 bags, the allowance is 400 lb short too.
+  (bags, missing, lines) = each<(Number, Text, List<Text>)>(
+    (60, "4,200", []),
+    (
+      20,
+      "4,600",
+      ["- 8 bags of Sweet feed (400 lb at 50 lb each) for Horses, needed first thing Thu, Mar 11"],
+    ),
+  )
+  tab = open_with([Group { ..limited_horses(), may_eat: [1] }], bags: bags)
+  not_limited = "4,200 lb can't be a limited feed, such as Sweet feed."
+  expect orders(tab).size == lines.size == tab.count(css(".lacks select"))
+  expect lacks(tab) == [
+    "Horses: {missing} lb short",
+    "Not covered. {not_limited} Tick an unlimited feed for them, and give it a weight.",
+  ]
+
+  tab.click("Copy the request")
+  message = (tab.copied() else "").lines().map(line => copy line)
+  expect message[1]
+    == "- 4,200 lb of a feed that suits Horses, needed first thing Mon, Mar 1. {not_limited}"
+  expect message[2..] == lines
+}
+
 test "the days and the request follow the limit as it's typed" {
   (limit, answer, order) = each(
     ("20", "10", "32 bags of Sweet feed"),

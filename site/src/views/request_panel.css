@@ -20,6 +20,7 @@ li { margin: 0; }
 .lacks li { display: flex; flex-wrap: wrap; align-items: center; justify-content: space-between; gap: 0.25rem 1rem; min-height: 2.75rem; padding-block: 0.375rem; }
 .lacks li + li { border-top: 1px solid var(--border); }
 .lacks label.inline > select { width: 10rem; }
+.divided { flex-basis: 100%; color: var(--muted-foreground); font-size: 0.8125rem; }
 .stranded { color: var(--short); font-weight: 600; }
 
 .covered { display: flex; align-items: center; gap: 0.5rem; color: var(--enough); font-weight: 600; }

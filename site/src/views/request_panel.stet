@@ -1,15 +1,17 @@
 // What to ask for, and the choice of feed for each group that lacks some.
 import icons { Icon }
 import widgets/toasts
-import ../rules/plan { Plan }
+import ../rules/herd { Herd }
 import ../rules/request { can_supply }
-import ../shelter/message { request_message, say_due, say_groups, say_order, say_size }
+import ../shelter/message {
+  request_message, say_due, say_groups, say_not_limited, say_order, say_size,
+}
 import ../shelter/shelter { Shelter }
 import ../shelter/supply { Supply }
 import ../shelter/wording { feed_name, group_name, say_date, say_weight }
 import ../state
 
-pub view RequestPanel(shelter: Shelter, plan: Plan, supply: Supply) {
+pub view RequestPanel(shelter: Shelter, herd: Herd, supply: Supply) {
   live missing = supply.request.missing.sum()
   live through = say_date(shelter.counted_on, days: supply.target - 1)
 
@@ -47,7 +49,7 @@ pub view RequestPanel(shelter: Shelter, plan: Plan, supply: Supply) {
       <ul class="lacks">
         for at, group in shelter.groups {
           if supply.missing(at) > 0 {
-            <Lack shelter={shelter} plan={plan} supply={supply} at={at}/>
+            <Lack shelter={shelter} herd={herd} supply={supply} at={at}/>
           }
         }
       </ul>
@@ -55,13 +57,16 @@ pub view RequestPanel(shelter: Shelter, plan: Plan, supply: Supply) {
   </section>
 }
 
-view Lack(shelter: Shelter, plan: Plan, supply: Supply, at: Size) {
+view Lack(shelter: Shelter, herd: Herd, supply: Supply, at: Size) {
   live group = shelter.groups[at]
   live name = group_name(@group)
+  live allowance = herd.allowance_of(at)
 
   <li>
     <span><b>{@name}</b>": {say_weight(supply.missing(at), shelter.unit)} short"</span>
-    if supply.request.sources[at] is some(source) {
+    // An allowance may have any ticked feed, so its source is the one that was chosen.
+    if supply.request.sources[@allowance] is some(source)
+        and supply.uncovered(at) < supply.missing(at) {
       <label class="inline">
         "Feed to ask for"
         <select
@@ -70,13 +75,25 @@ view Lack(shelter: Shelter, plan: Plan, supply: Supply, at: Size) {
           on.change={state.apply(:group(@group.id, :ask_for(value)))}
         >
           for place, feed in shelter.feeds {
-            if can_supply(plan.shares.barn, supply.unit_weights, at, place) {
+            if can_supply(herd.barn, supply.unit_weights, at, place) {
               <option value={feed.id}>{feed_name(feed)}</option>
             }
           }
         </select>
       </label>
-    } else {
+      if supply.request.sources[at] is some(unlimited) and unlimited != source and supply.request.missing[at] > 0 {
+        <span class="divided">
+          "{feed_name(shelter.feeds[source])} is limited, so "
+          "{say_weight(supply.request.missing[at], shelter.unit)} of that is asked for in "
+          "{feed_name(shelter.feeds[unlimited])}."
+        </span>
+      }
+    }
+    if say_not_limited(shelter, supply, at) is some(words) {
+      <span class="stranded">
+        "Not covered. {words} Tick an unlimited feed for them, and give it a weight."
+      </span>
+    } else if supply.uncovered(at) > 0 {
       <span class="stranded">"Not covered. Tick a feed for them, and give it a weight."</span>
     }
   </li>

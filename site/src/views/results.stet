@@ -21,7 +21,7 @@ pub view Results(days: Int) {
   <Sharing/>
   <Target/>
   if state.supply is some(supply) {
-    <RequestPanel shelter={state.shelter} plan={state.outlook.plan} supply={supply}/>
+    <RequestPanel shelter={state.shelter} herd={state.outlook.herd} supply={supply}/>
   }
   <Sheet forecast={state.forecast}/>
 }
