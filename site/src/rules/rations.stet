@@ -70,6 +70,8 @@ fn sort_out(edit rations: Allotment, among: Among) {
 
   for first in 0..rations.barn.needs.size {
     for second in first + 1..rations.barn.needs.size {
+      // Most allowances are empty, and so are most shares of a plan of percents.
+      if rations.total(second) == 0 { continue }
       while next_trade(rations, first, second, among) is some((gained, given)) {
         decreases lateness(rations, first)
 
