@@ -9,13 +9,6 @@ pub spec fn feeds_everyone(barn: Barn, amounts: [List<Weight>], days: Int) -> Bo
   }
 }
 
-// Every group has at least so many hundredths of one day's need.
-pub spec fn gives_everyone(barn: Barn, amounts: [List<Weight>], percent: Int) -> Bool {
-  is_allowed(barn, amounts) and every group in 0..barn.needs.size {
-    100 * given_to(barn, amounts, group) >= percent * barn.needs[group]
-  }
-}
-
 // The days on which every group is fully fed, or none if nobody needs any feed.
 pub fn days_left(plan: Plan) -> Days? {
   spec barn = plan.shares.barn

@@ -31,6 +31,13 @@ pub spec fn feeds_within_limits(herd: Herd, amounts: [List<Weight>], days: Int) 
     and every group, need in herd.barn.needs { usable(herd, amounts, group, days) >= days * need }
 }
 
+// Every group has at least so many hundredths of one day's need, within one day's limit.
+pub spec fn gives_within_limits(herd: Herd, amounts: [List<Weight>], percent: Int) -> Bool {
+  is_allowed(herd.barn, amounts) and every group, need in herd.barn.needs {
+    100 * usable(herd, amounts, group, 1) >= percent * need
+  }
+}
+
 // The same groups, marks and limits, and at least as much of each feed.
 pub spec fn is_restocked(richer: Herd, herd: Herd) -> Bool {
   has_more_stock(richer.barn, herd.barn)
@@ -53,25 +60,26 @@ pub fn Herd.allowance(self, group: Size) -> Weight {
   if @is_divided(group) { @limits[group] } else { 0 }
 }
 
-// Each remainder has its group's position, and the allowances follow in the same order. A group
-// that isn't divided is all remainder, and may then have any of its feeds.
+// Each remainder has its group's position, and the allowances follow in the same order.
 pub spec fn is_parts_of(parts: Barn, herd: Herd) -> Bool {
+  groups = herd.limits.size
+  has_feeds_of_parts(parts, herd) and parts.bands.is_empty() and every group in 0..groups {
+    parts.needs[group] == herd.barn.needs[group] - herd.allowance(group)
+      and parts.needs[groups + group] == herd.allowance(group)
+  }
+}
+
+// A group that isn't divided is all remainder, which may then have any of its feeds.
+pub spec fn has_feeds_of_parts(parts: Barn, herd: Herd) -> Bool {
   (barn, groups) = (herd.barn, herd.limits.size)
-  parts.stocks == barn.stocks
-    and parts.bands.is_empty()
-    and parts.needs.size == 2 * groups
-    and (every group in 0..groups {
-      parts.needs[group] == barn.needs[group] - herd.allowance(group)
-        and parts.needs[groups + group] == herd.allowance(group)
-    })
-    and every group in 0..groups {
-      every feed in 0..barn.stocks.size {
-        parts.suits[groups + group][feed] == barn.suits[group][feed]
-          and parts.suits[group][feed]
-            == (barn.suits[group][feed]
-              and not (herd.is_divided(group) and herd.limited[group][feed]))
-      }
+  parts.stocks == barn.stocks and parts.needs.size == 2 * groups and every group in 0..groups {
+    every feed in 0..barn.stocks.size {
+      parts.suits[groups + group][feed] == barn.suits[group][feed]
+        and parts.suits[group][feed]
+          == (barn.suits[group][feed]
+            and not (herd.is_divided(group) and herd.limited[group][feed]))
     }
+  }
 }
 
 pub fn Herd.parts(self) -> Barn {
@@ -105,6 +113,11 @@ pub fn Herd.group_of(self, part: Size) -> Size {
 
 // Says, of each group, whether either of its parts is chosen.
 pub fn groups_with(parts: [Bool]) -> List<Bool> {
+  claim result.size == parts.size / 2
+  claim every group, is_chosen in result {
+    is_chosen == (parts[group] or parts[result.size + group])
+  }
+
   groups = parts.size / 2
   List.filled_by(groups, group => parts[group] or parts[groups + group])
 }

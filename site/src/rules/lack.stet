@@ -17,7 +17,7 @@ pub spec fn stock_for(barn: Barn, chosen: [Bool]) -> Int {
   range_list(0, barn.stocks.size).sum(feed => within_reach(barn, chosen, feed))
 }
 
-spec fn within_reach(barn: Barn, chosen: [Bool], feed: Int) -> Int {
+pub spec fn within_reach(barn: Barn, chosen: [Bool], feed: Int) -> Int {
   if 0 <= feed < barn.stocks.size and any group in 0..barn.needs.size {
     chosen.get(group) == true and barn.suits[group][feed]
   } {
@@ -78,7 +78,7 @@ pub proof fn those_that_end_lack_the_most(plan: Plan, last: Days) {
 }
 
 // How far a chosen group's share is below its need for so many days. It's negative if it has more.
-spec fn hunger(shares: Allotment, chosen: [Bool], days: Int, group: Int) -> Int {
+pub spec fn hunger(shares: Allotment, chosen: [Bool], days: Int, group: Int) -> Int {
   if chosen.get(group) == true {
     needed(shares.barn, group, days) - given_to(shares.barn, shares.amounts, group)
   } else {
@@ -86,8 +86,16 @@ spec fn hunger(shares: Allotment, chosen: [Bool], days: Int, group: Int) -> Int 
   }
 }
 
-spec fn hunger_of_all(shares: Allotment, chosen: [Bool], days: Int) -> Int {
+pub spec fn hunger_of_all(shares: Allotment, chosen: [Bool], days: Int) -> Int {
   range_list(0, shares.barn.needs.size).sum(group => hunger(shares, chosen, days, group))
+}
+
+pub proof fn what_they_lack_is_their_hunger(shares: Allotment, chosen: [Bool], days: Int) {
+  require hold_all_they_may_eat(shares, chosen)
+  claim lack_of(shares.barn, chosen, days) == hunger_of_all(shares, chosen, days)
+
+  add_up_hunger(shares, chosen, days)
+  no_more_than_their_stock(shares, chosen)
 }
 
 proof fn add_up_hunger(shares: Allotment, chosen: [Bool], days: Int) {
@@ -161,6 +169,8 @@ proof fn compare_lacks(plan: Plan, last: Days, short: [Bool], other: [Bool]) {
       hunger(shares, other, last + 1, group) == hunger(shares, short, last + 1, group)
     }
 
-    prove takes_in_rivals_on(shares, plan.days, last, other)
+    prove every days in plan.days {
+      if days is some(own) and own <= last { takes_in_rivals_on(shares, plan.days, own, other) }
+    }
   }
 }

@@ -1,10 +1,12 @@
 // All that the page shows of how a barn's stock is shared, with the brief's rules claimed of it.
 import ./allotment { Allotment }
 import ./answer { days_left, ending_by }
-import ./barn { Weight, given_to }
-import ./group_rations { group_rations, percent_of }
-import ./herd { Herd, feeds_within_limits, limited_in }
+import ./barn { Weight, given_to, needed, taken_from }
+import ./group_proofs { allowances_last, is_no_shorter }
+import ./group_rations { are_rations, group_rations, is_at_limit, outlasts_its_group, percent_of }
+import ./herd { Herd, feeds_within_limits, limited_in, usable }
 import ./lack { lack_of, lack_the_most, need_of, stock_for, those_that_end_lack_the_most }
+import ./limit_bound { no_sharing_outlasts_the_parts }
 import ./part_rations { is_in_percents, one_percent, plan_percents }
 import ./plan { Days, Plan }
 
@@ -34,26 +36,19 @@ pub type Outlook {
   claim every days in @plan.days {
     if days is some(own) { @days is some(fewest) and fewest <= own }
   }
+  claim @days == days_left(@plan)
   // A group lasts as long as the shorter of its parts, which is never its allowance alone.
   claim every group, days in @own_days {
     days == @plan.days[group]
       and @is_short[group] == @short_parts[group]
-      and (days is none) == (@herd.barn.needs[group] == 0)
-      and if @plan.days[@own_days.size + group] is some(other) {
-        days is some(own) and own <= other
-      }
+      and is_no_shorter(@herd, @plan, group)
   }
   claim every percent in @percents.days { (percent else 0) < 100 }
-  claim every group, need in @herd.barn.needs {
-    given_to(@herd.barn, @rations.amounts, group)
-      == (@own_days[group] else 0) * need
-        + (percent_of(@herd, @percents, group) else 0) * one_percent(need)
-  }
-  // No group has more limited feed than its limit for its days. A part ration is for one day.
-  claim every group, limit in @herd.limits {
-    limited_in(@herd, @rations.amounts, group) <= max(@own_days[group] else 0, 1) * limit
-  }
+  claim are_rations(@herd, @plan, @percents, @rations.amounts)
   claim @kept.size == @is_scarce.size == @herd.barn.stocks.size
+  claim every feed, kept in @kept {
+    taken_from(@herd.barn, @rations.amounts, feed) + kept <= @herd.barn.stocks[feed]
+  }
   claim every feed, is_scarce in @is_scarce {
     is_scarce == any part in 0..@short_parts.size {
       @short_parts[part] and @plan.shares.barn.suits[part][feed]
@@ -64,7 +59,6 @@ pub fn outlook_of(herd: Herd) -> Outlook {
   spec parts = result.plan.shares.barn
   claim terminates
   claim result.herd == herd
-  claim result.days == days_left(result.plan)
   claim (result.days is none) == every need in herd.barn.needs { need == 0 }
   claim if result.days is some(days) { feeds_within_limits(herd, result.rations.amounts, days) }
   claim if result.days is some(days) {
@@ -84,7 +78,14 @@ pub fn outlook_of(herd: Herd) -> Outlook {
   percents = plan_percents(herd, plan)
   (rations, kept) = group_rations(herd, plan, percents)
   groups = herd.limits.size
-  Outlook {
+  proof allowances_last(herd, plan)
+  prove every other: List<List<Weight>> {
+    if days is some(most) { not feeds_within_limits(herd, other, most + 1) }
+  } by {
+    no_sharing_outlasts_the_parts(herd, plan, other)
+  }
+
+  outlook = Outlook {
     herd,
     days,
     own_days: plan.days[..groups],
@@ -96,21 +97,75 @@ pub fn outlook_of(herd: Herd) -> Outlook {
     rations,
     kept,
   }
+
+  proof the_rations_last(outlook, days else 0)
+  outlook
+}
+
+// The rations feed everyone within the limits for the days in the answer, and for any fewer.
+pub proof fn the_rations_last(outlook: Outlook, days: Int) {
+  spec herd = outlook.herd
+
+  require 0 <= days <= (outlook.days else days)
+
+  claim feeds_within_limits(herd, outlook.rations.amounts, days)
+
+  amounts = outlook.rations.amounts
+  prove every group, need in herd.barn.needs {
+    usable(herd, amounts, group, days) >= days * need
+  } by {
+    (given, limited) = (given_to(herd.barn, amounts, group), limited_in(herd, amounts, group))
+    own = outlook.own_days[group] else days
+    prove 0 <= limited <= given
+    if need > 0 and days > 0 {
+      fewer_days_fit(given, limited, need, herd.limits[group], own, days)
+    }
+  }
+}
+
+pub proof fn fewer_days_fit(given: Int, limited: Int, need: Int, limit: Int, own: Int, days: Int) {
+  require 0 <= days <= own and need >= 0 and limit >= 0
+  require given >= own * need and limited <= min(given, own * limit)
+  claim given - max(limited - days * limit, 0) >= days * need
+
+  if limit < need { prove days * (need - limit) <= own * (need - limit) }
+}
+
+// No feed that a group may eat goes to a better fed one, unless it's limited feed that the group
+// has its limit of.
+pub proof fn the_worst_fed_come_first(outlook: Outlook, group: Size, eater: Size, feed: Size) {
+  spec herd = outlook.herd
+  spec amounts = outlook.rations.amounts
+
+  require group < herd.limits.size and eater < herd.limits.size and feed < herd.barn.stocks.size
+  require herd.barn.needs[group] > 0 and herd.barn.suits[group][feed] and amounts[eater][feed] > 0
+
+  claim lasting(outlook, eater) <= lasting(outlook, group)
+    or (herd.limited[group][feed] and is_at_limit(herd, outlook.plan, amounts, group))
+
+  (suits, allowance) = (outlook.plan.shares.barn.suits, herd.allowance_of(group))
+  prove suits[allowance][feed]
+  if suits[group][feed] or not outlasts_its_group(herd, outlook.plan, outlook.percents, group) {
+    prove lasting(outlook, eater) <= lasting(outlook, group)
+  }
 }
 
 // The percent of a day's need that a group gets, or none unless it needs feed and has no whole day.
 pub fn Outlook.part_ration(self, group: Size) -> Int? {
   require group < @own_days.size
-  claim result == percent_of(@herd, @percents, group)
   claim (result is not none) == (@own_days[group] == 0) and 0 <= (result else 0) < 100
 
   percent_of(@herd, @percents, group)
 }
 
 // How long a group's rations last, in hundredths of a day.
+spec fn lasting(outlook: Outlook, group: Size) -> Int {
+  100 * (outlook.own_days[group] else 0) + (outlook.part_ration(group) else 0)
+}
+
 pub fn Outlook.lasts(self, group: Size) -> Int {
   require group < @own_days.size
-  claim result == 100 * (@own_days[group] else 0) + (@part_ration(group) else 0)
+  claim result == lasting(self, group)
 
   @part_ration(group) else (100 * (@own_days[group] else 0))
 }
@@ -140,11 +195,23 @@ pub fn Outlook.scarce_stock(self) -> Weight {
 pub fn Outlook.lack(self, days: Int) -> Int {
   claim result == lack_of(@plan.shares.barn, @short_parts, days)
 
+  spec parts = @plan.shares.barn
+  proof sum_scaled(
+    range_list(0, parts.needs.size),
+    days,
+    part => if @short_parts.get(part) == true { needed(parts, part, 1) } else { 0 },
+    part => if @short_parts.get(part) == true { needed(parts, part, days) } else { 0 },
+  )
   days * @short_need() - @scarce_stock()
 }
 
 // Says, of each group, whether it runs short first though its allowance doesn't.
 pub fn Outlook.at_their_limit(self) -> List<Bool> {
+  claim result.size == @is_short.size
+  claim every group, is_named in result {
+    if is_named { is_at_limit(@herd, @plan, @rations.amounts, group) }
+  }
+
   List.filled_by(@is_short.size, group => {
     @is_short[group] and @herd.is_divided(group) and not @short_parts[@herd.allowance_of(group)]
   })

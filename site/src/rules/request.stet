@@ -1,7 +1,7 @@
 // What to ask for to reach a target. It only adds to each group's share, so the plan can be
 // followed while the delivery is on its way.
 import ./barn { Barn, Weight, an_amount_is_in_stock, given_to }
-import ./herd { Herd, is_restocked }
+import ./herd { Herd }
 import ./outlook { Outlook }
 import ./plan { Days, Plan }
 
@@ -210,7 +210,12 @@ pub spec fn is_delivered(
   request: Request,
   unit_weights: [Weight],
 ) -> Bool {
-  is_restocked(richer, herd) and every feed, stock in richer.barn.stocks {
-    stock == herd.barn.stocks[feed] + request.units[feed] * unit_weights[feed]
-  }
+  richer.barn.needs == herd.barn.needs
+    and richer.barn.suits == herd.barn.suits
+    and richer.limited == herd.limited
+    and richer.limits == herd.limits
+    and richer.barn.stocks.size == herd.barn.stocks.size
+    and every feed, stock in richer.barn.stocks {
+      stock == herd.barn.stocks[feed] + request.units[feed] * unit_weights[feed]
+    }
 }

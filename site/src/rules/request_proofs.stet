@@ -1,11 +1,13 @@
 // Why a request is enough and comes in time, and why none could be lighter. Nothing here is ever
 // run.
 import ./answer { days_left, ending_by, feeds_everyone }
-import ./barn { Barn, Weight, amount_at, given_to, taken_from }
-import ./bound { added_stock, given_to_all, has_more_stock, only_stock_gives_more }
+import ./barn { Barn, Weight, amount_at, given_to, needed, taken_from }
+import ./bound { added_stock, has_more_stock }
 import ./herd { Herd, feeds_within_limits, is_restocked }
 import ./lines { Line, are_lines }
-import ./outlook { Outlook }
+import ./lack { hunger, lack_of, what_they_lack_is_their_hunger }
+import ./limit_bound { parts_lack_at_most_what_is_added, whole_days_cover_the_parts }
+import ./outlook { Outlook, the_rations_last }
 import ./plan { Days, Plan }
 import ./request { Request, asked, exact_weight, is_delivered, is_request }
 
@@ -25,40 +27,65 @@ pub proof fn the_request_is_enough(
 
   claim (after.days else target) >= target
 
+  the_parts_are_restocked(outlook, after)
   topping_up_is_enough(outlook.plan, target, request, after.plan)
+}
+
+proof fn the_parts_are_restocked(before: Outlook, after: Outlook) {
+  require is_restocked(after.herd, before.herd)
+  claim has_more_stock(after.plan.shares.barn, before.plan.shares.barn)
+
+  (parts, richer, groups) =
+    (before.plan.shares.barn, after.plan.shares.barn, before.herd.limits.size)
+  prove every group in 0..groups {
+    after.herd.is_divided(group) == before.herd.is_divided(group)
+  }
+
+  prove every part in 0..2 * groups {
+    richer.needs[part] == parts.needs[part] and richer.suits[part] == parts.suits[part]
+  } by {
+    group = before.herd.group_of(part)
+    prove richer.suits[group] == parts.suits[group]
+    prove richer.suits[groups + group] == parts.suits[groups + group]
+  }
 }
 
 // The stock that has come by the first meal of a day, if each line comes on the morning it's due.
 // The day of the count is day 0.
-pub spec fn has_arrived(richer: Barn, barn: Barn, lines: [Line], day: Int) -> Bool {
-  has_more_stock(richer, barn) and every line in lines {
+pub spec fn has_arrived(richer: Herd, herd: Herd, lines: [Line], day: Int) -> Bool {
+  is_restocked(richer, herd) and every line in lines {
     if line.due <= day {
-      richer.stocks[line.feed] >= barn.stocks[line.feed] + line.weight
+      richer.barn.stocks[line.feed] >= herd.barn.stocks[line.feed] + line.weight
     }
   }
 }
 
 // Nobody goes hungry while a line is on its way: on each day through the target, what has come so
-// far is enough for all the days so far, and for that one.
+// far is enough for all the days so far, and for that one, within the limits.
 pub proof fn each_line_comes_in_time(
-  plan: Plan,
+  outlook: Outlook,
   target: Days,
   unit_weights: [Weight],
   request: Request,
   lines: [Line],
   day: Days,
-  by_then: Plan,
+  by_then: Outlook,
 ) {
+  spec plan = outlook.plan
+
   require is_request(request, plan, target, unit_weights)
     and are_lines(lines, plan, unit_weights, request)
   require every group, weight in request.missing {
     weight == 0 or request.sources[group] is not none
   }
 
-  require day < target and has_arrived(by_then.shares.barn, plan.shares.barn, lines, day)
-  claim if days_left(by_then) is some(days) { days > day }
+  require day < target and has_arrived(by_then.herd, outlook.herd, lines, day)
 
-  (barn, richer) = (plan.shares.barn, by_then.shares.barn)
+  claim if by_then.days is some(days) { days > day }
+  claim feeds_within_limits(by_then.herd, by_then.rations.amounts, day + 1)
+
+  the_parts_are_restocked(outlook, by_then)
+  (barn, richer) = (plan.shares.barn, by_then.plan.shares.barn)
   urgent = needed_by(plan, request, day)
   prove every feed in 0..barn.stocks.size {
     barn.stocks[feed] + exact_weight(urgent.missing, urgent.sources, feed) <= richer.stocks[feed]
@@ -74,7 +101,17 @@ pub proof fn each_line_comes_in_time(
     }
   }
 
-  topping_up_is_enough(plan, day + 1, urgent, by_then)
+  prove every part, weight in urgent.missing {
+    given_to(barn, plan.shares.amounts, part) + weight >= (day + 1) * barn.needs[part]
+  } by {
+    prove (day + 1) * barn.needs[part] <= target * barn.needs[part]
+    if plan.days[part] is some(own) and own > day {
+      prove (day + 1) * barn.needs[part] <= own * barn.needs[part] == needed(barn, part, own)
+    }
+  }
+
+  topping_up_is_enough(plan, day + 1, urgent, by_then.plan)
+  the_rations_last(by_then, day + 1)
 }
 
 // The part of a request that's for the groups whose own feed doesn't cover `day`.
@@ -98,7 +135,7 @@ fn needed_by(plan: Plan, request: Request, day: Days) -> Request {
 // Each group can keep its share, and take what it's missing from the new stock of its source.
 proof fn topping_up_is_enough(plan: Plan, target: Days, request: Request, after: Plan) {
   require request.missing.size == request.sources.size == plan.days.size
-  require has_more_stock(after.shares.barn, plan.shares.barn)
+  require has_more_stock(after.shares.barn, plan.shares.barn) and plan.shares.barn.bands.is_empty()
   require every group, weight in request.missing {
     given_to(plan.shares.barn, plan.shares.amounts, group) + weight
       >= target * plan.shares.barn.needs[group]
@@ -226,34 +263,31 @@ proof fn each_group_gets_its_part(
   }
 }
 
-// However else the feed were chosen and shared, no lighter delivery would reach the target.
+// However else the feed were chosen and shared within the limits, no lighter delivery would reach
+// the target.
 pub proof fn nothing_less_is_enough(
-  plan: Plan,
+  outlook: Outlook,
   target: Days,
   unit_weights: [Weight],
   request: Request,
-  richer: Barn,
+  richer: Herd,
   other: [List<Weight>],
 ) {
-  require is_request(request, plan, target, unit_weights)
-  require has_more_stock(richer, plan.shares.barn) and feeds_everyone(richer, other, target)
+  spec herd = outlook.herd
 
-  spec barn = plan.shares.barn
-  claim added_stock(richer, barn) >= request.missing.sum()
+  require is_request(request, outlook.plan, target, unit_weights)
+  require is_restocked(richer, herd) and feeds_within_limits(richer, other, target)
 
-  short = ending_by(plan, target - 1)
-  only_stock_gives_more(plan.shares, short, richer, other)
-  prove every group in 0..short.size {
-    if short[group] {
-      given_to(barn, plan.shares.amounts, group) + request.missing[group]
-        <= given_to(richer, other, group)
-    } else {
-      request.missing[group] == 0
-    }
+  claim added_stock(richer.barn, herd.barn) >= request.missing.sum()
+
+  // What's missing is just what the parts that end before the target lack between them.
+  (parts, short) = (outlook.plan.shares.barn, ending_by(outlook.plan, target - 1))
+  what_they_lack_is_their_hunger(outlook.plan.shares, short, target)
+  prove every part in 0..short.size {
+    request.missing[part] == hunger(outlook.plan.shares, short, target, part)
   }
 
-  // The short groups need all that's missing on top of their shares, and only new stock can give
-  // it.
-  prove given_to_all(barn, plan.shares.amounts, short) + request.missing.sum()
-    <= given_to_all(richer, other, short)
+  prove request.missing.sum() == lack_of(parts, short, target)
+  whole_days_cover_the_parts(herd, parts, richer, other, target)
+  parts_lack_at_most_what_is_added(herd, parts, short, target, richer.barn, other)
 }

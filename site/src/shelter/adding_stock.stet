@@ -1,11 +1,11 @@
 // The brief's "adding stock never shortens it", said of what the coordinator does.
-import ../rules/answer { days_left }
 import ../rules/more_stock { has_all_of, more_stock_never_shortens }
-import ../rules/plan { Plan }
+import ../rules/outlook { Outlook }
 import ./changes { Change, changed }
 import ./shelter { Shelter }
 
-// Raising a count or a weight, filling in a blank one, adding a feed, or ticking one.
+// Raising a count or a weight, filling in a blank one, adding a feed, ticking one, or raising a
+// limit.
 spec fn adds_stock(shelter: Shelter, change: Change) -> Bool {
   match change {
     :feed(id, :count(count)) => every feed in shelter.feeds {
@@ -14,26 +14,29 @@ spec fn adds_stock(shelter: Shelter, change: Change) -> Bool {
     :feed(id, :unit_weight(weight)) => every feed in shelter.feeds {
       if feed.id == id { (weight else 0) >= (feed.unit_weight else 0) }
     }
+    :group(id, :daily_limit(limit)) => every group in shelter.groups {
+      if group.id == id { (limit else 0) >= (group.daily_limit else 0) }
+    }
     :add_feed(_) | :group(_, :mark(_, true)) => true
     else => false
   }
 }
 
-// `before` and `after` are the plans for the shelter as it was, and as the change leaves it.
+// `before` and `after` are the outlooks for the shelter as it was, and as the change leaves it.
 pub proof fn adding_stock_never_shortens(
   shelter: Shelter,
   change: Change,
-  before: Plan,
-  after: Plan,
+  before: Outlook,
+  after: Outlook,
 ) {
-  require adds_stock(shelter, change) and before.shares.barn == shelter.barn()
+  require adds_stock(shelter, change) and before.herd == shelter.herd()
   require changed(shelter, change) returns _
-  require after.shares.barn == changed(shelter, change).barn()
-  claim (days_left(after) is none) == (days_left(before) is none)
-  claim (days_left(after) else 0) >= (days_left(before) else 0)
+  require after.herd == changed(shelter, change).herd()
+  claim (after.days is none) == (before.days is none)
+  claim (after.days else 0) >= (before.days else 0)
 
   no_row_loses(shelter, change)
-  barn_loses_nothing(shelter, changed(shelter, change))
+  herd_loses_nothing(shelter, changed(shelter, change))
   more_stock_never_shortens(before, after)
 }
 
@@ -42,6 +45,8 @@ spec fn keeps_every_row(after: Shelter, before: Shelter) -> Bool {
     and after.feeds.size >= before.feeds.size
     and (every at, group in before.groups {
       after.groups[at].need() == group.need()
+        and after.groups[at].limit() >= group.limit()
+        and after.groups[at].limited == group.limited
         and every id in group.may_eat { after.groups[at].may_eat.has(id) }
     })
     and every at, feed in before.feeds {
@@ -54,7 +59,7 @@ proof fn no_row_loses(shelter: Shelter, change: Change) {
   claim if changed(shelter, change) returns edited { keeps_every_row(edited, shelter) }
 }
 
-proof fn barn_loses_nothing(before: Shelter, after: Shelter) {
+proof fn herd_loses_nothing(before: Shelter, after: Shelter) {
   require keeps_every_row(after, before)
-  claim has_all_of(after.barn(), before.barn())
+  claim has_all_of(after.herd(), before.herd())
 }

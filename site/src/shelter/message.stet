@@ -43,7 +43,9 @@ pub fn request_message(shelter: Shelter, supply: Supply) -> Text {
     if supply.uncovered(at) == 0 { continue }
     (weight, name) = (say_weight(supply.uncovered(at), shelter.unit), group_name(group))
     line = "- {weight} of a feed that suits {name}, needed {say_due(shelter, 0)}"
-    lines.push(if say_not_limited(shelter, supply, at) is some(words) { "{line}. {words}" } else { line })
+    lines.push(
+      if say_not_limited(shelter, supply, at) is some(words) { "{line}. {words}" } else { line }
+    )
   }
 
   for line in supply.lines {

@@ -2,10 +2,11 @@
 import ../rules/barn { Weight }
 import ../rules/lines { Line, are_lines, lines_of }
 import ../rules/outlook { Outlook, outlook_of }
+import ../rules/part_rations { one_percent }
 import ../rules/plan { Days }
 import ../rules/request { Request, delivered, is_delivered, is_request, is_source, request_for }
 import ../rules/request_proofs { the_request_is_enough }
-import ./forecast { Forecast }
+import ./forecast { Forecast, is_within_limits }
 import ./shelter { Shelter }
 
 pub const max_target_days = 366
@@ -41,6 +42,7 @@ pub fn supply_for(forecast: Forecast, target: Days) -> Supply {
   claim is_request(result.request, plan, target, result.unit_weights)
   claim are_lines(result.lines, plan, result.unit_weights, result.request)
   claim is_delivered(result.after.herd, herd, result.request, result.unit_weights)
+  claim is_within_limits(result.after, forecast.shelter)
   claim if every group, weight in result.request.missing {
     weight == 0 or result.request.sources[group] is not none
   } {
@@ -88,6 +90,7 @@ pub fn supply_for(forecast: Forecast, target: Days) -> Supply {
   preferred = shelter.groups.map(group => position_of(shelter, group.ask_for))
   request = request_for(outlook, target, unit_weights, preferred)
   after = outlook_of(delivered(outlook.herd, request, unit_weights))
+  prove every need in after.herd.barn.needs { need == 100 * one_percent(need) }
   prove if every group, weight in request.missing {
     weight == 0 or request.sources[group] is not none
   } {

@@ -81,7 +81,9 @@ view Lack(shelter: Shelter, herd: Herd, supply: Supply, at: Size) {
           }
         </select>
       </label>
-      if supply.request.sources[at] is some(unlimited) and unlimited != source and supply.request.missing[at] > 0 {
+      if supply.request.sources[at] is some(unlimited)
+          and unlimited != source
+          and supply.request.missing[at] > 0 {
         <span class="divided">
           "{feed_name(shelter.feeds[source])} is limited, so "
           "{say_weight(supply.request.missing[at], shelter.unit)} of that is asked for in "
