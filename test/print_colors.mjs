@@ -23,8 +23,19 @@ const plans = [
     shows: ["This is an example", "days of feed", "178 bales of Grass hay", "666.67 lb"],
   },
   {
+    name: "a plan with a blank limit",
+    steps: [["[aria-label='Goat pellets is limited for Goats']"]],
+    shows: ["No daily limit yet"],
+  },
+  {
+    name: "a plan with a limit",
+    steps: [["[aria-label='Daily limit of Goats']", "0.5"]],
+    shows: ["Limit: 0.5 lb each a day", "lb kept", "who are at their limit"],
+  },
+  {
     name: "a plan with nothing to request",
     steps: [
+      ["[aria-label='Goat pellets is limited for Goats']"],
       ["[aria-label='Head count of Horses']", "1"],
       ["[aria-label='Head count of Senior horses']", "1"],
     ],

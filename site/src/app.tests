@@ -78,6 +78,22 @@ test "every row of the fullest sheet is printed, though each has a part ration" 
   expect sheet_fits(tab)
 }
 
+test "the fullest sheet is printed with a limit on every limited row" {
+  set_time_limit(120s)
+  var shelter = fullest(100_000, 100_000, 100_000, 100_000)
+  for edit group in shelter.groups {
+    group.limited = group.may_eat[1..]
+    group.daily_limit = 99_999.99
+  }
+
+  tab = open_on(shelter)
+  tab.resize(700, 1000)
+  tab.set_printing(true)
+  lines = sheet_lines(tab)
+  expect lines.size == tab.count(css(".flows path")) >= max_rows and sheet_fits(tab)
+  expect lines.all(line => line.contains("Limit: 99,999.99 lb") != line.contains("| Feed 0 |"))
+}
+
 // Undo doesn't outlast a reload. This tries each thing in the toolbar, whatever is added to it.
 test "nothing in the toolbar loses what was entered without a yes" {
   tab = open_tab("/")

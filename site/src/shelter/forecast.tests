@@ -19,6 +19,7 @@ fn number(edit rng: random.Rng) -> Number { Number(Hundredths.units(up_to(edit r
 test "a full shelter with numbers of every size is planned without overflow" {
   set_time_limit(120s)
   marks_in_100 = each(3, 10, 50, 100)
+  has_limits = each(false, true)
   var rng = random.new(each(0..25))
   day = Date { year: 2027, month: 8, day: 2 }
   feeds = List.filled_by(max_rows, id => Feed {
@@ -29,7 +30,7 @@ test "a full shelter with numbers of every size is planned without overflow" {
     unit_weight: number(edit rng),
   })
 
-  groups = List.filled_by(max_rows, at => Group {
+  var groups = List.filled_by(max_rows, at => Group {
     id: max_rows + at,
     name: "",
     species: :other,
@@ -39,6 +40,14 @@ test "a full shelter with numbers of every size is planned without overflow" {
       .filter(feed => feed.id == at or rng.below(100) < marks_in_100)
       .map(feed => feed.id),
   })
+
+  // A group's own feed stays unlimited, so that every group is covered.
+  if has_limits {
+    for edit group in groups {
+      group.limited = group.may_eat.filter(id => id != group.id - max_rows and rng.below(2) == 0)
+      group.daily_limit = number(edit rng)
+    }
+  }
 
   forecast =
     Forecast(Shelter { groups, feeds, counted_on: day, target: day, next_id: 2 * max_rows })

@@ -5,8 +5,10 @@ import test_tabs { BrowserTab, css }
 import time { Date }
 import ../helpers { open_on }
 import ../rules/barn { Barn, Weight }
+import ../rules/herd { Herd }
 import ../rules/model {
-  days_of_each, first_short, percent_of_each, positions, shortfall, stock_for,
+  can_feed, days_of_each, first_short, parts_of, percent_of_each, percents_within_limits, positions,
+  shorter_parts, shortfall, stock_for,
 }
 import ../shelter/shelter { Feed, Group, HeadCount, Hundredths, Number, Package, Shelter }
 
@@ -227,4 +229,97 @@ test "the copied request is what's shown, and feeds everyone on each day as its 
 
   // Rounding adds less than one bale or bag to each line.
   expect orders.sum(order => figures(order)[1] - figures(order)[2]) < missing
+}
+
+// Every other one of the same shelters, with marks on some feeds, ticked or not. Most limits are
+// below the need, and some are blank.
+fn limited_shelter(half_seed: Int) -> Shelter {
+  var shelter = random_shelter(2 * half_seed), rng = random.new(half_seed)
+  ids = shelter.feeds.map(feed => feed.id)
+  for edit group in shelter.groups {
+    group.limited = ids.filter(_ => rng.below(5) < 2)
+    most = (group.daily_need else 0).units * 5 / 4
+    group.daily_limit = if rng.below(8) == 0 { none } else { number(rng.below(most + 1)) }
+  }
+
+  shelter
+}
+
+fn limited_model_of(shelter: Shelter) -> Herd {
+  Herd {
+    barn: model_of(shelter),
+    limited: shelter.groups.map(group => shelter.feeds.map(feed => group.limited.has(feed.id))),
+    limits: shelter.groups.map(it => Weight((it.head else 0) * (it.daily_limit else 0).units)),
+  }
+}
+
+test "with limits, the answer and its reason are the model's, and the sheet keeps to them" {
+  set_time_limit(120s)
+  shelter = limited_shelter(each(0..shelter_count / 2))
+  (herd, tab) = (limited_model_of(shelter), open_on(shelter))
+  (parts, groups) = (parts_of(herd), positions(group_names.size))
+  days = figures(tab.texts(css(".headline h2"))[0])[0] / 100
+  expect can_feed(herd, herd.barn.needs.map(need => need * days), days)
+  expect not can_feed(herd, herd.barn.needs.map(need => need * (days + 1)), days + 1)
+
+  (short, why) = (first_short(parts, days), tab.texts(css(".headline .why"))[0])
+  (need, stock) = (short.sum(part => parts.needs[part]), stock_for(parts, short))
+  scarce = positions(feed_names.size).filter(feed => short.any(part => parts.suits[part][feed]))
+  expect named_in(tab.texts(css(".headline .first"))[0], group_names)
+    == groups.filter(at => short.has(at))
+  expect named_in(why, feed_names) == scarce and figures(why)[0] == need
+  expect scarce.is_empty() or figures(why)[1..3] == [stock, (days + 1) * need - stock]
+  expect named_in(why, group_names) == groups.filter(at => {
+    short.has(at) and parts.suits[at] != herd.barn.suits[at] and not short.has(groups.size + at)
+  })
+
+  expect named_in(tab.texts(css(".withheld")).join(" "), feed_names).all(feed => scarce.has(feed))
+
+  (rows, percents) = (sheet_rows(tab), percents_within_limits(herd))
+  for at, lasts in shorter_parts(days_of_each(parts)) {
+    (own, percent) = (rows.filter(row => row.group == at), percents[at] else 100)
+    expect own.is_empty() == (lasts is none or percent == 0)
+    expect own.all(row => row.days == max(lasts else 0, 1) and row.percent == percent)
+    expect (100 * own.sum(row => row.daily) - percent * herd.barn.needs[at]).abs() <= 50 * own.size
+    limited = own.filter(row => herd.limited[at][row.feed])
+    expect limited.sum(row => 2 * row.per_head - 1)
+      <= 2 * (shelter.groups[at].daily_limit else 0).units
+  }
+
+  expect tab.texts(css(".sheet .limit")).map(note => figures(note)[0])
+    == rows
+      .filter(row => herd.limited[row.group][row.feed])
+      .map(row => (shelter.groups[row.group].daily_limit else 0).units)
+}
+
+test "with limits, the copied request feeds everyone within them on each day as its lines come" {
+  set_time_limit(120s)
+  shelter = limited_shelter(each(0..shelter_count / 2))
+  (tab, target) = (open_on(shelter), Int(shelter.target.day))
+  var herd = limited_model_of(shelter), wants = herd.barn.needs.map(need => Int(need))
+  parts = parts_of(herd)
+  missing = shortfall(parts, parts.needs.map(need => need * target))
+  expect tab.count(css(".covered")) == Int(missing == 0)
+  if missing == 0 { return }
+
+  expect figures(tab.texts(css(".request hgroup p"))[0]) == [100 * target, missing]
+  tab.click("Copy the request")
+  message = (tab.copied() else "").lines()
+
+  // What's not covered is left out of what the groups want.
+  for line in message.filter(it => it.contains("a feed that suits")) {
+    group = named_in(line, group_names)[0]
+    wants[group] -= figures(line)[0] / target
+    expect line.contains("can't be a limited feed")
+      == (parts.suits[group] != herd.barn.suits[group])
+  }
+
+  for date in 1..=target {
+    for order in message.filter(line => line.contains(" each) for ")) {
+      [_, weight, _, due] = figures(order) else panic("a line has four figures")
+      if due == 100 * date { herd.barn.stocks[named_in(order, feed_names)[0]] += weight }
+    }
+
+    expect can_feed(herd, wants.map(want => want * date), date)
+  }
 }
