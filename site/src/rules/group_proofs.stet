@@ -1,14 +1,14 @@
 // Why what's true of the parts' rations is true of the groups'. Nothing here is ever run.
 import ./allotment { Allotment }
-import ./barn { Weight, amount_at, given_to, is_allowed, needed, sliced, taken_from }
+import ./barn { Weight, amount_at, given_to, is_allowed, needed, taken_from }
 import ./group_rations {
   eaten_in, has_its_days, is_at_limit, is_exact, is_joined, keeps_to_its_limit, later_days,
   outlasts_its_group, percent_of, puts_the_worst_fed_first,
 }
 import ./herd { Herd, is_parts_of, limited_at, limited_in }
 import ./limit_bound { halves_add_up }
-import ./part_rations { band_of, is_in_percents, one_percent }
-import ./plan { Days, Plan, ends_none_early, takes_in_rivals_on }
+import ./part_rations { is_in_percents, one_percent }
+import ./plan { Days, Plan, takes_in_rivals_on }
 import ./rations { puts_the_short_first }
 
 // An allowance may eat all that its remainder may, so it never ends first.
@@ -40,12 +40,6 @@ pub proof fn a_part_has_what_it_eats(herd: Herd, plan: Plan, percents: Plan, par
       + needed(percents.shares.barn, part, percents.days[part] else 0)
 
   allowances_last(herd, plan)
-  group = herd.group_of(part)
-  step = one_percent(herd.barn.needs[group])
-  prove is_no_shorter(herd, plan, group)
-  if percent_of(herd, percents, group) is some(percent) and percents.days[part] is some(own) {
-    prove percent * step <= own * step
-  }
 }
 
 pub proof fn joined_parts_are_allowed(herd: Herd, parts: Allotment, amounts: [List<Weight>]) {
@@ -95,8 +89,6 @@ pub proof fn a_group_has_its_days(
   allowance = herd.allowance_of(group)
   prove given_to(herd.barn, amounts, group)
     == given_to(parts.barn, parts.amounts, group) + given_to(parts.barn, parts.amounts, allowance)
-  prove given_to(herd.barn, amounts, group)
-    == eaten_in(herd, plan, percents, group) + eaten_in(herd, plan, percents, allowance)
   prove (percent_of(herd, percents, group) is not none) == (plan.days[group] == 0)
 }
 
@@ -150,16 +142,13 @@ pub proof fn a_group_reaches_its_limit(
   prove is_no_shorter(herd, plan, group)
   prove every feed in 0..herd.barn.stocks.size {
     limited_at(herd, amounts, group, feed) == amount_at(parts.amounts, allowance, feed)
-  } by {
-    prove amount_at(parts.amounts, allowance, feed)
-      <= given_to(parts.barn, parts.amounts, allowance)
-    prove if parts.barn.suits[group][feed] { parts.amounts[allowance][feed] == 0 }
   }
 
   prove limited_in(herd, amounts, group) == eaten_in(herd, plan, percents, allowance)
   if percents.days[group] is some(percent) {
     those_that_end_want_more(percents, group, percent)
-    prove percent_of(herd, percents, group) == percent
+
+    // The remainder has a share of the next percent, so that percent is beyond the limit.
     prove (percent + 1) * one_percent(herd.barn.needs[group]) > herd.limits[group]
   }
 }
@@ -177,7 +166,6 @@ proof fn those_that_end_want_more(plan: Plan, group: Size, last: Days) {
 
     others = List.filled_by(plan.days.size, other => other != group)
     prove takes_in_rivals_on(shares, plan.days, last, others)
-    unfold ends_none_early(shares, plan.days)
   }
 }
 

@@ -94,6 +94,7 @@ pub proof fn what_they_lack_is_their_hunger(shares: Allotment, chosen: [Bool], d
   require hold_all_they_may_eat(shares, chosen)
   claim lack_of(shares.barn, chosen, days) == hunger_of_all(shares, chosen, days)
 
+  // Their hunger is their need less what they hold, and what they hold is all of their stock.
   add_up_hunger(shares, chosen, days)
   no_more_than_their_stock(shares, chosen)
 }

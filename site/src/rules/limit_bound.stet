@@ -5,7 +5,6 @@ import ./barn { Barn, Weight, amount_at, given_to, is_allowed, needed, taken_fro
 import ./bound { added_stock, has_more_stock }
 import ./herd {
   Herd, feeds_within_limits, has_feeds_of_parts, is_parts_of, is_restocked, limited_at, limited_in,
-  usable,
 }
 import ./lack { lack_of, need_of, stock_for, those_that_end_lack_the_most, within_reach }
 import ./plan { Plan }
@@ -112,18 +111,11 @@ proof fn a_group_draws_its_need(
     prove every feed in 0..parts.stocks.size {
       drawn(parts, chosen, other, group, feed) == amount_at(other, group, feed)
     }
-
-    prove drawn_by(parts, chosen, other, group) == given_to(herd.barn, other, group)
   } else if chosen[group] {
     prove every feed in 0..parts.stocks.size {
       drawn(parts, chosen, other, group, feed) + limited_at(herd, other, group, feed)
         >= amount_at(other, group, feed)
     }
-
-    prove drawn_by(parts, chosen, other, group) + limited_in(herd, other, group)
-      >= given_to(herd.barn, other, group)
-  } else {
-    prove drawn_by(parts, chosen, other, group) >= 0
   }
 }
 
@@ -133,14 +125,6 @@ pub proof fn halves_add_up(count: Int, term: fn(Int) -> Int) {
     == range_list(0, count).sum(at => term(at) + term(count + at))
 
   sum_join(range_list(0, count), range_list(count, 2 * count), term)
-  sums_shift(count, count, term)
-}
-
-proof fn sums_shift(from: Int, count: Int, term: fn(Int) -> Int) {
-  require count >= 0
-  claim range_list(from, from + count).sum(term) == range_list(0, count).sum(at => term(from + at))
-
-  if count > 0 { sums_shift(from, count - 1, term) }
 }
 
 // So whole days within the limits are whole days for the parts.
@@ -158,11 +142,7 @@ pub proof fn whole_days_cover_the_parts(
   prove every group in 0..herd.limits.size {
     covers_its_parts(herd, parts, other, group, days)
   } by {
-    prove given_to(richer.barn, other, group) == given_to(herd.barn, other, group)
     prove limited_in(richer, other, group) == limited_in(herd, other, group)
-    prove usable(herd, other, group, days) >= days * herd.barn.needs[group]
-    prove needed(parts, group, days) == days * herd.barn.needs[group] - days * herd.allowance(group)
-    prove needed(parts, herd.limits.size + group, days) == days * herd.allowance(group)
   }
 }
 

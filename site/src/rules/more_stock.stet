@@ -1,5 +1,5 @@
 // Why adding stock or raising a limit never shortens the answer. Nothing here is ever run.
-import ./barn { Barn, Weight, amount_at, given_to, taken_from }
+import ./barn { Barn, Weight, amount_at, given_to }
 import ./herd { Herd, feeds_within_limits, limited_at, limited_in, usable }
 import ./limit_bound { no_sharing_outlasts_the_parts }
 import ./outlook { Outlook, the_rations_last }
@@ -28,7 +28,6 @@ pub proof fn more_stock_never_shortens(before: Outlook, after: Outlook) {
   claim (after.days else 0) >= (before.days else 0)
 
   prove (before.days is none) == every need in before.herd.barn.needs { need == 0 }
-  prove (after.days is none) == every need in after.herd.barn.needs { need == 0 }
 
   if before.days is some(days) and after.days is some(new_days) and new_days < days {
     the_rations_last(before, new_days + 1)
@@ -59,10 +58,6 @@ proof fn they_still_feed_everyone(
     prove given_to(richer.barn, amounts, group) == given_to(herd.barn, rations, group)
     prove limited_in(richer, amounts, group) == limited_in(herd, rations, group)
     prove days * richer.limits[group] >= days * herd.limits[group]
-  }
-
-  prove every feed in 0..all_feeds {
-    taken_from(richer.barn, amounts, feed) == taken_from(herd.barn, rations, feed)
   }
 }
 

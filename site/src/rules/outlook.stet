@@ -7,7 +7,7 @@ import ./group_rations { are_rations, group_rations, is_at_limit, outlasts_its_g
 import ./herd { Herd, feeds_within_limits, limited_in, usable }
 import ./lack { lack_of, lack_the_most, need_of, stock_for, those_that_end_lack_the_most }
 import ./limit_bound { no_sharing_outlasts_the_parts }
-import ./part_rations { is_in_percents, one_percent, plan_percents }
+import ./part_rations { is_in_percents, plan_percents }
 import ./plan { Days, Plan }
 
 pub type Outlook {
@@ -127,8 +127,6 @@ pub proof fn fewer_days_fit(given: Int, limited: Int, need: Int, limit: Int, own
   require 0 <= days <= own and need >= 0 and limit >= 0
   require given >= own * need and limited <= min(given, own * limit)
   claim given - max(limited - days * limit, 0) >= days * need
-
-  if limit < need { prove days * (need - limit) <= own * (need - limit) }
 }
 
 // No feed that a group may eat goes to a better fed one, unless it's limited feed that the group

@@ -66,7 +66,6 @@ proof fn no_part_is_a_whole_day(herd: Herd, plan: Plan, percents: Plan) {
   those_that_end_lack_the_most(plan, 0)
   those_that_end_lack_the_most(percents, 99)
   prove stock_for(small, short) == stock_for(barn, short)
-  prove stock_for(small, under) == stock_for(barn, under)
   prove need_of(barn, short, 1) - need_of(barn, under, 1)
     <= need_of(small, short, 100) - need_of(small, under, 100)
   prove lack_of(small, short, 100) <= lack_of(small, under, 100)

@@ -37,7 +37,6 @@ pub fn Forecast.new(shelter: Shelter) -> Forecast {
   }
 
   outlook = outlook_of(shelter.herd())
-  prove every need in outlook.herd.barn.needs { need == 100 * one_percent(need) }
   prove every percent in 0..=100 {
     every other: List<List<Weight>> {
       if gives_within_limits(outlook.herd, other, percent) {
@@ -95,7 +94,6 @@ proof fn the_rations_give_the_lowest(outlook: Outlook, percent: Int) {
     100 * usable(herd, amounts, group, 1) >= percent * need
   } by {
     (given, limited) = (given_to(herd.barn, amounts, group), limited_in(herd, amounts, group))
-    prove 0 <= limited <= given
     if outlook.part_ration(group) is some(own) {
       prove usable(herd, amounts, group, 1) == own * one_percent(need)
       prove percent * need <= own * need <= own * (100 * one_percent(need))
