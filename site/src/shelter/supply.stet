@@ -121,11 +121,16 @@ pub fn Supply.missing(self, group: Size) -> Weight {
 
 // How much of that no feed can be asked for.
 pub fn Supply.uncovered(self, group: Size) -> Weight {
-  [group, @after.herd.allowance_of(group)].sum(part => if @request.sources[part] is none {
-    @request.missing[part]
-  } else {
-    0
-  })
+  require @request.missing.size == @request.sources.size == 2 * @after.herd.limits.size
+  require group < @after.herd.limits.size
+  spec other = @after.herd.limits.size + group
+  claim (result > 0) == any part in [group, other] {
+    @request.missing[part] > 0 and @request.sources[part] is none
+  }
+
+  allowance = @after.herd.allowance_of(group)
+  (if @request.sources[group] is none { @request.missing[group] } else { 0 })
+    + (if @request.sources[allowance] is none { @request.missing[allowance] } else { 0 })
 }
 
 // How much of that can't be a limited feed.
