@@ -79,9 +79,10 @@ These must always hold:
   day, so what's short of one more percent is left over and doesn't go to a better fed group. A
   group at 0% has no rows, and is still named. Part rations change no days, and no request.
 - **The sheet rounds to the nearest hundredth,** for part rations too. So its figures can come to a
-  little more than the stock, though the rations never do, and it says to go by "Whole group".
+  little more than the stock or a limit, though the rations never do, and it says to go by "Whole
+  group".
 - **A request is for more of what each group eats most** in its whole days, unless another suitable
-  feed is chosen. A tie, as when it has no whole day, goes to the one with the most in stock. It
+  feed is chosen, or that one is limited. A tie, as when it has no whole day, goes to the one with the most in stock. It
   takes account of what's left over, and each line is rounded up to whole bales or bags. In the
   copied text, a group with no feed to ask for comes first, and is due on the day of the count.
 - **A row with a blank or unreadable number counts for nothing,** and is named above the answer.
@@ -92,41 +93,45 @@ These must always hold:
 - **The printed plan is dark on white,** in light or dark mode, and has the answer, the warnings,
   the request and every row of the sheet.
 - **The most it takes** is 40 groups, 40 feeds, numbers up to 100,000 with two decimals, and a request
-  for 366 days. With 40 of each, an edit took 0.1 to 0.4 seconds to show in Chromium.
+  for 366 days. With 40 of each, an edit took about a tenth of a second to show in Chromium, with
+  limits or without.
 
 ## The rules that it keeps
 
 These are **proved** for any entries, of every calculation that gives a result. None depends on
-checking an answer afterward. The files are in site/src.
+checking an answer afterward. The files are in site/src. A "part" is a group's allowance or its
+remainder. A group that isn't divided is all remainder, and its feeds all count as unlimited.
 
 | The answer | Where |
 |-|-|
 | No group is allotted a feed that isn't ticked for it, and the allotments of a feed never exceed its stock. | `Allotment`, in rules/allotment.stet |
-| Every group is fully fed for the days in the answer, and no sharing at all could feed them all for one more. | `outlook_of`, in rules/outlook.stet |
-| Raising a count or a weight of feed, filling in a blank one, adding a feed or ticking one never shortens the answer. | `adding_stock_never_shortens`, in shelter/adding_stock.stet |
-| The groups that are named first can't all be fed for another day. No set of groups lacks more for that day, and none of them could be left out without the lack being smaller. Only one set is like that. | `outlook_of` |
-| The same holds of the groups that have run short by any later day, which settles each group's own days. | `those_that_end_lack_the_most`, in rules/lack.stet |
-| The headline's reason has just the feeds that the named groups may eat, and their true need, stock and lack. | `Outlook` and its methods |
-| Each group's rations add up to exactly its own days of need, or to its part ration, and have no feed that a group which runs short sooner may eat. | `Outlook` |
-| "Keep … from …" has just the feeds in stock that a group which lasts longer shares with the named groups. It has none of them in its rations, and still outlasts the answer. | `Outlook.withheld_from` |
+| No group is allotted more of its limited feeds than its limit for each of its days, or for the one day of a part ration. That holds with the request too. | `Forecast`, in shelter/forecast.stet, and `supply_for` |
+| Every group is fully fed within its limit for the days in the answer, and no sharing within the limits could feed them all for one more. | `outlook_of`, in rules/outlook.stet |
+| Raising a count or a weight of feed, filling in a blank one, adding a feed, ticking one or raising a limit never shortens the answer. | `adding_stock_never_shortens`, in shelter/adding_stock.stet |
+| The groups that are named first are those with a part that runs short first. Those parts can't all be fed for another day. No set of parts lacks more for that day, and none of them could be left out without the lack being smaller. Only one set is like that. | `outlook_of` |
+| The same holds of the parts that have run short by any later day, which settles each part's days. A group lasts as long as its shorter part. | `those_that_end_lack_the_most`, in rules/lack.stet, and `Outlook` |
+| The headline's reason has just the feeds that the first parts to run short may eat, and their true need, stock and lack. A group that it says is at its limit has all of it, or too much for one more percent. | `Outlook` and its methods |
+| Each group's rations add up to exactly its own days of need, or to its part ration. With what's kept, they never exceed the stock. | `Outlook` |
+| No feed that a group may eat goes to one that lasts longer, unless it's a limited feed and the group is at its limit. | `the_worst_fed_come_first`, in rules/outlook.stet |
+| "Keep … from …" has just those of the reason's feeds that are in stock, and that a group which lasts longer may eat. It has none of them in its rations, and still outlasts the answer. | `Outlook.withheld_from` |
 
 | Part rations | Where |
 |-|-|
 | Just the groups that need feed and have no whole day get one, and it's from 0% to 99%. | `Outlook` and its `part_ration` |
 | It has only feeds that are ticked for its group, and all rations together never exceed the stock. | `Allotment`, which holds them all |
-| Whatever percent of a day some sharing could give to every group, the rations do. So none could give everyone one percent more than the lowest part ration. | `Forecast.new`, in shelter/forecast.stet |
-| No feed that a group on a part ration may eat goes to a group with a higher percent, or with a whole day. | `Outlook` |
-| Each percent is settled by the rule that settles days, counting in hundredths of a day. | `plan_percents`, in rules/part_rations.stet, and `those_that_end_lack_the_most` |
+| Whatever percent of a day some sharing within the limits could give to every group, the rations do. So none could give everyone one percent more than the lowest part ration. | `Forecast.new` |
+| No feed that a group on a part ration may eat goes to a group with a higher percent, or with a whole day, unless it's a limited feed and one more percent would pass the limit. | `the_worst_fed_come_first` |
+| Each part's percent is settled by the rule that settles days, counting in hundredths of a day, with the allowance eaten first. A group has the lower of its two. | `plan_percents`, in rules/part_rations.stet, and `those_that_end_lack_the_most` |
 
 | The request | Where |
 |-|-|
 | It's for the days through the target date, at the shelter's own bale and bag weights. | `target_days` and `supply_for`, in shelter/supply.stet |
-| It's only for feeds that are ticked for their groups, and is for the coordinator's choice if that's ticked and has a weight. | `supply_for` |
-| Otherwise it's for the feed that the group has most of in its rations, if it has a whole day. It's never for one that's out of stock while another that's ticked is on hand. | `supply_for` |
-| Its lines have every feed that's asked for, once and in full, with the most urgent first. Each is due on the morning that the first of its groups runs short. | `lines_of`, in rules/lines.stet |
-| A group that lacks feed is on a line, unless none of its feeds has a weight. Then it's marked as not covered. | The same, and `supply_for` |
-| If every group is covered and each line comes on the morning that it's due, there's enough on every day through the target. | `each_line_comes_in_time`, in rules/request_proofs.stet |
-| No lighter delivery could reach the target than the weight that's said to be missing. Rounding then adds less than one bale or bag of each feed. | `nothing_less_is_enough`, in the same file, and `request_for` |
+| It's only for feeds that are ticked for their groups, and is for the coordinator's choice if that's ticked and has a weight. A remainder is never asked a limited feed. | `supply_for` |
+| Otherwise it's for the unlimited feed that the group has most of in its rations, if it has a whole day, and never for one that's out of stock while another is on hand. Only if no unlimited feed has a weight is an allowance asked a limited one, by the same rule. | `supply_for` |
+| Its lines have every feed that's asked for, once and in full, with the most urgent first. Each is due on the morning that the first of its parts runs short. | `lines_of`, in rules/lines.stet |
+| A part that lacks feed is on a line, unless none of its feeds has a weight. Then its group is marked as not covered. | The same, `supply_for` and `Supply.uncovered` |
+| If every group is covered and each line comes on the morning that it's due, there's enough within the limits on every day through the target. | `each_line_comes_in_time`, in rules/request_proofs.stet |
+| No lighter delivery could reach the target within the limits than the weight that's said to be missing. Rounding then adds less than one bale or bag of each feed. | `nothing_less_is_enough`, in the same file, and `request_for` |
 
 | The feeding sheet | Where |
 |-|-|
@@ -137,9 +142,9 @@ checking an answer afterward. The files are in site/src.
 
 | The entries | Where |
 |-|-|
-| The calculation gets just the marks that were ticked, heads times daily need, and counts times weights. The request and the sheet come from that same shelter. | `Shelter.barn` and `Forecast`, in shelter/ |
+| The calculation gets just the marks that were ticked, the marks for limited feeds, heads times daily need and daily limit, and counts times weights. The request and the sheet come from that same shelter. | `Shelter.herd` and `Forecast`, in shelter/ |
 | The groups that are not counted yet are just those that count for nothing and whose head count isn't 0. | `Shelter.uncounted_groups` |
-| A number, a tick or an untick takes effect, and changes no other number or mark. No edit but a tick adds a mark. Undo and opening a file bring their own. | `changed`, in shelter/changes.stet |
+| A number, a tick or an untick takes effect, and changes no other number or mark. No edit but a tick makes a feed suitable. Undo and opening a file bring their own. | `changed`, in shelter/changes.stet |
 | The unit and the two dates change only when they're set, and a choice of feed to ask for takes effect. | The same |
 | The calculation can't run forever: it ends with a result or a panic. This doesn't say how soon. | `outlook_of`, `supply_for` and `portions_of` |
 
@@ -147,16 +152,22 @@ checking an answer afterward. The files are in site/src.
 and its target to them, or the views and wording that show them.
 
 **Checked as it runs:** arithmetic and indexes that the compiler couldn't prove safe, where a failure
-is a panic and not a wrong figure, and the limits and ids of a shelter that's read from a file or
+is a panic and not a wrong figure, and the sizes and ids of a shelter that's read from a file or
 from the browser's storage.
 
 These are **only tested**:
 
-- That nothing overflows or panics within the limits above, on full shelters of extreme numbers.
+- That nothing overflows or panics at the most that it takes, on full shelters of extreme numbers.
 - That the page says what was proved. On 80 random shelters, views/results.tests reads back the
   headline, the advice, the sheet and its percents, the request and its copied text, and checks them
   against a slow model that tries every set of groups (rules/model.tests). The ribbons and bars are
   read back on the example and on small shelters, and compared with sums done by hand.
+- The same with limits, on 40 random shelters, apart from the ribbons and bars. views/limits.tests
+  reads those back, and has the cases that were worked out by hand.
+- That what's kept is the allowances' later whole days, and is only their limited feed.
+- That the reason names every group that's at its limit, that limited rows give the limit, and that
+  a blank limit is named.
+- The weights that are said to be not covered, and that they can't be a limited feed.
 - That part rations leave the other groups' rations, and the feed that's asked for, as they'd be
   without them.
 - That the other groups' lines come in time when some group isn't covered.
@@ -172,10 +183,11 @@ How a printout breaks into pages, and the dark colors on the screen, have no tes
 
 ## How it's built
 
-- **site/src/rules/** has the arithmetic, on plain numbers. `filling` and `search` are a maximum
-  flow, `plan` uses that to find each group's days, and `part_rations` uses `plan` again for the
-  percents. `bound` shows why no sharing does better. `lack`, `more_stock`, `progress` and
-  `request_proofs` are proofs too, and never run.
+- **site/src/rules/** has the arithmetic, on plain numbers. `herd` divides each group into its two
+  parts. `filling` and `search` are a maximum flow, `plan` uses that to find each part's days, and
+  `part_rations` uses `plan` again for the percents. `group_rations` puts the parts back together.
+  `bound` and `limit_bound` show why no sharing does better. `lack`, `more_stock`, `progress`,
+  `group_proofs` and `request_proofs` are proofs too, and never run.
 - **site/src/shelter/** has what the coordinator enters, the edits to it, the sheet's figures, and
   the wording.
 - **site/src/state.stet** saves the shelter and derives the rest, and **site/src/views/** draws it.
