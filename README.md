@@ -27,6 +27,37 @@ it replaces your own entries.
     stet test --thorough --scripts     # runs the tests, some of them in Chromium
     stet release                       # writes the site to site/dist
 
+## Deliveries
+
+**Open question for the owner.** Rounding the average down to a tenth can take more off a large
+stack than a small delivery brings. 600 bales of 50 lb and one of 40 lb would be 601 of 49.9 lb,
+which is 10.1 lb less than before, and 74 days for 20 horses that had 75. The brief says that adding
+stock never shortens the answer, so that rule is kept, as the third point below says. Is that the
+way you want it kept?
+
+**Add a delivery,** on a feed's card, asks how many came and what one weighs, which starts as the
+feed's own weight.
+
+- **The count** goes up by the number that came. The date of the count stays.
+- **The weight of one** becomes the average over the whole stack, rounded down to a tenth. If the two
+  weights are equal, or the count was 0, it's the delivery's weight as typed.
+- **If a tenth would leave the stack lighter than it was,** the average is rounded down to a
+  hundredth, so those 601 bales weigh 49.98 lb. If even that would, the delivery is refused, and can
+  be entered as a feed of its own. This goes by the stack and not by today's answer, since the lost
+  weight would cost a day once the animals or the other feeds changed.
+- **It's also refused,** with the reason, if either number is blank, unreadable or 0, if the count
+  would pass 100,000, or if the feed's own count or weight is blank or unreadable. The question stays
+  open, so that it can be put right.
+- **A message** gives the new count and weight. Each delivery is one step for Undo, and Cancel or
+  Escape changes nothing.
+- **If another tab changes the feed** while the question is open, the delivery goes on top of that.
+  If it removes the feed, the question closes.
+
+These must always hold:
+
+- A delivery never adds more weight to the stock than came, and never takes any away.
+- It changes no other feed, no group, no tick or mark, and neither date. A refused one changes nothing.
+
 ## Daily limits
 
 A group has one daily limit: the most that one animal may eat of all its limited feeds together. It
@@ -38,7 +69,8 @@ need, nothing is divided, and the marks make no difference to the plan or the re
   sheet, unless its head count is 0. An unticked feed keeps its mark, and a removed one doesn't.
 - **Days are settled for the two parts as if each were a group,** and the group lasts as long as the
   shorter. The feed for an allowance's later whole days is "kept", and not "left over". For a group
-  on a part ration, those are the days after the first.
+  on a part ration, those are the days after the first. Whenever the drawing has some feed that's
+  kept, a line under it says what that means, on a phone too.
 - **The reason** has just the parts that run short first. If that leaves out an allowance, even one
   of 0, it says that the group is at its limit. "Keep … from …" is only about the reason's feeds,
   and is never said of a group that is itself among the first to run short.
@@ -91,7 +123,7 @@ These must always hold:
 - **A comma may separate thousands or be a decimal mark,** as in 1,200 and 1,5, so 1,250 is always
   1250. A head count has no decimal mark.
 - **The printed plan is dark on white,** in light or dark mode, and has the answer, the warnings,
-  the request and every row of the sheet.
+  the request and every row of the sheet. A row's days, such as "11 days", stay on one line.
 - **The most it takes** is 40 groups, 40 feeds, numbers up to 100,000 with two decimals, and a request
   for 366 days. With 40 of each, an edit took about a tenth of a second to show in Chromium, with
   limits or without.
