@@ -1,6 +1,7 @@
 // Every way in which the coordinator can edit a shelter. Rows are named by their ids, so a change
 // to one that another tab has removed does nothing.
 import time { Date }
+import ./delivery { Delivery, with_delivery }
 import ./presets { FeedKind, new_feed, new_group }
 import ./shelter { Feed, Group, HeadCount, Number, Package, Shelter, Species, Unit, max_rows }
 
@@ -13,7 +14,12 @@ pub type GroupChange =
   | daily_limit(Number?)
   | ask_for(feed: Int)
 
-pub type FeedChange = name(Text) | package(Package) | count(Number?) | unit_weight(Number?)
+pub type FeedChange =
+  | name(Text)
+  | package(Package)
+  | count(Number?)
+  | unit_weight(Number?)
+  | delivery(Delivery)
 
 pub type Change =
   | add_group(Species)
@@ -51,6 +57,14 @@ spec fn is_group_edited(after: Group, before: Group, change: GroupChange, feeds:
 }
 
 spec fn is_feed_edited(after: Feed, before: Feed, change: FeedChange) -> Bool {
+  if change is :delivery(delivery) {
+    return if with_delivery(before, delivery) returns stacked {
+      after == stacked
+    } else {
+      after == before
+    }
+  }
+
   after.id == before.id
     and after.count == (if change is :count(count) { count } else { before.count })
     and after.unit_weight
@@ -160,6 +174,8 @@ fn changed_feed(feed: Feed, change: FeedChange) -> Feed {
     :package(package) => Feed { ..feed, package }
     :count(count) => Feed { ..feed, count }
     :unit_weight(unit_weight) => Feed { ..feed, unit_weight }
+    // A refused delivery changes nothing.
+    :delivery(delivery) => with_delivery(feed, delivery) catch _ { feed }
   }
 }
 

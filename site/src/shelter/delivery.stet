@@ -1,0 +1,26 @@
+// Adds a delivery to a feed's stack, which has one count and one weight for all that's in it.
+import ./shelter { Feed, Hundredths, Number }
+
+// As on a card, a number is none while its field is blank, or has something that isn't a number.
+pub data Delivery { count: Number?, unit_weight: Number? }
+
+pub type Refusal = feed_not_counted | no_count | no_weight | too_many | lost_in_rounding
+
+pub fn with_delivery(feed: Feed, delivery: Delivery) -> Feed {
+  (some(on_hand), some(own_weight)) =
+    (feed.count, feed.unit_weight) else fail Refusal.feed_not_counted
+
+  (came, weight) = (delivery.count else 0, delivery.unit_weight else 0)
+  if came == 0 { fail Refusal.no_count }
+  if weight == 0 { fail Refusal.no_weight }
+  count = Number.of(Hundredths.units(on_hand.units + came.units)) else fail Refusal.too_many
+  if weight == own_weight or on_hand == 0 { return Feed { ..feed, count, unit_weight: weight } }
+
+  // Rounding takes a little off everything in the stack, which can come to more than a small
+  // delivery brings. Adding stock must never shorten the answer, so the stack may not get lighter.
+  to_a_hundredth = (feed.stock() + came.units * weight.units) / count.units
+  to_a_tenth = to_a_hundredth / 10 * 10
+  average = if to_a_tenth * count.units >= feed.stock() { to_a_tenth } else { to_a_hundredth }
+  if average * count.units < feed.stock() { fail Refusal.lost_in_rounding }
+  Feed { ..feed, count, unit_weight: Number(Hundredths.units(average)) }
+}
