@@ -5,6 +5,7 @@ import widgets/tooltips
 import ./shelter/wording { say_days }
 import ./state
 import ./views/cautions { Cautions }
+import ./views/delivery_dialog { DeliveryDialog }
 import ./views/editor { Editor }
 import ./views/results { Results }
 import ./views/toolbar { Toolbar }
@@ -47,6 +48,7 @@ view Page() {
         if state.outlook.days is some(days) { "Plan: {say_days(days)}" } else { "Plan" }
       </button>
     </nav>
+    <DeliveryDialog/>
     <dialog.ConfirmDialog/>
     <toasts.ToastList/>
     <tooltips.Tooltips/>

@@ -5,9 +5,10 @@ import time { Date }
 import extra/undo
 import widgets/dialog
 import ./shelter/changes { Change, changed, is_same_field }
+import ./shelter/delivery { Delivery, with_delivery }
 import ./shelter/example { example }
 import ./shelter/forecast { Forecast }
-import ./shelter/shelter { Shelter, Unit }
+import ./shelter/shelter { Feed, Shelter, Unit }
 import ./shelter/supply { supply_for, target_days }
 import ./shelter/wording { say_date }
 
@@ -40,12 +41,21 @@ task follow_the_date {
   }
 }
 
-// Typing on in one field is a single step for Undo.
-pub fn apply(change: Change) {
+// Typing on in one field is a single step for Undo. This returns the shelter as it was, which may
+// have a change from another tab that this one hadn't heard of.
+pub fn apply(change: Change) -> ignorable Shelter {
   before = @saved.change(it => replace(edit it, changed(it, change)))
-  if @saved.value == before { return }
+  if @saved.value == before { return before }
   if not (@last_change is some(last) and is_same_field(last, change)) { @history.record(before) }
   @last_change = change
+  before
+}
+
+// Returns the feed as it now stands, or none if another tab has just removed it. It fails with the
+// reason if the delivery was refused.
+pub fn add_delivery(id: Int, delivery: Delivery) -> Feed? {
+  before = apply(:feed(id, :delivery(delivery)))
+  with_delivery(try before.feeds.first_where(feed => feed.id == id), delivery)
 }
 
 // The same stock under a later date promises days that have already been eaten, so this asks first.

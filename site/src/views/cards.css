@@ -43,6 +43,8 @@ header select { flex: none; width: auto; border-color: transparent; background-c
 .limit { display: grid; grid-template-columns: 8.5rem minmax(0, 1fr); gap: 0.75rem; align-items: end; }
 .limit p { margin: 0; color: var(--muted-foreground); font-size: 0.8125rem; }
 
+.delivery { justify-self: start; }
+
 @media (pointer: coarse) {
   .mark { padding-block: 0.45rem; }
 }

@@ -5,6 +5,7 @@ import ../shelter/presets { animal }
 import ../shelter/shelter { Feed, Group, HeadCount, Number, Package }
 import ../shelter/wording { feed_name, group_name, say_weight }
 import ../state
+import ./delivery_dialog { DeliveryButton }
 import ./number_field { NumberField }
 
 pub view GroupCard(group: Group) {
@@ -147,6 +148,7 @@ pub view FeedCard(feed: Feed, position: Int) {
       }
       if state.shelter.groups.is_empty() { <span>"nobody yet. Add some under Animals."</span> }
     </div>
+    <DeliveryButton class="small delivery" feed={feed}/>
   </article>
 }
 

@@ -1,0 +1,106 @@
+// The button on a feed's card that adds a delivery, and the question that it opens.
+import icons { Icon }
+import widgets/dialog
+import widgets/toasts
+import ../shelter/delivery { Delivery, Refusal }
+import ../shelter/shelter { Feed, Number, Package, max_number }
+import ../shelter/wording { feed_name, say_packages, say_weight }
+import ../state
+import ./number_field { NumberField }
+
+var open_id: Int? = none
+live open_feed = state.shelter.feeds.first_where(feed => feed.id == @open_id).map(feed => copy feed)
+
+// Another tab may remove the feed. If it then undoes that, the question shouldn't come back.
+task forget_a_removed_feed {
+  run while @open_id is not none and @open_feed is none
+
+  @open_id = none
+}
+
+pub view DeliveryButton(feed: Feed, ...button) {
+  <button
+    id="delivery-{feed.id}"
+    aria-label="Add a delivery of {feed_name(feed)}"
+    on.click={@open_id = feed.id}
+    ...
+  >
+    <Icon name={icons.truck}/>"Add a delivery"
+  </button>
+}
+
+// This is drawn outside the entries. Turning a tablet can hide those, and a hidden dialog would
+// still block the page.
+pub view DeliveryDialog() {
+  if @open_feed is some(feed) { <Question feed={feed} key={feed.id}/> }
+}
+
+view Question(feed: Feed) {
+  var count: Number? = none
+  var unit_weight = feed.unit_weight
+  var refusal: Refusal? = none
+  live title = "Add a delivery of {feed_name(feed)}"
+
+  fn close() {
+    @open_id = none
+
+    // Safari doesn't focus a button that's clicked, so the dialog has nowhere to give it back to.
+    Window.focus("delivery-{feed.id}")
+  }
+
+  fn add() {
+    delivery = Delivery { count: @count, unit_weight: @unit_weight }
+    stacked = state.add_delivery(feed.id, delivery) catch reason {
+      @refusal = reason
+      return
+    }
+
+    if stacked is some(it) { toasts.show(say_stack(it), kind: :success) }
+    close()
+  }
+
+  <dialog.AlertDialog aria-labelledby="delivery-title" on.close={close()}>
+    <form on.submit={add()} on.input={@refusal = none}>
+      <h2 id="delivery-title">{@title}</h2>
+      <div class="numbers">
+        <NumberField
+          label="How many came"
+          aria-label="How many came"
+          unit={feed.package.many}
+          number={@count}
+          on.change={@count = value}
+        />
+        <NumberField
+          label="What one weighs"
+          aria-label="What one weighs"
+          unit={state.shelter.unit.name}
+          number={@unit_weight}
+          on.change={@unit_weight = value}
+        />
+      </div>
+      if @refusal is some(refusal) {
+        <p class="alert danger" role="alert">"Not added. {say_refusal(refusal, feed.package)}"</p>
+      }
+      <footer>
+        <button type="button" on.click={close()}>"Cancel"</button>
+        <button class="primary">"Add to the stack"</button>
+      </footer>
+    </form>
+  </dialog.AlertDialog>
+}
+
+fn say_stack(feed: Feed) -> Text {
+  packages = say_packages((feed.count else 0).units, feed.package)
+  "{feed_name(feed)} now has {packages} of {say_weight(feed.weight_of_one(), state.shelter.unit)}."
+}
+
+fn say_refusal(refusal: Refusal, package: Package) -> Text {
+  match refusal {
+    :feed_not_counted => "This feed's card needs both a number on hand and a weight first."
+    :no_count => "Enter how many {package.many} came, as a number above 0."
+    :no_weight => "Enter what one {package.one} weighs, as a number above 0."
+    :too_many => "That would make more than {max_number.with_commas()} {package.many}."
+    :lost_in_rounding => "Rounding the average weight would take more off this stack than came. "
+      + "Add the delivery as a feed of its own."
+  }
+}
