@@ -45,6 +45,13 @@ header select { flex: none; width: auto; border-color: transparent; background-c
 
 .delivery { justify-self: start; }
 
+/* Beside the total, a phone would cut a weight such as 54.6 down to its first digit. */
+@media (max-width: 28rem) {
+  .stock { grid-template-columns: 1.15fr 1fr; }
+  .stock .total { grid-column: 1 / -1; display: flex; align-items: baseline; }
+  .stock .total b { max-width: none; }
+}
+
 @media (pointer: coarse) {
   .mark { padding-block: 0.45rem; }
 }

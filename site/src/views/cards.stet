@@ -123,7 +123,7 @@ pub view FeedCard(feed: Feed, position: Int) {
         <Icon name={icons.trash_2}/>
       </button>
     </header>
-    <div class="numbers">
+    <div class="numbers stock">
       <NumberField
         id="count-{feed.id}"
         label="On hand"

@@ -242,6 +242,15 @@ test "a delivery can be added on a phone, and by the keyboard alone" {
   expect tab.is_visible("Plan: 6 days") and tab.is_focused("Add a delivery of Hay")
 }
 
+test "a phone's card has room for an average weight" {
+  set_time_limit(120s)
+  tab = open_feeds()
+  deliver(tab, "Hay", "10", weight: "64")
+  tab.resize(360, 740)
+  tab.click("Animals and feed")
+  expect card(tab) == "30 of 54.6" and not tab.overflows_horizontally("Weight of Hay")
+}
+
 test "the question stays in sight when a tablet is turned, and a double click adds it once" {
   set_time_limit(120s)
   tab = open_feeds()
