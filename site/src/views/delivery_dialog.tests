@@ -95,7 +95,7 @@ test "delivering the example's request reaches its target" {
     ("Senior feed", "8", "21"),
   ] {
     deliver(tab, feed, count)
-    expect days(tab) == answer and not tab.has_text(css("body"), "kept")
+    expect days(tab) == answer and not tab.screen().lower_ascii().contains("kept")
   }
 
   expect orders(tab).is_empty()
@@ -107,6 +107,10 @@ test "a limited feed is still ticked and limited after a delivery" {
   deliver(tab, "Sweet feed", "20", weight: "40")
   expect (card(tab), card(tab, feed: "Sweet feed"), days(tab)) == ("20 of 50", "80 of 47.5", "3")
   expect tab.texts(css(".feeds small"))[1] == "3,800 lb, 3,500 lb kept"
+  expect tab.has_text(
+    css(".legend"),
+    "limited feed set aside for the days after a group's other feed runs out",
+  )
   tab.click("Animals (20)")
   expect tab.is_checked("Horses may eat Sweet feed")
   expect tab.is_checked("Sweet feed is limited for Horses")

@@ -31,6 +31,8 @@ small { color: var(--muted-foreground); font-size: 0.8125rem; }
 /* What's kept and what's left over don't always fit on one line. */
 .feeds .wraps { line-height: 1.1; white-space: normal; }
 
+.legend { color: var(--muted-foreground); font-size: 0.875rem; }
+
 .withheld { display: flex; gap: 0.5rem; overflow-wrap: anywhere; }
 .withheld :global(svg) { flex: none; margin-top: 0.15em; color: var(--short); }
 

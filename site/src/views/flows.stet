@@ -57,6 +57,14 @@ pub view Flows(shelter: Shelter, outlook: Outlook) {
       }
     </ul>
   </div>
+
+  // A phone has no room for the word in the drawing, so this also says what it looks like.
+  if outlook.kept.any(weight => weight > 0) {
+    <p class="legend">
+      "“Kept”, the faded part of a bar, is limited feed set aside "
+      "for the days after a group's other feed runs out."
+    </p>
+  }
   for at, group in shelter.groups {
     withheld = chosen_of(shelter.feeds, outlook.withheld_from(at)).map(feed_name)
     if not withheld.is_empty() {

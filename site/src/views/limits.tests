@@ -62,6 +62,18 @@ test "the feed for an allowance's later days is drawn as kept, and the request k
   expect tab.texts(css(".feeds small")) == ["4,200 lb", "3,000 lb, 1,600 lb kept"]
 }
 
+test "a line says what kept means just while the drawing has some, on a phone too" {
+  set_time_limit(120s)
+  tab = open_with([limited_horses()], target: 30)
+  if each(false, true) { tab.resize(360, 740) }
+  line = "“Kept”, the faded part of a bar, is limited feed set aside for the days after a group's other feed runs out."
+  expect tab.is_visible(line)
+
+  // With the request, the hay lasts as long as the sweet feed does.
+  tab.click("With the request")
+  expect tab.count(css(".kept")) == 0 and not tab.is_visible(line)
+}
+
 test "what's short of an allowance's whole day is left over, and neither figure is cut off" {
   tab = open_with([limited_horses()], bales: 4, bags: 61)
   tab.resize(1280, 800)
