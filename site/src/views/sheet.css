@@ -17,4 +17,5 @@
 @media print {
   .sheet :global(:is(th, td)) { white-space: normal; }
   .sheet :global(.wrap) { min-width: 6rem; }
+  .lasts { white-space: nowrap; }
 }

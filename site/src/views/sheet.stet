@@ -79,7 +79,7 @@ pub view Sheet(forecast: Forecast) {
           "per_head" => "{say_amount(row.per_head, forecast.shelter.unit)}"
           "daily" => "{say_amount(row.daily, forecast.shelter.unit)}"
           "packages" => "{say_share(row.packages, row.package)}"
-          else => "{say_how_long(row.lasts)}"
+          else => <span class="lasts">{say_how_long(row.lasts)}</span>
         }
       }
     </data_table.Table>
