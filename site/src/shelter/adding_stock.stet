@@ -4,8 +4,8 @@ import ../rules/outlook { Outlook }
 import ./changes { Change, changed }
 import ./shelter { Shelter }
 
-// Raising a count or a weight, filling in a blank one, adding a feed, ticking one, or raising a
-// limit.
+// Raising a count or a weight, filling in a blank one, adding a delivery or a feed, ticking one,
+// or raising a limit.
 spec fn adds_stock(shelter: Shelter, change: Change) -> Bool {
   match change {
     :feed(id, :count(count)) => every feed in shelter.feeds {
@@ -17,7 +17,7 @@ spec fn adds_stock(shelter: Shelter, change: Change) -> Bool {
     :group(id, :daily_limit(limit)) => every group in shelter.groups {
       if group.id == id { (limit else 0) >= (group.daily_limit else 0) }
     }
-    :add_feed(_) | :group(_, :mark(_, true)) => true
+    :feed(_, :delivery(_)) | :add_feed(_) | :group(_, :mark(_, true)) => true
     else => false
   }
 }

@@ -104,6 +104,12 @@ pub fn changed(shelter: Shelter, change: Change) -> Shelter {
       }
   }
 
+  // A delivery that's refused changes nothing at all.
+  claim if change is :feed(id, :delivery(delivery)) {
+    result == shelter
+      or any feed in shelter.feeds { feed.id == id and with_delivery(feed, delivery) succeeds }
+  }
+
   claim if change is :unit(_) | :counted_on(_) | :target(_) {
     result.groups == shelter.groups and result.feeds == shelter.feeds
   }

@@ -6,7 +6,51 @@ pub data Delivery { count: Number?, unit_weight: Number? }
 
 pub type Refusal = feed_not_counted | no_count | no_weight | too_many | lost_in_rounding
 
+// Counts and weights are in hundredths here, as they are in the claims below.
+spec fn units(number: Number?) -> Int { (number else 0).units }
+
+// The heaviest weight of one, in whole `step`s, at which the stack is no more than it really
+// weighs.
+spec fn average_to(step: Int, feed: Feed, delivery: Delivery) -> Int {
+  require units(delivery.count) > 0 and step > 0
+
+  weight = feed.stock() + units(delivery.count) * units(delivery.unit_weight)
+  weight / (units(feed.count) + units(delivery.count)) / step * step
+}
+
 pub fn with_delivery(feed: Feed, delivery: Delivery) -> Feed {
+  spec total = units(feed.count) + units(delivery.count)
+  spec is_filled_in = feed.count is not none
+    and feed.unit_weight is not none
+    and units(delivery.count) > 0
+    and units(delivery.unit_weight) > 0
+
+  // It never adds more weight than came, and never takes any away.
+  claim if succeeds {
+    0 <= result.stock() - feed.stock() <= units(delivery.count) * units(delivery.unit_weight)
+  }
+
+  claim succeeds
+    == (is_filled_in
+      and total <= 100_000 * 100
+      and average_to(1, feed, delivery) * total >= feed.stock())
+
+  claim if succeeds {
+    units(result.count) == total
+      and result == Feed { ..feed, count: result.count, unit_weight: result.unit_weight }
+  }
+
+  claim if succeeds {
+    units(result.unit_weight)
+      == if feed.count == 0 or feed.unit_weight == delivery.unit_weight {
+        units(delivery.unit_weight)
+      } else if average_to(10, feed, delivery) * total >= feed.stock() {
+        average_to(10, feed, delivery)
+      } else {
+        average_to(1, feed, delivery)
+      }
+  }
+
   (some(on_hand), some(own_weight)) =
     (feed.count, feed.unit_weight) else fail Refusal.feed_not_counted
 
