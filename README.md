@@ -15,6 +15,7 @@ The page opens on an example. Change it, or press **Start my own**.
 4. If a group may have only so much of a feed, such as grain, mark it **Limited** on the group's
    card, and enter the daily limit.
 5. Choose the date to feed everyone through.
+6. When more feed comes, press **Add a delivery** on its card.
 
 The page then shows the days of feed, who runs short first and why, the flows from feed to animals,
 each group's own days, what to request and by when, and a daily feeding sheet. A group with less
@@ -139,7 +140,7 @@ remainder. A group that isn't divided is all remainder, and its feeds all count 
 | No group is allotted a feed that isn't ticked for it, and the allotments of a feed never exceed its stock. | `Allotment`, in rules/allotment.stet |
 | No group is allotted more of its limited feeds than its limit for each of its days, or for the one day of a part ration. That holds with the request too. | `Forecast`, in shelter/forecast.stet, and `supply_for` |
 | Every group is fully fed within its limit for the days in the answer, and no sharing within the limits could feed them all for one more. | `outlook_of`, in rules/outlook.stet |
-| Raising a count or a weight of feed, filling in a blank one, adding a feed, ticking one or raising a limit never shortens the answer. | `adding_stock_never_shortens`, in shelter/adding_stock.stet |
+| Raising a count or a weight of feed, filling in a blank one, adding a delivery or a feed, ticking one or raising a limit never shortens the answer. | `adding_stock_never_shortens`, in shelter/adding_stock.stet |
 | The groups that are named first are those with a part that runs short first. Those parts can't all be fed for another day. No set of parts lacks more for that day, and none of them could be left out without the lack being smaller. Only one set is like that. | `outlook_of` |
 | The same holds of the parts that have run short by any later day, which settles each part's days. A group lasts as long as its shorter part. | `those_that_end_lack_the_most`, in rules/lack.stet, and `Outlook` |
 | The headline's reason has just the feeds that the first parts to run short may eat, and their true need, stock and lack. A group that it says is at its limit has all of it, or too much for one more percent. | `Outlook` and its methods |
@@ -172,6 +173,13 @@ remainder. A group that isn't divided is all remainder, and its feeds all count 
 | A group's rows add up to what one animal needs, and to what the group does, or to its percent of each, to within half a hundredth for each row. | The same |
 | Putting out the "Whole group" amounts for all their days stays within the stock, apart from half a hundredth for each row on each day. | The same |
 
+| A delivery | Where |
+|-|-|
+| It never adds more weight to the stock than came, and never takes any away. | `with_delivery`, in shelter/delivery.stet |
+| The count goes up by the number that came, and the weight of one is as "Deliveries" says above. | The same |
+| It's refused in just the cases that are listed there. | The same |
+| It changes only that feed's count and weight: no other feed, no group, no tick or mark, and neither date. A refused one changes nothing. | The same, and `changed` |
+
 | The entries | Where |
 |-|-|
 | The calculation gets just the marks that were ticked, the marks for limited feeds, heads times daily need and daily limit, and counts times weights. The request and the sheet come from that same shelter. | `Shelter.herd` and `Forecast`, in shelter/ |
@@ -197,6 +205,10 @@ These are **only tested**:
 - The same with limits, on 40 random shelters, apart from the ribbons and bars. views/limits.tests
   reads those back, and has the cases that were worked out by hand.
 - That what's kept is the allowances' later whole days, and is only their limited feed.
+- That a line explains "kept" just when the drawing has some.
+- That a delivery's question hands on the numbers that were typed, gives the right message or reason,
+  is one step for Undo, and works on a phone, by the keyboard and with two tabs. The cases are in
+  views/delivery_dialog.tests.
 - That the reason names every group that's at its limit, that limited rows give the limit, and that
   a blank limit is named.
 - The weights that are said to be not covered, and that they can't be a limited feed.
@@ -220,8 +232,8 @@ How a printout breaks into pages, and the dark colors on the screen, have no tes
   `part_rations` uses `plan` again for the percents. `group_rations` puts the parts back together.
   `bound` and `limit_bound` show why no sharing does better. `lack`, `more_stock`, `progress`,
   `group_proofs` and `request_proofs` are proofs too, and never run.
-- **site/src/shelter/** has what the coordinator enters, the edits to it, the sheet's figures, and
-  the wording.
+- **site/src/shelter/** has what the coordinator enters, the edits to it, deliveries, the sheet's
+  figures, and the wording.
 - **site/src/state.stet** saves the shelter and derives the rest, and **site/src/views/** draws it.
 
 It uses Stet's look, icons, tabs, menus, dialog, toasts, tooltips, undo, file button and data table.

@@ -67,6 +67,20 @@ test "the largest and smallest numbers in the fullest shelter are still exact" {
   expect tab.count(css(".sheet tbody .feed")) == tab.count(css(".flows path"))
 }
 
+test "the fullest shelter takes the largest delivery" {
+  set_time_limit(120s)
+  tab = open_on(fullest(1, 0.01, 0.01, 99_999.99))
+  tab.click("Feed (40)")
+  tab.click("Add a delivery of Feed 0")
+  tab.type("How many came", "99,999.99")
+  tab.type("What one weighs", "100,000")
+  tab.click("Add to the stack")
+  expect tab.is_visible("Feed 0 now has 100,000 bags of 99,999.9 lb.")
+
+  // All 40 groups may eat it, so they share 9,999,990,000 lb and the other 38,999.9961 lb.
+  expect tab.texts(css(".headline h2 strong")) == ["25,000,072,499"]
+}
+
 test "every row of the fullest sheet is printed, though each has a part ration" {
   set_time_limit(120s)
   tab = open_on(fullest(100_000, 100_000, 99_999.99, 99_999.99))
