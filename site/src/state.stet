@@ -41,21 +41,28 @@ task follow_the_date {
   }
 }
 
-// Typing on in one field is a single step for Undo. This returns the shelter as it was, which may
-// have a change from another tab that this one hadn't heard of.
-pub fn apply(change: Change) -> ignorable Shelter {
-  before = @saved.change(it => replace(edit it, changed(it, change)))
-  if @saved.value == before { return before }
-  if not (@last_change is some(last) and is_same_field(last, change)) { @history.record(before) }
-  @last_change = change
-  before
+pub fn apply(change: Change) {
+  record(change, @saved.change(it => replace(edit it, changed(it, change))))
 }
 
-// Returns the feed as it now stands, or none if another tab has just removed it. It fails with the
-// reason if the delivery was refused.
+// Returns the feed as it now stands, or none if another tab has just removed it. A refusal fails
+// with its reason before anything is saved. Both go by what's saved, which this tab may lag behind.
 pub fn add_delivery(id: Int, delivery: Delivery) -> Feed? {
-  before = apply(:feed(id, :delivery(delivery)))
-  with_delivery(try before.feeds.first_where(feed => feed.id == id), delivery)
+  change = Change.feed(id, :delivery(delivery))
+  (before, stacked) = @saved.change(it => {
+    after = it.feeds.first_where(feed => feed.id == id).map(feed => with_delivery(feed, delivery))
+    (replace(edit it, changed(it, change)), after)
+  })
+
+  record(change, before)
+  stacked
+}
+
+// Typing on in one field is a single step for Undo.
+fn record(change: Change, before: Shelter) {
+  if @saved.value == before { return }
+  if not (@last_change is some(last) and is_same_field(last, change)) { @history.record(before) }
+  @last_change = change
 }
 
 // The same stock under a later date promises days that have already been eaten, so this asks first.

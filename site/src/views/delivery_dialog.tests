@@ -132,6 +132,13 @@ test "a refusal gives its reason, and changes nothing" {
   expect tab.stored(:unsent, "shelter") == before
 }
 
+test "a refusal on a first visit saves nothing, so the example's dates still follow the day" {
+  tab = open_tab("/")
+  tab.click("Feed (5)")
+  deliver(tab, "Alfalfa", "0")
+  expect reason(tab) != "" and tab.stored(:unsent, "shelter") is none
+}
+
 test "a refused delivery can be put right, and the count can reach 100,000" {
   tab = open_feeds()
   deliver(tab, "Hay", "99,981")
