@@ -131,9 +131,11 @@ These must always hold:
 
 ## The rules that it keeps
 
-These are **proved** for any entries, of every calculation that gives a result. None depends on
-checking an answer afterward. The files are in site/src. A "part" is a group's allowance or its
-remainder. A group that isn't divided is all remainder, and its feeds all count as unlimited.
+These are **proved** for any entries, whenever the calculation gives a result. The files are in
+site/src.
+
+A "part" is a group's allowance or its remainder, as under "Daily limits". A group with no limited
+feed, or with a limit at or above its need, is all remainder, and its feeds all count as unlimited.
 
 | The answer | Where |
 |-|-|
@@ -141,29 +143,29 @@ remainder. A group that isn't divided is all remainder, and its feeds all count 
 | No group is allotted more of its limited feeds than its limit for each of its days, or for the one day of a part ration. That holds with the request too. | `Forecast`, in shelter/forecast.stet, and `supply_for` |
 | Every group is fully fed within its limit for the days in the answer, and no sharing within the limits could feed them all for one more. | `outlook_of`, in rules/outlook.stet |
 | Raising a count or a weight of feed, filling in a blank one, adding a delivery or a feed, ticking one or raising a limit never shortens the answer. | `adding_stock_never_shortens`, in shelter/adding_stock.stet |
-| The groups that are named first are those with a part that runs short first. Those parts can't all be fed for another day. No set of parts lacks more for that day, and none of them could be left out without the lack being smaller. Only one set is like that. | `outlook_of` |
-| The same holds of the parts that have run short by any later day, which settles each part's days. A group lasts as long as its shorter part. | `those_that_end_lack_the_most`, in rules/lack.stet, and `Outlook` |
+| A group is named as first to run short just when one of its parts is. Those parts can't all be fed for another day, even with all the feed that they may eat. They're the smallest set of parts that lacks the most for that day. | `outlook_of` |
+| The same rule settles which parts have run short by each later day. A group lasts as long as its shorter part. | `those_that_end_lack_the_most`, in rules/lack.stet, and `Outlook` |
 | The headline's reason has just the feeds that the first parts to run short may eat, and their true need, stock and lack. A group that it says is at its limit has all of it, or too much for one more percent. | `Outlook` and its methods |
 | Each group's rations add up to exactly its own days of need, or to its part ration. With what's kept, they never exceed the stock. | `Outlook` |
 | No feed that a group may eat goes to one that lasts longer, unless it's a limited feed and the group is at its limit. | `the_worst_fed_come_first`, in rules/outlook.stet |
-| "Keep … from …" has just those of the reason's feeds that are in stock, and that a group which lasts longer may eat. It has none of them in its rations, and still outlasts the answer. | `Outlook.withheld_from` |
+| "Keep … from …" is said of each group that outlasts the answer, and names just the reason's feeds that are in stock and that it may eat. That group's rations have none of them. | `Outlook.withheld_from` |
 
 | Part rations | Where |
 |-|-|
 | Just the groups that need feed and have no whole day get one, and it's from 0% to 99%. | `Outlook` and its `part_ration` |
 | It has only feeds that are ticked for its group, and all rations together never exceed the stock. | `Allotment`, which holds them all |
-| Whatever percent of a day some sharing within the limits could give to every group, the rations do. So none could give everyone one percent more than the lowest part ration. | `Forecast.new` |
+| No sharing within the limits could give everyone one percent more than the lowest part ration. | `Forecast.new` |
 | No feed that a group on a part ration may eat goes to a group with a higher percent, or with a whole day, unless it's a limited feed and one more percent would pass the limit. | `the_worst_fed_come_first` |
 | Each part's percent is settled by the rule that settles days, counting in hundredths of a day, with the allowance eaten first. A group has the lower of its two. | `plan_percents`, in rules/part_rations.stet, and `those_that_end_lack_the_most` |
 
 | The request | Where |
 |-|-|
 | It's for the days through the target date, at the shelter's own bale and bag weights. | `target_days` and `supply_for`, in shelter/supply.stet |
-| It's only for feeds that are ticked for their groups, and is for the coordinator's choice if that's ticked and has a weight. A remainder is never asked a limited feed. | `supply_for` |
-| Otherwise it's for the unlimited feed that the group has most of in its rations, if it has a whole day, and never for one that's out of stock while another is on hand. Only if no unlimited feed has a weight is an allowance asked a limited one, by the same rule. | `supply_for` |
+| It's only for feeds that are ticked for their groups. It's for the coordinator's choice, if that's ticked and has a weight, but a limited feed is only ever asked for an allowance. | `supply_for` |
+| Otherwise it's for an unlimited feed, and one that's in stock if any is. For a group with a whole day, it's the unlimited feed that the group eats most. If no unlimited feed has a weight, a limited one is picked for the allowance in the same way. | `supply_for` |
 | Its lines have every feed that's asked for, once and in full, with the most urgent first. Each is due on the morning that the first of its parts runs short. | `lines_of`, in rules/lines.stet |
 | A part that lacks feed is on a line, unless none of its feeds has a weight. Then its group is marked as not covered. | The same, `supply_for` and `Supply.uncovered` |
-| If every group is covered and each line comes on the morning that it's due, there's enough within the limits on every day through the target. | `each_line_comes_in_time`, in rules/request_proofs.stet |
+| If every group is covered and each line comes on the morning that it's due, there's enough within the limits on every day through the target. This assumes the best sharing up to each day. It isn't proved or tested that feeding by the sheet in the meantime leaves enough. | `each_line_comes_in_time`, in rules/request_proofs.stet |
 | No lighter delivery could reach the target within the limits than the weight that's said to be missing. Rounding then adds less than one bale or bag of each feed. | `nothing_less_is_enough`, in the same file, and `request_for` |
 
 | The feeding sheet | Where |
@@ -175,16 +177,17 @@ remainder. A group that isn't divided is all remainder, and its feeds all count 
 
 | A delivery | Where |
 |-|-|
-| It never adds more weight to the stock than came, and never takes any away. | `with_delivery`, in shelter/delivery.stet |
+| It never adds more weight to the stock than came. Rounding can make it add less, or nothing. | `with_delivery`, in shelter/delivery.stet |
+| It never takes weight away. That's checked on every delivery, and one that would is refused. | The same |
 | The count goes up by the number that came, and the weight of one is as "Deliveries" says above. | The same |
-| It's refused in just the cases that are listed there. | The same |
+| It's refused in just the cases that "Deliveries" lists. | The same |
 | It changes only that feed's count and weight: no other feed, no group, no tick or mark, and neither date. A refused one changes nothing. | The same, and `changed` |
 
 | The entries | Where |
 |-|-|
-| The calculation gets just the marks that were ticked, the marks for limited feeds, heads times daily need and daily limit, and counts times weights. The request and the sheet come from that same shelter. | `Shelter.herd` and `Forecast`, in shelter/ |
-| The groups that are not counted yet are just those that count for nothing and whose head count isn't 0. | `Shelter.uncounted_groups` |
-| A number, a tick or an untick takes effect, and changes no other number or mark. No edit but a tick makes a feed suitable. Undo and opening a file bring their own. | `changed`, in shelter/changes.stet |
+| The calculation uses just what was entered: the ticks, the limited marks, each group's need and limit times its head count, and each feed's count times its weight. A blank counts as 0. The request and the sheet use the same entries. | `Shelter.herd` and `Forecast`, in shelter/ |
+| A group is "not counted yet" just when its head count is blank, or it has animals and a daily need that's blank or 0. The answer and the request have nothing for it. | `Shelter.uncounted_groups` |
+| A number, a tick or an untick takes effect, and changes no other number or mark. No edit but a tick makes a feed suitable. This doesn't cover Undo, opening a file or starting over, which replace all the entries. | `changed`, in shelter/changes.stet |
 | The unit and the two dates change only when they're set, and a choice of feed to ask for takes effect. | The same |
 | The calculation can't run forever: it ends with a result or a panic. This doesn't say how soon. | `outlook_of`, `supply_for` and `portions_of` |
 
