@@ -69,3 +69,70 @@ All of it was on the built site, in Chromium.
 - **A delivery from each of two tabs.** Both count if they're 20 ms apart. Sent at the same instant,
   one is lost, but no person could do that.
 - **Printing to PDF,** with 16 groups and with 40. A long drawing leaves a page or two nearly blank.
+
+## 2027-01-09, of acd64f7
+
+This looked where the review above didn't: at a plan that's edited days after the count, and at what
+the browser itself does to the fields. There are two bugs, and the first could leave animals unfed.
+The code hasn't changed since that review, so its three still stand.
+
+### Bugs, worst first
+
+1. **A delivery entered days after the count gives one group feed that another has already eaten.**
+   The page then promises days that aren't there, and moves an urgent request later.
+   - Input: 20 Horses at 20 lb may eat Hay and Alfalfa, and 20 Cattle at 20 lb only Hay. There are 112
+     bales of Hay and 48 of Alfalfa, all of 50 lb. The count is dated 8 days ago (Jan 1), and the
+     target is 12 days from today (Jan 21). The page says that 2 days are left, and asks for 88 bales
+     of each by Jan 11. Everyone has been fed by its sheet, which gives 560 lb of hay a day, 160 of it
+     to the horses. Today the alfalfa comes, so add a delivery of 88 bales.
+   - Right: the cattle still have 2 days, and still need hay on Jan 11. Only 1,120 lb of hay is left,
+     they eat 400 a day, and they may not have alfalfa. A recount gets just that from the page. If it
+     can't know what was eaten, it shouldn't say that more days are left.
+   - Seen: "That leaves 6 days from today" and "Everyone is fully fed through Thu, Jan 14". The request
+     for hay falls to 56 bales, "needed first thing Fri, Jan 15", so the cattle would go four days
+     without a full ration. The note ends "Count it again to be sure", as it did before the delivery,
+     and the copied request has no warning. With the delivery on the day that it's due, when no hay is
+     left, the note goes from "there isn't enough for today" to "That leaves 4 days from today".
+   - The ticket does say that the date stays, and that the plan follows as if the numbers had been
+     typed. It doesn't ask for these days from today, but the owner may want a say in the cure.
+2. **Ctrl+Z after a tick cuts the last digit off a number on another card.**
+   - Input: in the example, type 45 over the Horses' head count. Scroll down, tick Senior feed for the
+     Cattle by mistake, and press Ctrl+Z.
+   - Right: the tick is taken back, or nothing happens. README.md says that Ctrl+Z is left to the field
+     that has the focus, and the tick has it.
+   - Seen: the tick stays, and the Horses become 4 head, which is saved. Their card stays out of sight,
+     and there's no message. The answer goes from 8 days to 16, and 233 bales of Grass hay and 39 of
+     Alfalfa drop out of the request. Unticking by hand leaves it so, though the Undo button can bring
+     the 45 back. Ctrl+Z after Remove cuts the number in the same way.
+
+### For the owner to decide
+
+- **When animals go home, the feed that they ate comes back.** 40 horses at 20 lb have 160 bales of
+  50 lb, counted 8 days ago. 30 leave, so the head count is changed to 10. The 1,600 lb that's left is
+  8 days. The page says "That leaves 32 days from today", and that nothing need be requested. This
+  follows from "Day 1 is the day of the count", and is close kin to the first bug. Should an edit to
+  an old count ask for a recount?
+- **Undo joins separate edits to one field.** Change 20 bales to 137, look at the other cards for a
+  minute, and then type 9 over it by mistake. Undo gives 20 and Redo gives 9, so the 137 is lost.
+- **Names that differ only at the end look the same on a phone.** At 375 px, "Horses in barn A" and
+  "Horses in barn B" are cut to the same words in the drawing and under "How long each group lasts".
+  So are the page's own "Round-baled hay" and "Round-baled hay 2" in the drawing. On paper, it cuts
+  names at about 20 letters. The sheet has them in full.
+
+### What was tried
+
+All of it was on the built site, in Chromium. Nothing else went wrong.
+
+- **1,000 random shelters** of up to 10 groups and 10 feeds, with limits. Shuffling the rows changed
+  no group's days, nor the weight missing. Adding a few bales never shortened any group's own days,
+  raised the weight missing, or swapped a group's whole diet.
+- **20 shelters of 40 by 40 built to be slow,** with up to 40 different last days. The slowest took
+  about half a second.
+- **Dates typed a key at a time,** a name edited in the middle or by an input method, names with markup
+  and emoji, and Ctrl+Z after a delivery and after Undo.
+- **The browser killed** a tenth of a second after an edit, storage that's blocked, a frozen tab, and
+  Back with and without the browser's page cache.
+- **Six languages and time zones,** from UTC-11 to UTC+14.
+- **Files** with a byte order mark, Windows line ends or UTF-16, and the same file opened twice.
+- **"Feed to ask for"** while its feeds are unticked, removed and brought back, sorting the sheet, and
+  double clicks on the menus and on the buttons that start over.
