@@ -42,16 +42,18 @@ task follow_the_date {
 }
 
 pub fn apply(change: Change) {
-  record(change, @saved.change(it => replace(edit it, changed(it, change))))
+  date = @today
+  record(change, @saved.change(it => replace(edit it, changed(it, change, date))))
 }
 
 // Returns the feed as it now stands, or none if another tab has just removed it. A refusal fails
 // with its reason before anything is saved. Both go by what's saved, which this tab may lag behind.
 pub fn add_delivery(id: Int, delivery: Delivery) -> Feed? {
   change = Change.feed(id, :delivery(delivery))
+  date = @today
   (before, stacked) = @saved.change(it => {
     after = it.feeds.first_where(feed => feed.id == id).map(feed => with_delivery(feed, delivery))
-    (replace(edit it, changed(it, change)), after)
+    (replace(edit it, changed(it, change, date)), after)
   })
 
   record(change, before)
@@ -107,6 +109,7 @@ pub action start_empty() {
     unit: @shelter.unit,
     counted_on: @today,
     target: @today.plus_days(13) else @today,
+    is_out_of_date: false,
   }
 
   _ = await replace_with(empty, "Clear")

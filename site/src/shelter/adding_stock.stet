@@ -1,4 +1,5 @@
 // The brief's "adding stock never shortens it", said of what the coordinator does.
+import time { Date }
 import ../rules/more_stock { has_all_of, more_stock_never_shortens }
 import ../rules/outlook { Outlook }
 import ./changes { Change, changed }
@@ -26,17 +27,18 @@ spec fn adds_stock(shelter: Shelter, change: Change) -> Bool {
 pub proof fn adding_stock_never_shortens(
   shelter: Shelter,
   change: Change,
+  today: Date,
   before: Outlook,
   after: Outlook,
 ) {
   require adds_stock(shelter, change) and before.herd == shelter.herd()
-  require changed(shelter, change) returns _
-  require after.herd == changed(shelter, change).herd()
+  require changed(shelter, change, today) returns _
+  require after.herd == changed(shelter, change, today).herd()
   claim (after.days is none) == (before.days is none)
   claim (after.days else 0) >= (before.days else 0)
 
-  no_row_loses(shelter, change)
-  herd_loses_nothing(shelter, changed(shelter, change))
+  no_row_loses(shelter, change, today)
+  herd_loses_nothing(shelter, changed(shelter, change, today))
   more_stock_never_shortens(before, after)
 }
 
@@ -54,9 +56,9 @@ spec fn keeps_every_row(after: Shelter, before: Shelter) -> Bool {
     }
 }
 
-proof fn no_row_loses(shelter: Shelter, change: Change) {
+proof fn no_row_loses(shelter: Shelter, change: Change, today: Date) {
   require adds_stock(shelter, change)
-  claim if changed(shelter, change) returns edited { keeps_every_row(edited, shelter) }
+  claim if changed(shelter, change, today) returns edited { keeps_every_row(edited, shelter) }
 }
 
 proof fn herd_loses_nothing(before: Shelter, after: Shelter) {

@@ -3,7 +3,9 @@
 import time { Date }
 import ./delivery { Delivery, with_delivery }
 import ./presets { FeedKind, new_feed, new_group }
-import ./shelter { Feed, Group, HeadCount, Number, Package, Shelter, Species, Unit, max_rows }
+import ./shelter {
+  Feed, Group, HeadCount, Number, Package, Shelter, Species, Unit, is_herd_of, max_rows,
+}
 
 pub type GroupChange =
   | name(Text)
@@ -71,7 +73,20 @@ spec fn is_feed_edited(after: Feed, before: Feed, change: FeedChange) -> Bool {
       == (if change is :unit_weight(weight) { weight } else { before.unit_weight })
 }
 
-pub fn changed(shelter: Shelter, change: Change) -> Shelter {
+// Names and the feed to ask for may differ.
+spec fn has_same_rows(after: Shelter, before: Shelter) -> Bool {
+  after.groups.size == before.groups.size
+    and after.feeds.size == before.feeds.size
+    and (every at, group in after.groups {
+      before.groups[at]
+        == Group { ..group, name: before.groups[at].name, ask_for: before.groups[at].ask_for }
+    })
+    and every at, feed in after.feeds {
+      before.feeds[at] == Feed { ..feed, name: before.feeds[at].name }
+    }
+}
+
+pub fn changed(shelter: Shelter, change: Change, today: Date) -> Shelter {
   // Only the coordinator's tick makes a feed suitable for a group.
   claim every group in result.groups {
     every feed in group.may_eat {
@@ -118,6 +133,17 @@ pub fn changed(shelter: Shelter, change: Change) -> Shelter {
   claim result.unit == if change is :unit(unit) { unit } else { shelter.unit }
   claim result.counted_on == if change is :counted_on(date) { date } else { shelter.counted_on }
   claim result.target == if change is :target(date) { date } else { shelter.target }
+
+  // A count is out of date from when its rows change on a later day, until it has another date.
+  claim result.is_out_of_date
+    == (result.counted_on == shelter.counted_on
+      and (shelter.is_out_of_date
+        or (today > shelter.counted_on and not has_same_rows(result, shelter))))
+
+  // Once feed may have been eaten, nothing that the days are worked out from changes unmarked.
+  claim if today > shelter.counted_on and not result.is_out_of_date {
+    is_herd_of(shelter.herd(), result)
+  }
 
   (groups, feeds) = (shelter.groups, shelter.feeds)
   match change {

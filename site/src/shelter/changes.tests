@@ -5,7 +5,7 @@ const day = Date { year: 2027, month: 8, day: 2 }
 
 fn after(changes: [Change]) -> Shelter {
   var shelter = example(day)
-  for change in changes { shelter = changed(shelter, change) }
+  for change in changes { shelter = changed(shelter, change, day) }
   shelter
 }
 
@@ -67,9 +67,9 @@ test "a new kind of feed never shortens the days" (
 ) {
   var shelter = after(changes)
   (before, id) = (outlook_of(shelter.herd()).days, shelter.next_id)
-  shelter = changed(changed(shelter, :add_feed(:grain)), :feed(id, :count(count)))
+  shelter = changed(changed(shelter, :add_feed(:grain), day), :feed(id, :count(count)), day)
   for at, may_eat in eaters {
-    shelter = changed(shelter, :group(5 + at, :mark(id, may_eat)))
+    shelter = changed(shelter, :group(5 + at, :mark(id, may_eat)), day)
   }
 
   expect (outlook_of(shelter.herd()).days else 0) >= (before else 0)

@@ -43,7 +43,8 @@ pub data Group {
 }
 
 // The stock was counted before the first meal of `counted_on`, and `target` is the last day to
-// cover.
+// cover. `is_out_of_date` says that the rows have changed on a later day than the count's, so they
+// no longer tell what has been eaten since.
 pub data Shelter {
   groups: List<Group> = [],
   feeds: List<Feed> = [],
@@ -51,6 +52,7 @@ pub data Shelter {
   counted_on: Date,
   target: Date,
   next_id: Int = 0,
+  is_out_of_date: Bool = false,
 }
   where groups.size <= max_rows and feeds.size <= max_rows,
     are_distinct(groups.map(group => group.id) + feeds.map(feed => feed.id), next_id),

@@ -23,14 +23,14 @@ test "typing in the lines as new stock reaches the target, and leaves nothing to
   days: u8,
 ) {
   var shelter = example(day)
-  for change in changes { shelter = changed(shelter, change) }
+  for change in changes { shelter = changed(shelter, change, day) }
   before = Forecast(shelter)
   supply = supply_for(before, days)
   if any group in 0..shelter.groups.size { supply.uncovered(group) > 0 } { return }
   for line in supply.lines {
     feed = shelter.feeds[line.feed]
     count = Number.of(Hundredths.units((feed.count else 0).units + line.units * 100)) else return
-    shelter = changed(shelter, :feed(feed.id, :count(count)))
+    shelter = changed(shelter, :feed(feed.id, :count(count)), day)
   }
 
   after = Forecast(shelter)

@@ -171,7 +171,8 @@ test "a saved shelter is called the example if it's unchanged, whatever day it w
   made_on =
     Date { year: 2027, month: 3, day: 1 }.plus_days(each(-400, -1, 0, 1)) else panic("a date")
   edit_made = each<Change?>(none, some(:remove_feed(4)), some(:target(made_on)))
-  shelter = edit_made.map(change => changed(example(made_on), change)) else example(made_on)
+  shelter =
+    edit_made.map(change => changed(example(made_on), change, made_on)) else example(made_on)
   tab.store(:unsent, "shelter", json.encode(shelter))
   tab.reload()
   expect tab.is_visible("Start my own") == (edit_made is none)

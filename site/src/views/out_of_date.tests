@@ -1,8 +1,8 @@
 // A count that's been edited on a later day. In these tests, today is Sat, Jan 9, 2027.
 import clock { FakeClock }
-import test_tabs { BrowserTab, css, open_tab }
+import test_tabs { BrowserTab, css, open_tab, wait }
 import time { Date }
-import ../helpers { hay, horses, open_on }
+import ../helpers { hay, horses, limited_horses, open_on, sweet_feed }
 import ../shelter/shelter { Feed, Group, Shelter }
 
 with test_tabs, Clock = FakeClock { ms: 1_799_485_200_000 }
@@ -117,4 +117,106 @@ test "animals that go home don't give back the feed that they ate" {
   tab = open_on(forty_horses())
   tab.type("Head count of Horses", "10")
   expect days(tab) == "40" and warns(tab)
+}
+
+test "each edit to a group or a feed brings the warning" {
+  shelter = counted_on_jan_1([limited_horses()], [hay(160), sweet_feed(10)])
+  tab = open_on(shelter)
+  (side, target, text) = each<(Text, Text, Text?)>(
+    ("Animals (20)", "Daily need of Horses", "19"),
+    ("Animals (20)", "Horses may eat Sweet feed", none),
+    ("Animals (20)", "Hay is limited for Horses", none),
+    ("Animals (20)", "Daily limit of Horses", "6"),
+    ("Feed (2)", "Hay on hand", "161"),
+    ("Feed (2)", "Weight of Hay", "51"),
+    ("Feed (2)", "Hay comes in", "bags"),
+    ("Feed (2)", "Remove Sweet feed", none),
+  )
+  tab.click(side)
+  expect is_quiet(tab)
+  if text is some(typed) { tab.type(target, typed) } else { tab.click(target) }
+  expect warns(tab)
+}
+
+test "a new group or feed brings the warning" {
+  tab = open_on(forty_horses())
+  clicks = each<List<Text>>(["Add animals", "Goats"], ["Feed (1)", "Add feed", "Grain"])
+  for target in clicks { tab.click(target) }
+  expect warns(tab)
+}
+
+test "names, the target, the unit, the feed to ask for and a delivery that isn't added don't" {
+  shelter =
+    counted_on_jan_1([Group { ..horses(head: 40), may_eat: [0, 1] }], [hay(160), sweet_feed(0)])
+  tab = open_on(shelter)
+  tab.type("Feed to ask for Horses", "Sweet feed")
+  tab.type(css(".entry .name"), "Barn A")
+  tab.type("Feed everyone through", "2027-01-30")
+  tab.type("Weights in", "kg")
+  tab.click("Switch to kg")
+  tab.click("Feed (2)")
+  tab.type(css("[aria-label^='Name of Sweet']"), "Sweet mix")
+  deliver(tab, "Hay", "0")
+  tab.type("How many came", "5")
+  tab.click("Cancel")
+  expect notes(tab) == [two_days_left] and is_quiet(tab)
+  expect copied(tab).starts_with(
+    "Feed request, to last through Sat, Jan 30:\n- 320 bags of Sweet mix (16,000 kg at 50 kg each) for Barn A"
+  )
+}
+
+test "a shelter that's entered today and then dated earlier isn't out of date" {
+  tab = open_tab("/")
+  for target in ["Start my own", "Add animals", "Horses"] { tab.click(target) }
+  tab.type("Head count of Horses", "40")
+  for target in ["Feed (0)", "Add feed", "Grass hay", "Horses may eat Grass hay"] {
+    tab.click(target)
+  }
+
+  tab.type("Grass hay on hand", "160")
+  tab.type("Stock counted", "2027-01-01")
+  tab.press("enter")
+  expect notes(tab) == [two_days_left] and is_quiet(tab)
+}
+
+test "an edit just after midnight is on a later day" {
+  tab = open_tab("/")
+  wait(30s)
+  tab.reload()
+
+  // The page looks at the date once a minute, and last did so 30 seconds before midnight.
+  wait(15h - 25s)
+  tab.type("Head count of Horses", "10")
+  expect warns(tab) and tab.texts(css(".note b")).has("The stock was counted 1 day ago.")
+}
+
+// A file can come from a device whose date is ahead of this one's.
+test "a count that's out of date warns whatever its age" {
+  counted_on =
+    Date { year: 2027, month: 1, day: 9 }.plus_days(each(-30, -1, 0, 1)) else panic("a date")
+  tab = open_on(Shelter { ..forty_horses(), counted_on, is_out_of_date: true })
+  expect warns(tab) and copied(tab).ends_with(warning)
+}
+
+test "one tab's edit warns in another, and that one's edits keep the warning" {
+  first = open_on(forty_horses())
+  second = open_tab("/")
+  first.type("Head count of Horses", "10")
+  second.type(css(".entry .name"), "Barn A")
+  wait(1s)
+  expect warns(first) and warns(second)
+}
+
+test "a phone warns beside the answer while the entries hide the plan" {
+  set_time_limit(120s)
+  tab = open_on(forty_horses())
+  tab.resize(320, 640)
+  tab.click("Animals and feed")
+  expect is_quiet(tab)
+  tab.type("Head count of Horses", "10")
+  expect tab.is_visible("Plan: 40 days") and tab.has_text(css(".panes"), warning)
+
+  // The bar is taller now, and the last of the entries can still be scrolled clear of it.
+  tab.scroll_by(css(".entry"), 0.0, 2000.0)
+  expect not tab.bounding_box(css(".settings")).overlaps(tab.bounding_box(css(".panes")))
 }
