@@ -28,6 +28,27 @@ it replaces your own entries.
     stet test --thorough --scripts     # runs the tests, some of them in Chromium
     stet release                       # writes the site to site/dist
 
+## A count that's out of date
+
+The page can't know what has been eaten. It shares out the stock afresh from the day of the count,
+so after a later edit it can give one group feed that another has already had. **The figures can
+then promise more days than there are,** and only a new count puts that right.
+
+- **A count is out of date** once, on a later day than the count's, a delivery is added or a group
+  or feed is added, removed or edited. Names, the target, the unit and the feed to ask for don't
+  count, and nor does an edit that changes nothing.
+- **It stays so** through a reload and in a saved file, until the count is given another date or
+  Undo takes the change back. Any other date ends it, even if the first is then typed in again.
+  Undo and Redo bring back the entries as they were, out of date or not. Older files open without it.
+- **The note then gives no days from today.** It says that the entries have changed since the count,
+  that feed may run out sooner than shown, and to count every feed again. So do the request, its
+  copied text and the sheet, on paper too, and a phone's bar while the entries hide the plan. The
+  figures stay as they are.
+
+This must always hold:
+
+- Once a count is out of date, no plan on screen, on paper or copied is without that warning.
+
 ## Deliveries
 
 **Open question for the owner.** Rounding the average down to a tenth can take more off a large
@@ -99,7 +120,8 @@ These must always hold:
   allowed for waste, and diets aren't balanced. The weights that a new row starts with are rough
   figures, not a vet's.
 - **Day 1 is the day of the count,** before its first meal, and the target date is a day to be fed.
-  When the count is older than today, a note says how many of its days are left.
+  When the count is older than today, a note says how many of its days are left, unless it's out of
+  date.
 - **"These are today's counts" asks first,** since it takes nothing off for feed eaten since the
   count. Typing a date under "Stock counted" doesn't ask.
 - **Switching between lb and kg converts nothing,** so it asks first if there's any group or feed.
@@ -189,6 +211,7 @@ feed, or with a limit at or above its need, is all remainder, and its feeds all 
 | A group is "not counted yet" just when its head count is blank, or it has animals and a daily need that's blank or 0. The answer and the request have nothing for it. | `Shelter.uncounted_groups` |
 | A number, a tick or an untick takes effect, and changes no other number or mark. No edit but a tick makes a feed suitable. This doesn't cover Undo, opening a file or starting over, which replace all the entries. | `changed`, in shelter/changes.stet |
 | The unit and the two dates change only when they're set, and a choice of feed to ask for takes effect. | The same |
+| An edit leaves the count marked out of date in just the cases that "A count that's out of date" gives. On a later day than the count's, no edit changes a group's need or limit, a feed's stock, a tick or a limited mark without that. | The same |
 | The calculation can't run forever: it ends with a result or a panic. This doesn't say how soon. | `outlook_of`, `supply_for` and `portions_of` |
 
 **The proofs stop** at those figures and lists. They don't cover state.stet, which hands the shelter
@@ -212,6 +235,8 @@ These are **only tested**:
 - That a delivery's question hands on the numbers that were typed, gives the right message or reason,
   is one step for Undo, and works on a phone, by the keyboard and with two tabs. The cases are in
   views/delivery_dialog.tests.
+- That an edit is given today's date, that a count stays out of date through Redo, a reload and a
+  file, and that its warning is shown, printed and copied. The cases are in views/out_of_date.tests.
 - That the reason names every group that's at its limit, that limited rows give the limit, and that
   a blank limit is named.
 - The weights that are said to be not covered, and that they can't be a limited feed.

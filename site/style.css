@@ -13,7 +13,8 @@
 }
 
 /* Anything that's scrolled to stops clear of the bars that stay on the screen. */
-html { scroll-padding-block: 4rem; }
+html { --bottom-bar: 4rem; scroll-padding-block: 4rem var(--bottom-bar); }
+html:has(.recount) { --bottom-bar: 8.5rem; }
 body { background: var(--ground); }
 
 /* The look's gray buttons are lost on this ground. */
@@ -49,7 +50,7 @@ label.inline { display: flex; flex-wrap: wrap; align-items: center; gap: 0.25rem
 label.inline > :is(input, select) { width: auto; font-weight: 600; }
 
 @media screen and (max-width: 72rem) {
-  .toasts { --toasts-inset: auto 0.75rem 4.25rem auto; }
+  .toasts { --toasts-inset: auto 0.75rem calc(var(--bottom-bar) + 0.25rem) auto; }
 }
 
 @media screen and (max-width: 40rem) {

@@ -55,6 +55,11 @@ const plans = [
     steps: [[".settings input[type=date]", "2001-01-01"]],
     shows: ["The stock was counted", "A request can cover"],
   },
+  {
+    name: "a count that's out of date",
+    steps: [["[aria-label='Head count of Horses']", "10"]],
+    shows: ["The entries have changed since the count"],
+  },
 ];
 
 // This runs in the page.

@@ -23,7 +23,7 @@ h1 :global(svg) { color: var(--primary-text); }
 .panes { display: none; }
 
 @media screen and (max-width: 72rem) {
-  .desk { display: block; padding: 0 0.75rem 4rem; }
+  .desk { display: block; padding: 0 0.75rem var(--bottom-bar); }
   .bar { padding-inline: 0.75rem 0.25rem; }
   .entries { position: static; height: auto; max-width: 36rem; margin-inline: auto; }
   .showing-plan .entries, .showing-entries .results { display: none; }
@@ -31,6 +31,7 @@ h1 :global(svg) { color: var(--primary-text); }
   .panes { position: fixed; z-index: 2; inset: auto 0 0; display: grid; grid-template-columns: 1fr 1fr; border-top: 1px solid var(--border); background: var(--paper); }
   .panes button { display: flex; align-items: center; justify-content: center; gap: 0.5rem; height: 3.5rem; border-radius: 0; background: none; font-weight: 600; }
   .panes [aria-pressed="true"] { box-shadow: inset 0 3px var(--primary-text); color: var(--primary-text); }
+  .recount { grid-column: 1 / -1; margin: 0; padding: 0.375rem 0.75rem; background: color-mix(in srgb, var(--later) 16%, var(--paper)); font-size: 0.8125rem; text-align: center; }
 }
 
 @media screen and (max-width: 24rem) {

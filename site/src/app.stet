@@ -2,7 +2,7 @@ import icons { Icon }
 import widgets/dialog
 import widgets/toasts
 import widgets/tooltips
-import ./shelter/wording { say_days }
+import ./shelter/wording { recount_warning, say_days }
 import ./state
 import ./views/cautions { Cautions }
 import ./views/delivery_dialog { DeliveryDialog }
@@ -40,6 +40,10 @@ view Page() {
       </div>
     </main>
     <nav class="panes" aria-label="Parts of the page">
+      // The entries hide the plan and its note, but the button below still gives the answer.
+      if @pane == :entries and state.shelter.is_out_of_date {
+        <p class="recount" role="status">{recount_warning}</p>
+      }
       <button class="plain" aria-pressed={@pane == :entries} on.click={show(:entries)}>
         <Icon name={icons.pencil}/>"Animals and feed"
       </button>

@@ -27,7 +27,7 @@ pub live outlook = @forecast.outlook
 pub live target: Int? = some(target_days(@shelter)) catch _ { none }
 pub live supply = @target.map(days => supply_for(@forecast, days))
 pub live count_age = Int(@today.day_number()) - Int(@shelter.counted_on.day_number())
-pub live is_example = @shelter == example(@shelter.counted_on)
+pub live is_example = Shelter { ..@shelter, is_out_of_date: false } == example(@shelter.counted_on)
 pub live is_empty = @shelter.groups.is_empty() and @shelter.feeds.is_empty()
 pub live is_unreadable = @saved.is_unreadable
 pub live can_undo = @history.can_undo()
@@ -37,12 +37,18 @@ pub live can_redo = @history.can_redo()
 task follow_the_date {
   loop {
     await sleep(1m)
-    @today = local_date()
+    _ = check_the_date()
   }
 }
 
+// An edit can't go by the last check, which may have been before midnight.
+fn check_the_date() -> Date {
+  @today = local_date()
+  @today
+}
+
 pub fn apply(change: Change) {
-  date = @today
+  date = check_the_date()
   record(change, @saved.change(it => replace(edit it, changed(it, change, date))))
 }
 
@@ -50,7 +56,7 @@ pub fn apply(change: Change) {
 // with its reason before anything is saved. Both go by what's saved, which this tab may lag behind.
 pub fn add_delivery(id: Int, delivery: Delivery) -> Feed? {
   change = Change.feed(id, :delivery(delivery))
-  date = @today
+  date = check_the_date()
   (before, stacked) = @saved.change(it => {
     after = it.feeds.first_where(feed => feed.id == id).map(feed => with_delivery(feed, delivery))
     (replace(edit it, changed(it, change, date)), after)

@@ -145,6 +145,22 @@ pub fn changed(shelter: Shelter, change: Change, today: Date) -> Shelter {
     is_herd_of(shelter.herd(), result)
   }
 
+  after = with_change(shelter, change)
+  is_late_edit = today > shelter.counted_on and bears_on_the_count(change) and after != shelter
+  is_out_of_date =
+    after.counted_on == shelter.counted_on and (shelter.is_out_of_date or is_late_edit)
+  Shelter { ..after, is_out_of_date }
+}
+
+fn bears_on_the_count(change: Change) -> Bool {
+  match change {
+    :group(_, :name(_) | :ask_for(_)) | :feed(_, :name(_)) => false
+    :unit(_) | :counted_on(_) | :target(_) => false
+    else => true
+  }
+}
+
+fn with_change(shelter: Shelter, change: Change) -> Shelter {
   (groups, feeds) = (shelter.groups, shelter.feeds)
   match change {
     :add_group(species) => with_new_group(shelter, species)

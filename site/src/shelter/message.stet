@@ -5,7 +5,7 @@ import ../rules/lines { Line }
 import ../rules/outlook { chosen_of }
 import ./shelter { Shelter }
 import ./supply { Supply }
-import ./wording { feed_name, group_name, say_date, say_packages, say_weight }
+import ./wording { feed_name, group_name, recount_warning, say_date, say_packages, say_weight }
 
 pub fn say_order(shelter: Shelter, line: Line) -> Text {
   feed = shelter.feeds[line.feed]
@@ -59,5 +59,6 @@ pub fn request_message(shelter: Shelter, supply: Supply) -> Text {
     lines.push("Not counted yet, so this has nothing for them: {locale.list(uncounted)}")
   }
 
+  if shelter.is_out_of_date { lines.push(recount_warning) }
   lines.join("\n")
 }

@@ -21,6 +21,11 @@ test "a shelter reads back as it was saved, unless two rows have one id" {
   expect json.try_decode<Shelter>(text.replace(`"id":6`, `"id":5`)) is none
 }
 
+test "a shelter that was saved before a count could be out of date opens without that" {
+  older = `{"counted_on":"2027-08-02","target":"2027-08-15"}`
+  expect json.try_decode<Shelter>(older)?.is_out_of_date == false
+}
+
 test "limits are saved, and a shelter that was saved before there were any has none" {
   older = `{"groups":[{"id":1,"name":"Horses","species":"horse","head":20,"daily_need":20,"may_eat":[0]}],"counted_on":"2027-08-02","target":"2027-08-15","next_id":2}`
   var shelter = json.try_decode<Shelter>(older) else panic("an older save opens")

@@ -4,6 +4,11 @@ import time { Date }
 import ../rules/barn { Weight }
 import ./shelter { Feed, Group, Number, Package, Unit, weight_scale }
 
+// This goes with every plan whose count is out of date.
+pub const recount_warning =
+  "The entries have changed since the count, so feed may run out sooner than shown. "
+    + "Count every feed again."
+
 pub fn group_name(group: Group) -> Text { name_or(group.name, "Unnamed group") }
 
 pub fn feed_name(feed: Feed) -> Text { name_or(feed.name, "Unnamed feed") }

@@ -2,13 +2,14 @@
 // old.
 import icons { Icon }
 import locale
-import ../shelter/wording { feed_name, group_name, say_days }
+import ../shelter/wording { feed_name, group_name, recount_warning, say_days }
 import ../state
 
 pub view Cautions() {
   live groups = state.shelter.uncounted_groups()
   live with_no_limit = state.shelter.groups_with_no_limit()
   live feeds = state.shelter.feeds.filter(feed => feed.count is none or feed.unit_weight is none)
+  live age = state.count_age
 
   if state.is_unreadable {
     <Caution>
@@ -39,31 +40,39 @@ pub view Cautions() {
       " A feed needs both a number on hand and a weight."
     </Caution>
   }
-  if state.outlook.days is some(days) { <Age days={days}/> }
+  if state.shelter.is_out_of_date {
+    <Age>" {recount_warning}"</Age>
+  } else if state.outlook.days is some(days) and @age != 0 {
+    <Age>
+      if @age >= days {
+        " By that count, there isn't enough for today. Count it again."
+      } else if @age > 0 {
+        " That leaves {say_days(days - @age)} from today. Count it again to be sure."
+      }
+    </Age>
+  }
 }
 
-view Age(days: Int) {
+// Says when the stock was counted, unless that was today, and then what follows from that.
+view Age(children: view()) {
   live age = state.count_age
 
-  if @age != 0 {
-    <div class="note caution" role="status">
-      <Icon name={icons.calendar_clock}/>
-      <p>
-        if @age < 0 {
-          <b>"The count is dated {say_days(-@age)} from now."</b>" Every date below runs from then."
-        } else if @age < days {
-          <b>"The stock was counted {say_days(@age)} ago."</b>
-          " That leaves {say_days(days - @age)} from today. Count it again to be sure."
-        } else {
-          <b>"The stock was counted {say_days(@age)} ago."</b>
-          " By that count, there isn't enough for today. Count it again."
-        }
-      </p>
+  <div class="note caution" role="status">
+    <Icon name={icons.calendar_clock}/>
+    <p>
+      if @age < 0 {
+        <b>"The count is dated {say_days(-@age)} from now."</b>" Every date below runs from then."
+      } else if @age > 0 {
+        <b>"The stock was counted {say_days(@age)} ago."</b>
+      }
+      children()
+    </p>
+    if @age != 0 {
       <button class="small screen-only" on.click={state.date_count_today()}>
         "These are today's counts"
       </button>
-    </div>
-  }
+    }
+  </div>
 }
 
 view Caution(children: view()) {

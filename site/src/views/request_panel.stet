@@ -8,7 +8,7 @@ import ../shelter/message {
 }
 import ../shelter/shelter { Shelter }
 import ../shelter/supply { Supply }
-import ../shelter/wording { feed_name, group_name, say_date, say_weight }
+import ../shelter/wording { feed_name, group_name, recount_warning, say_date, say_weight }
 import ../state
 
 pub view RequestPanel(shelter: Shelter, herd: Herd, supply: Supply) {
@@ -31,6 +31,7 @@ pub view RequestPanel(shelter: Shelter, herd: Herd, supply: Supply) {
         </button>
       }
     </header>
+    if shelter.is_out_of_date { <p class="alert warning">{recount_warning}</p> }
     if @missing == 0 {
       <p class="covered">
         <Icon name={icons.circle_check}/>

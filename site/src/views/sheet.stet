@@ -6,7 +6,7 @@ import ../shelter/forecast { Forecast }
 import ../shelter/portions { portions_of }
 import ../shelter/shelter { Package, Unit, max_rows }
 import ../shelter/wording {
-  feed_name, group_name, say_date, say_how_long, say_hundredths, say_packages,
+  feed_name, group_name, recount_warning, say_date, say_how_long, say_hundredths, say_packages,
 }
 
 // A Portion with its names, in the flat form that a table sorts by.
@@ -47,6 +47,7 @@ pub view Sheet(forecast: Forecast) {
         "Go by “Whole group”, since rounding adds up over many animals and large bales."
       </p>
     </hgroup>
+    if forecast.shelter.is_out_of_date { <p class="alert warning">{recount_warning}</p> }
     <Warning why="Not enough for one whole day" groups={on_part_rations(forecast)}>
       "That's how much of a day's need they get, for {say_date(forecast.shelter.counted_on)} only. "
       "A group at 0% has no rows."
