@@ -114,6 +114,16 @@ These must always hold:
 - If every group is covered and each line comes when it's due, everyone can be fed within the limits
   through the target. No lighter delivery than the weight said to be missing could do that.
 
+## Undo
+
+- **The keys for undo and redo,** with Ctrl or Cmd, only take back or bring back typing in the field
+  that has the focus. Anywhere else they do nothing, and the buttons at the top are for the rest.
+  Text can't be dragged out of a field, since the browser would undo that from the wrong one.
+
+This must always hold:
+
+- Ctrl+Z never changes a field that didn't have the focus.
+
 ## Decisions where the brief is silent
 
 - **Feed is counted by weight.** A pound of any suitable feed meets a pound of need. Nothing is
@@ -237,6 +247,7 @@ These are **only tested**:
   views/delivery_dialog.tests.
 - That an edit is given today's date, that a count stays out of date through Redo, a reload and a
   file, and that its warning is shown, printed and copied. The cases are in views/out_of_date.tests.
+- That the keys for undo and redo change no field but the one with the focus, in Chromium.
 - That the reason names every group that's at its limit, that limited rows give the limit, and that
   a blank limit is named.
 - The weights that are said to be not covered, and that they can't be a limited feed.

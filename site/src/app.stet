@@ -9,6 +9,7 @@ import ./views/delivery_dialog { DeliveryDialog }
 import ./views/editor { Editor }
 import ./views/results { Results }
 import ./views/toolbar { Toolbar }
+import ./views/undo_keys { keep_text_in_its_field, keep_undo_to_the_focus }
 import ./views/welcome { Welcome }
 
 // A narrow screen has room for one of these at a time.
@@ -22,7 +23,7 @@ view Page() {
     Window.scroll_to("top")
   }
 
-  <div class="page showing-{@pane.name}" id="top">
+  <div class="page showing-{@pane.name}" id="top" on.beforeinput={keep_undo_to_the_focus(event)} on.dragstart={keep_text_in_its_field(event)}>
     <header class="bar">
       <h1><Icon name={icons.wheat}/>"Days of Feed Left"</h1>
       <Toolbar/>

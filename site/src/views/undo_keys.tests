@@ -1,4 +1,3 @@
-// The browser keeps one list of typing to undo for the whole page.
 import test_tabs { BrowserTab, css, open_tab }
 
 with test_tabs
