@@ -1,0 +1,31 @@
+import test_tabs { BrowserTab, css }
+import ../helpers { counted_today, hay, limited_horses, open_on, sweet_feed }
+import ../shelter/shelter { Shelter, Unit }
+
+with test_tabs
+
+// No field cuts off its number or its unit, and nothing has to be scrolled to sideways.
+fn shows_whole(tab: BrowserTab) -> Bool {
+  not tab.overflows_horizontally(css("html, .entry, .entry .input, .entry .input > *, .total b"))
+}
+
+test "a phone shows a card's numbers whole" {
+  set_time_limit(120s)
+  group = Group { ..limited_horses(daily_limit: 12.25), head: 100_000 }
+  groups = [
+    Group { ..group, daily_need: 12.5 },
+    Group { ..group, id: 11, daily_need: 0.12 },
+    Group { ..group, id: 12, daily_need: 122.75 },
+  ]
+  feeds = [Feed { ..hay(100_000), unit_weight: 847.25 }, sweet_feed(1)]
+  tab = open_on(Shelter { ..counted_today(groups[..], feeds[..]), unit: each(Unit.kg, Unit.lb) })
+  tab.resize(390, 740)
+  tab.click("Animals and feed")
+  for side in ["Animals (300,000)", "Feed (2)"] {
+    tab.click(side)
+    for width in [390, 375, 360, 320] {
+      tab.resize(width, 740)
+      expect shows_whole(tab)
+    }
+  }
+}
