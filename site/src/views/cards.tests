@@ -1,4 +1,5 @@
-import test_tabs { BrowserTab, css }
+import json
+import test_tabs { BrowserTab, css, open_blank_tab }
 import ../helpers { counted_today, hay, limited_horses, open_on, sweet_feed }
 import ../shelter/shelter { Shelter, Unit }
 
@@ -24,6 +25,40 @@ test "a phone shows a card's numbers whole" {
   for side in ["Animals (300,000)", "Feed (2)"] {
     tab.click(side)
     for width in [390, 375, 360, 320] {
+      tab.resize(width, 740)
+      expect shows_whole(tab)
+    }
+  }
+}
+
+// Digits are all one width, and wider than a point or a comma. The widths are the least, and those
+// on each side of a change of layout. A touch screen has larger type.
+test "from 320 px up, every field on a card has room for six digits and its unit" {
+  set_time_limit(120s)
+  tab = open_blank_tab()
+  if each(false, true) { tab.add_touch_screen() }
+  groups = [100_000, 1].map(head => Group {
+    ..limited_horses(daily_limit: 100_000),
+    id: 10 + head % 2,
+    head,
+    daily_need: 100_000,
+  })
+
+  feeds = Package.all.map(package => Feed {
+    ..hay(100_000),
+    id: Int(package),
+    package,
+    unit_weight: 100_000,
+  })
+
+  tab.visit("/")
+  tab.store(:unsent, "shelter", json.encode(Shelter { ..counted_today(groups, feeds), unit: :kg }))
+  tab.reload()
+  tab.resize(320, 740)
+  tab.click("Animals and feed")
+  for side in ["Animals (100,001)", "Feed (4)"] {
+    tab.click(side)
+    for width in [320, 384, 385, 448, 449, 640, 641, 1152, 1153, 1920] {
       tab.resize(width, 740)
       expect shows_whole(tab)
     }
