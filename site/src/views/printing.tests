@@ -68,7 +68,7 @@ test "a plan with every kind of warning is printed as it's shown, from either pa
   tab.click("Feed (5)")
   tab.type("Cow hay on hand", "")
   shown = plan(tab)
-  expect tab.texts(css(".note p, .alert, .withheld, .stranded")).size == 7
+  expect tab.texts(css(".note p, .alert, .withheld, .stranded")).size == 9
 
   tab.resize(360, 740)
   tab.click(each("Animals and feed", "Plan: 0 days"))
