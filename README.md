@@ -155,6 +155,8 @@ This must always hold:
   in the copied request. A head count of 0 draws no warning, even if the need is blank.
 - **A comma may separate thousands or be a decimal mark,** as in 1,200 and 1,5, so 1,250 is always
   1250. A head count has no decimal mark.
+- **From 320 px up, a card shows any number of up to six characters whole,** with its unit. A unit
+  that doesn't fit beside its number goes under it.
 - **The printed plan is dark on white,** in light or dark mode, and has the answer, the warnings,
   the request and every row of the sheet. A row's days, such as "11 days", stay on one line.
 - **The most it takes** is 40 groups, 40 feeds, numbers up to 100,000 with two decimals, and a request
@@ -258,7 +260,7 @@ These are **only tested**:
 - That the page names the groups which are at 0% or aren't counted yet.
 - Reading typed numbers, writing dates, and that adding or removing a row leaves the others alone.
 - Saving, Undo, files, asking before entries are replaced, redated or put in another unit, two tabs
-  at once, and the layout on a phone.
+  at once, and the layout on a phone, with room for six digits in each field of a card.
 - The printed plan. Page tests read it back with the print styles on, and test/print_colors.mjs
   reads its pixels in Chromium, in light mode and in dark.
 

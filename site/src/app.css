@@ -34,8 +34,14 @@ h1 :global(svg) { color: var(--primary-text); }
   .recount { grid-column: 1 / -1; margin: 0; padding: 0.375rem 0.75rem; background: color-mix(in srgb, var(--later) 16%, var(--paper)); font-size: 0.8125rem; text-align: center; }
 }
 
-@media screen and (max-width: 24rem) {
+/* The title gives way, or a touch screen's larger buttons would push the page sideways. */
+@media screen and (max-width: 26rem) {
   h1 { font-size: 1rem; }
+}
+
+@media screen and (max-width: 22rem) {
+  h1 :global(svg) { display: none; }
+  .panes button { font-size: 0.875rem; }
 }
 
 @media print {

@@ -23,7 +23,12 @@ view Page() {
     Window.scroll_to("top")
   }
 
-  <div class="page showing-{@pane.name}" id="top" on.beforeinput={keep_undo_to_the_focus(event)} on.dragstart={keep_text_in_its_field(event)}>
+  <div
+    class="page showing-{@pane.name}"
+    id="top"
+    on.beforeinput={keep_undo_to_the_focus(event)}
+    on.dragstart={keep_text_in_its_field(event)}
+  >
     <header class="bar">
       <h1><Icon name={icons.wheat}/>"Days of Feed Left"</h1>
       <Toolbar/>

@@ -45,11 +45,11 @@ header select { flex: none; width: auto; border-color: transparent; background-c
 
 .delivery { justify-self: start; }
 
-/* Beside the total, a phone would cut a weight such as 54.6 down to its first digit. */
+/* Beside the total, a phone would have no room for two numbers and their units. */
 @media (max-width: 28rem) {
-  .stock { grid-template-columns: 1.15fr 1fr; }
-  .stock .total { grid-column: 1 / -1; display: flex; align-items: baseline; }
-  .stock .total b { max-width: none; }
+  .numbers { grid-template-columns: 1fr 1fr; }
+  .total { grid-column: 1 / -1; display: flex; align-items: baseline; }
+  .total b { max-width: none; }
 }
 
 @media (pointer: coarse) {

@@ -123,7 +123,7 @@ pub view FeedCard(feed: Feed, position: Int) {
         <Icon name={icons.trash_2}/>
       </button>
     </header>
-    <div class="numbers stock">
+    <div class="numbers">
       <NumberField
         id="count-{feed.id}"
         label="On hand"

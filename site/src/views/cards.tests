@@ -58,7 +58,7 @@ test "from 320 px up, every field on a card has room for six digits and its unit
   tab.click("Animals and feed")
   for side in ["Animals (100,001)", "Feed (4)"] {
     tab.click(side)
-    for width in [320, 384, 385, 448, 449, 640, 641, 1152, 1153, 1920] {
+    for width in [320, 352, 353, 390, 416, 417, 448, 449, 640, 641, 1152, 1153, 1920] {
       tab.resize(width, 740)
       expect shows_whole(tab)
     }
