@@ -278,3 +278,36 @@ test "the button isn't printed" {
   tab.set_printing(true)
   expect not tab.is_visible("Add a delivery of Hay")
 }
+
+const nothing_added = "Nothing was added to Hay. Another tab removed that feed, or changed its name, its package or the unit."
+
+fn heavy_hay() -> Shelter {
+  counted_today([horses()], [Feed { ..hay(20), unit_weight: 60 }])
+}
+
+test "a delivery of hay doesn't go on the feed of a file that another tab opens" {
+  first = open_feeds(shelter: heavy_hay())
+  second = open_tab("/")
+  fill_in(first, "Hay", "10")
+  file = counted_today([], [Feed { ..sweet_feed(5), id: 0, unit_weight: 40 }])
+  second.add_file("feed.json", "application/json", json.encode(file).bytes)
+  second.type(css("input[type=file]"), "feed.json")
+  second.click("Replace them")
+
+  // They're in the other tab, so the message has to wait for them.
+  wait(10m)
+  expect first.count(css("dialog")) == 0 and first.is_visible(nothing_added)
+  first.press("enter")
+  expect card(first, feed: "Sweet feed") == "5 of 40" and first.count(css("dialog")) == 0
+}
+
+test "a delivery goes on top of a count that another tab changes" {
+  first = open_feeds(shelter: heavy_hay())
+  second = open_tab("/")
+  second.click("Feed (1)")
+  fill_in(first, "Hay", "10")
+  second.type("Hay on hand", "25")
+  wait(1s)
+  first.press("enter")
+  expect card(first) == "35 of 60" and not first.is_visible(nothing_added)
+}
