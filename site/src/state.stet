@@ -5,7 +5,7 @@ import time { Date }
 import extra/undo
 import widgets/dialog
 import ./shelter/changes { Change, changed, is_same_field }
-import ./shelter/delivery { Delivery, with_delivery }
+import ./shelter/delivery { Delivery, Destination, with_delivery }
 import ./shelter/example { example }
 import ./shelter/forecast { Forecast }
 import ./shelter/shelter { Feed, Shelter, Unit }
@@ -54,11 +54,11 @@ pub fn apply(change: Change) {
 
 // Returns the feed as it now stands, or none if another tab has just removed it. A refusal fails
 // with its reason before anything is saved. Both go by what's saved, which this tab may lag behind.
-pub fn add_delivery(id: Int, delivery: Delivery) -> Feed? {
-  change = Change.feed(id, :delivery(delivery))
+pub fn add_delivery(to: Destination, delivery: Delivery) -> Feed? {
+  change = Change.delivery(to, delivery)
   date = check_the_date()
   (before, stacked) = @saved.change(it => {
-    after = it.feeds.first_where(feed => feed.id == id).map(feed => with_delivery(feed, delivery))
+    after = to.feed_in(it).map(feed => with_delivery(feed, delivery))
     (replace(edit it, changed(it, change, date)), after)
   })
 

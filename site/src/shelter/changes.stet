@@ -1,7 +1,7 @@
 // Every way in which the coordinator can edit a shelter. Rows are named by their ids, so a change
 // to one that another tab has removed does nothing.
 import time { Date }
-import ./delivery { Delivery, with_delivery }
+import ./delivery { Delivery, Destination, with_delivery }
 import ./presets { FeedKind, new_feed, new_group }
 import ./shelter {
   Feed, Group, HeadCount, Number, Package, Shelter, Species, Unit, is_herd_of, max_rows,
@@ -21,13 +21,13 @@ pub type FeedChange =
   | package(Package)
   | count(Number?)
   | unit_weight(Number?)
-  | delivery(Delivery)
 
 pub type Change =
   | add_group(Species)
   | add_feed(FeedKind)
   | group(id: Int, change: GroupChange)
   | feed(id: Int, change: FeedChange)
+  | delivery(to: Destination, delivery: Delivery)
   | remove_group(id: Int)
   | remove_feed(id: Int)
   | unit(Unit)
@@ -59,18 +59,14 @@ spec fn is_group_edited(after: Group, before: Group, change: GroupChange, feeds:
 }
 
 spec fn is_feed_edited(after: Feed, before: Feed, change: FeedChange) -> Bool {
-  if change is :delivery(delivery) {
-    return if with_delivery(before, delivery) returns stacked {
-      after == stacked
-    } else {
-      after == before
-    }
-  }
-
   after.id == before.id
     and after.count == (if change is :count(count) { count } else { before.count })
     and after.unit_weight
       == (if change is :unit_weight(weight) { weight } else { before.unit_weight })
+}
+
+spec fn was_opened_for(to: Destination, feed: Feed, unit: Unit) -> Bool {
+  feed.id == to.id and feed.name == to.name and feed.package == to.package and unit == to.unit
 }
 
 // Names and the feed to ask for may differ.
@@ -119,10 +115,23 @@ pub fn changed(shelter: Shelter, change: Change, today: Date) -> Shelter {
       }
   }
 
-  // A delivery that's refused changes nothing at all.
-  claim if change is :feed(id, :delivery(delivery)) {
+  // A delivery goes on the feed that it was opened for, and on no other.
+  claim if change is :delivery(to, delivery) {
+    result.groups == shelter.groups
+      and result.feeds.size == shelter.feeds.size
+      and every at, feed in shelter.feeds {
+        if was_opened_for(to, feed, shelter.unit) and with_delivery(feed, delivery) returns stacked {
+          result.feeds[at] == stacked
+        } else {
+          result.feeds[at] == feed
+        }
+      }
+  }
+
+  // A delivery that's refused, or whose feed has gone, changes nothing at all.
+  claim if change is :delivery(to, delivery) {
     result == shelter
-      or any feed in shelter.feeds { feed.id == id and with_delivery(feed, delivery) succeeds }
+      or any feed in shelter.feeds { was_opened_for(to, feed, shelter.unit) and with_delivery(feed, delivery) succeeds }
   }
 
   claim if change is :unit(_) | :counted_on(_) | :target(_) {
@@ -174,6 +183,11 @@ fn with_change(shelter: Shelter, change: Change) -> Shelter {
       ..shelter,
       feeds: feeds.map(it => if it.id == id { changed_feed(it, what) } else { it }),
     }
+    // A refused delivery changes nothing.
+    :delivery(to, delivery) => Shelter {
+      ..shelter,
+      feeds: feeds.map(it => if to.matches(it, shelter) { with_delivery(it, delivery) catch _ { it } } else { it }),
+    }
     :remove_group(id) => Shelter { ..shelter, groups: groups.filter(it => it.id != id) }
     :remove_feed(id) => Shelter {
       ..shelter,
@@ -222,8 +236,6 @@ fn changed_feed(feed: Feed, change: FeedChange) -> Feed {
     :package(package) => Feed { ..feed, package }
     :count(count) => Feed { ..feed, count }
     :unit_weight(unit_weight) => Feed { ..feed, unit_weight }
-    // A refused delivery changes nothing.
-    :delivery(delivery) => with_delivery(feed, delivery) catch _ { feed }
   }
 }
 

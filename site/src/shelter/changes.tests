@@ -39,9 +39,10 @@ test "a feed stays limited while it's unticked, and not once it's removed" {
 }
 
 test "a delivery is the same as typing its count and weight, and a refused one changes nothing" {
-  expect after([:feed(1, :delivery(Delivery { count: 15, unit_weight: 70 }))])
+  alfalfa = Destination(example(day).feeds[1], example(day))
+  expect after([:delivery(alfalfa, Delivery { count: 15, unit_weight: 70 })])
     == after([:feed(1, :count(50)), :feed(1, :unit_weight(63))])
-  expect after([:feed(1, :delivery(Delivery { count: 15, unit_weight: 0 }))]) == example(day)
+  expect after([:delivery(alfalfa, Delivery { count: 15, unit_weight: 0 })]) == example(day)
 }
 
 test "a new row starts with a usual weight in the shelter's unit, and a name of its own" {

@@ -1,8 +1,22 @@
 // Adds a delivery to a feed's stack, which has one count and one weight for all that's in it.
-import ./shelter { Feed, Hundredths, Number }
+import ./shelter { Feed, Hundredths, Number, Package, Shelter, Unit }
 
 // As on a card, a number is none while its field is blank, or has something that isn't a number.
 pub data Delivery { count: Number?, unit_weight: Number? }
+
+// The feed that a delivery is for, as it was when its question was opened. Another file can give
+// the same id to another feed, and the numbers that were typed are in this package and unit.
+pub data Destination { id: Int, name: Text, package: Package, unit: Unit }
+
+pub fn Destination.new(feed: Feed, shelter: Shelter) -> Destination {
+  Destination { id: feed.id, name: feed.name, package: feed.package, unit: shelter.unit }
+}
+
+pub fn Destination.matches(self, feed: Feed, shelter: Shelter) -> Bool { feed.id == @id }
+
+pub fn Destination.feed_in(self, shelter: Shelter) -> Feed? {
+  shelter.feeds.first_where(feed => @matches(feed, shelter)).map(feed => copy feed)
+}
 
 pub type Refusal = feed_not_counted | no_count | no_weight | too_many | lost_in_rounding
 

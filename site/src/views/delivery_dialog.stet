@@ -2,27 +2,27 @@
 import icons { Icon }
 import widgets/dialog
 import widgets/toasts
-import ../shelter/delivery { Delivery, Refusal }
+import ../shelter/delivery { Delivery, Destination, Refusal }
 import ../shelter/shelter { Feed, Number, Package, max_number }
 import ../shelter/wording { feed_name, say_packages, say_weight }
 import ../state
 import ./number_field { NumberField }
 
-var open_id: Int? = none
-live open_feed = state.shelter.feeds.first_where(feed => feed.id == @open_id).map(feed => copy feed)
+var destination: Destination? = none
+live open_feed = @destination?.feed_in(state.shelter)
 
 // Another tab may remove the feed. If it then undoes that, the question shouldn't come back.
 task forget_a_removed_feed {
-  run while @open_id is not none and @open_feed is none
+  run while @destination is not none and @open_feed is none
 
-  @open_id = none
+  @destination = none
 }
 
 pub view DeliveryButton(feed: Feed, ...button) {
   <button
     id="delivery-{feed.id}"
     aria-label="Add a delivery of {feed_name(feed)}"
-    on.click={@open_id = feed.id}
+    on.click={@destination = Destination(feed, state.shelter)}
     ...
   >
     <Icon name={icons.truck}/>"Add a delivery"
@@ -42,15 +42,16 @@ view Question(feed: Feed) {
   live title = "Add a delivery of {feed_name(feed)}"
 
   fn close() {
-    @open_id = none
+    @destination = none
 
     // Safari doesn't focus a button that's clicked, so the dialog has nowhere to give it back to.
     Window.focus("delivery-{feed.id}")
   }
 
   fn add() {
+    to = copy @destination else return
     delivery = Delivery { count: @count, unit_weight: @unit_weight }
-    stacked = state.add_delivery(feed.id, delivery) catch reason {
+    stacked = state.add_delivery(to, delivery) catch reason {
       @refusal = reason
       return
     }

@@ -3,6 +3,7 @@
 import json
 import test_tabs { BrowserTab, css, open_tab, wait }
 import ../helpers { counted_today, hay, horses, limited_horses, open_on, sweet_feed }
+import ../shelter/changes { Change, changed }
 import ../shelter/shelter { Shelter }
 
 with test_tabs
@@ -231,7 +232,7 @@ test "the question closes for good when another tab removes its feed" {
   for control in ["Remove Hay", "Undo"] {
     second.click(control)
     wait(1s)
-    expect first.count(css("dialog")) == 0
+    expect first.count(css("dialog")) == 0 and first.is_visible(nothing_added)
   }
 
   expect card(first) == "20 of 50"
@@ -310,4 +311,36 @@ test "a delivery goes on top of a count that another tab changes" {
   wait(1s)
   first.press("enter")
   expect card(first) == "35 of 60" and not first.is_visible(nothing_added)
+}
+
+test "a delivery goes on its own feed or on none, whatever another tab does, heard or not" {
+  before = counted_today([horses()], [hay(20), sweet_feed(5)])
+  (change, card_after) = each<(Change, Text?)>(
+    (:remove_feed(0), none),
+    (:feed(0, :name("Straw")), none),
+    (:feed(0, :package(:round_bale)), none),
+    (:unit(:kg), none),
+    (:feed(0, :count(30)), "40 of 50"),
+    (:feed(0, :unit_weight(80)), "30 of 70"),
+    (:feed(1, :name("Hay 2")), "30 of 50"),
+    (:remove_feed(1), "30 of 50"),
+    (:group(10, :mark(0, false)), "30 of 50"),
+    (:counted_on(before.target), "30 of 50"),
+  )
+  tab = open_feeds(shelter: before)
+  fill_in(tab, "Hay", "10")
+  elsewhere = json.encode(changed(before, change, before.counted_on))
+  tab.store(:unsent, "shelter", elsewhere, is_heard: each(true, false))
+  tab.press("enter")
+  expect tab.count(css("dialog")) == 0 and tab.count(css(".toast")) == 1
+  expect tab.is_visible(nothing_added) == (card_after is none)
+  if card_after is some(stack) {
+    expect card(tab) == stack
+  } else {
+    expect tab.stored(:unsent, "shelter") == elsewhere
+
+    // Enter doesn't start a delivery of whatever has taken the feed's place.
+    tab.press("enter")
+    expect tab.count(css("dialog")) == 0
+  }
 }
