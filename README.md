@@ -72,12 +72,14 @@ feed's own weight.
   open, so that it can be put right.
 - **A message** gives the new count and weight. Each delivery is one step for Undo, and Cancel or
   Escape changes nothing.
-- **If another tab changes the feed** while the question is open, the delivery goes on top of that.
-  If it removes the feed, the question closes.
+- **If another tab removes the feed,** or changes its name, its package or the unit, the question
+  closes. A message says that nothing was added, and stays until it's dismissed. After any other
+  change, the delivery goes on top.
 
 These must always hold:
 
-- A delivery never adds more weight to the stock than came, and never takes any away.
+- A delivery goes on the feed that it was opened for, or on none.
+- It never adds more weight to the stock than came, and never takes any away.
 - It changes no other feed, no group, no tick or mark, and neither date. A refused one changes nothing.
 
 ## Daily limits
@@ -215,7 +217,8 @@ feed, or with a limit at or above its need, is all remainder, and its feeds all 
 | It never takes weight away. That's checked on every delivery, and one that would is refused. | The same |
 | The count goes up by the number that came, and the weight of one is as "Deliveries" says above. | The same |
 | It's refused in just the cases that "Deliveries" lists. | The same |
-| It changes only that feed's count and weight: no other feed, no group, no tick or mark, and neither date. A refused one changes nothing. | The same, and `changed` |
+| It goes on the feed that has the id, name and package that it was opened for, if the unit is the same too, and otherwise changes nothing. | `changed`, in shelter/changes.stet |
+| It changes only that feed's count and weight: no other feed, no group, no tick or mark, and neither date. A refused one changes nothing. | The same, and `with_delivery` |
 
 | The entries | Where |
 |-|-|
@@ -244,9 +247,9 @@ These are **only tested**:
   reads those back, and has the cases that were worked out by hand.
 - That what's kept is the allowances' later whole days, and is only their limited feed.
 - That a line explains "kept" just when the drawing has some.
-- That a delivery's question hands on the numbers that were typed, gives the right message or reason,
-  is one step for Undo, and works on a phone, by the keyboard and with two tabs. The cases are in
-  views/delivery_dialog.tests.
+- That a delivery's question hands on the feed that it was opened for and the numbers that were
+  typed, gives the right message or reason, is one step for Undo, and works on a phone, by the
+  keyboard and with two tabs. The cases are in views/delivery_dialog.tests.
 - That an edit is given today's date, that a count stays out of date through Redo, a reload and a
   file, and that its warning is shown, printed and copied. The cases are in views/out_of_date.tests.
 - That the keys for undo and redo change no field but the one with the focus, in Chromium.

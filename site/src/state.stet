@@ -52,8 +52,9 @@ pub fn apply(change: Change) {
   record(change, @saved.change(it => replace(edit it, changed(it, change, date))))
 }
 
-// Returns the feed as it now stands, or none if another tab has just removed it. A refusal fails
-// with its reason before anything is saved. Both go by what's saved, which this tab may lag behind.
+// Returns the feed as it now stands, or none if another tab has just removed it or made it another.
+// A refusal fails with its reason before anything is saved. Both go by what's saved, which this tab
+// may lag behind.
 pub fn add_delivery(to: Destination, delivery: Delivery) -> Feed? {
   change = Change.delivery(to, delivery)
   date = check_the_date()

@@ -12,7 +12,9 @@ pub fn Destination.new(feed: Feed, shelter: Shelter) -> Destination {
   Destination { id: feed.id, name: feed.name, package: feed.package, unit: shelter.unit }
 }
 
-pub fn Destination.matches(self, feed: Feed, shelter: Shelter) -> Bool { feed.id == @id }
+pub fn Destination.matches(self, feed: Feed, shelter: Shelter) -> Bool {
+  self == Destination(feed, shelter)
+}
 
 pub fn Destination.feed_in(self, shelter: Shelter) -> Feed? {
   shelter.feeds.first_where(feed => @matches(feed, shelter)).map(feed => copy feed)

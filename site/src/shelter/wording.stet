@@ -11,7 +11,9 @@ pub const recount_warning =
 
 pub fn group_name(group: Group) -> Text { name_or(group.name, "Unnamed group") }
 
-pub fn feed_name(feed: Feed) -> Text { name_or(feed.name, "Unnamed feed") }
+pub fn feed_name(feed: Feed) -> Text { say_feed(feed.name) }
+
+pub fn say_feed(name: Str) -> Text { name_or(name, "Unnamed feed") }
 
 fn name_or(name: Str, fallback: Str) -> Text {
   if name.is_blank() { fallback } else { name.trim() }

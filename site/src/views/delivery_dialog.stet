@@ -4,18 +4,35 @@ import widgets/dialog
 import widgets/toasts
 import ../shelter/delivery { Delivery, Destination, Refusal }
 import ../shelter/shelter { Feed, Number, Package, max_number }
-import ../shelter/wording { feed_name, say_packages, say_weight }
+import ../shelter/wording { feed_name, say_feed, say_packages, say_weight }
 import ../state
 import ./number_field { NumberField }
 
 var destination: Destination? = none
 live open_feed = @destination?.feed_in(state.shelter)
 
-// Another tab may remove the feed. If it then undoes that, the question shouldn't come back.
-task forget_a_removed_feed {
+// Another tab may remove the feed, or make it another. If it then undoes that, the question
+// shouldn't come back.
+task notice_a_lost_feed {
   run while @destination is not none and @open_feed is none
 
+  give_up()
+}
+
+fn give_up() {
+  to = copy @destination else return
   @destination = none
+
+  // Nobody may be looking at this tab, so the message stays until it's dismissed.
+  toasts.show(
+    "Nothing was added to {say_feed(to.name)}. "
+      + "Another tab removed that feed, or changed its name, its package or the unit.",
+    kind: :warning,
+    duration: 0s,
+  )
+
+  // The focus would go back to the button, which may now be for another feed.
+  Window.focus_match(".editor [role=tab][aria-selected=true]", 0)
 }
 
 pub view DeliveryButton(feed: Feed, ...button) {
@@ -56,8 +73,12 @@ view Question(feed: Feed) {
       return
     }
 
-    if stacked is some(it) { toasts.show(say_stack(it), kind: :success) }
-    close()
+    if stacked is some(it) {
+      toasts.show(say_stack(it), kind: :success)
+      close()
+    } else {
+      give_up()
+    }
   }
 
   <dialog.AlertDialog aria-labelledby="delivery-title" on.close={close()}>
