@@ -1,4 +1,5 @@
 import test_tabs { css, open_tab }
+import ../helpers { counted_today, hay, horses, open_on }
 
 with test_tabs
 
@@ -75,4 +76,23 @@ test "opening a file asks before it replaces real entries" {
   expect tab.is_visible("Who has come in?")
   tab.click("Undo")
   expect tab.texts(css(".headline h2")) == ["6 days of feed"]
+}
+
+test "each question that replaces the entries gives Undo's limits, and advises saving a file" {
+  tab = open_on(counted_today([horses()], [hay(40)]))
+  if each<Text?>("Start from nothing", "Go back to the example", none) is some(item) {
+    tab.click("More")
+    tab.click(item)
+  } else {
+    tab.add_file(
+      "old.json",
+      "application/json",
+      `{"counted_on":"2027-02-01","target":"2027-02-09"}`,
+    )
+    tab.type(css("input[type=file]"), "old.json")
+  }
+
+  expect tab.texts(css("dialog p")) == [
+    "Undo can bring them back, but closing or reloading this page, a change in another tab, or 200 more steps ends that chance. Saving a file first is the sure way to keep them.",
+  ]
 }
