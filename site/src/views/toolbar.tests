@@ -1,4 +1,5 @@
-import test_tabs { css, open_tab }
+import json
+import test_tabs { css, open_tab, wait }
 import ../helpers { counted_today, hay, horses, open_on }
 
 with test_tabs
@@ -95,4 +96,34 @@ test "each question that replaces the entries gives Undo's limits, and advises s
   expect tab.texts(css("dialog p")) == [
     "Undo can bring them back, but closing or reloading this page, a change in another tab, or 200 more steps ends that chance. Saving a file first is the sure way to keep them.",
   ]
+}
+
+// A reload, another tab and a long run of steps are tried, and the question is held to the outcome.
+test "Undo brings cleared entries back, except in just the ways that the question gave" {
+  set_time_limit(120s)
+  shelter = counted_today([horses()], [hay(40)])
+  tab = open_on(shelter)
+  for target in ["More", "Start from nothing"] { tab.click(target) }
+  question = tab.texts(css("dialog p")).join("")
+  tab.click("Clear them")
+  (event, words) = each<(Text, Text)>(
+    ("a day", "a day"),
+    ("a reload", "reload"),
+    ("another tab", "a change in another tab"),
+    ("199", "199 more steps"),
+    ("200", "200 more steps"),
+  )
+  match event {
+    "a day" => wait(24h)
+    "a reload" => tab.reload()
+    "another tab" => open_tab("/").type("Weights in", "kg")
+    else => for step in 0..(event.to_int() else panic("a number of steps")) {
+      tab.type("Weights in", if step % 2 == 0 { "kg" } else { "lb" })
+    }
+  }
+
+  wait(1s)
+  while tab.is_enabled("Undo") { tab.click("Undo") }
+  is_lost = tab.stored(:unsent, "shelter") != json.encode(shelter)
+  expect is_lost == question.contains(words)
 }
