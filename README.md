@@ -118,6 +118,9 @@ These must always hold:
 
 ## Undo
 
+- **Undo has limits.** Closing or reloading the page, a change in another tab, or 200 more steps ends
+  the chance to take a change back. Every question that replaces the entries says so, and that
+  saving a file first is the sure way to keep them.
 - **The keys for undo and redo,** with Ctrl or Cmd, only take back or bring back typing in the field
   that has the focus. Anywhere else they do nothing, and the buttons at the top are for the rest.
   Text can't be dragged out of a field, since the browser would undo that from the wrong one.
@@ -252,6 +255,7 @@ These are **only tested**:
   keyboard and with two tabs. The cases are in views/delivery_dialog.tests.
 - That an edit is given today's date, that a count stays out of date through Redo, a reload and a
   file, and that its warning is shown, printed and copied. The cases are in views/out_of_date.tests.
+- That Undo lasts as long as the questions say.
 - That the keys for undo and redo change no field but the one with the focus, in Chromium.
 - That the reason names every group that's at its limit, that limited rows give the limit, and that
   a blank limit is named.

@@ -128,13 +128,14 @@ pub action show_example() {
   _ = await replace_with(example(@today), "Clear")
 }
 
-// Undo doesn't outlast a reload, so this asks before it replaces anyone's work. It returns false if
-// they say no.
+// Undo doesn't last, so this asks before it replaces anyone's work. It returns false if they say no.
 pub fn replace_with(other: Shelter, verb: Str) -> Bool {
   if not @is_example and not @is_empty {
     is_agreed = await dialog.confirm(
       "{verb} these animals and feeds?",
-      detail: "Undo can bring them back until this page is closed or reloaded.",
+      detail: "Undo can bring them back, but closing or reloading this page, a change in another tab, "
+        + "or {@history.max_steps} more steps ends that chance. "
+        + "Saving a file first is the sure way to keep them.",
       accept: "{verb} them",
       is_destructive: true,
     )
