@@ -51,22 +51,15 @@ This must always hold:
 
 ## Deliveries
 
-**Open question for the owner.** Rounding the average down to a tenth can take more off a large
-stack than a small delivery brings. 600 bales of 50 lb and one of 40 lb would be 601 of 49.9 lb,
-which is 10.1 lb less than before, and 74 days for 20 horses that had 75. The brief says that adding
-stock never shortens the answer, so that rule is kept, as the third point below says. Is that the
-way you want it kept?
-
 **Add a delivery,** on a feed's card, asks how many came and what one weighs, which starts as the
 feed's own weight.
 
 - **The count** goes up by the number that came. The date of the count stays.
-- **The weight of one** becomes the average over the whole stack, rounded down to a tenth. If the two
-  weights are equal, or the count was 0, it's the delivery's weight as typed.
-- **If a tenth would leave the stack lighter than it was,** the average is rounded down to a
-  hundredth, so those 601 bales weigh 49.98 lb. If even that would, the delivery is refused, and can
-  be entered as a feed of its own. This goes by the stack and not by today's answer, since the lost
-  weight would cost a day once the animals or the other feeds changed.
+- **The weight of one** becomes the average over the whole stack, rounded down to a hundredth. If the
+  two weights are equal, or the count was 0, it's the delivery's weight as typed.
+- **If that would leave the stack lighter than it was,** as one 40 lb bale would 5,000 of 50 lb, the
+  delivery is refused, and can be entered as a feed of its own. This goes by the stack and not by
+  today's answer, since the lost weight would cost a day once the animals or the other feeds changed.
 - **It's also refused,** with the reason, if either number is blank, unreadable or 0, if the count
   would pass 100,000, or if the feed's own count or weight is blank or unreadable. The question stays
   open, so that it can be put right.
@@ -216,7 +209,7 @@ feed, or with a limit at or above its need, is all remainder, and its feeds all 
 
 | A delivery | Where |
 |-|-|
-| It never adds more weight to the stock than came. Rounding can make it add less, or nothing. | `with_delivery`, in shelter/delivery.stet |
+| It never adds more weight to the stock than came. Rounding loses less than a hundredth of a lb or kg for each bale or bag in the stack, which can be all that came. | `with_delivery`, in shelter/delivery.stet |
 | It never takes weight away. That's checked on every delivery, and one that would is refused. | The same |
 | The count goes up by the number that came, and the weight of one is as "Deliveries" says above. | The same |
 | It's refused in just the cases that "Deliveries" lists. | The same |

@@ -75,10 +75,10 @@ test "the fullest shelter takes the largest delivery" {
   tab.type("How many came", "99,999.99")
   tab.type("What one weighs", "100,000")
   tab.click("Add to the stack")
-  expect tab.is_visible("Feed 0 now has 100,000 bags of 99,999.9 lb.")
+  expect tab.is_visible("Feed 0 now has 100,000 bags of 99,999.99 lb.")
 
-  // All 40 groups may eat it, so they share 9,999,990,000 lb and the other 38,999.9961 lb.
-  expect tab.texts(css(".headline h2 strong")) == ["25,000,072,499"]
+  // All 40 groups may eat it, so they share 9,999,999,000 lb and the other 38,999.9961 lb.
+  expect tab.texts(css(".headline h2 strong")) == ["25,000,094,999"]
 }
 
 test "every row of the fullest sheet is printed, though each has a part ration" {

@@ -25,13 +25,12 @@ pub type Refusal = feed_not_counted | no_count | no_weight | too_many | lost_in_
 // Counts and weights are in hundredths here, as they are in the claims below.
 spec fn units(number: Number?) -> Int { (number else 0).units }
 
-// The heaviest weight of one, in whole `step`s, at which the stack is no more than it really
-// weighs.
-spec fn average_to(step: Int, feed: Feed, delivery: Delivery) -> Int {
-  require units(delivery.count) > 0 and step > 0
+// The heaviest weight of one at which the stack is no more than it really weighs.
+spec fn average_of(feed: Feed, delivery: Delivery) -> Int {
+  require units(delivery.count) > 0
 
   weight = feed.stock() + units(delivery.count) * units(delivery.unit_weight)
-  weight / (units(feed.count) + units(delivery.count)) / step * step
+  weight / (units(feed.count) + units(delivery.count))
 }
 
 pub fn with_delivery(feed: Feed, delivery: Delivery) -> Feed {
@@ -46,10 +45,15 @@ pub fn with_delivery(feed: Feed, delivery: Delivery) -> Feed {
     0 <= result.stock() - feed.stock() <= units(delivery.count) * units(delivery.unit_weight)
   }
 
+  // Rounding loses less than a hundredth for each bale or bag in the stack.
+  claim if succeeds {
+    feed.stock() + units(delivery.count) * units(delivery.unit_weight) - result.stock() < total
+  }
+
   claim succeeds
     == (is_filled_in
       and total <= 100_000 * 100
-      and average_to(1, feed, delivery) * total >= feed.stock())
+      and average_of(feed, delivery) * total >= feed.stock())
 
   claim if succeeds {
     units(result.count) == total
@@ -60,10 +64,8 @@ pub fn with_delivery(feed: Feed, delivery: Delivery) -> Feed {
     units(result.unit_weight)
       == if feed.count == 0 or feed.unit_weight == delivery.unit_weight {
         units(delivery.unit_weight)
-      } else if average_to(10, feed, delivery) * total >= feed.stock() {
-        average_to(10, feed, delivery)
       } else {
-        average_to(1, feed, delivery)
+        average_of(feed, delivery)
       }
   }
 
@@ -78,9 +80,7 @@ pub fn with_delivery(feed: Feed, delivery: Delivery) -> Feed {
 
   // Rounding takes a little off everything in the stack, which can come to more than a small
   // delivery brings. Adding stock must never shorten the answer, so the stack may not get lighter.
-  to_a_hundredth = (feed.stock() + came.units * weight.units) / count.units
-  to_a_tenth = to_a_hundredth / 10 * 10
-  average = if to_a_tenth * count.units >= feed.stock() { to_a_tenth } else { to_a_hundredth }
+  average = (feed.stock() + came.units * weight.units) / count.units
   if average * count.units < feed.stock() { fail Refusal.lost_in_rounding }
   Feed { ..feed, count, unit_weight: Number(Hundredths.units(average)) }
 }

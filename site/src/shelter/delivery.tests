@@ -12,12 +12,12 @@ fn stack(
   (after.count else panic("it has a count"), after.unit_weight else panic("it has a weight"))
 }
 
-test "the weight is the average over the stack, rounded down to a tenth" {
+test "the weight is the average over the stack, rounded down to a hundredth" {
   expect stack(20, 50, 20, 70) == (40, 60)
-  expect stack(20, 50, 10, 64) == (30, 54.6)
+  expect stack(20, 50, 10, 64) == (30, 54.66)
   expect stack(60, 50, 20, 40) == (80, 47.5)
-  expect stack(10, 0, 5, 50) == (15, 16.6)
-  expect stack(50_000, 100_000, 50_000, 99_999.99) == (100_000, 99_999.9)
+  expect stack(10, 0, 5, 50) == (15, 16.66)
+  expect stack(50_000, 100_000, 50_000, 99_999.99) == (100_000, 99_999.99)
 }
 
 test "an equal weight, or the weight of a first delivery, stays as it was typed" {
@@ -25,15 +25,16 @@ test "an equal weight, or the weight of a first delivery, stays as it was typed"
   expect stack(0, 22.68, 5, 18.14) == (5, 18.14)
 }
 
-test "a tenth gives way to a hundredth just when it would leave the stack lighter" {
-  expect stack(400, 50, 1, 40) == (401, 49.9)  // That's 20,009.9 lb.
-  expect stack(499, 50, 1, 40) == (500, 49.9)  // That's 24,950 lb, as before.
+test "a small delivery to a large stack keeps its hundredths" {
+  expect stack(400, 50, 1, 40) == (401, 49.97)
+  expect stack(499, 50, 1, 40) == (500, 49.98)
+  expect stack(499, 50, 1, 45) == (500, 49.99)
   expect stack(500, 50, 1, 40) == (501, 49.98)
   expect stack(1000, 22.68, 1, 25) == (1001, 22.68)
   expect stack(10, 0.05, 10, 0.08) == (20, 0.06)
 }
 
-test "a delivery is refused if even a hundredth would leave the stack lighter" {
+test "a delivery is refused if rounding would leave the stack lighter" {
   expect stack(4999, 50, 1, 40) == (5000, 49.99)
   expect stack(5000, 50, 1, 40) fails :lost_in_rounding
 }

@@ -64,14 +64,14 @@ test "heavier bales change the count and the weight, in one step for Undo" {
   expect card(tab) == "20 of 50" and tab.is_disabled("Undo")
 }
 
-test "the average is rounded down to a tenth, and the date of the count stays" {
+test "the average is rounded down to a hundredth, and the date of the count stays" {
   today = with_hay()
   age = each(0, 1)
   counted_on = today.counted_on.plus_days(-age) else panic("a date")
   target = today.target.plus_days(-age) else panic("a date")
   tab = open_feeds(shelter: Shelter { ..today, counted_on, target })
   deliver(tab, "Hay", "10", weight: "64")
-  expect card(tab) == "30 of 54.6" and tab.texts(css(".total b")) == ["1,638 lb"]
+  expect card(tab) == "30 of 54.66" and tab.texts(css(".total b")) == ["1,639.8 lb"]
   expect days(tab) == "4" and orders(tab) == ["73 bales of Hay"]
   expect tab.value("Stock counted") == if age == 0 { "2027-03-01" } else { "2027-02-28" }
 }
@@ -183,14 +183,20 @@ test "each delivery is a step of its own, even between counts that are typed" {
   }
 }
 
+test "twenty single bales add up to another day" {
+  set_time_limit(120s)
+  tab = open_feeds(shelter: with_hay(bales: 300))
+  for _ in 0..20 { deliver(tab, "Hay", "1", weight: "45") }
+  expect card(tab) == "320 of 49.6" and days(tab) == "39"
+}
+
 test "one light bale doesn't cost a large stack a day" {
-  // To a tenth, 601 bales of 49.9 lb would last 74 days.
   tab = open_feeds(shelter: with_hay(bales: 600))
   expect days(tab) == "75"
   deliver(tab, "Hay", "1", weight: "40")
   expect card(tab) == "601 of 49.98" and days(tab) == "75"
 
-  // Even to a hundredth, 8,001 bales of 49.99 lb would last 999 days.
+  // Rounded down, 8,001 bales of 49.99 lb would last 999 days.
   tab.type("Hay on hand", "8000")
   tab.type("Weight of Hay", "50")
   deliver(tab, "Hay", "1", weight: "40")
@@ -260,7 +266,7 @@ test "a phone's card has room for an average weight" {
   deliver(tab, "Hay", "10", weight: "64")
   tab.resize(360, 740)
   tab.click("Animals and feed")
-  expect card(tab) == "30 of 54.6" and not tab.overflows_horizontally("Weight of Hay")
+  expect card(tab) == "30 of 54.66" and not tab.overflows_horizontally("Weight of Hay")
 }
 
 test "the question stays in sight when a tablet is turned, and a double click adds it once" {
