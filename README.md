@@ -66,8 +66,8 @@ feed's own weight.
 - **A message** gives the new count and weight. Each delivery is one step for Undo, and Cancel or
   Escape changes nothing.
 - **If another tab removes the feed,** or changes its name, its package or the unit, the question
-  closes. A message says that nothing was added, and stays until it's dismissed. After any other
-  change, the delivery goes on top.
+  closes. A message says that nothing was added, and stays until it's dismissed or another delivery
+  is begun. After any other change, the delivery goes on top.
 
 These must always hold:
 

@@ -22,24 +22,36 @@ task notice_a_lost_feed {
 fn give_up() {
   to = copy @destination else return
   @destination = none
-
-  // Nobody may be looking at this tab, so the message stays until it's dismissed.
-  toasts.show(
-    "Nothing was added to {say_feed(to.name)}. "
-      + "Another tab removed that feed, or changed its name, its package or the unit.",
-    kind: :warning,
-    duration: 0s,
-  )
+  say_nothing_was_added(say_feed(to.name))
 
   // The focus would go back to the button, which may now be for another feed.
   Window.focus_match(".editor [role=tab][aria-selected=true]", 0)
+}
+
+// Nobody may be looking at this tab, so the message waits for them.
+action say_nothing_was_added(name: Text) {
+  restart if running
+
+  _ = await toasts.show_with_button(
+    "Nothing was added to {name}. "
+      + "Another tab removed that feed, or changed its name, its package or the unit.",
+    "OK",
+    kind: :warning,
+    duration: 0s,
+  )
+}
+
+fn ask_about(feed: Feed) {
+  // Left there, the old message would be taken to mean that this delivery wasn't added either.
+  say_nothing_was_added.stop()
+  @destination = Destination(feed, state.shelter)
 }
 
 pub view DeliveryButton(feed: Feed, ...button) {
   <button
     id="delivery-{feed.id}"
     aria-label="Add a delivery of {feed_name(feed)}"
-    on.click={@destination = Destination(feed, state.shelter)}
+    on.click={ask_about(feed)}
     ...
   >
     <Icon name={icons.truck}/>"Add a delivery"

@@ -306,6 +306,10 @@ test "a delivery of hay doesn't go on the feed of a file that another tab opens"
   expect first.count(css("dialog")) == 0 and first.is_visible(nothing_added)
   first.press("enter")
   expect card(first, feed: "Sweet feed") == "5 of 40" and first.count(css("dialog")) == 0
+
+  // The message doesn't stay on beside a delivery that was added.
+  deliver(first, "Sweet feed", "1")
+  expect card(first, feed: "Sweet feed") == "6 of 40" and not first.is_visible(nothing_added)
 }
 
 test "a delivery goes on top of a count that another tab changes" {
