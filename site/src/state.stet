@@ -128,7 +128,8 @@ pub action show_example() {
   _ = await replace_with(example(@today), "Clear")
 }
 
-// Undo doesn't last, so this asks before it replaces anyone's work. It returns false if they say no.
+// Undo doesn't last, so this asks before it replaces anyone's work. It returns false if they say
+// no.
 pub fn replace_with(other: Shelter, verb: Str) -> Bool {
   if not @is_example and not @is_empty {
     is_agreed = await dialog.confirm(

@@ -16,11 +16,7 @@ pub type GroupChange =
   | daily_limit(Number?)
   | ask_for(feed: Int)
 
-pub type FeedChange =
-  | name(Text)
-  | package(Package)
-  | count(Number?)
-  | unit_weight(Number?)
+pub type FeedChange = name(Text) | package(Package) | count(Number?) | unit_weight(Number?)
 
 pub type Change =
   | add_group(Species)
@@ -120,7 +116,8 @@ pub fn changed(shelter: Shelter, change: Change, today: Date) -> Shelter {
     result.groups == shelter.groups
       and result.feeds.size == shelter.feeds.size
       and every at, feed in shelter.feeds {
-        if was_opened_for(to, feed, shelter.unit) and with_delivery(feed, delivery) returns stacked {
+        if was_opened_for(to, feed, shelter.unit)
+            and with_delivery(feed, delivery) returns stacked {
           result.feeds[at] == stacked
         } else {
           result.feeds[at] == feed
@@ -130,8 +127,9 @@ pub fn changed(shelter: Shelter, change: Change, today: Date) -> Shelter {
 
   // A delivery that's refused, or whose feed has gone, changes nothing at all.
   claim if change is :delivery(to, delivery) {
-    result == shelter
-      or any feed in shelter.feeds { was_opened_for(to, feed, shelter.unit) and with_delivery(feed, delivery) succeeds }
+    result == shelter or any feed in shelter.feeds {
+      was_opened_for(to, feed, shelter.unit) and with_delivery(feed, delivery) succeeds
+    }
   }
 
   claim if change is :unit(_) | :counted_on(_) | :target(_) {
@@ -183,10 +181,9 @@ fn with_change(shelter: Shelter, change: Change) -> Shelter {
       ..shelter,
       feeds: feeds.map(it => if it.id == id { changed_feed(it, what) } else { it }),
     }
-    // A refused delivery changes nothing.
     :delivery(to, delivery) => Shelter {
       ..shelter,
-      feeds: feeds.map(it => if to.matches(it, shelter) { with_delivery(it, delivery) catch _ { it } } else { it }),
+      feeds: feeds.map(it => if to.matches(it, shelter) { delivered(it, delivery) } else { it }),
     }
     :remove_group(id) => Shelter { ..shelter, groups: groups.filter(it => it.id != id) }
     :remove_feed(id) => Shelter {
@@ -237,6 +234,11 @@ fn changed_feed(feed: Feed, change: FeedChange) -> Feed {
     :count(count) => Feed { ..feed, count }
     :unit_weight(unit_weight) => Feed { ..feed, unit_weight }
   }
+}
+
+// A refused delivery changes nothing.
+fn delivered(feed: Feed, delivery: Delivery) -> Feed {
+  with_delivery(feed, delivery) catch _ { feed }
 }
 
 // Whether both changes were typed into one field.

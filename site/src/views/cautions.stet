@@ -67,6 +67,7 @@ view Age(children: view()) {
       }
       children()
     </p>
+    // Dating today's count today would change nothing.
     if @age != 0 {
       <button class="small screen-only" on.click={state.date_count_today()}>
         "These are today's counts"

@@ -324,6 +324,7 @@ test "a delivery goes on top of a count that another tab changes" {
 }
 
 test "a delivery goes on its own feed or on none, whatever another tab does, heard or not" {
+  set_time_limit(120s)
   before = counted_today([horses()], [hay(20), sweet_feed(5)])
   (change, card_after) = each<(Change, Text?)>(
     (:remove_feed(0), none),

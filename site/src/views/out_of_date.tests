@@ -3,6 +3,7 @@ import clock { FakeClock }
 import test_tabs { BrowserTab, css, open_tab, wait }
 import time { Date }
 import ../helpers { hay, horses, limited_horses, open_on, sweet_feed }
+import ../shelter/example { example }
 import ../shelter/shelter { Feed, Group, Shelter }
 
 with test_tabs, Clock = FakeClock { ms: 1_799_485_200_000 }
@@ -196,6 +197,12 @@ test "a count that's out of date warns whatever its age" {
     Date { year: 2027, month: 1, day: 9 }.plus_days(each(-30, -1, 0, 1)) else panic("a date")
   tab = open_on(Shelter { ..forty_horses(), counted_on, is_out_of_date: true })
   expect warns(tab) and copied(tab).ends_with(warning)
+}
+
+test "the example is still called one after a late edit is typed back" {
+  tab = open_on(example(forty_horses().counted_on))
+  for head in ["39", "38"] { tab.type("Head count of Horses", head) }
+  expect tab.is_visible("Start my own") and warns(tab)
 }
 
 test "one tab's edit warns in another, and that one's edits keep the warning" {
