@@ -131,7 +131,8 @@ This must always hold:
   When the count is older than today, a note says how many of its days are left, unless it's out of
   date.
 - **"These are today's counts" asks first,** since it takes nothing off for feed eaten since the
-  count. Typing a date under "Stock counted" doesn't ask.
+  count. A yes applies to the entries as they then stand, even a file that another tab has just
+  opened. Typing a date under "Stock counted" doesn't ask.
 - **Switching between lb and kg converts nothing,** so it asks first if there's any group or feed.
   For both questions, no or Escape changes nothing, and yes is one step for Undo.
 - **The other groups go on after the first run short,** for as long as they can without taking
