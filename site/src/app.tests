@@ -1,7 +1,10 @@
 import json
 import test_tabs { BrowserTab, css, open_tab, role }
 import time { Date }
-import ./helpers { counted_today, hay, horses, open_on, sheet_fits, sheet_lines }
+import ./helpers {
+  counted_today, days, empty_file, hay, horses, march_1, open_file, open_on, orders, print,
+  sheet_fits, sheet_lines,
+}
 import ./shelter/shelter { Feed, Group, Number, Shelter, Unit, max_rows }
 
 with test_tabs
@@ -44,7 +47,7 @@ fn fullest(head: Int, daily_need: Number, count: Number, unit_weight: Number) ->
       daily_need,
       may_eat: List.filled_by(at + 1, id => id),
     }),
-    counted_on: Date { year: 2027, month: 3, day: 1 },
+    counted_on: march_1,
     target: Date { year: 2028, month: 2, day: 29 },
     next_id: 2 * max_rows,
   }
@@ -52,17 +55,15 @@ fn fullest(head: Int, daily_need: Number, count: Number, unit_weight: Number) ->
 
 test "the largest and smallest numbers in the fullest shelter are still exact" {
   set_time_limit(120s)
-  (shelter, days, first_order) = each<(Shelter, Text, Text?)>(
+  (shelter, answer, first_order) = each<(Shelter, Text, Text?)>(
     (fullest(1, 0.01, 100_000, 100_000), "1,000,000,000,000", none),
     (fullest(100_000, 100_000, 100_000, 100_000), "1", some("36,500,000 bags of Feed 0")),
     // No group has a day's ration to go by, so all 40 ask for the first feed.
     (fullest(100_000, 100_000, 0.01, 0.01), "0", some("14,640,000,000,000,000 bags of Feed 0")),
   )
-  tab = open_tab("/")
-  tab.store(:unsent, "shelter", json.encode(shelter))
-  tab.reload()
-  expect tab.texts(css(".headline h2 strong")) == [days]
-  expect tab.texts(css(".lines strong")).first() == first_order
+  tab = open_on(shelter)
+  expect days(tab) == answer
+  expect orders(tab).first() == first_order
   expect tab.count(css(".runway li")) == max_rows and tab.is_disabled("Add animals")
   expect tab.count(css(".sheet tbody .feed")) == tab.count(css(".flows path"))
 }
@@ -78,14 +79,13 @@ test "the fullest shelter takes the largest delivery" {
   expect tab.is_visible("Feed 0 now has 100,000 bags of 99,999.99 lb.")
 
   // All 40 groups may eat it, so they share 9,999,999,000 lb and the other 38,999.9961 lb.
-  expect tab.texts(css(".headline h2 strong")) == ["25,000,094,999"]
+  expect days(tab) == "25,000,094,999"
 }
 
 test "every row of the fullest sheet is printed, though each has a part ration" {
   set_time_limit(120s)
   tab = open_on(fullest(100_000, 100_000, 99_999.99, 99_999.99))
-  tab.resize(700, 1000)
-  tab.set_printing(true)
+  print(tab)
   spans = sheet_lines(tab).map(line => copy line.cut_last('|').1 else "")
   expect spans.size == tab.count(css(".flows path")) >= max_rows
   expect spans.all(span => span == " 99% of a day")
@@ -101,8 +101,7 @@ test "the fullest sheet is printed with a limit on every limited row" {
   }
 
   tab = open_on(shelter)
-  tab.resize(700, 1000)
-  tab.set_printing(true)
+  print(tab)
   lines = sheet_lines(tab)
   expect lines.size == tab.count(css(".flows path")) >= max_rows and sheet_fits(tab)
   expect lines.all(line => line.contains("Limit: 99,999.99 lb") != line.contains("| Feed 0 |"))
@@ -121,12 +120,7 @@ test "nothing in the toolbar loses what was entered without a yes" {
     tab.click("More")
     tab.click(item)
   } else {
-    tab.add_file(
-      "old.json",
-      "application/json",
-      `{"counted_on":"2027-02-01","target":"2027-02-09"}`,
-    )
-    tab.type(css("input[type=file]"), "old.json")
+    open_file(tab, empty_file)
   }
 
   tab.reload()
@@ -140,8 +134,7 @@ fn saved(tab: BrowserTab) -> Shelter {
 // The same numbers promise more days from a later date. This tries each button that has words on
 // it, whatever is added to the page.
 test "no button redates a count without a yes" {
-  counted_on =
-    Date { year: 2027, month: 3, day: 1 }.plus_days(each(-30, -6, 2)) else panic("a date")
+  counted_on = march_1.plus_days(each(-30, -6, 2)) else panic("a date")
   tab = open_on(Shelter { ..counted_today([horses()], [hay(40)]), counted_on })
   labels = tab.texts(css("button:enabled")).filter(label => not label.is_blank())
   expect labels.has("These are today's counts")

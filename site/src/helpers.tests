@@ -1,11 +1,17 @@
-// What the page's tests share: small shelters, and ways to open one and read it back.
+// What the tests share: dates, small shelters, steps to take on the page, and ways to read it back.
 import json
 import test_tabs { BrowserTab, css, open_tab }
 import time { Date }
 import ./shelter/shelter { Feed, Group, HeadCount, Number, Shelter }
 
-// The day that a test's clock starts on.
-const today = Date { year: 2027, month: 3, day: 1 }
+// A page test's clock starts on this day.
+pub const march_1 = Date { year: 2027, month: 3, day: 1 }
+
+// The tests that have no page, and so no clock, count their stock on this one.
+pub const august_2 = Date { year: 2027, month: 8, day: 2 }
+
+// A saved shelter with no groups and no feeds.
+pub const empty_file = `{"counted_on":"2027-02-01","target":"2027-02-09"}`
 
 pub fn hay(bales: Number) -> Feed {
   Feed { id: 0, name: "Hay", package: :bale, count: bales, unit_weight: 50 }
@@ -29,8 +35,8 @@ pub fn limited_horses(daily_limit: Number? = 5) -> Group {
 }
 
 pub fn counted_today(groups: List<Group>, feeds: List<Feed>, days: Int = 60) -> Shelter {
-  target = today.plus_days(days - 1) else panic("it's within a year")
-  Shelter { groups, feeds, counted_on: today, target, next_id: 20 }
+  target = march_1.plus_days(days - 1) else panic("it's within a year")
+  Shelter { groups, feeds, counted_on: march_1, target, next_id: 20 }
 }
 
 pub fn open_on(shelter: Shelter) -> BrowserTab {
@@ -39,6 +45,54 @@ pub fn open_on(shelter: Shelter) -> BrowserTab {
   tab.reload()
   tab
 }
+
+pub fn open_file(tab: BrowserTab, contents: [u8]) {
+  tab.add_file("feed.json", "application/json", contents)
+  tab.type(css("input[type=file]"), "feed.json")
+}
+
+// Saves a file, and returns a tab of another browser that has opened it.
+pub fn hand_to_next_shift(tab: BrowserTab) -> BrowserTab {
+  tab.click("More")
+  tab.click("Save a file for the next shift")
+  other = open_tab("/", browser: "next shift")
+  open_file(other, tab.downloads()[0].body)
+  other
+}
+
+pub fn fill_in_delivery(tab: BrowserTab, feed: Str, count: Str, weight: Str? = none) {
+  tab.click("Add a delivery of {feed}")
+  tab.type("How many came", count)
+  if weight is some(typed) { tab.type("What one weighs", typed) }
+}
+
+pub fn deliver(tab: BrowserTab, feed: Str, count: Str, weight: Str? = none) {
+  fill_in_delivery(tab, feed, count, weight: weight)
+  tab.click("Add to the stack")
+}
+
+// A page of A4 or Letter is about this wide inside its margins.
+pub fn print(tab: BrowserTab) {
+  tab.resize(700, 1000)
+  tab.set_printing(true)
+}
+
+pub fn copied_request(tab: BrowserTab) -> Text {
+  tab.click("Copy the request")
+  tab.copied() else ""
+}
+
+pub fn days(tab: BrowserTab) -> Text { tab.texts(css(".headline h2 strong")).join("") }
+
+pub fn orders(tab: BrowserTab) -> List<Text> { tab.texts(css(".lines strong")) }
+
+// The notes above the answer, in full.
+pub fn notes(tab: BrowserTab) -> List<Text> { tab.texts(css(".note p")) }
+
+// These two read just the bold words that a warning starts with.
+pub fn note_warnings(tab: BrowserTab) -> List<Text> { tab.texts(css(".note b")) }
+
+pub fn sheet_warnings(tab: BrowserTab) -> List<Text> { tab.texts(css(".sheet .alert b")) }
 
 pub fn sheet_lines(tab: BrowserTab) -> List<Text> {
   tab.texts(css(".sheet tbody td"))

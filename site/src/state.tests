@@ -1,8 +1,7 @@
 import test_tabs { BrowserTab, css, open_tab, wait }
+import ./helpers { days }
 
 with test_tabs
-
-fn days(tab: BrowserTab) -> Text { tab.texts(css(".headline h2 strong")).join("") }
 
 test "what's entered is still there after a reload" {
   tab = open_tab("/")

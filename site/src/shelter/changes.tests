@@ -1,11 +1,10 @@
+import ../helpers { august_2 }
 import ../rules/outlook { outlook_of }
 import ./example { example }
 
-const day = Date { year: 2027, month: 8, day: 2 }
-
 fn after(changes: [Change]) -> Shelter {
-  var shelter = example(day)
-  for change in changes { shelter = changed(shelter, change, day) }
+  var shelter = example(august_2)
+  for change in changes { shelter = changed(shelter, change, august_2) }
   shelter
 }
 
@@ -15,7 +14,7 @@ test "a feed that takes a removed one's place inherits none of its marks" {
 }
 
 test "removing a row leaves the numbers and marks of the others" {
-  barn = example(day).barn()
+  barn = example(august_2).barn()
   (needs, stocks, suits) = (barn.needs, barn.stocks, barn.suits)
   no_seniors = after([:remove_group(6)]).barn()
   expect no_seniors.needs == needs[..1] + needs[2..] and no_seniors.stocks == stocks
@@ -27,7 +26,7 @@ test "removing a row leaves the numbers and marks of the others" {
 
 test "a mark for a feed that has gone is ignored" {
   expect after([:remove_feed(0), :group(6, :mark(0, true))]) == after([:remove_feed(0)])
-  expect after([:group(6, :mark(9, true))]) == example(day)
+  expect after([:group(6, :mark(9, true))]) == example(august_2)
 }
 
 test "a feed stays limited while it's unticked, and not once it's removed" {
@@ -35,14 +34,14 @@ test "a feed stays limited while it's unticked, and not once it's removed" {
   horses = after(limit + [:group(5, :mark(1, false))]).groups[0]
   expect horses.may_eat == [0] and horses.limited == [1] and horses.daily_limit == 5
   expect after(limit + [:remove_feed(1)]).groups[0].limited.is_empty()
-  expect after([:group(5, :limit(9, true))]) == example(day)
+  expect after([:group(5, :limit(9, true))]) == example(august_2)
 }
 
 test "a delivery is the same as typing its count and weight, and a refused one changes nothing" {
-  alfalfa = Destination(example(day).feeds[1], example(day))
+  alfalfa = Destination(example(august_2).feeds[1], example(august_2))
   expect after([:delivery(alfalfa, Delivery { count: 15, unit_weight: 70 })])
     == after([:feed(1, :count(50)), :feed(1, :unit_weight(63))])
-  expect after([:delivery(alfalfa, Delivery { count: 15, unit_weight: 0 })]) == example(day)
+  expect after([:delivery(alfalfa, Delivery { count: 15, unit_weight: 0 })]) == example(august_2)
 }
 
 test "a new row starts with a usual weight in the shelter's unit, and a name of its own" {
@@ -68,9 +67,10 @@ test "a new kind of feed never shortens the days" (
 ) {
   var shelter = after(changes)
   (before, id) = (outlook_of(shelter.herd()).days, shelter.next_id)
-  shelter = changed(changed(shelter, :add_feed(:grain), day), :feed(id, :count(count)), day)
+  shelter =
+    changed(changed(shelter, :add_feed(:grain), august_2), :feed(id, :count(count)), august_2)
   for at, may_eat in eaters {
-    shelter = changed(shelter, :group(5 + at, :mark(id, may_eat)), day)
+    shelter = changed(shelter, :group(5 + at, :mark(id, may_eat)), august_2)
   }
 
   expect (outlook_of(shelter.herd()).days else 0) >= (before else 0)

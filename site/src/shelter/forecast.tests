@@ -1,5 +1,5 @@
 import random
-import time { Date }
+import ../helpers { august_2 }
 import ./portions { portions_of }
 import ./shelter { Feed, Group, HeadCount, Hundredths, Number, max_rows }
 import ./supply { max_target_days, supply_for }
@@ -21,7 +21,6 @@ test "a full shelter with numbers of every size is planned without overflow" {
   marks_in_100 = each(3, 10, 50, 100)
   has_limits = each(false, true)
   var rng = random.new(each(0..25))
-  day = Date { year: 2027, month: 8, day: 2 }
   feeds = List.filled_by(max_rows, id => Feed {
     id,
     name: "",
@@ -49,8 +48,14 @@ test "a full shelter with numbers of every size is planned without overflow" {
     }
   }
 
-  forecast =
-    Forecast(Shelter { groups, feeds, counted_on: day, target: day, next_id: 2 * max_rows })
+  forecast = Forecast(Shelter {
+    groups,
+    feeds,
+    counted_on: august_2,
+    target: august_2,
+    next_id: 2 * max_rows,
+  })
+
   expect forecast.outlook.lack((forecast.outlook.days else 0) + 1) > 0
   expect portions_of(forecast).size == max_rows
   expect (supply_for(forecast, max_target_days).after.days else 0) >= max_target_days

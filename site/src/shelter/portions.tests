@@ -1,7 +1,5 @@
-import time { Date }
+import ../helpers { august_2 }
 import ./shelter { Feed, HeadCount, Number }
-
-const day = Date { year: 2027, month: 8, day: 2 }
 
 // One group, which may eat every feed. Each feed is given as its count and the weight of one.
 fn portions(head: HeadCount, daily_need: Number, feeds: [(Number, Number)]) -> List<Portion> {
@@ -15,8 +13,8 @@ fn portions(head: HeadCount, daily_need: Number, feeds: [(Number, Number)]) -> L
       unit_weight: feeds[id].1,
     }),
     groups: [Group { id: feeds.size, name: "", species: :goat, head, daily_need, may_eat }],
-    counted_on: day,
-    target: day,
+    counted_on: august_2,
+    target: august_2,
     next_id: feeds.size + 1,
   }
 

@@ -1,9 +1,8 @@
+import ../helpers { august_2 }
 import ./example { example }
 
-const day = Date { year: 2027, month: 8, day: 2 }
-
 test "head counts and bales become weights" {
-  barn = example(day).barn()
+  barn = example(august_2).barn()
   expect barn.needs == [760, 90, 180, 504].map(pounds => pounds * weight_scale)
   expect barn.stocks == [6000, 2100, 1500, 600, 12_600].map(pounds => pounds * weight_scale)
   expect barn.suits[3] == [true, false, false, false, true]
@@ -16,8 +15,8 @@ test "fractions are exact" {
 }
 
 test "a shelter reads back as it was saved, unless two rows have one id" {
-  text = json.encode(example(day))
-  expect json.try_decode<Shelter>(text) == example(day)
+  text = json.encode(example(august_2))
+  expect json.try_decode<Shelter>(text) == example(august_2)
   expect json.try_decode<Shelter>(text.replace(`"id":6`, `"id":5`)) is none
 }
 

@@ -1,13 +1,12 @@
 import time { Date }
+import ../helpers { august_2 }
 import ./changes { Change, changed }
 import ./example { example }
 import ./shelter { Hundredths, Number }
 
-const day = Date { year: 2027, month: 8, day: 2 }
-
 fn days_through(year: Int, month: Int, date: Int) -> Days {
   target_days(Shelter {
-    counted_on: day,
+    counted_on: august_2,
     target: Date.of(year, month, date) else panic("no such date"),
   })
 }
@@ -22,15 +21,15 @@ test "typing in the lines as new stock reaches the target, and leaves nothing to
   changes: List<Change>,
   days: u8,
 ) {
-  var shelter = example(day)
-  for change in changes { shelter = changed(shelter, change, day) }
+  var shelter = example(august_2)
+  for change in changes { shelter = changed(shelter, change, august_2) }
   before = Forecast(shelter)
   supply = supply_for(before, days)
   if any group in 0..shelter.groups.size { supply.uncovered(group) > 0 } { return }
   for line in supply.lines {
     feed = shelter.feeds[line.feed]
     count = Number.of(Hundredths.units((feed.count else 0).units + line.units * 100)) else return
-    shelter = changed(shelter, :feed(feed.id, :count(count)), day)
+    shelter = changed(shelter, :feed(feed.id, :count(count)), august_2)
   }
 
   after = Forecast(shelter)

@@ -1,13 +1,12 @@
 import json
 import test_tabs { BrowserTab, css, open_blank_tab, open_tab, wait }
-import time { Date }
-import ../helpers { counted_today, goats, hay, horses, open_on }
+import ../helpers {
+  copied_request, counted_today, goats, hay, horses, march_1, note_warnings, notes, open_on, orders,
+}
 import ../shelter/changes { Change, changed }
 import ../shelter/example { example }
 
 with test_tabs
-
-fn notes(tab: BrowserTab) -> List<Text> { tab.texts(css(".note p")) }
 
 test "the example is called one until it's changed" {
   tab = open_tab("/")
@@ -34,8 +33,8 @@ test "a shelter is built up from nothing, and each half-filled row is named on t
     == ["Not counted yet: Grass hay. A feed needs both a number on hand and a weight."]
   tab.type("Grass hay on hand", "7")
   expect notes(tab).is_empty()
-  expect tab.texts(css(".headline h2")) == ["11 days of feed"]        // 350 ÷ 30
-  expect tab.texts(css(".lines strong")) == ["2 bales of Grass hay"]  // 14 × 30 − 350 = 70
+  expect tab.texts(css(".headline h2")) == ["11 days of feed"]  // 350 ÷ 30
+  expect orders(tab) == ["2 bales of Grass hay"]                // 14 × 30 − 350 = 70
 }
 
 test "an old count says how many of its days are left" {
@@ -131,20 +130,19 @@ test "a missing daily need or weight is named too" {
   tab.type("Daily need of Goats", "")
   tab.click("Feed (5)")
   tab.type("Weight of Alfalfa", "")
-  expect tab.texts(css(".note b")) == ["Not counted yet: Goats.", "Not counted yet: Alfalfa."]
+  expect note_warnings(tab) == ["Not counted yet: Goats.", "Not counted yet: Alfalfa."]
 }
 
 test "animals with a daily need of 0 are named as not counted yet, and no animals aren't" {
   head = each(10, 0)
   tab = open_on(counted_today([horses(head: head, daily_need: 0), goats()], [hay(40)]))
   expect tab.texts(css(".headline h2")) == ["50 days of feed"]  // 2,000 ÷ 40
-  expect tab.texts(css(".lines strong")) == ["8 bales of Hay"]  // 60 × 40 − 2,000 = 400
+  expect orders(tab) == ["8 bales of Hay"]                      // 60 × 40 − 2,000 = 400
   for place in [".note b", ".sheet .alert b"] {
     expect tab.texts(css(place)).join("") == if head > 0 { "Not counted yet: Horses." } else { "" }
   }
 
-  tab.click("Copy the request")
-  message = tab.copied() else ""
+  message = copied_request(tab)
   expect message.ends_with("Not counted yet, so this has nothing for them: Horses") == (head > 0)
   expect message.contains("Horses") == (head > 0)
 }
@@ -152,7 +150,7 @@ test "animals with a daily need of 0 are named as not counted yet, and no animal
 test "a group with no animals draws no warning, even with a blank need" {
   tab = open_tab("/")
   tab.type("Daily need of Goats", "")
-  expect tab.texts(css(".note b")) == ["Not counted yet: Goats."]
+  expect note_warnings(tab) == ["Not counted yet: Goats."]
   tab.type("Head count of Goats", "0")
   expect notes(tab).is_empty()
 }
@@ -168,8 +166,7 @@ test "the example is still called one on the next day" {
 
 test "a saved shelter is called the example if it's unchanged, whatever day it was made on" {
   tab = open_tab("/")
-  made_on =
-    Date { year: 2027, month: 3, day: 1 }.plus_days(each(-400, -1, 0, 1)) else panic("a date")
+  made_on = march_1.plus_days(each(-400, -1, 0, 1)) else panic("a date")
   edit_made = each<Change?>(none, some(:remove_feed(4)), some(:target(made_on)))
   shelter =
     edit_made.map(change => changed(example(made_on), change, made_on)) else example(made_on)

@@ -2,7 +2,10 @@
 // for 14 days. That's 2 days, and a request for 92 bales.
 import json
 import test_tabs { BrowserTab, css, open_tab, wait }
-import ../helpers { counted_today, hay, horses, limited_horses, open_on, sweet_feed }
+import ../helpers {
+  counted_today, days, deliver, fill_in_delivery, hay, horses, limited_horses, open_file, open_on,
+  orders, sweet_feed,
+}
 import ../shelter/changes { Change, changed }
 import ../shelter/shelter { Shelter }
 
@@ -18,24 +21,9 @@ fn open_feeds(shelter: Shelter = with_hay()) -> BrowserTab {
   tab
 }
 
-fn fill_in(tab: BrowserTab, feed: Str, count: Str, weight: Str? = none) {
-  tab.click("Add a delivery of {feed}")
-  tab.type("How many came", count)
-  if weight is some(typed) { tab.type("What one weighs", typed) }
-}
-
-fn deliver(tab: BrowserTab, feed: Str, count: Str, weight: Str? = none) {
-  fill_in(tab, feed, count, weight: weight)
-  tab.click("Add to the stack")
-}
-
 fn card(tab: BrowserTab, feed: Str = "Hay") -> Text {
   "{tab.value("{feed} on hand")} of {tab.value("Weight of {feed}")}"
 }
-
-fn days(tab: BrowserTab) -> Text { tab.texts(css(".headline h2 strong")).join("") }
-
-fn orders(tab: BrowserTab) -> List<Text> { tab.texts(css(".lines strong")) }
 
 fn reason(tab: BrowserTab) -> Text { tab.texts(css("dialog .alert")).join("") }
 
@@ -65,11 +53,11 @@ test "heavier bales change the count and the weight, in one step for Undo" {
 }
 
 test "the average is rounded down to a hundredth, and the date of the count stays" {
-  today = with_hay()
+  fresh = with_hay()
   age = each(0, 1)
-  counted_on = today.counted_on.plus_days(-age) else panic("a date")
-  target = today.target.plus_days(-age) else panic("a date")
-  tab = open_feeds(shelter: Shelter { ..today, counted_on, target })
+  counted_on = fresh.counted_on.plus_days(-age) else panic("a date")
+  target = fresh.target.plus_days(-age) else panic("a date")
+  tab = open_feeds(shelter: Shelter { ..fresh, counted_on, target })
   deliver(tab, "Hay", "10", weight: "64")
   expect card(tab) == "30 of 54.66" and tab.texts(css(".total b")) == ["1,639.8 lb"]
   expect days(tab) == "4" and orders(tab) == ["73 bales of Hay"]
@@ -164,7 +152,7 @@ test "a feed whose own count or weight is blank or unreadable takes no delivery"
 
 test "Cancel or Escape changes nothing, and the next question starts afresh" {
   tab = open_feeds()
-  fill_in(tab, "Hay", "20", weight: "70")
+  fill_in_delivery(tab, "Hay", "20", weight: "70")
   if each(true, false) { tab.click("Cancel") } else { tab.press("escape") }
   expect card(tab) == "20 of 50" and tab.is_disabled("Undo")
   expect tab.is_focused("Add a delivery of Hay")
@@ -210,7 +198,7 @@ test "two tabs that each take a delivery keep both" {
   first = open_feeds()
   second = open_tab("/")
   second.click("Feed (1)")
-  fill_in(first, "Hay", "10")
+  fill_in_delivery(first, "Hay", "10")
   deliver(second, "Hay", "20", weight: "70")
   first.click("Add to the stack")
   expect first.is_visible("Hay now has 50 bales of 58 lb.")
@@ -220,7 +208,7 @@ test "two tabs that each take a delivery keep both" {
 
 test "a delivery and its message go by what's saved, even if this tab hadn't heard of it" {
   tab = open_feeds()
-  fill_in(tab, "Hay", "12")
+  fill_in_delivery(tab, "Hay", "12")
   (bales, message) = each<(Number, Text)>(
     (30, "Hay now has 42 bales of 50 lb."),
     (99_990, "Not added. That would make more than 100,000 bales."),
@@ -234,7 +222,7 @@ test "the question closes for good when another tab removes its feed" {
   first = open_feeds()
   second = open_tab("/")
   second.click("Feed (1)")
-  fill_in(first, "Hay", "10")
+  fill_in_delivery(first, "Hay", "10")
   for control in ["Remove Hay", "Undo"] {
     second.click(control)
     wait(1s)
@@ -273,7 +261,7 @@ test "the question stays in sight when a tablet is turned, and a double click ad
   set_time_limit(120s)
   tab = open_feeds()
   tab.resize(1180, 820)
-  fill_in(tab, "Hay", "12")
+  fill_in_delivery(tab, "Hay", "12")
   tab.resize(820, 1180)
   tab.double_click("Add to the stack")
   expect tab.is_visible("Plan: 4 days") and tab.count(css(".toast")) == 1
@@ -295,10 +283,9 @@ fn heavy_hay() -> Shelter {
 test "a delivery of hay doesn't go on the feed of a file that another tab opens" {
   first = open_feeds(shelter: heavy_hay())
   second = open_tab("/")
-  fill_in(first, "Hay", "10")
+  fill_in_delivery(first, "Hay", "10")
   file = counted_today([], [Feed { ..sweet_feed(5), id: 0, unit_weight: 40 }])
-  second.add_file("feed.json", "application/json", json.encode(file).bytes)
-  second.type(css("input[type=file]"), "feed.json")
+  open_file(second, json.encode(file))
   second.click("Replace them")
 
   // They're in the other tab, so the message has to wait for them.
@@ -316,7 +303,7 @@ test "a delivery goes on top of a count that another tab changes" {
   first = open_feeds(shelter: heavy_hay())
   second = open_tab("/")
   second.click("Feed (1)")
-  fill_in(first, "Hay", "10")
+  fill_in_delivery(first, "Hay", "10")
   second.type("Hay on hand", "25")
   wait(1s)
   first.press("enter")
@@ -339,7 +326,7 @@ test "a delivery goes on its own feed or on none, whatever another tab does, hea
     (:counted_on(before.target), "30 of 50"),
   )
   tab = open_feeds(shelter: before)
-  fill_in(tab, "Hay", "10")
+  fill_in_delivery(tab, "Hay", "10")
   elsewhere = json.encode(changed(before, change, before.counted_on))
   tab.store(:unsent, "shelter", elsewhere, is_heard: each(true, false))
   tab.press("enter")

@@ -1,4 +1,5 @@
 import test_tabs { BrowserTab, css, open_tab, role }
+import ../helpers { note_warnings }
 
 with test_tabs
 
@@ -91,7 +92,7 @@ test "a comma that can't be what it seems is refused" {
     ("Daily need of Horses", "1,000,00"),
   )
   tab.type(field, typed)
-  expect tab.texts(css(".note b")) == ["Not counted yet: Horses."]
+  expect note_warnings(tab) == ["Not counted yet: Horses."]
 }
 
 test "the unit isn't switched without a yes, and one Undo takes the yes back" {

@@ -2,7 +2,9 @@
 // 20 horses need 400 lb a day, and there's 1,000 lb of hay and 3,000 lb of sweet feed for 14 days.
 import test_tabs { BrowserTab, css, open_tab }
 import ../helpers {
-  counted_today, goats, hay, limited_horses, open_on, ribbons, sheet_fits, sheet_lines, sweet_feed,
+  copied_request, counted_today, days, goats, hand_to_next_shift, hay, limited_horses,
+  note_warnings, open_file, open_on, orders, print, ribbons, sheet_fits, sheet_lines,
+  sheet_warnings, sweet_feed,
 }
 import ../shelter/shelter { Feed, Group, Number }
 
@@ -20,19 +22,14 @@ fn open_with(
   open_on(counted_today(groups, [hay(bales), sweet_feed(bags)], days: target))
 }
 
-fn days(tab: BrowserTab) -> Text { tab.texts(css(".headline h2 strong")).join("") }
-
-fn orders(tab: BrowserTab) -> List<Text> { tab.texts(css(".lines strong")) }
-
-fn warnings(tab: BrowserTab) -> List<Text> { tab.texts(css(".note b, .sheet .alert b")) }
+fn all_warnings(tab: BrowserTab) -> List<Text> { note_warnings(tab) + sheet_warnings(tab) }
 
 fn why(tab: BrowserTab) -> Text { tab.texts(css(".headline .why")).join("") }
 
 test "horses at their limit have 3 days, and the sheet gives the limit, on paper too" {
   tab = open_with([limited_horses()])
   if each(false, true) {
-    tab.resize(700, 1000)
-    tab.set_printing(true)
+    print(tab)
     expect sheet_fits(tab)
   }
 
@@ -213,8 +210,7 @@ test "with no unlimited feed, the remainder is not covered, and can't be a limit
     "Not covered. {not_limited} Tick an unlimited feed for them, and give it a weight.",
   ]
 
-  tab.click("Copy the request")
-  message = (tab.copied() else "").lines().map(line => copy line)
+  message = copied_request(tab).lines().map(line => copy line)
   expect message[1]
     == "- 4,200 lb of a feed that suits Horses, needed first thing Mon, Mar 1. {not_limited}"
   expect message[2..] == lines
@@ -230,7 +226,7 @@ test "the days and the request follow the limit as it's typed" {
   )
   tab = open_with([limited_horses()])
   tab.type("Daily limit of Horses", limit)
-  expect days(tab) == answer and orders(tab) == [order] and warnings(tab).is_empty()
+  expect days(tab) == answer and orders(tab) == [order] and all_warnings(tab).is_empty()
 }
 
 test "with the mark off there's no limit to enter, and the plan is as it was" {
@@ -247,20 +243,20 @@ test "a blank or unreadable limit counts as 0, and is named above the answer and
   tab.type("Daily limit of Horses", limit)
   expect days(tab) == "2" and orders(tab) == ["92 bales of Hay"]
   expect sheet_lines(tab) == ["Horses | Hay | 20 lb | 400 lb | 8 bales | 2 days"]
-  expect warnings(tab)
+  expect all_warnings(tab)
     == List<Text>.filled(if limit == "0" { 0 } else { 2 }, "No daily limit yet: Horses.")
 }
 
 test "a blank limit isn't named if no ticked feed is limited, or there are no animals" {
   tab = open_with([limited_horses(daily_limit: none)])
-  expect warnings(tab).size == 2
+  expect all_warnings(tab).size == 2
   match each(0..3) {
     0 => tab.click("Horses may eat Sweet feed")
     1 => tab.click("Sweet feed is limited for Horses")
     else => tab.type("Head count of Horses", "0")
   }
 
-  expect warnings(tab).is_empty()
+  expect all_warnings(tab).is_empty()
 }
 
 test "a mark outlasts an untick, and is undone, reloaded and saved like other entries" {
@@ -277,11 +273,7 @@ test "a mark outlasts an untick, and is undone, reloaded and saved like other en
 
   tab.reload()
   expect days(tab) == "3"
-  tab.click("More")
-  tab.click("Save a file for the next shift")
-  other = open_tab("/", browser: "next shift")
-  other.add_file("feed.json", "application/json", tab.downloads()[0].body)
-  other.type(css("input[type=file]"), "feed.json")
+  other = hand_to_next_shift(tab)
   expect days(other) == "3" and other.is_checked("Sweet feed is limited for Horses")
 }
 
@@ -302,8 +294,7 @@ test "the example has no limits, and an older file opens with none and the answe
     \{"id":1,"name":"Sweet feed","package":"bag","count":60,"unit_weight":50}],
     "unit":"lb","counted_on":"2027-03-01","target":"2027-03-14","next_id":3}
     """
-  tab.add_file("older.json", "application/json", older.bytes)
-  tab.type(css("input[type=file]"), "older.json")
+  open_file(tab, older)
   expect days(tab) == "10" and orders(tab) == ["32 bags of Sweet feed"]
   expect tab.count(css("[aria-label*='is limited']:checked")) == 0
 }

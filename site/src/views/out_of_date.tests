@@ -2,7 +2,10 @@
 import clock { FakeClock }
 import test_tabs { BrowserTab, css, open_tab, wait }
 import time { Date }
-import ../helpers { hay, horses, limited_horses, open_on, sweet_feed }
+import ../helpers {
+  copied_request, days, deliver, hand_to_next_shift, hay, horses, limited_horses, note_warnings,
+  notes, open_on, print, sweet_feed,
+}
 import ../shelter/example { example }
 import ../shelter/shelter { Feed, Group, Shelter }
 
@@ -30,26 +33,11 @@ fn horses_and_cattle() -> Shelter {
 
 fn forty_horses() -> Shelter { counted_on_jan_1([horses(head: 40)], [hay(160)]) }
 
-fn deliver(tab: BrowserTab, feed: Str, count: Str) {
-  tab.click("Add a delivery of {feed}")
-  tab.type("How many came", count)
-  tab.click("Add to the stack")
-}
-
 fn after_the_alfalfa() -> BrowserTab {
   tab = open_on(horses_and_cattle())
   tab.click("Feed (2)")
   deliver(tab, "Alfalfa", "88")
   tab
-}
-
-fn notes(tab: BrowserTab) -> List<Text> { tab.texts(css(".note p")) }
-
-fn days(tab: BrowserTab) -> Text { tab.texts(css(".headline h2 strong")).join("") }
-
-fn copied(tab: BrowserTab) -> Text {
-  tab.click("Copy the request")
-  tab.copied() else ""
 }
 
 // The note, the request and the sheet each have the warning, and nothing counts days from today.
@@ -62,12 +50,12 @@ fn is_quiet(tab: BrowserTab) -> Bool { not tab.screen().contains("changed since 
 
 test "a late delivery keeps its figures, and warns until Undo takes it back" {
   tab = open_on(horses_and_cattle())
-  expect notes(tab) == [two_days_left] and not copied(tab).contains(warning)
+  expect notes(tab) == [two_days_left] and not copied_request(tab).contains(warning)
   tab.click("Feed (2)")
   deliver(tab, "Alfalfa", "88")
   expect notes(tab) == ["The stock was counted 8 days ago. {warning}"]
   expect days(tab) == "14" and warns(tab)
-  expect copied(tab) == """
+  expect copied_request(tab) == """
     Feed request, to last through Thu, Jan 21:
     - 56 bales of Hay (2,800 lb at 50 lb each) for Cattle, needed first thing Fri, Jan 15
     - 32 bales of Alfalfa (1,600 lb at 50 lb each) for Horses, needed first thing Mon, Jan 18
@@ -85,14 +73,9 @@ test "a late delivery keeps its figures, and warns until Undo takes it back" {
 test "the warning is printed, and goes to the next shift in a saved file" {
   set_time_limit(120s)
   tab = after_the_alfalfa()
-  tab.click("More")
-  tab.click("Save a file for the next shift")
-  other = open_tab("/", browser: "next shift")
-  other.add_file("feed.json", "application/json", tab.downloads()[0].body)
-  other.type(css("input[type=file]"), "feed.json")
+  other = hand_to_next_shift(tab)
   expect warns(other)
-  other.resize(700, 1000)
-  other.set_printing(true)
+  print(other)
   expect warns(other)
 }
 
@@ -104,7 +87,7 @@ test "a recount still warns until it's dated today" {
   tab.click("These are today's counts")
   tab.click("Date it today")
   expect is_quiet(tab) and days(tab) == "2"
-  expect copied(tab) == """
+  expect copied_request(tab) == """
     Feed request, to last through Thu, Jan 21:
     - 82 bales of Hay (4,100 lb at 50 lb each) for Cattle, needed first thing Mon, Jan 11
     - 7 bales of Alfalfa (350 lb at 50 lb each) for Horses, needed first thing Thu, Jan 21
@@ -161,7 +144,7 @@ test "names, the target, the unit, the feed to ask for and a delivery that isn't
   tab.type("How many came", "5")
   tab.click("Cancel")
   expect notes(tab) == [two_days_left] and is_quiet(tab)
-  expect copied(tab).starts_with(
+  expect copied_request(tab).starts_with(
     "Feed request, to last through Sat, Jan 30:\n- 320 bags of Sweet mix (16,000 kg at 50 kg each) for Barn A"
   )
 }
@@ -188,7 +171,7 @@ test "an edit just after midnight is on a later day" {
   // The page looks at the date once a minute, and last did so 30 seconds before midnight.
   wait(15h - 25s)
   tab.type("Head count of Horses", "10")
-  expect warns(tab) and tab.texts(css(".note b")).has("The stock was counted 1 day ago.")
+  expect warns(tab) and note_warnings(tab).has("The stock was counted 1 day ago.")
 }
 
 // A file can come from a device whose date is ahead of this one's.
@@ -196,7 +179,7 @@ test "a count that's out of date warns whatever its age" {
   counted_on =
     Date { year: 2027, month: 1, day: 9 }.plus_days(each(-30, -1, 0, 1)) else panic("a date")
   tab = open_on(Shelter { ..forty_horses(), counted_on, is_out_of_date: true })
-  expect warns(tab) and copied(tab).ends_with(warning)
+  expect warns(tab) and copied_request(tab).ends_with(warning)
 }
 
 test "the example is still called one after a late edit is typed back" {

@@ -1,11 +1,11 @@
 // What the page shows when a group can't be given one whole day of feed.
 import test_tabs { BrowserTab, css, open_tab }
-import ../helpers { counted_today, goats, hay, horses, open_on, ribbons, sheet_lines }
+import ../helpers {
+  counted_today, days, goats, hay, horses, open_on, orders, ribbons, sheet_lines, sheet_warnings,
+}
 import ../shelter/shelter { Feed, Group, Number }
 
 with test_tabs
-
-fn warnings(tab: BrowserTab) -> List<Text> { tab.texts(css(".sheet .alert b")) }
 
 test "430 horses get 94% of a day, and the answer and the request are as they were" {
   tab = open_tab("/")
@@ -17,7 +17,7 @@ test "430 horses get 94% of a day, and the answer and the request are as they we
     "Goats | Goat pellets | 4 lb | 180 lb | 3.6 bags | 3 days",
     "Cattle | Cow hay | 28 lb | 504 lb | 0.56 round bales | 25 days",
   ]
-  expect warnings(tab) == ["Not enough for one whole day: Horses (94%)."]
+  expect sheet_warnings(tab) == ["Not enough for one whole day: Horses (94%)."]
   expect tab.texts(css(".groups small")) == [
     "8,084 lb for 94% of a day",
     "540 lb for 3 days",
@@ -30,7 +30,7 @@ test "430 horses get 94% of a day, and the answer and the request are as they we
   expect tab.texts(css(".headline h2, .headline .first"))
     == ["0 days of feed", "First to run short: Horses"]
   expect tab.texts(css(".runway strong")) == ["0 days", "3 days", "16 days", "25 days"]
-  expect tab.texts(css(".lines strong"))
+  expect orders(tab)
     == ["3,450 bales of Grass hay", "64 bags of Goat pellets", "8 bags of Senior feed"]
 }
 
@@ -40,7 +40,7 @@ test "groups that share too little get the same percent" {
     "Horses | Hay | 16.6 lb | 166 lb | 3.32 bales | 83% of a day",
     "Goats | Hay | 3.32 lb | 33.2 lb | 0.66 bales | 83% of a day",
   ]
-  expect warnings(tab) == ["Not enough for one whole day: Horses (83%) and Goats (83%)."]
+  expect sheet_warnings(tab) == ["Not enough for one whole day: Horses (83%) and Goats (83%)."]
   expect tab.texts(css(".feeds small")) == ["200 lb, 0.8 lb left over"]
 }
 
@@ -53,7 +53,7 @@ test "a better fed group takes nothing from a worse, and one at 0% is named and 
     "Horses | Hay | 10 lb | 100 lb | 2 bales | 50% of a day",
     "Goats | Pellets | 3 lb | 30 lb | 1 bag | 75% of a day",
   ]
-  expect warnings(tab)
+  expect sheet_warnings(tab)
     == ["Not enough for one whole day: Horses (50%), Goats (75%), and Pigs (0%)."]
   expect tab.texts(css(".feeds small")) == ["100 lb", "30 lb"]
   expect tab.texts(css(".groups small"))
@@ -61,16 +61,16 @@ test "a better fed group takes nothing from a worse, and one at 0% is named and 
 }
 
 test "a group with a whole day gets no part ration on top of it" {
-  (bales, days, row, stock) = each<(Number, Text, Text, Text)>(
+  (bales, answer, row, stock) = each<(Number, Text, Text, Text)>(
     (3.99, "0", "19.8 lb | 198 lb | 3.96 bales | 99% of a day", "199.5 lb, 1.5 lb left over"),
     (4, "1", "20 lb | 200 lb | 4 bales | 1 day", "200 lb"),
     (7, "1", "20 lb | 200 lb | 4 bales | 1 day", "350 lb, 150 lb left over"),
   )
   tab = open_on(counted_today([horses()], [hay(bales)]))
-  expect tab.texts(css(".headline h2 strong")) == [days]
+  expect days(tab) == answer
   expect sheet_lines(tab) == ["Horses | Hay | {row}"]
   expect tab.texts(css(".feeds small")) == [stock]
-  expect warnings(tab).is_empty() == (days == "1")
+  expect sheet_warnings(tab).is_empty() == (answer == "1")
 }
 
 test "the drawing cuts off no percent, on a desk or a phone" {

@@ -2,17 +2,12 @@
 // those.
 import test_tabs { BrowserTab, css, open_tab }
 import ../helpers {
-  counted_today, hay, limited_horses, open_on, sheet_fits, sheet_lines, sweet_feed,
+  counted_today, hay, limited_horses, notes, open_on, orders, print, sheet_fits, sheet_lines,
+  sweet_feed,
 }
 import ../shelter/shelter { Feed, Group, Number }
 
 with test_tabs
-
-// A page of A4 or Letter is about this wide inside its margins.
-fn print(tab: BrowserTab) {
-  tab.resize(700, 1000)
-  tab.set_printing(true)
-}
 
 // The answer, the warnings, the request and the sheet.
 fn plan(tab: BrowserTab) -> List<Text> {
@@ -29,10 +24,8 @@ test "the printed example has its answer, its note, three request lines and six 
   print(tab)
   expect not tab.is_visible("Undo")
   expect tab.texts(css(".headline h2")) == ["9 days of feed"]
-  expect tab.texts(css(".note p"))
-    == ["This is an example fairground. Change any number to see what happens."]
-  expect tab.texts(css(".lines strong"))
-    == ["178 bales of Grass hay", "36 bales of Alfalfa", "8 bags of Senior feed"]
+  expect notes(tab) == ["This is an example fairground. Change any number to see what happens."]
+  expect orders(tab) == ["178 bales of Grass hay", "36 bales of Alfalfa", "8 bags of Senior feed"]
   expect sheet_lines(tab).size == 6
 }
 

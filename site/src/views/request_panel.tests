@@ -1,8 +1,7 @@
 import test_tabs { BrowserTab, css, open_tab }
+import ../helpers { copied_request, orders }
 
 with test_tabs
-
-fn orders(tab: BrowserTab) -> List<Text> { tab.texts(css(".lines strong")) }
 
 test "the example's request agrees with a sum done by hand" {
   tab = open_tab("/")
@@ -53,8 +52,7 @@ test "the copied request has every line, and any group that no feed is marked fo
   tab.type("Feed to ask for Goats", "Grass hay")
   tab.click("Senior horses may eat Senior feed")
   expect tab.is_visible("Not covered. Tick a feed for them, and give it a weight.")
-  tab.click("Copy the request")
-  expect tab.copied() == """
+  expect copied_request(tab) == """
     Feed request, to last through Sun, Mar 21:
     - 1,890 lb of a feed that suits Senior horses, needed first thing Mon, Mar 1
     - 221 bales of Grass hay (11,050 lb at 50 lb each) for Horses and Goats, needed first thing Wed, Mar 10
@@ -64,8 +62,7 @@ test "the copied request has every line, and any group that no feed is marked fo
 test "the copied request says whom it leaves out" {
   tab = open_tab("/")
   tab.type("Head count of Horses", "")
-  tab.click("Copy the request")
-  expect tab.copied() == """
+  expect copied_request(tab) == """
     Feed request, to last through Sun, Mar 21:
     - 8 bags of Senior feed (400 lb at 50 lb each) for Senior horses, needed first thing Wed, Mar 17
     Not counted yet, so this has nothing for them: Horses

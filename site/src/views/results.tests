@@ -2,8 +2,7 @@
 // the slow model. This covers what no claim does: the way from the proved figures to the screen.
 import random
 import test_tabs { BrowserTab, css }
-import time { Date }
-import ../helpers { open_on }
+import ../helpers { copied_request, march_1, open_on }
 import ../rules/barn { Barn, Weight }
 import ../rules/herd { Herd }
 import ../rules/model {
@@ -45,13 +44,12 @@ fn random_shelter(seed: Int) -> Shelter {
     ask_for: feeds.get(rng.below(8))?.id,
   })
 
-  counted_on = Date { year: 2027, month: 3, day: 1 }
-  target = counted_on.plus_days(rng.below(31)) else panic("it's in March")
+  target = march_1.plus_days(rng.below(31)) else panic("it's in March")
   Shelter {
     groups,
     feeds,
     unit: if rng.below(2) == 0 { :lb } else { :kg },
-    counted_on,
+    counted_on: march_1,
     target,
     next_id: 11,
   }
@@ -182,8 +180,7 @@ test "the copied request is what's shown, and feeds everyone on each day as its 
   if missing == 0 { return }
 
   expect figures(tab.texts(css(".request hgroup p"))[0]) == [100 * target, missing]
-  tab.click("Copy the request")
-  message = (tab.copied() else "").lines()
+  message = copied_request(tab).lines()
   expect message[0].ends_with(" Mar {target}:")
 
   // Whoever reads only the message learns when each line is due, the soonest first.
@@ -303,8 +300,7 @@ test "with limits, the copied request feeds everyone within them on each day as 
   if missing == 0 { return }
 
   expect figures(tab.texts(css(".request hgroup p"))[0]) == [100 * target, missing]
-  tab.click("Copy the request")
-  message = (tab.copied() else "").lines()
+  message = copied_request(tab).lines()
 
   // What's not covered is left out of what the groups want.
   for line in message.filter(it => it.contains("a feed that suits")) {

@@ -1,20 +1,14 @@
 import json
 import test_tabs { css, open_tab, wait }
-import ../helpers { counted_today, hay, horses, open_on }
+import ../helpers { counted_today, empty_file, hand_to_next_shift, hay, horses, open_file, open_on }
 
 with test_tabs
 
 test "a saved file opens in another browser, and Undo takes that back" {
   tab = open_tab("/")
   tab.type("Head count of Horses", "60")
-  tab.click("More")
-  tab.click("Save a file for the next shift")
-  [download] = tab.downloads() else panic("one file is saved")
-  expect download.name == "feed-2027-03-01.json"
-
-  other = open_tab("/", browser: "next shift")
-  other.add_file("feed.json", "application/json", download.body)
-  other.type(css("input[type=file]"), "feed.json")
+  other = hand_to_next_shift(tab)
+  expect tab.downloads().map(download => copy download.name) == ["feed-2027-03-01.json"]
   expect other.texts(css(".headline h2")) == ["6 days of feed"]
   other.click("Undo")
   expect other.texts(css(".headline h2")) == ["9 days of feed"]
@@ -30,8 +24,7 @@ test "a file that isn't a shelter changes nothing" {
     "\{{dates},{bad_count},\"next_id\":1}",
     "\{{dates},\"next_id\":{Int.max_value()}}",  // Adding a row to this one would overflow.
   )
-  tab.add_file("feed.json", "application/json", text.bytes)
-  tab.type(css("input[type=file]"), "feed.json")
+  open_file(tab, text)
   expect tab.is_visible("That isn't a file that this page saved, so nothing has changed.")
   expect tab.is_disabled("Undo")
 }
@@ -63,16 +56,15 @@ test "starting over asks before it clears real entries, and can be undone" {
 test "opening a file asks before it replaces real entries" {
   tab = open_tab("/")
   tab.type("Head count of Horses", "60")
-  tab.add_file("old.json", "application/json", `{"counted_on":"2027-02-01","target":"2027-02-09"}`)
-  tab.type(css("input[type=file]"), "old.json")
+  open_file(tab, empty_file)
   tab.reload()
   expect tab.texts(css(".headline h2")) == ["6 days of feed"]
 
-  tab.type(css("input[type=file]"), "old.json")
+  open_file(tab, empty_file)
   tab.press("escape")
   expect tab.texts(css(".headline h2")) == ["6 days of feed"]
 
-  tab.type(css("input[type=file]"), "old.json")
+  open_file(tab, empty_file)
   tab.click("Replace them")
   expect tab.is_visible("Who has come in?")
   tab.click("Undo")
@@ -85,12 +77,7 @@ test "each question that replaces the entries gives Undo's limits, and advises s
     tab.click("More")
     tab.click(item)
   } else {
-    tab.add_file(
-      "old.json",
-      "application/json",
-      `{"counted_on":"2027-02-01","target":"2027-02-09"}`,
-    )
-    tab.type(css("input[type=file]"), "old.json")
+    open_file(tab, empty_file)
   }
 
   expect tab.texts(css("dialog p")) == [
