@@ -25,7 +25,7 @@ test "an equal weight, or the weight of a first delivery, stays as it was typed"
   expect stack(0, 22.68, 5, 18.14) == (5, 18.14)
 }
 
-test "a small delivery to a large stack keeps its hundredths" {
+test "the average is rounded the same way when a delivery hardly moves it" {
   expect stack(400, 50, 1, 40) == (401, 49.97)
   expect stack(499, 50, 1, 40) == (500, 49.98)
   expect stack(499, 50, 1, 45) == (500, 49.99)

@@ -11,8 +11,10 @@ import ../shelter/shelter { Shelter }
 
 with test_tabs
 
-fn with_hay(bales: Number = 20) -> Shelter {
-  counted_today([horses(head: 20)], [hay(bales)], days: 14)
+const nothing_added = "Nothing was added to Hay. Another tab removed that feed, or changed its name, its package or the unit."
+
+fn with_hay(bales: Number = 20, unit_weight: Number = 50) -> Shelter {
+  counted_today([horses(head: 20)], [Feed { ..hay(bales), unit_weight }], days: 14)
 }
 
 fn open_feeds(shelter: Shelter = with_hay()) -> BrowserTab {
@@ -232,56 +234,8 @@ test "the question closes for good when another tab removes its feed" {
   expect card(first) == "20 of 50"
 }
 
-test "a delivery can be added on a phone, and by the keyboard alone" {
-  set_time_limit(120s)
-  tab = open_on(with_hay())
-  tab.resize(360, 740)
-  tab.press_in("Animals and feed", "enter")
-  tab.press_in("Animals (20)", "right")
-  tab.focus("Horses may eat Hay")
-  for key in ["tab", "enter"] { tab.press(key) }
-  box = tab.bounding_box(css("dialog"))
-  expect box.x >= 0.0 and box.x + box.width <= 360.0
-  expect not tab.overflows_horizontally(css("html, dialog"))
-  for key in ["2", "0", "tab", "7", "0", "enter"] { tab.press(key) }
-  expect card(tab) == "40 of 60" and tab.is_visible("Hay now has 40 bales of 60 lb.")
-  expect tab.is_visible("Plan: 6 days") and tab.is_focused("Add a delivery of Hay")
-}
-
-test "a phone's card has room for an average weight" {
-  set_time_limit(120s)
-  tab = open_feeds()
-  deliver(tab, "Hay", "10", weight: "64")
-  tab.resize(360, 740)
-  tab.click("Animals and feed")
-  expect card(tab) == "30 of 54.66" and not tab.overflows_horizontally("Weight of Hay")
-}
-
-test "the question stays in sight when a tablet is turned, and a double click adds it once" {
-  set_time_limit(120s)
-  tab = open_feeds()
-  tab.resize(1180, 820)
-  fill_in_delivery(tab, "Hay", "12")
-  tab.resize(820, 1180)
-  tab.double_click("Add to the stack")
-  expect tab.is_visible("Plan: 4 days") and tab.count(css(".toast")) == 1
-}
-
-test "the button isn't printed" {
-  tab = open_feeds()
-  expect tab.is_visible("Add a delivery of Hay")
-  tab.set_printing(true)
-  expect not tab.is_visible("Add a delivery of Hay")
-}
-
-const nothing_added = "Nothing was added to Hay. Another tab removed that feed, or changed its name, its package or the unit."
-
-fn heavy_hay() -> Shelter {
-  counted_today([horses()], [Feed { ..hay(20), unit_weight: 60 }])
-}
-
 test "a delivery of hay doesn't go on the feed of a file that another tab opens" {
-  first = open_feeds(shelter: heavy_hay())
+  first = open_feeds(shelter: with_hay(unit_weight: 60))
   second = open_tab("/")
   fill_in_delivery(first, "Hay", "10")
   file = counted_today([], [Feed { ..sweet_feed(5), id: 0, unit_weight: 40 }])
@@ -300,7 +254,7 @@ test "a delivery of hay doesn't go on the feed of a file that another tab opens"
 }
 
 test "a delivery goes on top of a count that another tab changes" {
-  first = open_feeds(shelter: heavy_hay())
+  first = open_feeds(shelter: with_hay(unit_weight: 60))
   second = open_tab("/")
   second.click("Feed (1)")
   fill_in_delivery(first, "Hay", "10")
@@ -341,4 +295,46 @@ test "a delivery goes on its own feed or on none, whatever another tab does, hea
     tab.press("enter")
     expect tab.count(css("dialog")) == 0
   }
+}
+
+test "a delivery can be added on a phone, and by the keyboard alone" {
+  set_time_limit(120s)
+  tab = open_on(with_hay())
+  tab.resize(360, 740)
+  tab.press_in("Animals and feed", "enter")
+  tab.press_in("Animals (20)", "right")
+  tab.focus("Horses may eat Hay")
+  for key in ["tab", "enter"] { tab.press(key) }
+  box = tab.bounding_box(css("dialog"))
+  expect box.x >= 0.0 and box.x + box.width <= 360.0
+  expect not tab.overflows_horizontally(css("html, dialog"))
+  for key in ["2", "0", "tab", "7", "0", "enter"] { tab.press(key) }
+  expect card(tab) == "40 of 60" and tab.is_visible("Hay now has 40 bales of 60 lb.")
+  expect tab.is_visible("Plan: 6 days") and tab.is_focused("Add a delivery of Hay")
+}
+
+test "a phone's card has room for an average weight" {
+  set_time_limit(120s)
+  tab = open_feeds()
+  deliver(tab, "Hay", "10", weight: "64")
+  tab.resize(360, 740)
+  tab.click("Animals and feed")
+  expect card(tab) == "30 of 54.66" and not tab.overflows_horizontally("Weight of Hay")
+}
+
+test "the question stays in sight when a tablet is turned, and a double click adds it once" {
+  set_time_limit(120s)
+  tab = open_feeds()
+  tab.resize(1180, 820)
+  fill_in_delivery(tab, "Hay", "12")
+  tab.resize(820, 1180)
+  tab.double_click("Add to the stack")
+  expect tab.is_visible("Plan: 4 days") and tab.count(css(".toast")) == 1
+}
+
+test "the button isn't printed" {
+  tab = open_feeds()
+  expect tab.is_visible("Add a delivery of Hay")
+  tab.set_printing(true)
+  expect not tab.is_visible("Add a delivery of Hay")
 }

@@ -95,6 +95,14 @@ test "a comma that can't be what it seems is refused" {
   expect note_warnings(tab) == ["Not counted yet: Horses."]
 }
 
+test "changing the unit relabels the weights, and says so" {
+  tab = open_tab("/")
+  tab.type("Weights in", "kg")
+  tab.click("Switch to kg")
+  expect tab.texts(css(".total b"))[0] == "760 kg"
+  expect tab.is_visible("Weights are now labeled kg. The numbers haven't been converted.")
+}
+
 test "the unit isn't switched without a yes, and one Undo takes the yes back" {
   tab = open_tab("/")
   tab.click("Feed (5)")

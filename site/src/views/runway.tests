@@ -44,11 +44,3 @@ test "a target that's too early or too late is explained, and the bars stay" {
   expect tab.is_visible(problem)
   expect (tab.count(css(".fed")), tab.count(css(".goal"))) == (4, 0)
 }
-
-test "changing the unit relabels the weights, and says so" {
-  tab = open_tab("/")
-  tab.type("Weights in", "kg")
-  tab.click("Switch to kg")
-  expect tab.texts(css(".total b"))[0] == "760 kg"
-  expect tab.is_visible("Weights are now labeled kg. The numbers haven't been converted.")
-}
