@@ -1,4 +1,5 @@
 // What the tests share: dates, small shelters, steps to take on the page, and ways to read it back.
+import clock { FakeClock }
 import json
 import test_tabs { BrowserTab, css, open_tab }
 import time { Date }
@@ -6,6 +7,11 @@ import ./shelter/shelter { Feed, Group, HeadCount, Number, Shelter }
 
 // A page test's clock starts on this day.
 pub const march_1 = Date { year: 2027, month: 3, day: 1 }
+
+// A test that says `with Clock = january_9_clock()` starts at 09:00 on this day, a Saturday.
+pub const january_9 = Date { year: 2027, month: 1, day: 9 }
+
+pub fn january_9_clock() -> FakeClock { FakeClock { ms: 1_799_485_200_000 } }
 
 // The tests that have no page, and so no clock, count their stock on this one.
 pub const august_2 = Date { year: 2027, month: 8, day: 2 }
@@ -37,6 +43,12 @@ pub fn limited_horses(daily_limit: Number? = 5) -> Group {
 pub fn counted_today(groups: List<Group>, feeds: List<Feed>, days: Int = 60) -> Shelter {
   target = march_1.plus_days(days - 1) else panic("it's within a year")
   Shelter { groups, feeds, counted_on: march_1, target, next_id: 20 }
+}
+
+// Its target is Fri, Jan 22.
+pub fn counted_on_january_9(groups: List<Group>, feeds: List<Feed>) -> Shelter {
+  target = Date { ..january_9, day: 22 }
+  Shelter { ..counted_today(groups, feeds), counted_on: january_9, target }
 }
 
 pub fn open_on(shelter: Shelter) -> BrowserTab {

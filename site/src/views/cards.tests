@@ -1,6 +1,9 @@
 import json
 import test_tabs { BrowserTab, css, open_blank_tab }
-import ../helpers { counted_today, hay, limited_horses, open_on, sweet_feed }
+import ../helpers {
+  copied_request, counted_on_january_9, counted_today, days, deliver, hay, horses, january_9_clock,
+  limited_horses, open_on, sweet_feed,
+}
 import ../shelter/shelter { Shelter, Unit }
 
 with test_tabs
@@ -63,4 +66,19 @@ test "from 320 px up, every field on a card has room for six digits and its unit
       expect shows_whole(tab)
     }
   }
+}
+
+test "a group or a feed with a blank name is called unnamed" with Clock = january_9_clock() {
+  group = Group { ..horses(), name: "" }
+  tab = open_on(counted_on_january_9([group], [Feed { ..hay(20), name: "   " }]))
+  expect days(tab) == "5"
+  expect tab.texts(css(".headline .first")) == ["First to run short: Unnamed group"]
+  expect copied_request(tab) == """
+    Feed request, to last through Fri, Jan 22:
+    - 36 bales of Unnamed feed (1,800 lb at 50 lb each) for Unnamed group, needed first thing Thu, Jan 14
+    """
+
+  tab.click("Feed (1)")
+  deliver(tab, "Unnamed feed", "4")
+  expect tab.is_visible("Unnamed feed now has 24 bales of 50 lb.")
 }

@@ -2,9 +2,9 @@
 // 20 horses need 400 lb a day, and there's 1,000 lb of hay and 3,000 lb of sweet feed for 14 days.
 import test_tabs { BrowserTab, css, open_tab }
 import ../helpers {
-  copied_request, counted_today, days, goats, hand_to_next_shift, hay, limited_horses,
-  note_warnings, open_file, open_on, orders, print, ribbons, sheet_fits, sheet_lines,
-  sheet_warnings, sweet_feed,
+  copied_request, counted_on_january_9, counted_today, days, goats, hand_to_next_shift, hay,
+  january_9_clock, limited_horses, note_warnings, open_file, open_on, orders, print, ribbons,
+  sheet_fits, sheet_lines, sheet_warnings, sweet_feed,
 }
 import ../shelter/shelter { Feed, Group, Number }
 
@@ -214,6 +214,16 @@ test "with no unlimited feed, the remainder is not covered, and can't be a limit
   expect message[1]
     == "- 4,200 lb of a feed that suits Horses, needed first thing Mon, Mar 1. {not_limited}"
   expect message[2..] == lines
+}
+
+test "with every feed limited, the request names them all" with Clock = january_9_clock() {
+  group = Group { ..limited_horses(), limited: [0, 1] }
+  tab = open_on(counted_on_january_9([group], [hay(20), sweet_feed(60)]))
+  expect days(tab) == "0" and sheet_warnings(tab) == ["Not enough for one whole day: Horses (25%)."]
+  expect copied_request(tab) == """
+    Feed request, to last through Fri, Jan 22:
+    - 4,200 lb of a feed that suits Horses, needed first thing Sat, Jan 9. 4,200 lb can't be a limited feed, such as Hay and Sweet feed.
+    """
 }
 
 test "the days and the request follow the limit as it's typed" {

@@ -1,15 +1,14 @@
 // A count that's been edited on a later day. In these tests, today is Sat, Jan 9, 2027.
-import clock { FakeClock }
 import test_tabs { BrowserTab, css, open_tab, wait }
 import time { Date }
 import ../helpers {
-  copied_request, days, deliver, hand_to_next_shift, hay, horses, limited_horses, note_warnings,
-  notes, open_on, print, sweet_feed,
+  copied_request, days, deliver, goats, hand_to_next_shift, hay, horses, january_9, january_9_clock,
+  limited_horses, note_warnings, notes, open_on, print, sweet_feed,
 }
 import ../shelter/example { example }
 import ../shelter/shelter { Feed, Group, Shelter }
 
-with test_tabs, Clock = FakeClock { ms: 1_799_485_200_000 }
+with test_tabs, Clock = january_9_clock()
 
 const warning = "The entries have changed since the count, so feed may run out sooner than shown. "
   + "Count every feed again."
@@ -18,7 +17,7 @@ const two_days_left =
   "The stock was counted 8 days ago. That leaves 2 days from today. Count it again to be sure."
 
 fn counted_on_jan_1(groups: List<Group>, feeds: List<Feed>) -> Shelter {
-  counted_on = Date { year: 2027, month: 1, day: 1 }
+  counted_on = Date { ..january_9, day: 1 }
   Shelter { groups, feeds, counted_on, target: Date { ..counted_on, day: 21 }, next_id: 20 }
 }
 
@@ -103,6 +102,42 @@ test "animals that go home don't give back the feed that they ate" {
   expect days(tab) == "40" and warns(tab)
 }
 
+test "removing groups brings the warning, which outlasts the last of them" {
+  tab = open_on(counted_on_jan_1([horses(), Group { ..goats(), head: 50 }], [hay(120)]))
+  expect days(tab) == "15"
+    and notes(tab) == [
+      "The stock was counted 8 days ago. That leaves 7 days from today. Count it again to be sure.",
+    ]
+
+  tab.click("Remove Goats")
+  expect days(tab) == "30" and warns(tab)
+  expect tab.is_visible("Nothing. What's on hand feeds everyone through Thu, Jan 21.")
+
+  tab.click("Remove Horses")
+  expect tab.is_visible("Who has come in?") and not tab.is_visible("Show the example")
+  expect notes(tab) == ["The stock was counted 8 days ago. {warning}"]
+}
+
+test "starting from nothing ends the warning and keeps the unit, and the example is in lb" {
+  tab = open_on(Shelter { ..forty_horses(), unit: :kg, is_out_of_date: true })
+  expect warns(tab)
+  for target in ["More", "Start from nothing", "Clear them"] { tab.click(target) }
+  expect notes(tab).is_empty() and is_quiet(tab)
+  expect (tab.value("Weights in"), tab.value("Stock counted")) == ("kg", "2027-01-09")
+
+  for target in ["Add animals", "Horses"] { tab.click(target) }
+  expect tab.value("Daily need of Horses") == "9"
+  expect tab.is_visible("nothing yet. Add some under Feed.")
+  tab.type("Head count of Horses", "10")
+  expect tab.is_visible("Feeding everyone through Fri, Jan 22 takes 1,260 kg more.")
+
+  for target in ["More", "Start from nothing", "Clear them", "Show the example"] {
+    tab.click(target)
+  }
+
+  expect tab.count(css("dialog")) == 0 and days(tab) == "9" and tab.value("Weights in") == "lb"
+}
+
 test "each edit to a group or a feed brings the warning" {
   shelter = counted_on_jan_1([limited_horses()], [hay(160), sweet_feed(10)])
   tab = open_on(shelter)
@@ -176,8 +211,7 @@ test "an edit just after midnight is on a later day" {
 
 // A file can come from a device whose date is ahead of this one's.
 test "a count that's out of date warns whatever its age" {
-  counted_on =
-    Date { year: 2027, month: 1, day: 9 }.plus_days(each(-30, -1, 0, 1)) else panic("a date")
+  counted_on = january_9.plus_days(each(-30, -1, 0, 1)) else panic("a date")
   tab = open_on(Shelter { ..forty_horses(), counted_on, is_out_of_date: true })
   expect warns(tab) and copied_request(tab).ends_with(warning)
 }

@@ -1,4 +1,6 @@
 import test_tabs { BrowserTab, css, open_tab }
+import ../helpers { counted_on_january_9, days, hay, horses, january_9_clock, open_on }
+import ../shelter/shelter { Feed, Number }
 
 with test_tabs
 
@@ -31,6 +33,17 @@ test "the dates run from the day of the count" {
   tab.press("enter")
   expect tab.is_visible("Everyone is fully fed through Fri, Mar 5.")
   expect tab.texts(css(".goal span")) == ["Target: 25 days"]
+}
+
+test "a date has its year once it's over 300 days after the count" with Clock = january_9_clock() {
+  (bales, through, short_from) = each<(Number, Text, Text)>(
+    (301, "Fri, Nov 5", "Nov 6, 2027"),
+    (302, "Nov 6, 2027", "Nov 7, 2027"),
+  )
+  feed = Feed { ..hay(bales), unit_weight: 10 }
+  tab = open_on(counted_on_january_9([horses(head: 1, daily_need: 10)], [feed]))
+  expect tab.is_visible("Everyone is fully fed through {through}.")
+  expect tab.texts(css(".runway p")) == ["{days(tab)} days, short from {short_from}"]
 }
 
 test "a target that's too early or too late is explained, and the bars stay" {

@@ -1,6 +1,9 @@
 import json
 import test_tabs { css, open_tab, wait }
-import ../helpers { counted_today, empty_file, hand_to_next_shift, hay, horses, open_file, open_on }
+import ../helpers {
+  counted_on_january_9, counted_today, days, empty_file, hand_to_next_shift, hay, horses,
+  january_9_clock, open_file, open_on,
+}
 
 with test_tabs
 
@@ -27,6 +30,19 @@ test "a file that isn't a shelter changes nothing" {
   open_file(tab, text)
   expect tab.is_visible("That isn't a file that this page saved, so nothing has changed.")
   expect tab.is_disabled("Undo")
+}
+
+test "a file of 1,000,000 bytes opens, and a larger one is refused with no question"
+    with Clock = january_9_clock() {
+  tab = open_on(counted_on_january_9([horses()], [hay(20)]))
+  file = json.encode(counted_on_january_9([horses()], [hay(40)]))
+  open_file(tab, file.pad_end(1_000_001))
+  expect tab.is_visible("That isn't a file that this page saved, so nothing has changed.")
+  expect tab.count(css("dialog")) == 0 and days(tab) == "5"
+
+  open_file(tab, file.pad_end(1_000_000))
+  tab.click("Replace them")
+  expect days(tab) == "10"
 }
 
 test "starting over asks before it clears real entries, and can be undone" {
