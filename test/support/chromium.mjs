@@ -2,7 +2,8 @@
 // see or do.
 import { spawn } from "node:child_process";
 import { once } from "node:events";
-import { existsSync, mkdtempSync, readFileSync, rmSync } from "node:fs";
+import { existsSync, mkdtempSync, readFileSync } from "node:fs";
+import { rm } from "node:fs/promises";
 import { createServer } from "node:http";
 import { tmpdir } from "node:os";
 import { delimiter, extname, join } from "node:path";
@@ -100,6 +101,8 @@ export async function onTheSite(check) {
     chromium.kill();
     await ended;
     server.close();
-    rmSync(profile, { recursive: true, force: true, maxRetries: 10 });
+
+    // Chromium's other processes may still be adding files, which rmSync's retries would miss.
+    await rm(profile, { recursive: true, force: true, maxRetries: 10 });
   }
 }
