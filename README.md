@@ -272,7 +272,7 @@ How a printout breaks into pages, and the dark colors on the screen, have no tes
 - **site/src/rules/** has the arithmetic, on plain numbers. `herd` divides each group into its two
   parts. `filling` and `search` are a maximum flow, `plan` uses that to find each part's days, and
   `part_rations` uses `plan` again for the percents. `group_rations` puts the parts back together.
-  `bound` and `limit_bound` show why no sharing does better. `lack`, `more_stock`, `progress`,
+  `lack` and `limit_bound` show why no sharing does better. `more_stock`, `progress`,
   `group_proofs` and `request_proofs` are proofs too, and never run.
 - **site/src/shelter/** has what the coordinator enters, the edits to it, deliveries, the sheet's
   figures, and the wording.

@@ -137,6 +137,18 @@ pub spec fn is_held_by(allotment: Allotment, feed: Int, is_holder: fn(Int) -> Bo
     }
 }
 
+// The chosen groups hold every scrap of every feed that they may eat.
+pub spec fn hold_all_they_may_eat(allotment: Allotment, chosen: [Bool]) -> Bool {
+  barn = allotment.barn
+  chosen.size == barn.needs.size and every group in 0..barn.needs.size {
+    every feed in 0..barn.stocks.size {
+      if chosen[group] and barn.suits[group][feed] {
+        is_held_by(allotment, feed, holder => chosen[holder])
+      }
+    }
+  }
+}
+
 // The holder has some of a feed that the group may eat.
 pub spec fn is_rival(allotment: Allotment, group: Int, holder: Int) -> Bool {
   any feed in 0..allotment.barn.stocks.size {

@@ -1,6 +1,7 @@
-// The page's answer, and the proof that it's the greatest that any sharing of the stock could give.
+// How long a plan feeds everyone. `outlook_of` makes that the page's answer.
+import ./allotment { hold_all_they_may_eat }
 import ./barn { Barn, Weight, given_to, is_allowed, needed }
-import ./bound { hold_all_they_may_eat, only_stock_gives_more, none_gains_alone }
+import ./lack { no_sharing_outlasts_the_plan }
 import ./plan { Days, Plan }
 
 pub spec fn feeds_everyone(barn: Barn, amounts: [List<Weight>], days: Int) -> Bool {
@@ -14,13 +15,16 @@ pub fn days_left(plan: Plan) -> Days? {
   spec barn = plan.shares.barn
   claim (result is none) == every need in barn.needs { need == 0 }
   claim if result is some(days) { feeds_everyone(barn, plan.shares.amounts, days) }
+
+  // This knows nothing of limits, and is for request_proofs.stet, which tops up a plan's shares.
+  // `outlook_of` claims the same of every sharing within the limits.
   claim if result is some(days) {
     every other: List<List<Weight>> { not feeds_everyone(barn, other, days + 1) }
   }
 
   days = try least(plan.days)
   prove every other: List<List<Weight>> { not feeds_everyone(barn, other, days + 1) } by {
-    one_more_day_is_too_many(plan, days, other)
+    no_sharing_outlasts_the_plan(plan, days, other)
   }
 
   days
@@ -42,33 +46,4 @@ pub fn ending_by(plan: Plan, last: Int) -> List<Bool> {
   claim hold_all_they_may_eat(plan.shares, result)
 
   plan.days.map(days => days is some(own) and own <= last)
-}
-
-// The groups that run short first hold all that they may eat, and it isn't enough for another day.
-proof fn one_more_day_is_too_many(plan: Plan, days: Days, other: [List<Weight>]) {
-  require plan.days.has(days)
-
-  spec barn = plan.shares.barn
-  claim not feeds_everyone(barn, other, days + 1)
-
-  if feeds_everyone(barn, other, days + 1) {
-    short = ending_by(plan, days)
-    only_stock_gives_more(plan.shares, short, barn, other)
-
-    // Another day would take at least what each of them has, and they can't have more between them.
-    prove every group in 0..short.size {
-      if short[group] {
-        given_to(barn, plan.shares.amounts, group) <= given_to(barn, other, group)
-      }
-    }
-
-    // So each has just what it had, and for one of them that's too little.
-    prove every group in 0..short.size {
-      not short[group] or given_to(barn, plan.shares.amounts, group) >= given_to(barn, other, group)
-    } by {
-      if short[group] {
-        none_gains_alone(barn, plan.shares.amounts, other, short, group)
-      }
-    }
-  }
 }

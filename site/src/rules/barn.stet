@@ -71,6 +71,20 @@ pub proof fn an_amount_is_in_stock(barn: Barn, amounts: [List<Weight>], group: I
   sum_without(range_list(0, barn.needs.size), group, other => amount_at(amounts, other, feed))
 }
 
+// The same groups, needs and marks, and at least as much of each feed.
+pub spec fn has_more_stock(richer: Barn, barn: Barn) -> Bool {
+  richer.needs == barn.needs
+    and richer.bands == barn.bands
+    and richer.suits == barn.suits
+    and richer.stocks.size == barn.stocks.size
+    and every feed in 0..barn.stocks.size { richer.stocks[feed] >= barn.stocks[feed] }
+}
+
+pub spec fn added_stock(richer: Barn, barn: Barn) -> Int {
+  range_list(0, barn.stocks.size)
+    .sum(feed => (richer.stocks.get(feed) else 0) - (barn.stocks.get(feed) else 0))
+}
+
 // Says, of each feed, whether any of the chosen groups may eat it.
 pub fn Barn.feeds_for(self, chosen: [Bool]) -> List<Bool> {
   proved require chosen.size == @needs.size

@@ -1,8 +1,7 @@
 // A barn and its daily limits. A limit divides a group's need into two parts, which are then
 // planned for as if each were a group: an allowance of any of its feeds, and a remainder of
 // unlimited ones.
-import ./barn { Barn, Weight, amount_at, given_to, is_allowed }
-import ./bound { has_more_stock }
+import ./barn { Barn, Weight, amount_at, given_to, has_more_stock, is_allowed }
 
 // `limits` is the most that each whole group may eat in a day of its `limited` feeds together.
 pub data Herd { barn: Barn, limited: List<List<Bool>>, limits: List<Weight> }

@@ -1,9 +1,9 @@
-// Which groups run short, said from the needs, stocks and marks alone, and why a plan names just
-// those. Nothing here is ever run.
-import ./allotment { Allotment, is_held_by }
-import ./answer { ending_by }
-import ./barn { Barn, Weight, given_to, needed, taken_from }
-import ./bound { add_up_by_feed, given_to_all, hold_all_they_may_eat, taken_by }
+// Why no sharing does better than a plan: the groups that it ends first would lack feed for another
+// day even with all that they may eat. This is the only such proof, and limit_bound.stet carries it
+// over to daily limits. Nothing here is ever run.
+import ./allotment { Allotment, hold_all_they_may_eat, is_held_by }
+import ./answer { ending_by, feeds_everyone }
+import ./barn { Barn, Weight, amount_at, given_to, needed, taken_from }
 import ./plan { Days, Plan, takes_in_rivals_on }
 
 // What the chosen groups need for so many days, between them.
@@ -74,6 +74,24 @@ pub proof fn those_that_end_lack_the_most(plan: Plan, last: Days) {
     }
   } by {
     compare_lacks(plan, last, short, other)
+  }
+}
+
+// A sharing that fed everyone for another day would leave no set of groups lacking anything.
+pub proof fn no_sharing_outlasts_the_plan(plan: Plan, last: Days, other: [List<Weight>]) {
+  require plan.days.has(last)
+
+  spec barn = plan.shares.barn
+  claim not feeds_everyone(barn, other, last + 1)
+
+  if feeds_everyone(barn, other, last + 1) {
+    short = ending_by(plan, last)
+    those_that_end_lack_the_most(plan, last)
+    prove need_of(barn, short, last + 1) <= given_to_all(barn, other, short)
+    add_up_by_feed(barn, other, short)
+    prove every feed in 0..barn.stocks.size {
+      taken_by(barn, other, short, feed) <= within_reach(barn, short, feed)
+    }
   }
 }
 
@@ -174,4 +192,31 @@ proof fn compare_lacks(plan: Plan, last: Days, short: [Bool], other: [Bool]) {
       if days is some(own) and own <= last { takes_in_rivals_on(shares, plan.days, own, other) }
     }
   }
+}
+
+spec fn given_to_all(barn: Barn, amounts: [List<Weight>], chosen: [Bool]) -> Int {
+  range_list(0, barn.needs.size)
+    .sum(group => if chosen.get(group) == true { given_to(barn, amounts, group) } else { 0 })
+}
+
+spec fn chosen_amount(amounts: [List<Weight>], chosen: [Bool], group: Int, feed: Int) -> Int {
+  if chosen.get(group) == true { amount_at(amounts, group, feed) } else { 0 }
+}
+
+spec fn taken_by(barn: Barn, amounts: [List<Weight>], chosen: [Bool], feed: Int) -> Int {
+  range_list(0, barn.needs.size).sum(group => chosen_amount(amounts, chosen, group, feed))
+}
+
+// What the chosen groups get can be added up by group or by feed.
+proof fn add_up_by_feed(barn: Barn, amounts: [List<Weight>], chosen: [Bool]) {
+  claim given_to_all(barn, amounts, chosen)
+    == range_list(0, barn.stocks.size).sum(feed => taken_by(barn, amounts, chosen, feed))
+
+  sum_by_rows_or_columns(
+    range_list(0, barn.needs.size),
+    range_list(0, barn.stocks.size),
+    (group, feed) => chosen_amount(amounts, chosen, group, feed),
+    group => if chosen.get(group) == true { given_to(barn, amounts, group) } else { 0 },
+    feed => taken_by(barn, amounts, chosen, feed),
+  )
 }

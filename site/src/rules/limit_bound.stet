@@ -1,8 +1,9 @@
-// Why planning by parts loses nothing: what some parts lack, their groups lack too, however the
-// stock is shared within the limits. Nothing here is ever run.
+// Why planning by parts loses nothing: what lack.stet shows that some parts lack, their groups lack
+// too, however the stock is shared within the limits. Nothing here is ever run.
 import ./answer { days_left, ending_by }
-import ./barn { Barn, Weight, amount_at, given_to, is_allowed, needed, taken_from }
-import ./bound { added_stock, has_more_stock }
+import ./barn {
+  Barn, Weight, added_stock, amount_at, given_to, has_more_stock, is_allowed, needed, taken_from,
+}
 import ./herd {
   Herd, feeds_within_limits, has_feeds_of_parts, is_parts_of, is_restocked, limited_at, limited_in,
 }
@@ -146,7 +147,7 @@ pub proof fn whole_days_cover_the_parts(
   }
 }
 
-pub proof fn no_sharing_outlasts_the_parts(herd: Herd, plan: Plan, other: [List<Weight>]) {
+pub proof fn no_sharing_within_limits_outlasts_the_plan(herd: Herd, plan: Plan, other: [List<Weight>]) {
   require is_parts_of(plan.shares.barn, herd)
   claim if days_left(plan) is some(days) { not feeds_within_limits(herd, other, days + 1) }
 

@@ -1,7 +1,7 @@
 // Why adding stock or raising a limit never shortens the answer. Nothing here is ever run.
 import ./barn { Barn, Weight, amount_at, given_to }
 import ./herd { Herd, feeds_within_limits, limited_at, limited_in, usable }
-import ./limit_bound { no_sharing_outlasts_the_parts }
+import ./limit_bound { no_sharing_within_limits_outlasts_the_plan }
 import ./outlook { Outlook, the_rations_last }
 
 // The same needs and limited feeds, with all the stock and every mark that `herd` has. There may be
@@ -33,7 +33,7 @@ pub proof fn more_stock_never_shortens(before: Outlook, after: Outlook) {
     the_rations_last(before, new_days + 1)
     amounts = widened(before.rations.amounts, after.herd.barn)
     they_still_feed_everyone(before.herd, after.herd, before.rations.amounts, amounts, new_days + 1)
-    no_sharing_outlasts_the_parts(after.herd, after.plan, amounts)
+    no_sharing_within_limits_outlasts_the_plan(after.herd, after.plan, amounts)
   }
 }
 

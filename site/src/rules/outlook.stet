@@ -6,7 +6,7 @@ import ./group_proofs { allowances_last, is_no_shorter }
 import ./group_rations { are_rations, group_rations, is_at_limit, outlasts_its_group, percent_of }
 import ./herd { Herd, feeds_within_limits, limited_in, usable }
 import ./lack { lack_of, lack_the_most, need_of, stock_for, those_that_end_lack_the_most }
-import ./limit_bound { no_sharing_outlasts_the_parts }
+import ./limit_bound { no_sharing_within_limits_outlasts_the_plan }
 import ./part_rations { is_in_percents, plan_percents }
 import ./plan { Days, Plan }
 
@@ -82,7 +82,7 @@ pub fn outlook_of(herd: Herd) -> Outlook {
   prove every other: List<List<Weight>> {
     if days is some(most) { not feeds_within_limits(herd, other, most + 1) }
   } by {
-    no_sharing_outlasts_the_parts(herd, plan, other)
+    no_sharing_within_limits_outlasts_the_plan(herd, plan, other)
   }
 
   outlook = Outlook {

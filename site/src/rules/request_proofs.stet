@@ -1,8 +1,7 @@
 // Why a request is enough and comes in time, and why none could be lighter. Nothing here is ever
 // run.
 import ./answer { days_left, ending_by, feeds_everyone }
-import ./barn { Barn, Weight, amount_at, given_to, needed, taken_from }
-import ./bound { added_stock, has_more_stock }
+import ./barn { Barn, Weight, added_stock, amount_at, given_to, has_more_stock, needed, taken_from }
 import ./herd { Herd, feeds_within_limits, is_restocked }
 import ./lines { Line, are_lines }
 import ./lack { hunger, lack_of, what_they_lack_is_their_hunger }

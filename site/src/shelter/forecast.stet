@@ -1,8 +1,7 @@
 // A shelter and its outlook, in one value. What's worked out from both takes this, and so can't be
 // given the outlook of another shelter.
 import ../rules/answer { days_left, ending_by }
-import ../rules/barn { Weight, given_to, needed }
-import ../rules/bound { added_stock }
+import ../rules/barn { Weight, added_stock, given_to, needed }
 import ../rules/herd { gives_within_limits, limited_in, usable }
 import ../rules/lack { those_that_end_lack_the_most }
 import ../rules/limit_bound { covers_its_parts, parts_lack_at_most_what_is_added }
