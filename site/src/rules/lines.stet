@@ -1,7 +1,7 @@
 // A request as it's shown and sent to a supplier: a line for each feed, and the day that it's due.
 import ./answer { least }
 import ./barn { Weight }
-import ./outlook { chosen_of }
+import ./chosen { chosen_of }
 import ./plan { Days, Plan }
 import ./request { Request, is_request }
 

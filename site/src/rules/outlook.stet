@@ -2,6 +2,7 @@
 import ./allotment { Allotment }
 import ./answer { days_left, ending_by }
 import ./barn { Weight, given_to, needed, taken_from }
+import ./chosen { sum_chosen }
 import ./group_proofs { allowances_last, is_no_shorter }
 import ./group_rations { are_rations, group_rations, is_at_limit, outlasts_its_group, percent_of }
 import ./herd { Herd, feeds_within_limits, limited_in, usable }
@@ -245,35 +246,4 @@ pub fn Outlook.withheld_from(self, group: Size) -> List<Bool> {
     stocks.size,
     feed => lasts_longer and @is_scarce[feed] and suits[feed] and stocks[feed] > 0,
   )
-}
-
-fn sum_chosen(weights: [Weight], chosen: [Bool]) -> Weight {
-  require chosen.size == weights.size
-  claim result == range_list(0, weights.size)
-    .sum(at => if chosen.get(at) == true { weights.get(at) else 0 } else { 0 })
-
-  var sum: Weight = 0
-  for at, weight in weights {
-    if chosen[at] { sum += weight }
-  }
-
-  sum
-}
-
-pub fn chosen_of<T: Copy + Equal + Owned>(items: [T], chosen: [Bool]) -> List<T> {
-  require chosen.size == items.size
-  claim every at, item in items {
-    if chosen[at] { result.has(item) }
-  }
-
-  claim every item in result {
-    any at in 0..items.size { chosen[at] and items[at] == item }
-  }
-
-  var kept = List<T>()
-  for at, item in items {
-    if chosen[at] { kept.push(item) }
-  }
-
-  kept
 }

@@ -1,4 +1,5 @@
 import ./barn { Barn }
+import ./chosen { chosen_of }
 import ./model { SmallBarn, first_short, no_limits, percent_of_each, positions }
 import ./rations { rations_of }
 

@@ -1,8 +1,8 @@
 // The request in words, for the page and for a text to a supplier.
 import locale
+import ../rules/chosen { chosen_of }
 import ../rules/herd { groups_with }
 import ../rules/lines { Line }
-import ../rules/outlook { chosen_of }
 import ./shelter { Shelter }
 import ./supply { Supply }
 import ./wording { feed_name, group_name, recount_warning, say_date, say_packages, say_weight }

@@ -1,7 +1,8 @@
 // Draws the flows from feed to animals. The labels are HTML, so they keep their size on any screen.
 import icons { Icon }
 import locale
-import ../rules/outlook { Outlook, chosen_of }
+import ../rules/chosen { chosen_of }
+import ../rules/outlook { Outlook }
 import ../shelter/presets { animal }
 import ../shelter/shelter { Shelter }
 import ../shelter/wording { feed_name, group_name, say_how_long, say_weight }

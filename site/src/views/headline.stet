@@ -1,7 +1,8 @@
 // The answer, who runs short first, and why.
 import icons { Icon }
 import locale
-import ../rules/outlook { Outlook, chosen_of }
+import ../rules/chosen { chosen_of }
+import ../rules/outlook { Outlook }
 import ../shelter/shelter { Shelter }
 import ../shelter/wording { feed_name, group_name, say_date, say_days, say_weight }
 
