@@ -5,12 +5,12 @@ import ./lack { no_sharing_outlasts_the_plan }
 import ./plan { Days, Plan }
 
 pub spec fn feeds_everyone(barn: Barn, amounts: [List<Weight>], days: Int) -> Bool {
-  is_allowed(barn, amounts) and every group in 0..barn.needs.size {
-    given_to(barn, amounts, group) >= needed(barn, group, days)
+  is_allowed(barn, amounts) and every part in 0..barn.needs.size {
+    given_to(barn, amounts, part) >= needed(barn, part, days)
   }
 }
 
-// The days on which every group is fully fed, or none if nobody needs any feed.
+// The days on which every part is fully fed, or none if nobody needs any feed.
 pub fn days_left(plan: Plan) -> Days? {
   spec barn = plan.shares.barn
   claim (result is none) == every need in barn.needs { need == 0 }
@@ -39,10 +39,10 @@ pub fn least(all_days: [Days?]) -> Days? {
   all_days.filter_map(days => days).min()
 }
 
-// Says, of each group, whether it's fed for no more than `last` days.
+// Says, of each part, whether it's fed for no more than `last` days.
 pub fn ending_by(plan: Plan, last: Int) -> List<Bool> {
   claim result.size == plan.days.size
-  claim every group, days in plan.days { result[group] == (days is some(own) and own <= last) }
+  claim every part, days in plan.days { result[part] == (days is some(own) and own <= last) }
   claim hold_all_they_may_eat(plan.shares, result)
 
   plan.days.map(days => days is some(own) and own <= last)

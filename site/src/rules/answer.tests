@@ -1,12 +1,12 @@
 import ./model { SmallBarn, shortfall }
 
 test "the answer isn't the total stock over the total need" {
-  // There are 1,100 for 20 a day, but the first group may only eat the 100.
+  // There are 1,100 for 20 a day, but the first part may only eat the 100.
   barn = Barn { needs: [10, 10], stocks: [100, 1000], suits: [[true, false], [true, true]] }
   expect days_left(Plan(barn)) == 10
 }
 
-test "part of a day doesn't count" {
+test "less than a day doesn't count" {
   expect days_left(Plan(Barn { needs: [10], stocks: [99], suits: [[true]] })) == 9
   expect days_left(Plan(Barn { needs: [10], stocks: [100], suits: [[true]] })) == 10
 }

@@ -1,12 +1,12 @@
-// Tops groups up to what they want, which is a maximum flow from feeds to groups. If a hungry
-// group's feeds are all taken, someone who has one of them is moved to a feed that's to spare.
+// Tops parts up to what they want, which is a maximum flow from feeds to parts. If a hungry
+// part's feeds are all taken, someone who has one of them is moved to a feed that's to spare.
 import ./allotment { Allotment, is_held_by }
 import ./barn { Weight, given_to }
 import ./progress { a_switch_gets_closer, distance_to_spare, has_spare_within, hunger_left }
 import ./search { can_take, has_no_bystander, is_dead_end, is_hungry, next_step }
 
-// Gives the groups as much of `wants` as the stock allows, and leaves alone any whose want is none.
-// Returns which groups are stuck competing for too little.
+// Gives the parts as much of `wants` as the stock allows, and leaves alone any whose want is none.
+// Says, of each part, whether it's stuck competing for too little.
 pub fn fill(edit allotment: Allotment, wants: [Weight?]) -> List<Bool> {
   proved require wants.size == allotment.barn.needs.size
   spec barn = old allotment.barn
@@ -21,19 +21,19 @@ pub fn fill(edit allotment: Allotment, wants: [Weight?]) -> List<Bool> {
 
     match next_step(allotment, wants) {
       :serve => serve_everyone(edit allotment, wants)
-      :switch(group, from, to) => {
+      :switch(part, from, to) => {
         spec before = allotment
-        moved = min(allotment.amounts[group][from], allotment.left(to))
-        allotment.adjust(group, to, moved)
-        allotment.adjust(group, from, -moved)
-        proof a_switch_gets_closer(before, allotment, wants, group, from)
+        moved = min(allotment.amounts[part][from], allotment.left(to))
+        allotment.adjust(part, to, moved)
+        allotment.adjust(part, from, -moved)
+        proof a_switch_gets_closer(before, allotment, wants, part, from)
       }
       :stop(stuck) => return stuck
     }
   }
 }
 
-// Gives each hungry group whatever it may eat that's to spare.
+// Gives each hungry part whatever it may eat that's to spare.
 fn serve_everyone(edit allotment: Allotment, wants: [Weight?]) {
   proved require wants.size == allotment.barn.needs.size
   claim allotment.barn == old allotment.barn and is_topped_up(old allotment, allotment, wants)
@@ -41,10 +41,10 @@ fn serve_everyone(edit allotment: Allotment, wants: [Weight?]) {
     hunger_left(allotment, wants) < hunger_left(old allotment, wants)
   }
 
-  for group, want in wants {
+  for part, want in wants {
     invariant allotment.barn == old allotment.barn and is_topped_up(old allotment, allotment, wants)
     invariant has_served(old allotment, allotment)
-      or (allotment == old allotment and every done in 0..group {
+      or (allotment == old allotment and every done in 0..part {
         not can_serve(allotment, wants, done, allotment.barn.stocks.size)
       })
 
@@ -53,15 +53,15 @@ fn serve_everyone(edit allotment: Allotment, wants: [Weight?]) {
         and is_topped_up(old allotment, allotment, wants)
       invariant has_served(old allotment, allotment)
         or (allotment == old allotment
-          and not can_serve(allotment, wants, group, feed)
-          and every done in 0..group {
+          and not can_serve(allotment, wants, part, feed)
+          and every done in 0..part {
             not can_serve(allotment, wants, done, allotment.barn.stocks.size)
           })
 
-      hunger = (want else 0) - allotment.total(group)
+      hunger = (want else 0) - allotment.total(part)
       if hunger <= 0 { break }
-      if allotment.barn.suits[group][feed] and allotment.left(feed) > 0 {
-        allotment.adjust(group, feed, min(hunger, allotment.left(feed)))
+      if allotment.barn.suits[part][feed] and allotment.left(feed) > 0 {
+        allotment.adjust(part, feed, min(hunger, allotment.left(feed)))
       }
     }
   }
@@ -69,14 +69,14 @@ fn serve_everyone(edit allotment: Allotment, wants: [Weight?]) {
   proof serving_lessens_hunger(old allotment, allotment, wants)
 }
 
-// The group is hungry, and one of the first `feeds` feeds suits it and is to spare.
-spec fn can_serve(allotment: Allotment, wants: [Weight?], group: Int, feeds: Int) -> Bool {
-  is_hungry(allotment, wants, group) and any feed in 0..feeds { can_take(allotment, group, feed) }
+// The part is hungry, and one of the first `feeds` feeds suits it and is to spare.
+spec fn can_serve(allotment: Allotment, wants: [Weight?], part: Int, feeds: Int) -> Bool {
+  is_hungry(allotment, wants, part) and any feed in 0..feeds { can_take(allotment, part, feed) }
 }
 
 spec fn has_served(before: Allotment, after: Allotment) -> Bool {
-  any group in 0..before.barn.needs.size {
-    given_to(before.barn, after.amounts, group) > given_to(before.barn, before.amounts, group)
+  any part in 0..before.barn.needs.size {
+    given_to(before.barn, after.amounts, part) > given_to(before.barn, before.amounts, part)
   }
 }
 
@@ -88,16 +88,16 @@ proof fn serving_lessens_hunger(before: Allotment, after: Allotment, wants: [Wei
 }
 
 // Nobody has less than before, or has been given more than they want. A feed that was all held by
-// groups to be left alone still is.
+// parts to be left alone still is.
 pub spec fn is_topped_up(before: Allotment, after: Allotment, wants: [Weight?]) -> Bool {
   barn = before.barn
-  (every group in 0..barn.needs.size {
-    had = given_to(barn, before.amounts, group)
-    had <= given_to(barn, after.amounts, group) <= max(had, wants[group] else 0)
+  (every part in 0..barn.needs.size {
+    had = given_to(barn, before.amounts, part)
+    had <= given_to(barn, after.amounts, part) <= max(had, wants[part] else 0)
   })
-    and (every group in 0..barn.needs.size {
+    and (every part in 0..barn.needs.size {
       every feed in 0..barn.stocks.size {
-        if wants[group] is none { after.amounts[group][feed] == before.amounts[group][feed] }
+        if wants[part] is none { after.amounts[part][feed] == before.amounts[part][feed] }
       }
     })
     and every feed in 0..barn.stocks.size {

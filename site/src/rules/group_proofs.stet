@@ -154,17 +154,17 @@ pub proof fn a_group_reaches_its_limit(
 }
 
 // One that needed nothing for the day after would be neither short of it nor anyone's rival.
-proof fn those_that_end_want_more(plan: Plan, group: Size, last: Days) {
-  require group < plan.days.size and plan.days[group] == last
-  claim needed(plan.shares.barn, group, last + 1) > 0
+proof fn those_that_end_want_more(plan: Plan, part: Size, last: Days) {
+  require part < plan.days.size and plan.days[part] == last
+  claim needed(plan.shares.barn, part, last + 1) > 0
 
   shares = plan.shares
-  if needed(shares.barn, group, last + 1) <= 0 {
-    prove every feed in 0..shares.barn.stocks.size { shares.amounts[group][feed] == 0 } by {
-      prove amount_at(shares.amounts, group, feed) <= given_to(shares.barn, shares.amounts, group)
+  if needed(shares.barn, part, last + 1) <= 0 {
+    prove every feed in 0..shares.barn.stocks.size { shares.amounts[part][feed] == 0 } by {
+      prove amount_at(shares.amounts, part, feed) <= given_to(shares.barn, shares.amounts, part)
     }
 
-    others = List.filled_by(plan.days.size, other => other != group)
+    others = List.filled_by(plan.days.size, other => other != part)
     prove takes_in_rivals_on(shares, plan.days, last, others)
   }
 }

@@ -1,4 +1,4 @@
-// Why no sharing does better than a plan: the groups that it ends first would lack feed for another
+// Why no sharing does better than a plan: the parts that it ends first would lack feed for another
 // day even with all that they may eat. This is the only such proof, and limit_bound.stet carries it
 // over to daily limits. Nothing here is ever run.
 import ./allotment { Allotment, hold_all_they_may_eat, is_held_by }
@@ -6,10 +6,10 @@ import ./answer { ending_by, feeds_everyone }
 import ./barn { Barn, Weight, amount_at, given_to, needed, taken_from }
 import ./plan { Days, Plan, takes_in_rivals_on }
 
-// What the chosen groups need for so many days, between them.
+// What the chosen parts need for so many days, between them.
 pub spec fn need_of(barn: Barn, chosen: [Bool], days: Int) -> Int {
   range_list(0, barn.needs.size)
-    .sum(group => if chosen.get(group) == true { needed(barn, group, days) } else { 0 })
+    .sum(part => if chosen.get(part) == true { needed(barn, part, days) } else { 0 })
 }
 
 // All the stock that any of them may eat.
@@ -18,9 +18,8 @@ pub spec fn stock_for(barn: Barn, chosen: [Bool]) -> Int {
 }
 
 pub spec fn within_reach(barn: Barn, chosen: [Bool], feed: Int) -> Int {
-  if 0 <= feed < barn.stocks.size and any group in 0..barn.needs.size {
-    chosen.get(group) == true and barn.suits[group][feed]
-  } {
+  if 0 <= feed < barn.stocks.size
+      and any part in 0..barn.needs.size { chosen.get(part) == true and barn.suits[part][feed] } {
     barn.stocks[feed]
   } else {
     0
@@ -32,22 +31,22 @@ pub spec fn lack_of(barn: Barn, chosen: [Bool], days: Int) -> Int {
   need_of(barn, chosen, days) - stock_for(barn, chosen)
 }
 
-// No set of groups lacks more than `short` does, and any that lacks as much has all of `short` in
+// No set of parts lacks more than `short` does, and any that lacks as much has all of `short` in
 // it. Only one set can be like that.
 pub spec fn lack_the_most(barn: Barn, short: [Bool], days: Int) -> Bool {
   every other: List<Bool> {
     if other.size == barn.needs.size {
       lack_of(barn, other, days) <= lack_of(barn, short, days)
         and if lack_of(barn, other, days) == lack_of(barn, short, days) {
-          every group in 0..barn.needs.size {
-            if short[group] { other[group] }
+          every part in 0..barn.needs.size {
+            if short[part] { other[part] }
           }
         }
     }
   }
 }
 
-// This settles every group's days, and not just the days of those that run short first.
+// This settles every part's days, and not just the days of those that run short first.
 pub proof fn those_that_end_lack_the_most(plan: Plan, last: Days) {
   spec barn = plan.shares.barn
   spec short = ending_by(plan, last)
@@ -56,19 +55,19 @@ pub proof fn those_that_end_lack_the_most(plan: Plan, last: Days) {
 
   add_up_hunger(plan.shares, short, last + 1)
   no_more_than_their_stock(plan.shares, short)
-  prove every group in 0..barn.needs.size { hunger(plan.shares, short, last + 1, group) >= 0 }
+  prove every part in 0..barn.needs.size { hunger(plan.shares, short, last + 1, part) >= 0 }
 
   // One of those that end on that day is short of the next, so their lack is above zero.
   prove if plan.days.has(last) {
-    any group in 0..barn.needs.size { hunger(plan.shares, short, last + 1, group) > 0 }
+    any part in 0..barn.needs.size { hunger(plan.shares, short, last + 1, part) > 0 }
   }
 
   prove every other: List<Bool> {
     if other.size == barn.needs.size {
       lack_of(barn, other, last + 1) <= lack_of(barn, short, last + 1)
         and if lack_of(barn, other, last + 1) == lack_of(barn, short, last + 1) {
-          every group in 0..barn.needs.size {
-            if short[group] { other[group] }
+          every part in 0..barn.needs.size {
+            if short[part] { other[part] }
           }
         }
     }
@@ -77,7 +76,7 @@ pub proof fn those_that_end_lack_the_most(plan: Plan, last: Days) {
   }
 }
 
-// A sharing that fed everyone for another day would leave no set of groups lacking anything.
+// A sharing that fed everyone for another day would leave no set of parts lacking anything.
 pub proof fn no_sharing_outlasts_the_plan(plan: Plan, last: Days, other: [List<Weight>]) {
   require plan.days.has(last)
 
@@ -95,17 +94,17 @@ pub proof fn no_sharing_outlasts_the_plan(plan: Plan, last: Days, other: [List<W
   }
 }
 
-// How far a chosen group's share is below its need for so many days. It's negative if it has more.
-pub spec fn hunger(shares: Allotment, chosen: [Bool], days: Int, group: Int) -> Int {
-  if chosen.get(group) == true {
-    needed(shares.barn, group, days) - given_to(shares.barn, shares.amounts, group)
+// How far a chosen part's share is below its need for so many days. It's negative if it has more.
+pub spec fn hunger(shares: Allotment, chosen: [Bool], days: Int, part: Int) -> Int {
+  if chosen.get(part) == true {
+    needed(shares.barn, part, days) - given_to(shares.barn, shares.amounts, part)
   } else {
     0
   }
 }
 
 pub spec fn hunger_of_all(shares: Allotment, chosen: [Bool], days: Int) -> Int {
-  range_list(0, shares.barn.needs.size).sum(group => hunger(shares, chosen, days, group))
+  range_list(0, shares.barn.needs.size).sum(part => hunger(shares, chosen, days, part))
 }
 
 pub proof fn what_they_lack_is_their_hunger(shares: Allotment, chosen: [Bool], days: Int) {
@@ -122,7 +121,7 @@ proof fn add_up_hunger(shares: Allotment, chosen: [Bool], days: Int) {
     == need_of(shares.barn, chosen, days) - given_to_all(shares.barn, shares.amounts, chosen)
 }
 
-// Some groups can't be given more than all that they may eat, and to be given that they have to
+// Some parts can't be given more than all that they may eat, and to be given that they have to
 // hold it all.
 proof fn no_more_than_their_stock(shares: Allotment, chosen: [Bool]) {
   require chosen.size == shares.barn.needs.size
@@ -152,7 +151,7 @@ proof fn no_more_than_their_stock(shares: Allotment, chosen: [Bool]) {
   }
 }
 
-// If the chosen groups have the whole stock of a feed, nobody else has any.
+// If the chosen parts have the whole stock of a feed, nobody else has any.
 proof fn hold_it_all(shares: Allotment, chosen: [Bool], feed: Int) {
   require chosen.size == shares.barn.needs.size and 0 <= feed < shares.barn.stocks.size
   require taken_by(shares.barn, shares.amounts, chosen, feed) == shares.barn.stocks[feed]
@@ -166,8 +165,8 @@ proof fn compare_lacks(plan: Plan, last: Days, short: [Bool], other: [Bool]) {
   spec barn = plan.shares.barn
   claim lack_of(barn, other, last + 1) <= lack_of(barn, short, last + 1)
   claim if lack_of(barn, other, last + 1) == lack_of(barn, short, last + 1) {
-    every group in 0..barn.needs.size {
-      if short[group] { other[group] }
+    every part in 0..barn.needs.size {
+      if short[part] { other[part] }
     }
   }
 
@@ -176,16 +175,16 @@ proof fn compare_lacks(plan: Plan, last: Days, short: [Bool], other: [Bool]) {
   add_up_hunger(shares, other, last + 1)
   no_more_than_their_stock(shares, short)
   no_more_than_their_stock(shares, other)
-  prove every group in 0..short.size {
-    hunger(shares, other, last + 1, group) <= hunger(shares, short, last + 1, group)
+  prove every part in 0..short.size {
+    hunger(shares, other, last + 1, part) <= hunger(shares, short, last + 1, part)
   }
 
   prove hunger_of_all(shares, other, last + 1) <= hunger_of_all(shares, short, last + 1)
 
-  // To lack as much, the others must have every hungry group, and leave no rival out.
+  // To lack as much, the others must have every hungry part, and leave no rival out.
   if lack_of(barn, other, last + 1) == lack_of(barn, short, last + 1) {
-    prove every group in 0..short.size {
-      hunger(shares, other, last + 1, group) == hunger(shares, short, last + 1, group)
+    prove every part in 0..short.size {
+      hunger(shares, other, last + 1, part) == hunger(shares, short, last + 1, part)
     }
 
     prove every days in plan.days {
@@ -196,18 +195,18 @@ proof fn compare_lacks(plan: Plan, last: Days, short: [Bool], other: [Bool]) {
 
 spec fn given_to_all(barn: Barn, amounts: [List<Weight>], chosen: [Bool]) -> Int {
   range_list(0, barn.needs.size)
-    .sum(group => if chosen.get(group) == true { given_to(barn, amounts, group) } else { 0 })
+    .sum(part => if chosen.get(part) == true { given_to(barn, amounts, part) } else { 0 })
 }
 
-spec fn chosen_amount(amounts: [List<Weight>], chosen: [Bool], group: Int, feed: Int) -> Int {
-  if chosen.get(group) == true { amount_at(amounts, group, feed) } else { 0 }
+spec fn chosen_amount(amounts: [List<Weight>], chosen: [Bool], part: Int, feed: Int) -> Int {
+  if chosen.get(part) == true { amount_at(amounts, part, feed) } else { 0 }
 }
 
 spec fn taken_by(barn: Barn, amounts: [List<Weight>], chosen: [Bool], feed: Int) -> Int {
-  range_list(0, barn.needs.size).sum(group => chosen_amount(amounts, chosen, group, feed))
+  range_list(0, barn.needs.size).sum(part => chosen_amount(amounts, chosen, part, feed))
 }
 
-// What the chosen groups get can be added up by group or by feed.
+// What the chosen parts get can be added up by part or by feed.
 proof fn add_up_by_feed(barn: Barn, amounts: [List<Weight>], chosen: [Bool]) {
   claim given_to_all(barn, amounts, chosen)
     == range_list(0, barn.stocks.size).sum(feed => taken_by(barn, amounts, chosen, feed))
@@ -215,8 +214,8 @@ proof fn add_up_by_feed(barn: Barn, amounts: [List<Weight>], chosen: [Bool]) {
   sum_by_rows_or_columns(
     range_list(0, barn.needs.size),
     range_list(0, barn.stocks.size),
-    (group, feed) => chosen_amount(amounts, chosen, group, feed),
-    group => if chosen.get(group) == true { given_to(barn, amounts, group) } else { 0 },
+    (part, feed) => chosen_amount(amounts, chosen, part, feed),
+    part => if chosen.get(part) == true { given_to(barn, amounts, part) } else { 0 },
     feed => taken_by(barn, amounts, chosen, feed),
   )
 }

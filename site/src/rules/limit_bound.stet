@@ -147,7 +147,11 @@ pub proof fn whole_days_cover_the_parts(
   }
 }
 
-pub proof fn no_sharing_within_limits_outlasts_the_plan(herd: Herd, plan: Plan, other: [List<Weight>]) {
+pub proof fn no_sharing_within_limits_outlasts_the_plan(
+  herd: Herd,
+  plan: Plan,
+  other: [List<Weight>],
+) {
   require is_parts_of(plan.shares.barn, herd)
   claim if days_left(plan) is some(days) { not feeds_within_limits(herd, other, days + 1) }
 

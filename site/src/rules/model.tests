@@ -1,5 +1,5 @@
 // A slow model for the tests to compare with. It knows nothing of flows: it tries every set of
-// groups, since some set is short of feed exactly when the stock can't be shared out (Hall's
+// eaters, since some set is short of feed exactly when the stock can't be shared out (Hall's
 // theorem).
 import ./barn { Barn, Weight }
 import ./herd { Herd }
@@ -44,17 +44,17 @@ pub fn subsets(items: [Int]) -> List<List<Int>> {
 
 pub fn positions(count: Int) -> List<Int> { List.filled_by(count, at => at) }
 
-// The weight of every feed that any of these groups may eat.
-pub fn stock_for(barn: Barn, groups: [Int]) -> Int {
+// The weight of every feed that any of these eaters may eat.
+pub fn stock_for(barn: Barn, eaters: [Int]) -> Int {
   positions(barn.stocks.size)
-    .filter(feed => groups.any(group => barn.suits[group][feed]))
+    .filter(feed => eaters.any(eater => barn.suits[eater][feed]))
     .sum(feed => barn.stocks[feed])
 }
 
-// The least weight by which the groups have to fall short of what they want.
+// The least weight by which the eaters have to fall short of what they want.
 pub fn shortfall(barn: Barn, wants: [Int]) -> Int {
   gaps = subsets(positions(wants.size))
-    .map(groups => groups.sum(group => wants[group]) - stock_for(barn, groups))
+    .map(eaters => eaters.sum(eater => wants[eater]) - stock_for(barn, eaters))
   gaps.max() else 0
 }
 
@@ -73,28 +73,28 @@ pub fn can_feed(herd: Herd, wants: [Int], days: Int) -> Bool {
   })
 }
 
-// The smallest set of groups that falls the furthest short of one more day.
+// The smallest set of eaters that falls the furthest short of one more day.
 pub fn first_short(barn: Barn, days: Int) -> List<Int> {
   worst = subsets(positions(barn.needs.size))
-    .min_by(groups => (stock_for(barn, groups) - (days + 1) * need_of(barn, groups), groups.size))
+    .min_by(eaters => (stock_for(barn, eaters) - (days + 1) * need_of(barn, eaters), eaters.size))
   worst else panic("there's always the empty set")
 }
 
-// Finds the set of groups with the least stock for its need, gives it all of that stock, and starts
+// Finds the set of eaters with the least stock for its need, gives it all of that stock, and starts
 // again with the rest.
 pub fn days_of_each(barn: Barn) -> List<Int?> {
   var rest = barn, days = List<Int?>.filled(barn.needs.size, none)
   loop {
-    eaters = positions(days.size).filter(group => barn.needs[group] > 0 and days[group] is none)
-    sets = subsets(eaters).filter(groups => not groups.is_empty())
-    tightest = sets.min_by(groups => stock_for(rest, groups) * 1_000_000 / need_of(barn, groups))
+    going = positions(days.size).filter(eater => barn.needs[eater] > 0 and days[eater] is none)
+    sets = subsets(going).filter(eaters => not eaters.is_empty())
+    tightest = sets.min_by(eaters => stock_for(rest, eaters) * 1_000_000 / need_of(barn, eaters))
       else return days
-    for group in tightest {
-      days[group] = stock_for(rest, tightest) / need_of(barn, tightest)
+    for eater in tightest {
+      days[eater] = stock_for(rest, tightest) / need_of(barn, tightest)
     }
 
     for feed in 0..barn.stocks.size {
-      if tightest.any(group => barn.suits[group][feed]) { rest.stocks[feed] = 0 }
+      if tightest.any(eater => barn.suits[eater][feed]) { rest.stocks[feed] = 0 }
     }
   }
 }
@@ -161,4 +161,4 @@ pub fn percents_within_limits(herd: Herd) -> List<Int?> {
   shorter_parts(percents)
 }
 
-fn need_of(barn: Barn, groups: [Int]) -> Int { groups.sum(group => barn.needs[group]) }
+fn need_of(barn: Barn, eaters: [Int]) -> Int { eaters.sum(eater => barn.needs[eater]) }

@@ -79,35 +79,36 @@ pub fn all_rations(herd: Herd, plan: Plan, percents: Plan) -> Allotment {
   spec barn = plan.shares.barn
   claim result.barn == barn and puts_the_short_first(result, plan.days)
   claim puts_the_short_first(result, percents.days)
-  claim every group, need in barn.needs {
-    given_to(barn, result.amounts, group)
-      == (plan.days[group] else 0) * need
-        + needed(percents.shares.barn, group, percents.days[group] else 0)
+  claim every part, need in barn.needs {
+    given_to(barn, result.amounts, part)
+      == (plan.days[part] else 0) * need
+        + needed(percents.shares.barn, part, percents.days[part] else 0)
   }
 
   var rations = rations_of(plan)
-  parts = rations_of(percents)
-  prove every group in 0..barn.needs.size {
+  in_percents = rations_of(percents)
+  prove every part in 0..barn.needs.size {
     every feed in 0..barn.stocks.size {
-      if plan.days[group] == 0 {
-        rations.amounts[group][feed] == 0
+      if plan.days[part] == 0 {
+        rations.amounts[part][feed] == 0
       } else {
-        parts.amounts[group][feed] == 0
+        in_percents.amounts[part][feed] == 0
       }
     }
   } by {
-    prove amount_at(rations.amounts, group, feed) <= given_to(barn, rations.amounts, group)
-    prove amount_at(parts.amounts, group, feed) <= given_to(parts.barn, parts.amounts, group)
+    prove amount_at(rations.amounts, part, feed) <= given_to(barn, rations.amounts, part)
+    prove amount_at(in_percents.amounts, part, feed)
+      <= given_to(in_percents.barn, in_percents.amounts, part)
   }
 
   prove every feed in 0..barn.stocks.size {
-    if any group in 0..barn.needs.size { plan.days[group] == 0 and barn.suits[group][feed] } {
+    if any part in 0..barn.needs.size { plan.days[part] == 0 and barn.suits[part][feed] } {
       taken_from(barn, rations.amounts, feed) == 0
     } else {
-      taken_from(parts.barn, parts.amounts, feed) == 0
+      taken_from(in_percents.barn, in_percents.amounts, feed) == 0
     }
   }
 
-  rations.add(parts)
+  rations.add(in_percents)
   rations
 }

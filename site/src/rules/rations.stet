@@ -3,7 +3,7 @@ import ./allotment { Allotment }
 import ./barn { Weight, amount_at, given_to, needed }
 import ./plan { Days, Plan }
 
-// No group eats a feed that one which runs short sooner could have had.
+// No part eats a feed that one which runs short sooner could have had.
 pub spec fn puts_the_short_first(rations: Allotment, days: [Days?]) -> Bool {
   barn = rations.barn
   days.size == barn.needs.size and every eater in 0..days.size {
@@ -25,45 +25,45 @@ spec fn keeps_the_order(before: Allotment, after: Allotment) -> Bool {
   }
 }
 
-// What each group eats in all of its whole days.
+// What each part eats in all of its whole days.
 pub fn rations_of(plan: Plan) -> Allotment {
   spec barn = plan.shares.barn
   claim result.barn == barn and puts_the_short_first(result, plan.days)
-  claim every group, days in plan.days {
-    given_to(barn, result.amounts, group) == needed(barn, group, days else 0)
+  claim every part, days in plan.days {
+    given_to(barn, result.amounts, part) == needed(barn, part, days else 0)
   }
 
   var rations = plan.shares
   sort_out(edit rations, :suitable)
 
-  // The first round can leave two groups splitting the same two feeds, which this one ends.
+  // The first round can leave two parts splitting the same two feeds, which this one ends.
   sort_out(edit rations, :eaten)
-  for group, days in plan.days {
-    invariant every g in 0..plan.days.size {
-      given_to(barn, rations.amounts, g)
-        == if g < group {
-          needed(barn, g, plan.days[g] else 0)
+  for part, days in plan.days {
+    invariant every p in 0..plan.days.size {
+      given_to(barn, rations.amounts, p)
+        == if p < part {
+          needed(barn, p, plan.days[p] else 0)
         } else {
-          given_to(barn, plan.shares.amounts, g)
+          given_to(barn, plan.shares.amounts, p)
         }
     }
 
-    cut_down(edit rations, group, plan.shares.barn.need_for(group, days else 0))
+    cut_down(edit rations, part, plan.shares.barn.need_for(part, days else 0))
   }
 
   rations
 }
 
 spec fn has_same_totals(a: Allotment, b: Allotment) -> Bool {
-  a.barn == b.barn and every group in 0..a.barn.needs.size {
-    given_to(a.barn, a.amounts, group) == given_to(a.barn, b.amounts, group)
+  a.barn == b.barn and every part in 0..a.barn.needs.size {
+    given_to(a.barn, a.amounts, part) == given_to(a.barn, b.amounts, part)
   }
 }
 
-// Which feeds two groups may trade: any that suit them both, or only those that both already eat.
+// Which feeds two parts may trade: any that suit them both, or only those that both already eat.
 type Among = suitable | eaten
 
-// Each two groups trade, so that the earlier group has the earlier feeds. Many sharings are equally
+// Each two parts trade, so that the earlier part has the earlier feeds. Many sharings are equally
 // good, and this keeps the choice among them from turning on how the search happened to go.
 fn sort_out(edit rations: Allotment, among: Among) {
   claim has_same_totals(old rations, rations) and keeps_the_order(old rations, rations)
@@ -81,7 +81,7 @@ fn sort_out(edit rations: Allotment, among: Among) {
   }
 }
 
-// Finds the earliest feed that the second group could hand over, and the latest that the first
+// Finds the earliest feed that the second part could hand over, and the latest that the first
 // could.
 fn next_trade(rations: Allotment, first: Size, second: Size, among: Among) -> (Size, Size)? {
   proved require first < second < rations.barn.needs.size
@@ -110,14 +110,13 @@ spec fn can_trade(rations: Allotment, first: Int, second: Int, gained: Int, give
     and rations.amounts[second][gained] > 0
 }
 
-// A group's amounts, with the later feeds counting for more. Each trade lowers it, so the trading
+// A part's amounts, with the later feeds counting for more. Each trade lowers it, so the trading
 // ends.
-spec fn lateness(rations: Allotment, group: Int) -> Int {
-  range_list(0, rations.barn.stocks.size)
-    .sum(feed => feed * amount_at(rations.amounts, group, feed))
+spec fn lateness(rations: Allotment, part: Int) -> Int {
+  range_list(0, rations.barn.stocks.size).sum(feed => feed * amount_at(rations.amounts, part, feed))
 }
 
-// The first group swaps as much of `given` as it can for the second's `gained`.
+// The first part swaps as much of `given` as it can for the second's `gained`.
 fn trade(edit rations: Allotment, first: Size, second: Size, gained: Size, given: Size) {
   proved require can_trade(rations, first, second, gained, given)
   claim has_same_totals(old rations, rations) and keeps_the_order(old rations, rations)
@@ -134,75 +133,73 @@ fn trade(edit rations: Allotment, first: Size, second: Size, gained: Size, given
 proof fn earlier_feed_is_less_late(
   before: Allotment,
   after: Allotment,
-  group: Int,
+  part: Int,
   gained: Int,
   given: Int,
   weight: Int,
 ) {
   require after.barn == before.barn and 0 <= gained < given < before.barn.stocks.size and weight > 0
   require every feed in 0..before.barn.stocks.size {
-    amount_at(after.amounts, group, feed) - amount_at(before.amounts, group, feed)
+    amount_at(after.amounts, part, feed) - amount_at(before.amounts, part, feed)
       == (if feed == gained { weight } else { 0 }) - (if feed == given { weight } else { 0 })
   }
 
-  claim 0 <= lateness(after, group) < lateness(before, group)
+  claim 0 <= lateness(after, part) < lateness(before, part)
 
   feeds = range_list(0, before.barn.stocks.size)
   sum_differs_at(
     feeds,
     given,
-    feed => feed * amount_at(before.amounts, group, feed),
-    feed => feed
-      * (amount_at(before.amounts, group, feed) - if feed == given { weight } else { 0 }),
+    feed => feed * amount_at(before.amounts, part, feed),
+    feed => feed * (amount_at(before.amounts, part, feed) - if feed == given { weight } else { 0 }),
   )
   sum_differs_at(
     feeds,
     gained,
-    feed => feed * amount_at(after.amounts, group, feed),
-    feed => feed
-      * (amount_at(before.amounts, group, feed) - if feed == given { weight } else { 0 }),
+    feed => feed * amount_at(after.amounts, part, feed),
+    feed => feed * (amount_at(before.amounts, part, feed) - if feed == given { weight } else { 0 }),
   )
 }
 
-// The same rations, with each group's cut down to its weight in `keep`.
+// The same rations, with each part's cut down to its weight in `keep`.
 pub fn cut_to(rations: Allotment, keep: [Weight]) -> Allotment {
   spec barn = rations.barn
   proved require keep.size == barn.needs.size
-  proved require every group, weight in keep { weight <= given_to(barn, rations.amounts, group) }
+  proved require every part, weight in keep { weight <= given_to(barn, rations.amounts, part) }
   claim result.barn == barn and has_no_more(result, rations)
-  claim every group, weight in keep { given_to(barn, result.amounts, group) == weight }
+  claim every part, weight in keep { given_to(barn, result.amounts, part) == weight }
 
   var smaller = rations
-  for group, weight in keep { cut_down(edit smaller, group, weight) }
+  for part, weight in keep { cut_down(edit smaller, part, weight) }
   smaller
 }
 
 pub spec fn has_no_more(after: Allotment, before: Allotment) -> Bool {
-  every group in 0..before.barn.needs.size {
+  every part in 0..before.barn.needs.size {
     every feed in 0..before.barn.stocks.size {
-      after.amounts[group][feed] <= before.amounts[group][feed]
+      after.amounts[part][feed] <= before.amounts[part][feed]
     }
   }
 }
 
-// Takes a group's smallest portions away first, so that it isn't left with a handful of something.
-fn cut_down(edit rations: Allotment, group: Size, keep: Weight) {
+// Takes a part's smallest portions away first, so that it isn't left with a handful of something.
+fn cut_down(edit rations: Allotment, part: Size, keep: Weight) {
   spec before = old rations
-  proved require group < rations.barn.needs.size
-    and keep <= given_to(rations.barn, rations.amounts, group)
+  proved require part < rations.barn.needs.size
+    and keep <= given_to(rations.barn, rations.amounts, part)
   claim rations.barn == before.barn and keeps_the_order(before, rations)
   claim has_no_more(rations, before)
-  claim every g in 0..before.barn.needs.size {
-    given_to(before.barn, rations.amounts, g)
-      == if g == group { keep } else { given_to(before.barn, before.amounts, g) }
+  claim every p in 0..before.barn.needs.size {
+    given_to(before.barn, rations.amounts, p)
+      == if p == part { keep } else { given_to(before.barn, before.amounts, p) }
   }
 
-  while rations.total(group) > keep {
-    decreases given_to(before.barn, rations.amounts, group) - keep
-    invariant rations.barn == before.barn and given_to(before.barn, rations.amounts, group) >= keep
+  while rations.total(part) > keep {
+    decreases given_to(before.barn, rations.amounts, part) - keep
+    invariant rations.barn == before.barn and given_to(before.barn, rations.amounts, part) >= keep
 
-    feed = smallest_portion(rations.amounts[group]) else panic("a group with feed has a portion")
-    rations.adjust(group, feed, -min(rations.amounts[group][feed], rations.total(group) - keep))
+    feed = smallest_portion(rations.amounts[part]) else panic("a part with feed has a portion")
+    rations.adjust(part, feed, -min(rations.amounts[part][feed], rations.total(part) - keep))
   }
 }
 

@@ -7,7 +7,7 @@ test "what's short of a whole day is left over, from the smallest portion" {
   expect (rations.left(0), rations.left(1)) == (4, 5)
 }
 
-test "no two groups both split the same two feeds" (small: SmallBarn) {
+test "no two parts both split the same two feeds" (small: SmallBarn) {
   amounts = rations_of(Plan(small.barn())).amounts
   for second in 0..amounts.size {
     for first in 0..second {
@@ -16,7 +16,7 @@ test "no two groups both split the same two feeds" (small: SmallBarn) {
   }
 }
 
-test "no group eats what one that runs short sooner could have had" (small: SmallBarn) {
+test "no part eats what one that runs short sooner could have had" (small: SmallBarn) {
   plan = Plan(small.barn())
   for eater, amounts in rations_of(plan).amounts {
     for other, days in plan.days {
@@ -27,7 +27,7 @@ test "no group eats what one that runs short sooner could have had" (small: Smal
   }
 }
 
-test "two groups' rations move by no more than what's left over when an unrelated group changes" {
+test "two parts' rations move by no more than what's left over when an unrelated part changes" {
   suits: List<List<Bool>> = [
     [true, true, false, false],
     [true, true, true, false],
