@@ -3,7 +3,8 @@
 // unlimited ones.
 import ./barn { Barn, Weight, amount_at, given_to, has_more_stock, is_allowed }
 
-// `limits` is the most that each whole group may eat in a day of its `limited` feeds together.
+// All three are by group, and `limited` is then by feed. A limit is the most that the whole group
+// may eat in a day of its limited feeds together.
 pub data Herd { barn: Barn, limited: List<List<Bool>>, limits: List<Weight> }
   where barn.bands.is_empty(),
     limits.size == barn.needs.size,
@@ -59,7 +60,26 @@ pub fn Herd.allowance(self, group: Size) -> Weight {
   if @is_divided(group) { @limits[group] } else { 0 }
 }
 
-// Each remainder has its group's position, and the allowances follow in the same order.
+// A list that's by part has the remainders, and then the allowances, each in their groups' order.
+// These three give the positions.
+pub fn Herd.remainder_of(self, group: Size) -> Size {
+  require group < @limits.size
+
+  group
+}
+
+pub fn Herd.allowance_of(self, group: Size) -> Size {
+  require group < @limits.size
+
+  @limits.size + group
+}
+
+pub fn Herd.group_of(self, part: Size) -> Size {
+  require part < 2 * @limits.size
+
+  if part < @limits.size { part } else { part - @limits.size }
+}
+
 pub spec fn is_parts_of(parts: Barn, herd: Herd) -> Bool {
   groups = herd.limits.size
   has_feeds_of_parts(parts, herd) and parts.bands.is_empty() and every group in 0..groups {
@@ -95,19 +115,6 @@ pub fn Herd.parts(self) -> Barn {
   })
 
   Barn { needs: remainders + allowances, stocks: @barn.stocks, suits: unlimited + @barn.suits }
-}
-
-// The position of a group's allowance among the parts.
-pub fn Herd.allowance_of(self, group: Size) -> Size {
-  require group < @limits.size
-
-  @limits.size + group
-}
-
-pub fn Herd.group_of(self, part: Size) -> Size {
-  require part < 2 * @limits.size
-
-  if part < @limits.size { part } else { part - @limits.size }
 }
 
 // Says, of each group, whether either of its parts is chosen.

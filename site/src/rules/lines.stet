@@ -8,15 +8,15 @@ import ./request { Request, is_request }
 // One feed to ask for. `is_for` is by part, and `due` is how many days the first of those can wait.
 pub data Line { key feed: Size, units: Int, weight: Weight, is_for: List<Bool>, due: Days }
 
-// Every feed that's asked for has one line, every group that it can help is on one, and the most
+// Every feed that's asked for has one line, every part that it can help is on one, and the most
 // urgent is first.
 pub spec fn are_lines(lines: [Line], plan: Plan, unit_weights: [Weight], request: Request) -> Bool {
   (every line in lines { is_line(line, plan, unit_weights, request) })
     and (every feed, units in request.units {
       units == 0 or any line in lines { line.feed == feed }
     })
-    and (every group, source in request.sources {
-      if request.missing[group] > 0 and source is some(feed) { request.units[feed] > 0 }
+    and (every part, source in request.sources {
+      if request.missing[part] > 0 and source is some(feed) { request.units[feed] > 0 }
     })
     and every later in 0..lines.size {
       every earlier in 0..later {
@@ -25,20 +25,20 @@ pub spec fn are_lines(lines: [Line], plan: Plan, unit_weights: [Weight], request
     }
 }
 
-// It asks for all that the request does, for just the groups that lack it, by the morning on which
+// It asks for all that the request does, for just the parts that lack it, by the morning on which
 // the first of them runs short.
 pub spec fn is_line(line: Line, plan: Plan, unit_weights: [Weight], request: Request) -> Bool {
   line.feed < request.units.size
     and line.units == request.units[line.feed] > 0
     and line.weight == line.units * unit_weights[line.feed]
     and line.is_for.size == plan.days.size
-    and (every group, is_for in line.is_for {
-      is_for == (request.missing[group] > 0 and request.sources[group] == line.feed)
+    and (every part, is_for in line.is_for {
+      is_for == (request.missing[part] > 0 and request.sources[part] == line.feed)
     })
-    and (every group, days in plan.days {
-      if line.is_for[group] { days is some(own) and line.due <= own }
+    and (every part, days in plan.days {
+      if line.is_for[part] { days is some(own) and line.due <= own }
     })
-    and any group in 0..plan.days.size { line.is_for[group] and plan.days[group] == line.due }
+    and any part in 0..plan.days.size { line.is_for[part] and plan.days[part] == line.due }
 }
 
 pub fn lines_of(plan: Plan, target: Days, unit_weights: [Weight], request: Request) -> List<Line> {
@@ -80,7 +80,7 @@ fn line_for(
 
   is_for = List.filled_by(
     plan.days.size,
-    group => request.missing[group] > 0 and request.sources[group] == feed,
+    part => request.missing[part] > 0 and request.sources[part] == feed,
   )
   due = try least(chosen_of(plan.days, is_for))
   units = request.units[feed]

@@ -1,4 +1,4 @@
-// What to ask for to reach a target. It only adds to each group's share, so the plan can be
+// What to ask for to reach a target. It only adds to each part's share, so the plan can be
 // followed while the delivery is on its way.
 import ./barn { Barn, Weight, an_amount_is_in_stock, given_to }
 import ./herd { Herd }
@@ -6,10 +6,10 @@ import ./outlook { Outlook }
 import ./plan { Days, Plan }
 
 pub data Request {
-  // For each part of a group's need, the weight that it lacks, and the feed to make that up with.
+  // By part, the weight that it lacks, and the feed to make that up with.
   missing: List<Weight>,
   sources: List<Size?>,
-  // For each feed, how many whole bales or bags to ask for.
+  // By feed, how many whole bales or bags to ask for.
   units: List<Int>,
 }
 
@@ -20,15 +20,13 @@ pub spec fn is_request(request: Request, plan: Plan, target: Int, unit_weights: 
     and request.sources.size == barn.needs.size
     and request.units.size == barn.stocks.size
     and unit_weights.size == barn.stocks.size
-    and (every group, weight in request.missing {
-      weight == max(target * barn.needs[group] - given_to(barn, plan.shares.amounts, group), 0)
+    and (every part, weight in request.missing {
+      weight == max(target * barn.needs[part] - given_to(barn, plan.shares.amounts, part), 0)
     })
-    and (every group, source in request.sources {
+    and (every part, source in request.sources {
       match source {
-        some(feed) => can_supply(barn, unit_weights, group, feed)
-        none => every feed in 0..barn.stocks.size {
-          not can_supply(barn, unit_weights, group, feed)
-        }
+        some(feed) => can_supply(barn, unit_weights, part, feed)
+        none => every feed in 0..barn.stocks.size { not can_supply(barn, unit_weights, part, feed) }
       }
     })
     and every feed, units in request.units {
@@ -36,17 +34,17 @@ pub spec fn is_request(request: Request, plan: Plan, target: Int, unit_weights: 
     }
 }
 
-pub fn can_supply(barn: Barn, unit_weights: [Weight], group: Size, feed: Size) -> Bool {
-  feed < barn.stocks.size and barn.suits[group][feed] and unit_weights[feed] > 0
+pub fn can_supply(barn: Barn, unit_weights: [Weight], eater: Size, feed: Size) -> Bool {
+  feed < barn.stocks.size and barn.suits[eater][feed] and unit_weights[feed] > 0
 }
 
 pub spec fn exact_weight(missing: [Weight], sources: [Size?], feed: Int) -> Int {
-  range_list(0, missing.size).sum(group => asked(missing, sources, group, feed))
+  range_list(0, missing.size).sum(part => asked(missing, sources, part, feed))
 }
 
-pub spec fn asked(missing: [Weight], sources: [Size?], group: Int, feed: Int) -> Int {
-  if sources.get(group) is some(some(source)) and source == feed {
-    missing.get(group) else 0
+pub spec fn asked(missing: [Weight], sources: [Size?], part: Int, feed: Int) -> Int {
+  if sources.get(part) is some(some(source)) and source == feed {
+    missing.get(part) else 0
   } else {
     0
   }
@@ -81,7 +79,8 @@ pub spec fn is_source(
   preferred: Size?,
   source: Size,
 ) -> Bool {
-  (parts, remainder) = (outlook.plan.shares.barn, outlook.herd.group_of(part))
+  parts = outlook.plan.shares.barn
+  remainder = outlook.herd.remainder_of(outlook.herd.group_of(part))
   if preferred is some(feed) and can_supply(parts, unit_weights, part, feed) {
     source == feed
   } else if any feed in 0..unit_weights.size { can_supply(parts, unit_weights, remainder, feed) } {
@@ -92,7 +91,8 @@ pub spec fn is_source(
   }
 }
 
-// `preferred` has the feed that the coordinator would rather ask for, for each group.
+// `unit_weights` is by feed. `preferred` is by group, and has the feed that the coordinator would
+// rather ask for.
 pub fn request_for(
   outlook: Outlook,
   target: Days,
@@ -136,7 +136,7 @@ fn source_for(outlook: Outlook, unit_weights: [Weight], part: Size, preferred: S
     return feed
   }
 
-  remainder = outlook.herd.group_of(part)
+  remainder = outlook.herd.remainder_of(outlook.herd.group_of(part))
   if usual_feed(outlook, unit_weights, remainder) is some(unlimited) { return unlimited }
   usual_feed(outlook, unit_weights, part)
 }
@@ -185,8 +185,8 @@ fn units_of(missing: [Weight], sources: [Size?], feed: Size, unit_weight: Weight
   claim is_rounded_up(result, unit_weight, exact_weight(missing, sources, feed))
 
   var weight: Weight = 0
-  for group, source in sources {
-    if source == feed { weight += missing[group] }
+  for part, source in sources {
+    if source == feed { weight += missing[part] }
   }
 
   if weight == 0 { 0 } else { weight.ceil_div(unit_weight) }

@@ -20,9 +20,7 @@ pub proof fn the_request_is_enough(
 ) {
   require is_request(request, outlook.plan, target, unit_weights)
   require is_delivered(after.herd, outlook.herd, request, unit_weights)
-  require every group, weight in request.missing {
-    weight == 0 or request.sources[group] is not none
-  }
+  require every part, weight in request.missing { weight == 0 or request.sources[part] is not none }
 
   claim (after.days else target) >= target
 
@@ -44,8 +42,9 @@ proof fn the_parts_are_restocked(before: Outlook, after: Outlook) {
     richer.needs[part] == parts.needs[part] and richer.suits[part] == parts.suits[part]
   } by {
     group = before.herd.group_of(part)
-    prove richer.suits[group] == parts.suits[group]
-    prove richer.suits[groups + group] == parts.suits[groups + group]
+    (remainder, allowance) = (before.herd.remainder_of(group), before.herd.allowance_of(group))
+    prove richer.suits[remainder] == parts.suits[remainder]
+    prove richer.suits[allowance] == parts.suits[allowance]
   }
 }
 
@@ -74,9 +73,7 @@ pub proof fn each_line_comes_in_time(
 
   require is_request(request, plan, target, unit_weights)
     and are_lines(lines, plan, unit_weights, request)
-  require every group, weight in request.missing {
-    weight == 0 or request.sources[group] is not none
-  }
+  require every part, weight in request.missing { weight == 0 or request.sources[part] is not none }
 
   require day < target and has_arrived(by_then.herd, outlook.herd, lines, day)
 
@@ -94,8 +91,8 @@ pub proof fn each_line_comes_in_time(
     if lines.first_where(line => line.feed == feed and line.due <= day) is some(line) {
       prove line.weight >= exact_weight(request.missing, request.sources, feed)
     } else {
-      prove every group in 0..barn.needs.size {
-        asked(urgent.missing, urgent.sources, group, feed) == 0
+      prove every part in 0..barn.needs.size {
+        asked(urgent.missing, urgent.sources, part, feed) == 0
       }
     }
   }
@@ -113,17 +110,17 @@ pub proof fn each_line_comes_in_time(
   the_rations_last(by_then, day + 1)
 }
 
-// The part of a request that's for the groups whose own feed doesn't cover `day`.
+// A request, cut down to the parts whose own feed doesn't cover `day`.
 fn needed_by(plan: Plan, request: Request, day: Days) -> Request {
   require request.missing.size == plan.days.size
   claim never panics
   claim result.sources == request.sources and result.missing.size == request.missing.size
-  claim every group, weight in result.missing {
-    weight == if (plan.days[group] else day) <= day { request.missing[group] } else { 0 }
+  claim every part, weight in result.missing {
+    weight == if (plan.days[part] else day) <= day { request.missing[part] } else { 0 }
   }
 
-  missing = List<Weight>.filled_by(plan.days.size, group => if (plan.days[group] else day) <= day {
-    request.missing[group]
+  missing = List<Weight>.filled_by(plan.days.size, part => if (plan.days[part] else day) <= day {
+    request.missing[part]
   } else {
     0
   })
@@ -131,19 +128,19 @@ fn needed_by(plan: Plan, request: Request, day: Days) -> Request {
   Request { ..request, missing }
 }
 
-// Each group can keep its share, and take what it's missing from the new stock of its source.
+// Each part can keep its share, and take what it's missing from the new stock of its source.
 proof fn topping_up_is_enough(plan: Plan, target: Days, request: Request, after: Plan) {
   require request.missing.size == request.sources.size == plan.days.size
   require has_more_stock(after.shares.barn, plan.shares.barn) and plan.shares.barn.bands.is_empty()
-  require every group, weight in request.missing {
-    given_to(plan.shares.barn, plan.shares.amounts, group) + weight
-      >= target * plan.shares.barn.needs[group]
+  require every part, weight in request.missing {
+    given_to(plan.shares.barn, plan.shares.amounts, part) + weight
+      >= target * plan.shares.barn.needs[part]
   }
 
-  require every group, source in request.sources {
+  require every part, source in request.sources {
     match source {
-      some(feed) => feed < plan.shares.barn.stocks.size and plan.shares.barn.suits[group][feed]
-      none => request.missing[group] == 0
+      some(feed) => feed < plan.shares.barn.stocks.size and plan.shares.barn.suits[part][feed]
+      none => request.missing[part] == 0
     }
   }
 
@@ -155,12 +152,12 @@ proof fn topping_up_is_enough(plan: Plan, target: Days, request: Request, after:
 
   if days_left(after) is some(days) and days < target {
     (barn, richer) = (plan.shares.barn, after.shares.barn)
-    prove every group in 0..barn.needs.size {
-      every feed in 0..barn.stocks.size { fits(plan, request, group, feed) }
+    prove every part in 0..barn.needs.size {
+      every feed in 0..barn.stocks.size { fits(plan, request, part, feed) }
     } by {
-      prove amount_at(plan.shares.amounts, group, feed)
+      prove amount_at(plan.shares.amounts, part, feed)
         <= taken_from(barn, plan.shares.amounts, feed)
-      prove asked(request.missing, request.sources, group, feed)
+      prove asked(request.missing, request.sources, part, feed)
         <= exact_weight(request.missing, request.sources, feed)
       prove barn.stocks[feed] + exact_weight(request.missing, request.sources, feed)
         <= richer.stocks[feed]
@@ -170,25 +167,25 @@ proof fn topping_up_is_enough(plan: Plan, target: Days, request: Request, after:
     prove every feed in 0..barn.stocks.size {
       taken_from(richer, amounts, feed) <= richer.stocks[feed]
     } by {
-      each_feed_gives_its_part(barn, richer, plan.shares.amounts, amounts, request, feed)
+      each_feed_gives_what_is_asked(barn, richer, plan.shares.amounts, amounts, request, feed)
     }
 
-    prove every group in 0..barn.needs.size {
-      given_to(richer, amounts, group) >= target * barn.needs[group]
+    prove every part in 0..barn.needs.size {
+      given_to(richer, amounts, part) >= target * barn.needs[part]
     } by {
-      each_group_gets_its_part(barn, richer, plan.shares.amounts, amounts, request, group)
+      each_part_gets_what_it_lacks(barn, richer, plan.shares.amounts, amounts, request, part)
     }
 
     prove feeds_everyone(richer, amounts, days + 1)
   }
 }
 
-// The plan's shares, with what each group lacks added from the feed that's asked for.
+// The plan's shares, with what each part lacks added from the feed that's asked for.
 fn topped_up(plan: Plan, request: Request) -> List<List<Weight>> {
   spec barn = plan.shares.barn
   require request.missing.size == plan.days.size and request.sources.size == plan.days.size
-  proved require every group in 0..barn.needs.size {
-    every feed in 0..barn.stocks.size { fits(plan, request, group, feed) }
+  proved require every part in 0..barn.needs.size {
+    every feed in 0..barn.stocks.size { fits(plan, request, part, feed) }
   }
 
   claim never panics
@@ -196,13 +193,13 @@ fn topped_up(plan: Plan, request: Request) -> List<List<Weight>> {
   claim is_topped_up(barn, plan.shares.amounts, result, request)
 
   amounts = plan.shares.amounts
-  List.filled_by(amounts.size, group => List<Weight>.filled_by(amounts[group].size, feed => {
-    amounts[group][feed] + if request.sources[group] == feed { request.missing[group] } else { 0 }
+  List.filled_by(amounts.size, part => List<Weight>.filled_by(amounts[part].size, feed => {
+    amounts[part][feed] + if request.sources[part] == feed { request.missing[part] } else { 0 }
   }))
 }
 
-spec fn fits(plan: Plan, request: Request, group: Int, feed: Int) -> Bool {
-  amount_at(plan.shares.amounts, group, feed) + asked(request.missing, request.sources, group, feed)
+spec fn fits(plan: Plan, request: Request, part: Int, feed: Int) -> Bool {
+  amount_at(plan.shares.amounts, part, feed) + asked(request.missing, request.sources, part, feed)
     <= Int.max_value()
 }
 
@@ -212,15 +209,15 @@ spec fn is_topped_up(
   after: [List<Weight>],
   request: Request,
 ) -> Bool {
-  every group in 0..barn.needs.size {
+  every part in 0..barn.needs.size {
     every feed in 0..barn.stocks.size {
-      amount_at(after, group, feed)
-        == amount_at(before, group, feed) + asked(request.missing, request.sources, group, feed)
+      amount_at(after, part, feed)
+        == amount_at(before, part, feed) + asked(request.missing, request.sources, part, feed)
     }
   }
 }
 
-proof fn each_feed_gives_its_part(
+proof fn each_feed_gives_what_is_asked(
   barn: Barn,
   richer: Barn,
   before: [List<Weight>],
@@ -234,30 +231,30 @@ proof fn each_feed_gives_its_part(
     == taken_from(barn, before, feed) + exact_weight(request.missing, request.sources, feed)
 }
 
-proof fn each_group_gets_its_part(
+proof fn each_part_gets_what_it_lacks(
   barn: Barn,
   richer: Barn,
   before: [List<Weight>],
   after: [List<Weight>],
   request: Request,
-  group: Int,
+  part: Int,
 ) {
-  require is_topped_up(barn, before, after, request) and 0 <= group < barn.needs.size
+  require is_topped_up(barn, before, after, request) and 0 <= part < barn.needs.size
   require richer.stocks.size == barn.stocks.size
     and barn.needs.size == request.missing.size == request.sources.size
-  require match request.sources[group] {
+  require match request.sources[part] {
     some(feed) => feed < barn.stocks.size
-    none => request.missing[group] == 0
+    none => request.missing[part] == 0
   }
 
-  claim given_to(richer, after, group) == given_to(barn, before, group) + request.missing[group]
+  claim given_to(richer, after, part) == given_to(barn, before, part) + request.missing[part]
 
-  if request.sources[group] is some(source) {
+  if request.sources[part] is some(source) {
     sum_differs_at(
       range_list(0, barn.stocks.size),
       source,
-      feed => amount_at(after, group, feed),
-      feed => amount_at(before, group, feed),
+      feed => amount_at(after, part, feed),
+      feed => amount_at(before, part, feed),
     )
   }
 }

@@ -38,7 +38,7 @@ pub fn request_message(shelter: Shelter, supply: Supply) -> Text {
   through = say_date(shelter.counted_on, days: supply.target - 1)
   var lines: List<Text> = ["Feed request, to last through {through}:"]
 
-  // There's nothing on hand for these parts, so they're the most urgent.
+  // There's nothing on hand for what's not covered, so it's the most urgent.
   for at, group in shelter.groups {
     if supply.uncovered(at) == 0 { continue }
     (weight, name) = (say_weight(supply.uncovered(at), shelter.unit), group_name(group))

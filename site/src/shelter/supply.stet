@@ -1,5 +1,6 @@
 // The request for a shelter's target date, and how things would stand once it had arrived.
 import ../rules/barn { Weight }
+import ../rules/herd { Herd }
 import ../rules/lines { Line, are_lines, lines_of }
 import ../rules/outlook { Outlook, outlook_of }
 import ../rules/part_rations { one_percent }
@@ -26,10 +27,14 @@ pub fn target_days(shelter: Shelter) -> Days {
 }
 
 pub data Supply {
+  // The groups, and the stock that's on hand.
+  herd: Herd,
   target: Days,
+  // By feed, the weight of one bale or bag.
   unit_weights: List<Weight>,
   request: Request,
   lines: List<Line>,
+  // How things would stand with the request.
   after: Outlook,
 }
 
@@ -37,14 +42,14 @@ pub fn supply_for(forecast: Forecast, target: Days) -> Supply {
   spec plan = forecast.outlook.plan
   spec herd = forecast.outlook.herd
   claim terminates
-  claim result.target == target
+  claim result.herd == herd and result.target == target
   claim result.unit_weights == forecast.shelter.feeds.map(feed => feed.weight_of_one())
   claim is_request(result.request, plan, target, result.unit_weights)
   claim are_lines(result.lines, plan, result.unit_weights, result.request)
   claim is_delivered(result.after.herd, herd, result.request, result.unit_weights)
   claim is_within_limits(result.after, forecast.shelter)
-  claim if every group, weight in result.request.missing {
-    weight == 0 or result.request.sources[group] is not none
+  claim if every part, weight in result.request.missing {
+    weight == 0 or result.request.sources[part] is not none
   } {
     (result.after.days else target) >= target
   }
@@ -63,7 +68,7 @@ pub fn supply_for(forecast: Forecast, target: Days) -> Supply {
     every f, feed in forecast.shelter.feeds {
       if group.ask_for == feed.id and group.may_eat.has(feed.id) and feed.weight_of_one() > 0 {
         result.request.sources[herd.allowance_of(g)] == f
-          and (result.request.sources[g] == f)
+          and (result.request.sources[herd.remainder_of(g)] == f)
             == not (herd.is_divided(g) and group.limited.has(feed.id))
       }
     }
@@ -73,8 +78,9 @@ pub fn supply_for(forecast: Forecast, target: Days) -> Supply {
   claim every line in result.lines {
     id = forecast.shelter.feeds[line.feed].id
     every g, group in forecast.shelter.groups {
-      (if line.is_for[g] or line.is_for[herd.allowance_of(g)] { group.may_eat.has(id) })
-        and if line.is_for[g] and group.limited.has(id) { group.limit() >= group.need() }
+      (remainder, allowance) = (herd.remainder_of(g), herd.allowance_of(g))
+      (if line.is_for[remainder] or line.is_for[allowance] { group.may_eat.has(id) })
+        and if line.is_for[remainder] and group.limited.has(id) { group.limit() >= group.need() }
     }
   }
 
@@ -91,8 +97,8 @@ pub fn supply_for(forecast: Forecast, target: Days) -> Supply {
   request = request_for(outlook, target, unit_weights, preferred)
   after = outlook_of(delivered(outlook.herd, request, unit_weights))
   prove every need in after.herd.barn.needs { need == 100 * one_percent(need) }
-  prove if every group, weight in request.missing {
-    weight == 0 or request.sources[group] is not none
+  prove if every part, weight in request.missing {
+    weight == 0 or request.sources[part] is not none
   } {
     (after.days else target) >= target
   } by {
@@ -100,6 +106,7 @@ pub fn supply_for(forecast: Forecast, target: Days) -> Supply {
   }
 
   Supply {
+    herd: outlook.herd,
     target,
     unit_weights,
     request,
@@ -116,28 +123,25 @@ fn position_of(shelter: Shelter, feed_id: Int?) -> Size? {
 
 // What a group lacks for the target, in both its parts.
 pub fn Supply.missing(self, group: Size) -> Weight {
-  @request.missing[group] + @request.missing[@after.herd.allowance_of(group)]
+  @request.missing[@herd.remainder_of(group)] + @request.missing[@herd.allowance_of(group)]
 }
 
 // How much of that no feed can be asked for.
 pub fn Supply.uncovered(self, group: Size) -> Weight {
-  require @request.missing.size == @request.sources.size == 2 * @after.herd.limits.size
-  require group < @after.herd.limits.size
-  spec other = @after.herd.limits.size + group
-  claim (result > 0) == any part in [group, other] {
+  require @request.missing.size == @request.sources.size == 2 * @herd.limits.size
+  require group < @herd.limits.size
+  claim (result > 0) == any part in [@herd.remainder_of(group), @herd.allowance_of(group)] {
     @request.missing[part] > 0 and @request.sources[part] is none
   }
 
-  allowance = @after.herd.allowance_of(group)
-  (if @request.sources[group] is none { @request.missing[group] } else { 0 })
-    + (if @request.sources[allowance] is none { @request.missing[allowance] } else { 0 })
+  @uncovered_in(@herd.remainder_of(group)) + @uncovered_in(@herd.allowance_of(group))
 }
 
 // How much of that can't be a limited feed.
 pub fn Supply.uncovered_beyond_limit(self, group: Size) -> Weight {
-  if @after.herd.is_divided(group) and @request.sources[group] is none {
-    @request.missing[group]
-  } else {
-    0
-  }
+  if @herd.is_divided(group) { @uncovered_in(@herd.remainder_of(group)) } else { 0 }
+}
+
+fn Supply.uncovered_in(self, part: Size) -> Weight {
+  if @request.sources[part] is none { @request.missing[part] } else { 0 }
 }

@@ -1,7 +1,6 @@
 // What to ask for, and the choice of feed for each group that lacks some.
 import icons { Icon }
 import widgets/toasts
-import ../rules/herd { Herd }
 import ../rules/request { can_supply }
 import ../shelter/message {
   request_message, say_due, say_groups, say_not_limited, say_order, say_size,
@@ -11,7 +10,7 @@ import ../shelter/supply { Supply }
 import ../shelter/wording { feed_name, group_name, recount_warning, say_date, say_weight }
 import ../state
 
-pub view RequestPanel(shelter: Shelter, herd: Herd, supply: Supply) {
+pub view RequestPanel(shelter: Shelter, supply: Supply) {
   live missing = supply.request.missing.sum()
   live through = say_date(shelter.counted_on, days: supply.target - 1)
 
@@ -50,7 +49,7 @@ pub view RequestPanel(shelter: Shelter, herd: Herd, supply: Supply) {
       <ul class="lacks">
         for at, group in shelter.groups {
           if supply.missing(at) > 0 {
-            <Lack shelter={shelter} herd={herd} supply={supply} at={at}/>
+            <Lack shelter={shelter} supply={supply} at={at}/>
           }
         }
       </ul>
@@ -58,10 +57,11 @@ pub view RequestPanel(shelter: Shelter, herd: Herd, supply: Supply) {
   </section>
 }
 
-view Lack(shelter: Shelter, herd: Herd, supply: Supply, at: Size) {
+view Lack(shelter: Shelter, supply: Supply, at: Size) {
   live group = shelter.groups[at]
   live name = group_name(@group)
-  live allowance = herd.allowance_of(at)
+  live remainder = supply.herd.remainder_of(at)
+  live allowance = supply.herd.allowance_of(at)
 
   <li>
     <span><b>{@name}</b>": {say_weight(supply.missing(at), shelter.unit)} short"</span>
@@ -76,18 +76,18 @@ view Lack(shelter: Shelter, herd: Herd, supply: Supply, at: Size) {
           on.change={state.apply(:group(@group.id, :ask_for(value)))}
         >
           for place, feed in shelter.feeds {
-            if can_supply(herd.barn, supply.unit_weights, at, place) {
+            if can_supply(supply.herd.barn, supply.unit_weights, at, place) {
               <option value={feed.id}>{feed_name(feed)}</option>
             }
           }
         </select>
       </label>
-      if supply.request.sources[at] is some(unlimited)
+      if supply.request.sources[@remainder] is some(unlimited)
           and unlimited != source
-          and supply.request.missing[at] > 0 {
+          and supply.request.missing[@remainder] > 0 {
         <span class="divided">
           "{feed_name(shelter.feeds[source])} is limited, so "
-          "{say_weight(supply.request.missing[at], shelter.unit)} of that is asked for in "
+          "{say_weight(supply.request.missing[@remainder], shelter.unit)} of that is asked for in "
           "{feed_name(shelter.feeds[unlimited])}."
         </span>
       }

@@ -21,7 +21,7 @@ pub view Results(days: Int) {
   <Sharing/>
   <Target/>
   if state.supply is some(supply) {
-    <RequestPanel shelter={state.shelter} herd={state.outlook.herd} supply={supply}/>
+    <RequestPanel shelter={state.shelter} supply={supply}/>
   }
   <Sheet forecast={state.forecast}/>
 }
