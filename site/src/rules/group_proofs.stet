@@ -2,7 +2,7 @@
 import ./allotment { Allotment }
 import ./barn { Weight, amount_at, given_to, is_allowed, needed, taken_from }
 import ./group_rations {
-  eaten_in, has_its_days, is_at_limit, is_exact, is_joined, keeps_to_its_limit, later_days,
+  days_of, eaten_in, has_its_days, is_at_limit, is_exact, is_joined, keeps_to_its_limit, later_days,
   outlasts_its_group, percent_of, puts_the_worst_fed_first,
 }
 import ./herd { Herd, is_parts_of, limited_at, limited_in }
@@ -17,19 +17,21 @@ pub proof fn allowances_last(herd: Herd, plan: Plan) {
   claim every group in 0..herd.limits.size { is_no_shorter(herd, plan, group) }
 
   prove every group in 0..herd.limits.size { is_no_shorter(herd, plan, group) } by {
-    (shares, allowance) = (plan.shares, herd.limits.size + group)
-    if plan.days[allowance] is some(last) and plan.days[group] is some(own) and own > last {
-      prove given_to(shares.barn, shares.amounts, group) > 0
-      prove every feed in 0..shares.barn.stocks.size { amount_at(shares.amounts, group, feed) == 0 }
+    (shares, remainder, allowance) =
+      (plan.shares, herd.remainder_of(group), herd.allowance_of(group))
+    if plan.days[allowance] is some(last) and plan.days[remainder] is some(own) and own > last {
+      prove given_to(shares.barn, shares.amounts, remainder) > 0
+      prove every feed in 0..shares.barn.stocks.size {
+        amount_at(shares.amounts, remainder, feed) == 0
+      }
     }
   }
 }
 
-pub spec fn is_no_shorter(herd: Herd, plan: Plan, group: Int) -> Bool {
-  (plan.days[group] is none) == (herd.barn.needs[group] == 0)
-    and if plan.days[herd.limits.size + group] is some(last) {
-      plan.days[group] is some(own) and own <= last
-    }
+pub spec fn is_no_shorter(herd: Herd, plan: Plan, group: Size) -> Bool {
+  (remainder, allowance) = (herd.remainder_of(group), herd.allowance_of(group))
+  (plan.days[remainder] is none) == (herd.barn.needs[group] == 0)
+    and if plan.days[allowance] is some(last) { plan.days[remainder] is some(own) and own <= last }
 }
 
 // What a part eats is there to be eaten, after its later days have been set aside.
@@ -86,10 +88,11 @@ pub proof fn a_group_has_its_days(
   require is_eaten(herd, plan, percents, parts, amounts) and group < herd.limits.size
   claim has_its_days(herd, plan, percents, amounts, group)
 
-  allowance = herd.allowance_of(group)
+  (remainder, allowance) = (herd.remainder_of(group), herd.allowance_of(group))
   prove given_to(herd.barn, amounts, group)
-    == given_to(parts.barn, parts.amounts, group) + given_to(parts.barn, parts.amounts, allowance)
-  prove (percent_of(herd, percents, group) is not none) == (plan.days[group] == 0)
+    == given_to(parts.barn, parts.amounts, remainder)
+      + given_to(parts.barn, parts.amounts, allowance)
+  prove (percent_of(herd, percents, group) is not none) == (days_of(herd, plan, group) == 0)
 }
 
 pub proof fn a_group_keeps_to_its_limit(
@@ -104,7 +107,7 @@ pub proof fn a_group_keeps_to_its_limit(
   claim if is_exact(herd, plan, group) { keeps_to_its_limit(herd, plan, amounts, group) }
 
   (allowance, need, days) =
-    (herd.allowance_of(group), herd.barn.needs[group], max(plan.days[group] else 0, 1))
+    (herd.allowance_of(group), herd.barn.needs[group], max(days_of(herd, plan, group) else 0, 1))
   if herd.is_divided(group) {
     prove every feed in 0..herd.barn.stocks.size {
       limited_at(herd, amounts, group, feed) <= amount_at(parts.amounts, allowance, feed)
@@ -115,7 +118,7 @@ pub proof fn a_group_keeps_to_its_limit(
   } else if herd.limits[group] >= need and is_exact(herd, plan, group) {
     a_group_has_its_days(herd, plan, percents, parts, amounts, group)
     prove limited_in(herd, amounts, group) <= given_to(herd.barn, amounts, group)
-    prove (percent_of(herd, percents, group) is not none) == (plan.days[group] == 0)
+    prove (percent_of(herd, percents, group) is not none) == (days_of(herd, plan, group) == 0)
     prove (percent_of(herd, percents, group) else 0) * one_percent(need) <= 100 * one_percent(need)
     prove given_to(herd.barn, amounts, group) <= days * need
     prove days * need <= days * herd.limits[group]
@@ -137,7 +140,7 @@ pub proof fn a_group_reaches_its_limit(
   require outlasts_its_group(herd, plan, percents, group)
   claim is_at_limit(herd, plan, amounts, group)
 
-  allowance = herd.allowance_of(group)
+  (remainder, allowance) = (herd.remainder_of(group), herd.allowance_of(group))
   allowances_last(herd, plan)
   prove is_no_shorter(herd, plan, group)
   prove every feed in 0..herd.barn.stocks.size {
@@ -145,8 +148,8 @@ pub proof fn a_group_reaches_its_limit(
   }
 
   prove limited_in(herd, amounts, group) == eaten_in(herd, plan, percents, allowance)
-  if percents.days[group] is some(percent) {
-    those_that_end_want_more(percents, group, percent)
+  if percents.days[remainder] is some(percent) {
+    those_that_end_want_more(percents, remainder, percent)
 
     // The remainder has a share of the next percent, so that percent is beyond the limit.
     prove (percent + 1) * one_percent(herd.barn.needs[group]) > herd.limits[group]

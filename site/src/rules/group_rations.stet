@@ -1,5 +1,6 @@
 // Puts each group's two parts back together. An allowance may outlast its remainder, so it's cut
-// down to what the group eats in its own days, or in its part ration.
+// down to what the group eats in its own days, or in its part ration. `plan`, `percents` and
+// `parts` are by part, and `amounts` is by group.
 import ./allotment { Allotment }
 import ./barn { Weight, given_to, sliced, taken_from }
 import ./group_proofs {
@@ -11,11 +12,18 @@ import ./part_rations { all_rations, band_of, is_in_percents, one_percent }
 import ./plan { Days, Plan }
 import ./rations { cut_to }
 
+// A group lasts as long as its remainder, since its allowance never ends first.
+pub fn days_of(herd: Herd, plan: Plan, group: Size) -> Days? {
+  require group < herd.limits.size and plan.days.size == 2 * herd.limits.size
+
+  plan.days[herd.remainder_of(group)]
+}
+
 // The percent of a day's need that a group gets, or none unless it needs feed and has no whole day.
 pub fn percent_of(herd: Herd, percents: Plan, group: Size) -> Days? {
   require group < herd.limits.size and percents.days.size == 2 * herd.limits.size
 
-  own = try percents.days[group]
+  own = try percents.days[herd.remainder_of(group)]
   min(own, percents.days[herd.allowance_of(group)] else own)
 }
 
@@ -32,7 +40,8 @@ pub spec fn are_rations(herd: Herd, plan: Plan, percents: Plan, amounts: [List<W
 // The group has whole days, or a need whose percents aren't rounded up. Every need that can be
 // entered is like that, so a Forecast keeps to the limits with no exception.
 pub spec fn is_exact(herd: Herd, plan: Plan, group: Size) -> Bool {
-  plan.days[group] != 0 or herd.barn.needs[group] == 100 * one_percent(herd.barn.needs[group])
+  days_of(herd, plan, group) != 0
+    or herd.barn.needs[group] == 100 * one_percent(herd.barn.needs[group])
 }
 
 // The group has exactly its own days of need, or its part ration.
@@ -45,7 +54,7 @@ pub spec fn has_its_days(
 ) -> Bool {
   need = herd.barn.needs[group]
   given_to(herd.barn, amounts, group)
-    == (plan.days[group] else 0) * need
+    == (days_of(herd, plan, group) else 0) * need
       + (percent_of(herd, percents, group) else 0) * one_percent(need)
 }
 
@@ -56,25 +65,25 @@ pub spec fn keeps_to_its_limit(
   amounts: [List<Weight>],
   group: Size,
 ) -> Bool {
-  limited_in(herd, amounts, group) <= max(plan.days[group] else 0, 1) * herd.limits[group]
+  limited_in(herd, amounts, group) <= max(days_of(herd, plan, group) else 0, 1) * herd.limits[group]
 }
 
 // It has all of its limit on each of those days, or too much of it for one more percent.
 pub spec fn is_at_limit(herd: Herd, plan: Plan, amounts: [List<Weight>], group: Size) -> Bool {
   (limited, limit) = (limited_in(herd, amounts, group), herd.limits[group])
-  if plan.days[group] == 0 {
+  if days_of(herd, plan, group) == 0 {
     limited + one_percent(herd.barn.needs[group]) > limit
   } else {
-    limited == (plan.days[group] else 0) * limit
+    limited == (days_of(herd, plan, group) else 0) * limit
   }
 }
 
 // The group's allowance goes on after its remainder has ended, or needs nothing.
 pub spec fn outlasts_its_group(herd: Herd, plan: Plan, percents: Plan, group: Size) -> Bool {
-  allowance = herd.limits.size + group
+  (remainder, allowance) = (herd.remainder_of(group), herd.allowance_of(group))
   herd.is_divided(group)
-    and (plan.days[allowance] != plan.days[group]
-      or (percents.days[allowance] else 0) > (percents.days[group] else 0))
+    and (plan.days[allowance] != plan.days[remainder]
+      or (percents.days[allowance] else 0) > (percents.days[remainder] else 0))
 }
 
 // No group eats a feed that a part with fewer days, or a lower percent, could have had.
@@ -88,7 +97,9 @@ pub spec fn puts_the_worst_fed_first(
     every part in 0..plan.days.size {
       every feed in 0..herd.barn.stocks.size {
         if amounts[eater][feed] > 0 and plan.shares.barn.suits[part][feed] {
-          (if plan.days[part] is some(last) { plan.days[eater] is some(own) and own <= last })
+          (if plan.days[part] is some(last) {
+            days_of(herd, plan, eater) is some(own) and own <= last
+          })
             and if percents.days[part] is some(last) {
               percent_of(herd, percents, eater) is some(own) and own <= last
             }
@@ -151,7 +162,7 @@ pub fn group_rations(herd: Herd, plan: Plan, percents: Plan) -> (Allotment, List
 pub fn later_days(herd: Herd, plan: Plan, part: Size) -> Days {
   require part < plan.days.size == 2 * herd.limits.size
 
-  max((plan.days[part] else 0) - max(plan.days[herd.group_of(part)] else 0, 1), 0)
+  max((plan.days[part] else 0) - max(days_of(herd, plan, herd.group_of(part)) else 0, 1), 0)
 }
 
 // What a part eats in its group's whole days, or in its part ration.
@@ -159,7 +170,7 @@ pub spec fn eaten_in(herd: Herd, plan: Plan, percents: Plan, part: Size) -> Int 
   group = herd.group_of(part)
   match percent_of(herd, percents, group) {
     some(percent) => sliced(band_of(herd, part), percent * one_percent(herd.barn.needs[group]))
-    none => (plan.days[group] else 0) * plan.shares.barn.needs[part]
+    none => (days_of(herd, plan, group) else 0) * plan.shares.barn.needs[part]
   }
 }
 
@@ -170,7 +181,7 @@ fn eaten_by(herd: Herd, plan: Plan, percents: Plan, part: Size) -> Weight {
   group = herd.group_of(part)
   match percent_of(herd, percents, group) {
     some(percent) => band_of(herd, part).slice(percent * one_percent(herd.barn.needs[group]))
-    none => (plan.days[group] else 0) * plan.shares.barn.needs[part]
+    none => (days_of(herd, plan, group) else 0) * plan.shares.barn.needs[part]
   }
 }
 
@@ -178,7 +189,9 @@ pub spec fn is_joined(amounts: [List<Weight>], parts: Allotment, herd: Herd) -> 
   (groups, feeds) = (herd.limits.size, herd.barn.stocks.size)
   amounts.size == groups and every group in 0..groups {
     amounts[group].size == feeds and every feed in 0..feeds {
-      amounts[group][feed] == parts.amounts[group][feed] + parts.amounts[groups + group][feed]
+      amounts[group][feed]
+        == parts.amounts[herd.remainder_of(group)][feed]
+          + parts.amounts[herd.allowance_of(group)][feed]
     }
   }
 }
@@ -188,7 +201,8 @@ fn joined(herd: Herd, parts: Allotment) -> Allotment {
   claim result.barn == herd.barn and is_joined(result.amounts, parts, herd)
 
   amounts = List.filled_by(herd.limits.size, group => {
-    (remainder, allowance) = (parts.amounts[group], parts.amounts[herd.allowance_of(group)])
+    (remainder, allowance) =
+      (parts.amounts[herd.remainder_of(group)], parts.amounts[herd.allowance_of(group)])
     List<Weight>.filled_by(remainder.size, feed => remainder[feed] + allowance[feed])
   })
 

@@ -81,11 +81,12 @@ pub fn Herd.group_of(self, part: Size) -> Size {
 }
 
 pub spec fn is_parts_of(parts: Barn, herd: Herd) -> Bool {
-  groups = herd.limits.size
-  has_feeds_of_parts(parts, herd) and parts.bands.is_empty() and every group in 0..groups {
-    parts.needs[group] == herd.barn.needs[group] - herd.allowance(group)
-      and parts.needs[groups + group] == herd.allowance(group)
-  }
+  has_feeds_of_parts(parts, herd)
+    and parts.bands.is_empty()
+    and every group in 0..herd.limits.size {
+      parts.needs[herd.remainder_of(group)] == herd.barn.needs[group] - herd.allowance(group)
+        and parts.needs[herd.allowance_of(group)] == herd.allowance(group)
+    }
 }
 
 // A group that isn't divided is all remainder, which may then have any of its feeds.
@@ -93,8 +94,8 @@ pub spec fn has_feeds_of_parts(parts: Barn, herd: Herd) -> Bool {
   (barn, groups) = (herd.barn, herd.limits.size)
   parts.stocks == barn.stocks and parts.needs.size == 2 * groups and every group in 0..groups {
     every feed in 0..barn.stocks.size {
-      parts.suits[groups + group][feed] == barn.suits[group][feed]
-        and parts.suits[group][feed]
+      parts.suits[herd.allowance_of(group)][feed] == barn.suits[group][feed]
+        and parts.suits[herd.remainder_of(group)][feed]
           == (barn.suits[group][feed]
             and not (herd.is_divided(group) and herd.limited[group][feed]))
     }
@@ -118,12 +119,12 @@ pub fn Herd.parts(self) -> Barn {
 }
 
 // Says, of each group, whether either of its parts is chosen.
-pub fn groups_with(parts: [Bool]) -> List<Bool> {
-  claim result.size == parts.size / 2
+pub fn Herd.groups_with(self, parts: [Bool]) -> List<Bool> {
+  require parts.size == 2 * @limits.size
+  claim result.size == @limits.size
   claim every group, is_chosen in result {
-    is_chosen == (parts[group] or parts[result.size + group])
+    is_chosen == (parts[@remainder_of(group)] or parts[@allowance_of(group)])
   }
 
-  groups = parts.size / 2
-  List.filled_by(groups, group => parts[group] or parts[groups + group])
+  List.filled_by(@limits.size, group => parts[@remainder_of(group)] or parts[@allowance_of(group)])
 }

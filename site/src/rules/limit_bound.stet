@@ -1,5 +1,6 @@
 // Why planning by parts loses nothing: what lack.stet shows that some parts lack, their groups lack
-// too, however the stock is shared within the limits. Nothing here is ever run.
+// too, however the stock is shared within the limits. `parts` and `chosen` are by part, and any
+// amounts are by group. Nothing here is ever run.
 import ./answer { days_left, ending_by }
 import ./barn {
   Barn, Weight, added_stock, amount_at, given_to, has_more_stock, is_allowed, needed, taken_from,
@@ -20,8 +21,8 @@ pub spec fn covers_its_parts(
 ) -> Bool {
   given = given_to(herd.barn, amounts, group)
   barred = if herd.is_divided(group) { limited_in(herd, amounts, group) } else { 0 }
-  needed(parts, group, days) <= given - barred
-    and needed(parts, group, days) + needed(parts, herd.limits.size + group, days) <= given
+  remainder = needed(parts, herd.remainder_of(group), days)
+  remainder <= given - barred and remainder + needed(parts, herd.allowance_of(group), days) <= given
 }
 
 // If such amounts can be shared out of a larger stock, no parts lack more than was added.
@@ -42,12 +43,14 @@ pub proof fn parts_lack_at_most_what_is_added(
   count = herd.limits.size
   halves_add_up(count, part => chosen_need(parts, chosen, part, days))
   prove need_of(parts, chosen, days) == groups.sum(group => {
-    chosen_need(parts, chosen, group, days) + chosen_need(parts, chosen, count + group, days)
+    chosen_need(parts, chosen, herd.remainder_of(group), days)
+      + chosen_need(parts, chosen, herd.allowance_of(group), days)
   })
 
   // What the groups have of the chosen parts' feeds is added up by group, and then by feed.
   prove every group in 0..count {
-    chosen_need(parts, chosen, group, days) + chosen_need(parts, chosen, count + group, days)
+    chosen_need(parts, chosen, herd.remainder_of(group), days)
+        + chosen_need(parts, chosen, herd.allowance_of(group), days)
       <= drawn_by(parts, chosen, other, group)
   } by {
     a_group_draws_its_need(herd, parts, chosen, days, richer, other, group)
@@ -99,20 +102,20 @@ proof fn a_group_draws_its_need(
   other: [List<Weight>],
   group: Size,
 ) {
-  spec allowance = herd.limits.size + group
-
   require has_feeds_of_parts(parts, herd) and chosen.size == parts.needs.size and days >= 0
   require has_more_stock(richer, herd.barn) and is_allowed(richer, other)
   require group < herd.limits.size and covers_its_parts(herd, parts, other, group, days)
 
-  claim chosen_need(parts, chosen, group, days) + chosen_need(parts, chosen, allowance, days)
+  spec remainder = herd.remainder_of(group)
+  spec allowance = herd.allowance_of(group)
+  claim chosen_need(parts, chosen, remainder, days) + chosen_need(parts, chosen, allowance, days)
     <= drawn_by(parts, chosen, other, group)
 
-  if chosen[allowance] or (chosen[group] and not herd.is_divided(group)) {
+  if chosen[allowance] or (chosen[remainder] and not herd.is_divided(group)) {
     prove every feed in 0..parts.stocks.size {
       drawn(parts, chosen, other, group, feed) == amount_at(other, group, feed)
     }
-  } else if chosen[group] {
+  } else if chosen[remainder] {
     prove every feed in 0..parts.stocks.size {
       drawn(parts, chosen, other, group, feed) + limited_at(herd, other, group, feed)
         >= amount_at(other, group, feed)

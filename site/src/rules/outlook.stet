@@ -4,7 +4,9 @@ import ./answer { days_left, ending_by }
 import ./barn { Weight, given_to, needed, taken_from }
 import ./chosen { sum_chosen }
 import ./group_proofs { allowances_last, is_no_shorter }
-import ./group_rations { are_rations, group_rations, is_at_limit, outlasts_its_group, percent_of }
+import ./group_rations {
+  are_rations, days_of, group_rations, is_at_limit, outlasts_its_group, percent_of,
+}
 import ./herd { Herd, feeds_within_limits, limited_in, usable }
 import ./lack { lack_of, lack_the_most, need_of, stock_for, those_that_end_lack_the_most }
 import ./limit_bound { no_sharing_within_limits_outlasts_the_plan }
@@ -23,8 +25,8 @@ pub type Outlook {
   pub readonly own_days: List<Days?>,
   pub readonly rations: Allotment,
   pub readonly is_short: List<Bool>,
-  // Of each feed, what's kept for allowances that outlast their groups, and whether the parts that
-  // run short first may eat it.
+  // These two are by feed: what's kept for allowances that outlast their groups, and whether the
+  // parts that run short first may eat it.
   pub readonly kept: List<Weight>,
   pub readonly is_scarce: List<Bool>,
 }
@@ -40,8 +42,8 @@ pub type Outlook {
   claim @days == days_left(@plan)
   // A group lasts as long as the shorter of its parts, which is never its allowance alone.
   claim every group, days in @own_days {
-    days == @plan.days[group]
-      and @is_short[group] == @short_parts[group]
+    days == @plan.days[@herd.remainder_of(group)]
+      and @is_short[group] == @short_parts[@herd.remainder_of(group)]
       and is_no_shorter(@herd, @plan, group)
   }
   claim every percent in @percents.days { (percent else 0) < 100 }
@@ -89,8 +91,8 @@ pub fn outlook_of(herd: Herd) -> Outlook {
   outlook = Outlook {
     herd,
     days,
-    own_days: plan.days[..groups],
-    is_short: short_parts[..groups],
+    own_days: List.filled_by(groups, group => days_of(herd, plan, group)),
+    is_short: List.filled_by(groups, group => short_parts[herd.remainder_of(group)]),
     is_scarce: plan.shares.barn.feeds_for(short_parts),
     plan,
     percents,
@@ -142,9 +144,10 @@ pub proof fn the_worst_fed_come_first(outlook: Outlook, group: Size, eater: Size
   claim lasting(outlook, eater) <= lasting(outlook, group)
     or (herd.limited[group][feed] and is_at_limit(herd, outlook.plan, amounts, group))
 
-  (suits, allowance) = (outlook.plan.shares.barn.suits, herd.allowance_of(group))
-  prove suits[allowance][feed]
-  if suits[group][feed] or not outlasts_its_group(herd, outlook.plan, outlook.percents, group) {
+  suits = outlook.plan.shares.barn.suits
+  prove suits[herd.allowance_of(group)][feed]
+  if suits[herd.remainder_of(group)][feed]
+      or not outlasts_its_group(herd, outlook.plan, outlook.percents, group) {
     prove lasting(outlook, eater) <= lasting(outlook, group)
   }
 }

@@ -20,8 +20,9 @@ pub fn one_percent(need: Weight) -> Weight {
 pub fn band_of(herd: Herd, part: Size) -> Band {
   require part < 2 * herd.limits.size
 
-  allowance = herd.allowance(herd.group_of(part))
-  if part < herd.limits.size { Band { skip: allowance } } else { Band { most: allowance } }
+  group = herd.group_of(part)
+  allowance = herd.allowance(group)
+  if part == herd.remainder_of(group) { Band { skip: allowance } } else { Band { most: allowance } }
 }
 
 pub spec fn is_in_percents(small: Barn, plan: Plan, herd: Herd) -> Bool {

@@ -69,7 +69,7 @@ proof fn no_sharing_gives_everyone_more(outlook: Outlook, percent: Int, other: [
       eaten = (lowest + 1) * step
       prove eaten <= percent * step <= usable(herd, other, group, 1)
       prove limited_in(herd, other, group) <= given_to(herd.barn, other, group)
-      prove needed(small, group, lowest + 1) <= max(eaten - allowance, 0)
+      prove needed(small, herd.remainder_of(group), lowest + 1) <= max(eaten - allowance, 0)
       prove needed(small, herd.allowance_of(group), lowest + 1) <= min(eaten, allowance)
     }
 

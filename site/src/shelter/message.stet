@@ -1,7 +1,6 @@
 // The request in words, for the page and for a text to a supplier.
 import locale
 import ../rules/chosen { chosen_of }
-import ../rules/herd { groups_with }
 import ../rules/lines { Line }
 import ./shelter { Shelter }
 import ./supply { Supply }
@@ -18,8 +17,8 @@ pub fn say_size(shelter: Shelter, line: Line) -> Text {
   "{say_weight(line.weight, shelter.unit)} at {say_weight(one, shelter.unit)} each"
 }
 
-pub fn say_groups(shelter: Shelter, parts: [Bool]) -> Text {
-  locale.list(chosen_of(shelter.groups, groups_with(parts)).map(group_name))
+pub fn say_groups(shelter: Shelter, supply: Supply, line: Line) -> Text {
+  locale.list(chosen_of(shelter.groups, supply.herd.groups_with(line.is_for)).map(group_name))
 }
 
 pub fn say_due(shelter: Shelter, days: Int) -> Text {
@@ -50,7 +49,7 @@ pub fn request_message(shelter: Shelter, supply: Supply) -> Text {
 
   for line in supply.lines {
     (order, size) = (say_order(shelter, line), say_size(shelter, line))
-    (groups, due) = (say_groups(shelter, line.is_for), say_due(shelter, line.due))
+    (groups, due) = (say_groups(shelter, supply, line), say_due(shelter, line.due))
     lines.push("- {order} ({size}) for {groups}, needed {due}")
   }
 

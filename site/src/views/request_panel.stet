@@ -41,7 +41,7 @@ pub view RequestPanel(shelter: Shelter, supply: Supply) {
         for line in supply.lines {
           <li class="feed-{line.feed % 8}">
             <strong>{say_order(shelter, line)}</strong>
-            <span>"{say_size(shelter, line)}, for {say_groups(shelter, line.is_for)}"</span>
+            <span>"{say_size(shelter, line)}, for {say_groups(shelter, supply, line)}"</span>
             <span class="due">"Needed {say_due(shelter, line.due)}"</span>
           </li>
         }
