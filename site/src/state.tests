@@ -11,7 +11,7 @@ test "what's entered is still there after a reload" {
   expect (tab.value("Head count of Barn A"), days(tab)) == ("60", "6")
 }
 
-test "Undo takes back a whole number at a time, and a removed feed with its marks" {
+test "Undo takes back a whole number at a time, and a removed feed with its ticks" {
   tab = open_tab("/")
   expect tab.is_disabled("Undo")
   tab.type("Head count of Horses", "126")  // 8,100 ÷ 2,520

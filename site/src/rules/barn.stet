@@ -58,7 +58,7 @@ pub spec fn amount_at(amounts: [List<Weight>], eater: Int, feed: Int) -> Int {
   amounts.get(eater)?.get(feed) else 0
 }
 
-// No eater has a feed that isn't marked for it, and no feed gives more than its stock.
+// No eater has a feed that it may not eat, and no feed gives more than its stock.
 pub spec fn is_allowed(barn: Barn, amounts: [List<Weight>]) -> Bool {
   amounts.size == barn.needs.size
     and (every eater in 0..amounts.size { amounts[eater].size == barn.stocks.size })
@@ -77,7 +77,7 @@ pub proof fn an_amount_is_in_stock(barn: Barn, amounts: [List<Weight>], eater: I
   sum_without(range_list(0, barn.needs.size), eater, other => amount_at(amounts, other, feed))
 }
 
-// The same eaters, needs and marks, and at least as much of each feed.
+// The same eaters, needs and ticks, and at least as much of each feed.
 pub spec fn has_more_stock(richer: Barn, barn: Barn) -> Bool {
   richer.needs == barn.needs
     and richer.bands == barn.bands

@@ -38,7 +38,7 @@ pub spec fn gives_within_limits(herd: Herd, amounts: [List<Weight>], percent: In
   }
 }
 
-// The same groups, marks and limits, and at least as much of each feed.
+// The same groups, ticks, marks and limits, and at least as much of each feed.
 pub spec fn is_restocked(richer: Herd, herd: Herd) -> Bool {
   has_more_stock(richer.barn, herd.barn)
     and richer.limited == herd.limited

@@ -13,7 +13,7 @@ pub fn SmallBarn.barn(self) -> Barn {
   Barn {
     needs: @needs.map(need => Weight(need)),
     stocks: @stocks.map(stock => Weight(stock)),
-    suits: @suits.map(row => row.map(mark => mark)),
+    suits: @suits.map(row => row.map(tick => tick)),
   }
 }
 

@@ -4,8 +4,8 @@ import ./herd { Herd, feeds_within_limits, limited_at, limited_in, usable }
 import ./limit_bound { no_sharing_within_limits_outlasts_the_plan }
 import ./outlook { Outlook, the_rations_last }
 
-// The same needs and limited feeds, with all the stock and every mark that `herd` has. There may be
-// more of a feed, more marks, higher limits, and new feeds at the end.
+// The same needs and limited feeds, with all the stock and every tick that `herd` has. There may be
+// more of a feed, more ticks, higher limits, and new feeds at the end.
 pub spec fn has_all_of(richer: Herd, herd: Herd) -> Bool {
   barn = herd.barn
   richer.barn.needs == barn.needs

@@ -42,7 +42,7 @@ test "more stock shortens no part's days" (small: SmallBarn, more: u8) {
   for part, days in before { expect (after[part] else 0) >= (days else 0) }
 }
 
-// With few marks, making room for one part takes a long chain of moves.
+// With few ticks, making room for one part takes a long chain of moves.
 test "larger, sparser barns agree with the model too" (seed: u32) {
   var rng = random.new(seed)
   barn = Barn {

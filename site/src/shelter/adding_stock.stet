@@ -18,7 +18,7 @@ spec fn adds_stock(shelter: Shelter, change: Change) -> Bool {
     :group(id, :daily_limit(limit)) => every group in shelter.groups {
       if group.id == id { (limit else 0) >= (group.daily_limit else 0) }
     }
-    :delivery(_, _) | :add_feed(_) | :group(_, :mark(_, true)) => true
+    :delivery(_, _) | :add_feed(_) | :group(_, :tick(_, true)) => true
     else => false
   }
 }

@@ -7,12 +7,13 @@ import ./shelter {
   Feed, Group, HeadCount, Number, Package, Shelter, Species, Unit, is_herd_of, max_rows,
 }
 
+// A tick says that a group may eat a feed, and a mark that the feed counts toward its daily limit.
 pub type GroupChange =
   | name(Text)
   | head(HeadCount?)
   | daily_need(Number?)
-  | mark(feed: Int, is_suitable: Bool)
-  | limit(feed: Int, is_limited: Bool)
+  | tick(feed: Int, is_suitable: Bool)
+  | mark_limited(feed: Int, is_limited: Bool)
   | daily_limit(Number?)
   | ask_for(feed: Int)
 
@@ -30,7 +31,7 @@ pub type Change =
   | counted_on(Date)
   | target(Date)
 
-spec fn is_marked(shelter: Shelter, group_id: Int, feed_id: Int) -> Bool {
+spec fn is_ticked(shelter: Shelter, group_id: Int, feed_id: Int) -> Bool {
   any group in shelter.groups { group.id == group_id and group.may_eat.has(feed_id) }
 }
 
@@ -42,13 +43,13 @@ spec fn is_group_edited(after: Group, before: Group, change: GroupChange, feeds:
     and after.ask_for == (if change is :ask_for(chosen) { some(chosen) } else { before.ask_for })
     and (every feed in feeds {
       after.limited.has(feed.id) == match change {
-        :limit(id, is_limited) if id == feed.id => is_limited
+        :mark_limited(id, is_limited) if id == feed.id => is_limited
         else => before.limited.has(feed.id)
       }
     })
     and every feed in feeds {
       after.may_eat.has(feed.id) == match change {
-        :mark(id, is_suitable) if id == feed.id => is_suitable
+        :tick(id, is_suitable) if id == feed.id => is_suitable
         else => before.may_eat.has(feed.id)
       }
     }
@@ -82,11 +83,11 @@ pub fn changed(shelter: Shelter, change: Change, today: Date) -> Shelter {
   // Only the coordinator's tick makes a feed suitable for a group.
   claim every group in result.groups {
     every feed in group.may_eat {
-      is_marked(shelter, group.id, feed) or change == :group(group.id, :mark(feed, true))
+      is_ticked(shelter, group.id, feed) or change == :group(group.id, :tick(feed, true))
     }
   }
 
-  // An edit to a row takes effect, and touches no other number or mark.
+  // An edit to a row takes effect, and touches no other number, tick or mark.
   claim if change is :group(id, what) {
     result.feeds == shelter.feeds
       and result.groups.size == shelter.groups.size
@@ -147,7 +148,8 @@ pub fn changed(shelter: Shelter, change: Change, today: Date) -> Shelter {
       and (shelter.is_out_of_date
         or (today > shelter.counted_on and not has_same_rows(result, shelter))))
 
-  // Once feed may have been eaten, nothing that the days are worked out from changes unmarked.
+  // Once feed may have been eaten, any change to what the days are worked out from leaves the count
+  // out of date.
   claim if today > shelter.counted_on and not result.is_out_of_date {
     is_herd_of(shelter.herd(), result)
   }
@@ -172,7 +174,8 @@ fn with_change(shelter: Shelter, change: Change) -> Shelter {
   match change {
     :add_group(species) => with_new_group(shelter, species)
     :add_feed(kind) => with_new_feed(shelter, kind)
-    :group(_, :mark(feed, _) | :limit(feed, _)) if not feeds.any(it => it.id == feed) => shelter
+    :group(_, :tick(feed, _) | :mark_limited(feed, _)) if not feeds.any(it => it.id == feed) =>
+      shelter
     :group(id, what) => Shelter {
       ..shelter,
       groups: groups.map(it => if it.id == id { changed_group(it, what) } else { it }),
@@ -190,7 +193,7 @@ fn with_change(shelter: Shelter, change: Change) -> Shelter {
       ..shelter,
       feeds: feeds.filter(it => it.id != id),
       groups: groups.map(
-        it => changed_group(changed_group(it, :mark(id, false)), :limit(id, false))
+        it => changed_group(changed_group(it, :tick(id, false)), :mark_limited(id, false))
       ),
     }
     :unit(unit) => Shelter { ..shelter, unit }
@@ -216,12 +219,12 @@ fn changed_group(group: Group, change: GroupChange) -> Group {
     :name(name) => Group { ..group, name }
     :head(head) => Group { ..group, head }
     :daily_need(daily_need) => Group { ..group, daily_need }
-    :mark(feed, true) if group.may_eat.has(feed) => group
-    :mark(feed, true) => Group { ..group, may_eat: group.may_eat + [feed] }
-    :mark(feed, false) => Group { ..group, may_eat: group.may_eat.filter(id => id != feed) }
-    :limit(feed, true) if group.limited.has(feed) => group
-    :limit(feed, true) => Group { ..group, limited: group.limited + [feed] }
-    :limit(feed, false) => Group { ..group, limited: group.limited.filter(id => id != feed) }
+    :tick(feed, true) if group.may_eat.has(feed) => group
+    :tick(feed, true) => Group { ..group, may_eat: group.may_eat + [feed] }
+    :tick(feed, false) => Group { ..group, may_eat: group.may_eat.filter(id => id != feed) }
+    :mark_limited(feed, true) if group.limited.has(feed) => group
+    :mark_limited(feed, true) => Group { ..group, limited: group.limited + [feed] }
+    :mark_limited(feed, false) => Group { ..group, limited: group.limited.filter(id => id != feed) }
     :daily_limit(daily_limit) => Group { ..group, daily_limit }
     :ask_for(feed) => Group { ..group, ask_for: feed }
   }

@@ -8,12 +8,12 @@ fn after(changes: [Change]) -> Shelter {
   shelter
 }
 
-test "a feed that takes a removed one's place inherits none of its marks" {
+test "a feed that takes a removed one's place inherits none of its ticks" {
   shelter = after([:remove_feed(4), :add_feed(:grain)])
   expect shelter.barn().suits.all(row => not row[4])
 }
 
-test "removing a row leaves the numbers and marks of the others" {
+test "removing a row leaves the numbers and ticks of the others" {
   barn = example(august_2).barn()
   (needs, stocks, suits) = (barn.needs, barn.stocks, barn.suits)
   no_seniors = after([:remove_group(6)]).barn()
@@ -24,17 +24,17 @@ test "removing a row leaves the numbers and marks of the others" {
   expect every at, row in suits { no_grass.suits[at] == row[1..] }
 }
 
-test "a mark for a feed that has gone is ignored" {
-  expect after([:remove_feed(0), :group(6, :mark(0, true))]) == after([:remove_feed(0)])
-  expect after([:group(6, :mark(9, true))]) == example(august_2)
+test "a tick for a feed that has gone is ignored" {
+  expect after([:remove_feed(0), :group(6, :tick(0, true))]) == after([:remove_feed(0)])
+  expect after([:group(6, :tick(9, true))]) == example(august_2)
 }
 
 test "a feed stays limited while it's unticked, and not once it's removed" {
-  limit: List<Change> = [:group(5, :limit(1, true)), :group(5, :daily_limit(5))]
-  horses = after(limit + [:group(5, :mark(1, false))]).groups[0]
+  limit: List<Change> = [:group(5, :mark_limited(1, true)), :group(5, :daily_limit(5))]
+  horses = after(limit + [:group(5, :tick(1, false))]).groups[0]
   expect horses.may_eat == [0] and horses.limited == [1] and horses.daily_limit == 5
   expect after(limit + [:remove_feed(1)]).groups[0].limited.is_empty()
-  expect after([:group(5, :limit(9, true))]) == example(august_2)
+  expect after([:group(5, :mark_limited(9, true))]) == example(august_2)
 }
 
 test "a delivery is the same as typing its count and weight, and a refused one changes nothing" {
@@ -70,7 +70,7 @@ test "a new kind of feed never shortens the days" (
   shelter =
     changed(changed(shelter, :add_feed(:grain), august_2), :feed(id, :count(count)), august_2)
   for at, may_eat in eaters {
-    shelter = changed(shelter, :group(5 + at, :mark(id, may_eat)), august_2)
+    shelter = changed(shelter, :group(5 + at, :tick(id, may_eat)), august_2)
   }
 
   expect (outlook_of(shelter.herd()).days else 0) >= (before else 0)

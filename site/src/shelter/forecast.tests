@@ -18,7 +18,7 @@ fn number(edit rng: random.Rng) -> Number { Number(Hundredths.units(up_to(edit r
 // No claim rules out an overflow, and one is likeliest where huge and tiny numbers meet.
 test "a full shelter with numbers of every size is planned without overflow" {
   set_time_limit(120s)
-  marks_in_100 = each(3, 10, 50, 100)
+  ticks_in_100 = each(3, 10, 50, 100)
   has_limits = each(false, true)
   var rng = random.new(each(0..25))
   feeds = List.filled_by(max_rows, id => Feed {
@@ -36,7 +36,7 @@ test "a full shelter with numbers of every size is planned without overflow" {
     head: HeadCount(up_to(edit rng, 100_000)),
     daily_need: number(edit rng),
     may_eat: feeds
-      .filter(feed => feed.id == at or rng.below(100) < marks_in_100)
+      .filter(feed => feed.id == at or rng.below(100) < ticks_in_100)
       .map(feed => feed.id),
   })
 

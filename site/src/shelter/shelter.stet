@@ -28,8 +28,9 @@ pub table Package | one: Str     | many: Str {
 // A number is none while its field is blank, or has something that isn't a number.
 pub data Feed { key id: Int, name: Text, package: Package, count: Number?, unit_weight: Number? }
 
-// `may_eat`, `limited` and `ask_for` have the ids of feeds. `daily_limit` is the most that one
-// animal may eat of its limited feeds together. A feed stays in `limited` while it's unticked.
+// `may_eat` has the ids of the feeds that are ticked, `limited` those that are marked as limited,
+// and `ask_for` the one to request. `daily_limit` is the most that one animal may eat of its
+// limited feeds together.
 pub data Group {
   key id: Int,
   name: Text,
@@ -56,7 +57,7 @@ pub data Shelter {
 }
   where groups.size <= max_rows and feeds.size <= max_rows,
     are_distinct(groups.map(group => group.id) + feeds.map(feed => feed.id), next_id),
-    // No mark is waiting for a feed that has yet to be added.
+    // No tick or mark is waiting for a feed that has yet to be added.
     groups.all(group => group.may_eat.all(id => id < next_id)),
     groups.all(group => group.limited.all(id => id < next_id))
 

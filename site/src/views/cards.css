@@ -21,10 +21,10 @@ header select { flex: none; width: auto; border-color: transparent; background-c
 .total { display: grid; align-content: start; gap: 0.65rem; margin: 0; text-align: end; color: var(--muted-foreground); font-size: 0.8125rem; }
 .total b { max-width: 6.5rem; color: var(--foreground); font-size: 0.9375rem; overflow-wrap: anywhere; }
 
-.marks { display: flex; flex-wrap: wrap; align-items: center; gap: 0.3rem; color: var(--muted-foreground); font-size: 0.8125rem; }
-.marks > :first-child { margin-inline-end: 0.2rem; }
+.choices { display: flex; flex-wrap: wrap; align-items: center; gap: 0.3rem; color: var(--muted-foreground); font-size: 0.8125rem; }
+.choices > :first-child { margin-inline-end: 0.2rem; }
 
-.mark {
+.choice {
   display: flex;
   align-items: center;
   gap: 0.3rem;
@@ -37,8 +37,8 @@ header select { flex: none; width: auto; border-color: transparent; background-c
   cursor: pointer;
 }
 
-.mark input { flex: none; margin: 0; accent-color: var(--feed); }
-.mark:has(:checked) { border-color: var(--feed); background: color-mix(in srgb, var(--feed) 16%, var(--paper)); color: var(--foreground); }
+.choice input { flex: none; margin: 0; accent-color: var(--feed); }
+.choice:has(:checked) { border-color: var(--feed); background: color-mix(in srgb, var(--feed) 16%, var(--paper)); color: var(--foreground); }
 
 .limit { display: grid; grid-template-columns: 8.5rem minmax(0, 1fr); gap: 0.75rem; align-items: end; }
 .limit p { margin: 0; color: var(--muted-foreground); font-size: 0.8125rem; }
@@ -53,5 +53,5 @@ header select { flex: none; width: auto; border-color: transparent; background-c
 }
 
 @media (pointer: coarse) {
-  .mark { padding-block: 0.45rem; }
+  .choice { padding-block: 0.45rem; }
 }

@@ -51,32 +51,32 @@ pub view GroupCard(group: Group) {
       />
       <p class="total">"Per day"<b>{say_weight(group.need(), state.shelter.unit)}</b></p>
     </div>
-    <div class="marks" role="group" aria-label="Feeds for {@name}">
+    <div class="choices" role="group" aria-label="Feeds for {@name}">
       <span>"May eat"</span>
       for at, feed in state.shelter.feeds {
-        <Mark class="feed-{at % 8}" group={group} feed={feed}>{feed_name(feed)}</Mark>
+        <Tick class="feed-{at % 8}" group={group} feed={feed}>{feed_name(feed)}</Tick>
       }
       if state.shelter.feeds.is_empty() { <span>"nothing yet. Add some under Feed."</span> }
     </div>
-    if not group.may_eat.is_empty() { <Limit group={group}/> }
+    if not group.may_eat.is_empty() { <LimitedFeeds group={group}/> }
   </article>
 }
 
-view Limit(group: Group) {
+view LimitedFeeds(group: Group) {
   live name = group_name(group)
 
   fn apply(change: GroupChange) { state.apply(:group(group.id, change)) }
 
-  <div class="marks" role="group" aria-label="Limited feeds for {@name}">
+  <div class="choices" role="group" aria-label="Limited feeds for {@name}">
     <span>"Limited"</span>
     for at, feed in state.shelter.feeds {
       if not group.may_eat.has(feed.id) { continue }
-      <label class="mark feed-{at % 8}">
+      <label class="choice feed-{at % 8}">
         <input
           type="checkbox"
           aria-label="{feed_name(feed)} is limited for {@name}"
           checked={group.limited.has(feed.id)}
-          on.change={apply(:limit(feed.id, checked))}
+          on.change={apply(:mark_limited(feed.id, checked))}
         />
         {feed_name(feed)}
       </label>
@@ -141,10 +141,10 @@ pub view FeedCard(feed: Feed, position: Int) {
       />
       <p class="total">"In all"<b>{say_weight(feed.stock(), state.shelter.unit)}</b></p>
     </div>
-    <div class="marks" role="group" aria-label="Animals for {@name}">
+    <div class="choices" role="group" aria-label="Animals for {@name}">
       <span>"Suits"</span>
       for group in state.shelter.groups {
-        <Mark group={group} feed={feed}>{group_name(group)}</Mark>
+        <Tick group={group} feed={feed}>{group_name(group)}</Tick>
       }
       if state.shelter.groups.is_empty() { <span>"nobody yet. Add some under Animals."</span> }
     </div>
@@ -152,15 +152,15 @@ pub view FeedCard(feed: Feed, position: Int) {
   </article>
 }
 
-// The same mark can be ticked from a group's card or from a feed's.
-view Mark(group: Group, feed: Feed, children: view(), ...span) {
+// The same tick can be set from a group's card or from a feed's.
+view Tick(group: Group, feed: Feed, children: view(), ...span) {
   <span ...>
-    <label class="mark">
+    <label class="choice">
       <input
         type="checkbox"
         aria-label="{group_name(group)} may eat {feed_name(feed)}"
         checked={group.may_eat.has(feed.id)}
-        on.change={state.apply(:group(group.id, :mark(feed.id, checked)))}
+        on.change={state.apply(:group(group.id, :tick(feed.id, checked)))}
       />
       children()
     </label>

@@ -276,7 +276,7 @@ test "a delivery goes on its own feed or on none, whatever another tab does, hea
     (:feed(0, :unit_weight(80)), "30 of 70"),
     (:feed(1, :name("Hay 2")), "30 of 50"),
     (:remove_feed(1), "30 of 50"),
-    (:group(10, :mark(0, false)), "30 of 50"),
+    (:group(10, :tick(0, false)), "30 of 50"),
     (:counted_on(before.target), "30 of 50"),
   )
   tab = open_feeds(shelter: before)

@@ -27,7 +27,7 @@ test "the answer follows the numbers as they're typed" {
   expect tab.is_visible("There isn't enough to feed everyone on Mon, Mar 1.")
 }
 
-test "a mark can be ticked from either side" {
+test "a feed can be ticked from either side" {
   tab = open_tab("/")
   tab.click("Goats may eat Cow hay")  // The horses are left with 8,100 ÷ 760.
   expect answer(tab) == ["10 days of feed", "First to run short: Horses"]

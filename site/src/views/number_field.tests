@@ -1,8 +1,8 @@
-// Every text of up to eight of these marks.
+// Every text of up to eight of these characters.
 fn all_texts() -> List<Text> {
   var texts: List<Text> = [""], longest: List<Text> = [""]
   for _ in 0..8 {
-    longest = longest.flat_map(text => ["0", "1", ",", "."].map(mark => "{text}{mark}"))
+    longest = longest.flat_map(text => ["0", "1", ",", "."].map(char => "{text}{char}"))
     texts.extend(longest)
   }
 

@@ -47,7 +47,7 @@ test "a feed that's no longer suitable isn't asked for, even if it was chosen" {
   expect not orders(tab).any(order => order.contains("Goat pellets"))
 }
 
-test "the copied request has every line, and any group that no feed is marked for" {
+test "the copied request has every line, and any group that no feed is ticked for" {
   tab = open_tab("/")
   tab.type("Feed to ask for Goats", "Grass hay")
   tab.click("Senior horses may eat Senior feed")

@@ -228,8 +228,8 @@ test "the copied request is what's shown, and feeds everyone on each day as its 
   expect orders.sum(order => figures(order)[1] - figures(order)[2]) < missing
 }
 
-// Every other one of the same shelters, with marks on some feeds, ticked or not. Most limits are
-// below the need, and some are blank.
+// Every other one of the same shelters, with some feeds marked as limited, ticked or not. Most
+// limits are below the need, and some are blank.
 fn limited_shelter(half_seed: Int) -> Shelter {
   var shelter = random_shelter(2 * half_seed), rng = random.new(half_seed)
   ids = shelter.feeds.map(feed => feed.id)
