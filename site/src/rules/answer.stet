@@ -16,7 +16,7 @@ pub fn days_left(plan: Plan) -> Days? {
   claim (result is none) == every need in barn.needs { need == 0 }
   claim if result is some(days) { feeds_everyone(barn, plan.shares.amounts, days) }
 
-  // This knows nothing of limits, and is for request_proofs.stet, which tops up a plan's shares.
+  // This knows nothing of limits, and is for request_proofs.stet, which adds to a plan's shares.
   // `outlook_of` claims the same of every sharing within the limits.
   claim if result is some(days) {
     every other: List<List<Weight>> { not feeds_everyone(barn, other, days + 1) }

@@ -1,5 +1,5 @@
 // What to ask for to reach a target. It only adds to each part's share, so the plan can be
-// followed while the delivery is on its way.
+// followed while the feed is on its way.
 import ./barn { Barn, Weight, an_amount_is_in_stock, given_to }
 import ./herd { Herd }
 import ./outlook { Outlook }
@@ -193,9 +193,9 @@ fn units_of(missing: [Weight], sources: [Size?], feed: Size, unit_weight: Weight
 }
 
 // The herd once the request has arrived.
-pub fn delivered(herd: Herd, request: Request, unit_weights: [Weight]) -> Herd {
+pub fn with_request(herd: Herd, request: Request, unit_weights: [Weight]) -> Herd {
   require request.units.size == herd.barn.stocks.size and unit_weights.size == request.units.size
-  claim is_delivered(result, herd, request, unit_weights)
+  claim is_with_request(result, herd, request, unit_weights)
 
   stocks = List<Weight>.filled_by(
     unit_weights.size,
@@ -204,7 +204,7 @@ pub fn delivered(herd: Herd, request: Request, unit_weights: [Weight]) -> Herd {
   Herd { ..herd, barn: Barn { ..herd.barn, stocks } }
 }
 
-pub spec fn is_delivered(
+pub spec fn is_with_request(
   richer: Herd,
   herd: Herd,
   request: Request,

@@ -36,7 +36,7 @@ test "nothing can be asked for a group that has no suitable feed" {
   expect (request.missing[2], request.sources[2], request.units) == (21, none, [0, 0, 0])
 }
 
-test "what's missing is the model's shortfall, and its delivery reaches the target" (
+test "what's missing is the model's shortfall, and the request reaches the target" (
   small: SmallBarn,
   day: u8,
 ) {
@@ -46,7 +46,7 @@ test "what's missing is the model's shortfall, and its delivery reaches the targ
     request_for(outlook_of(no_limits(barn)), target, unit_weights, List<Size?>.filled(5, none))
   expect request.missing.sum() == shortfall(barn, barn.needs.map(need => need * target))
   if every group in 0..5 { barn.needs[group] == 0 or barn.suits[group].has(true) } {
-    expect (days_left(Plan(delivered(no_limits(barn), request, unit_weights).barn)) else target)
+    expect (days_left(Plan(with_request(no_limits(barn), request, unit_weights).barn)) else target)
       >= target
   }
 }

@@ -8,9 +8,9 @@ import ./lack { hunger, lack_of, what_they_lack_is_their_hunger }
 import ./limit_bound { parts_lack_at_most_what_is_added, whole_days_cover_the_parts }
 import ./outlook { Outlook, the_rations_last }
 import ./plan { Days, Plan }
-import ./request { Request, asked, exact_weight, is_delivered, is_request }
+import ./request { Request, asked, exact_weight, is_request, is_with_request }
 
-// If every part that lacks feed has one that can be asked for, the delivery reaches the target.
+// If every part that lacks feed has one that can be asked for, the request reaches the target.
 pub proof fn the_request_is_enough(
   outlook: Outlook,
   target: Days,
@@ -19,13 +19,13 @@ pub proof fn the_request_is_enough(
   after: Outlook,
 ) {
   require is_request(request, outlook.plan, target, unit_weights)
-  require is_delivered(after.herd, outlook.herd, request, unit_weights)
+  require is_with_request(after.herd, outlook.herd, request, unit_weights)
   require every part, weight in request.missing { weight == 0 or request.sources[part] is not none }
 
   claim (after.days else target) >= target
 
   the_parts_are_restocked(outlook, after)
-  topping_up_is_enough(outlook.plan, target, request, after.plan)
+  what_is_missing_is_enough(outlook.plan, target, request, after.plan)
 }
 
 proof fn the_parts_are_restocked(before: Outlook, after: Outlook) {
@@ -106,7 +106,7 @@ pub proof fn each_line_comes_in_time(
     }
   }
 
-  topping_up_is_enough(plan, day + 1, urgent, by_then.plan)
+  what_is_missing_is_enough(plan, day + 1, urgent, by_then.plan)
   the_rations_last(by_then, day + 1)
 }
 
@@ -129,7 +129,7 @@ fn needed_by(plan: Plan, request: Request, day: Days) -> Request {
 }
 
 // Each part can keep its share, and take what it's missing from the new stock of its source.
-proof fn topping_up_is_enough(plan: Plan, target: Days, request: Request, after: Plan) {
+proof fn what_is_missing_is_enough(plan: Plan, target: Days, request: Request, after: Plan) {
   require request.missing.size == request.sources.size == plan.days.size
   require has_more_stock(after.shares.barn, plan.shares.barn) and plan.shares.barn.bands.is_empty()
   require every part, weight in request.missing {
@@ -163,7 +163,7 @@ proof fn topping_up_is_enough(plan: Plan, target: Days, request: Request, after:
         <= richer.stocks[feed]
     }
 
-    amounts = topped_up(plan, request)
+    amounts = with_what_is_missing(plan, request)
     prove every feed in 0..barn.stocks.size {
       taken_from(richer, amounts, feed) <= richer.stocks[feed]
     } by {
@@ -181,7 +181,7 @@ proof fn topping_up_is_enough(plan: Plan, target: Days, request: Request, after:
 }
 
 // The plan's shares, with what each part lacks added from the feed that's asked for.
-fn topped_up(plan: Plan, request: Request) -> List<List<Weight>> {
+fn with_what_is_missing(plan: Plan, request: Request) -> List<List<Weight>> {
   spec barn = plan.shares.barn
   require request.missing.size == plan.days.size and request.sources.size == plan.days.size
   proved require every part in 0..barn.needs.size {
@@ -190,7 +190,7 @@ fn topped_up(plan: Plan, request: Request) -> List<List<Weight>> {
 
   claim never panics
   claim result.size == barn.needs.size and every row in result { row.size == barn.stocks.size }
-  claim is_topped_up(barn, plan.shares.amounts, result, request)
+  claim adds_what_is_missing(barn, plan.shares.amounts, result, request)
 
   amounts = plan.shares.amounts
   List.filled_by(amounts.size, part => List<Weight>.filled_by(amounts[part].size, feed => {
@@ -203,7 +203,7 @@ spec fn fits(plan: Plan, request: Request, part: Int, feed: Int) -> Bool {
     <= Int.max_value()
 }
 
-spec fn is_topped_up(
+spec fn adds_what_is_missing(
   barn: Barn,
   before: [List<Weight>],
   after: [List<Weight>],
@@ -225,7 +225,7 @@ proof fn each_feed_gives_what_is_asked(
   request: Request,
   feed: Int,
 ) {
-  require is_topped_up(barn, before, after, request) and 0 <= feed < barn.stocks.size
+  require adds_what_is_missing(barn, before, after, request) and 0 <= feed < barn.stocks.size
   require richer.needs.size == barn.needs.size == request.missing.size
   claim taken_from(richer, after, feed)
     == taken_from(barn, before, feed) + exact_weight(request.missing, request.sources, feed)
@@ -239,7 +239,7 @@ proof fn each_part_gets_what_it_lacks(
   request: Request,
   part: Int,
 ) {
-  require is_topped_up(barn, before, after, request) and 0 <= part < barn.needs.size
+  require adds_what_is_missing(barn, before, after, request) and 0 <= part < barn.needs.size
   require richer.stocks.size == barn.stocks.size
     and barn.needs.size == request.missing.size == request.sources.size
   require match request.sources[part] {
@@ -259,7 +259,7 @@ proof fn each_part_gets_what_it_lacks(
   }
 }
 
-// However else the feed were chosen and shared within the limits, no lighter delivery would reach
+// However else the feed were chosen and shared within the limits, no lighter request would reach
 // the target.
 pub proof fn nothing_less_is_enough(
   outlook: Outlook,

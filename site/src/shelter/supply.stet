@@ -5,7 +5,9 @@ import ../rules/lines { Line, are_lines, lines_of }
 import ../rules/outlook { Outlook, outlook_of }
 import ../rules/part_rations { one_percent }
 import ../rules/plan { Days }
-import ../rules/request { Request, delivered, is_delivered, is_request, is_source, request_for }
+import ../rules/request {
+  Request, is_request, is_source, is_with_request, request_for, with_request,
+}
 import ../rules/request_proofs { the_request_is_enough }
 import ./forecast { Forecast, is_within_limits }
 import ./shelter { Shelter }
@@ -46,7 +48,7 @@ pub fn supply_for(forecast: Forecast, target: Days) -> Supply {
   claim result.unit_weights == forecast.shelter.feeds.map(feed => feed.weight_of_one())
   claim is_request(result.request, plan, target, result.unit_weights)
   claim are_lines(result.lines, plan, result.unit_weights, result.request)
-  claim is_delivered(result.after.herd, herd, result.request, result.unit_weights)
+  claim is_with_request(result.after.herd, herd, result.request, result.unit_weights)
   claim is_within_limits(result.after, forecast.shelter)
   claim if every part, weight in result.request.missing {
     weight == 0 or result.request.sources[part] is not none
@@ -95,7 +97,7 @@ pub fn supply_for(forecast: Forecast, target: Days) -> Supply {
   unit_weights = shelter.feeds.map(feed => feed.weight_of_one())
   preferred = shelter.groups.map(group => position_of(shelter, group.ask_for))
   request = request_for(outlook, target, unit_weights, preferred)
-  after = outlook_of(delivered(outlook.herd, request, unit_weights))
+  after = outlook_of(with_request(outlook.herd, request, unit_weights))
   prove every need in after.herd.barn.needs { need == 100 * one_percent(need) }
   prove if every part, weight in request.missing {
     weight == 0 or request.sources[part] is not none

@@ -28,7 +28,7 @@ pub view Results(days: Int) {
 
 view Sharing() {
   var wants_preview = false
-  live delivery = if state.supply is some(supply) and supply.request.units.any(units => units > 0) {
+  live preview = if state.supply is some(supply) and supply.request.units.any(units => units > 0) {
     some(supply.after)
   } else {
     none
@@ -38,13 +38,13 @@ view Sharing() {
     <header>
       <hgroup>
         <h2>"Who eats what"</h2>
-        if @wants_preview and @delivery is not none {
+        if @wants_preview and @preview is not none {
           <p>"How the stock would be shared if the request were already here."</p>
         } else {
           <p>"Each feed goes to the groups that would run short soonest without it."</p>
         }
       </hgroup>
-      if @delivery is not none {
+      if @preview is not none {
         <div class="segmented screen-only" role="group" aria-label="Stock to draw">
           <button aria-pressed={not @wants_preview} on.click={@wants_preview = false}>
             "On hand"
@@ -57,7 +57,7 @@ view Sharing() {
     </header>
     <Flows
       shelter={state.shelter}
-      outlook={if @wants_preview and @delivery is some(after) { after } else { state.outlook }}
+      outlook={if @wants_preview and @preview is some(after) { after } else { state.outlook }}
     />
   </section>
 }
