@@ -1,7 +1,5 @@
 // What the page knows, and all that follows from it.
-import locale
 import storage
-import time { Date }
 import extra/undo
 import widgets/dialog
 import ./shelter/changes { Change, changed, is_same_field }
@@ -11,9 +9,9 @@ import ./shelter/forecast { Forecast }
 import ./shelter/shelter { Feed, Shelter, Unit }
 import ./shelter/supply { supply_for, target_days }
 import ./shelter/wording { say_date }
+import ./today
 
-var today = local_date()
-var first_example = example(@today)
+var first_example = example(today.date)
 var history = undo.History<Shelter>.new(max_steps: 200)
 var last_change: Change? = none
 
@@ -26,29 +24,16 @@ pub live forecast = Forecast(@shelter)
 pub live outlook = @forecast.outlook
 pub live target: Int? = some(target_days(@shelter)) catch _ { none }
 pub live supply = @target.map(days => supply_for(@forecast, days))
-pub live count_age = Int(@today.day_number()) - Int(@shelter.counted_on.day_number())
+pub live count_age = Int(today.date.day_number()) - Int(@shelter.counted_on.day_number())
 pub live is_example = Shelter { ..@shelter, is_out_of_date: false } == example(@shelter.counted_on)
 pub live is_empty = @shelter.groups.is_empty() and @shelter.feeds.is_empty()
 pub live is_unreadable = @saved.is_unreadable
 pub live can_undo = @history.can_undo()
 pub live can_redo = @history.can_redo()
 
-// The page may be left open on a table for days.
-task follow_the_date {
-  loop {
-    await sleep(1m)
-    _ = check_the_date()
-  }
-}
-
-// An edit can't go by the last check, which may have been before midnight.
-fn check_the_date() -> Date {
-  @today = local_date()
-  @today
-}
-
 pub fn apply(change: Change) {
-  date = check_the_date()
+  // An edit can't go by the last check, which may have been before midnight.
+  date = today.check()
   record(change, @saved.change(it => replace(edit it, changed(it, change, date))))
 }
 
@@ -57,7 +42,7 @@ pub fn apply(change: Change) {
 // may lag behind.
 pub fn add_delivery(to: Destination, delivery: Delivery) -> Feed? {
   change = Change.delivery(to, delivery)
-  date = check_the_date()
+  date = today.check()
   (before, stacked) = @saved.change(it => {
     after = to.feed_in(it).map(feed => with_delivery(feed, delivery))
     (replace(edit it, changed(it, change, date)), after)
@@ -80,7 +65,7 @@ pub action date_count_today() {
 
   is_agreed = await dialog.confirm(
     "Has every feed been counted today?",
-    detail: "The count is dated {say_date(@today, days: -@count_age)}. "
+    detail: "The count is dated {say_date(today.date, days: -@count_age)}. "
       + "Nothing is taken off for feed eaten since, so every feed must be recounted.",
     accept: "Date it today",
   )
@@ -88,7 +73,7 @@ pub action date_count_today() {
 
   // This is a step of its own for Undo, even next to a date that's typed.
   @last_change = none
-  apply(:counted_on(@today))
+  apply(:counted_on(today.date))
   @last_change = none
 }
 
@@ -114,8 +99,8 @@ pub action start_empty() {
 
   empty = Shelter {
     unit: @shelter.unit,
-    counted_on: @today,
-    target: @today.plus_days(13) else @today,
+    counted_on: today.date,
+    target: today.date.plus_days(13) else today.date,
     is_out_of_date: false,
   }
 
@@ -125,7 +110,7 @@ pub action start_empty() {
 pub action show_example() {
   skip if running
 
-  _ = await replace_with(example(@today), "Clear")
+  _ = await replace_with(example(today.date), "Clear")
 }
 
 // Undo doesn't last, so this asks before it replaces anyone's work. It returns false if they say
@@ -167,5 +152,3 @@ fn forget_history() {
   @history.clear()
   @last_change = none
 }
-
-fn local_date() -> Date { locale.local_date(Clock.now()) else time.date(Clock.now()) }
