@@ -1,23 +1,22 @@
 // What the page knows, and all that follows from it.
 import storage
-import extra/undo
 import widgets/dialog
-import ./shelter/changes { Change, changed, is_same_field }
+import ./shelter/changes { Change, changed }
 import ./shelter/delivery { Delivery, Destination, with_delivery }
 import ./shelter/example { example }
 import ./shelter/forecast { Forecast }
 import ./shelter/shelter { Feed, Shelter, Unit }
+import ./shelter/steps { Steps, max_steps }
 import ./shelter/supply { supply_for, target_days }
 import ./shelter/wording { say_date }
 import ./today
 
 var first_example = example(today.date)
-var history = undo.History<Shelter>.new(max_steps: 200)
-var last_change: Change? = none
+var steps = Steps()
 
-// Undo would erase another tab's work, so a change from there ends this tab's history.
+// Undo would erase another tab's work, so a change from there ends this tab's steps.
 live saved =
-  storage.slot("shelter", @first_example, area: :unsent, on.outside_change: forget_history())
+  storage.slot("shelter", @first_example, area: :unsent, on.outside_change: @steps = Steps())
 
 pub live shelter = @saved.value
 pub live forecast = Forecast(@shelter)
@@ -28,13 +27,19 @@ pub live count_age = Int(today.date.day_number()) - Int(@shelter.counted_on.day_
 pub live is_example = Shelter { ..@shelter, is_out_of_date: false } == example(@shelter.counted_on)
 pub live is_empty = @shelter.groups.is_empty() and @shelter.feeds.is_empty()
 pub live is_unreadable = @saved.is_unreadable
-pub live can_undo = @history.can_undo()
-pub live can_redo = @history.can_redo()
+pub live can_undo = @steps.can_undo()
+pub live can_redo = @steps.can_redo()
 
 pub fn apply(change: Change) {
+  before = save(change)
+  @steps.add_edit(change, before, @shelter)
+}
+
+// Changes what's saved, which this tab may lag behind, and returns that as it was.
+fn save(change: Change) -> Shelter {
   // An edit can't go by the last check, which may have been before midnight.
   date = today.check()
-  record(change, @saved.change(it => replace(edit it, changed(it, change, date))))
+  @saved.change(it => replace(edit it, changed(it, change, date)))
 }
 
 // Returns the feed as it now stands, or none if another tab has just removed it or made it another.
@@ -48,15 +53,8 @@ pub fn add_delivery(to: Destination, delivery: Delivery) -> Feed? {
     (replace(edit it, changed(it, change, date)), after)
   })
 
-  record(change, before)
+  @steps.add_edit(change, before, @shelter)
   stacked
-}
-
-// Typing on in one field is a single step for Undo.
-fn record(change: Change, before: Shelter) {
-  if @saved.value == before { return }
-  if not (@last_change is some(last) and is_same_field(last, change)) { @history.record(before) }
-  @last_change = change
 }
 
 // The same stock under a later date promises days that have already been eaten, so this asks first.
@@ -72,9 +70,8 @@ pub action date_count_today() {
   if not is_agreed { return }
 
   // This is a step of its own for Undo, even next to a date that's typed.
-  @last_change = none
-  apply(:counted_on(today.date))
-  @last_change = none
+  before = save(:counted_on(today.date))
+  @steps.add_alone(before, @shelter)
 }
 
 // The same numbers in another unit are other weights, so this asks first if there are any. It
@@ -120,7 +117,7 @@ pub fn replace_with(other: Shelter, verb: Str) -> Bool {
     is_agreed = await dialog.confirm(
       "{verb} these animals and feeds?",
       detail: "Undo can bring them back, but closing or reloading this page, a change in another tab, "
-        + "or {@history.max_steps} more steps ends that chance. "
+        + "or {max_steps} more steps ends that chance. "
         + "Saving a file first is the sure way to keep them.",
       accept: "{verb} them",
       is_destructive: true,
@@ -128,27 +125,15 @@ pub fn replace_with(other: Shelter, verb: Str) -> Bool {
     if not is_agreed { return false }
   }
 
-  if other != @shelter { @history.record(@shelter) }
-  restore(other)
+  @steps.add_alone(@shelter, other)
+  @saved.set(other)
   true
 }
 
 pub fn go_back() {
-  var current = copy @shelter
-  if @history.undo(edit current) { restore(current) }
+  if @steps.back(@shelter) is some(earlier) { @saved.set(earlier) }
 }
 
 pub fn go_forward() {
-  var current = copy @shelter
-  if @history.redo(edit current) { restore(current) }
-}
-
-fn restore(version: Shelter) {
-  @saved.set(version)
-  @last_change = none
-}
-
-fn forget_history() {
-  @history.clear()
-  @last_change = none
+  if @steps.forward(@shelter) is some(later) { @saved.set(later) }
 }

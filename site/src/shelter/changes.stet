@@ -243,25 +243,3 @@ fn changed_feed(feed: Feed, change: FeedChange) -> Feed {
 fn delivered(feed: Feed, delivery: Delivery) -> Feed {
   with_delivery(feed, delivery) catch _ { feed }
 }
-
-// Whether both changes were typed into one field.
-pub fn is_same_field(a: Change, b: Change) -> Bool {
-  match (a, b) {
-    (:counted_on(_), :counted_on(_)) | (:target(_), :target(_)) => true
-    else => field_of(a) is some(field) and field_of(b) == field
-  }
-}
-
-// A row's field is known by the change that would clear it.
-fn field_of(change: Change) -> Change? {
-  match change {
-    :group(id, :name(_)) => :group(id, :name(""))
-    :group(id, :head(_)) => :group(id, :head(none))
-    :group(id, :daily_need(_)) => :group(id, :daily_need(none))
-    :group(id, :daily_limit(_)) => :group(id, :daily_limit(none))
-    :feed(id, :name(_)) => :feed(id, :name(""))
-    :feed(id, :count(_)) => :feed(id, :count(none))
-    :feed(id, :unit_weight(_)) => :feed(id, :unit_weight(none))
-    else => none
-  }
-}
