@@ -1,14 +1,12 @@
 // What the page knows, and all that follows from it.
 import storage
-import widgets/dialog
 import ./shelter/changes { Change, changed }
 import ./shelter/delivery { Delivery, Destination, with_delivery }
 import ./shelter/example { example }
 import ./shelter/forecast { Forecast }
-import ./shelter/shelter { Feed, Shelter, Unit }
-import ./shelter/steps { Steps, max_steps }
+import ./shelter/shelter { Feed, Shelter }
+import ./shelter/steps { Steps }
 import ./shelter/supply { supply_for, target_days }
-import ./shelter/wording { say_date }
 import ./today
 
 var first_example = example(today.date)
@@ -35,6 +33,12 @@ pub fn apply(change: Change) {
   @steps.add_edit(change, before, @shelter)
 }
 
+// This is a step of its own for Undo, even next to a date that's typed.
+pub fn date_count_today() {
+  before = save(:counted_on(today.date))
+  @steps.add_alone(before, @shelter)
+}
+
 // Changes what's saved, which this tab may lag behind, and returns that as it was.
 fn save(change: Change) -> Shelter {
   // An edit can't go by the last check, which may have been before midnight.
@@ -57,77 +61,9 @@ pub fn add_delivery(to: Destination, delivery: Delivery) -> Feed? {
   stacked
 }
 
-// The same stock under a later date promises days that have already been eaten, so this asks first.
-pub action date_count_today() {
-  skip if running
-
-  is_agreed = await dialog.confirm(
-    "Has every feed been counted today?",
-    detail: "The count is dated {say_date(today.date, days: -@count_age)}. "
-      + "Nothing is taken off for feed eaten since, so every feed must be recounted.",
-    accept: "Date it today",
-  )
-  if not is_agreed { return }
-
-  // This is a step of its own for Undo, even next to a date that's typed.
-  before = save(:counted_on(today.date))
-  @steps.add_alone(before, @shelter)
-}
-
-// The same numbers in another unit are other weights, so this asks first if there are any. It
-// returns false if they say no.
-pub fn switch_unit(unit: Unit) -> Bool {
-  if not @is_empty {
-    is_agreed = await dialog.confirm(
-      "Switch to {unit.name}?",
-      detail: "Nothing is converted. Every need and weight keeps its number, "
-        + "so 50 {@shelter.unit.name} becomes 50 {unit.name}.",
-      accept: "Switch to {unit.name}",
-    )
-    if not is_agreed { return false }
-  }
-
-  apply(:unit(unit))
-  true
-}
-
-pub action start_empty() {
-  skip if running
-
-  empty = Shelter {
-    unit: @shelter.unit,
-    counted_on: today.date,
-    target: today.date.plus_days(13) else today.date,
-    is_out_of_date: false,
-  }
-
-  _ = await replace_with(empty, "Clear")
-}
-
-pub action show_example() {
-  skip if running
-
-  _ = await replace_with(example(today.date), "Clear")
-}
-
-// Undo doesn't last, so this asks before it replaces anyone's work. It returns false if they say
-// no.
-pub fn replace_with(other: Shelter, verb: Str) -> Bool {
-  if not @is_example and not @is_empty {
-    is_agreed = await dialog.confirm(
-      "{verb} these animals and feeds?",
-      detail: "Undo can bring them back, but closing or reloading this page, a change in another tab, "
-        + "or {max_steps} more steps ends that chance. "
-        + "Saving a file first is the sure way to keep them.",
-      accept: "{verb} them",
-      is_destructive: true,
-    )
-    if not is_agreed { return false }
-  }
-
+pub fn replace_with(other: Shelter) {
   @steps.add_alone(@shelter, other)
   @saved.set(other)
-  true
 }
 
 pub fn go_back() {

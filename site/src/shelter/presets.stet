@@ -1,6 +1,7 @@
-// What a new row starts with. The weights are rough figures for an adult at rest and for a common
-// bale or bag, and are there to be corrected.
-import ./shelter { Feed, Group, Number, Package, Species, Unit }
+// What a new shelter or row starts with. The weights are rough figures for an adult at rest and for
+// a common bale or bag, and are there to be corrected.
+import time { Date }
+import ./shelter { Feed, Group, Number, Package, Shelter, Species, Unit }
 
 pub data Animal { name: Text, picture: Text, lb: Number?, kg: Number? }
 
@@ -24,6 +25,11 @@ pub table FeedKind | label: Str        | package: Package | lb: Number? | kg: Nu
   pellets          | "Pellets"         | :bag             | 50          | 20
   grain            | "Grain"           | :bag             | 50          | 20
   other            | "Other feed"      | :bag             | none        | none
+}
+
+// Its target is two weeks of feeding, counting today.
+pub fn empty_shelter(unit: Unit, today: Date) -> Shelter {
+  Shelter { unit, counted_on: today, target: today.plus_days(13) else today }
 }
 
 // A new group may eat nothing until the coordinator says so.

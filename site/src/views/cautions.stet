@@ -4,6 +4,7 @@ import icons { Icon }
 import locale
 import ../shelter/wording { feed_name, group_name, recount_warning, say_days }
 import ../state
+import ./questions
 
 pub view Cautions() {
   live groups = state.shelter.uncounted_groups()
@@ -19,7 +20,7 @@ pub view Cautions() {
   if state.is_example {
     <div class="note example">
       <p>"This is an example fairground. Change any number to see what happens."</p>
-      <button class="small screen-only" on.click={state.start_empty()}>"Start my own"</button>
+      <button class="small screen-only" on.click={questions.start_empty()}>"Start my own"</button>
     </div>
   }
   if not @groups.is_empty() {
@@ -69,7 +70,7 @@ view Age(children: view()) {
     </p>
     // Dating today's count today would change nothing.
     if @age != 0 {
-      <button class="small screen-only" on.click={state.date_count_today()}>
+      <button class="small screen-only" on.click={questions.date_count_today()}>
         "These are today's counts"
       </button>
     }

@@ -8,6 +8,7 @@ import ../shelter/presets { FeedKind, animal }
 import ../shelter/shelter { Species, Unit, max_rows }
 import ../state
 import ./cards { FeedCard, GroupCard }
+import ./questions
 
 type Side = animals | feed
 
@@ -53,7 +54,7 @@ view Settings() {
   action set_unit(unit: Unit) {
     skip if running
 
-    if not await state.switch_unit(unit) { return }
+    if not await questions.switch_unit(unit) { return }
     toasts.show("Weights are now labeled {unit.name}. The numbers haven't been converted.")
   }
 

@@ -6,6 +6,7 @@ import widgets/menus
 import widgets/toasts
 import ../shelter/shelter { Shelter }
 import ../state
+import ./questions
 
 // The fullest shelter takes a few dozen kilobytes, so anything larger was picked by mistake.
 const max_file_bytes = 1_000_000
@@ -49,10 +50,10 @@ pub view Toolbar() {
       <menus.MenuItem on.click={Window.print()}>
         <Icon name={icons.printer}/>"Print the plan"
       </menus.MenuItem>
-      <menus.MenuItem on.click={state.start_empty()}>
+      <menus.MenuItem on.click={questions.start_empty()}>
         <Icon name={icons.file}/>"Start from nothing"
       </menus.MenuItem>
-      <menus.MenuItem on.click={state.show_example()}>
+      <menus.MenuItem on.click={questions.show_example()}>
         <Icon name={icons.wheat}/>"Go back to the example"
       </menus.MenuItem>
     </menus.Menu>
@@ -68,7 +69,7 @@ action open_file(file: File) {
 
   text = if Files.size(file) <= max_file_bytes { await Files.read_text(file) } else { none }
   if json.try_decode<Shelter>(text else "") is some(shelter) and shelter.next_id <= max_next_id {
-    if not await state.replace_with(shelter, "Replace") { return }
+    if not await questions.replace_with(shelter, "Replace") { return }
     toasts.show("The file is open. Undo brings back what was here.", kind: :success)
   } else {
     toasts.show("That isn't a file that this page saved, so nothing has changed.", kind: :error)

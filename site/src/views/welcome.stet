@@ -1,5 +1,6 @@
 // Stands in for the results while no animal needs feed.
 import ../state
+import ./questions
 
 pub view Welcome() {
   <section class="panel welcome" aria-label="Getting started">
@@ -13,7 +14,7 @@ pub view Welcome() {
       <li>"Tick what each group " <b>"may eat"</b> "."</li>
     </ol>
     if state.is_empty {
-      <button on.click={state.show_example()}>"Show the example"</button>
+      <button on.click={questions.show_example()}>"Show the example"</button>
     }
   </section>
 }
