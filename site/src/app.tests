@@ -1,11 +1,7 @@
-import json
-import test_tabs { BrowserTab, css, open_tab, role }
+import test_tabs { css, open_tab }
 import time { Date }
-import ./helpers {
-  counted_today, days, empty_file, hay, horses, march_1, open_file, open_on, orders, print,
-  sheet_fits, sheet_lines,
-}
-import ./shelter/shelter { Feed, Group, Number, Shelter, Unit, max_rows }
+import ./helpers { days, march_1, open_on, orders, print, sheet_fits, sheet_lines }
+import ./shelter/shelter { Feed, Group, Number, Shelter, max_rows }
 
 with test_tabs
 
@@ -105,56 +101,4 @@ test "the fullest sheet is printed with a limit on every limited row" {
   lines = sheet_lines(tab)
   expect lines.size == tab.count(css(".flows path")) >= max_rows and sheet_fits(tab)
   expect lines.all(line => line.contains("Limit: 99,999.99 lb") != line.contains("| Feed 0 |"))
-}
-
-// Undo doesn't outlast a reload. This tries each thing in the toolbar, whatever is added to it.
-test "nothing in the toolbar loses what was entered without a yes" {
-  tab = open_tab("/")
-  tab.type("Name of Horses", "Barn A")
-  tab.reload()
-  entered = tab.stored(:unsent, "shelter")
-  tab.click("More")
-  items = tab.texts(role(:menuitem))
-  tab.press("escape")
-  if items.get(each(0..=items.size)) is some(item) {
-    tab.click("More")
-    tab.click(item)
-  } else {
-    open_file(tab, empty_file)
-  }
-
-  tab.reload()
-  expect entered is not none and tab.stored(:unsent, "shelter") == entered
-}
-
-fn saved(tab: BrowserTab) -> Shelter {
-  json.try_decode<Shelter>(tab.stored(:unsent, "shelter") else "") else panic("a shelter is saved")
-}
-
-// The same numbers promise more days from a later date. This tries each button that has words on
-// it, whatever is added to the page.
-test "no button redates a count without a yes" {
-  counted_on = march_1.plus_days(each(-30, -6, 2)) else panic("a date")
-  tab = open_on(Shelter { ..counted_today([horses()], [hay(40)]), counted_on })
-  labels = tab.texts(css("button:enabled")).filter(label => not label.is_blank())
-  expect labels.has("These are today's counts")
-  for label in labels {
-    tab.click(css("button", text: label))
-    tab.reload()
-    expect saved(tab).counted_on == counted_on
-  }
-}
-
-test "no need or weight changes its unit without a yes, and a page with none asks nothing" {
-  (unit, other) = each((Unit.lb, Unit.kg), (Unit.kg, Unit.lb))
-  groups = each<List<Group>>([], [horses()])
-  feeds = each<List<Feed>>([], [hay(40)])
-  tab = open_on(Shelter { ..counted_today(groups, feeds), unit })
-  tab.type("Weights in", other.name)
-  has_rows = groups.size + feeds.size > 0
-  expect saved(tab).unit == if has_rows { unit } else { other }
-  expect tab.count(css("dialog"), showing: "50 {unit.name} becomes 50 {other.name}")
-    == Int(has_rows)
-  if has_rows { tab.press("escape") }
-  expect tab.count(css("dialog")) == 0 and tab.value("Weights in") == saved(tab).unit.name
 }

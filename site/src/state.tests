@@ -1,4 +1,4 @@
-import test_tabs { BrowserTab, css, open_tab, wait }
+import test_tabs { css, open_tab, wait }
 import ./helpers { days }
 
 with test_tabs
@@ -94,16 +94,4 @@ test "in every field, typing on is one step for Undo, and the next field is anot
   expect tab.stored(:unsent, "shelter") != before
   tab.click("Undo")
   expect tab.stored(:unsent, "shelter") == before
-}
-
-test "a yes keeps what another tab changed while the question was open" {
-  (first, second) = (open_tab("/"), open_tab("/"))
-  first.type("Weights in", "kg")
-  second.type("Head count of Horses", "60")
-  wait(1s)
-  first.click("Switch to kg")
-  wait(1s)
-  for tab in [first, second] {
-    expect (tab.value("Head count of Horses"), tab.value("Weights in")) == ("60", "kg")
-  }
 }

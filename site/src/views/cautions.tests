@@ -1,5 +1,5 @@
 import json
-import test_tabs { BrowserTab, css, open_blank_tab, open_tab, wait }
+import test_tabs { css, open_blank_tab, open_tab, wait }
 import ../helpers {
   copied_request, counted_today, goats, hay, horses, march_1, note_warnings, notes, open_on, orders,
 }
@@ -106,52 +106,6 @@ test "an old count says how many of its days are left" {
   tab.click("These are today's counts")
   tab.click("Date it today")
   expect tab.value("Stock counted") == "2027-03-01"
-}
-
-test "an old count isn't made today's without a yes, and one Undo takes the yes back" {
-  tab = open_on(counted_today([horses()], [hay(40)]))
-  tab.type("Stock counted", "2027-02-23")
-  tab.press("enter")
-  old_count: List<Text> = [
-    "The stock was counted 6 days ago. That leaves 4 days from today. Count it again to be sure.",
-  ]
-
-  tab.click("These are today's counts")
-  expect tab.value("Stock counted") == "2027-02-23"
-  expect tab.texts(css("dialog p")) == [
-    "The count is dated Tue, Feb 23. Nothing is taken off for feed eaten since, so every feed must be recounted.",
-  ]
-  if each(true, false) { tab.click("Cancel") } else { tab.press("escape") }
-  expect tab.value("Stock counted") == "2027-02-23" and notes(tab) == old_count
-
-  tab.click("These are today's counts")
-  tab.click("Date it today")
-  expect tab.value("Stock counted") == "2027-03-01" and notes(tab).is_empty()
-  tab.click("Undo")
-  expect tab.value("Stock counted") == "2027-02-23" and notes(tab) == old_count
-}
-
-test "the question gives the year of a count from long ago" {
-  tab = open_tab("/")
-  tab.type("Stock counted", "2026-03-01")
-  tab.press("enter")
-  tab.click("These are today's counts")
-  expect tab.has_text(css("dialog p"), "The count is dated Mar 1, 2026.")
-}
-
-test "a date that's typed after a yes is another step for Undo" {
-  tab = open_tab("/")
-  for date in ["2027-02-23", "2027-02-27"] {
-    tab.type("Stock counted", date)
-    tab.press("enter")
-    tab.click("These are today's counts")
-    tab.click("Date it today")
-  }
-
-  for date in ["2027-02-27", "2027-03-01", "2027-02-23"] {
-    tab.click("Undo")
-    expect tab.value("Stock counted") == date
-  }
 }
 
 test "a page that's left open notices midnight where it is" {

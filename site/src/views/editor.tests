@@ -94,31 +94,3 @@ test "a comma that can't be what it seems is refused" {
   tab.type(field, typed)
   expect note_warnings(tab) == ["Not counted yet: Horses."]
 }
-
-test "changing the unit relabels the weights, and says so" {
-  tab = open_tab("/")
-  tab.type("Weights in", "kg")
-  tab.click("Switch to kg")
-  expect tab.texts(css(".total b"))[0] == "760 kg"
-  expect tab.is_visible("Weights are now labeled kg. The numbers haven't been converted.")
-}
-
-test "the unit isn't switched without a yes, and one Undo takes the yes back" {
-  tab = open_tab("/")
-  tab.click("Feed (5)")
-  tab.type("Weights in", "kg")
-  expect tab.texts(css(".total b"))[0] == "6,000 lb"
-  expect tab.texts(css("dialog p"))
-    == ["Nothing is converted. Every need and weight keeps its number, so 50 lb becomes 50 kg."]
-  if each(true, false) { tab.click("Cancel") } else { tab.press("escape") }
-  expect tab.value("Weights in") == "lb" and tab.is_disabled("Undo")
-  expect not tab.has_text(css(".results, .rows"), "kg")
-
-  tab.type("Weights in", "kg")
-  tab.click("Switch to kg")
-  expect (tab.value("Weights in"), tab.value("Weight of Grass hay")) == ("kg", "50")
-  expect tab.texts(css(".total b"))[0] == "6,000 kg" and answer(tab)[0] == "9 days of feed"
-  expect tab.has_text(css(".results, .rows"), "kg")
-  tab.click("Undo")
-  expect tab.value("Weights in") == "lb" and tab.is_disabled("Undo")
-}

@@ -1,5 +1,5 @@
 // What the page shows when a group can't be given one whole day of feed.
-import test_tabs { BrowserTab, css, open_tab }
+import test_tabs { css, open_tab }
 import ../helpers {
   counted_today, days, goats, hay, horses, open_on, orders, ribbons, sheet_lines, sheet_warnings,
 }
