@@ -3,6 +3,8 @@ import clock { FakeClock }
 import json
 import test_tabs { BrowserTab, css, open_tab }
 import time { Date }
+import ./shelter/changes { Change, changed }
+import ./shelter/example { example }
 import ./shelter/shelter { Feed, Group, HeadCount, Number, Shelter }
 
 // A page test's clock starts on this day.
@@ -49,6 +51,17 @@ pub fn counted_today(groups: List<Group>, feeds: List<Feed>, days: Int = 60) -> 
 pub fn counted_on_january_9(groups: List<Group>, feeds: List<Feed>) -> Shelter {
   target = Date { ..january_9, day: 22 }
   Shelter { ..counted_today(groups, feeds), counted_on: january_9, target }
+}
+
+// The example after these edits on the day of its count. As on the page, a delivery that's refused
+// is left out.
+pub fn example_after(changes: [Change]) -> Shelter {
+  var shelter = example(august_2)
+  for change in changes {
+    shelter = changed(shelter, change, august_2) catch _ { continue }
+  }
+
+  shelter
 }
 
 pub fn open_on(shelter: Shelter) -> BrowserTab {

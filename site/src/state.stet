@@ -1,10 +1,9 @@
 // What the page knows, and all that follows from it.
 import storage
 import ./shelter/changes { Change, changed }
-import ./shelter/delivery { Delivery, Destination, with_delivery }
 import ./shelter/example { example }
 import ./shelter/forecast { Forecast }
-import ./shelter/shelter { Feed, Shelter }
+import ./shelter/shelter { Shelter }
 import ./shelter/steps { Steps }
 import ./shelter/supply { supply_for, target_days }
 import ./today
@@ -28,6 +27,7 @@ pub live is_unreadable = @saved.is_unreadable
 pub live can_undo = @steps.can_undo()
 pub live can_redo = @steps.can_redo()
 
+// A delivery that's refused fails with its reason, and nothing is saved.
 pub fn apply(change: Change) {
   before = save(change)
   @steps.add_edit(change, before, @shelter)
@@ -44,21 +44,6 @@ fn save(change: Change) -> Shelter {
   // An edit can't go by the last check, which may have been before midnight.
   date = today.check()
   @saved.change(it => replace(edit it, changed(it, change, date)))
-}
-
-// Returns the feed as it now stands, or none if another tab has just removed it or made it another.
-// A refusal fails with its reason before anything is saved. Both go by what's saved, which this tab
-// may lag behind.
-pub fn add_delivery(to: Destination, delivery: Delivery) -> Feed? {
-  change = Change.delivery(to, delivery)
-  date = today.check()
-  (before, stacked) = @saved.change(it => {
-    after = to.feed_in(it).map(feed => with_delivery(feed, delivery))
-    (replace(edit it, changed(it, change, date)), after)
-  })
-
-  @steps.add_edit(change, before, @shelter)
-  stacked
 }
 
 pub fn replace_with(other: Shelter) {

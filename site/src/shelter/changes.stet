@@ -80,15 +80,23 @@ spec fn has_same_rows(after: Shelter, before: Shelter) -> Bool {
 }
 
 pub fn changed(shelter: Shelter, change: Change, today: Date) -> Shelter {
+  // Only a delivery can be refused. It then fails, so there's no changed shelter to save.
+  claim fails
+    == (change is :delivery(to, delivery) and any feed in shelter.feeds {
+      was_opened_for(to, feed, shelter.unit) and with_delivery(feed, delivery) fails
+    })
+
   // Only the coordinator's tick makes a feed suitable for a group.
-  claim every group in result.groups {
-    every feed in group.may_eat {
-      is_ticked(shelter, group.id, feed) or change == :group(group.id, :tick(feed, true))
+  claim if succeeds {
+    every group in result.groups {
+      every feed in group.may_eat {
+        is_ticked(shelter, group.id, feed) or change == :group(group.id, :tick(feed, true))
+      }
     }
   }
 
   // An edit to a row takes effect, and touches no other number, tick or mark.
-  claim if change is :group(id, what) {
+  claim if succeeds and change is :group(id, what) {
     result.feeds == shelter.feeds
       and result.groups.size == shelter.groups.size
       and every at, group in shelter.groups {
@@ -100,7 +108,7 @@ pub fn changed(shelter: Shelter, change: Change, today: Date) -> Shelter {
       }
   }
 
-  claim if change is :feed(id, what) {
+  claim if succeeds and change is :feed(id, what) {
     result.groups == shelter.groups
       and result.feeds.size == shelter.feeds.size
       and every at, feed in shelter.feeds {
@@ -113,44 +121,51 @@ pub fn changed(shelter: Shelter, change: Change, today: Date) -> Shelter {
   }
 
   // A delivery goes on the feed that it was opened for, and on no other.
-  claim if change is :delivery(to, delivery) {
+  claim if succeeds and change is :delivery(to, delivery) {
     result.groups == shelter.groups
       and result.feeds.size == shelter.feeds.size
       and every at, feed in shelter.feeds {
-        if was_opened_for(to, feed, shelter.unit)
-            and with_delivery(feed, delivery) returns stacked {
-          result.feeds[at] == stacked
+        if was_opened_for(to, feed, shelter.unit) {
+          with_delivery(feed, delivery) returns stacked and result.feeds[at] == stacked
         } else {
           result.feeds[at] == feed
         }
       }
   }
 
-  // A delivery that's refused, or whose feed has gone, changes nothing at all.
-  claim if change is :delivery(to, delivery) {
-    result == shelter or any feed in shelter.feeds {
-      was_opened_for(to, feed, shelter.unit) and with_delivery(feed, delivery) succeeds
-    }
+  // A delivery whose feed has gone changes nothing at all.
+  claim if succeeds and change is :delivery(to, _) {
+    result == shelter or any feed in shelter.feeds { was_opened_for(to, feed, shelter.unit) }
   }
 
-  claim if change is :unit(_) | :counted_on(_) | :target(_) {
+  claim if succeeds and change is :unit(_) | :counted_on(_) | :target(_) {
     result.groups == shelter.groups and result.feeds == shelter.feeds
   }
 
   // The unit and the dates are what the coordinator last set, whatever else is edited.
-  claim result.unit == if change is :unit(unit) { unit } else { shelter.unit }
-  claim result.counted_on == if change is :counted_on(date) { date } else { shelter.counted_on }
-  claim result.target == if change is :target(date) { date } else { shelter.target }
+  claim if succeeds {
+    result.unit == if change is :unit(unit) { unit } else { shelter.unit }
+  }
+
+  claim if succeeds {
+    result.counted_on == if change is :counted_on(date) { date } else { shelter.counted_on }
+  }
+
+  claim if succeeds {
+    result.target == if change is :target(date) { date } else { shelter.target }
+  }
 
   // A count is out of date from when its rows change on a later day, until it has another date.
-  claim result.is_out_of_date
-    == (result.counted_on == shelter.counted_on
-      and (shelter.is_out_of_date
-        or (today > shelter.counted_on and not has_same_rows(result, shelter))))
+  claim if succeeds {
+    result.is_out_of_date
+      == (result.counted_on == shelter.counted_on
+        and (shelter.is_out_of_date
+          or (today > shelter.counted_on and not has_same_rows(result, shelter))))
+  }
 
   // Once feed may have been eaten, any change to what the days are worked out from leaves the count
   // out of date.
-  claim if today > shelter.counted_on and not result.is_out_of_date {
+  claim if succeeds and today > shelter.counted_on and not result.is_out_of_date {
     is_herd_of(shelter.herd(), result)
   }
 
@@ -186,7 +201,11 @@ fn with_change(shelter: Shelter, change: Change) -> Shelter {
     }
     :delivery(to, delivery) => Shelter {
       ..shelter,
-      feeds: feeds.map(it => if to.matches(it, shelter) { delivered(it, delivery) } else { it }),
+      feeds: feeds.map(it => if to.matches(it, shelter) {
+        with_delivery(it, delivery)
+      } else {
+        it
+      }),
     }
     :remove_group(id) => Shelter { ..shelter, groups: groups.filter(it => it.id != id) }
     :remove_feed(id) => Shelter {
@@ -237,9 +256,4 @@ fn changed_feed(feed: Feed, change: FeedChange) -> Feed {
     :count(count) => Feed { ..feed, count }
     :unit_weight(unit_weight) => Feed { ..feed, unit_weight }
   }
-}
-
-// A refused delivery changes nothing.
-fn delivered(feed: Feed, delivery: Delivery) -> Feed {
-  with_delivery(feed, delivery) catch _ { feed }
 }

@@ -1,7 +1,6 @@
 import time { Date }
-import ../helpers { august_2 }
+import ../helpers { august_2, example_after }
 import ./changes { Change, changed }
-import ./example { example }
 import ./shelter { Hundredths, Number }
 
 fn days_through(year: Int, month: Int, date: Int) -> Days {
@@ -21,8 +20,7 @@ test "typing in the lines as new stock reaches the target, and leaves nothing to
   changes: List<Change>,
   days: u8,
 ) {
-  var shelter = example(august_2)
-  for change in changes { shelter = changed(shelter, change, august_2) }
+  var shelter = example_after(changes)
   before = Forecast(shelter)
   supply = supply_for(before, days)
   if any group in 0..shelter.groups.size { supply.uncovered(group) > 0 } { return }

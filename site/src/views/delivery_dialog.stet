@@ -80,13 +80,14 @@ view Question(feed: Feed) {
   fn add() {
     to = copy @destination else return
     delivery = Delivery { count: @count, unit_weight: @unit_weight }
-    stacked = state.add_delivery(to, delivery) catch reason {
+    state.apply(:delivery(to, delivery)) catch reason {
       @refusal = reason
       return
     }
 
-    if stacked is some(it) {
-      toasts.show(say_stack(it), kind: :success)
+    // Another tab may have only just removed the feed, or made it another.
+    if to.feed_in(state.shelter) is some(stacked) {
+      toasts.show(say_stack(stacked), kind: :success)
       close()
     } else {
       give_up()
