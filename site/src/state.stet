@@ -1,12 +1,15 @@
-// What the page knows, and all that follows from it.
+// The saved shelter, all that follows from it, and the ways to change it.
 import storage
+import ./rules/plan { Days }
 import ./shelter/changes { Change, changed }
-import ./shelter/example { example }
+import ./shelter/example { example, is_the_example }
 import ./shelter/forecast { Forecast }
 import ./shelter/shelter { Shelter }
 import ./shelter/steps { Steps }
-import ./shelter/supply { supply_for, target_days }
+import ./shelter/supply { TargetProblem, supply_for, target_days }
 import ./today
+
+pub type Target = days(Days) | refused(TargetProblem)
 
 var first_example = example(today.date)
 var steps = Steps()
@@ -18,10 +21,10 @@ live saved =
 pub live shelter = @saved.value
 pub live forecast = Forecast(@shelter)
 pub live outlook = @forecast.outlook
-pub live target: Int? = some(target_days(@shelter)) catch _ { none }
-pub live supply = @target.map(days => supply_for(@forecast, days))
+pub live target = Target.days(target_days(@shelter)) catch problem { :refused(problem) }
+pub live supply = if @target is :days(days) { some(supply_for(@forecast, days)) } else { none }
 pub live count_age = Int(today.date.day_number()) - Int(@shelter.counted_on.day_number())
-pub live is_example = Shelter { ..@shelter, is_out_of_date: false } == example(@shelter.counted_on)
+pub live is_example = is_the_example(@shelter)
 pub live is_empty = @shelter.groups.is_empty() and @shelter.feeds.is_empty()
 pub live is_unreadable = @saved.is_unreadable
 pub live can_undo = @steps.can_undo()

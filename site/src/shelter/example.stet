@@ -52,3 +52,9 @@ pub fn example(today: Date) -> Shelter {
     next_id: 9,
   }
 }
+
+// An edit on a later day leaves the count out of date even if it's typed back. The entries are the
+// example's all the same, and there's nothing of anyone's own to lose.
+pub fn is_the_example(shelter: Shelter) -> Bool {
+  Shelter { ..shelter, is_out_of_date: false } == example(shelter.counted_on)
+}

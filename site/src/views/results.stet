@@ -1,6 +1,6 @@
 // Everything that's worked out from the entries, from the answer down.
 import icons { Icon }
-import ../shelter/supply { max_target_days, target_days }
+import ../shelter/supply { TargetProblem, max_target_days }
 import ../shelter/wording { say_date }
 import ../state
 import ./flows { Flows }
@@ -76,18 +76,16 @@ view Target() {
         />
       </label>
     </header>
-    if target_problem() is some(problem) { <p class="alert warning" role="alert">{problem}</p> }
-    <Runway shelter={state.shelter} outlook={state.outlook} target={state.target}/>
+    if state.target is :refused(problem) {
+      <p class="alert warning" role="alert">{say_problem(problem)}</p>
+    }
+    <Runway shelter={state.shelter} outlook={state.outlook} target={state.supply?.target}/>
   </section>
 }
 
-fn target_problem() -> Text? {
-  _ = target_days(state.shelter) catch problem {
-    return match problem {
-      :before_the_count => "That date is before the stock was counted. Choose a later one."
-      :too_far => "A request can cover {max_target_days} days at most. Choose an earlier date."
-    }
+fn say_problem(problem: TargetProblem) -> Text {
+  match problem {
+    :before_the_count => "That date is before the stock was counted. Choose a later one."
+    :too_far => "A request can cover {max_target_days} days at most. Choose an earlier date."
   }
-
-  none
 }
