@@ -21,7 +21,7 @@ body { background: var(--ground); }
 button.small:not(.ghost) { border: 1px solid var(--input); background: var(--paper); }
 button.small:not(.ghost):hover { background: var(--secondary); }
 
-/* Each feed keeps its color wherever it's shown. Red is kept for what runs short. */
+/* views/feed_color.stet gives each feed one of these. Red is kept for what runs short. */
 .feed-0 { --feed: #d19a1f; }
 .feed-1 { --feed: #5b9444; }
 .feed-2 { --feed: #8f6cc0; }

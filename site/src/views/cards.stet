@@ -6,6 +6,7 @@ import ../shelter/shelter { Feed, Group, HeadCount, Number, Package }
 import ../shelter/wording { feed_name, group_name, say_weight }
 import ../state
 import ./delivery_dialog { DeliveryButton }
+import ./feed_color { feed_color }
 import ./number_field { NumberField }
 
 pub view GroupCard(group: Group) {
@@ -54,7 +55,7 @@ pub view GroupCard(group: Group) {
     <div class="choices" role="group" aria-label="Feeds for {@name}">
       <span>"May eat"</span>
       for at, feed in state.shelter.feeds {
-        <Tick class="feed-{at % 8}" group={group} feed={feed}>{feed_name(feed)}</Tick>
+        <Tick class={feed_color(at)} group={group} feed={feed}>{feed_name(feed)}</Tick>
       }
       if state.shelter.feeds.is_empty() { <span>"nothing yet. Add some under Feed."</span> }
     </div>
@@ -71,7 +72,7 @@ view LimitedFeeds(group: Group) {
     <span>"Limited"</span>
     for at, feed in state.shelter.feeds {
       if not group.may_eat.has(feed.id) { continue }
-      <label class="choice feed-{at % 8}">
+      <label class="choice {feed_color(at)}">
         <input
           type="checkbox"
           aria-label="{feed_name(feed)} is limited for {@name}"
@@ -101,7 +102,7 @@ pub view FeedCard(feed: Feed, position: Int) {
 
   fn apply(change: FeedChange) { state.apply(:feed(feed.id, change)) }
 
-  <article class="entry feed-{position % 8}" aria-label={@name}>
+  <article class="entry {feed_color(position)}" aria-label={@name}>
     <header>
       <span class="swatch"></span>
       <input

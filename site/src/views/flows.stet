@@ -6,6 +6,7 @@ import ../rules/outlook { Outlook }
 import ../shelter/presets { animal }
 import ../shelter/shelter { Shelter }
 import ../shelter/wording { feed_name, group_name, say_how_long, say_weight }
+import ./feed_color { feed_color }
 import ./flow_layout { Bar, Ribbon, lay_out }
 
 type Picked = feed(Size) | group(Size) | ribbon(feed: Size, group: Size)
@@ -35,7 +36,7 @@ pub view Flows(shelter: Shelter, outlook: Outlook) {
       for ribbon in @layout.ribbons key (ribbon.feed, ribbon.group) {
         label = describe(shelter, ribbon)
         <path
-          class="feed-{ribbon.feed % 8}"
+          class={feed_color(ribbon.feed)}
           class.dim={not is_lit(ribbon, @picked)}
           d={ribbon.path()}
           role="img"
@@ -87,7 +88,7 @@ view FeedBar(shelter: Shelter, outlook: Outlook, bar: Bar, ...li) {
   stock = outlook.rations.barn.stocks[bar.at]
   (kept, left) = (outlook.kept[bar.at], outlook.left_over(bar.at))
 
-  <li class="feed-{bar.at % 8}" style.top="{bar.top}px" style.height="{bar.height}px" ...>
+  <li class={feed_color(bar.at)} style.top="{bar.top}px" style.height="{bar.height}px" ...>
     <div class="words">
       <b>{feed_name(shelter.feeds[bar.at])}</b>
       <small class.wraps={kept > 0}>

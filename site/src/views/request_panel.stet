@@ -9,6 +9,7 @@ import ../shelter/shelter { Shelter }
 import ../shelter/supply { Supply }
 import ../shelter/wording { feed_name, group_name, recount_warning, say_date, say_weight }
 import ../state
+import ./feed_color { feed_color }
 
 pub view RequestPanel(shelter: Shelter, supply: Supply) {
   live missing = supply.request.missing.sum()
@@ -39,7 +40,7 @@ pub view RequestPanel(shelter: Shelter, supply: Supply) {
     } else {
       <ul class="lines">
         for line in supply.lines {
-          <li class="feed-{line.feed % 8}">
+          <li class={feed_color(line.feed)}>
             <strong>{say_order(shelter, line)}</strong>
             <span>"{say_size(shelter, line)}, for {say_groups(shelter, supply, line)}"</span>
             <span class="due">"Needed {say_due(shelter, line.due)}"</span>

@@ -8,6 +8,7 @@ import ../shelter/shelter { Package, Unit, max_rows }
 import ../shelter/wording {
   feed_name, group_name, recount_warning, say_date, say_how_long, say_hundredths, say_packages,
 }
+import ./feed_color { feed_color }
 
 // A Portion with its names, in the flat form that a table sorts by.
 data Row {
@@ -70,7 +71,7 @@ pub view Sheet(forecast: Forecast) {
         match field {
           "group" => <b>{row.group}</b>
           "feed" => {
-            <span class="feed feed-{row.position % 8}">{row.feed}</span>
+            <span class="feed {feed_color(row.position)}">{row.feed}</span>
             if row.limit is some(limit) {
               <small class="limit">
                 " Limit: {say_hundredths(limit)} {forecast.shelter.unit.name} each a day, of all limited feeds"
