@@ -17,21 +17,13 @@ pub view GroupCard(group: Group) {
   <article class="entry" aria-label={@name}>
     <header>
       <span class="picture" aria-hidden="true">{animal(group.species).picture}</span>
-      <input
-        class="name"
-        aria-label="Name of {@name}"
+      <NameField
+        label={@name}
         placeholder="Name this group"
-        maxlength="40"
-        value={group.name}
-        on.input={apply(:name(value))}
+        name={group.name}
+        on.change={apply(:name(value))}
       />
-      <button
-        class="ghost icon small"
-        aria-label="Remove {@name}"
-        on.click={state.apply(:remove_group(group.id))}
-      >
-        <Icon name={icons.trash_2}/>
-      </button>
+      <RemoveButton label={@name} on.click={state.apply(:remove_group(group.id))}/>
     </header>
     <div class="numbers">
       <NumberField
@@ -55,7 +47,7 @@ pub view GroupCard(group: Group) {
     <div class="choices" role="group" aria-label="Feeds for {@name}">
       <span>"May eat"</span>
       for at, feed in state.shelter.feeds {
-        <Tick class={feed_color(at)} group={group} feed={feed}>{feed_name(feed)}</Tick>
+        <Tick class={feed_color(at)} text={feed_name(feed)} group={group} feed={feed}/>
       }
       if state.shelter.feeds.is_empty() { <span>"nothing yet. Add some under Feed."</span> }
     </div>
@@ -72,15 +64,13 @@ view LimitedFeeds(group: Group) {
     <span>"Limited"</span>
     for at, feed in state.shelter.feeds {
       if not group.may_eat.has(feed.id) { continue }
-      <label class="choice {feed_color(at)}">
-        <input
-          type="checkbox"
-          aria-label="{feed_name(feed)} is limited for {@name}"
-          checked={group.limited.has(feed.id)}
-          on.change={apply(:mark_limited(feed.id, checked))}
-        />
-        {feed_name(feed)}
-      </label>
+      <Choice
+        class={feed_color(at)}
+        text={feed_name(feed)}
+        full_label="{feed_name(feed)} is limited for {@name}"
+        is_checked={group.limited.has(feed.id)}
+        on.change={apply(:mark_limited(feed.id, value))}
+      />
     }
   </div>
   if state.shelter.feeds.any(feed => group.is_limited_in(feed)) {
@@ -105,24 +95,16 @@ pub view FeedCard(feed: Feed, position: Int) {
   <article class="entry {feed_color(position)}" aria-label={@name}>
     <header>
       <span class="swatch"></span>
-      <input
-        class="name"
-        aria-label="Name of {@name}"
+      <NameField
+        label={@name}
         placeholder="Name this feed"
-        maxlength="40"
-        value={feed.name}
-        on.input={apply(:name(value))}
+        name={feed.name}
+        on.change={apply(:name(value))}
       />
       <select aria-label="{@name} comes in" value={feed.package} on.change={apply(:package(value))}>
         for package in Package.all { <option value={package.name}>{package.many}</option> }
       </select>
-      <button
-        class="ghost icon small"
-        aria-label="Remove {@name}"
-        on.click={state.apply(:remove_feed(feed.id))}
-      >
-        <Icon name={icons.trash_2}/>
-      </button>
+      <RemoveButton label={@name} on.click={state.apply(:remove_feed(feed.id))}/>
     </header>
     <div class="numbers">
       <NumberField
@@ -145,7 +127,7 @@ pub view FeedCard(feed: Feed, position: Int) {
     <div class="choices" role="group" aria-label="Animals for {@name}">
       <span>"Suits"</span>
       for group in state.shelter.groups {
-        <Tick group={group} feed={feed}>{group_name(group)}</Tick>
+        <Tick text={group_name(group)} group={group} feed={feed}/>
       }
       if state.shelter.groups.is_empty() { <span>"nobody yet. Add some under Animals."</span> }
     </div>
@@ -153,17 +135,44 @@ pub view FeedCard(feed: Feed, position: Int) {
   </article>
 }
 
+// `name` is as it was typed, and `label` is what the row is called, even while that's blank.
+view NameField(label: Str, name: Str, on.change: Text, ...input) {
+  <input
+    class="name"
+    aria-label="Name of {label}"
+    maxlength="40"
+    value={name}
+    on.input={on.change(value)}
+    ...
+  />
+}
+
+view RemoveButton(label: Str, ...button) {
+  <button class="ghost icon small" aria-label="Remove {label}" ...>
+    <Icon name={icons.trash_2}/>
+  </button>
+}
+
 // The same tick can be set from a group's card or from a feed's.
-view Tick(group: Group, feed: Feed, children: view(), ...span) {
-  <span ...>
-    <label class="choice">
-      <input
-        type="checkbox"
-        aria-label="{group_name(group)} may eat {feed_name(feed)}"
-        checked={group.may_eat.has(feed.id)}
-        on.change={state.apply(:group(group.id, :tick(feed.id, checked)))}
-      />
-      children()
-    </label>
-  </span>
+view Tick(text: Str, group: Group, feed: Feed, ...label) {
+  <Choice
+    text={text}
+    full_label="{group_name(group)} may eat {feed_name(feed)}"
+    is_checked={group.may_eat.has(feed.id)}
+    on.change={state.apply(:group(group.id, :tick(feed.id, value)))}
+    ...
+  />
+}
+
+// The checkbox for a tick or for a limited mark.
+view Choice(text: Str, full_label: Str, is_checked: Bool, on.change: Bool, ...label) {
+  <label class="choice" ...>
+    <input
+      type="checkbox"
+      aria-label={full_label}
+      checked={is_checked}
+      on.change={on.change(checked)}
+    />
+    {text}
+  </label>
 }
