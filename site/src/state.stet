@@ -2,6 +2,7 @@
 import storage
 import ./rules/plan { Days }
 import ./shelter/changes { Change, changed }
+import ./shelter/delivery { Refusal }
 import ./shelter/example { example, is_the_example }
 import ./shelter/forecast { Forecast }
 import ./shelter/shelter { Shelter }
@@ -30,23 +31,22 @@ pub live is_unreadable = @saved.is_unreadable
 pub live can_undo = @steps.can_undo()
 pub live can_redo = @steps.can_redo()
 
-// A delivery that's refused fails with its reason, and nothing is saved.
-pub fn apply(change: Change) {
-  before = save(change)
-  @steps.add_edit(change, before, @shelter)
-}
-
-// This is a step of its own for Undo, even next to a date that's typed.
-pub fn date_count_today() {
-  before = save(:counted_on(today.date))
-  @steps.add_alone(before, @shelter)
-}
-
-// Changes what's saved, which this tab may lag behind, and returns that as it was.
-fn save(change: Change) -> Shelter {
+// Changes what's saved, which this tab may lag behind. If it's a delivery that's refused, this
+// saves nothing and returns the reason.
+pub fn apply(change: Change, is_own_step: Bool = false) -> ignorable Refusal? {
   // An edit can't go by the last check, which may have been before midnight.
   date = today.check()
-  @saved.change(it => replace(edit it, changed(it, change, date)))
+  before = @saved.change(it => replace(edit it, changed(it, change, date))) catch reason {
+    return reason
+  }
+
+  if is_own_step {
+    @steps.add_alone(before, @shelter)
+  } else {
+    @steps.add_edit(change, before, @shelter)
+  }
+
+  none
 }
 
 pub fn replace_with(other: Shelter) {

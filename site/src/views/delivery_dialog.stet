@@ -80,10 +80,8 @@ view Question(feed: Feed) {
   fn add() {
     to = copy @destination else return
     delivery = Delivery { count: @count, unit_weight: @unit_weight }
-    state.apply(:delivery(to, delivery)) catch reason {
-      @refusal = reason
-      return
-    }
+    @refusal = state.apply(:delivery(to, delivery))
+    if @refusal is not none { return }
 
     // Another tab may have only just removed the feed, or made it another.
     if to.feed_in(state.shelter) is some(stacked) {

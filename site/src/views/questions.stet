@@ -18,7 +18,9 @@ pub action date_count_today() {
       + "Nothing is taken off for feed eaten since, so every feed must be recounted.",
     accept: "Date it today",
   )
-  if is_agreed { state.date_count_today() }
+
+  // Undo takes back just this, even next to a date that's typed.
+  if is_agreed { state.apply(:counted_on(today.date), is_own_step: true) }
 }
 
 // The same numbers in another unit are other weights, so this asks if there are any. It returns
