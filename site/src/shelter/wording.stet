@@ -2,7 +2,7 @@
 import locale
 import time { Date }
 import ../rules/barn { Weight }
-import ./shelter { Feed, Group, Number, Package, Unit, weight_scale }
+import ./shelter { Feed, Group, Package, Unit, weight_scale }
 
 // This goes with every plan whose count is out of date.
 pub const recount_warning =
@@ -37,18 +37,27 @@ expect say_hundredths(120_000) == "1,200"
 expect say_hundredths(250) == "2.5"
 expect say_hundredths(5) == "0.05"
 
-// Rounds to the nearest hundredth. Something is never shown as nothing.
+// For an amount that's above 0. Something is never shown as nothing, even if it rounds to that.
+pub fn say_some(hundredths: Int, noun: Str) -> Text {
+  if hundredths == 0 { "under 0.01 {noun}" } else { "{say_hundredths(hundredths)} {noun}" }
+}
+
+// Rounds to the nearest hundredth.
 pub fn say_weight(weight: Weight, unit: Unit) -> Text {
-  hundredths = (weight + weight_scale / 200) / (weight_scale / 100)
-  if hundredths == 0 and weight > 0 { return "under 0.01 {unit.name}" }
-  "{say_hundredths(hundredths)} {unit.name}"
+  if weight == 0 { return "0 {unit.name}" }
+  say_some((weight + weight_scale / 200) / (weight_scale / 100), unit.name)
 }
 
 expect say_weight(12_345_650, :lb) == "1,234.57 lb"
 expect say_weight(1, :kg) == "under 0.01 kg"
+expect say_weight(0, :kg) == "0 kg"
+
+pub fn package_noun(hundredths: Int, package: Package) -> Str {
+  if hundredths == 100 { package.one } else { package.many }
+}
 
 pub fn say_packages(hundredths: Int, package: Package) -> Text {
-  "{say_hundredths(hundredths)} {if hundredths == 100 { package.one } else { package.many }}"
+  "{say_hundredths(hundredths)} {package_noun(hundredths, package)}"
 }
 
 // The date that's `days` after `start`. Its year is left out while that can't be mistaken.

@@ -4,9 +4,10 @@ import locale
 import extra/data_table { Query, column }
 import ../shelter/forecast { Forecast }
 import ../shelter/portions { portions_of }
-import ../shelter/shelter { Package, Unit, max_rows }
+import ../shelter/shelter { Package, max_rows }
 import ../shelter/wording {
-  feed_name, group_name, recount_warning, say_date, say_how_long, say_hundredths, say_packages,
+  feed_name, group_name, package_noun, recount_warning, say_date, say_how_long, say_hundredths,
+  say_some,
 }
 import ./feed_color { feed_color }
 
@@ -78,9 +79,9 @@ pub view Sheet(forecast: Forecast) {
               </small>
             }
           }
-          "per_head" => "{say_amount(row.per_head, forecast.shelter.unit)}"
-          "daily" => "{say_amount(row.daily, forecast.shelter.unit)}"
-          "packages" => "{say_share(row.packages, row.package)}"
+          "per_head" => "{say_some(row.per_head, forecast.shelter.unit.name)}"
+          "daily" => "{say_some(row.daily, forecast.shelter.unit.name)}"
+          "packages" => "{say_some(row.packages, package_noun(row.packages, row.package))}"
           else => <span class="lasts">{say_how_long(row.lasts)}</span>
         }
       }
@@ -133,17 +134,4 @@ fn rows_of(forecast: Forecast) -> List<Row> {
   }
 
   rows
-}
-
-// Every row has some feed, so a figure that rounds to nothing isn't shown as nothing.
-fn say_amount(hundredths: Int, unit: Unit) -> Text {
-  if hundredths == 0 {
-    "under 0.01 {unit.name}"
-  } else {
-    "{say_hundredths(hundredths)} {unit.name}"
-  }
-}
-
-fn say_share(hundredths: Int, package: Package) -> Text {
-  if hundredths == 0 { "under 0.01 {package.many}" } else { say_packages(hundredths, package) }
 }
