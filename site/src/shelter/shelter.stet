@@ -96,6 +96,11 @@ pub fn Shelter.uncounted_groups(self) -> List<Group> {
   })
 }
 
+// These count for nothing too. A count or a weight of 0 has been entered, so it isn't missing.
+pub fn Shelter.uncounted_feeds(self) -> List<Feed> {
+  @feeds.filter(feed => feed.count is none or feed.unit_weight is none)
+}
+
 // An unticked feed keeps its mark, but the mark does nothing.
 pub fn Group.is_limited_in(self, feed: Feed) -> Bool {
   @limited.has(feed.id) and @may_eat.has(feed.id)

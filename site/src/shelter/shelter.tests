@@ -1,4 +1,4 @@
-import ../helpers { august_2 }
+import ../helpers { august_2, counted_today, hay }
 import ./example { example }
 
 test "head counts and bales become weights" {
@@ -12,6 +12,12 @@ test "fractions are exact" {
   feed = Feed { id: 0, name: "", package: :bag, count: 2.25, unit_weight: 22.68 }
   expect feed.stock() == 510_300
   expect Group { id: 0, name: "", species: :poultry, head: 7, daily_need: 0.11 }.need() == 7700
+}
+
+test "a feed isn't counted yet while either of its numbers is blank, and 0 isn't blank" {
+  (count, unit_weight) = (each<Number?>(none, 0, 20), each<Number?>(none, 0, 50))
+  shelter = counted_today([], [Feed { ..hay(0), count, unit_weight }])
+  expect shelter.uncounted_feeds().is_empty() == (count is not none and unit_weight is not none)
 }
 
 test "a shelter reads back as it was saved, unless two rows have one id" {

@@ -1,15 +1,13 @@
 // Says when the answer isn't the whole truth: it's for the example, leaves something out, or is
 // old.
 import icons { Icon }
-import locale
+import ../shelter/shelter { Shelter }
 import ../shelter/wording { feed_name, group_name, recount_warning, say_days }
 import ../state
 import ./questions
+import ./warning { Warning, WarningText, no_limit_warning }
 
 pub view Cautions() {
-  live groups = state.shelter.uncounted_groups()
-  live with_no_limit = state.shelter.groups_with_no_limit()
-  live feeds = state.shelter.feeds.filter(feed => feed.count is none or feed.unit_weight is none)
   live age = state.count_age
 
   if state.is_unreadable {
@@ -23,23 +21,8 @@ pub view Cautions() {
       <button class="small screen-only" on.click={questions.start_empty()}>"Start my own"</button>
     </div>
   }
-  if not @groups.is_empty() {
-    <Caution>
-      <b>"Not counted yet: {locale.list(@groups.map(group_name))}."</b>
-      " With their head count and daily need, the feed may run out sooner."
-    </Caution>
-  }
-  if not @with_no_limit.is_empty() {
-    <Caution>
-      <b>"No daily limit yet: {locale.list(@with_no_limit.map(group_name))}."</b>
-      " It counts as 0, so they get none of their limited feeds."
-    </Caution>
-  }
-  if not @feeds.is_empty() {
-    <Caution>
-      <b>"Not counted yet: {locale.list(@feeds.map(feed_name))}."</b>
-      " A feed needs both a number on hand and a weight."
-    </Caution>
+  for warning in warnings_of(state.shelter) key warning.detail {
+    <Caution><WarningText warning={warning}/></Caution>
   }
   if state.shelter.is_out_of_date {
     <Age>" {recount_warning}"</Age>
@@ -52,6 +35,22 @@ pub view Cautions() {
       }
     </Age>
   }
+}
+
+fn warnings_of(shelter: Shelter) -> List<Warning> {
+  groups = Warning {
+    why: "Not counted yet",
+    names: shelter.uncounted_groups().map(group_name),
+    detail: "With their head count and daily need, the feed may run out sooner.",
+  }
+
+  feeds = Warning {
+    why: "Not counted yet",
+    names: shelter.uncounted_feeds().map(feed_name),
+    detail: "A feed needs both a number on hand and a weight.",
+  }
+
+  [groups, no_limit_warning(shelter), feeds].filter(warning => not warning.names.is_empty())
 }
 
 // Says when the stock was counted, unless that was today, and then what follows from that.

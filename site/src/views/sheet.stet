@@ -1,6 +1,5 @@
 // The sharing as a table of daily amounts, for whoever does the feeding.
 import fields
-import locale
 import extra/data_table { Query, column }
 import ../shelter/forecast { Forecast }
 import ../shelter/portions { portions_of }
@@ -10,6 +9,7 @@ import ../shelter/wording {
   say_some,
 }
 import ./feed_color { feed_color }
+import ./warning { Warning, WarningText, no_limit_warning }
 
 // A Portion with its names, in the flat form that a table sorts by.
 data Row {
@@ -50,19 +50,9 @@ pub view Sheet(forecast: Forecast) {
       </p>
     </hgroup>
     if forecast.shelter.is_out_of_date { <p class="alert warning">{recount_warning}</p> }
-    <Warning why="Not enough for one whole day" groups={on_part_rations(forecast)}>
-      "That's how much of a day's need they get, for {say_date(forecast.shelter.counted_on)} only. "
-      "A group at 0% has no rows."
-    </Warning>
-    <Warning why="Not counted yet" groups={forecast.shelter.uncounted_groups().map(group_name)}>
-      "They have no rows, and no feed is kept for them."
-    </Warning>
-    <Warning
-      why="No daily limit yet"
-      groups={forecast.shelter.groups_with_no_limit().map(group_name)}
-    >
-      "It counts as 0, so they get none of their limited feeds."
-    </Warning>
+    for warning in warnings_of(forecast) key warning.why {
+      <div class="alert warning"><p><WarningText warning={warning}/></p></div>
+    }
     <data_table.Table
       table={@table}
       label="Daily amounts"
@@ -90,12 +80,24 @@ pub view Sheet(forecast: Forecast) {
 }
 
 // Whoever feeds from the sheet may see no other part of the page.
-view Warning(why: Str, groups: List<Text>, children: view()) {
-  if not groups.is_empty() {
-    <div class="alert warning">
-      <p><b>"{why}: {locale.list(groups)}."</b>" " children()</p>
-    </div>
+fn warnings_of(forecast: Forecast) -> List<Warning> {
+  shelter = forecast.shelter
+  part_rations = Warning {
+    why: "Not enough for one whole day",
+    names: on_part_rations(forecast),
+    detail: "That's how much of a day's need they get, for {say_date(shelter.counted_on)} only. "
+      + "A group at 0% has no rows.",
   }
+
+  uncounted = Warning {
+    why: "Not counted yet",
+    names: shelter.uncounted_groups().map(group_name),
+    detail: "They have no rows, and no feed is kept for them.",
+  }
+
+  [part_rations, uncounted, no_limit_warning(shelter)].filter(
+    warning => not warning.names.is_empty()
+  )
 }
 
 fn on_part_rations(forecast: Forecast) -> List<Text> {
