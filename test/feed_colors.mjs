@@ -4,7 +4,8 @@
 import assert from "node:assert/strict";
 import { onTheSite, run, settle, takeStep } from "./support/chromium.mjs";
 
-// The horses may eat only the ninth feed, which is the only one in stock.
+// The horses may eat only the ninth feed, which is the only one in stock. It's marked as limited
+// so that the mark shows its color, and the limit is their whole need.
 const shelter = {
   feeds: Array.from({ length: 9 }, (_, id) => ({
     id,
@@ -13,7 +14,18 @@ const shelter = {
     count: id === 8 ? 20 : 0,
     unit_weight: 50,
   })),
-  groups: [{ id: 9, name: "Horses", species: "horse", head: 10, daily_need: 20, may_eat: [8] }],
+  groups: [
+    {
+      id: 9,
+      name: "Horses",
+      species: "horse",
+      head: 10,
+      daily_need: 20,
+      may_eat: [8],
+      limited: [8],
+      daily_limit: 20,
+    },
+  ],
   counted_on: "2027-01-09",
   target: "2027-01-22",
   next_id: 10,
@@ -21,8 +33,8 @@ const shelter = {
 
 // Where the ninth feed is shown, apart from its card, and the style that has its color there.
 const places = {
-  tick: ["[aria-label='Horses may eat Feed 9']", "accent-color"],
-  "limited mark": ["[aria-label='Feed 9 is limited for Horses']", "accent-color"],
+  tick: ["label:has([aria-label='Horses may eat Feed 9'])", "border-color"],
+  "limited mark": ["label:has([aria-label='Feed 9 is limited for Horses'])", "border-color"],
   bar: [".feeds .bar > div", "background-color"],
   ribbon: [".flows path", "fill"],
   "line of the request": [".lines li", "--feed"],
