@@ -1,9 +1,40 @@
 import test_tabs { css, open_tab }
 import time { Date }
-import ./helpers { days, march_1, open_on, orders, print, sheet_fits, sheet_lines }
+import ./helpers { days, deliver, march_1, open_on, orders, print, sheet_fits, sheet_lines }
 import ./shelter/shelter { Feed, Group, Number, Shelter, max_rows }
 
 with test_tabs
+
+test "README.md's worked example runs as it's shown" {
+  tab = open_tab("/")
+  tab.click("Start my own")
+  for group in ["Horses", "Cattle"] {
+    tab.click("Add animals")
+    tab.click(group)
+    tab.type("Head count of {group}", "10")
+  }
+
+  tab.click("Feed (0)")
+  for (feed, count) in [("Grass hay", "40"), ("Round-baled hay", "4")] {
+    tab.click("Add feed")
+    tab.click(feed)
+    tab.type("{feed} on hand", count)
+    tab.click("Cattle may eat {feed}")
+  }
+
+  tab.click("Horses may eat Grass hay")
+  expect days(tab) == "10" and tab.texts(css(".headline .first")) == ["First to run short: Horses"]
+  expect tab.has_text(css(".withheld"), "Keep Grass hay from Cattle")
+  expect sheet_lines(tab) == [
+    "Horses | Grass hay | 20 lb | 200 lb | 4 bales | 10 days",
+    "Cattle | Round-baled hay | 28 lb | 280 lb | 0.31 round bales | 12 days",
+  ]
+  expect tab.is_visible("Target: 14 days")
+  expect orders(tab) == ["16 bales of Grass hay", "1 round bale of Round-baled hay"]
+
+  deliver(tab, "Grass hay", "16")
+  expect days(tab) == "13"  // 6,400 ÷ 480
+}
 
 test "a phone shows one pane at a time, and the answer is always in sight" {
   set_time_limit(120s)
