@@ -3,7 +3,7 @@
 // over to daily limits. Nothing here is ever run.
 import ./allotment { Allotment, hold_all_they_may_eat, is_held_by }
 import ./answer { ending_by, feeds_everyone }
-import ./barn { Barn, Weight, amount_at, given_to, needed, taken_from }
+import ./barn { Barn, Weight, amount_at, given_to, needed }
 import ./plan { Days, Plan, takes_in_rivals_on }
 
 // What the chosen parts need for so many days, between them.
