@@ -142,12 +142,6 @@ pub proof fn whole_days_cover_the_parts(
   require is_parts_of(parts, herd) and is_restocked(richer, herd)
   require days >= 0 and feeds_within_limits(richer, other, days)
   claim every group in 0..herd.limits.size { covers_its_parts(herd, parts, other, group, days) }
-
-  prove every group in 0..herd.limits.size {
-    covers_its_parts(herd, parts, other, group, days)
-  } by {
-    prove limited_in(richer, other, group) == limited_in(herd, other, group)
-  }
 }
 
 pub proof fn no_sharing_within_limits_outlasts_the_plan(

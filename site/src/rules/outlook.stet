@@ -146,6 +146,8 @@ pub proof fn the_worst_fed_come_first(outlook: Outlook, group: Size, eater: Size
 
   suits = outlook.plan.shares.barn.suits
   prove suits[herd.allowance_of(group)][feed]
+
+  // Some part that ends with the group may eat the feed, so nobody who lasts longer has any.
   if suits[herd.remainder_of(group)][feed]
       or not outlasts_its_group(herd, outlook.plan, outlook.percents, group) {
     prove lasting(outlook, eater) <= lasting(outlook, group)

@@ -69,6 +69,8 @@ proof fn no_part_is_a_whole_day(herd: Herd, plan: Plan, percents: Plan) {
   prove stock_for(small, short) == stock_for(barn, short)
   prove need_of(barn, short, 1) - need_of(barn, under, 1)
     <= need_of(small, short, 100) - need_of(small, under, 100)
+
+  // No set lacks more for 100% than those that end under it.
   prove lack_of(small, short, 100) <= lack_of(small, under, 100)
   prove lack_of(barn, under, 1) == lack_of(barn, short, 1)
 }
